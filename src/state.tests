@@ -1,0 +1,27 @@
+// These tests break each rule in `State.rules` on purpose. The routes never do, so nothing else
+// would notice if a rule were weakened or removed.
+
+fn sample_state() -> State {
+  var state = State {}
+  state.documents.put("CRS", Document { title: "Customer requirements" })
+  state
+}
+
+// Returns whether the rules let someone with this role make this edit to the sample.
+fn is_allowed(role: Int, make_edit: fn(edit State)) -> Bool {
+  before = sample_state()
+  var after = copy before, tx = saved_state.fake_tx("ann", Moment.epoch(), role)
+  make_edit(edit after)
+  saved_state.run_rules(before, after, edit tx)
+  tx.broken_rule is none
+}
+
+test "a document is never removed" {
+  expect not is_allowed(1, state => state.documents.remove("CRS"))
+}
+
+test "there are at most 1,000 documents" {
+  document = Document { title: "More" }
+  expect is_allowed(1, state => for i in 1..1_000 { state.documents.put("D{i}", document) })
+  expect not is_allowed(1, state => for i in 1..1_001 { state.documents.put("D{i}", document) })
+}
