@@ -1,9 +1,9 @@
 import server/scenarios { anonymous, kill, start }
-import ./scenes { add_document, log_in, with_server }
+import ./scenes { add_document, signed_in, with_server }
 
 test "a document's code is taken for good, even after a crash" with scenarios {
   with_server(() => {
-    admin = log_in("admin")
+    admin = signed_in("admin")
     expect add_document(admin, "CRS").status() == 201
     kill()
     start([])
@@ -14,7 +14,7 @@ test "a document's code is taken for good, even after a crash" with scenarios {
 test "a document needs a valid code and someone who is signed in" with scenarios {
   with_server(() => {
     expect add_document(anonymous(), "CRS").status() == 401
-    admin = log_in("admin")
+    admin = signed_in("admin")
     for code in ["", "crs", "CRS-1"] { expect add_document(admin, code).status() == 400 }
   })
 }

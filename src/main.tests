@@ -1,14 +1,28 @@
 // Tests of the whole server, which find each route by themselves.
+import json
 import server/access_test { Customer }
 import server/request_search
 import server/scenarios
-import ./scenes { add_document, log_in, with_server }
+import ./scenes { add_document, add_person, hire, signed_in, with_server }
 
 // Sends a request that works to each route that the tests couldn't make one up for.
 fn set_up_group(name: Str) -> Customer {
-  admin = log_in("admin")
-  _ = add_document(admin, name.upper_ascii())
-  Customer { people: [admin] }
+  (lead, engineer) = (hire("{name}-lead", "lead"), hire(name, "engineer"))
+  _ = add_person(signed_in("admin"), "{name}-admin", "admin")
+  _ = add_document(engineer, name.upper_ascii())
+
+  spare_id = add_person(lead, "{name}-spare", "engineer").text_at("id")
+  passwords = json.object()
+    .put("old_password", "{name}-spare password")
+    .put("new_password", "{name}-spare password")
+  _ = signed_in("{name}-spare").post("/password", passwords.finish())
+  dismissed = signed_in("{name}-spare")
+  _ = lead.delete("/people/{spare_id}")
+
+  Customer {
+    people: [lead, engineer],
+    refused: [(engineer, "POST DELETE /people/*"), (dismissed, "/* except /login /healthz")],
+  }
 }
 
 // Everyone in the group shares everything, so this is about roles and strangers.

@@ -7,9 +7,20 @@ pub fn with_server(scene: fn()) {
   scenarios.run(main.main, settings: ["ADMIN_NAME=admin", "ADMIN_PASSWORD=admin password"], scene)
 }
 
-pub fn log_in(name: Str) -> TestClient {
+pub fn signed_in(name: Str) -> TestClient {
   as_user(name)
     .with_login(anonymous().post("/login", "name={name}&password={name}+password", :form))
+}
+
+pub fn add_person(lead: TestClient, name: Str, role: Str) -> Reply {
+  person = json.object().put("name", name).put("password", "{name} password").put("role", role)
+  lead.post("/people", person.finish())
+}
+
+// Adds someone in this role, and signs them in.
+pub fn hire(name: Str, role: Str) -> TestClient {
+  expect add_person(signed_in("admin"), name, role).status() == 201
+  signed_in(name)
 }
 
 pub fn add_document(client: TestClient, code: Str) -> Reply {
