@@ -29,8 +29,9 @@ const unit_names = set_of("""
 
 pub fn is_number(lower: Str) -> Bool { numbers.has(lower) }
 pub fn is_negation(lower: Str) -> Bool { negations.has(lower) or lower.ends_with("n't") }
+pub fn is_unit_symbol(word: Str) -> Bool { unit_symbols.has(word) }
 
 pub fn is_unit(word: Str) -> Bool {
   lower = word.lower_ascii()
-  unit_symbols.has(word) or unit_names.has(lower) or unit_names.has(lower.trim_suffix("s"))
+  is_unit_symbol(word) or unit_names.has(lower) or unit_names.has(lower.trim_suffix("s"))
 }

@@ -1,0 +1,148 @@
+// Reads a plain text document as numbered paragraphs. A paragraph runs from its number to the next
+// one, so no text after the first number is left out.
+import unicode
+import ./vocabulary
+
+pub const max_paragraphs = 10_000
+
+// `text` has single spaces between its words, and doesn't include the number.
+pub data Paragraph { number: Text, text: Text, is_heading: Bool = false }
+
+pub type Fault = out_of_order | no_text | unnumbered_requirement | no_requirements | too_long
+pub data Unreadable { line: Int, fault: Fault }
+
+// The parts of a paragraph's number, such as [3, 2, 1].
+type Parts = List<Int>
+
+// A paragraph that's being read, and the line that it began on.
+type Draft { line: Int, parts: Parts, paragraph: Paragraph }
+
+pub fn read(document: Str) -> List<Paragraph> {
+  var drafts = List<Draft>(), follows_blank = true
+  lines = document.trim_prefix("\u{feff}").lines()
+  for index, line in lines {
+    words = unicode.words(line)
+    if words.is_empty() {
+      follows_blank = true
+      continue
+    }
+
+    if opening(line, index + 1, drafts.last(), follows_blank) is some(draft) {
+      if drafts.size == max_paragraphs { fail Unreadable { line: draft.line, fault: :too_long } }
+      drafts.push(draft)
+    } else if edit drafts.last() is some(current) {
+      if not current.paragraph.text.is_empty() { current.paragraph.text.add(" ") }
+      current.paragraph.text.add(words.join(" "))
+    } else if states_obligation(line) {
+      fail Unreadable { line: index + 1, fault: :unnumbered_requirement }
+    }
+
+    follows_blank = false
+  }
+
+  paragraphs = finish(drafts)
+  if paragraphs.all(paragraph => paragraph.is_heading) {
+    fail Unreadable { line: max(lines.size, 1), fault: :no_requirements }
+  }
+
+  paragraphs
+}
+
+// Returns the paragraph that this line begins, or none if it continues the current one. A wrapped
+// line may begin with a quantity, and taking that for a paragraph's number would hide a change to
+// it. So it takes two of three signs: a break, the next number in the outline, and a capital.
+fn opening(line: Str, line_number: Int, current: read Draft?, follows_blank: Bool) -> Draft? {
+  words = unicode.words(unicode.split_prefix_where(line, c => c == '#').1)
+  label = try words.first()
+  number = label.trim_suffix(")").trim_suffix(".")
+  parts = try parts_of(number)
+  is_list_item = parts.size == 1 and line.chars.first() is some(c) and c.is_space()
+  if is_list_item { return none }
+
+  previous: Parts = current?.parts else []
+  is_at_break = follows_blank or (current is some(draft) and draft.may_end_before(parts))
+  if not is_at_break and label.ends_with(".") { return none }  // It ends a wrapped sentence.
+
+  first_word = words.get(1)
+  if first_word is some(word) and reads_as_unit(word, is_at_break) { return none }
+
+  has_capital = if first_word is some(word) { starts_with_capital(word) } else { parts.size > 1 }
+  signs = [is_at_break, is_next(previous, parts), has_capital]
+  if signs.count(sign => sign) < 2 { return none }
+  if parts <= previous { fail Unreadable { line: line_number, fault: :out_of_order } }
+
+  Draft { line: line_number, parts, paragraph: Paragraph { number, text: words[1..].join(" ") } }
+}
+
+fn finish(drafts: [Draft]) -> List<Paragraph> {
+  var paragraphs = List<Paragraph>()
+  for at, draft in drafts {
+    if draft.paragraph.text.is_empty() { fail Unreadable { line: draft.line, fault: :no_text } }
+    is_heading = drafts.get(at + 1) is some(next) and draft.is_heading_of(next.parts)
+    paragraphs.push(Paragraph { ..draft.paragraph, is_heading })
+  }
+
+  paragraphs
+}
+
+fn parts_of(number: Str) -> Parts? {
+  if number.size > 40 { return none }
+
+  var parts = Parts()
+  for part in number.split('.') { parts.push(Int(try u32.of(try part.to_u64()))) }
+  parts
+}
+
+// After 3.2, that's 3.2.1, 3.3, 4, 4.0 or 4.1.
+fn is_next(previous: Parts, parts: Parts) -> Bool {
+  for at, part in parts {
+    if at == previous.size { return parts[at..].all(rest => rest <= 1) }
+    if part != previous[at] {
+      return part == previous[at] + 1 and parts[at + 1..].all(rest => rest <= 1)
+    }
+  }
+
+  false
+}
+
+fn Draft.may_end_before(self, next: Parts) -> Bool {
+  ends_clause(@paragraph.text) or @is_heading_of(next)
+}
+
+// When in doubt, a paragraph is a requirement, so that a change to it is reported.
+fn Draft.is_heading_of(self, next: Parts) -> Bool {
+  text = @paragraph.text
+  is_parent = next.size > @parts.size and next[..@parts.size] == @parts
+  is_parent
+    and text.size <= 120
+    and not ends_clause(text)
+    and not states_obligation(text)
+    and not text.words().any(word => is_fact(word))
+}
+
+fn is_fact(word: Str) -> Bool {
+  first = word.chars.first_where(c => c.is_digit() or unicode.is_letter(c))
+  (first is some(c) and c.is_digit()) or vocabulary.is_negation(word.lower_ascii())
+}
+
+fn ends_clause(text: Str) -> Bool { text.bytes.last() is some('.' | ':' | ';' | '!' | '?') }
+
+fn states_obligation(text: Str) -> Bool {
+  unicode
+    .split_where(text, c => not unicode.is_letter(c))
+    .any(word => word.lower_ascii() is "shall" | "must")
+}
+
+fn starts_with_capital(word: Str) -> Bool {
+  word.chars.first_where(c => c.is_digit() or unicode.is_letter(c)) is some(c)
+    and unicode.is_upper(c)
+}
+
+// At a break, "A fault" and "Cycle counts" are taken to begin a sentence.
+fn reads_as_unit(word: Str, is_at_break: Bool) -> Bool {
+  unit = unicode.trim_where(word, c => c is '.' | ',' | ';' | ')')
+  may_begin_sentence =
+    unit is "A" | "RPM" or (starts_with_capital(unit) and not vocabulary.is_unit_symbol(unit))
+
+  vocabulary.is_unit(unit) and not (is_at_break and may_begin_sentence)
+}
