@@ -1,10 +1,13 @@
 // Breaks a paragraph into tokens, which keep all of its content and none of its layout. Layout is
 // spacing, line breaks and the typographic variants in `plain_form`. Case is content, since a mW
 // isn't a MW.
+import json { Json }
 import unicode
 import ./vocabulary
 
-pub type Kind = word | symbol | number | unit | negation
+pub type Kind = word | symbol | number | unit | negation | reference
+pub Kind is Json
+
 pub data Token { kind: Kind, text: Text }
 
 pub fn read(text: Str) -> List<Token> {

@@ -1,0 +1,28 @@
+fn cited(text: Str) -> List<Text> {
+  var wording = tokens.read(text)
+  mark(edit wording)
+  wording.filter(token => token.kind is :reference).map(token => token.text)
+}
+
+expect cited("Limit N1 (section 3.2) to 105 %.") == ["3.2"]
+expect cited("Section 4 applies. See 3.1, §5 and para. 6.1.") == ["4", "3.1", "5", "6.1"]
+expect cited("Meet sections 3.1, 3.2, and 4 of this document.") == ["3.1", "3.2", "4"]
+expect cited("Act per 3.2.1 and 3.2.4.") == ["3.2.1", "3.2.4"]
+expect cited("Follow section 3.2 and 4 retries.") == ["3.2"]
+expect cited("Follow sections 3.2 and 3.3 to 2.5 s.") == ["3.2", "3.3"]
+
+test "quantities and other documents' sections aren't references" {
+  text = each(
+    "Use a gain of 1.2.",
+    "Settle in 1.2 at most.",
+    "The input shall see 2.5 V.",
+    "The crew shall see 2 warnings.",
+    "In each section 2 probes are fitted.",
+    "Meet section 8 of DO-160G.",
+    "Meet sections 7 and 8 in the ICD.",
+    "Meet DO-160G, Section 8.",
+    "Meet 14 CFR §33.28.",
+  )
+
+  expect cited(text) == []
+}

@@ -1,0 +1,65 @@
+// What a paragraph says, and whether two paragraphs say the same.
+import json { Json }
+import ./references
+import ./tokens { Kind, Token }
+
+pub type Wording = List<Token>
+
+pub fn of(text: Str) -> Wording {
+  var wording = tokens.read(text)
+  references.mark(edit wording)
+  wording
+}
+
+// From a paragraph's old number to its new one.
+pub type Renumbering = Map<Text, Text>
+
+// The only difference that's allowed is in a reference that has followed its paragraph.
+pub fn is_same(before: [Token], after: [Token], renumbering: Renumbering) -> Bool {
+  if before.size != after.size { return false }
+  for at, was in before {
+    if was.text != after[at].text and not has_followed(was, after[at], renumbering) { return false }
+  }
+
+  true
+}
+
+// One side is enough, since "per 3.2.1" is plainly a reference, but may become "per 4.1".
+fn has_followed(was: Token, now: Token, renumbering: Renumbering) -> Bool {
+  (was.kind is :reference or now.kind is :reference)
+    and renumbering.get(was.text) is some(number)
+    and number == now.text
+}
+
+// References that stayed as they were, though the paragraph that they named has a new number. They
+// cause no doubt, but the customer may have forgotten them.
+pub fn stale_references(before: [Token], after: [Token], renumbering: Renumbering) -> List<Text> {
+  var stale = List<Text>()
+  for at, was in before {
+    is_unchanged = was.kind is :reference and after.get(at)?.text == was.text
+    if is_unchanged and renumbering.get(was.text) is some(number) and number != was.text {
+      stale.push(was.text)
+    }
+  }
+
+  stale
+}
+
+// All of one kind of token, in order, on each side of a change.
+pub data Difference is Json { kind: Kind, before: List<Text>, after: List<Text> }
+
+// Tells a lead which facts have changed. It's empty if only other words have.
+pub fn differences(before: [Token], after: [Token]) -> List<Difference> {
+  facts: [Kind; 3] = [:number, :unit, :negation]
+  facts
+    .map(kind => Difference {
+      kind,
+      before: spellings(before, kind),
+      after: spellings(after, kind),
+    })
+    .filter(difference => difference.before != difference.after)
+}
+
+fn spellings(wording: [Token], kind: Kind) -> List<Text> {
+  wording.filter(token => token.kind == kind).map(token => token.text)
+}
