@@ -1,0 +1,33 @@
+// One issue of a document, made ready to be compared with another.
+import ./outline { Paragraph }
+import ./wording { Wording }
+
+// `parent` is the position of the nearest paragraph above this one in the outline.
+pub data Entry { paragraph: Paragraph, wording: Wording, parent: Size? }
+
+pub data Edition { entries: List<Entry>, positions: Map<Text, Size> }
+
+// For each paragraph of a new edition, the position of the one that it came from in the old
+// edition. Several paragraphs with one origin are a split.
+pub type Origins = List<Size?>
+
+pub fn Edition.new(paragraphs: [Paragraph]) -> Edition {
+  var entries = List<Entry>(), positions = Map<Text, Size>()
+  for at, paragraph in paragraphs {
+    parent = parent_of(paragraph.number, positions)
+    entries.push(Entry { paragraph, wording: wording.of(paragraph.text), parent })
+    positions[paragraph.number] = at
+  }
+
+  Edition { entries, positions }
+}
+
+fn parent_of(number: Str, positions: Map<Text, Size>) -> Size? {
+  var rest = number
+  while rest.cut_last('.') is (above, some(_)) {
+    if positions.get(above) is some(at) { return at }
+    rest = above
+  }
+
+  none
+}

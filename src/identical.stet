@@ -1,0 +1,108 @@
+// The first stage of matching, which pairs paragraphs that have the same words. It never looks at
+// their numbers. Where the same words appear more than once, their surroundings decide.
+import ./edition { Edition, Origins }
+import ./tokens { Token }
+
+// What a paragraph can be recognized by. Equal Ints stand for equal texts, in both editions.
+data Marks {
+  words: Int,          // its tokens, with each reference blanked out
+  shape: Int?,         // the same with its numbers, units and negations blanked out too
+  targets: List<Int>,  // the words of the paragraphs that it refers to
+  section: List<Int>,  // the words of the paragraphs above it in the outline
+  previous: Int?,
+  next: Int?,
+}
+
+pub fn find_origins(before: Edition, after: Edition) -> Origins {
+  var ids = Map<Text, Int>()
+  var pairing = Pairing {
+    before: marks_of(before, edit ids),
+    after: marks_of(after, edit ids),
+    origins: List.filled(after.entries.size, none),
+    is_taken: List.filled(before.entries.size, false),
+  }
+
+  pairing.pair_by(it => (it.words, it.section, it.targets, it.previous))
+  pairing.pair_by(it => (it.words, it.section, it.targets, it.next))
+  pairing.pair_by(it => (it.words, it.section, it.targets))
+  pairing.pair_by(it => (it.words, it.section))
+
+  // If two sections exchange their limits, each has changed, and neither has moved. So this comes
+  // before any pairing across sections.
+  pairing.pair_by(it => (it.shape else it.words, it.section), only_if_unique: true)
+
+  pairing.pair_by(it => (it.words, it.targets))
+  pairing.pair_by(it => it.words)
+  pairing.origins
+}
+
+type Pairing { before: List<Marks>, after: List<Marks>, origins: Origins, is_taken: List<Bool> }
+
+// Among the paragraphs that are left, pairs those that have the same key, in order.
+fn Pairing.pair_by<K: Key + Copy + Owned>(
+  edit self,
+  key: fn(Marks) -> K,
+  only_if_unique: Bool = false,
+) {
+  var groups = Map<K, (List<Size>, List<Size>)>()
+  for at, marks in @before {
+    if not @is_taken[at] { groups.get_or_insert(key(marks), ([], [])).0.push(at) }
+  }
+
+  for at, marks in @after {
+    if @origins[at] is none and edit groups.get(key(marks)) is some(group) { group.1.push(at) }
+  }
+
+  for _, (olds, news) in groups {
+    if only_if_unique and (olds.size > 1 or news.size > 1) { continue }
+    for rank in 0..min(olds.size, news.size) {
+      @origins[news[rank]] = olds[rank]
+      @is_taken[olds[rank]] = true
+    }
+  }
+}
+
+fn marks_of(edition: Edition, edit ids: Map<Text, Int>) -> List<Marks> {
+  var words = List<Int>()
+  for entry in edition.entries {
+    prefix = if entry.paragraph.is_heading { "heading" } else { "requirement" }
+    words.push(
+      id_of("{prefix}{blanked(entry.wording, token => token.kind is :reference)}", edit ids)
+    )
+  }
+
+  var all = List<Marks>()
+  for at, entry in edition.entries {
+    shape = blanked(entry.wording, token => token.kind is not :word | :symbol)
+    all.push(Marks {
+      words: words[at],
+      shape: if entry.paragraph.is_heading { none } else { id_of("shape{shape}", edit ids) },
+      targets: entry.wording.filter_map(token => words[try target_of(token, edition)]),
+      section: if entry.parent is some(parent) {
+        all[parent].section + [words[parent]]
+      } else {
+        []
+      },
+      previous: words.get(at - 1),
+      next: words.get(at + 1),
+    })
+  }
+
+  all
+}
+
+fn target_of(token: Token, edition: Edition) -> Size? {
+  if token.kind is :reference { edition.positions.get(token.text) } else { none }
+}
+
+fn blanked(wording: [Token], is_blank: fn(Token) -> Bool) -> Text {
+  var text = ""
+  for token in wording {
+    text.push(' ')
+    if not is_blank(token) { text.add(token.text) }
+  }
+
+  text
+}
+
+fn id_of(text: Str, edit ids: Map<Text, Int>) -> Int { ids.get_or_insert(text, ids.size) }

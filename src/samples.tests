@@ -1,0 +1,11 @@
+// Helpers for the tests of matching and comparing.
+import ./edition { Edition, Origins }
+import ./outline
+
+// A document of these lines.
+pub fn edition_of(lines: [Str]) -> Edition { Edition(outline.read(lines.join("\n"))) }
+
+// The old number of each new paragraph, or "new".
+pub fn old_numbers(before: Edition, origins: Origins) -> List<Text> {
+  origins.map(origin => origin.map(at => before.entries[at].paragraph.number) else "new")
+}
