@@ -1,5 +1,5 @@
-// The English words that say why a change matters. A word that's missing here can't hide a change,
-// since every token is compared whatever its kind.
+// The English words that help to match paragraphs, and to say why a change matters. A word that's
+// missing here can't hide a change, since every token is compared whatever its kind.
 
 fn set_of(words: Str) -> Set<Text> { Set.of(words.words().map(word => copy word)) }
 
@@ -10,6 +10,12 @@ const numbers = set_of("""
 
 const negations =
   set_of("no not never none nor neither cannot without unless except non nothing unable")
+
+// These say little about a requirement's subject.
+const fillers = set_of("""
+  a an the shall must should will be is are it its of to in on at by for from with within and or
+  if when that this as than each any all
+  """)
 
 // These are compared exactly.
 const unit_symbols = set_of("""
@@ -29,6 +35,7 @@ const unit_names = set_of("""
 
 pub fn is_number(lower: Str) -> Bool { numbers.has(lower) }
 pub fn is_negation(lower: Str) -> Bool { negations.has(lower) or lower.ends_with("n't") }
+pub fn is_filler(lower: Str) -> Bool { fillers.has(lower) }
 pub fn is_unit_symbol(word: Str) -> Bool { unit_symbols.has(word) }
 
 pub fn is_unit(word: Str) -> Bool {

@@ -1,0 +1,95 @@
+// Proposes where each paragraph of a new edition came from. This is a guess, which a lead confirms.
+// What counts as changed is decided from the wording afterward, in comparison.stet.
+import ./edition { Edition, Origins }
+import ./identical
+import ./terms { Terms, Weighed }
+
+const min_similarity = 50
+const candidates_per_paragraph = 8
+
+pub fn propose(before: Edition, after: Edition) -> Origins {
+  var origins = identical.find_origins(before, after)
+  weighed = terms.weigh(before, after)
+  index = Index(weighed, unclaimed(before, origins))
+
+  var candidates = List<Candidate>(), expected = 0
+  for at, entry in after.entries {
+    if origins[at] is some(origin) {
+      expected = origin
+    } else if not entry.paragraph.is_heading {
+      candidates.append(index.most_similar(at, weighed.after[at], expected))
+    }
+
+    expected += 1
+  }
+
+  pair_best_first(candidates, edit origins)
+  origins
+}
+
+// The positions of the old requirements that nothing is matched to.
+fn unclaimed(before: Edition, origins: Origins) -> List<Size> {
+  taken = Set.of(origins.filter_map(origin => origin))
+  var left = List<Size>()
+  for at, entry in before.entries {
+    if not taken.has(at) and not entry.paragraph.is_heading { left.push(at) }
+  }
+
+  left
+}
+
+// `distance` is how far the origin is from where the paragraph's neighbors would put it.
+data Candidate { at: Size, origin: Size, similarity: Int, distance: Int }
+
+fn Candidate.rank(self) -> (Int, Int) { (-@similarity, @distance) }
+
+fn pair_best_first(candidates: [Candidate], edit origins: Origins) {
+  var taken = Set<Size>()
+  for candidate in candidates.sorted_by(it => it.rank()) {
+    if origins[candidate.at] is none and not taken.has(candidate.origin) {
+      origins[candidate.at] = candidate.origin
+      taken.add(candidate.origin)
+    }
+  }
+}
+
+// Some of the old paragraphs. `holders` has, for each term, the slots of those that use it.
+type Index { positions: List<Size>, totals: List<Int>, holders: List<List<u32>> }
+
+fn Index.new(weighed: Weighed, take positions: List<Size>) -> Index {
+  var holders = List.filled(weighed.term_count, List<u32>())
+  for slot, at in positions {
+    for id, _ in weighed.before[at].weights { holders[id].push(u32(slot)) }
+  }
+
+  Index { totals: positions.map(at => weighed.before[at].total), positions, holders }
+}
+
+// For each slot, the weight that its paragraph shares with this one.
+fn Index.overlaps(self, paragraph: Terms) -> List<Int> {
+  var shared = List.filled(@positions.size, 0)
+  for id, weight in paragraph.weights {
+    for slot in @holders[id] { shared[slot] += weight }
+  }
+
+  shared
+}
+
+fn Index.most_similar(self, at: Size, paragraph: Terms, expected: Int) -> List<Candidate> {
+  var best = List<Candidate>()
+  for slot, shared in @overlaps(paragraph) {
+    similarity = terms.similarity(shared, paragraph.total, @totals[slot])
+    if similarity < min_similarity { continue }
+
+    origin = @positions[slot]
+    candidate = Candidate { at, origin, similarity, distance: (origin - expected).abs() }
+    if best.size == candidates_per_paragraph {
+      if best[best.size - 1].rank() <= candidate.rank() { continue }
+      _ = best.pop()
+    }
+
+    best.insert(best.partition_point(it => it.rank() <= candidate.rank()), candidate)
+  }
+
+  best
+}
