@@ -2,6 +2,7 @@
 // What counts as changed is decided from the wording afterward, in comparison.stet.
 import ./edition { Edition, Origins }
 import ./identical
+import ./splits
 import ./terms { Terms, Weighed }
 
 const min_similarity = 50
@@ -12,18 +13,22 @@ pub fn propose(before: Edition, after: Edition) -> Origins {
   weighed = terms.weigh(before, after)
   index = Index(weighed, unclaimed(before, origins))
 
-  var candidates = List<Candidate>(), expected = 0
+  var candidates = List<Candidate>(), fragments = List<Candidate>(), expected = 0
   for at, entry in after.entries {
     if origins[at] is some(origin) {
       expected = origin
     } else if not entry.paragraph.is_heading {
-      candidates.append(index.most_similar(at, weighed.after[at], expected))
+      paragraph = weighed.after[at]
+      overlaps = index.overlaps(paragraph)
+      candidates.append(index.most_similar(at, paragraph, overlaps, expected))
+      if index.likeliest_whole(at, paragraph, overlaps, expected) is some(it) { fragments.push(it) }
     }
 
     expected += 1
   }
 
   pair_best_first(candidates, edit origins)
+  add_splits(fragments, weighed, edit origins)
   origins
 }
 
@@ -53,6 +58,27 @@ fn pair_best_first(candidates: [Candidate], edit origins: Origins) {
   }
 }
 
+// Tries each paragraph that's still unmatched as a part of the requirement that it's drawn from,
+// along with that requirement's match if it has one.
+fn add_splits(fragments: [Candidate], weighed: Weighed, edit origins: Origins) {
+  var candidates = Map<Size, List<Size>>()
+  for at, origin in origins {
+    if origin is some(whole) { candidates[whole] = [at] }
+  }
+
+  for fragment in fragments {
+    if origins[fragment.at] is none {
+      candidates.get_or_insert(fragment.origin, []).push(fragment.at)
+    }
+  }
+
+  for whole, positions in candidates {
+    for at in splits.parts_of(weighed.before[whole], positions, weighed.after) {
+      origins[at] = whole
+    }
+  }
+}
+
 // Some of the old paragraphs. `holders` has, for each term, the slots of those that use it.
 type Index { positions: List<Size>, totals: List<Int>, holders: List<List<u32>> }
 
@@ -75,9 +101,15 @@ fn Index.overlaps(self, paragraph: Terms) -> List<Int> {
   shared
 }
 
-fn Index.most_similar(self, at: Size, paragraph: Terms, expected: Int) -> List<Candidate> {
+fn Index.most_similar(
+  self,
+  at: Size,
+  paragraph: Terms,
+  overlaps: [Int],
+  expected: Int,
+) -> List<Candidate> {
   var best = List<Candidate>()
-  for slot, shared in @overlaps(paragraph) {
+  for slot, shared in overlaps {
     similarity = terms.similarity(shared, paragraph.total, @totals[slot])
     if similarity < min_similarity { continue }
 
@@ -89,6 +121,29 @@ fn Index.most_similar(self, at: Size, paragraph: Terms, expected: Int) -> List<C
     }
 
     best.insert(best.partition_point(it => it.rank() <= candidate.rank()), candidate)
+  }
+
+  best
+}
+
+// The old paragraph that has the most of this one in it, if any has enough.
+fn Index.likeliest_whole(
+  self,
+  at: Size,
+  paragraph: Terms,
+  overlaps: [Int],
+  expected: Int,
+) -> Candidate? {
+  most = try overlaps.max()
+  if not splits.is_drawn_from(most, paragraph) { return none }
+
+  var best: Candidate? = none
+  for slot, shared in overlaps {
+    if shared < most { continue }
+    origin = @positions[slot]
+    similarity = terms.similarity(shared, paragraph.total, @totals[slot])
+    candidate = Candidate { at, origin, similarity, distance: (origin - expected).abs() }
+    if best is not some(it) or candidate.distance < it.distance { best = candidate }
   }
 
   best

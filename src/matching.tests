@@ -46,3 +46,44 @@ test "a heading is never matched to a requirement" {
   before = ["1 Fuel valve control", "1.1 It shall idle."]
   expect matched(before, ["1 Fuel valve control.", "2 It shall idle."]) == ["new", "1.1"]
 }
+
+test "a requirement that's split is found in each of its parts" {
+  before = [
+    "1 On overspeed the FADEC shall close the fuel valve, log a fault and light the warning lamp.",
+    "2 The pump shall deliver oil.",
+  ]
+
+  after = [
+    "1 On overspeed the FADEC shall close the fuel valve.",
+    "2 The pump shall deliver oil.",
+    "3 The FADEC shall log a fault.",
+    "4 The FADEC shall light the amber warning lamp.",
+    "5 The FADEC shall heat the inlet probe.",
+  ]
+
+  expect matched(before, after) == ["1", "2", "1", "1", "new"]
+}
+
+test "a split is found when its parts differ only in numbers" {
+  before = ["1 The FADEC shall limit N1 to 105 % and N2 to 102 %."]
+  after = ["1 The FADEC shall limit N1 to 105 %.", "2 The FADEC shall limit N2 to 102 %."]
+  expect matched(before, after) == ["1", "1"]
+}
+
+test "a split is found when no part is much like the whole" {
+  before = ["1 Record oil pressure, fuel flow, fan speed, exhaust heat and shaft vibration."]
+  after = [
+    "1 Oil pressure.", "2 Fuel flow.", "3 Fan speed.", "4 Exhaust heat.", "5 Shaft vibration.",
+  ]
+  expect matched(before, after) == ["1", "1", "1", "1", "1"]
+}
+
+test "a new requirement that echoes a changed one isn't a split" {
+  before = ["1 The FADEC shall close the fuel valve within 50 ms."]
+  after = [
+    "1 The FADEC shall close the fuel valve within 40 ms.",
+    "2 The FADEC shall test the fuel valve.",
+  ]
+
+  expect matched(before, after) == ["1", "new"]
+}
