@@ -8,6 +8,7 @@ data Marks {
   words: Int,          // its tokens, with each reference blanked out
   shape: Int?,         // the same with its numbers, units and negations blanked out too
   targets: List<Int>,  // the words of the paragraphs that it refers to
+  citers: List<Int>,   // the words of those that refer to it, sorted
   section: List<Int>,  // the words of the paragraphs above it in the outline
   previous: Int?,
   next: Int?,
@@ -22,8 +23,9 @@ pub fn find_origins(before: Edition, after: Edition) -> Origins {
     is_taken: List.filled(before.entries.size, false),
   }
 
-  pairing.pair_by(it => (it.words, it.section, it.targets, it.previous))
-  pairing.pair_by(it => (it.words, it.section, it.targets, it.next))
+  pairing.pair_by(it => (it.words, it.section, it.targets, it.citers, it.previous))
+  pairing.pair_by(it => (it.words, it.section, it.targets, it.citers, it.next))
+  pairing.pair_by(it => (it.words, it.section, it.targets, it.citers))
   pairing.pair_by(it => (it.words, it.section, it.targets))
   pairing.pair_by(it => (it.words, it.section))
 
@@ -71,13 +73,21 @@ fn marks_of(edition: Edition, edit ids: Map<Text, Int>) -> List<Marks> {
     )
   }
 
+  targets =
+    edition.entries.map(entry => entry.wording.filter_map(token => target_of(token, edition)))
+  var citers = List.filled(words.size, List<Int>())
+  for at, cited in targets {
+    for target in cited { citers[target].push(words[at]) }
+  }
+
   var all = List<Marks>()
   for at, entry in edition.entries {
     shape = blanked(entry.wording, token => token.kind is not :word | :symbol)
     all.push(Marks {
       words: words[at],
       shape: if entry.paragraph.is_heading { none } else { id_of("shape{shape}", edit ids) },
-      targets: entry.wording.filter_map(token => words[try target_of(token, edition)]),
+      targets: targets[at].map(target => words[target]),
+      citers: citers[at].sorted(),
       section: if entry.parent is some(parent) {
         all[parent].section + [words[parent]]
       } else {

@@ -1,0 +1,108 @@
+import random
+import ./matching
+import ./samples { edition_of }
+
+fn fates(before: [Str], after: [Str]) -> List<Fate> {
+  (old_edition, new_edition) = (edition_of(before), edition_of(after))
+  compare(old_edition, new_edition, matching.propose(old_edition, new_edition)).fates
+}
+
+test "each old paragraph is kept, changed, split or deleted" {
+  before = [
+    "1 The pump shall deliver oil.",
+    "2 The valve shall close in 50 ms.",
+    "3 The unit shall log a fault and light the lamp.",
+    "4 The probe shall be heated.",
+  ]
+
+  after = [
+    "1 The valve shall close in 50 s.",
+    "2 The unit shall log a fault.",
+    "3 The unit shall light the lamp.",
+    "4 The pump shall\ndeliver oil.",
+  ]
+
+  expect fates(before, after) == [:kept(3), :changed(0), :split([1, 2]), :deleted]
+}
+
+test "a reference is layout if it follows its paragraph, and content if it's turned to another" {
+  before = ["1 Run the pump.", "2 Stop the fan.", "3 Always test section 1."]
+  expect fates(before, ["4 Run the pump.", "5 Stop the fan.", "6 Always test section 4."])[2]
+    == :kept(2)
+  expect fates(before, ["4 Run the pump.", "5 Stop the fan.", "6 Always test section 5."])[2]
+    == :changed(2)
+}
+
+test "of two twins that are moved, the one that was cited still is" {
+  before = ["1 Always test section 2.", "2 Run the pump.", "3 Run the pump."]
+  after = ["1 Run the pump.", "2 Run the pump.", "3 Always test section 2."]
+  expect fates(before, after) == [:kept(2), :kept(1), :kept(0)]
+}
+
+type Subject = pump | valve | probe
+type Unit = ms | s | furlongs
+type Few = Int where 0 <= it <= 3
+
+// There are few values, so that paragraphs are often twins, and a limit often equals a paragraph's
+// number. `cites` is a position in the document.
+data Sentence { subject: Subject, is_negated: Bool, limit: Few, unit: Unit, cites: Few? }
+
+// Writes the sentences in this order. `number` gives the paragraph's number for a place in it.
+fn written(sentences: [Sentence], order: [Int], number: fn(Int) -> Text) -> Edition {
+  var document = ""
+  for place, at in order {
+    it = sentences[at]
+    verb = if it.is_negated { "shall not" } else { "shall" }
+    document.add("{number(place)} The {it.subject} {verb} act in {it.limit} {it.unit}")
+    if it.cites is some(cited) and order.find(cited) is some(cited_place) {
+      document.add(", as in section {number(cited_place)}")
+    }
+
+    document.add(".\n")
+  }
+
+  edition_of([document])
+}
+
+fn in_order(count: Int) -> List<Int> { List.filled_by(count, at => at) }
+
+test "renumbering alone keeps every paragraph" (first: Sentence, rest: List<Sentence>, gap: Few) {
+  sentences = [first] + rest
+  before = written(sentences, in_order(sentences.size), place => "{place + 1}")
+  after = written(sentences, in_order(sentences.size), place => "7.{place * (gap + 1) + 2}")
+  found = compare(before, after, matching.propose(before, after)).fates
+  expect found == List.filled_by(sentences.size, at => Fate.kept(at))
+}
+
+// If twins are reordered, it can be a guess which is which, and so whether a reference has followed
+// one. A wrong guess errs toward doubt, and a lead can correct it.
+fn cites_a_twin(sentences: [Sentence], at: Int) -> Bool {
+  cited = sentences.get(sentences[at].cites else return false) else return false
+  sentences.count(it => Sentence { ..it, cites: none } == Sentence { ..cited, cites: none }) > 1
+}
+
+test "moving paragraphs changes none of them" (first: Sentence, rest: List<Sentence>, seed: u32) {
+  sentences = [first] + rest
+  var order = in_order(sentences.size), rng = random.new(seed)
+  rng.shuffle(edit order)
+  before = written(sentences, in_order(sentences.size), place => "{place + 1}")
+  after = written(sentences, order, place => "{place + 1}")
+  for at, fate in compare(before, after, matching.propose(before, after)).fates {
+    expect fate is :kept(_) or (fate is :changed(_) and cites_a_twin(sentences, at))
+  }
+}
+
+test "whatever is matched, a paragraph that's kept has the same number, unit and negation" (
+  pairs: List<(Sentence, Sentence, Few?)>,
+) {
+  if pairs.is_empty() { return }
+  (olds, news) = (pairs.map(it => it.0), pairs.map(it => it.1))
+  origins: Origins = pairs.map(it => it.2.map(at => Size(at % pairs.size)))
+  before = written(olds, in_order(pairs.size), place => "{place + 1}")
+  after = written(news, in_order(pairs.size), place => "{place + 1}")
+  for old_at, fate in compare(before, after, origins).fates {
+    if fate is :kept(at) {
+      expect Sentence { ..olds[old_at], cites: none } == Sentence { ..news[at], cites: none }
+    }
+  }
+}
