@@ -3,13 +3,15 @@ import json
 import server/access_test { Customer }
 import server/request_search
 import server/scenarios
-import ./scenes { add_document, add_person, hire, signed_in, with_server }
+import ./scenes { add_document, add_person, hire, send_document, signed_in, with_server }
 
 // Sends a request that works to each route that the tests couldn't make one up for.
 fn set_up_group(name: Str) -> Customer {
   (lead, engineer) = (hire("{name}-lead", "lead"), hire(name, "engineer"))
   _ = add_person(signed_in("admin"), "{name}-admin", "admin")
-  _ = add_document(engineer, name.upper_ascii())
+  code = name.upper_ascii()
+  _ = add_document(engineer, code)
+  _ = send_document(engineer, code, ["1 The {name} shall run.", "2 It shall stop and cool."])
 
   spare_id = add_person(lead, "{name}-spare", "engineer").text_at("id")
   passwords = json.object()

@@ -26,3 +26,7 @@ pub fn hire(name: Str, role: Str) -> TestClient {
 pub fn add_document(client: TestClient, code: Str) -> Reply {
   client.post("/documents", json.object().put("code", code).put("title", "About {code}").finish())
 }
+
+pub fn send_document(client: TestClient, code: Str, lines: [Str]) -> Reply {
+  client.post("/documents/{code}/imports", lines.join("\n"), :text)
+}

@@ -1,6 +1,9 @@
 // The stored data, and the rules that every change to it has to pass.
+import json { Json }
 import server/saved_state { Tx }
 import server/store
+import ./edition { Origins }
+import ./outline { Paragraph }
 
 // A document's code, such as CRS. It begins the identifier of each of its requirements.
 pub type Code = Text
@@ -9,10 +12,40 @@ pub type Code = Text
 
 pub type Title = Text where 1 <= it.char_count() <= 200
 
-pub data Document { title: Title }
+// Who did something, and when.
+pub data Stamp { by: Text, at: Moment }
+pub Stamp is Json
 
-pub type State { pub documents: store.Table<Text, Document> = store.Table() }
+pub fn Stamp.of(tx: Tx) -> Stamp { Stamp { by: tx.user_id, at: tx.now } }
+
+// `import_id` is the import that was committed last.
+pub data Document { title: Title, import_id: Text? = none }
+
+pub data Import {
+  document: Text,
+  base: Text?,  // the import that `origins` has positions in
+  origins: Origins,
+  version: Int = 1,
+  uploaded: Stamp,
+}
+
+pub data ImportIndexes { document: store.Index<Text> }
+
+pub ImportIndexes is store.Indexes<Text, Import> {
+  fn add_keys(edit self, _id: Text, row: Import) { @document.add(row.document) }
+}
+
+pub type State {
+  pub documents: store.Table<Text, Document> = store.Table(),
+  pub imports: store.Table<Text, Import, store.InMemory, ImportIndexes> = store.Table(),
+  pub paragraphs: store.Table<(Text, Int), Paragraph> = store.Table(),  // by import and position
+}
+
 pub State is store.Tables
+
+pub fn State.paragraphs_of(self, import_id: Text?) -> List<Paragraph> {
+  @paragraphs.all().under(import_id else return []).values()
+}
 
 pub const database = saved_state.Database<State>.new()
 
@@ -23,10 +56,17 @@ pub State is saved_state.Stored {
 
   fn rules(before: State, after: State, edit tx: Tx) {
     // A new table won't compile until it's listed here.
-    State { documents } = after
+    State { documents, imports: _, paragraphs } = after
 
     documents_stay = documents.all_changes(before.documents, (_, _, new) => new is not none)
     tx.guard_rule("a document is never removed", documents_stay)
+
+    text_is_fixed = paragraphs.all_changes(
+      before.paragraphs,
+      ((id, _), was, now) => was is none or (now is none and not after.imports.has(id)),
+    )
+
+    tx.guard_rule("a paragraph stays as it was uploaded, while its import does", text_is_fixed)
 
     tx.guard_rule(
       "the documents are within their quota",

@@ -1,9 +1,20 @@
 // These tests break each rule in `State.rules` on purpose. The routes never do, so nothing else
 // would notice if a rule were weakened or removed.
 
+const stamp = Stamp { by: "ann", at: Moment.epoch() }
+const paragraph = Paragraph { number: "1", text: "It shall run." }
+
 fn sample_state() -> State {
   var state = State {}
   state.documents.put("CRS", Document { title: "Customer requirements" })
+  state.imports.put("draft", Import {
+    document: "CRS",
+    base: none,
+    origins: [none],
+    uploaded: stamp,
+  })
+
+  state.paragraphs.put(("draft", 0), paragraph)
   state
 }
 
@@ -24,4 +35,17 @@ test "there are at most 1,000 documents" {
   document = Document { title: "More" }
   expect is_allowed(1, state => for i in 1..1_000 { state.documents.put("D{i}", document) })
   expect not is_allowed(1, state => for i in 1..1_001 { state.documents.put("D{i}", document) })
+}
+
+test "a paragraph stays as it was uploaded, while its import does" {
+  expect not is_allowed(1, state => state.paragraphs.put(("draft", 0), Paragraph {
+    ..paragraph,
+    text: "No.",
+  }))
+
+  expect not is_allowed(1, state => state.paragraphs.remove(("draft", 0)))
+  expect is_allowed(0, state => {
+    state.paragraphs.remove(("draft", 0))
+    state.imports.remove("draft")
+  })
 }

@@ -1,0 +1,89 @@
+// The routes for imports. An import is a draft, which changes nothing until a lead commits it.
+import error
+import json { Json }
+import server/http { Created, Reply, Request, Response, SignedIn }
+import server/verbs { Verbs }
+import ./access
+import ./edition { Edition }
+import ./matching
+import ./outline { Fault, Paragraph }
+import ./state { database, Import, Stamp }
+
+// For the routes that work on a whole document.
+pub const heavy = http.Options { memory: 1 << 30, time_limit: 120s, cpu: 10s }
+
+pub fn add_routes(edit router: http.Router<Text>) {
+  router.read("GET /documents/:code/imports", list)
+  router.with(heavy, group => {
+    group.write("DELETE /imports/:id", discard)
+    group.with(http.Options { max_body: 4 << 20 }, uploads => {
+      uploads.write("POST /documents/:code/imports", upload)
+    })
+  })
+}
+
+data ImportView is Json { id: Text, document: Text, version: Int, uploaded: Stamp }
+
+fn view(id: Str, row: Import) -> ImportView {
+  ImportView { id, document: row.document, version: row.version, uploaded: row.uploaded }
+}
+
+data Imports is Json { imports: List<ImportView> }
+
+fn list(_: SignedIn<Text>, request: Request, code: Str) -> Imports {
+  database.read(request, state => {
+    _ = error.found(state.documents.get(code))
+    rows = state.imports.all_with_key(it => it.document, code)
+    Imports { imports: rows.to_list().map(((id, row)) => view(id, row)) }
+  })
+}
+
+// Matching takes a while, so it's done before the change. If another import is committed meanwhile,
+// this one is just outdated from the start.
+fn upload(caller: SignedIn<Text>, request: Request, code: Str, body: http.Body) -> Response {
+  (base, paragraphs, origins) = database.read(request, state => {
+    document = error.found(state.documents.get(code))
+    uploaded = read_document(body.bytes)
+    before = Edition(state.paragraphs_of(document.import_id))
+    (document.import_id, uploaded, matching.propose(before, Edition(uploaded)))
+  })
+
+  database.write(request, caller, (state, tx) => {
+    id = tx.new_id()
+    draft = Import { document: code, base, origins, uploaded: Stamp.of(tx) }
+    state.imports.insert(id, draft)
+    for at, paragraph in paragraphs { state.paragraphs.insert((id, at), paragraph) }
+    Created(view(id, draft)).respond()
+  })
+}
+
+fn read_document(bytes: [u8]) -> List<Paragraph> {
+  text = bytes.utf8() else fail error.new(422, "The document isn't UTF-8 text.", code: "not_text")
+  outline.read(text) catch e { fail refusal(e.line, e.fault) }
+}
+
+fn refusal(line: Int, fault: Fault) -> error.Error {
+  reason: error.Sentence = match fault {
+    :out_of_order =>
+      "The number on line {line} isn't above the last one. If it's an item of a list, indent it."
+    :no_text => "The paragraph on line {line} has no text."
+    :unnumbered_requirement => "Line {line} has a requirement, but comes before the first number."
+    :no_requirements => "The document has no numbered paragraphs."
+    :too_long => "Line {line} is past the limit of {outline.max_paragraphs} paragraphs."
+  }
+
+  error.new(422, reason, code: "{fault}")
+}
+
+fn discard(caller: SignedIn<Text>, request: Request, id: Str) -> Response {
+  database.write(request, caller, (state, tx) => {
+    draft = error.found(state.imports.get(id))
+    if not access.may_discard(tx, draft.uploaded.by) {
+      fail error.forbidden("Only a lead may discard someone else's import.")
+    }
+
+    state.imports.remove(id)
+    _ = state.paragraphs.remove_range(:under(id))
+    http.empty(204)
+  })
+}
