@@ -3,11 +3,13 @@ import error
 import json { Json }
 import server/http { Created, Reply, Request, Response, SignedIn }
 import server/verbs { Verbs }
-import ./access
+import ./access { Lead }
+import ./baseline
+import ./comparison
 import ./edition { Edition }
 import ./matching
 import ./outline { Fault, Paragraph }
-import ./state { database, Import, Stamp }
+import ./state { database, Import, Stamp, State }
 
 // For the routes that work on a whole document.
 pub const heavy = http.Options { memory: 1 << 30, time_limit: 120s, cpu: 10s }
@@ -15,6 +17,7 @@ pub const heavy = http.Options { memory: 1 << 30, time_limit: 120s, cpu: 10s }
 pub fn add_routes(edit router: http.Router<Text>) {
   router.read("GET /documents/:code/imports", list)
   router.with(heavy, group => {
+    group.write("POST /imports/:id/commit", commit)
     group.write("DELETE /imports/:id", discard)
     group.with(http.Options { max_body: 4 << 20 }, uploads => {
       uploads.write("POST /documents/:code/imports", upload)
@@ -22,10 +25,34 @@ pub fn add_routes(edit router: http.Router<Text>) {
   })
 }
 
-data ImportView is Json { id: Text, document: Text, version: Int, uploaded: Stamp }
+// A draft is outdated once another import of its document is committed.
+type Status = draft | outdated | committed
 
-fn view(id: Str, row: Import) -> ImportView {
-  ImportView { id, document: row.document, version: row.version, uploaded: row.uploaded }
+fn status_of(state: State, row: Import) -> Status {
+  if row.commit is not none { return :committed }
+  if state.documents.get(row.document)?.import_id == row.base { :draft } else { :outdated }
+}
+
+data ImportView is Json {
+  id: Text,
+  document: Text,
+  status: Status,
+  version: Int,
+  uploaded: Stamp,
+  committed: Stamp?,
+  baseline: Int?,
+}
+
+fn view(state: State, id: Str, row: Import) -> ImportView {
+  ImportView {
+    id,
+    document: row.document,
+    status: status_of(state, row),
+    version: row.version,
+    uploaded: row.uploaded,
+    committed: row.commit?.stamp,
+    baseline: row.commit?.baseline,
+  }
 }
 
 data Imports is Json { imports: List<ImportView> }
@@ -34,7 +61,7 @@ fn list(_: SignedIn<Text>, request: Request, code: Str) -> Imports {
   database.read(request, state => {
     _ = error.found(state.documents.get(code))
     rows = state.imports.all_with_key(it => it.document, code)
-    Imports { imports: rows.to_list().map(((id, row)) => view(id, row)) }
+    Imports { imports: rows.to_list().map(((id, row)) => view(state, id, row)) }
   })
 }
 
@@ -53,7 +80,7 @@ fn upload(caller: SignedIn<Text>, request: Request, code: Str, body: http.Body) 
     draft = Import { document: code, base, origins, uploaded: Stamp.of(tx) }
     state.imports.insert(id, draft)
     for at, paragraph in paragraphs { state.paragraphs.insert((id, at), paragraph) }
-    Created(view(id, draft)).respond()
+    Created(view(state, id, draft)).respond()
   })
 }
 
@@ -75,9 +102,52 @@ fn refusal(line: Int, fault: Fault) -> error.Error {
   error.new(422, reason, code: "{fault}")
 }
 
+fn editions(state: State, id: Str, row: Import) -> (Edition, Edition) {
+  (Edition(state.paragraphs_of(row.base)), Edition(state.paragraphs_of(id)))
+}
+
+fn already_committed() -> error.Error {
+  error.conflict("This import has been committed.", code: "committed")
+}
+
+// Fails unless the import is a current draft, whose matches are the version that the caller saw.
+fn check_draft(state: State, row: Import, version: Int) {
+  match status_of(state, row) {
+    :committed => fail already_committed()
+    :outdated =>
+      fail error.conflict("The document has changed since. Upload it again.", code: "outdated")
+    :draft => {}
+  }
+
+  if row.version != version {
+    fail error.conflict("The matches are at version {row.version}.", code: "wrong_version")
+  }
+}
+
+data Confirmation is Json { version: Int }
+
+// The comparison is made before the change, which then checks that it was of the same version. The
+// refusals wait for the change too, so that a repeat of a request that succeeded gets its reply.
+fn commit(caller: Lead, request: Request, id: Str, seen: Confirmation) -> Response {
+  (compared_version, fates) = database.read(request, state => {
+    row = error.found(state.imports.get(id))
+    (before, after) = editions(state, id, row)
+    (row.version, comparison.compare(before, after, row.origins).fates)
+  })
+
+  database.write(request, caller, (state, tx) => {
+    row = error.found(state.imports.get(id))
+    check_draft(state, row, seen.version)
+    check_draft(state, row, compared_version)
+    baseline.commit(edit state, id, fates, Stamp.of(tx))
+    http.json_of(200, view(state, id, error.found(state.imports.get(id))))
+  })
+}
+
 fn discard(caller: SignedIn<Text>, request: Request, id: Str) -> Response {
   database.write(request, caller, (state, tx) => {
     draft = error.found(state.imports.get(id))
+    if draft.commit is not none { fail already_committed() }
     if not access.may_discard(tx, draft.uploaded.by) {
       fail error.forbidden("Only a lead may discard someone else's import.")
     }

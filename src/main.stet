@@ -13,12 +13,14 @@ import ./access { Role }
 import ./accounts
 import ./documents
 import ./imports
+import ./requirements
 import ./state { database }
 
 fn add_routes(edit router: http.Router<Text>) {
   accounts.add_routes(edit router)
   documents.add_routes(edit router)
   imports.add_routes(edit router)
+  requirements.add_routes(edit router)
   router.health("/healthz", () => true)
 }
 

@@ -3,7 +3,7 @@ import json
 import server/access_test { Customer }
 import server/request_search
 import server/scenarios
-import ./scenes { add_document, add_person, hire, send_document, signed_in, with_server }
+import ./scenes { add_document, add_person, hire, publish, send_document, signed_in, with_server }
 
 // Sends a request that works to each route that the tests couldn't make one up for.
 fn set_up_group(name: Str) -> Customer {
@@ -11,7 +11,12 @@ fn set_up_group(name: Str) -> Customer {
   _ = add_person(signed_in("admin"), "{name}-admin", "admin")
   code = name.upper_ascii()
   _ = add_document(engineer, code)
-  _ = send_document(engineer, code, ["1 The {name} shall run.", "2 It shall stop and cool."])
+  _ = publish(lead, code, ["1 The {name} shall run.", "2 It shall stop and cool.", "3 Log it."])
+  _ = send_document(engineer, code, [
+    "1 The {name} shall not run.",
+    "2 It shall stop.",
+    "3 It shall cool.",
+  ])
 
   spare_id = add_person(lead, "{name}-spare", "engineer").text_at("id")
   passwords = json.object()
@@ -23,7 +28,11 @@ fn set_up_group(name: Str) -> Customer {
 
   Customer {
     people: [lead, engineer],
-    refused: [(engineer, "POST DELETE /people/*"), (dismissed, "/* except /login /healthz")],
+    refused: [
+      (engineer, "POST DELETE /people/*"),
+      (engineer, "POST /imports/:id/commit"),
+      (dismissed, "/* except /login /healthz"),
+    ],
   }
 }
 

@@ -30,3 +30,14 @@ pub fn add_document(client: TestClient, code: Str) -> Reply {
 pub fn send_document(client: TestClient, code: Str, lines: [Str]) -> Reply {
   client.post("/documents/{code}/imports", lines.join("\n"), :text)
 }
+
+pub fn commit_import(lead: TestClient, id: Str, version: Int = 1) -> Reply {
+  lead.post("/imports/{id}/commit", json.object().put("version", version).finish())
+}
+
+// Uploads a document, and commits it as it was matched.
+pub fn publish(lead: TestClient, code: Str, lines: [Str]) -> Reply {
+  reply = commit_import(lead, send_document(lead, code, lines).text_at("id"))
+  expect reply.status() == 200
+  reply
+}

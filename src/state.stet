@@ -2,8 +2,10 @@
 import json { Json }
 import server/saved_state { Tx }
 import server/store
+import ./access
 import ./edition { Origins }
 import ./outline { Paragraph }
+import ./requirement { Place, Requirement }
 
 // A document's code, such as CRS. It begins the identifier of each of its requirements.
 pub type Code = Text
@@ -19,7 +21,10 @@ pub Stamp is Json
 pub fn Stamp.of(tx: Tx) -> Stamp { Stamp { by: tx.user_id, at: tx.now } }
 
 // `import_id` is the import that was committed last.
-pub data Document { title: Title, import_id: Text? = none }
+pub data Document { title: Title, import_id: Text? = none, last_serial: Int = 0 }
+
+// `ids` has the requirement that each paragraph is, or none for a heading.
+pub data Commit { baseline: Int, stamp: Stamp, ids: List<Text?> }
 
 pub data Import {
   document: Text,
@@ -27,6 +32,7 @@ pub data Import {
   origins: Origins,
   version: Int = 1,
   uploaded: Stamp,
+  commit: Commit? = none,
 }
 
 pub data ImportIndexes { document: store.Index<Text> }
@@ -36,15 +42,32 @@ pub ImportIndexes is store.Indexes<Text, Import> {
 }
 
 pub type State {
+  pub baseline: Int = 0,  // the latest
   pub documents: store.Table<Text, Document> = store.Table(),
   pub imports: store.Table<Text, Import, store.InMemory, ImportIndexes> = store.Table(),
   pub paragraphs: store.Table<(Text, Int), Paragraph> = store.Table(),  // by import and position
+  pub requirements: store.Table<Text, Requirement> = store.Table(),
 }
 
 pub State is store.Tables
 
 pub fn State.paragraphs_of(self, import_id: Text?) -> List<Paragraph> {
   @paragraphs.all().under(import_id else return []).values()
+}
+
+// The requirement that each of a committed import's paragraphs is.
+pub fn State.ids_in(self, import_id: Text?) -> List<Text?> {
+  row = @imports.get(import_id else return [])
+  row?.commit?.ids else panic("a committed import is never changed")
+}
+
+pub fn State.paragraph(self, place: Place) -> Paragraph {
+  @paragraphs.get((place.import_id, place.position)) else panic("a paragraph stays with its import")
+}
+
+// For an identifier that's stored in another row.
+pub fn State.requirement(self, id: Str) -> Requirement {
+  @requirements.get(id) else panic("a requirement is never removed")
 }
 
 pub const database = saved_state.Database<State>.new()
@@ -56,7 +79,23 @@ pub State is saved_state.Stored {
 
   fn rules(before: State, after: State, edit tx: Tx) {
     // A new table won't compile until it's listed here.
-    State { documents, imports: _, paragraphs } = after
+    State { baseline, documents, imports, paragraphs, requirements } = after
+
+    ids_stay_taken = requirements.all_changes(before.requirements, (_, was, now) => {
+      earlier = was else return true
+      now is some(later)
+        and (not earlier.is_deleted or (later.is_deleted and later.place == earlier.place))
+    })
+
+    tx.guard_rule("a requirement's identifier is never freed or used again", ids_stay_taken)
+
+    is_commit = baseline == before.baseline + 1 and access.is_lead(tx)
+    is_untouched = baseline == before.baseline
+      and requirements.all_changes(before.requirements, (_, _, _) => false)
+    tx.guard_rule("requirements only change in a lead's commit", is_commit or is_untouched)
+
+    commits_are_fixed = imports.all_old_rows(before.imports, row => row.commit is none)
+    tx.guard_rule("a committed import is never changed", commits_are_fixed)
 
     documents_stay = documents.all_changes(before.documents, (_, _, new) => new is not none)
     tx.guard_rule("a document is never removed", documents_stay)

@@ -3,6 +3,7 @@
 
 const stamp = Stamp { by: "ann", at: Moment.epoch() }
 const paragraph = Paragraph { number: "1", text: "It shall run." }
+const live = Requirement.added("CRS-1", Place { import_id: "first", position: 0 }, 1)
 
 fn sample_state() -> State {
   var state = State {}
@@ -15,6 +16,19 @@ fn sample_state() -> State {
   })
 
   state.paragraphs.put(("draft", 0), paragraph)
+
+  state.baseline = 1
+  commit = Commit { baseline: 1, stamp, ids: [] }
+  state.imports.put("first", Import {
+    document: "CRS",
+    base: none,
+    origins: [],
+    uploaded: stamp,
+    commit,
+  })
+
+  state.requirements.put("CRS-1", live)
+  state.requirements.put("CRS-2", Requirement { ..live, is_deleted: true })
   state
 }
 
@@ -48,4 +62,31 @@ test "a paragraph stays as it was uploaded, while its import does" {
     state.paragraphs.remove(("draft", 0))
     state.imports.remove("draft")
   })
+}
+
+fn is_allowed_in_commit(make_edit: fn(edit State)) -> Bool {
+  is_allowed(1, state => {
+    state.baseline += 1
+    make_edit(edit state)
+  })
+}
+
+test "a requirement's identifier is never freed or used again" {
+  expect is_allowed_in_commit(state => state.requirements.put("CRS-1", Requirement {
+    ..live,
+    is_deleted: true,
+  }))
+
+  expect not is_allowed_in_commit(state => state.requirements.remove(each("CRS-1", "CRS-2")))
+  expect not is_allowed_in_commit(state => state.requirements.put("CRS-2", live))
+}
+
+test "requirements only change in a lead's commit" {
+  expect not is_allowed(0, state => state.baseline += 1)
+  expect not is_allowed(1, state => state.baseline -= 1)
+  expect not is_allowed(1, state => state.requirements.put("CRS-3", live))
+}
+
+test "a committed import is never changed" {
+  expect not is_allowed_in_commit(state => state.imports.remove("first"))
 }

@@ -1,0 +1,37 @@
+// A requirement, and what a new baseline does to it. Baselines are numbered across all documents,
+// one for each commit.
+import ./comparison { Fate }
+
+// Where a requirement's current wording is.
+pub data Place { import_id: Text, position: Size }
+
+// Evidence from before `baseline` is doubtful, because of what happened to the requirement
+// `source`.
+pub data Doubt { baseline: Int, source: Text }
+
+// The row of a deleted requirement is kept, so that its identifier stays taken.
+pub data Requirement {
+  place: Place,
+  changed_in: Int,  // the baseline that last added, changed or deleted this requirement
+  doubt: Doubt,     // the same for this one or any above it
+  is_deleted: Bool = false,
+  split_from: Text? = none,
+  split_into: List<Text> = [],
+}
+
+pub fn Requirement.added(id: Str, take place: Place, baseline: Int) -> Requirement {
+  Requirement { place, changed_in: baseline, doubt: Doubt { baseline, source: id } }
+}
+
+// A requirement that's split is deleted, and each of its parts is a new one.
+pub fn Requirement.revise(edit self, id: Str, fate: Fate, import_id: Str, baseline: Int) {
+  match fate {
+    :kept(position) | :changed(position) => @place = Place { import_id, position }
+    :split(_) | :deleted => @is_deleted = true
+  }
+
+  if fate is not :kept(_) {
+    @changed_in = baseline
+    @doubt = Doubt { baseline, source: id }
+  }
+}
