@@ -1,5 +1,6 @@
 // The routes for imports. An import is a draft, which changes nothing until a lead commits it.
 import error
+import format
 import json { Json }
 import server/http { Created, Reply, Request, Response, SignedIn }
 import server/verbs { Verbs }
@@ -9,6 +10,7 @@ import ./comparison
 import ./edition { Edition }
 import ./matching
 import ./outline { Fault, Paragraph }
+import ./report { Report }
 import ./state { database, Import, Stamp, State }
 
 // For the routes that work on a whole document.
@@ -17,6 +19,7 @@ pub const heavy = http.Options { memory: 1 << 30, time_limit: 120s, cpu: 10s }
 pub fn add_routes(edit router: http.Router<Text>) {
   router.read("GET /documents/:code/imports", list)
   router.with(heavy, group => {
+    group.read("GET /imports/:id", show)
     group.write("POST /imports/:id/commit", commit)
     group.write("DELETE /imports/:id", discard)
     group.with(http.Options { max_body: 4 << 20 }, uploads => {
@@ -104,6 +107,22 @@ fn refusal(line: Int, fault: Fault) -> error.Error {
 
 fn editions(state: State, id: Str, row: Import) -> (Edition, Edition) {
   (Edition(state.paragraphs_of(row.base)), Edition(state.paragraphs_of(id)))
+}
+
+data Review is Json { summary: format.Flat<ImportView>, report: format.Flat<Report> }
+
+fn show(_: SignedIn<Text>, request: Request, id: Str) -> Review {
+  database.read(request, state => {
+    row = error.found(state.imports.get(id))
+    (before, after) = editions(state, id, row)
+    found = comparison.compare(before, after, row.origins)
+    Review {
+      summary: format.Flat(view(state, id, row)),
+      report: format.Flat(
+        report.describe(before, after, row.origins, found, state.ids_in(row.base))
+      ),
+    }
+  })
 }
 
 fn already_committed() -> error.Error {

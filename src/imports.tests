@@ -1,5 +1,5 @@
 import server/scenarios { kill, start }
-import ./scenes { add_document, hire, send_document, with_server }
+import ./scenes { add_document, commit_import, hire, publish, send_document, with_server }
 
 test "an upload is kept as a draft, which its author or a lead may discard" with scenarios {
   with_server(() => {
@@ -30,5 +30,25 @@ test "a document that can't be read is refused, with the line" with scenarios {
     expect send_document(emil, "CRS", [""]).text_at("error") == "no_requirements"
     expect emil.call_with_bytes("POST", "/documents/CRS/imports", [0xff]).text_at("error")
       == "not_text"
+  })
+}
+
+test "an import shows its matches, before and after it's committed" with scenarios {
+  with_server(() => {
+    lena = hire("lena", "lead")
+    _ = add_document(lena, "CRS")
+    _ = publish(lena, "CRS", ["1 It shall trip in 50 ms."])
+    id = send_document(lena, "CRS", ["1 Log faults.", "2 It shall trip in 50 s."]).text_at("id")
+
+    draft = lena.get("/imports/{id}")
+    expect draft.text_at("status") == "draft" and draft.text_at("added.0.text") == "Log faults."
+    expect draft.text_at("matches.0.requirement") == "CRS-1"
+    expect draft.json_at("matches.0.differences")
+      == `[{"kind":"unit","before":["ms"],"after":["s"]}]`
+
+    _ = commit_import(lena, id)
+    committed = lena.get("/imports/{id}")
+    expect committed.text_at("status") == "committed"
+    expect committed.json_at("matches") == draft.json_at("matches")
   })
 }

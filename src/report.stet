@@ -1,0 +1,122 @@
+// Describes an import's matches, for the lead who has to confirm them.
+import json { Json }
+import ./comparison { Comparison, Fate }
+import ./edition { Edition, Entry, Origins }
+import ./wording { Difference }
+
+pub type Change = unchanged | layout | content | split | deleted
+
+pub data Passage { number: Text, text: Text }
+
+// What became of one requirement.
+pub data Match {
+  requirement: Text,
+  change: Change,
+  before: Passage,
+  after: List<Passage>,
+  is_moved: Bool,
+  is_ambiguous: Bool,  // another paragraph has the same words, so the two may be mixed up
+  differences: List<Difference>,
+  stale_references: List<Text>,
+}
+
+pub data Report { counts: Map<Text, Int>, matches: List<Match>, added: List<Passage> }
+pub Report is Json
+
+// `ids` has the requirement that each old paragraph is.
+pub fn describe(
+  before: Edition,
+  after: Edition,
+  origins: Origins,
+  found: Comparison,
+  ids: [Text?],
+) -> Report {
+  in_order = longest_rising_run(origins.filter_map(origin => origin))
+  twins = twins_in(before).union(twins_in(after))
+
+  var matches = List<Match>()
+  for at, fate in found.fates {
+    requirement = ids[at] else continue
+    was = before.entries[at]
+    successors = fate.successors().map(position => after.entries[position])
+    now = successors.flat_map(entry => entry.wording)
+    is_moved =
+      successors is [entry] and (not in_order.has(at) or has_other_parent(was, entry, origins))
+    matches.push(Match {
+      requirement,
+      change: change_of(
+        fate,
+        is_moved or successors.any(entry => entry.paragraph != was.paragraph),
+      ),
+      before: passage(was),
+      after: successors.map(entry => passage(entry)),
+      is_moved,
+      is_ambiguous: twins.has(words_of(was)),
+      differences: if fate is :changed(_) | :split(_) {
+        wording.differences(was.wording, now)
+      } else {
+        []
+      },
+      stale_references: if fate is :kept(_) {
+        wording.stale_references(was.wording, now, found.renumbering)
+      } else {
+        []
+      },
+    })
+  }
+
+  var added = List<Passage>()
+  for at, entry in after.entries {
+    if origins[at] is none and not entry.paragraph.is_heading { added.push(passage(entry)) }
+  }
+
+  var counts =
+    Map.of(Change.all, change => (copy change.name, matches.count(it => it.change == change)))
+  counts["added"] = added.size
+  Report { counts, matches, added }
+}
+
+table change_of(fate: Fate, looks_different: Bool) -> Change {
+  :kept(_)    | false => :unchanged
+  :kept(_)    | true  => :layout
+  :changed(_) | _     => :content
+  :split(_)   | _     => :split
+  :deleted    | _     => :deleted
+}
+
+fn passage(entry: Entry) -> Passage {
+  Passage { number: entry.paragraph.number, text: entry.paragraph.text }
+}
+
+// A new heading may just be the old one renamed, so only one that's known counts.
+fn has_other_parent(was: Entry, now: Entry, origins: Origins) -> Bool {
+  now.parent is some(parent) and origins[parent] is some(origin) and was.parent != origin
+}
+
+fn words_of(entry: Entry) -> Text { entry.wording.map(token => token.text).join(" ") }
+
+fn twins_in(edition: Edition) -> Set<Text> {
+  var counts = Map<Text, Int>()
+  for entry in edition.entries { counts.increment(words_of(entry)) }
+  Set.of(counts.filter((_, count) => count > 1).keys())
+}
+
+// The most positions that are still in their old order. The others have moved.
+fn longest_rising_run(positions: [Size]) -> Set<Size> {
+  var ends = List<Size>()  // for each length, the lowest position that ends a run of that length
+  var previous = Map<Size, Size?>()
+  for position in positions {
+    if previous.has(position) { continue }  // a later part of a split
+    length = ends.partition_point(end => end < position)
+    previous[position] = ends.get(length - 1)
+    if length == ends.size { ends.push(position) } else { ends[length] = position }
+  }
+
+  var run = Set<Size>(), next = ends.last()
+  while next is some(position) {
+    run.add(position)
+    next = previous.get(position) else panic("each position in a run has been seen")
+  }
+
+  run
+}

@@ -1,0 +1,49 @@
+import ./matching
+import ./samples { edition_of }
+
+// Each old requirement's identifier is its number.
+fn report_on(old_lines: [Str], new_lines: [Str]) -> Report {
+  (before, after) = (edition_of(old_lines), edition_of(new_lines))
+  origins = matching.propose(before, after)
+  ids: List<Text?> =
+    before.entries.map(it => if it.paragraph.is_heading { none } else { some(it.paragraph.number) })
+  describe(before, after, origins, comparison.compare(before, after, origins), ids)
+}
+
+fn moved(report: Report) -> List<Text> {
+  report.matches.filter(it => it.is_moved).map(it => it.requirement)
+}
+
+test "layout is told from content, and the facts that changed are listed" {
+  report = report_on(
+    ["1 Run the pump.", "2 Heat the probe.", "3 Close the valve in 50 ms.", "4 Fire the igniter."],
+    ["1 Run the pump.", "2 Log faults.", "3 Heat the probe.", "4 Close the valve in 40 ms."],
+  )
+
+  expect report.matches.map(it => it.change) == [:unchanged, :layout, :content, :deleted]
+  expect report.matches[2].differences
+    == [Difference { kind: :number, before: ["50"], after: ["40"] }]
+  expect report.added == [Passage { number: "2", text: "Log faults." }]
+  expect json.encode(report.counts)
+    == `{"unchanged":1,"layout":1,"content":1,"split":0,"deleted":1,"added":1}`
+  expect moved(report) == []
+}
+
+test "only the paragraph that jumped the others has moved" {
+  before = ["1 Run.", "2 Stop.", "3 Idle.", "4 Cool."]
+  expect moved(report_on(before, ["1 Stop.", "2 Idle.", "3 Cool.", "4 Run."])) == ["1"]
+  expect moved(report_on(before, ["1 Cool.", "2 Run.", "3 Stop.", "4 Idle."])) == ["4"]
+}
+
+test "a paragraph under another heading has moved, but not one whose heading was renamed" {
+  before = ["1 Fuel", "1.1 Run.", "2 Oil", "2.1 Idle.", "2.2 Cool."]
+  after = ["1 Fuel", "1.1 Run.", "1.2 Idle.", "2 Lubrication", "2.1 Cool."]
+  expect moved(report_on(before, after)) == ["2.1"]
+}
+
+test "twins and forgotten references are pointed out" {
+  report =
+    report_on(["1 Run.", "2 Run.", "3 Test section 1."], ["2 Run.", "3 Run.", "4 Test section 1."])
+  expect report.matches.map(it => it.is_ambiguous) == [true, true, false]
+  expect report.matches[2].change == :layout and report.matches[2].stale_references == ["1"]
+}
