@@ -20,6 +20,7 @@ pub fn add_routes(edit router: http.Router<Text>) {
   router.read("GET /documents/:code/imports", list)
   router.with(heavy, group => {
     group.read("GET /imports/:id", show)
+    group.write("PUT /imports/:id/matches/:requirement", correct)
     group.write("POST /imports/:id/commit", commit)
     group.write("DELETE /imports/:id", discard)
     group.with(http.Options { max_body: 4 << 20 }, uploads => {
@@ -140,6 +141,58 @@ fn check_draft(state: State, row: Import, version: Int) {
 
   if row.version != version {
     fail error.conflict("The matches are at version {row.version}.", code: "wrong_version")
+  }
+}
+
+// `paragraphs` has the numbers of those that the requirement has become: one for a match, several
+// for a split, and none if it's deleted.
+data Correction is Json { version: Int, paragraphs: List<Text> }
+
+fn correct(
+  caller: Lead,
+  request: Request,
+  id: Str,
+  requirement: Str,
+  correction: Correction,
+) -> Response {
+  database.write(request, caller, (state, _) => {
+    var row = error.found(state.imports.get(id))
+    check_draft(state, row, correction.version)
+    origin = error.found(state.ids_in(row.base).find_where(it => it == requirement))
+    positions = positions_of(correction.paragraphs, state.paragraphs_of(id))
+    reassign(edit row.origins, origin, positions)
+    row.version += 1
+    state.imports.put(id, row)
+    http.json_of(200, view(state, id, row))
+  })
+}
+
+fn positions_of(numbers: [Text], paragraphs: [Paragraph]) -> Set<Size> {
+  wanted = Set.of(numbers)
+  var positions = Set<Size>()
+  for at, paragraph in paragraphs {
+    if wanted.has(paragraph.number) and not paragraph.is_heading { positions.add(at) }
+  }
+
+  if positions.size != wanted.size {
+    fail error.new(
+      422,
+      "A number is a heading's, or isn't in this import.",
+      code: "no_such_paragraph",
+    )
+  }
+
+  positions
+}
+
+// The paragraphs are taken from whatever they were matched to, and the origin's others become new.
+fn reassign(edit origins: [Size?], origin: Size, positions: Set<Size>) {
+  for at in 0..origins.size {
+    if positions.has(at) {
+      origins[at] = origin
+    } else if origins[at] == origin {
+      origins[at] = none
+    }
   }
 }
 

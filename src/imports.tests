@@ -1,5 +1,8 @@
+import tasks
 import server/scenarios { kill, start }
-import ./scenes { add_document, commit_import, hire, publish, send_document, with_server }
+import ./scenes {
+  add_document, commit_import, correct_match, hire, publish, send_document, with_server,
+}
 
 test "an upload is kept as a draft, which its author or a lead may discard" with scenarios {
   with_server(() => {
@@ -50,5 +53,57 @@ test "an import shows its matches, before and after it's committed" with scenari
     committed = lena.get("/imports/{id}")
     expect committed.text_at("status") == "committed"
     expect committed.json_at("matches") == draft.json_at("matches")
+  })
+}
+
+test "a lead corrects matches, and the wording still decides what has changed" with scenarios {
+  with_server(() => {
+    (emil, lena) = (hire("emil", "engineer"), hire("lena", "lead"))
+    _ = add_document(lena, "CRS")
+    _ = publish(lena, "CRS", ["1 Run the pump.", "2 Heat the probe."])
+    lines = ["1 All", "1.1 Deliver oil.", "1.2 Heat the probe."]
+    id = send_document(emil, "CRS", lines).text_at("id")
+    expect lena.get("/imports/{id}").text_at("matches.0.change") == "deleted"
+
+    expect correct_match(emil, id, "CRS-1", 1, ["1.1"]).status() == 403
+    expect correct_match(lena, id, "CRS-9", 1, ["1.1"]).status() == 404
+    for number in ["1", "9"] {
+      expect correct_match(lena, id, "CRS-1", 1, [number]).status() == 422
+    }
+
+    expect correct_match(lena, id, "CRS-1", 1, ["1.1", "1.2"]).int_at("version") == 2
+    split = lena.get("/imports/{id}")
+    expect split.text_at("matches.0.change") == "split"
+    expect split.text_at("matches.1.change") == "deleted"
+
+    _ = correct_match(lena, id, "CRS-1", 2, ["1.1"])
+    matched = lena.get("/imports/{id}")
+    expect matched.text_at("matches.0.change") == "content"
+    expect matched.text_at("added.0.number") == "1.2"
+
+    expect commit_import(lena, id, version: 3).status() == 200
+    expect lena.get("/requirements/CRS-1").text_at("requirement.text") == "Deliver oil."
+    expect correct_match(lena, id, "CRS-1", 3, []).text_at("error") == "committed"
+  })
+}
+
+test "a correction that races a commit never slips into it unseen" with scenarios {
+  with_server(() => {
+    (lena, lars) = (hire("lena", "lead"), hire("lars", "lead"))
+    _ = add_document(lena, "CRS")
+    _ = publish(lena, "CRS", ["1 Run the pump."])
+    id = send_document(lena, "CRS", ["2 Run the pump."]).text_at("id")
+    statuses = simulate(only: [], () => tasks.map_index(2, at => {
+      reply = if at == 0 {
+        commit_import(lena, id)
+      } else {
+        correct_match(lars, id, "CRS-1", 1, [])
+      }
+
+      reply.status()
+    }))
+
+    expect statuses.sorted() == [200, 409]
+    expect lena.get("/requirements/CRS-1").json_at("requirement.is_deleted") == "false"
   })
 }

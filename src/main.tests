@@ -3,7 +3,9 @@ import json
 import server/access_test { Customer }
 import server/request_search
 import server/scenarios
-import ./scenes { add_document, add_person, hire, publish, send_document, signed_in, with_server }
+import ./scenes {
+  add_document, add_person, correct_match, hire, publish, send_document, signed_in, with_server,
+}
 
 // Sends a request that works to each route that the tests couldn't make one up for.
 fn set_up_group(name: Str) -> Customer {
@@ -12,11 +14,13 @@ fn set_up_group(name: Str) -> Customer {
   code = name.upper_ascii()
   _ = add_document(engineer, code)
   _ = publish(lead, code, ["1 The {name} shall run.", "2 It shall stop and cool.", "3 Log it."])
-  _ = send_document(engineer, code, [
+  draft = send_document(engineer, code, [
     "1 The {name} shall not run.",
     "2 It shall stop.",
     "3 It shall cool.",
   ])
+
+  _ = correct_match(lead, draft.text_at("id"), "{code}-3", 1, [])
 
   spare_id = add_person(lead, "{name}-spare", "engineer").text_at("id")
   passwords = json.object()
@@ -30,7 +34,7 @@ fn set_up_group(name: Str) -> Customer {
     people: [lead, engineer],
     refused: [
       (engineer, "POST DELETE /people/*"),
-      (engineer, "POST /imports/:id/commit"),
+      (engineer, "POST PUT /imports/*"),
       (dismissed, "/* except /login /healthz"),
     ],
   }

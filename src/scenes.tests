@@ -41,3 +41,14 @@ pub fn publish(lead: TestClient, code: Str, lines: [Str]) -> Reply {
   expect reply.status() == 200
   reply
 }
+
+pub fn correct_match(
+  lead: TestClient,
+  id: Str,
+  requirement: Str,
+  version: Int,
+  numbers: [Str],
+) -> Reply {
+  correction = json.object().put("version", version).put("paragraphs", numbers.map(it => copy it))
+  lead.put("/imports/{id}/matches/{requirement}", correction.finish())
+}
