@@ -13,6 +13,7 @@ import ./access { Role }
 import ./accounts
 import ./documents
 import ./imports
+import ./links
 import ./requirements
 import ./state { database }
 
@@ -21,6 +22,7 @@ fn add_routes(edit router: http.Router<Text>) {
   documents.add_routes(edit router)
   imports.add_routes(edit router)
   requirements.add_routes(edit router)
+  links.add_routes(edit router)
   router.health("/healthz", () => true)
 }
 

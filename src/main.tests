@@ -4,7 +4,8 @@ import server/access_test { Customer }
 import server/request_search
 import server/scenarios
 import ./scenes {
-  add_document, add_person, correct_match, hire, publish, send_document, signed_in, with_server,
+  add_document, add_link, add_person, correct_match, hire, publish, send_document, signed_in,
+  with_server,
 }
 
 // Sends a request that works to each route that the tests couldn't make one up for.
@@ -13,14 +14,17 @@ fn set_up_group(name: Str) -> Customer {
   _ = add_person(signed_in("admin"), "{name}-admin", "admin")
   code = name.upper_ascii()
   _ = add_document(engineer, code)
-  _ = publish(lead, code, ["1 The {name} shall run.", "2 It shall stop and cool.", "3 Log it."])
+  first = publish(lead, code, ["1 The {name} shall run.", "2 It shall stop and cool.", "3 Log it."])
+  baseline = first.int_at("baseline")
+  _ = add_link(engineer, "{code}-1", "requirement/{code}-2", baseline)
+  _ = add_link(engineer, "{code}-2", "design/{name}", baseline)
   draft = send_document(engineer, code, [
     "1 The {name} shall not run.",
     "2 It shall stop.",
     "3 It shall cool.",
   ])
 
-  _ = correct_match(lead, draft.text_at("id"), "{code}-3", 1, [])
+  _ = correct_match(lead, draft.text_at("id"), "{code}-2", 1, ["2", "3"])
 
   spare_id = add_person(lead, "{name}-spare", "engineer").text_at("id")
   passwords = json.object()
@@ -35,6 +39,7 @@ fn set_up_group(name: Str) -> Customer {
     refused: [
       (engineer, "POST DELETE /people/*"),
       (engineer, "POST PUT /imports/*"),
+      (engineer, "DELETE /requirements/*"),
       (dismissed, "/* except /login /healthz"),
     ],
   }

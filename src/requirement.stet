@@ -1,5 +1,6 @@
 // A requirement, and what a new baseline does to it. Baselines are numbered across all documents,
 // one for each commit.
+import json { Json }
 import ./comparison { Fate }
 
 // Where a requirement's current wording is.
@@ -8,6 +9,7 @@ pub data Place { import_id: Text, position: Size }
 // Evidence from before `baseline` is doubtful, because of what happened to the requirement
 // `source`.
 pub data Doubt { baseline: Int, source: Text }
+pub Doubt is Json
 
 // The row of a deleted requirement is kept, so that its identifier stays taken.
 pub data Requirement {

@@ -4,6 +4,7 @@ import json { Json }
 import server/http { Request, SignedIn }
 import server/verbs { Verbs }
 import ./imports
+import ./links { LinkView }
 import ./requirement { Requirement }
 import ./state { database, State }
 
@@ -49,11 +50,21 @@ fn list(_: SignedIn<Text>, request: Request, code: Str) -> Listing {
   })
 }
 
-data Detail is Json { baseline: Int, requirement: Summary }
+data Detail is Json {
+  baseline: Int,
+  requirement: Summary,
+  above: List<LinkView>,
+  beneath: List<LinkView>,
+}
 
 fn show(_: SignedIn<Text>, request: Request, id: Str) -> Detail {
   database.read(request, state => {
     row = error.found(state.requirements.get(id))
-    Detail { baseline: state.baseline, requirement: summary(state, id, row) }
+    Detail {
+      baseline: state.baseline,
+      requirement: summary(state, id, row),
+      above: state.links_above(:requirement, id).map(link => links.view(state, link)),
+      beneath: state.links_beneath(id).map(link => links.view(state, link)),
+    }
   })
 }

@@ -52,3 +52,31 @@ pub fn correct_match(
   correction = json.object().put("version", version).put("paragraphs", numbers.map(it => copy it))
   lead.put("/imports/{id}/matches/{requirement}", correction.finish())
 }
+
+// Runs a scene with an engineer and a lead, at baseline 2.
+pub fn with_two_documents(scene: fn(TestClient, TestClient)) {
+  with_server(() => {
+    (engineer, lead) = (hire("emil", "engineer"), hire("lena", "lead"))
+    for code in ["CRS", "SW"] { _ = add_document(engineer, code) }
+    _ = publish(lead, "CRS", ["1 Close the valve in 50 ms.", "2 Heat the probe."])
+    _ = publish(lead, "SW", ["1 Poll the speed every 5 ms.", "2 Drive the solenoid."])
+    scene(engineer, lead)
+  })
+}
+
+// `lower` is a kind and a name, such as "design/D1".
+pub fn add_link(client: TestClient, upper: Str, lower: Str, baseline: Int) -> Reply {
+  client.put(
+    "/requirements/{upper}/links/{lower}",
+    json.object().put("baseline", baseline).finish(),
+  )
+}
+
+// The name and the standing of each link beneath a requirement.
+pub fn standings(client: TestClient, id: Str) -> List<Text> {
+  reply = client.get("/requirements/{id}")
+  List.filled_by(
+    reply.int_at("beneath.size"),
+    at => "{reply.text_at("beneath.{at}.name")} {reply.text_at("beneath.{at}.standing")}",
+  )
+}

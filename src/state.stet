@@ -4,6 +4,7 @@ import server/saved_state { Tx }
 import server/store
 import ./access
 import ./edition { Origins }
+import ./evidence { Support }
 import ./outline { Paragraph }
 import ./requirement { Place, Requirement }
 
@@ -13,6 +14,11 @@ pub type Code = Text
     "must be 1 to 16 capital letters or digits"
 
 pub type Title = Text where 1 <= it.char_count() <= 200
+
+// The group's own name for a design or a test, or a requirement's identifier.
+pub type Name = Text
+  where 1 <= it.size <= 100
+    and it.bytes.all(b => b.is_letter() or b.is_digit() or b is '-' | '_' | '.')
 
 // Who did something, and when.
 pub data Stamp { by: Text, at: Moment }
@@ -41,12 +47,37 @@ pub ImportIndexes is store.Indexes<Text, Import> {
   fn add_keys(edit self, _id: Text, row: Import) { @document.add(row.document) }
 }
 
+pub type LinkKind = design | requirement
+pub LinkKind is Json
+
+// A link's last review, and the baseline that it was made against.
+pub data Review { baseline: Int, stamp: Stamp }
+
+// `name` is beneath the requirement `upper`. This is a row of `State.links` along with its key.
+pub data Link { upper: Text, kind: LinkKind, name: Text, review: Review }
+
+pub type LinkKey = (Text, Text, Text)
+
+pub fn Link.key(self) -> LinkKey { (@upper, @kind.name, @name) }
+
+pub fn Link.of(key: LinkKey, review: Review) -> Link {
+  kind = LinkKind.from_name(key.1) else panic("a key is made from a kind")
+  Link { upper: key.0, kind, name: key.2, review }
+}
+
+pub data LinkIndexes { lower: store.Index<(Text, Text)> }
+
+pub LinkIndexes is store.Indexes<LinkKey, Review> {
+  fn add_keys(edit self, key: LinkKey, _review: Review) { @lower.add((key.1, key.2)) }
+}
+
 pub type State {
   pub baseline: Int = 0,  // the latest
   pub documents: store.Table<Text, Document> = store.Table(),
   pub imports: store.Table<Text, Import, store.InMemory, ImportIndexes> = store.Table(),
   pub paragraphs: store.Table<(Text, Int), Paragraph> = store.Table(),  // by import and position
   pub requirements: store.Table<Text, Requirement> = store.Table(),
+  pub links: store.Table<LinkKey, Review, store.InMemory, LinkIndexes> = store.Table(),
 }
 
 pub State is store.Tables
@@ -70,6 +101,25 @@ pub fn State.requirement(self, id: Str) -> Requirement {
   @requirements.get(id) else panic("a requirement is never removed")
 }
 
+pub fn State.links_beneath(self, id: Str) -> List<Link> {
+  @links.all().under(id).map(row => Link.of(row.key(), row.value()))
+}
+
+pub fn State.links_above(self, kind: LinkKind, name: Str) -> List<Link> {
+  @links.all_with_key(it => it.lower, (kind.name, name)).map(row => Link.of(row.key(), row.value()))
+}
+
+pub fn State.requirements_beneath(self, id: Str) -> List<Text> {
+  @links.all().under((id, LinkKind.requirement.name)).keys().map(key => key.2)
+}
+
+pub fn State.support(self, link: Link) -> Support {
+  match link.kind {
+    :design => :design(link.review.baseline)
+    :requirement => :requirement(link.review.baseline, link.name, @requirement(link.name))
+  }
+}
+
 pub const database = saved_state.Database<State>.new()
 
 const max_documents = 1_000
@@ -79,7 +129,7 @@ pub State is saved_state.Stored {
 
   fn rules(before: State, after: State, edit tx: Tx) {
     // A new table won't compile until it's listed here.
-    State { baseline, documents, imports, paragraphs, requirements } = after
+    State { baseline, documents, imports, paragraphs, requirements, links } = after
 
     ids_stay_taken = requirements.all_changes(before.requirements, (_, was, now) => {
       earlier = was else return true
@@ -93,6 +143,10 @@ pub State is saved_state.Stored {
     is_untouched = baseline == before.baseline
       and requirements.all_changes(before.requirements, (_, _, _) => false)
     tx.guard_rule("requirements only change in a lead's commit", is_commit or is_untouched)
+
+    reviews_are_past =
+      links.all_new_values(before.links, review => review.baseline, it => it <= baseline)
+    tx.guard_rule("a review is never of a future baseline", reviews_are_past)
 
     commits_are_fixed = imports.all_old_rows(before.imports, row => row.commit is none)
     tx.guard_rule("a committed import is never changed", commits_are_fixed)

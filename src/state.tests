@@ -90,3 +90,9 @@ test "requirements only change in a lead's commit" {
 test "a committed import is never changed" {
   expect not is_allowed_in_commit(state => state.imports.remove("first"))
 }
+
+test "a review is never of a future baseline" {
+  key: LinkKey = ("CRS-1", "design", "D1")
+  expect is_allowed(0, state => state.links.put(key, Review { baseline: 1, stamp }))
+  expect not is_allowed(0, state => state.links.put(key, Review { baseline: 2, stamp }))
+}

@@ -1,0 +1,32 @@
+// Whether a link beneath a requirement can still be trusted. Doubt isn't a flag on the link, which
+// could be lost by linking again. Evidence names the baseline that it's about, and is doubtful if
+// the requirement has been put in doubt since.
+import json { Json }
+import ./requirement { Doubt, Requirement }
+
+// What's at the lower end of a link. A review is given as the baseline that it was made against.
+pub type Support = design(review: Int) | requirement(review: Int, id: Text, row: Requirement)
+
+// An `orphaned` link has a deleted requirement at one end. It stays until a lead removes it.
+pub type Standing = sound | doubtful | orphaned
+pub Standing is Json
+
+// The latest reason to check this link again.
+pub fn doubt_on(upper: Requirement, support: Support) -> Doubt {
+  if support is :requirement(_, id, lower) and lower.changed_in > upper.doubt.baseline {
+    Doubt { baseline: lower.changed_in, source: id }
+  } else {
+    upper.doubt
+  }
+}
+
+pub fn standing(upper: Requirement, support: Support) -> Standing {
+  if upper.is_deleted or (support is :requirement(_, _, lower) and lower.is_deleted) {
+    return :orphaned
+  }
+
+  since = doubt_on(upper, support).baseline
+  match support {
+    :design(review) | :requirement(review, _, _) => if review < since { :doubtful } else { :sound }
+  }
+}
