@@ -4,11 +4,21 @@
 import json { Json }
 import ./requirement { Doubt, Requirement }
 
+pub type Outcome = passed | failed
+
+// One run of a test, and the baseline that it tested.
+pub data Run { outcome: Outcome, baseline: Int }
+pub Run is Json
+pub Outcome is Json
+
 // What's at the lower end of a link. A review is given as the baseline that it was made against.
-pub type Support = design(review: Int) | requirement(review: Int, id: Text, row: Requirement)
+pub type Support =
+  | design(review: Int)
+  | requirement(review: Int, id: Text, row: Requirement)
+  | test(latest: Run?)
 
 // An `orphaned` link has a deleted requirement at one end. It stays until a lead removes it.
-pub type Standing = sound | doubtful | orphaned
+pub type Standing = sound | doubtful | orphaned | failed | not_run
 pub Standing is Json
 
 // The latest reason to check this link again.
@@ -28,5 +38,8 @@ pub fn standing(upper: Requirement, support: Support) -> Standing {
   since = doubt_on(upper, support).baseline
   match support {
     :design(review) | :requirement(review, _, _) => if review < since { :doubtful } else { :sound }
+    :test(none) => :not_run
+    :test(some(run)) if run.baseline < since => :doubtful
+    :test(some(run)) => if run.outcome is :passed { :sound } else { :failed }
   }
 }

@@ -15,6 +15,7 @@ import ./documents
 import ./imports
 import ./links
 import ./requirements
+import ./results
 import ./state { database }
 
 fn add_routes(edit router: http.Router<Text>) {
@@ -23,6 +24,7 @@ fn add_routes(edit router: http.Router<Text>) {
   imports.add_routes(edit router)
   requirements.add_routes(edit router)
   links.add_routes(edit router)
+  results.add_routes(edit router)
   router.health("/healthz", () => true)
 }
 

@@ -4,8 +4,8 @@ import server/access_test { Customer }
 import server/request_search
 import server/scenarios
 import ./scenes {
-  add_document, add_link, add_person, correct_match, hire, publish, send_document, signed_in,
-  with_server,
+  add_document, add_link, add_person, add_result, correct_match, hire, publish, send_document,
+  signed_in, with_server,
 }
 
 // Sends a request that works to each route that the tests couldn't make one up for.
@@ -18,6 +18,8 @@ fn set_up_group(name: Str) -> Customer {
   baseline = first.int_at("baseline")
   _ = add_link(engineer, "{code}-1", "requirement/{code}-2", baseline)
   _ = add_link(engineer, "{code}-2", "design/{name}", baseline)
+  _ = add_link(engineer, "{code}-2", "test/{name}", baseline)
+  _ = add_result(engineer, name, "passed", baseline)
   draft = send_document(engineer, code, [
     "1 The {name} shall not run.",
     "2 It shall stop.",

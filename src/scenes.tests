@@ -72,6 +72,11 @@ pub fn add_link(client: TestClient, upper: Str, lower: Str, baseline: Int) -> Re
   )
 }
 
+pub fn add_result(client: TestClient, name: Str, outcome: Str, baseline: Int) -> Reply {
+  run = json.object().put("outcome", outcome).put("baseline", baseline)
+  client.post("/tests/{name}/results", run.finish())
+}
+
 // The name and the standing of each link beneath a requirement.
 pub fn standings(client: TestClient, id: Str) -> List<Text> {
   reply = client.get("/requirements/{id}")

@@ -4,7 +4,7 @@ import server/saved_state { Tx }
 import server/store
 import ./access
 import ./edition { Origins }
-import ./evidence { Support }
+import ./evidence { Run, Support }
 import ./outline { Paragraph }
 import ./requirement { Place, Requirement }
 
@@ -47,7 +47,7 @@ pub ImportIndexes is store.Indexes<Text, Import> {
   fn add_keys(edit self, _id: Text, row: Import) { @document.add(row.document) }
 }
 
-pub type LinkKind = design | requirement
+pub type LinkKind = design | requirement | test
 pub LinkKind is Json
 
 // A link's last review, and the baseline that it was made against.
@@ -71,6 +71,8 @@ pub LinkIndexes is store.Indexes<LinkKey, Review> {
   fn add_keys(edit self, key: LinkKey, _review: Review) { @lower.add((key.1, key.2)) }
 }
 
+pub data TestResult { run: Run, stamp: Stamp }
+
 pub type State {
   pub baseline: Int = 0,  // the latest
   pub documents: store.Table<Text, Document> = store.Table(),
@@ -78,6 +80,7 @@ pub type State {
   pub paragraphs: store.Table<(Text, Int), Paragraph> = store.Table(),  // by import and position
   pub requirements: store.Table<Text, Requirement> = store.Table(),
   pub links: store.Table<LinkKey, Review, store.InMemory, LinkIndexes> = store.Table(),
+  pub results: store.Table<(Text, Int), TestResult> = store.Table(),  // by test, oldest first
 }
 
 pub State is store.Tables
@@ -113,10 +116,15 @@ pub fn State.requirements_beneath(self, id: Str) -> List<Text> {
   @links.all().under((id, LinkKind.requirement.name)).keys().map(key => key.2)
 }
 
+pub fn State.latest_result(self, name: Str) -> TestResult? {
+  @results.all().under(name).reversed().limit(1).values().first()
+}
+
 pub fn State.support(self, link: Link) -> Support {
   match link.kind {
     :design => :design(link.review.baseline)
     :requirement => :requirement(link.review.baseline, link.name, @requirement(link.name))
+    :test => :test(@latest_result(link.name)?.run)
   }
 }
 
@@ -129,7 +137,7 @@ pub State is saved_state.Stored {
 
   fn rules(before: State, after: State, edit tx: Tx) {
     // A new table won't compile until it's listed here.
-    State { baseline, documents, imports, paragraphs, requirements, links } = after
+    State { baseline, documents, imports, paragraphs, requirements, links, results } = after
 
     ids_stay_taken = requirements.all_changes(before.requirements, (_, was, now) => {
       earlier = was else return true
@@ -147,6 +155,13 @@ pub State is saved_state.Stored {
     reviews_are_past =
       links.all_new_values(before.links, review => review.baseline, it => it <= baseline)
     tx.guard_rule("a review is never of a future baseline", reviews_are_past)
+
+    runs_are_past =
+      results.all_new_values(before.results, row => row.run.baseline, it => it <= baseline)
+    tx.guard_rule("a test result is never of a future baseline", runs_are_past)
+
+    results_are_fixed = results.all_old_rows(before.results, _ => false)
+    tx.guard_rule("a test result is never changed", results_are_fixed)
 
     commits_are_fixed = imports.all_old_rows(before.imports, row => row.commit is none)
     tx.guard_rule("a committed import is never changed", commits_are_fixed)

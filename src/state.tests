@@ -5,6 +5,10 @@ const stamp = Stamp { by: "ann", at: Moment.epoch() }
 const paragraph = Paragraph { number: "1", text: "It shall run." }
 const live = Requirement.added("CRS-1", Place { import_id: "first", position: 0 }, 1)
 
+fn result_at(baseline: Int) -> TestResult {
+  TestResult { run: Run { outcome: :failed, baseline }, stamp }
+}
+
 fn sample_state() -> State {
   var state = State {}
   state.documents.put("CRS", Document { title: "Customer requirements" })
@@ -29,6 +33,7 @@ fn sample_state() -> State {
 
   state.requirements.put("CRS-1", live)
   state.requirements.put("CRS-2", Requirement { ..live, is_deleted: true })
+  state.results.put(("T1", 0), result_at(1))
   state
 }
 
@@ -95,4 +100,11 @@ test "a review is never of a future baseline" {
   key: LinkKey = ("CRS-1", "design", "D1")
   expect is_allowed(0, state => state.links.put(key, Review { baseline: 1, stamp }))
   expect not is_allowed(0, state => state.links.put(key, Review { baseline: 2, stamp }))
+}
+
+test "a test result is never of a future baseline, and never changed" {
+  expect is_allowed(0, state => state.results.put(("T1", 1), result_at(1)))
+  expect not is_allowed(0, state => state.results.put(("T1", 1), result_at(2)))
+  expect not is_allowed(1, state => state.results.put(("T1", 0), result_at(0)))
+  expect not is_allowed(1, state => state.results.remove(("T1", 0)))
 }
