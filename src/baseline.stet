@@ -1,7 +1,9 @@
 // Makes an import the current edition of its document.
+import error
 import ./comparison { Fate }
-import ./requirement { Place, Requirement }
-import ./state { Commit, Stamp, State }
+import ./requirement { Doubt, Place, Requirement }
+import ./spread
+import ./state { Commit, Link, max_links, Stamp, State }
 
 // `fates` has to be for the import's origins, and its base has to be the current edition.
 pub fn commit(edit state: State, import_id: Str, fates: [Fate], stamp: Stamp) {
@@ -30,6 +32,9 @@ pub fn commit(edit state: State, import_id: Str, fates: [Fate], stamp: Stamp) {
     state.requirements.put(id, row)
   }
 
+  for id in old_ids.filter_map(id => id) { hand_links_to_parts(edit state, id) }
+  spread_doubt(edit state, (old_ids + ids).filter_map(id => id))
+
   _ = state.documents.update(draft.document, document => document.import_id = import_id)
   draft.commit = Commit { baseline, stamp, ids }
   state.imports.put(import_id, draft)
@@ -47,4 +52,42 @@ fn add(edit state: State, code: Str, take place: Place, take split_from: Text?) 
   })
 
   id
+}
+
+// Nothing says which part a link was about, so each part gets them all. They keep their old
+// reviews, which are from before the parts existed, and so are doubtful.
+fn hand_links_to_parts(edit state: State, id: Str) {
+  parts = state.requirement(id).split_into
+  if parts.is_empty() { return }
+
+  (beneath, above) = (state.links_beneath(id), state.links_above(:requirement, id))
+  if state.links.size() + (parts.size - 1) * (beneath.size + above.size) > max_links {
+    fail error.conflict(
+      "The splits would make more than {max_links} links.",
+      code: "too_many_links",
+    )
+  }
+
+  for link in beneath + above { state.links.remove(link.key()) }
+  for part in parts {
+    for link in beneath {
+      state.links.insert(Link { ..link, upper: part }.key(), link.review)
+    }
+
+    for link in above {
+      state.links.insert(Link { ..link, name: part }.key(), link.review)
+    }
+  }
+}
+
+// Casts doubt on everything beneath those of `ids` that this baseline has changed.
+fn spread_doubt(edit state: State, ids: [Text]) {
+  baseline = state.baseline
+  sources = ids.filter(id => state.requirement(id).changed_in == baseline)
+  for id, source in spread.from_sources(sources, state.hierarchy()) {
+    state.requirements.put(id, Requirement {
+      ..state.requirement(id),
+      doubt: Doubt { baseline, source },
+    })
+  }
 }

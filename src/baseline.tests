@@ -1,6 +1,9 @@
 import tasks
 import server/scenarios { TestClient }
-import ./scenes { add_document, commit_import, hire, publish, send_document, with_server }
+import ./scenes {
+  add_document, add_link, add_result, commit_import, hire, publish, send_document, standings,
+  with_server, with_two_documents,
+}
 
 fn listed(client: TestClient) -> List<Text> {
   reply = client.get("/documents/CRS/requirements")
@@ -62,5 +65,53 @@ test "of two drafts that are committed at once, the second is outdated" with sce
     replies = simulate(only: [], () => tasks.map_index(2, at => commit_import(lena, drafts[at])))
     expect replies.map(reply => reply.status()).sorted() == [200, 409]
     expect replies.any(reply => reply.contains("outdated")) and listed(lena).size == 1
+  })
+}
+
+test "doubt spreads down through other documents, and not up or sideways" with scenarios {
+  with_two_documents((emil, lena) => {
+    _ = add_link(emil, "CRS-1", "requirement/SW-1", 2)
+    _ = add_link(emil, "CRS-2", "requirement/SW-2", 2)
+    _ = add_link(emil, "CRS-2", "design/D1", 2)
+    _ = add_link(emil, "SW-1", "requirement/SW-2", 2)
+    _ = add_link(emil, "SW-2", "test/T1", 2)
+    _ = add_result(emil, "T1", "passed", 2)
+
+    _ = publish(lena, "CRS", ["1 Never close the valve in 50 ms.", "2 Heat the probe."])
+    expect standings(emil, "CRS-1") == ["SW-1 doubtful"]
+    expect standings(emil, "SW-1") == ["SW-2 doubtful"]
+    expect standings(emil, "SW-2") == ["T1 doubtful"]
+    expect emil.get("/requirements/SW-2").text_at("beneath.0.cause.source") == "CRS-1"
+    expect standings(emil, "CRS-2") == ["D1 sound", "SW-2 sound"]
+  })
+}
+
+test "deleting a requirement casts doubt on what was beneath it" with scenarios {
+  with_two_documents((emil, lena) => {
+    _ = add_link(emil, "CRS-1", "requirement/SW-1", 2)
+    _ = add_link(emil, "SW-1", "design/D1", 2)
+    _ = publish(lena, "CRS", ["2 Heat the probe."])
+    expect standings(emil, "CRS-1") == ["SW-1 orphaned"]
+    expect standings(emil, "SW-1") == ["D1 doubtful"]
+  })
+}
+
+test "each part of a split gets its links, in doubt, even if both ends are split" with scenarios {
+  with_server(() => {
+    lena = hire("lena", "lead")
+    _ = add_document(lena, "CRS")
+    _ = publish(lena, "CRS", ["1 Log faults and light lamps.", "2 Poll speed and drive valves."])
+    _ = add_link(lena, "CRS-1", "requirement/CRS-2", 1)
+    _ = add_link(lena, "CRS-2", "design/D1", 1)
+
+    _ = publish(lena, "CRS", [
+      "1 Log faults.", "2 Light lamps.", "3 Poll speed.", "4 Drive valves.",
+    ])
+    for id in ["CRS-1", "CRS-2"] { expect standings(lena, id) == [] }
+    for id in ["CRS-3", "CRS-4"] {
+      expect standings(lena, id) == ["CRS-5 doubtful", "CRS-6 doubtful"]
+    }
+
+    for id in ["CRS-5", "CRS-6"] { expect standings(lena, id) == ["D1 doubtful"] }
   })
 }

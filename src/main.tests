@@ -20,6 +20,11 @@ fn set_up_group(name: Str) -> Customer {
   _ = add_link(engineer, "{code}-2", "design/{name}", baseline)
   _ = add_link(engineer, "{code}-2", "test/{name}", baseline)
   _ = add_result(engineer, name, "passed", baseline)
+  for lower in ["requirement/{code}-3", "design/spare", "test/spare"] {
+    _ = add_link(engineer, "{code}-1", lower, baseline)
+    _ = lead.delete("/requirements/{code}-1/links/{lower}")
+  }
+
   draft = send_document(engineer, code, [
     "1 The {name} shall not run.",
     "2 It shall stop.",
@@ -55,5 +60,6 @@ test "each route refuses those who may not use it" with scenarios {
 
 test "no sequence of requests breaks a rule or gets a 500" (seed: request_search.Seed)
     with scenarios {
+  set_time_limit(5m)
   request_search.run(with_server, seed, set_up_group)
 }

@@ -7,6 +7,7 @@ import ./edition { Origins }
 import ./evidence { Run, Support }
 import ./outline { Paragraph }
 import ./requirement { Place, Requirement }
+import ./spread { Hierarchy }
 
 // A document's code, such as CRS. It begins the identifier of each of its requirements.
 pub type Code = Text
@@ -116,6 +117,15 @@ pub fn State.requirements_beneath(self, id: Str) -> List<Text> {
   @links.all().under((id, LinkKind.requirement.name)).keys().map(key => key.2)
 }
 
+pub fn State.hierarchy(self) -> Hierarchy {
+  var hierarchy = Hierarchy()
+  for (upper, _, lower) in @links.all_by(it => it.lower).under(LinkKind.requirement.name).keys() {
+    hierarchy.get_or_insert(upper, []).push(lower)
+  }
+
+  hierarchy
+}
+
 pub fn State.latest_result(self, name: Str) -> TestResult? {
   @results.all().under(name).reversed().limit(1).values().first()
 }
@@ -131,6 +141,7 @@ pub fn State.support(self, link: Link) -> Support {
 pub const database = saved_state.Database<State>.new()
 
 const max_documents = 1_000
+pub const max_links = 100_000  // A commit may have to visit them all, while other changes wait.
 
 pub State is saved_state.Stored {
   keeps_members = true
@@ -146,6 +157,12 @@ pub State is saved_state.Stored {
     })
 
     tx.guard_rule("a requirement's identifier is never freed or used again", ids_stay_taken)
+
+    doubt_stays = requirements.all_changes(before.requirements, (_, was, now) => {
+      (was?.doubt.baseline else 0) <= (now?.doubt.baseline else 0)
+    })
+
+    tx.guard_rule("doubt is never taken back", doubt_stays)
 
     is_commit = baseline == before.baseline + 1 and access.is_lead(tx)
     is_untouched = baseline == before.baseline
@@ -180,6 +197,12 @@ pub State is saved_state.Stored {
       "the documents are within their quota",
       documents.size() <= max_documents,
       message: "There can be at most 1,000 documents.",
+    )
+
+    tx.guard_rule(
+      "the links are within their quota",
+      links.size() <= max_links,
+      message: "There can be at most 100,000 links.",
     )
   }
 }

@@ -108,3 +108,19 @@ test "a test result is never of a future baseline, and never changed" {
   expect not is_allowed(1, state => state.results.put(("T1", 0), result_at(0)))
   expect not is_allowed(1, state => state.results.remove(("T1", 0)))
 }
+
+test "doubt is never taken back" {
+  doubted_in = each(0, 2)
+  row = Requirement { ..live, doubt: requirement.Doubt { baseline: doubted_in, source: "CRS-2" } }
+  expect is_allowed_in_commit(state => state.requirements.put("CRS-1", row)) == (doubted_in == 2)
+}
+
+test "there are at most 100,000 links" {
+  count = each(100_000, 100_001)
+  review = Review { baseline: 1, stamp }
+  is_within = is_allowed(
+    0,
+    state => for i in 0..count { state.links.put(("CRS-1", "design", "D{i}"), review) },
+  )
+  expect is_within == (count == 100_000)
+}
