@@ -6,12 +6,13 @@ import server/http { Created, Reply, Request, Response, SignedIn }
 import server/verbs { Verbs }
 import ./access { Lead }
 import ./baseline
-import ./comparison
+import ./comparison { Fate }
 import ./edition { Edition }
 import ./matching
 import ./outline { Fault, Paragraph }
 import ./report { Report }
 import ./state { database, Import, Stamp, State }
+import ./worklist { Worklist }
 
 // For the routes that work on a whole document.
 pub const heavy = http.Options { memory: 1 << 30, time_limit: 120s, cpu: 10s }
@@ -110,18 +111,40 @@ fn editions(state: State, id: Str, row: Import) -> (Edition, Edition) {
   (Edition(state.paragraphs_of(row.base)), Edition(state.paragraphs_of(id)))
 }
 
-data Review is Json { summary: format.Flat<ImportView>, report: format.Flat<Report> }
+// Commits an import, and returns the work that this causes.
+fn commit_and_list(edit state: State, id: Str, fates: [Fate], stamp: Stamp) -> Worklist {
+  baseline.commit(edit state, id, fates, stamp)
+  worklist.outstanding(state, since: state.baseline)
+}
 
-fn show(_: SignedIn<Text>, request: Request, id: Str) -> Review {
+// What a commit would ask for now, or none if it would be refused. It's tried on a copy of the
+// state, so the two can't disagree.
+fn foreseen_work(state: State, id: Str, row: Import, fates: [Fate]) -> Worklist? {
+  if status_of(state, row) is not :draft { return none }
+
+  var trial = copy state
+  commit_and_list(edit trial, id, fates, row.uploaded) catch error.Error { status: 409, .. } {
+    none
+  }
+}
+
+data Preview is Json {
+  summary: format.Flat<ImportView>,
+  report: format.Flat<Report>,
+  to_repeat: Worklist?,
+}
+
+fn show(_: SignedIn<Text>, request: Request, id: Str) -> Preview {
   database.read(request, state => {
     row = error.found(state.imports.get(id))
     (before, after) = editions(state, id, row)
     found = comparison.compare(before, after, row.origins)
-    Review {
+    Preview {
       summary: format.Flat(view(state, id, row)),
       report: format.Flat(
         report.describe(before, after, row.origins, found, state.ids_in(row.base))
       ),
+      to_repeat: foreseen_work(state, id, row, found.fates),
     }
   })
 }
@@ -197,6 +220,7 @@ fn reassign(edit origins: [Size?], origin: Size, positions: Set<Size>) {
 }
 
 data Confirmation is Json { version: Int }
+data Receipt is Json { summary: format.Flat<ImportView>, to_repeat: Worklist }
 
 // The comparison is made before the change, which then checks that it was of the same version. The
 // refusals wait for the change too, so that a repeat of a request that succeeded gets its reply.
@@ -211,8 +235,9 @@ fn commit(caller: Lead, request: Request, id: Str, seen: Confirmation) -> Respon
     row = error.found(state.imports.get(id))
     check_draft(state, row, seen.version)
     check_draft(state, row, compared_version)
-    baseline.commit(edit state, id, fates, Stamp.of(tx))
-    http.json_of(200, view(state, id, error.found(state.imports.get(id))))
+    to_repeat = commit_and_list(edit state, id, fates, Stamp.of(tx))
+    summary = format.Flat(view(state, id, error.found(state.imports.get(id))))
+    http.json_of(200, Receipt { summary, to_repeat })
   })
 }
 

@@ -17,6 +17,7 @@ import ./links
 import ./requirements
 import ./results
 import ./state { database }
+import ./worklist
 
 fn add_routes(edit router: http.Router<Text>) {
   accounts.add_routes(edit router)
@@ -25,6 +26,7 @@ fn add_routes(edit router: http.Router<Text>) {
   requirements.add_routes(edit router)
   links.add_routes(edit router)
   results.add_routes(edit router)
+  worklist.add_routes(edit router)
   router.health("/healthz", () => true)
 }
 
