@@ -8,6 +8,8 @@ test "a document's code is taken for good, even after a crash" with scenarios {
     kill()
     start([])
     expect add_document(admin, "CRS").text_at("error") == "code_taken"
+    expect admin.get("/documents").body
+      == `{"baseline":0,"documents":[{"code":"CRS","title":"About CRS"}]}`
   })
 }
 
