@@ -123,6 +123,8 @@ fn foreseen_work(state: State, id: Str, row: Import, fates: [Fate]) -> Worklist?
   if status_of(state, row) is not :draft { return none }
 
   var trial = copy state
+
+  // allow(lost-edit): this is a dry run
   commit_and_list(edit trial, id, fates, row.uploaded) catch error.Error { status: 409, .. } {
     none
   }
