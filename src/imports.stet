@@ -24,7 +24,9 @@ pub fn add_routes(edit router: http.Router<Text>) {
     group.write("PUT /imports/:id/matches/:requirement", correct)
     group.write("POST /imports/:id/commit", commit)
     group.write("DELETE /imports/:id", discard)
-    group.with(http.Options { max_body: 4 << 20 }, uploads => {
+
+    // Matching takes about 10 s if 10,000 paragraphs all change, and all resemble each other.
+    group.with(http.Options { max_body: 4 << 20, cpu: 60s }, uploads => {
       uploads.write("POST /documents/:code/imports", upload)
     })
   })

@@ -1,0 +1,121 @@
+#!/usr/bin/env python3
+"""Runs the largest documents through the built server, and checks that they outlast a kill."""
+import http.client
+import json
+import os
+import random
+import subprocess
+import time
+from concurrent.futures import ThreadPoolExecutor
+
+PARAGRAPHS = 10_000
+LINKS = int(os.environ.get("LINKS", 300))  # slow/most-links.sh raises this to the quota.
+PASSWORD = "a password for this test"
+token = ""
+
+
+def start():
+    settings = dict(os.environ, ADMIN_NAME="admin", ADMIN_PASSWORD=PASSWORD)
+    with open("server.log", "ab") as log:
+        server = subprocess.Popen([os.environ["PROGRAM"]], env=settings, stdout=subprocess.PIPE, stderr=log)
+    assert server.stdout.readline(), "the server didn't start"
+    return server
+
+
+def call(method, path, body=None, status=200, label=None):
+    connection = http.client.HTTPConnection("127.0.0.1", int(os.environ["PORT"]), timeout=120)
+    is_text = isinstance(body, str)
+    headers = {"content-type": "text/plain" if is_text else "application/json"}
+    if token:
+        headers["authorization"] = f"Bearer {token}"
+    began = time.monotonic()
+    connection.request(method, path, body if is_text or body is None else json.dumps(body), headers)
+    response = connection.getresponse()
+    reply = response.read()
+    connection.close()
+    if label:
+        print(f"{time.monotonic() - began:5.2f} s  {label}", flush=True)
+    assert response.status == status, (method, path, response.status, reply[:300])
+    return json.loads(reply)
+
+
+def publish(code, paragraphs, label, first_number=1):
+    """Returns the draft's counts, and what the commit asks to have repeated."""
+    text = "\n".join(f"{first_number + at} {words}" for at, words in enumerate(paragraphs))
+    draft = call("POST", f"/documents/{code}/imports", text, 201, f"upload {label}, {len(text):,} bytes")
+    preview = call("GET", f"/imports/{draft['id']}", label="  preview")
+    done = call("POST", f"/imports/{draft['id']}/commit", {"version": 1}, label="  commit")
+    assert done["to_repeat"] == preview["to_repeat"]
+    return preview["counts"], done["to_repeat"]
+
+
+def prose():
+    """Paragraphs that fill a 4 MiB document, each with one limit."""
+    rng = random.Random(1)
+    words = ["".join(rng.choices("bcdfglmnprstaeiou", k=6)) for _ in range(3_000)]
+    return [
+        f"The FADEC shall {' '.join(rng.choices(words, k=53))} within 50 ms."
+        for _ in range(PARAGRAPHS)
+    ]
+
+
+def add_link(n):
+    """The first links chain the requirements together, and the rest alternate designs and tests."""
+    chain = min(LINKS // 3, PARAGRAPHS - 1)
+    if n < chain:
+        path = f"CRS-{n + 1}/links/requirement/CRS-{n + 2}"
+    else:
+        path = f"CRS-{n % chain + 1}/links/{'test' if n % 2 else 'design'}/item-{n}"
+        if n % 2:
+            call("POST", f"/tests/item-{n}/results", {"outcome": "passed", "baseline": 1}, 201)
+    call("PUT", f"/requirements/{path}", {"baseline": 1}, 201)
+
+
+def check_real_revisions():
+    paragraphs = prose()
+    counts, _ = publish("CRS", paragraphs, "the first edition")
+    assert counts["added"] == PARAGRAPHS
+    with ThreadPoolExecutor(16) as pool:
+        list(pool.map(add_link, range(LINKS)))
+
+    random.Random(2).shuffle(paragraphs)
+    counts, work = publish("CRS", paragraphs, "shuffled and renumbered", first_number=20_000)
+    assert counts["layout"] == PARAGRAPHS and work["reviews"] == work["tests"] == []
+
+    changed = [words.replace("50 ms", "40 ms").replace("shall", "must") for words in paragraphs]
+    counts, work = publish("CRS", changed, "with every limit changed")
+    assert counts["content"] == PARAGRAPHS
+    assert len(work["reviews"]) + len(work["tests"]) == LINKS
+
+
+def check_hard_documents():
+    """Every paragraph resembles every other, which is the most work for the matcher."""
+    shared = " ".join(a + b for a in "bcdfghjklm" for b in "aeiouywxzq")
+    publish("HARD", [f"It {shared} {n}." for n in range(PARAGRAPHS)], "near twins")
+    counts, _ = publish("HARD", [f"Not {shared} {n}." for n in range(PARAGRAPHS)], "all changed")
+    assert counts["content"] == PARAGRAPHS
+
+    publish("HARD", ["It " + "a," * 2_090_000], "one paragraph of the most tokens")
+    publish("HARD", ["It " + "see 1.1," * 520_000], "one paragraph of references")
+    call("POST", "/documents/HARD/imports", "1 " + "A" * (4 << 20), 413)
+
+
+server = start()
+try:
+    token = call("POST", "/login", {"name": "admin", "password": PASSWORD})["token"]
+    for code in ["CRS", "HARD"]:
+        call("POST", "/documents", {"code": code, "title": code}, 201)
+    check_real_revisions()
+    check_hard_documents()
+
+    server.kill()
+    server.wait()
+    server = start()
+    listed = call("GET", "/documents/CRS/requirements", label="list the requirements")["requirements"]
+    assert len(listed) == PARAGRAPHS and all("40 ms" in it["text"] for it in listed)
+    work = call("GET", "/worklist", label="list the work")
+    assert len(work["reviews"]) + len(work["tests"]) == LINKS
+    server.terminate()
+    assert server.wait(20) == 0
+finally:
+    server.kill()
