@@ -1,3 +1,4 @@
+import json
 import tasks
 import server/scenarios { TestClient }
 import ./scenes {
@@ -113,5 +114,56 @@ test "each part of a split gets its links, in doubt, even if both ends are split
     }
 
     for id in ["CRS-5", "CRS-6"] { expect standings(lena, id) == ["D1 doubtful"] }
+  })
+}
+
+// This runs many times, with a crash, a power loss, a full disk or a failed sync at each write.
+test "whatever fails, a commit is whole or absent, and its retry gets the list" with scenarios {
+  with_two_documents((emil, lena) => {
+    _ = add_link(emil, "CRS-1", "design/D1", 2)
+    id = send_document(emil, "CRS", ["1 Close the valve in 40 ms.", "2 Log it."]).text_at("id")
+    retrying = lena.with_header("idempotency-key", "k")
+    first = simulate(() => commit_import(retrying, id))
+
+    is_committed = emil.get("/imports/{id}").text_at("status") == "committed"
+    if first.end is :status(200) { expect is_committed }
+    expect standings(emil, "CRS-1") == [if is_committed { "D1 doubtful" } else { "D1 sound" }]
+    expect listed(emil) == ["1 CRS-1", if is_committed { "2 CRS-3" } else { "2 CRS-2" }]
+
+    retry = commit_import(retrying, id)
+    expect retry.int_at("baseline") == 3 and retry.text_at("to_repeat.reviews.0.name") == "D1"
+  })
+}
+
+test "a review or a run that races a commit never clears its doubt" with scenarios {
+  with_two_documents((emil, lena) => {
+    _ = add_link(emil, "CRS-1", "design/D1", 2)
+    _ = add_link(emil, "CRS-1", "test/T1", 2)
+    id = send_document(emil, "CRS", ["1 Close the valve in 40 ms."]).text_at("id")
+    _ = simulate(only: [], () => tasks.map_index(3, at => match at {
+      0 => commit_import(lena, id)
+      1 => add_link(emil, "CRS-1", "design/D1", 2)
+      else => add_result(emil, "T1", "passed", 2)
+    }))
+
+    expect standings(emil, "CRS-1") == ["D1 doubtful", "T1 doubtful"]
+  })
+}
+
+test "a split that would pass the quota of links is refused, and changes nothing" with scenarios {
+  set_time_limit(120s)
+  with_two_documents((emil, lena) => {
+    for n in 0..101 { _ = add_link(emil, "CRS-1", "design/D{n}", 2) }
+    numbers = List.filled_by(1_000, at => "{at + 1}")
+    id = send_document(emil, "CRS", [numbers.map(it => "{it} Part.").join("\n")]).text_at("id")
+    _ = lena.put(
+      "/imports/{id}/matches/CRS-1",
+      json.object().put("version", 1).put("paragraphs", numbers).finish(),
+    )
+
+    preview = emil.get("/imports/{id}")
+    expect preview.status() == 200 and not preview.contains("to_repeat")
+    expect commit_import(lena, id, version: 2).text_at("error") == "too_many_links"
+    expect listed(emil) == ["1 CRS-1", "2 CRS-2"]
   })
 }
