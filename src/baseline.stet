@@ -26,8 +26,7 @@ pub fn commit(edit state: State, import_id: Str, fates: [Fate], stamp: Stamp) {
 
   for at, fate in fates {
     id = old_ids[at] else continue
-    var row = state.requirement(id)
-    row.revise(id, fate, import_id, baseline)
+    var row = state.requirement(id).revised(id, fate, import_id, baseline)
     if fate is :split(parts) { row.split_into = parts.filter_map(part => ids[part]) }
     state.requirements.put(id, row)
   }

@@ -10,7 +10,31 @@ pub type Fate = kept(Size) | changed(Size) | split(List<Size>) | deleted
 // `fates` has one item for each old paragraph.
 pub data Comparison { fates: List<Fate>, renumbering: Renumbering }
 
+spec fn is_unchanged(
+  before: Edition,
+  old_at: Int,
+  after: Edition,
+  at: Int,
+  renumbering: Renumbering,
+) -> Bool {
+  before.entries.get(old_at) is some(was)
+    and after.entries.get(at) is some(now)
+    and wording.says_the_same(was.wording, now.wording, renumbering)
+}
+
 pub fn compare(before: Edition, after: Edition, origins: Origins) -> Comparison {
+  claim result.fates.size == before.entries.size
+
+  // A paragraph that has one match is kept if it says the same, and otherwise it's changed.
+  claim every old_at in 0..before.entries.size {
+    match result.fates[old_at] {
+      :kept(at) => is_unchanged(before, old_at, after, at, result.renumbering)
+      :changed(at) => not is_unchanged(before, old_at, after, at, result.renumbering)
+      :split(parts) => parts.size >= 2
+      :deleted => true
+    }
+  }
+
   var successors = List.filled(before.entries.size, List<Size>())
   for at, origin in origins {
     if origin is some(old_at) { successors[old_at].push(at) }

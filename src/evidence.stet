@@ -2,6 +2,7 @@
 // could be lost by linking again. Evidence names the baseline that it's about, and is doubtful if
 // the requirement has been put in doubt since.
 import json { Json }
+import ./comparison { Fate }
 import ./requirement { Doubt, Requirement }
 
 pub type Outcome = passed | failed
@@ -31,6 +32,15 @@ pub fn doubt_on(upper: Requirement, support: Support) -> Doubt {
 }
 
 pub fn standing(upper: Requirement, support: Support) -> Standing {
+  claim (result is :sound)
+    == (not upper.is_deleted and match support {
+      :design(review) => review >= upper.doubt.baseline
+      :requirement(review, _, lower) =>
+        not lower.is_deleted and review >= upper.doubt.baseline and review >= lower.changed_in
+      :test(latest) =>
+        latest is some(run) and run.outcome is :passed and run.baseline >= upper.doubt.baseline
+    })
+
   if upper.is_deleted or (support is :requirement(_, _, lower) and lower.is_deleted) {
     return :orphaned
   }
@@ -41,5 +51,29 @@ pub fn standing(upper: Requirement, support: Support) -> Standing {
     :test(none) => :not_run
     :test(some(run)) if run.baseline < since => :doubtful
     :test(some(run)) => if run.outcome is :passed { :sound } else { :failed }
+  }
+}
+
+spec fn dates_from_before(support: Support, baseline: Int) -> Bool {
+  match support {
+    :design(review) | :requirement(review, _, _) => review < baseline
+    :test(latest) => latest is some(run) and run.baseline < baseline
+  }
+}
+
+// A change, a split or a deletion leaves none of a requirement's evidence standing, and layout
+// leaves it all as it was.
+pub proof fn only_content_casts_doubt(
+  row: Requirement,
+  support: Support,
+  id: Str,
+  fate: Fate,
+  import_id: Str,
+  baseline: Int,
+) {
+  claim if fate is :kept(_) {
+    standing(row.revised(id, fate, import_id, baseline), support) == standing(row, support)
+  } else if dates_from_before(support, baseline) {
+    standing(row.revised(id, fate, import_id, baseline), support) is :doubtful | :orphaned
   }
 }

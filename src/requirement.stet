@@ -26,14 +26,22 @@ pub fn Requirement.added(id: Str, take place: Place, baseline: Int) -> Requireme
 }
 
 // A requirement that's split is deleted, and each of its parts is a new one.
-pub fn Requirement.revise(edit self, id: Str, fate: Fate, import_id: Str, baseline: Int) {
+pub fn Requirement.revised(
+  self,
+  id: Str,
+  fate: Fate,
+  import_id: Str,
+  baseline: Int,
+) -> Requirement {
+  doubt = Doubt { baseline, source: id }
   match fate {
-    :kept(position) | :changed(position) => @place = Place { import_id, position }
-    :split(_) | :deleted => @is_deleted = true
-  }
-
-  if fate is not :kept(_) {
-    @changed_in = baseline
-    @doubt = Doubt { baseline, source: id }
+    :kept(position) => Requirement { ..self, place: Place { import_id, position } }
+    :changed(position) => Requirement {
+      ..self,
+      place: Place { import_id, position },
+      changed_in: baseline,
+      doubt,
+    }
+    :split(_) | :deleted => Requirement { ..self, is_deleted: true, changed_in: baseline, doubt }
   }
 }

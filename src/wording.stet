@@ -14,8 +14,30 @@ pub fn of(text: Str) -> Wording {
 // From a paragraph's old number to its new one.
 pub type Renumbering = Map<Text, Text>
 
+pub spec fn says_the_same(before: [Token], after: [Token], renumbering: Renumbering) -> Bool {
+  before.size == after.size and every at in 0..before.size {
+    before[at].text == after[at].text
+      or ((before[at].kind is :reference or after[at].kind is :reference)
+        and renumbering.get(before[at].text) == some(after[at].text))
+  }
+}
+
 // The only difference that's allowed is in a reference that has followed its paragraph.
 pub fn is_same(before: [Token], after: [Token], renumbering: Renumbering) -> Bool {
+  claim result == says_the_same(before, after, renumbering)
+
+  // No number, unit or negation can be changed, added or dropped unnoticed.
+  claim if result {
+    before.size == after.size and every at in 0..before.size {
+      before[at].text == after[at].text
+        or before[at].kind is :reference
+        or after[at].kind is :reference
+    }
+  }
+
+  // No renumbering makes the same words differ.
+  claim if before == after { result }
+
   if before.size != after.size { return false }
   for at, was in before {
     if was.text != after[at].text and not has_followed(was, after[at], renumbering) { return false }
