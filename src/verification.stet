@@ -27,7 +27,7 @@ fn bottom_up(state: State, ids: [Text]) -> List<Text> {
 }
 
 // A requirement: the standing of each link beneath it, and where its lower requirements are.
-data Node { standings: List<Standing>, lower: List<Size>, has_test: Bool }
+pub data Node { standings: List<Standing>, lower: List<Size>, has_test: Bool }
 
 fn node_for(state: State, id: Str, positions: Map<Text, Size>) -> Node {
   upper = state.requirement(id)
@@ -41,10 +41,26 @@ fn node_for(state: State, id: Str, positions: Map<Text, Size>) -> Node {
   }
 }
 
+spec fn is_due(node: Node, verdicts: [Bool]) -> Bool {
+  (node.has_test or node.lower.size > 0)
+    and (every standing in node.standings { standing is :sound })
+    and every lower in node.lower { verdicts.get(lower) == true }
+}
+
 // Returns whether each node is verified.
 fn judge(nodes: [Node]) -> List<Bool> {
+  require every at, node in nodes {
+    every lower in node.lower { lower < at }
+  }
+
+  claim result.size == nodes.size
+  claim every at, node in nodes { result[at] == is_due(node, result) }
+
   var verdicts = List<Bool>()
-  for node in nodes {
+  for done, node in nodes {
+    invariant verdicts.size == done
+      and every at in 0..done { verdicts[at] == is_due(nodes[at], verdicts) }
+
     verdicts.push(
       (node.has_test or not node.lower.is_empty())
         and node.standings.all(standing => standing is :sound)
@@ -53,4 +69,21 @@ fn judge(nodes: [Node]) -> List<Bool> {
   }
 
   verdicts
+}
+
+// However far down a path of links goes from a verified requirement, the one at its end is
+// verified, and has no link that's doubtful and no test that hasn't passed.
+pub proof fn verified_all_the_way_down(nodes: [Node], path: [Size]) {
+  require every at, node in nodes {
+    every lower in node.lower { lower < at }
+  }
+
+  require path.size > 0, every at in path { at < nodes.size }
+  require every step in 1..path.size { nodes[path[step - 1]].lower.has(path[step]) }
+  claim if judge(nodes)[path[0]] {
+    judge(nodes)[path[path.size - 1]]
+      and every standing in nodes[path[path.size - 1]].standings { standing is :sound }
+  }
+
+  if path.size > 1 { verified_all_the_way_down(nodes, path[..path.size - 1]) }
 }
