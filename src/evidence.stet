@@ -71,6 +71,7 @@ pub proof fn only_content_casts_doubt(
   import_id: Str,
   baseline: Int,
 ) {
+  require not row.is_deleted
   claim if fate is :kept(_) {
     standing(row.revised(id, fate, import_id, baseline), support) == standing(row, support)
   } else if dates_from_before(support, baseline) {

@@ -33,6 +33,8 @@ pub fn Requirement.revised(
   import_id: Str,
   baseline: Int,
 ) -> Requirement {
+  require not @is_deleted
+
   doubt = Doubt { baseline, source: id }
   match fate {
     :kept(position) => Requirement { ..self, place: Place { import_id, position } }

@@ -156,7 +156,9 @@ pub State is saved_state.Stored {
         and (not earlier.is_deleted or (later.is_deleted and later.place == earlier.place))
     })
 
-    tx.guard_rule("a requirement's identifier is never freed or used again", ids_stay_taken)
+    kept_ids_stay_taken =
+      tx.keeps_rule("a requirement's identifier is never freed or used again", ids_stay_taken)
+    proved require kept_ids_stay_taken
 
     doubt_stays = requirements.all_changes(before.requirements, (_, was, now) => {
       (was?.doubt.baseline else 0) <= (now?.doubt.baseline else 0)
@@ -175,10 +177,12 @@ pub State is saved_state.Stored {
 
     runs_are_past =
       results.all_new_values(before.results, row => row.run.baseline, it => it <= baseline)
-    tx.guard_rule("a test result is never of a future baseline", runs_are_past)
+    kept_runs_are_past = tx.keeps_rule("a test result is never of a future baseline", runs_are_past)
+    proved require kept_runs_are_past
 
     results_are_fixed = results.all_old_rows(before.results, _ => false)
-    tx.guard_rule("a test result is never changed", results_are_fixed)
+    kept_results_are_fixed = tx.keeps_rule("a test result is never changed", results_are_fixed)
+    proved require kept_results_are_fixed
 
     commits_are_fixed = imports.all_old_rows(before.imports, row => row.commit is none)
     tx.guard_rule("a committed import is never changed", commits_are_fixed)
