@@ -25,11 +25,14 @@ spec fn is_unchanged(
 pub fn compare(before: Edition, after: Edition, origins: Origins) -> Comparison {
   claim result.fates.size == before.entries.size
 
-  // A paragraph that has one match is kept if it says the same, and otherwise it's changed.
+  // A paragraph that has one match is kept only if it says the same. If it does, only a lead-in
+  // can make it changed.
   claim every old_at in 0..before.entries.size {
     match result.fates[old_at] {
       :kept(at) => is_unchanged(before, old_at, after, at, result.renumbering)
       :changed(at) => not is_unchanged(before, old_at, after, at, result.renumbering)
+        or before.entries[old_at].lead_in is not none
+        or after.entries.get(at)?.lead_in is not none
       :split(parts) => parts.size >= 2
       :deleted => true
     }
@@ -47,12 +50,31 @@ pub fn compare(before: Edition, after: Edition, origins: Origins) -> Comparison 
     }
   }
 
-  fates = List.filled_by(
+  var fates = List.filled_by(
     before.entries.size,
     at => fate_of(before.entries[at].wording, successors[at], after, renumbering),
   )
 
+  // A lead-in comes before what it leads into, so one pass reaches every depth.
+  for old_at, entry in before.entries {
+    :kept(at) = fates[old_at] else continue
+    if has_other_lead_in(entry.lead_in, after.entries[at].lead_in, fates, origins) {
+      fates[old_at] = :changed(at)
+    }
+  }
+
   Comparison { fates, renumbering }
+}
+
+// Renumbering alone can take a paragraph out from under its lead-in, or put it there, so that only
+// counts if the lead-in has changed too.
+fn has_other_lead_in(was: Size?, now: Size?, fates: [Fate], origins: Origins) -> Bool {
+  match (was, now) {
+    (some(old_at), some(at)) => fates[old_at] != :kept(at)
+    (some(old_at), none) => fates[old_at] is not :kept(_)
+    (none, some(at)) => origins[at] is not some(old_at) or fates[old_at] is not :kept(_)
+    (none, none) => false
+  }
 }
 
 fn fate_of(was: [Token], successors: [Size], after: Edition, renumbering: Renumbering) -> Fate {

@@ -39,6 +39,26 @@ test "of two twins that are moved, the one that was cited still is" {
   expect fates(before, after) == [:kept(2), :kept(1), :kept(0)]
 }
 
+test "a change to a lead-in changes what it leads into, at any depth" {
+  before = ["1 Above 30000 ft it shall:", "1.1 Relight.", "1.2 Fuel", "1.2.1 Heat it.", "2 Idle."]
+  after = ["1 Above 35000 ft it shall:", "1.1 Relight.", "1.2 Fuel", "1.2.1 Heat it.", "2 Idle."]
+  expect fates(before, after).map(fate => fate is :kept(_)) == [false, false, false, false, true]
+}
+
+test "a title that gains or loses a negation changes what's under it" {
+  running = ["1 Engine running", "1.1 It shall heat the probe."]
+  stopped = ["1 Engine not running", "1.1 It shall heat the probe."]
+  expect fates(running, stopped)[1] == :changed(1) and fates(stopped, running)[1] == :changed(1)
+}
+
+test "moving to another lead-in is a change, and flattening the outline isn't" {
+  nested = ["1 In flight:", "1.1 Relight.", "2 On the ground:", "2.1 Crank."]
+  swapped = ["1 In flight:", "1.1 Crank.", "2 On the ground:", "2.1 Relight."]
+  flat = ["1 In flight:", "2 Relight.", "3 On the ground:", "4 Crank."]
+  expect fates(nested, swapped) == [:kept(0), :changed(3), :kept(2), :changed(1)]
+  expect (fates(nested, flat) + fates(flat, nested)).all(fate => fate is :kept(_))
+}
+
 type Subject = pump | valve | probe
 type Unit = ms | s | furlongs
 type Few = Int where 0 <= it <= 3

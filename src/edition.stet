@@ -2,8 +2,9 @@
 import ./outline { Paragraph }
 import ./wording { Wording }
 
-// `parent` is the position of the nearest paragraph above this one in the outline.
-pub data Entry { paragraph: Paragraph, wording: Wording, parent: Size? }
+// `parent` is the position of the nearest paragraph above this one in the outline, and `lead_in`
+// that of the nearest one that this completes, such as "Above 30000 ft it shall:".
+pub data Entry { paragraph: Paragraph, wording: Wording, parent: Size?, lead_in: Size? }
 
 pub data Edition { entries: List<Entry>, positions: Map<Text, Size> }
 
@@ -15,11 +16,21 @@ pub fn Edition.new(paragraphs: [Paragraph]) -> Edition {
   var entries = List<Entry>(), positions = Map<Text, Size>()
   for at, paragraph in paragraphs {
     parent = parent_of(paragraph.number, positions)
-    entries.push(Entry { paragraph, wording: wording.of(paragraph.text), parent })
+    lead_in = match parent {
+      some(above) if is_lead_in(paragraphs[above]) => parent
+      some(above) => entries[above].lead_in
+      none => none
+    }
+
+    entries.push(Entry { paragraph, wording: wording.of(paragraph.text), parent, lead_in })
     positions[paragraph.number] = at
   }
 
   Edition { entries, positions }
+}
+
+fn is_lead_in(parent: Paragraph) -> Bool {
+  not parent.is_heading and not parent.text.ends_with(".")
 }
 
 fn parent_of(number: Str, positions: Map<Text, Size>) -> Size? {

@@ -15,7 +15,8 @@ pub data Match {
   before: Passage,
   after: List<Passage>,
   is_moved: Bool,
-  is_ambiguous: Bool,  // another paragraph has the same words, so the two may be mixed up
+  is_ambiguous: Bool,        // another paragraph has the same words, so the two may be mixed up
+  is_lead_in_changed: Bool,  // its own words are the same, but not those that lead into it
   differences: List<Difference>,
   stale_references: List<Text>,
 }
@@ -52,6 +53,8 @@ pub fn describe(
       after: successors.map(entry => passage(entry)),
       is_moved,
       is_ambiguous: twins.has(words_of(was)),
+      is_lead_in_changed: fate is :changed(_)
+        and wording.is_same(was.wording, now, found.renumbering),
       differences: if fate is :changed(_) | :split(_) {
         wording.differences(was.wording, now)
       } else {

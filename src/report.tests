@@ -47,3 +47,9 @@ test "twins and forgotten references are pointed out" {
   expect report.matches.map(it => it.is_ambiguous) == [true, true, false]
   expect report.matches[2].change == :layout and report.matches[2].stale_references == ["1"]
 }
+
+test "a change that comes from a lead-in says so" {
+  report = report_on(["1 Above 5 kg:", "1.1 Trip."], ["1 Above 6 kg:", "1.1 Trip."])
+  expect report.matches.map(it => (it.change, it.is_lead_in_changed))
+    == [(:content, false), (:content, true)]
+}
