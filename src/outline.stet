@@ -48,9 +48,7 @@ pub fn read(document: Str) -> List<Paragraph> {
   paragraphs
 }
 
-// Returns the paragraph that this line begins, or none if it continues the current one. A wrapped
-// line may begin with a quantity, and taking that for a paragraph's number would hide a change to
-// it. So it takes two of three signs: a break, the next number in the outline, and a capital.
+// Returns the paragraph that this line begins, or none if it continues the current one.
 fn opening(line: Str, line_number: Int, current: read Draft?, follows_blank: Bool) -> Draft? {
   words = unicode.words(unicode.split_prefix_where(line, c => c == '#').1)
   label = try words.first()
@@ -63,15 +61,25 @@ fn opening(line: Str, line_number: Int, current: read Draft?, follows_blank: Boo
   is_at_break = follows_blank or (current is some(draft) and draft.may_end_before(parts))
   if not is_at_break and label.ends_with(".") { return none }  // It ends a wrapped sentence.
 
-  first_word = words.get(1)
-  if first_word is some(word) and reads_as_unit(word, is_at_break) { return none }
+  // No quantity has two points, so such a number needs no other sign than a break.
+  is_plainly_next = is_at_break and parts.size > 2 and parts > previous
+  if not is_plainly_next and not has_two_signs(parts, previous, words.get(1), is_at_break) {
+    return none
+  }
 
-  has_capital = if first_word is some(word) { starts_with_capital(word) } else { parts.size > 1 }
-  signs = [is_at_break, is_next(previous, parts), has_capital]
-  if signs.count(sign => sign) < 2 { return none }
   if parts <= previous { fail Unreadable { line: line_number, fault: :out_of_order } }
 
   Draft { line: line_number, parts, paragraph: Paragraph { number, text: words[1..].join(" ") } }
+}
+
+// A wrapped line may begin with a quantity, and taking that for a paragraph's number would hide a
+// change to it. So it takes two of three signs: a break, the next number in the outline, and a
+// capital.
+fn has_two_signs(parts: Parts, previous: Parts, first_word: Str?, is_at_break: Bool) -> Bool {
+  if first_word is some(word) and reads_as_unit(word, is_at_break) { return false }
+
+  has_capital = if first_word is some(word) { starts_with_capital(word) } else { parts.size > 1 }
+  [is_at_break, is_next(previous, parts), has_capital].count(sign => sign) >= 2
 }
 
 fn finish(drafts: [Draft]) -> List<Paragraph> {

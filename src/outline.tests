@@ -51,6 +51,11 @@ test "a line that begins with a quantity or a reference continues its paragraph"
   expect summary("2.4 {first}{rest}") == ["2.4|{first.trim()} {rest}"]
 }
 
+test "a number of three parts begins a paragraph, whatever its first word" {
+  text = each("28 V power shall be used.", "C code shall be checked.", "eFADEC shall run.")
+  expect summary("1.1.1 Run.\n1.1.5 {text}") == ["1.1.1|Run.", "1.1.5|{text}"]
+}
+
 test "a title that has a number or a negation, or nothing under it, is a requirement" {
   expect not read("1 Above 30000 ft\n1.1 It shall relight.")[0].is_heading
   expect not read("1 Engine not running\n1.1 It shall idle.")[0].is_heading
