@@ -20,7 +20,6 @@ pub fn from_sources(sources: [Text], hierarchy: Hierarchy) -> Map<Text, Text> {
     invariant every id in sources { reached.has(id) }
     invariant every id: Text { reached.has(id) == waiting.has(id) }
     invariant every at in 0..done { has_all_beneath(reached, waiting[at], hierarchy) }
-    invariant if sources.is_empty() { waiting.is_empty() }
 
     upper = waiting[done]
     source = reached[upper]

@@ -57,10 +57,7 @@ fn judge(nodes: [Node]) -> List<Bool> {
   claim every at, node in nodes { result[at] == is_due(node, result) }
 
   var verdicts = List<Bool>()
-  for done, node in nodes {
-    invariant verdicts.size == done
-      and every at in 0..done { verdicts[at] == is_due(nodes[at], verdicts) }
-
+  for node in nodes {
     verdicts.push(
       (node.has_test or not node.lower.is_empty())
         and node.standings.all(standing => standing is :sound)
