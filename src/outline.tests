@@ -51,6 +51,89 @@ test "a line that begins with a quantity or a reference continues its paragraph"
   expect summary("2.4 {first}{rest}") == ["2.4|{first.trim()} {rest}"]
 }
 
+// The words before a quantity and after it.
+const settings: List<(Text, Text)> = [
+  ("EGT shall not exceed:", " at takeoff."),
+  ("The error shall be within", "."),
+  ("It shall not exceed", " and shall be logged."),
+  ("The margin shall be:", ". The FADEC shall log it."),
+  ("In a climb at or below", ", the FADEC shall open the valve."),
+]
+
+// In paragraph 4.1, these are below its number, next to it, in its chapter and far above it.
+const values: List<Text> = ["0.5", "3", "4.2", "5", "5.1", "4.5", "12.5", "950"]
+
+const known_units: List<Text> = [
+  "°C", "°F", "° C", "℃", "°C/s", "Degrees", "PSI", "psig", "KCAS", "V/s", "W/m²", "N·m", "%/s",
+  "Volts", "Seconds", "A", "RPM", "ms", "µs",
+]
+
+const unknown_units: List<Text> = ["MMO", "Rankine", "furlongs", "Gs", "SCFM/s"]
+
+// Paragraph 4.1 says this, with each gap between its words filled by `gap`. It has to be read as if
+// it were on one line. If `may_refuse`, it can be refused at the line that begins with `value`.
+fn expect_whole(sentence: Str, value: Str, may_refuse: Bool, gap: fn(Int) -> Text) {
+  var document = "4.1 "
+  for at, word in sentence.words().list() { document.add("{word}{gap(at)}") }
+  document.add("\n4.2 It shall log each fault.")
+
+  found = summary(document) catch e {
+    expect may_refuse and document.lines()[e.line - 1].starts_with(value)
+    return
+  }
+
+  expect found == ["4.1|{sentence}", "4.2|It shall log each fault."]
+}
+
+test "a break before any quantity keeps it in its sentence, or is refused at that line" {
+  for (lead, rest) in settings {
+    for value in values {
+      for unit in known_units + unknown_units {
+        for gap in ["\n", "\n\n"] {
+          expect_whole("{lead} {value} {unit}{rest}", value, unknown_units.has(unit), at => {
+            if at == lead.words().count() - 1 { gap } else { " " }
+          })
+        }
+      }
+    }
+  }
+}
+
+table Gap    | text: Str {
+  space      | " "
+  line       | "\n"
+  blank_line | "\n\n"
+}
+
+test "wherever the lines break, a sentence is read whole or refused" (
+  picks: (u8, u8, u8),
+  gaps: [Gap; 16],
+) {
+  units = known_units + unknown_units
+  (lead, rest) = settings[Int(picks.0) % settings.size]
+  (value, unit) = (values[Int(picks.1) % values.size], units[Int(picks.2) % units.size])
+  expect_whole("{lead} {value} {unit}{rest}", value, unknown_units.has(unit), at => gaps[at].text)
+}
+
+test "numbering with gaps is read, whatever a paragraph begins with" {
+  for number in ["4.2", "4.7", "5", "9.3", "250"] {
+    for text in [
+      "The valve shall close.",
+      "EGT shall be logged.",
+      "A fault shall be logged.",
+      "A/C power shall be used.",
+      "N1 shall be held.",
+      "KCAS shall be shown.",
+      "Volts shall be shown.",
+      "Cycle counts are kept.",
+      "Heat the probe.",
+      "Reserved",
+    ] {
+      expect summary("4.1 It shall run.\n{number} {text}")[1] == "{number}|{text}"
+    }
+  }
+}
+
 test "a number of three parts begins a paragraph, whatever its first word" {
   text = each("28 V power shall be used.", "C code shall be checked.", "eFADEC shall run.")
   expect summary("1.1.1 Run.\n1.1.5 {text}") == ["1.1.1|Run.", "1.1.5|{text}"]
