@@ -16,7 +16,7 @@
 
 ## Rules that must always hold
 1. A changed number, unit or negation always makes the linked evidence doubtful, all the way down
-   the links.
+   the links, and wherever the lines break.
 2. Renumbering alone never makes anything doubtful.
 3. The identifier of a deleted requirement is never used again.
 4. A requirement counts as verified only when all the requirements and tests beneath it do.
@@ -29,6 +29,14 @@
   signs: it comes after a blank line, a heading or the end of a clause; its number is the next in
   the outline; and its first word has a capital. A rising number of three parts needs only the
   first sign. Any other line continues the paragraph before it, even an unnumbered heading.
+- Such a line is in the middle of a sentence if the text before it has no full stop, it isn't
+  numbered beneath that text, and it isn't a title with paragraphs under it. But it's let through:
+  - after a word such as "within" or "exceed", if it's in the same chapter and begins a sentence, as
+    "The valve" and "EGT shall" do;
+  - after any other word, if it begins a sentence or its number fits. After a colon, only the next
+    number of the same depth fits. After a blank line or a semicolon, the next or any in the chapter
+    does. Straight after an unfinished "shall" or "must", none does.
+- A unit's name with a capital, such as "Volts", can begin a title or a "shall" sentence.
 - An indented whole number, such as "  2.", is an item of a list and never begins a paragraph.
 - Text before the first number is ignored, but the upload is refused if it has "shall" or "must".
 - A heading is a paragraph of at most 120 bytes that has paragraphs under it, and has no closing

@@ -30,6 +30,11 @@ test "a document that can't be read is refused, with the line" with scenarios {
     refused = send_document(emil, "CRS", ["2 It shall run.", "1 It shall stop."])
     expect refused.status() == 422 and refused.text_at("error") == "out_of_order"
     expect refused.contains("line 2")
+
+    unsure = send_document(emil, "CRS", ["4.1 It shall not exceed:", "900 Rankine.", "4.2 Stop."])
+    expect unsure.status() == 422 and unsure.text_at("error") == "mid_sentence"
+    expect unsure.contains("Line 2")
+
     expect send_document(emil, "CRS", [""]).text_at("error") == "no_requirements"
     expect emil.call_with_bytes("POST", "/documents/CRS/imports", [0xff]).text_at("error")
       == "not_text"

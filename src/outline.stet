@@ -8,7 +8,14 @@ pub const max_paragraphs = 10_000
 // `text` has single spaces between its words, and doesn't include the number.
 pub data Paragraph { number: Text, text: Text, is_heading: Bool = false }
 
-pub type Fault = out_of_order | no_text | unnumbered_requirement | no_requirements | too_long
+pub type Fault =
+  | out_of_order
+  | mid_sentence
+  | no_text
+  | unnumbered_requirement
+  | no_requirements
+  | too_long
+
 pub data Unreadable { line: Int, fault: Fault }
 
 // The parts of a paragraph's number, such as [3, 2, 1].
@@ -27,7 +34,7 @@ pub fn read(document: Str) -> List<Paragraph> {
       continue
     }
 
-    if opening(line, index + 1, drafts.last(), follows_blank) is some(draft) {
+    if opening(lines, index, drafts.last(), follows_blank) is some(draft) {
       if drafts.size == max_paragraphs { fail Unreadable { line: draft.line, fault: :too_long } }
       drafts.push(draft)
     } else if edit drafts.last() is some(current) {
@@ -48,28 +55,102 @@ pub fn read(document: Str) -> List<Paragraph> {
   paragraphs
 }
 
-// Returns the paragraph that this line begins, or none if it continues the current one.
-fn opening(line: Str, line_number: Int, current: read Draft?, follows_blank: Bool) -> Draft? {
+// A line that starts with what could be a paragraph's number. `words` are those after the label.
+type Numbered { label: Str, number: Str, parts: Parts, words: List<Str> }
+
+fn numbered(line: Str) -> Numbered? {
   words = unicode.words(unicode.split_prefix_where(line, c => c == '#').1)
   label = try words.first()
   number = label.trim_suffix(")").trim_suffix(".")
   parts = try parts_of(number)
   is_list_item = parts.size == 1 and line.chars.first() is some(c) and c.is_space()
-  if is_list_item { return none }
+  if is_list_item { none } else { Numbered { label, number, parts, words: copy words[1..] } }
+}
 
+// Returns the paragraph that the line at `index` begins, or none if it continues the current one.
+fn opening(lines: [Str], index: Int, current: read Draft?, follows_blank: Bool) -> Draft? {
+  line = try numbered(lines[index])
+  parts = line.parts
   previous: Parts = current?.parts else []
   is_at_break = follows_blank or (current is some(draft) and draft.may_end_before(parts))
-  if not is_at_break and label.ends_with(".") { return none }  // It ends a wrapped sentence.
+  if not is_at_break and line.label.ends_with(".") { return none }  // It ends a wrapped sentence.
 
   // No quantity has two points, so such a number needs no other sign than a break.
   is_plainly_next = is_at_break and parts.size > 2 and parts > previous
-  if not is_plainly_next and not has_two_signs(parts, previous, words.get(1), is_at_break) {
+  if not is_plainly_next and not has_two_signs(parts, previous, line.words.first(), is_at_break) {
     return none
   }
 
-  if parts <= previous { fail Unreadable { line: line_number, fault: :out_of_order } }
+  if current is some(draft) {
+    sequel = sequel_of(line, lines[index + 1..])
+    is_mid_sentence = draft.runs_into(parts, sequel, is_at_break)
+    if parts.size <= 2 and sequel.is_quantity(is_mid_sentence) { return none }
+    if is_mid_sentence { fail Unreadable { line: index + 1, fault: :mid_sentence } }
+  }
 
-  Draft { line: line_number, parts, paragraph: Paragraph { number, text: words[1..].join(" ") } }
+  if parts <= previous { fail Unreadable { line: index + 1, fault: :out_of_order } }
+
+  paragraph = Paragraph { number: line.number, text: line.words.join(" ") }
+  Draft { line: index + 1, parts, paragraph }
+}
+
+// What follows a number, up to the next line that starts with one. It's a title if that line is
+// numbered beneath it.
+type Sequel { first_word: Text, is_sentence: Bool, is_title: Bool }
+
+fn sequel_of(line: Numbered, later: [Str]) -> Sequel {
+  var words = copy line.words, is_title = false
+  for text in later {
+    if numbered(text) is some(next) {
+      is_title = is_beneath(next.parts, line.parts) and not ends_sentence(line.words.last() else "")
+      break
+    }
+
+    words.extend(unicode.words(text))
+  }
+
+  Sequel { first_word: bare(words.first() else ""), is_sentence: begins_sentence(words), is_title }
+}
+
+// As "The valve" and "EGT limits shall" do, but not "KCAS, and shall" or "A at takeoff".
+fn begins_sentence(words: [Str]) -> Bool {
+  first = words.first() else return false
+  if first != "A" and starts_with_capital(first) and vocabulary.is_opener(first.lower_ascii()) {
+    return true
+  }
+
+  for word in words {
+    if states_obligation(word) { return true }
+    if word is "and" | "or" | "but" or bare(word) != word { break }
+  }
+
+  false
+}
+
+// A unit that may also begin a paragraph, as in "Volts shall be shown", is judged by its setting.
+fn Sequel.is_quantity(self, is_mid_sentence: Bool) -> Bool {
+  stands_alone = @is_sentence or @is_title or vocabulary.is_everyday_unit(@first_word.lower_ascii())
+  vocabulary.is_unit_expression(@first_word) and (is_mid_sentence or not stands_alone)
+}
+
+// Whether this paragraph's last sentence may go on into a line that has the signs of a new
+// paragraph. This needs no list of units, and so covers those that aren't in it.
+fn Draft.runs_into(self, parts: Parts, sequel: Sequel, is_at_break: Bool) -> Bool {
+  text = @paragraph.text
+  if ends_sentence(text) or is_beneath(parts, @parts) or sequel.is_title { return false }
+
+  is_in_chapter = parts[0] == @parts[0]
+  last_word = unicode.split_suffix_where(text, c => c != ' ').1.trim_suffix(":")
+  if vocabulary.is_value_lead(last_word) { return not (is_in_chapter and sequel.is_sentence) }
+  if sequel.is_sentence { return false }
+
+  if text.ends_with(":") {
+    not (is_next(@parts, parts) and parts.size == @parts.size)
+  } else if is_at_break {
+    not (is_next(@parts, parts) or is_in_chapter)
+  } else {
+    states_obligation(text)
+  }
 }
 
 // A wrapped line may begin with a quantity, and taking that for a paragraph's number would hide a
@@ -113,6 +194,10 @@ fn is_next(previous: Parts, parts: Parts) -> Bool {
   false
 }
 
+fn is_beneath(parts: Parts, above: Parts) -> Bool {
+  parts.size > above.size and parts[..above.size] == above
+}
+
 fn Draft.may_end_before(self, next: Parts) -> Bool {
   ends_clause(@paragraph.text) or @is_heading_of(next)
 }
@@ -120,8 +205,7 @@ fn Draft.may_end_before(self, next: Parts) -> Bool {
 // When in doubt, a paragraph is a requirement, so that a change to it is reported.
 fn Draft.is_heading_of(self, next: Parts) -> Bool {
   text = @paragraph.text
-  is_parent = next.size > @parts.size and next[..@parts.size] == @parts
-  is_parent
+  is_beneath(next, @parts)
     and text.size <= 120
     and not ends_clause(text)
     and not states_obligation(text)
@@ -135,6 +219,11 @@ fn is_fact(word: Str) -> Bool {
 
 fn ends_clause(text: Str) -> Bool { text.bytes.last() is some('.' | ':' | ';' | '!' | '?') }
 
+fn ends_sentence(text: Str) -> Bool {
+  unclosed = unicode.split_suffix_where(text, c => c is ')' | ']' | '"' | '\'' | '”' | '’').0
+  unclosed.bytes.last() is some('.' | '!' | '?')
+}
+
 fn states_obligation(text: Str) -> Bool {
   unicode
     .split_where(text, c => not unicode.is_letter(c))
@@ -146,11 +235,14 @@ fn starts_with_capital(word: Str) -> Bool {
     and unicode.is_upper(c)
 }
 
-// At a break, "A fault" and "Cycle counts" are taken to begin a sentence.
+// At a break, "A fault" and "Cycle counts" may begin a sentence.
 fn reads_as_unit(word: Str, is_at_break: Bool) -> Bool {
-  unit = unicode.trim_where(word, c => c is '.' | ',' | ';' | ')')
-  may_begin_sentence =
-    unit is "A" | "RPM" or (starts_with_capital(unit) and not vocabulary.is_unit_symbol(unit))
+  unit = bare(word)
+  is_name = vocabulary.is_unit(unit) and not vocabulary.is_unit_symbol(unit)
+  may_begin_sentence = unit is "A" | "RPM" or (starts_with_capital(unit) and is_name)
+  vocabulary.is_unit_expression(unit) and not (is_at_break and may_begin_sentence)
+}
 
-  vocabulary.is_unit(unit) and not (is_at_break and may_begin_sentence)
+fn bare(word: Str) -> Str {
+  unicode.trim_where(word, c => c is '.' | ',' | ';' | ':' | ')')
 }

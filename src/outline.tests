@@ -134,6 +134,42 @@ test "numbering with gaps is read, whatever a paragraph begins with" {
   }
 }
 
+test "a line with an unknown unit is refused in the middle of a sentence" {
+  first = each(
+    "It shall hold\n5",
+    "It shall hold\n\n250",
+    "Maximum airspeed:\n5",
+    "Maximum airspeed:\n4.5",
+    "Limits: 200 kt in climb;\n250",
+    "It shall be version:\n7.2.1",
+  )
+
+  document = "4.1 {first} Rankine at takeoff.\n5.1 It shall stop."
+  expect read(document) fails Unreadable { fault: :mid_sentence, .. }
+}
+
+test "a known unit continues its paragraph even after a full stop" {
+  rest = each("950 °C at most.", "30 PSI at most.", "28 Volts at most.", "12.5\nV/s at most.")
+  expect read("4.1 It shall be limited.\n\n{rest}").size == 1
+}
+
+test "a paragraph needs no full stop if the next is plainly a paragraph" {
+  document = each(
+    "4.1 It shall run\n4.2 EGT shall be logged",
+    "4.1 It shall run\n\n9.3 During a start, it shall wait",
+    "4.1 It shall run\n\n4.2 Deleted",
+    "4.1 It shall run\n\n4.2 A fault shall be logged",
+    "4.1 It shall say \"Go.\"\n4.2 Heat the probe.",
+    "4.1 It shall be as shown below:\n4.2 A fault shall be logged.",
+    "4.1 Reserved\n4.2 N/A",
+    "4.1 Run;\n4.5 Stop.",
+    "4 It shall record:\n4.3 Hours",
+  )
+
+  expect read(document).size == 2
+  expect read("4.1 It shall run\n\n7 Starting\n7.1 Crank.").size == 3
+}
+
 test "a number of three parts begins a paragraph, whatever its first word" {
   text = each("28 V power shall be used.", "C code shall be checked.", "eFADEC shall run.")
   expect summary("1.1.1 Run.\n1.1.5 {text}") == ["1.1.1|Run.", "1.1.5|{text}"]

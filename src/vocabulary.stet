@@ -1,5 +1,6 @@
-// The English words that help to match paragraphs, and to say why a change matters. A word that's
-// missing here can't hide a change, since every token is compared whatever its kind.
+// The English words that help to read and match paragraphs, and to say why a change matters. A word
+// that's missing here can't hide a change within a paragraph, since every token is compared.
+import unicode
 
 fn set_of(words: Str) -> Set<Text> { Set.of(words.words().map(word => copy word)) }
 
@@ -17,9 +18,18 @@ const fillers = set_of("""
   if when that this as than each any all
   """)
 
+// Along with the fillers, these often begin a sentence.
+const openers = set_of("after before during every no once unless upon whenever where while")
+
+// A value often comes next, and a sentence seldom ends with one of these.
+const value_leads = set_of("""
+  about above approximately at be below between beyond by equal equals exceed exceeding exceeds from
+  is least minus most of over plus reach reaches than to under within ± < > ≤ ≥ =
+  """)
+
 // These are compared exactly.
 const unit_symbols = set_of("""
-  % ° ns μs us ms s sec min h hr Hz kHz MHz GHz rpm RPM mm cm m km ft nm NM kt kts mph mg g kg lb
+  % ° ℃ ℉ ns μs us ms s sec min h hr Hz kHz MHz GHz rpm RPM mm cm m km ft nm NM kt kts mph mg g kg lb
   lbs lbm lbf pph N kN Nm Pa hPa kPa MPa mbar bar psi psia psig psid inHg C F K R degC degF deg
   rad mV V kV VDC VAC Vdc Vac μA mA A mW W kW MW hp shp J kJ Ω kΩ MΩ dB ml mL L gal gpm ppm kB KB
   MB GB kbps Mbps FH
@@ -30,15 +40,32 @@ const unit_names = set_of("""
   percent nanosecond microsecond millisecond second minute hour day year cycle hertz millimeter
   millimetre meter metre kilometer kilometre inch inches foot feet mile knot gram kilogram pound
   newton pascal degree celsius fahrenheit kelvin radian millivolt volt milliamp amp ampere watt
-  kilowatt joule ohm liter litre gallon bit byte
+  kilowatt joule ohm liter litre gallon bit byte psi psia psig psid torr atm kcas keas kias ktas
   """)
+
+// These units are everyday words too, as in "A fault" and "Cycle counts".
+const everyday_units = set_of("a rpm percent second minute hour day year cycle meter bit byte")
 
 pub fn is_number(lower: Str) -> Bool { numbers.has(lower) }
 pub fn is_negation(lower: Str) -> Bool { negations.has(lower) or lower.ends_with("n't") }
 pub fn is_filler(lower: Str) -> Bool { fillers.has(lower) }
+pub fn is_opener(lower: Str) -> Bool { openers.has(lower) or is_filler(lower) }
+pub fn is_value_lead(lower: Str) -> Bool { value_leads.has(lower) }
 pub fn is_unit_symbol(word: Str) -> Bool { unit_symbols.has(word) }
+pub fn is_everyday_unit(lower: Str) -> Bool { everyday_units.has(lower.trim_suffix("s")) }
 
 pub fn is_unit(word: Str) -> Bool {
   lower = word.lower_ascii()
   is_unit_symbol(word) or unit_names.has(lower) or unit_names.has(lower.trim_suffix("s"))
+}
+
+// Whether a word, as it stands between spaces, is a degree such as °C, or is made of units, such as
+// V/s or W/m². An aircraft's A/C isn't.
+pub fn is_unit_expression(word: Str) -> Bool {
+  if word.starts_with("°") or word.starts_with("º") { return true }
+
+  factors = unicode.split_where(word.replace("\u{b5}", "\u{3bc}"), c => c is '/' | '·' | '*' | '-')
+  word is not "A/C" | "N/A"
+    and not factors.is_empty()
+    and factors.all(factor => is_unit(unicode.trim_where(factor, c => c is '²' | '³')))
 }
