@@ -59,6 +59,19 @@ test "moving to another lead-in is a change, and flattening the outline isn't" {
   expect (fates(nested, flat) + fates(flat, nested)).all(fate => fate is :kept(_))
 }
 
+// Whether the requirement under a title is kept when the title is rewritten.
+fn is_kept_under(before: Str, after: Str) -> Bool {
+  fates(["1 {before}", "1.1 Heat the probe."], ["1 {after}", "1.1 Heat the probe."])[1] is :kept(_)
+}
+
+test is_kept_under {
+  "Flight on one engine", "Flight on two engines" => false
+  "Cruise at FL300", "Cruise at FL350"            => false
+  "N1 control", "N2 control"                      => false
+  "Volatile memory", "Non-volatile memory"        => false
+  "Fuel", "Fuel control"                          => true
+}
+
 type Subject = pump | valve | probe
 type Unit = ms | s | furlongs
 type Few = Int where 0 <= it <= 3

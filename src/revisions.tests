@@ -53,3 +53,49 @@ test "a line break before a limit changes nothing" with scenarios {
   first = "4.1 The FADEC shall measure EGT to within 5 °C at takeoff.\n4.2 It shall log each fault."
   expect_changes(first, first.replace("within 5", "within\n5"), ["unchanged", "unchanged"])
 }
+
+const oil_and_starting = """
+  1 Oil pressure limits (psi)
+  1.1 Idle
+  1.1.1 The low limit shall be 25.
+  2 Starting
+  2.1 The FADEC shall abort a hot start.
+  """
+
+test "a unit that changes in a title changes what's under it, at any depth" with scenarios {
+  with_server(() => {
+    second = oil_and_starting.replace("(psi)", "(kPa)")
+    preview = revise(oil_and_starting, second, ["content", "unchanged"])
+    expect preview.json_at("matches.0.is_lead_in_changed") == "true"
+  })
+}
+
+test "chapters that exchange places and numbers change nothing" with scenarios {
+  exchanged = """
+    1 Starting
+    1.1 The FADEC shall abort a hot start.
+    2 Oil pressure limits (psi)
+    2.1 Idle
+    2.1.1 The low limit shall be 25.
+    """
+
+  expect_changes(oil_and_starting, exchanged, ["layout", "layout"])
+}
+
+test "a paragraph's number reaches what's under it, and its other words don't" with scenarios {
+  first = """
+    1 Operation above 30000 ft
+    The following apply.
+    1.1 The FADEC shall close the bleed valve.
+    """
+
+  (was, now, beneath) = each(("30000", "35000", "content"), ("apply", "hold", "unchanged"))
+  expect_changes(first, first.replace(was, now), ["content", beneath])
+}
+
+test "a title's negation reaches what's under it, and its name doesn't" with scenarios {
+  first = "1 Starting (in flight)\n1.1 The FADEC shall abort a hot start."
+  (was, now, change) =
+    each(("(in", "(not in", "content"), ("Starting", "Engine starting", "unchanged"))
+  expect_changes(first, first.replace(was, now), [change])
+}
