@@ -139,3 +139,62 @@ test "whatever is matched, a paragraph that's kept has the same number, unit and
     }
   }
 }
+
+table Fact   | text: Str {
+  absent     | ""
+  psi        | " (psi)"
+  kilopascal | " in kPa"
+  seconds    | ", seconds"
+  celsius    | " (°C)"
+  one        | " on one engine"
+  two        | " on two engines"
+  level      | " at FL300"
+  spool      | " for N1"
+  height     | " above 30000 ft"
+  negation   | " (not in flight)"
+}
+
+// A title, or a paragraph that ends in a full stop, with a requirement of its own under it.
+// `depth` is how far down it is, if the section before it allows that.
+data Section { depth: Few, is_paragraph: Bool, fact: Fact, new_fact: Fact?, is_renamed: Bool }
+type Sections = List<Section> where 1 <= it.size <= 12
+
+// Returns the lines, and for each section those that it's in, ending with itself.
+fn nested(
+  sections: [Section],
+  first_number: Int,
+  title: fn(Section) -> Text,
+) -> (Text, List<List<Int>>) {
+  var document = "", parts = [first_number - 1] + List<Int>(), paths = List<List<Int>>()
+  for at, section in sections {
+    above = paths.last()?.first_items(section.depth) else []
+    parts.truncate(above.size + 1)
+    parts[above.size] += 1
+    paths.push(copy above + [at])
+    number = parts.map(part => "{part}").join(".")
+    document.add("{number} {title(section)}{if section.is_paragraph { "." } else { "" }}\n")
+    document.add("{number}.1 It shall hold {"x".repeat(at + 1)}.\n")
+    parts.push(1)
+  }
+
+  (document, paths)
+}
+
+test "a requirement changes just when a number, unit or negation above it does" (
+  sections: Sections,
+  is_renumbered: Bool,
+) {
+  // Any change to a lead-in counts, so one of those is never only renamed.
+  (before, paths) = nested(sections, 1, it => "Fuel{it.fact.text}")
+  (after, _) = nested(sections, if is_renumbered { 21 } else { 1 }, it => {
+    is_renamed = it.is_renamed and (it.is_paragraph or it.fact is not :height)
+    "Fuel{if is_renamed { " control" } else { "" }}{(it.new_fact else it.fact).text}"
+  })
+
+  found = fates([before], [after])
+  for at, path in paths {
+    is_changed =
+      path.any(above => sections[above].new_fact is some(it) and it != sections[above].fact)
+    expect found[2 * at + 1] == if is_changed { :changed(2 * at + 1) } else { :kept(2 * at + 1) }
+  }
+}

@@ -13,6 +13,8 @@ type Step =
   | unlink(Topic, Lower)
   | run(TestName, passes: Bool)
   | renumber
+  | rename_title
+  | change_title_unit
   | revise(Topic, Edit)
 
 // `id` is none while the topic is out of the document.
@@ -35,17 +37,20 @@ type Model {
   deleted: Set<Text> = Set(),
   serial: Int = 5,
   commits: Int = 1,
+  is_title_renamed: Bool = false,
+  is_title_in_psi: Bool = true,
 }
 
 fn Model.document(self) -> List<Text> {
-  var lines: List<Text> = []
+  name = if @is_title_renamed { "Fuel control" } else { "Fuel" }
+  var lines: List<Text> = ["{@commits} {name} ({if @is_title_in_psi { "psi" } else { "kPa" }})"]
   for it in @paragraphs.filter(it => it.id is not none) {
     verb = if it.is_negated { "shall not" } else { "shall" }
     unit = if it.is_in_ms { "ms" } else { "s" }
-    lines.push("{@commits}.{lines.size + 1} The {it.topic} {verb} act in {it.limit} {unit}.")
+    lines.push("{@commits}.{lines.size} The {it.topic} {verb} act in {it.limit} {unit}.")
   }
 
-  lines + ["{@commits + 1} This paragraph stays."]
+  lines + ["{@commits}.{lines.size} This paragraph stays."]
 }
 
 fn Model.id_of(self, topic: Topic) -> Text? {
@@ -146,6 +151,15 @@ fn Model.take_step(edit self, lead: TestClient, step: Step) {
     }
     :renumber => {
       @paragraphs.push(@paragraphs.remove(0))
+      @commit(lead)
+    }
+    :rename_title => {
+      @is_title_renamed = not @is_title_renamed
+      @commit(lead)
+    }
+    :change_title_unit => {
+      @is_title_in_psi = not @is_title_in_psi
+      for id in @paragraphs.filter_map(it => it.id) { @cast_doubt(id) }
       @commit(lead)
     }
     :revise(topic, change) => {
