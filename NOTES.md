@@ -1,18 +1,10 @@
 # Notes
 
 ## Open questions
-- **Does a rewording that changes no number, unit or negation cause doubt?** The spec doesn't say.
-  Here it does, and a lead can't waive it: no list of units or negations is complete, and "open"
-  for "close" is none of the three. The price is that a corrected typo asks for reviews too.
-- **Is "see section 3.2" becoming "see section 4.1" a changed number, or renumbering?** Here it's
-  renumbering if 4.1 is the paragraph that 3.2 was, and a changed number otherwise.
-- **What is "beneath" a requirement?** Here, what engineers have linked beneath it. The outline
-  makes no links, since renumbering could then change what's verified.
-- **Does a heading belong to the requirements under it?** Here a plain heading is layout, so
-  renaming "Ground" to "Flight" causes no doubt. A title with a number or a negation of its own, or
-  a lead-in such as "In flight it shall:", is content of the paragraphs under it.
-- **Is a requirement with nothing beneath it verified?** Here it isn't. Nor is one that has a
-  doubtful design link, though the spec names only requirements and tests.
+- **Is a title that's added or removed a changed title?** The owner has only ruled on titles that
+  change and titles that don't. Here it is if it has a number, unit or negation, unless the
+  requirement is still under the same ones. So moving a requirement under a new "N2 limits" causes
+  doubt, and moving it under an existing one doesn't.
 
 ## Rules that must always hold
 1. A changed number, unit or negation always makes the linked evidence doubtful, all the way down
@@ -25,6 +17,8 @@
 6. Only a lead commits, and what's committed is exactly the matches that they saw.
 
 ## Other rules
+- Any rewording of a requirement causes doubt, and a lead can't waive it.
+- "Beneath" means what engineers have linked. The outline makes no links.
 - A line begins a paragraph if it starts with a number that no unit follows, and has two of these
   signs: it comes after a blank line, a heading or the end of a clause; its number is the next in
   the outline; and its first word has a capital. A rising number of three parts needs only the
@@ -43,6 +37,12 @@
   punctuation, "shall", "must", negation or word that starts with a digit. It gets no identifier.
 - A lead-in is a requirement that has paragraphs under it and doesn't end in a full stop. They
   count as changed if it's changed, added or deleted, or if they move to another lead-in.
+- Above a requirement, ordinals and Roman numerals count as numbers, and words such as "nonvolatile"
+  and "unpowered" as negations. So does a negation that moves to another word. A unit that's also an
+  everyday word counts after a number, "in", "per" or an opening bracket, or at the end after a
+  comma. In anything but a heading, so does any word that follows a figure.
+- If a title's words turn up at another number with other paragraphs under them and none of its own,
+  it was rewritten and not moved. So two titles that exchange their facts cause doubt.
 - Case, punctuation and a word that's hyphenated at the end of a line are content.
 - Only a reference that reads like "section 3.2", "§3.2", "see 3.2" or "per 3.2.1" can follow a
   renumbering. Another document's section, a figure's number and a table's are plain numbers.

@@ -1,14 +1,16 @@
 // Decides what has become of each old paragraph, given where each new one came from. The wording
 // alone decides, so no choice of matches can pass off a change in content as layout.
 import ./edition { Edition, Origins }
+import ./titles
 import ./tokens { Token }
 import ./wording { Renumbering }
 
 // Each holds positions in the new edition. A paragraph that's `kept` says what it said before.
 pub type Fate = kept(Size) | changed(Size) | split(List<Size>) | deleted
 
-// `fates` has one item for each old paragraph.
-pub data Comparison { fates: List<Fate>, renumbering: Renumbering }
+// `fates` has one item for each old paragraph. `under_changed_facts` has those for which a number,
+// unit or negation has changed above them in the outline.
+pub data Comparison { fates: List<Fate>, renumbering: Renumbering, under_changed_facts: Set<Size> }
 
 spec fn is_unchanged(
   before: Edition,
@@ -25,12 +27,14 @@ spec fn is_unchanged(
 pub fn compare(before: Edition, after: Edition, origins: Origins) -> Comparison {
   claim result.fates.size == before.entries.size
 
-  // A paragraph that has one match is kept only if it says the same. If it does, only a lead-in
-  // can make it changed.
+  // A paragraph that has one match is kept only if it says the same, and no fact above it was
+  // found to have changed. Then only a lead-in can make it changed.
   claim every old_at in 0..before.entries.size {
     match result.fates[old_at] {
       :kept(at) => is_unchanged(before, old_at, after, at, result.renumbering)
+        and not result.under_changed_facts.has(old_at)
       :changed(at) => not is_unchanged(before, old_at, after, at, result.renumbering)
+        or result.under_changed_facts.has(old_at)
         or before.entries[old_at].lead_in is not none
         or after.entries.get(at)?.lead_in is not none
       :split(parts) => parts.size >= 2
@@ -63,7 +67,14 @@ pub fn compare(before: Edition, after: Edition, origins: Origins) -> Comparison 
     }
   }
 
-  Comparison { fates, renumbering }
+  under_changed_facts = titles.under_changed_facts(before, after, origins, renumbering)
+  for old_at in 0..fates.size {
+    if fates[old_at] is :kept(at) and under_changed_facts.has(old_at) {
+      fates[old_at] = :changed(at)
+    }
+  }
+
+  Comparison { fates, renumbering, under_changed_facts }
 }
 
 // Renumbering alone can take a paragraph out from under its lead-in, or put it there, so that only

@@ -72,6 +72,80 @@ test is_kept_under {
   "Fuel", "Fuel control"                          => true
 }
 
+test "each kind of fact in a title counts" {
+  (before, after) = each(
+    ("Volatile memory", "Nonvolatile memory"),
+    ("Powered probes", "Unpowered probes"),
+    ("In flight, not on ground", "Not in flight, on ground"),
+    ("First stage", "Second stage"),
+    ("Category II approach", "Category III approach"),
+    ("Delays (s)", "Delays (seconds after start)"),
+    ("Life, hours", "Life, cycles"),
+    ("Power mW", "Power MW"),
+    ("Limits (%)", "Limits"),
+    ("Above 5 furlongs, these apply.", "Above 5 leagues, these apply."),
+  )
+
+  expect not is_kept_under(before, after) and not is_kept_under(after, before)
+}
+
+test "a title's other words don't" {
+  (before, after) = each(
+    ("N1 control", "Governing of N1"),
+    ("One engine", "Flight on one engine"),
+    ("Oil (PSI)", "Oil pressure (psi)"),
+    ("Start cycle", "Start sequence"),
+    ("Fuel", "Fuel unit"),
+    ("A fault is handled thus.", "Faults are handled thus, e.g. by a log."),
+    ("N1 control is not used.", "N1 trim is not applied."),
+  )
+
+  expect is_kept_under(before, after) and is_kept_under(after, before)
+}
+
+// The old lines that are changed, leaving out the headings.
+fn changed_texts(before: [Str], after: [Str]) -> List<Text> {
+  var found = List<Text>()
+  for at, fate in fates(before, after) {
+    if fate is :changed(_) and before[at].ends_with(".") { found.push(before[at]) }
+  }
+
+  found
+}
+
+test "moving between titles that stay changes nothing, whatever facts they have" {
+  before = ["1 N1 limits", "1.1 Trip.", "1.2 Warn.", "2 N2 limits", "2.1 Log."]
+  after = each(
+    "1 N1 limits\n1.1 Trip.\n2 N2 limits\n2.1 Log.\n2.2 Warn.",
+    "1 N1 limits\n1.1 Log.\n2 N2 limits\n2.1 Trip.\n2.2 Warn.",
+    "3 N1 limits\n3.1 Trip.\n3.2 Warn.\n3.3 Log.\n4 N2 limits",
+    "1 N1 limits\n2 Trip.\n3 Warn.\n4 N2 limits\n5 Log.",
+    "1 Rotors\n1.1 N1 limits\n1.1.1 Trip.\n1.1.2 Warn.\n1.2 N2 limits\n1.2.1 Log.",
+  )
+
+  expect changed_texts(before, [after]) == []
+  expect changed_texts(after.lines(), before) == []
+}
+
+test "titles that exchange their facts change what's under both" {
+  before = ["1 N1 limits", "1.1 Idle", "1.1.1 Trip.", "2 N2 limits", "2.1 Idle", "2.1.1 Log."]
+  after = ["1 N2 limits", "1.1 Idle", "1.1.1 Trip.", "2 N1 limits", "2.1 Idle", "2.1.1 Log."]
+  expect changed_texts(before, after) == ["1.1.1 Trip.", "2.1.1 Log."]
+}
+
+test "a title that's divided changes only what's under the part with another fact" {
+  before = ["1 Limits (psi)", "1.1 Trip.", "1.2 Warn."]
+  after = ["1 Limits", "1.1 Low (psi)", "1.1.1 Trip.", "1.2 High (kPa)", "1.2.1 Warn."]
+  expect changed_texts(before, after) == ["1.2 Warn."]
+}
+
+test "a reference above a requirement is a fact, unless it follows its paragraph" {
+  before = ["1 These apply, see 2.1.", "1.1 Trip.", "2.1 Log."]
+  expect changed_texts(before, ["1 These hold, see 3.1.", "1.1 Trip.", "3.1 Log."]) == [before[0]]
+  expect changed_texts(before, ["1 These apply, see 3.2.", "1.1 Trip.", "3.1 Log."])
+    == [before[0], before[1]]
+}
+
 type Subject = pump | valve | probe
 type Unit = ms | s | furlongs
 type Few = Int where 0 <= it <= 3

@@ -29,6 +29,17 @@ pub fn Edition.new(paragraphs: [Paragraph]) -> Edition {
   Edition { entries, positions }
 }
 
+// The positions of the paragraphs above this one in the outline, nearest first.
+pub fn Edition.above(self, at: Size) -> List<Size> {
+  var found = List<Size>(), next = @entries[at].parent
+  while next is some(parent) {
+    found.push(parent)
+    next = @entries[parent].parent
+  }
+
+  found
+}
+
 fn is_lead_in(parent: Paragraph) -> Bool {
   not parent.is_heading and not parent.text.ends_with(".")
 }

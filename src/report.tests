@@ -53,3 +53,13 @@ test "a change that comes from a lead-in says so" {
   expect report.matches.map(it => (it.change, it.is_lead_in_changed))
     == [(:content, false), (:content, true)]
 }
+
+test "a fact that changes above a requirement is pointed out, even if it's reworded too" {
+  report = report_on(
+    ["1 Oil (psi)", "1.1 Trip at 25.", "1.2 Warn at 30.", "2 Heat the probe for 5 s."],
+    ["1 Oil (kPa)", "1.1 Trip at 25.", "1.2 Warn at 200.", "2 Heat the probe for 6 s."],
+  )
+
+  expect report.matches.map(it => (it.change, it.is_fact_changed_above))
+    == [(:content, true), (:content, true), (:content, false)]
+}

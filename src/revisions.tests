@@ -67,6 +67,7 @@ test "a unit that changes in a title changes what's under it, at any depth" with
     second = oil_and_starting.replace("(psi)", "(kPa)")
     preview = revise(oil_and_starting, second, ["content", "unchanged"])
     expect preview.json_at("matches.0.is_lead_in_changed") == "true"
+    expect preview.json_at("matches.0.is_fact_changed_above") == "true"
   })
 }
 

@@ -5,9 +5,13 @@ import unicode
 fn set_of(words: Str) -> Set<Text> { Set.of(words.words().map(word => copy word)) }
 
 const numbers = set_of("""
-  zero one two three four five six seven eight nine ten eleven twelve fifteen twenty thirty forty
-  fifty sixty seventy eighty ninety hundred thousand million half once twice single dual triple
+  zero one two three four five six seven eight nine ten eleven twelve thirteen fourteen fifteen
+  sixteen seventeen eighteen nineteen twenty thirty forty fifty sixty seventy eighty ninety hundred
+  thousand million billion half quarter once twice single dual double twin triple
   """)
+
+const ordinals = set_of("first second third fourth fifth sixth seventh eighth ninth tenth")
+const roman_numerals = set_of("I II III IV V VI VII VIII IX X")
 
 const negations =
   set_of("no not never none nor neither cannot without unless except non nothing unable")
@@ -53,6 +57,17 @@ pub fn is_opener(lower: Str) -> Bool { openers.has(lower) or is_filler(lower) }
 pub fn is_value_lead(lower: Str) -> Bool { value_leads.has(lower) }
 pub fn is_unit_symbol(word: Str) -> Bool { unit_symbols.has(word) }
 pub fn is_everyday_unit(lower: Str) -> Bool { everyday_units.has(lower.trim_suffix("s")) }
+
+pub fn is_ordinal(word: Str) -> Bool {
+  ordinals.has(word.lower_ascii()) or roman_numerals.has(word)
+}
+
+// As "nonvolatile" and "unpowered" do.
+pub fn has_negating_prefix(lower: Str) -> Bool {
+  look_alikes = ["under", "unit", "unif", "union", "uniq", "univ", "until"]
+  (lower.starts_with("non") or lower.starts_with("un"))
+    and not look_alikes.any(start => lower.starts_with(start))
+}
 
 pub fn is_unit(word: Str) -> Bool {
   lower = word.lower_ascii()

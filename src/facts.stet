@@ -1,0 +1,79 @@
+// The numbers, units and negations of a title or a paragraph, which bear on all that's under it. A
+// title gives few clues to what a word is, so this casts a wider net than the tokens' kinds do.
+import ./edition { Entry }
+import ./tokens { Token }
+import ./vocabulary
+import ./wording { Renumbering }
+
+// `negated` has the word that follows each negation, and `words` has every word.
+pub type Facts { tokens: List<Token> = [], negated: List<Text> = [], words: Set<Text> = Set() }
+
+pub fn of(entry: Entry) -> Facts {
+  var facts = Facts {}, is_negating = false
+  for at, token in entry.wording {
+    lower = token.text.lower_ascii()
+    if is_unit(entry, at) {
+      is_name = vocabulary.is_unit(token.text) and not vocabulary.is_unit_symbol(token.text)
+      facts.tokens.push(Token { kind: :unit, text: if is_name { lower } else { token.text } })
+    } else if token.kind is not :word | :symbol
+        or vocabulary.is_ordinal(token.text)
+        or vocabulary.has_negating_prefix(lower) {
+      facts.tokens.push(Token { kind: token.kind, text: lower })
+    }
+
+    if token.kind is :negation { is_negating = true }
+    if token.kind is :word and not vocabulary.is_filler(lower) {
+      if is_negating { facts.negated.push(lower) }
+      is_negating = false
+      facts.words.add(lower)
+    }
+  }
+
+  facts
+}
+
+pub fn Facts.is_empty(self) -> Bool { @tokens.is_empty() }
+
+pub fn Facts.is_same(self, after: Facts, renumbering: Renumbering) -> Bool {
+  wording.is_same(@tokens, after.tokens, renumbering) and not @has_moved_negation(after)
+}
+
+// As from "in flight, not on ground" to "not in flight, on ground".
+fn Facts.has_moved_negation(self, after: Facts) -> Bool {
+  for at, was in @negated {
+    now = after.negated.get(at) else break
+    if was != now and after.words.has(was) and @words.has(now) { return true }
+  }
+
+  false
+}
+
+fn is_unit(entry: Entry, at: Int) -> Bool {
+  token = entry.wording[at]
+  if token.kind is not :word | :symbol { return token.kind is :unit }
+  if not vocabulary.is_unit(token.text) {
+    return not entry.paragraph.is_heading and follows_quantity(entry.wording, at)
+  }
+
+  // "Start cycle" and "e.g." have no unit, but "Life (cycles)" and "Delay, s" do.
+  is_everyday = vocabulary.is_everyday_unit(token.text.lower_ascii()) and token.text != "RPM"
+  if not is_everyday and token.text is not "g" | "h" | "m" | "s" { return true }
+
+  previous = entry.wording.get(at - 1) else return false
+  is_last = entry.wording[at + 1..].all(later => later.kind is :symbol)
+  previous.text is "(" | "[" or (previous.text is "," | ":" | "-" and is_last)
+}
+
+// No list of units is complete, so any word after a figure counts, except after a name such as N1.
+fn follows_quantity(wording: [Token], at: Int) -> Bool {
+  figure = wording.get(at - 1) else return false
+  is_name = wording.get(at - 2) is some(prefix)
+    and prefix.kind is :word
+    and prefix.text == prefix.text.upper_ascii()
+
+  wording[at].kind is :word
+    and not vocabulary.is_filler(wording[at].text.lower_ascii())
+    and figure.kind is :number
+    and figure.text.bytes.any(b => b.is_digit())
+    and not is_name
+}

@@ -1,0 +1,131 @@
+// Finds the paragraphs that are under a changed number, unit or negation. A title here is any
+// paragraph that has others under it. A heading that's rewritten has no match, so each paragraph's
+// old titles are compared with its new ones, leaving out those that both editions have.
+import ./edition { Edition, Origins }
+import ./facts { Facts }
+import ./wording { Renumbering }
+
+// For each old paragraph, its one position in the new edition.
+type Partners = List<Size?>
+
+// Returns the positions of the old paragraphs.
+pub fn under_changed_facts(
+  before: Edition,
+  after: Edition,
+  origins: Origins,
+  renumbering: Renumbering,
+) -> Set<Size> {
+  var old_titles = titles_of(before), new_titles = titles_of(after)
+  partners = partners_of(before, after, origins, renumbering)
+  replaced = replaced_titles(before, after, partners)
+  for old_at, partner in partners {
+    at = partner else continue
+    if replaced.has(old_at) or not (old_titles.has(old_at) or new_titles.has(at)) { continue }
+
+    (was, now) = (before.entries[old_at], after.entries[at])
+    if wording.is_same(was.wording, now.wording, renumbering)
+        or facts.of(was).is_same(facts.of(now), renumbering) {
+      _ = old_titles.swap_remove(old_at)
+      _ = new_titles.swap_remove(at)
+    }
+  }
+
+  var altered = Altered {
+    before: Map.of(old_titles.keys(), at => (at, facts.of(before.entries[at]))),
+    after: Map.of(new_titles.keys(), at => (at, facts.of(after.entries[at]))),
+  }
+
+  var found = Set<Size>()
+  for at, origin in origins {
+    old_at = origin else continue
+    was = before.above(old_at).filter(title => old_titles.has(title))
+    now = after.above(at).filter(title => new_titles.has(title))
+    if altered.differ(was, now, renumbering) { found.add(old_at) }
+  }
+
+  found
+}
+
+fn titles_of(edition: Edition) -> Set<Size> {
+  Set.of(edition.entries.filter_map(entry => entry.parent))
+}
+
+// A heading that loses all that's under it becomes a requirement, and so has no match, though it's
+// the same title. So what's left unmatched is paired by its text.
+fn partners_of(
+  before: Edition,
+  after: Edition,
+  origins: Origins,
+  renumbering: Renumbering,
+) -> Partners {
+  var unmatched = Map<Text, List<Size>>()
+  for at, entry in reverse after.entries {
+    if origins[at] is none { unmatched.get_or_insert(entry.paragraph.text, []).push(at) }
+  }
+
+  var partners = Partners()
+  for entry in before.entries {
+    if renumbering.get(entry.paragraph.number) is some(number) {
+      partners.push(after.positions.get(number))
+    } else if edit unmatched.get(entry.paragraph.text) is some(twins) {
+      partners.push(twins.pop())
+    } else {
+      partners.push(none)
+    }
+  }
+
+  partners
+}
+
+// If "N1 limits" and "N2 limits" exchange their words, both editions have both titles. But each has
+// gone to another number and taken none of its paragraphs along, so it was rewritten and not moved.
+fn replaced_titles(before: Edition, after: Edition, partners: Partners) -> Set<Size> {
+  paired = Set.of(partners.filter_map(partner => partner))
+  var filled = Set<Size>()  // the new titles that have more than new requirements under them
+  for at, entry in after.entries {
+    if entry.parent is some(parent) and (paired.has(at) or entry.paragraph.is_heading) {
+      filled.add(parent)
+    }
+  }
+
+  var titles = titles_of(before), followed = Set<Size>(), replaced = Set<Size>()
+  for old_at, was in reverse before.entries {
+    at = partners[old_at] else continue
+    now = after.entries[at]
+    is_left_behind = titles.has(old_at) and filled.has(at) and not followed.has(old_at)
+    if is_left_behind and was.paragraph.number != now.paragraph.number {
+      replaced.add(old_at)
+    } else if was.parent is some(parent) and partners[parent] == now.parent {
+      followed.add(parent)
+    }
+  }
+
+  replaced
+}
+
+// The facts of the titles that only one edition has, by position. A title may be long and have
+// thousands of paragraphs under it, so `verdicts` keeps each comparison.
+type Altered {
+  before: Map<Size, Facts>,
+  after: Map<Size, Facts>,
+  verdicts: Map<(Size, Size), Bool> = Map(),
+}
+
+// Compares one paragraph's titles level by level. If the outline has gained or lost a level, those
+// that have no facts are passed over.
+fn Altered.differ(edit self, was: [Size], now: [Size], renumbering: Renumbering) -> Bool {
+  olds = was.filter(at => was.size == now.size or not @before[at].is_empty())
+  news = now.filter(at => was.size == now.size or not @after[at].is_empty())
+  if olds.size != news.size { return true }
+
+  for level, old_at in olds {
+    at = news[level]
+    if not @verdicts.has((old_at, at)) {
+      @verdicts[(old_at, at)] = @before[old_at].is_same(@after[at], renumbering)
+    }
+
+    if not @verdicts[(old_at, at)] { return true }
+  }
+
+  false
+}
