@@ -37,6 +37,7 @@
   punctuation, "shall", "must", negation or word that starts with a digit. It gets no identifier.
 - A lead-in is a requirement that has paragraphs under it and doesn't end in a full stop. They
   count as changed if it's changed, added or deleted, or if they move to another lead-in.
+- A paragraph numbered 3.0 is above 3.1 in the outline, but is neither a heading nor a lead-in.
 - Above a requirement, ordinals and Roman numerals count as numbers, and words such as "nonvolatile"
   and "unpowered" as negations. So does a negation that moves to another word. A unit that's also an
   everyday word counts after a number, "in", "per" or an opening bracket, or at the end after a

@@ -17,7 +17,7 @@ pub fn Edition.new(paragraphs: [Paragraph]) -> Edition {
   for at, paragraph in paragraphs {
     parent = parent_of(paragraph.number, positions)
     lead_in = match parent {
-      some(above) if is_lead_in(paragraphs[above]) => parent
+      some(above) if is_lead_in(paragraphs[above], paragraph) => parent
       some(above) => entries[above].lead_in
       none => none
     }
@@ -40,14 +40,17 @@ pub fn Edition.above(self, at: Size) -> List<Size> {
   found
 }
 
-fn is_lead_in(parent: Paragraph) -> Bool {
-  not parent.is_heading and not parent.text.ends_with(".")
+// A title such as 3.0 isn't read as a heading, but doesn't lead into 3.1.
+fn is_lead_in(parent: Paragraph, child: Paragraph) -> Bool {
+  not parent.is_heading
+    and not parent.text.ends_with(".")
+    and child.number.starts_with("{parent.number}.")
 }
 
 fn parent_of(number: Str, positions: Map<Text, Size>) -> Size? {
   var rest = number
   while rest.cut_last('.') is (above, some(_)) {
-    if positions.get(above) is some(at) { return at }
+    if (positions.get(above) else positions.get("{above}.0")) is some(at) { return at }
     rest = above
   }
 

@@ -95,14 +95,20 @@ fn opening(lines: [Str], index: Int, current: read Draft?, follows_blank: Bool) 
 }
 
 // What follows a number, up to the next line that starts with one. It's a title if that line is
-// numbered beneath it.
+// numbered beneath it, as 7.1 is beneath 7 or 7.0.
 type Sequel { first_word: Text, is_sentence: Bool, is_title: Bool }
 
 fn sequel_of(line: Numbered, later: [Str]) -> Sequel {
+  section = if line.parts is [_, .., 0] {
+    line.parts[..line.parts.size - 1]
+  } else {
+    line.parts[..]
+  }
+
   var words = copy line.words, is_title = false
   for text in later {
     if numbered(text) is some(next) {
-      is_title = is_beneath(next.parts, line.parts) and not ends_sentence(line.words.last() else "")
+      is_title = is_beneath(next.parts, section) and not ends_sentence(line.words.last() else "")
       break
     }
 
@@ -194,7 +200,7 @@ fn is_next(previous: Parts, parts: Parts) -> Bool {
   false
 }
 
-fn is_beneath(parts: Parts, above: Parts) -> Bool {
+fn is_beneath(parts: [Int], above: [Int]) -> Bool {
   parts.size > above.size and parts[..above.size] == above
 }
 

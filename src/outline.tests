@@ -167,7 +167,7 @@ test "a paragraph needs no full stop if the next is plainly a paragraph" {
   )
 
   expect read(document).size == 2
-  expect read("4.1 It shall run\n\n7 Starting\n7.1 Crank.").size == 3
+  expect read("4.1 It shall run\n\n{each("7", "7.0")} Starting\n7.1 Crank.").size == 3
 }
 
 test "a number of three parts begins a paragraph, whatever its first word" {
