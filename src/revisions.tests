@@ -100,3 +100,27 @@ test "a title's negation reaches what's under it, and its name doesn't" with sce
     each(("(in", "(not in", "content"), ("Starting", "Engine starting", "unchanged"))
   expect_changes(first, first.replace(was, now), [change])
 }
+
+const citing = """
+  1.1 The FADEC shall limit EGT (see 3.2.1).
+  1.2 The backup shall meet the requirements of 3.2.1.
+  3.2.1 The valve shall close within 50 ms.
+  """
+
+test "references that follow their paragraph ask for nothing" with scenarios {
+  expect_changes(citing, citing.replace("3.2.1", "4.1.1"), ["layout", "layout", "layout"])
+}
+
+test "a reference that's turned to another paragraph is content" with scenarios {
+  second = citing.replace("(see 3.2.1)", "(see 3.2.2)")
+  expect_changes(citing, second, ["content", "unchanged", "unchanged"])
+}
+
+test "another document's number is content, even if it happens to follow" with scenarios {
+  first = """
+    1.1 The unit shall be tested to DO-160G (see 3.2.1).
+    3.2.1 The valve shall close within 50 ms.
+    """
+
+  expect_changes(first, first.replace("3.2.1", "4.1.1"), ["content", "layout"])
+}

@@ -38,3 +38,25 @@ test "a reference that was left behind is layout, and is pointed out" {
   expect is_same(wording, wording, renumbered)
   expect stale_references(wording, wording, renumbered) == ["3.2"]
 }
+
+// Whether the phrase says the same once 3.2.1 has become 4.1.1, in it and in the document.
+fn follows(phrase: Str) -> Bool {
+  text = "The FADEC shall {phrase}."
+  is_same(of(text), of(text.replace("3.2.1", "4.1.1")), Map.of_pairs([("3.2.1", "4.1.1")]))
+}
+
+test follows {
+  "limit EGT (see 3.2.1)"                         => true
+  "limit EGT per 3.2.1"                           => true
+  "limit PS3 (see 3.2.1)"                         => true
+  "hold the limits of section 3.2.1 in all modes" => true
+  "meet the requirements of 3.2.1"                => true
+  "hold the overspeed limit (3.2.1)"              => true
+  "meet DO-160G, section 3.2.1"                   => false
+  "meet DO-160G (see 3.2.1)"                      => false
+  "meet ICD section 3.2.1"                        => false
+  "meet section 3.2.1 of the ICD"                 => false
+  "meet section 3.2.1 in DO-160G"                 => false
+  "load version 3.2.1"                            => false
+  "use Table 3.2.1"                               => false
+}
