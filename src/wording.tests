@@ -60,3 +60,66 @@ test follows {
   "load version 3.2.1"                            => false
   "use Table 3.2.1"                               => false
 }
+
+// Ways to cite a number, where _ is what's being spoken of.
+const citations: List<Text> = [
+  "_ (see 3.2.1)",
+  "_ (see section 3.2.1)",
+  "_ per 3.2.1",
+  "_ per paragraph 3.2.1",
+  "_ (3.2.1)",
+  "_ (section 3.2.1)",
+  "_, section 3.2.1",
+  "_ requirements of 3.2.1",
+  "_ limit (3.2.1)",
+]
+
+const circumstances: List<Text> = [
+  "",
+  " in all modes",
+  " in flight",
+  " in each start",
+  " in normal operation at idle",
+  " at idle",
+]
+
+test "a reference follows its paragraph, whatever part of the engine it's about" {
+  subjects = [
+    "limit EGT", "limit PS3", "limit N1", "hold T4.5", "use the FADEC", "command the XYZ",
+    "measure QRS2", "use the fuel flow",
+  ]
+
+  for subject in subjects {
+    for citation in citations {
+      for rest in circumstances { expect follows("{citation.replace("_", subject)}{rest}") }
+    }
+  }
+}
+
+test "a number that may be another document's never follows a paragraph" {
+  documents = [
+    "DO-160G",
+    "DO-178C",
+    "MIL-STD-810",
+    "ARP4754A",
+    "ARINC 429",
+    "the ICD",
+    "ICD Rev B",
+    "the installation manual",
+    "the Engine Specification",
+  ]
+
+  for document in documents {
+    for citation in citations {
+      for verb in ["meet", "record"] {
+        expect not follows("{verb} {citation.replace("_", document)} in all modes")
+      }
+    }
+
+    for citation in ["section 3.2.1", "the requirements of 3.2.1", "the limit (3.2.1)"] {
+      for link in ["of", "in", "from", "in all parts of"] {
+        expect not follows("meet {citation} {link} {document}")
+      }
+    }
+  }
+}
