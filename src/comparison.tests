@@ -271,10 +271,23 @@ test "a requirement changes just when a number, unit or negation above it does" 
     "Fuel{if is_renamed { " control" } else { "" }}{(it.new_fact else it.fact).text}"
   })
 
-  found = fates([before], [after])
-  for at, path in paths {
+  (was, now) = (edition_of([before]), edition_of([after]))
+  found = compare(was, now, matching.propose(was, now))
+  for index, path in paths {
+    at = 2 * index + 1
     is_changed =
       path.any(above => sections[above].new_fact is some(it) and it != sections[above].fact)
-    expect found[2 * at + 1] == if is_changed { :changed(2 * at + 1) } else { :kept(2 * at + 1) }
+    expect found.under_changed_facts.has(at) == is_changed
+    expected: Fate = if is_changed { :changed(at) } else { :kept(at) }
+    expect found.fates[at] == expected
+      or (found.fates[at] == :changed(at) and path.any(above => is_twin_lead_in(sections, above)))
   }
+}
+
+// Which of two lead-ins with the same words is which can be a guess. A wrong one errs toward doubt,
+// and a lead can correct it.
+fn is_twin_lead_in(sections: [Section], at: Int) -> Bool {
+  lead_ins =
+    sections.filter(it => not it.is_paragraph and (it.fact is :height or it.new_fact == :height))
+  not sections[at].is_paragraph and sections[at].fact is :height and lead_ins.size > 1
 }

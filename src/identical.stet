@@ -33,6 +33,7 @@ pub fn find_origins(before: Edition, after: Edition) -> Origins {
   // before any pairing across sections.
   pairing.pair_by(it => (it.shape else it.words, it.section), only_if_unique: true)
 
+  pairing.pair_by(it => (it.words, it.targets, it.next), only_if_unique: true)
   pairing.pair_by(it => (it.words, it.targets))
   pairing.pair_by(it => it.words)
   pairing.origins

@@ -40,3 +40,9 @@ test "a requirement is followed to another section" {
   after = ["1 Port", "1.1 Run.", "2 Right", "2.1 Idle.", "2.2 Stop."]
   expect matched(before, after) == ["new", "1.1", "2", "2.1", "1.2"]
 }
+
+test "a title whose twin has changed keeps its match, even if its own section is renamed" {
+  before = ["1 Above 5 ft", "1.1 Run.", "2 Fuel", "2.1 Above 5 ft", "2.1.1 Stop."]
+  after = ["1 At FL300", "1.1 Run.", "2 Fuel control", "2.1 Above 5 ft", "2.1.1 Stop."]
+  expect matched(before, after) == ["new", "1.1", "new", "2.1", "2.1.1"]
+}
