@@ -45,10 +45,8 @@
 - If a title's words turn up at another number with other paragraphs under them and none of its own,
   it was rewritten and not moved. So two titles that exchange their facts cause doubt.
 - Case, punctuation and a word that's hyphenated at the end of a line are content.
-- Only a reference that reads like "section 3.2", "§3.2", "see 3.2" or "per 3.2.1" can follow a
-  renumbering. Another document's section, a figure's number and a table's are plain numbers.
 - If paragraphs with the same words are reordered, matching them is a guess. A wrong one can make a
-  paragraph that cites one of them count as changed, until a lead corrects the match.
+  paragraph that cites or completes one of them count as changed, until a lead corrects it.
 - Two requirements that are merged show as one that's changed and one that's deleted.
 - A paragraph that comes back after its deletion was committed is a new requirement.
 - A result is refused if its test already has one for a later baseline.

@@ -2,17 +2,29 @@
 // Those change when the document is renumbered. A number that's in doubt is left as a number, so
 // that a change to it counts as content.
 import ./tokens { Token }
+import ./vocabulary
+
+// How many tokens on each side of a reference are searched for a document's name.
+const max_name_size = 8
+
+// The words before a number that say it's a paragraph's, starting at `at`. A bare cue is just "of"
+// or a bracket, which a version may have too, so it takes less to put one in doubt.
+type Cue { at: Int, is_bare: Bool }
 
 pub fn mark(edit wording: [Token]) {
   for at in 0..wording.size {
-    if wording[at].kind is :number and wording[at].text[0].is_digit() and is_cited(wording, at) {
-      for each_at in cited_list(wording, at) { wording[each_at].kind = :reference }
+    if wording[at].kind is not :number or not wording[at].text[0].is_digit() { continue }
+    cue = cue_before(wording, at) else continue
+    if follows_other_source(wording, cue) { continue }
+
+    cited = cited_list(wording, at)
+    if cited.last() is some(last) and not precedes_other_source(wording, last, cue) {
+      for each_at in cited { wording[each_at].kind = :reference }
     }
   }
 }
 
-// Whether the words before this number say that it's a paragraph's.
-fn is_cited(wording: [Token], at: Int) -> Bool {
+fn cue_before(wording: [Token], at: Int) -> Cue? {
   cue_at = if word_at(wording, at - 2) == "para" and word_at(wording, at - 1) == "." {
     at - 2
   } else {
@@ -20,20 +32,24 @@ fn is_cited(wording: [Token], at: Int) -> Bool {
   }
 
   cue = word_at(wording, cue_at)
+  previous = word_at(wording, cue_at - 1)
   dots = wording[at].text.count(".")
-  is_cue = match cue.trim_suffix("s") {
-    "section" | "subsection" | "paragraph" | "para" | "clause" | "requirement" | "§" =>
-      word_at(wording, cue_at - 1) is not "a" | "any" | "each" | "every"
+  is_cue = match cue {
     "see" => dots >= 1
-    "in" | "per" | "with" | "under" => dots >= 2  // No quantity has two points.
-    else => false
+    "in" | "per" | "with" | "under" | "(" => dots >= 2  // No quantity has two points.
+    "of" => dots >= 2 or (dots == 1 and previous == "requirements" and ends_phrase(wording, at + 1))
+    else => is_part_name(cue) and previous is not "a" | "any" | "each" | "every"
   }
 
-  is_cue and not follows_document_name(wording, cue_at)
+  if is_cue { Cue { at: cue_at, is_bare: cue is "of" | "(" } } else { none }
 }
 
-// The positions of the numbers in a list such as "3.1, 3.2 and 4.1", which begins at `first`. It's
-// empty if they're another document's.
+fn is_part_name(word: Str) -> Bool {
+  word.trim_suffix("s") is "section" | "subsection" | "paragraph" | "para" | "clause"
+    | "requirement" | "§"
+}
+
+// The positions of the numbers in a list such as "3.1, 3.2 and 4.1", which begins at `first`.
 fn cited_list(wording: [Token], first: Int) -> List<Int> {
   is_plural = word_at(wording, first - 1).ends_with("s")
   var found = List<Int>(), at = first
@@ -46,21 +62,126 @@ fn cited_list(wording: [Token], first: Int) -> List<Int> {
     while is_connector(word_at(wording, at)) { at += 1 }
   }
 
-  last = found.last() else return []
-  names_a_source = word_at(wording, last + 1) is "of" | "in" | "from"
-  if names_a_source and word_at(wording, last + 2) != "this" { [] } else { found }
+  found
 }
 
 fn is_connector(word: Str) -> Bool { word is "," | "-" | "and" | "or" | "to" | "through" }
 
-// As in "DO-160G, section 8" and "14 CFR §33.28".
-fn follows_document_name(wording: [Token], cue_at: Int) -> Bool {
-  for token in reverse wording[..cue_at].last_items(8) {
-    if token.text == "." or token.text != token.text.upper_ascii() { return false }
-    if token.kind is :word and token.text.size >= 2 { return true }
+// As in "DO-160G, section 8", "14 CFR §33.28" and "the software version (3.2.1)".
+fn follows_other_source(wording: [Token], cue: Cue) -> Bool {
+  start = max(cue.at - max_name_size, 0)
+  for at in reverse start..cue.at {
+    if wording[at].text == "." or not is_in_capitals(wording[at]) { break }
+
+    // Whatever the FADEC is, "FADEC section 3" is its document's.
+    is_owner = is_part_name(word_at(wording, cue.at)) and wording[cue.at - 1].kind is not :symbol
+    if is_acronym(wording[at]) and (is_owner or is_unexplained(wording, at)) { return true }
+  }
+
+  // "See section" is one cue.
+  end = if word_at(wording, cue.at - 1) is "see" | "per" { cue.at - 1 } else { cue.at }
+  if not cue.is_bare { return ends_in_document(wording, start, end) }
+  if vocabulary.has_own_numbers(word_at(wording, end - 1)) { return true }
+  if wording[start..end].any(token => token.text.lower_ascii() == "version") { return true }
+
+  for at in reverse start..end {
+    if ends_phrase(wording, at) and wording[at].text is not "," | "-" { break }
+    if may_name_source(wording, at) { return true }
   }
 
   false
+}
+
+// As in "section 8 of DO-160G", but not "section 8 in all modes".
+fn precedes_other_source(wording: [Token], last: Int, cue: Cue) -> Bool {
+  is_closed = word_at(wording, last + 1) == ")"
+  if word_at(wording, cue.at) == "(" and not is_closed { return true }
+
+  link_at = if is_closed { last + 2 } else { last + 1 }
+  link = word_at(wording, link_at)
+  start = link_at + 1
+  if link is not "of" | "in" | "from" or word_at(wording, start) == "this" { return false }
+
+  var end = start
+  while end < start + max_name_size
+      and (not ends_phrase(wording, end) or is_within_name(word_at(wording, end))) {
+    end += 1
+  }
+
+  if is_closed and not cue.is_bare { return ends_in_document(wording, start, end) }
+
+  var is_settled = is_closed or (link == "in" and is_quantifier(word_at(wording, start)))
+  for at in start..end {
+    if may_name_source(wording, at) { return true }
+    is_circumstance =
+      vocabulary.is_circumstance(word_at(wording, at)) and ends_phrase(wording, at + 1)
+    if link == "in" and is_circumstance { is_settled = true }
+  }
+
+  not is_settled
+}
+
+fn is_quantifier(word: Str) -> Bool { word is "all" | "any" | "both" | "each" | "every" }
+
+fn is_within_name(word: Str) -> Bool {
+  word is "-" | "of" | "the" | "a" | "an" or is_quantifier(word)
+}
+
+// Whether this is punctuation, a word such as "the" or "when", or past the end.
+fn ends_phrase(wording: [Token], at: Int) -> Bool {
+  token = wording.get(at) else return true
+  token.kind is :symbol | :negation
+    or (token.text != "A" and vocabulary.is_opener(token.text.lower_ascii()))
+}
+
+// As "the manual" and "ICD Rev B," do, but not "manual mode" or "the ARINC 429 bus".
+fn ends_in_document(wording: [Token], start: Int, end: Int) -> Bool {
+  for at in reverse start..end {
+    if names_document(wording, at) { return true }
+    if wording[at].text == "." or wording[at].text[0] is 'a'..='z' { break }
+  }
+
+  false
+}
+
+// A word such as "manual" or "ICD", or the letters of a code such as DO-160 or ARP4754.
+fn names_document(wording: [Token], at: Int) -> Bool {
+  if vocabulary.is_document(word_at(wording, at).trim_suffix("'s")) {
+    return word_at(wording, at - 1) != "this"
+  }
+
+  has_hyphen = word_at(wording, at + 1) == "-"
+  serial = word_at(wording, if has_hyphen { at + 2 } else { at + 1 })
+  is_acronym(wording[at])
+    and wording[at].text != "FL"  // a flight level
+    and serial.to_u64() is not none
+    and (has_hyphen or serial.size >= 3)
+}
+
+// Any proper name may be a document's or a product's.
+fn may_name_source(wording: [Token], at: Int) -> Bool {
+  token = wording[at]
+  if is_acronym(token) { return is_unexplained(wording, at) }
+
+  // The first word of a sentence has a capital anyway.
+  is_first = word_at(wording, at - 1) is "" | "." and word_at(wording, at + 1) != "("
+  is_proper = token.kind is :word and not is_in_capitals(token) and token.text[0] is 'A'..='Z'
+  names_document(wording, at) or (is_proper and not is_first)
+}
+
+// An acronym may be a document's name, unless it's one of the engine's, or something is done to it
+// that isn't done to a document, as in "limit the XYZ".
+fn is_unexplained(wording: [Token], at: Int) -> Bool {
+  verb_at = if word_at(wording, at - 1) == "the" { at - 2 } else { at - 1 }
+  is_thing = vocabulary.is_engine_term(wording[at].text)
+    or vocabulary.is_control_verb(word_at(wording, verb_at))
+  names_document(wording, at) or not is_thing
+}
+
+fn is_in_capitals(token: Token) -> Bool { token.text == token.text.upper_ascii() }
+
+fn is_acronym(token: Token) -> Bool {
+  token.kind is :word and token.text.size >= 2 and is_in_capitals(token)
 }
 
 fn word_at(wording: [Token], at: Int) -> Text { wording.get(at)?.text.lower_ascii() else "" }

@@ -10,6 +10,10 @@ expect cited("Meet sections 3.1, 3.2, and 4 of this document.") == ["3.1", "3.2"
 expect cited("Act per 3.2.1 and 3.2.4.") == ["3.2.1", "3.2.4"]
 expect cited("Follow section 3.2 and 4 retries.") == ["3.2"]
 expect cited("Follow sections 3.2 and 3.3 to 2.5 s.") == ["3.2", "3.3"]
+expect cited("Overspeed limits (3.2.1, 3.2.2) apply.") == ["3.2.1", "3.2.2"]
+expect cited("Requirements of 3.2 apply to it, as do the requirements of 3.3.") == ["3.3"]
+expect cited("Use the ARINC 429 bus (see 3.1) in manual mode (see 3.2).") == ["3.1", "3.2"]
+expect cited("Above FL300 (see 3.1), follow this specification, section 3.2.") == ["3.1", "3.2"]
 
 test "quantities and other documents' sections aren't references" {
   text = each(
@@ -22,6 +26,19 @@ test "quantities and other documents' sections aren't references" {
     "Meet sections 7 and 8 in the ICD.",
     "Meet DO-160G, Section 8.",
     "Meet 14 CFR §33.28.",
+    "Use a gain (1.2).",
+    "Meet power requirements of 2.5 kVA.",
+    "Report a version of 3.2.1.",
+    "Load the software (3.2.1).",
+    "Report the version of the FADEC (3.2.1).",
+    "Linux (3.2.1) is used.",
+    "Use the compiler (3.2.1 or later).",
+    "Meet the Boeing requirements of 3.2.1.",
+    "Comply with XYZ (see 3.2.1).",
+    "Meet FADEC section 3.2.1.",
+    "Meet section 3.2.1 in the flight test matrix.",
+    "Meet section 3.2.1 in each referenced document.",
+    "Meet the limit (section 3.2.1) of the ICD.",
   )
 
   expect cited(text) == []

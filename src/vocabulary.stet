@@ -50,6 +50,33 @@ const unit_names = set_of("""
 // These units are everyday words too, as in "A fault" and "Cycle counts".
 const everyday_units = set_of("a rpm percent second minute hour day year cycle meter bit byte")
 
+// The rest tell whose paragraph a number is. All but the engine's acronyms are in lower case, and
+// the nouns may end in an s.
+const documents = set_of("""
+  document manual specification spec standard handbook guide plan datasheet regulation annex
+  appendix icd srs sdd sow cfr rtca arinc arp mil std
+  """)
+
+const numbered_things = set_of("""
+  version revision rev release issue edition build baseline number software firmware loader
+  bootloader library protocol table figure fig equation drawing part item step note reference ref
+  """)
+
+const engine_terms = set_of("""
+  EGT TGT ITT TIT MGT EPR PS PT TT TS NH NL NP NG WF FL RPM TLA TRA PLA FADEC EEC ECU HMU FMU FMV
+  VSV VBV IGV HP IP LP HPC HPT LPC LPT BIT NVM
+  """)
+
+const control_verbs = set_of("""
+  limit control regulate govern hold schedule command drive open close reduce increase measure sense
+  sample filter monitor compute calculate estimate record log display transmit
+  """)
+
+const circumstances = set_of("""
+  mode state phase condition case event operation flight cruise climb descent takeoff reverse service
+  channel lane order addition turn full
+  """)
+
 pub fn is_number(lower: Str) -> Bool { numbers.has(lower) }
 pub fn is_negation(lower: Str) -> Bool { negations.has(lower) or lower.ends_with("n't") }
 pub fn is_filler(lower: Str) -> Bool { fillers.has(lower) }
@@ -57,6 +84,16 @@ pub fn is_opener(lower: Str) -> Bool { openers.has(lower) or is_filler(lower) }
 pub fn is_value_lead(lower: Str) -> Bool { value_leads.has(lower) }
 pub fn is_unit_symbol(word: Str) -> Bool { unit_symbols.has(word) }
 pub fn is_everyday_unit(lower: Str) -> Bool { everyday_units.has(lower.trim_suffix("s")) }
+
+pub fn is_document(lower: Str) -> Bool { has_noun(documents, lower) }
+pub fn has_own_numbers(lower: Str) -> Bool { has_noun(numbered_things, lower) }
+pub fn is_circumstance(lower: Str) -> Bool { has_noun(circumstances, lower) }
+pub fn is_engine_term(word: Str) -> Bool { engine_terms.has(word) }
+pub fn is_control_verb(lower: Str) -> Bool { control_verbs.has(lower) }
+
+fn has_noun(nouns: Set<Text>, lower: Str) -> Bool {
+  nouns.has(lower) or nouns.has(lower.trim_suffix("s"))
+}
 
 pub fn is_ordinal(word: Str) -> Bool {
   ordinals.has(word.lower_ascii()) or roman_numerals.has(word)
