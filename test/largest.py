@@ -40,8 +40,12 @@ def call(method, path, body=None, status=200, label=None):
 
 
 def publish(code, paragraphs, label, first_number=1):
-    """Returns the draft's counts, and what the commit asks to have repeated."""
     text = "\n".join(f"{first_number + at} {words}" for at, words in enumerate(paragraphs))
+    return publish_text(code, text, label)
+
+
+def publish_text(code, text, label):
+    """Returns the draft's counts, and what the commit asks to have repeated."""
     draft = call("POST", f"/documents/{code}/imports", text, 201, f"upload {label}, {len(text):,} bytes")
     preview = call("GET", f"/imports/{draft['id']}", label="  preview")
     done = call("POST", f"/imports/{draft['id']}/commit", {"version": 1}, label="  commit")
@@ -97,16 +101,32 @@ def check_hard_documents():
 
     publish("HARD", ["It " + "a," * 2_090_000], "one paragraph of the most tokens")
     publish("HARD", ["It " + "see 1.1," * 520_000], "one paragraph of references")
+    publish("HARD", ["It " + "EGT (1.1.1) in " * 270_000], "one paragraph of bare references")
     call("POST", "/documents/HARD/imports", "1 " + "A" * (4 << 20), 413)
+
+
+def check_long_titles():
+    """Most of the document is 15 nested titles of figures, and the other paragraphs are under them."""
+    under = PARAGRAPHS - 15
+    for last in [1, 2]:
+        lines = [f"1{'.1' * depth} At {'7 V, ' * 40_000}{last if depth == 0 else 1}." for depth in range(15)]
+        lines += [f"1{'.1' * 14}.{n + 1} It shall log fault {n}." for n in range(under)]
+        counts, _ = publish_text("DEEP", "\n".join(lines), "long titles")
+    assert counts["content"] == PARAGRAPHS
+
+    lines = "1 It shall not exceed:" + "\n\n5 Volts or:" * 320_000
+    counts, _ = publish_text("DEEP", lines, "one paragraph whose lines begin with quantities")
+    assert counts["added"] == 1
 
 
 server = start()
 try:
     token = call("POST", "/login", {"name": "admin", "password": PASSWORD})["token"]
-    for code in ["CRS", "HARD"]:
+    for code in ["CRS", "HARD", "DEEP"]:
         call("POST", "/documents", {"code": code, "title": code}, 201)
     check_real_revisions()
     check_hard_documents()
+    check_long_titles()
 
     server.kill()
     server.wait()
