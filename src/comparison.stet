@@ -60,16 +60,25 @@ pub fn compare(before: Edition, after: Edition, origins: Origins) -> Comparison 
   )
 
   // A lead-in comes before what it leads into, so one pass reaches every depth.
-  for old_at, entry in before.entries {
-    :kept(at) = fates[old_at] else continue
-    if has_other_lead_in(entry.lead_in, after.entries[at].lead_in, fates, origins) {
-      fates[old_at] = :changed(at)
-    }
-  }
-
   under_changed_facts = titles.under_changed_facts(before, after, origins, renumbering)
-  for old_at in 0..fates.size {
-    if fates[old_at] is :kept(at) and under_changed_facts.has(old_at) {
+  for old_at, entry in before.entries {
+    invariant fates.size == before.entries.size
+    invariant every at in 0..fates.size {
+      match fates[at] {
+        :kept(now) => is_unchanged(before, at, after, now, renumbering)
+          and (at >= old_at or not under_changed_facts.has(at))
+        :changed(now) => not is_unchanged(before, at, after, now, renumbering)
+          or under_changed_facts.has(at)
+          or before.entries[at].lead_in is not none
+          or after.entries.get(now)?.lead_in is not none
+        :split(parts) => parts.size >= 2
+        :deleted => true
+      }
+    }
+
+    :kept(at) = fates[old_at] else continue
+    if under_changed_facts.has(old_at)
+        or has_other_lead_in(entry.lead_in, after.entries[at].lead_in, fates, origins) {
       fates[old_at] = :changed(at)
     }
   }

@@ -8,6 +8,12 @@ import ./wording { Renumbering }
 // For each old paragraph, its one position in the new edition.
 type Partners = List<Size?>
 
+spec fn has_title(before: Edition, after: Edition, origins: Origins, old_at: Int) -> Bool {
+  before.entries.get(old_at)?.parent is not none
+    or range_list(0, origins.size)
+      .any(at => origins[at] == old_at and after.entries.get(at)?.parent is not none)
+}
+
 // Returns the positions of the old paragraphs.
 pub fn under_changed_facts(
   before: Edition,
@@ -15,6 +21,9 @@ pub fn under_changed_facts(
   origins: Origins,
   renumbering: Renumbering,
 ) -> Set<Size> {
+  // A paragraph that's under nothing in either edition is never among them.
+  claim every old_at in result { has_title(before, after, origins, old_at) }
+
   var old_titles = titles_of(before), new_titles = titles_of(after)
   partners = partners_of(before, after, origins, renumbering)
   replaced = replaced_titles(before, after, partners)
@@ -38,6 +47,8 @@ pub fn under_changed_facts(
   var found = Set<Size>()
   for at, origin in origins {
     old_at = origin else continue
+    if before.entries[old_at].parent is none and after.entries[at].parent is none { continue }
+
     was = before.above(old_at).filter(title => old_titles.has(title))
     now = after.above(at).filter(title => new_titles.has(title))
     if altered.differ(was, now, renumbering) { found.add(old_at) }
