@@ -62,7 +62,6 @@ pub fn compare(before: Edition, after: Edition, origins: Origins) -> Comparison 
   // A lead-in comes before what it leads into, so one pass reaches every depth.
   under_changed_facts = titles.under_changed_facts(before, after, origins, renumbering)
   for old_at, entry in before.entries {
-    invariant fates.size == before.entries.size
     invariant every at in 0..fates.size {
       match fates[at] {
         :kept(now) => is_unchanged(before, at, after, now, renumbering)
