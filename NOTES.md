@@ -40,8 +40,8 @@
 - A paragraph numbered 3.0 is above 3.1 in the outline, but is neither a heading nor a lead-in.
 - Above a requirement, ordinals and Roman numerals count as numbers, and words such as "nonvolatile"
   and "unpowered" as negations. So does a negation that moves to another word. A unit that's also an
-  everyday word counts after a number, "in", "per" or an opening bracket, or at the end after a
-  comma. In anything but a heading, so does any word that follows a figure.
+  everyday word, or is put in capitals like "MS", counts after "in" or an opening bracket, or at the
+  end after a comma. In anything but a heading, so does any word that follows a figure.
 - If a title's words turn up at another number with other paragraphs under them and none of its own,
   it was rewritten and not moved. So two titles that exchange their facts cause doubt.
 - Case, punctuation and a word that's hyphenated at the end of a line are content.

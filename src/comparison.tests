@@ -81,6 +81,8 @@ test "each kind of fact in a title counts" {
     ("Category II approach", "Category III approach"),
     ("Delays (s)", "Delays (seconds after start)"),
     ("Life, hours", "Life, cycles"),
+    ("Thrust (LBF)", "Thrust (KN)"),
+    ("Delays in MS", "Delays in SEC"),
     ("Power mW", "Power MW"),
     ("Limits (%)", "Limits"),
     ("Above 5 furlongs, these apply.", "Above 5 leagues, these apply."),
@@ -96,6 +98,7 @@ test "a title's other words don't" {
     ("Oil (PSI)", "Oil pressure (psi)"),
     ("Start cycle", "Start sequence"),
     ("Fuel", "Fuel unit"),
+    ("HP spool", "Core spool"),
     ("A fault is handled thus.", "Faults are handled thus, e.g. by a log."),
     ("N1 control is not used.", "N1 trim is not applied."),
   )

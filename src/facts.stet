@@ -51,17 +51,18 @@ fn Facts.has_moved_negation(self, after: Facts) -> Bool {
 fn is_unit(entry: Entry, at: Int) -> Bool {
   token = entry.wording[at]
   if token.kind is not :word | :symbol { return token.kind is :unit }
-  if not vocabulary.is_unit(token.text) {
-    return not entry.paragraph.is_heading and follows_quantity(entry.wording, at)
-  }
 
-  // "Start cycle" and "e.g." have no unit, but "Life (cycles)" and "Delay, s" do.
-  is_everyday = vocabulary.is_everyday_unit(token.text.lower_ascii()) and token.text != "RPM"
-  if not is_everyday and token.text is not "g" | "h" | "m" | "s" { return true }
+  is_known = vocabulary.is_unit(token.text)
+  is_everyday = token.text is "g" | "h" | "m" | "s"
+    or (vocabulary.is_everyday_unit(token.text.lower_ascii()) and token.text != "RPM")
+  if is_known and not is_everyday { return true }
+  if not entry.paragraph.is_heading and follows_quantity(entry.wording, at) { return true }
+  if not is_known and not vocabulary.is_symbol_in_capitals(token.text) { return false }
 
+  // "Start cycle", "HP spool" and "e.g." have no unit, but "Life (cycles)" and "Delay, MS" do.
   previous = entry.wording.get(at - 1) else return false
   is_last = entry.wording[at + 1..].all(later => later.kind is :symbol)
-  previous.text is "(" | "[" or (previous.text is "," | ":" | "-" and is_last)
+  previous.text is "(" | "[" | "/" | "in" or (previous.text is "," | ":" | "-" and is_last)
 }
 
 // No list of units is complete, so any word after a figure counts, except after a name such as N1.

@@ -39,6 +39,8 @@ const unit_symbols = set_of("""
   MB GB kbps Mbps FH
   """)
 
+const symbols_in_capitals = Set.of(unit_symbols.map(symbol => symbol.upper_ascii()))
+
 // These are compared in lower case, and may end in an s.
 const unit_names = set_of("""
   percent nanosecond microsecond millisecond second minute hour day year cycle hertz millimeter
@@ -83,6 +85,7 @@ pub fn is_filler(lower: Str) -> Bool { fillers.has(lower) }
 pub fn is_opener(lower: Str) -> Bool { openers.has(lower) or is_filler(lower) }
 pub fn is_value_lead(lower: Str) -> Bool { value_leads.has(lower) }
 pub fn is_unit_symbol(word: Str) -> Bool { unit_symbols.has(word) }
+pub fn is_symbol_in_capitals(word: Str) -> Bool { symbols_in_capitals.has(word) }
 pub fn is_everyday_unit(lower: Str) -> Bool { everyday_units.has(lower.trim_suffix("s")) }
 
 pub fn is_document(lower: Str) -> Bool { has_noun(documents, lower) }
