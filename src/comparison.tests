@@ -1,5 +1,6 @@
 import random
 import ./matching
+import ./outline { Paragraph }
 import ./samples { edition_of }
 
 fn fates(before: [Str], after: [Str]) -> List<Fate> {
@@ -134,6 +135,17 @@ test "a title numbered 1.0 is above 1.1, though it's no lead-in" {
   before = ["1.0 Oil (psi)", "1.1 Trip.", "2.0 Fuel", "2.1 Log."]
   after = ["1.0 Oil (kPa)", "1.1 Trip.", "2.0 Fuel control", "2.1 Log."]
   expect changed_texts(before, after) == ["1.1 Trip."]
+}
+
+test "a quantity that was saved as a paragraph is no title when it's uploaded again" {
+  saved = Edition([
+    Paragraph { number: "4.1", text: "It shall be within" },
+    Paragraph { number: "5", text: "°C at takeoff." },
+    Paragraph { number: "5.1", text: "It shall log." },
+  ])
+
+  again = edition_of(["4.1 It shall be within", "5 °C at takeoff.", "5.1 It shall log."])
+  expect compare(saved, again, matching.propose(saved, again)).fates[2] == :kept(1)
 }
 
 test "titles that exchange their facts change what's under both" {

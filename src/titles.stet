@@ -25,6 +25,8 @@ pub fn under_changed_facts(
   claim every old_at in result { has_title(before, after, origins, old_at) }
 
   var old_titles = titles_of(before), new_titles = titles_of(after)
+  old_titles.retain(at => not is_now_text(before, at, after))
+
   partners = partners_of(before, after, origins, renumbering)
   replaced = replaced_titles(before, after, partners)
   for old_at, partner in partners {
@@ -59,6 +61,15 @@ pub fn under_changed_facts(
 
 fn titles_of(edition: Edition) -> Set<Size> {
   Set.of(edition.entries.filter_map(entry => entry.parent))
+}
+
+// A saved edition may have "5 °C at takeoff." as a paragraph 5, and so as the title of 5.1. Reading
+// the same line as part of the paragraph before it changes no fact.
+fn is_now_text(before: Edition, at: Size, after: Edition) -> Bool {
+  previous = before.entries.get(at - 1) else return false
+  now = after.positions.get(previous.paragraph.number) else return false
+  title = before.entries[at].paragraph
+  after.entries[now].paragraph.text.starts_with("{previous.paragraph.text} {title.number} {title.text}")
 }
 
 // A heading that loses all that's under it becomes a requirement, and so has no match, though it's
