@@ -23,8 +23,9 @@
   signs: it comes after a blank line, a heading or the end of a clause; its number is the next in
   the outline; and its first word has a capital. A rising number of three parts needs only the
   first sign. Any other line continues the paragraph before it, even an unnumbered heading.
-- Such a line is in the middle of a sentence if the text before it has no full stop, it isn't
-  numbered beneath that text, and it isn't a title with paragraphs under it. But it's let through:
+- Such a line is in the middle of a sentence if the text before it doesn't end in a full stop, it
+  isn't numbered beneath that text, and it isn't a title with paragraphs under it. But it's let
+  through:
   - after a word such as "within" or "exceed", if it's in the same chapter and begins a sentence, as
     "The valve" and "EGT shall" do;
   - after any other word, if it begins a sentence or its number fits. After a colon, only the next

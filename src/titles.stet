@@ -69,7 +69,9 @@ fn is_now_text(before: Edition, at: Size, after: Edition) -> Bool {
   previous = before.entries.get(at - 1) else return false
   now = after.positions.get(previous.paragraph.number) else return false
   title = before.entries[at].paragraph
-  after.entries[now].paragraph.text.starts_with("{previous.paragraph.text} {title.number} {title.text}")
+  after.entries[now].paragraph.text.starts_with(
+    "{previous.paragraph.text} {title.number} {title.text}"
+  )
 }
 
 // A heading that loses all that's under it becomes a requirement, and so has no match, though it's
