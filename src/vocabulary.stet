@@ -75,8 +75,8 @@ const control_verbs = set_of("""
   """)
 
 const circumstances = set_of("""
-  mode state phase condition case event operation flight cruise climb descent takeoff reverse service
-  channel lane order addition turn full
+  mode state phase condition case event operation flight cruise climb descent takeoff reverse
+  service channel lane order addition turn full
   """)
 
 pub fn is_number(lower: Str) -> Bool { numbers.has(lower) }
