@@ -37,7 +37,8 @@
 - A heading is a paragraph of at most 120 bytes that has paragraphs under it, and has no closing
   punctuation, "shall", "must", negation or word that starts with a digit. It gets no identifier.
 - A lead-in is a requirement that has paragraphs under it and doesn't end in a full stop. They
-  count as changed if it's changed, added or deleted, or if they move to another lead-in.
+  count as changed if it's changed, added or deleted, or if they move to another lead-in. So does a
+  paragraph that moves under a lead-in that counts as changed, wherever it was before.
 - A paragraph numbered 3.0 is above 3.1 in the outline, but is neither a heading nor a lead-in.
 - Above a requirement, ordinals and Roman numerals count as numbers, and words such as "nonvolatile"
   and "unpowered" as negations. So does a negation that moves to another word. A unit that's also an

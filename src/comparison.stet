@@ -1,8 +1,8 @@
 // Decides what has become of each old paragraph, given where each new one came from. The wording
 // alone decides, so no choice of matches can pass off a change in content as layout.
 import ./edition { Edition, Origins }
+import ./spread { Hierarchy }
 import ./titles
-import ./tokens { Token }
 import ./wording { Renumbering }
 
 // Each holds positions in the new edition. A paragraph that's `kept` says what it said before.
@@ -24,22 +24,42 @@ spec fn is_unchanged(
     and wording.says_the_same(was.wording, now.wording, renumbering)
 }
 
+// Renumbering alone can take a paragraph out from under its lead-in, or put it there, so that only
+// counts if the lead-in has changed too.
+spec fn keeps_lead_in(
+  before: Edition,
+  old_at: Int,
+  after: Edition,
+  at: Int,
+  origins: Origins,
+  fates: [Fate],
+) -> Bool {
+  match (before.entries.get(old_at)?.lead_in else none, after.entries.get(at)?.lead_in else none) {
+    (some(was), some(now)) => origins.get(now) == some(some(was)) and is_kept(fates, was)
+    (some(was), none) => is_kept(fates, was)
+    (none, some(now)) => origins.get(now) is some(some(was)) and is_kept(fates, was)
+    (none, none) => true
+  }
+}
+
+spec fn is_kept(fates: [Fate], old_at: Int) -> Bool { fates.get(old_at) is some(:kept(_)) }
+
 pub fn compare(before: Edition, after: Edition, origins: Origins) -> Comparison {
   claim result.fates.size == before.entries.size
 
-  // A paragraph that has one match is kept only if it says the same, and no fact above it was
-  // found to have changed. Then only a lead-in can make it changed.
-  claim every old_at in 0..before.entries.size {
-    match result.fates[old_at] {
-      :kept(at) => is_unchanged(before, old_at, after, at, result.renumbering)
-        and not result.under_changed_facts.has(old_at)
-      :changed(at) => not is_unchanged(before, old_at, after, at, result.renumbering)
-        or result.under_changed_facts.has(old_at)
-        or before.entries[old_at].lead_in is not none
-        or after.entries.get(at)?.lead_in is not none
-      :split(parts) => parts.size >= 2
-      :deleted => true
+  // A paragraph that has one match is kept just if it says the same, no fact above it has changed,
+  // and it keeps its lead-in.
+  claim every old_at, fate in result.fates {
+    if fate is :kept(at) | :changed(at) {
+      (fate is :kept(_))
+        == (is_unchanged(before, old_at, after, at, result.renumbering)
+          and not result.under_changed_facts.has(old_at)
+          and keeps_lead_in(before, old_at, after, at, origins, result.fates))
     }
+  }
+
+  claim every fate in result.fates {
+    if fate is :split(parts) { parts.size >= 2 }
   }
 
   var successors = List.filled(before.entries.size, List<Size>())
@@ -54,55 +74,100 @@ pub fn compare(before: Edition, after: Edition, origins: Origins) -> Comparison 
     }
   }
 
-  var fates = List.filled_by(
-    before.entries.size,
-    at => fate_of(before.entries[at].wording, successors[at], after, renumbering),
-  )
-
-  // A lead-in comes before what it leads into, so one pass reaches every depth.
   under_changed_facts = titles.under_changed_facts(before, after, origins, renumbering)
-  for old_at, entry in before.entries {
-    invariant every at in 0..fates.size {
-      match fates[at] {
-        :kept(now) => is_unchanged(before, at, after, now, renumbering)
-          and (at >= old_at or not under_changed_facts.has(at))
-        :changed(now) => not is_unchanged(before, at, after, now, renumbering)
-          or under_changed_facts.has(at)
-          or before.entries[at].lead_in is not none
-          or after.entries.get(now)?.lead_in is not none
-        :split(parts) => parts.size >= 2
-        :deleted => true
-      }
-    }
+  own_fates = List.filled_by(before.entries.size, old_at => match successors[old_at] {
+    [] => Fate.deleted
+    [at]
+      if not under_changed_facts.has(old_at)
+        and wording.is_same(
+          before.entries[old_at].wording,
+          after.entries[at].wording,
+          renumbering,
+        ) => :kept(at)
+    [at] => :changed(at)
+    else => :split(copy successors[old_at])
+  })
 
-    :kept(at) = fates[old_at] else continue
-    if under_changed_facts.has(old_at)
-        or has_other_lead_in(entry.lead_in, after.entries[at].lead_in, fates, origins) {
-      fates[old_at] = :changed(at)
-    }
-  }
-
+  fates = follow_lead_ins(before, after, origins, own_fates)
   Comparison { fates, renumbering, under_changed_facts }
 }
 
-// Renumbering alone can take a paragraph out from under its lead-in, or put it there, so that only
-// counts if the lead-in has changed too.
-fn has_other_lead_in(was: Size?, now: Size?, fates: [Fate], origins: Origins) -> Bool {
-  match (was, now) {
-    (some(old_at), some(at)) => fates[old_at] != :kept(at)
-    (some(old_at), none) => fates[old_at] is not :kept(_)
-    (none, some(at)) => origins[at] is not some(old_at) or fates[old_at] is not :kept(_)
-    (none, none) => false
+// Passes each change on to the paragraphs that complete it. A paragraph may move under a lead-in
+// that used to come after it, so one pass in either edition's order wouldn't reach them all.
+fn follow_lead_ins(
+  before: Edition,
+  after: Edition,
+  origins: Origins,
+  own_fates: [Fate],
+) -> List<Fate> {
+  claim result.size == own_fates.size
+  claim every old_at, fate in own_fates {
+    result[old_at]
+      == if fate is :kept(at) and not keeps_lead_in(before, old_at, after, at, origins, result) {
+        :changed(at)
+      } else {
+        fate
+      }
   }
+
+  lead_ins = List.filled_by(own_fates.size, old_at => match own_fates[old_at] {
+    :kept(at) => lead_in_of(before.entries[old_at].lead_in, after.entries[at].lead_in, origins)
+    else => :absent
+  })
+
+  reached = under_changed_lead_ins(lead_ins, own_fates)
+  List.filled_by(own_fates.size, old_at => match own_fates[old_at] {
+    :kept(at) if reached.has(old_at) => :changed(at)
+    else => own_fates[old_at]
+  })
 }
 
-fn fate_of(was: [Token], successors: [Size], after: Edition, renumbering: Renumbering) -> Fate {
-  match successors {
-    [] => :deleted
-    [at] if wording.is_same(was, after.entries[at].wording, renumbering) => :kept(at)
-    [at] => :changed(at)
-    else => :split(copy successors)
+fn under_changed_lead_ins(lead_ins: [LeadIn], own_fates: [Fate]) -> Map<Size, Size> {
+  claim every old_at, lead_in in lead_ins {
+    result.has(old_at) == match lead_in {
+      :absent => false
+      :matched(above) => not is_kept(own_fates, above) or result.has(above)
+      :other => true
+    }
   }
+
+  var sources = List<Size>(), completions = Hierarchy<Size>()
+  for old_at, lead_in in lead_ins {
+    invariant every it: Size {
+      sources.has(it)
+        == (it < old_at
+          and (lead_ins[it] is :other
+            or (lead_ins[it] is :matched(above) and not is_kept(own_fates, above))))
+    }
+
+    invariant every above, beneath in completions {
+      every it in beneath { it < old_at and lead_ins[it] == :matched(above) }
+    }
+
+    invariant every it in 0..old_at {
+      if lead_ins[it] is :matched(above) and is_kept(own_fates, above) {
+        completions.get(above) is some(beneath) and beneath.has(it)
+      }
+    }
+
+    match lead_in {
+      :absent => {}
+      :matched(above) if own_fates[above] is :kept(_) =>
+        completions.get_or_insert(above, []).push(old_at)
+      :matched(_) | :other => sources.push(old_at)
+    }
+  }
+
+  spread.from_sources(sources, completions)
+}
+
+// `matched` has the lead-in's position in the old edition. `other` is a new one, or another one.
+type LeadIn = absent | matched(Size) | other
+
+fn lead_in_of(was: Size?, now: Size?, origins: Origins) -> LeadIn {
+  at = now else return if was is some(old_at) { :matched(old_at) } else { :absent }
+  origin = origins[at] else return :other
+  if was is none or was == origin { :matched(origin) } else { :other }
 }
 
 pub fn Fate.successors(self) -> List<Size> {

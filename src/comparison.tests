@@ -60,6 +60,13 @@ test "moving to another lead-in is a change, and flattening the outline isn't" {
   expect (fates(nested, flat) + fates(flat, nested)).all(fate => fate is :kept(_))
 }
 
+test "moving under a lead-in that has changed is a change, from before it or from after it" {
+  others = "2 In flight:\n2.1 When cold:\n2.1.1 Crank."
+  after = ["2 In level flight:", "2.1 When cold:", "2.1.1 Crank.", "2.1.2 Relight."]
+  expect fates([others, "3 Relight."], after)[3] == :changed(3)
+  expect fates(["1 Relight.", others], after)[0] == :changed(3)
+}
+
 // Whether the requirement under a title is kept when the title is rewritten.
 fn is_kept_under(before: Str, after: Str) -> Bool {
   fates(["1 {before}", "1.1 Heat the probe."], ["1 {after}", "1.1 Heat the probe."])[1] is :kept(_)

@@ -1,4 +1,4 @@
-const diamond: Hierarchy =
+const diamond: Hierarchy<Text> =
   Map.of_pairs([("a", ["b", "c"]), ("b", ["d"]), ("c", ["d"]), ("e", ["c"])])
 
 expect from_sources([], diamond).is_empty()

@@ -117,8 +117,8 @@ pub fn State.requirements_beneath(self, id: Str) -> List<Text> {
   @links.all().under((id, LinkKind.requirement.name)).keys().map(key => key.2)
 }
 
-pub fn State.hierarchy(self) -> Hierarchy {
-  var hierarchy = Hierarchy()
+pub fn State.hierarchy(self) -> Hierarchy<Text> {
+  var hierarchy = Hierarchy<Text>()
   for (upper, _, lower) in @links.all_by(it => it.lower).under(LinkKind.requirement.name).keys() {
     hierarchy.get_or_insert(upper, []).push(lower)
   }
