@@ -1,6 +1,6 @@
 // Decides what has become of each old paragraph, given where each new one came from. The wording
 // alone decides, so no choice of matches can pass off a change in content as layout.
-import ./edition { Edition, Origins }
+import ./edition { Edition, is_only_match, Origins }
 import ./spread { Hierarchy }
 import ./titles
 import ./wording { Renumbering }
@@ -11,6 +11,37 @@ pub type Fate = kept(Size) | changed(Size) | split(List<Size>) | deleted
 // `fates` has one item for each old paragraph. `under_changed_facts` has those for which a number,
 // unit or negation has changed above them in the outline.
 pub data Comparison { fates: List<Fate>, renumbering: Renumbering, under_changed_facts: Set<Size> }
+
+// Whether this is what the matches make of the old paragraph, whatever its words are.
+pub spec fn fits_matches(fate: Fate, old_at: Int, origins: Origins) -> Bool {
+  match fate {
+    :kept(at) | :changed(at) => is_only_match(origins, old_at, at)
+    :split(parts) => parts.size >= 2 and are_successors(parts, old_at, origins)
+    :deleted => every origin in origins { origin != old_at }
+  }
+}
+
+// Whether these are all of the paragraphs that came from the old one, in order.
+spec fn are_successors(parts: [Size], old_at: Int, origins: [Size?]) -> Bool {
+  (every at in parts { at < origins.size and origins[at] == old_at })
+    and (every at, origin in origins {
+      if origin == old_at { parts.has(at) }
+    })
+    and every i in 1..parts.size { parts[i - 1] < parts[i] }
+}
+
+// Whether the paragraph that had one number is now the one that has the other.
+pub spec fn is_renumbered(
+  before: Edition,
+  was: Text,
+  after: Edition,
+  now: Text,
+  origins: Origins,
+) -> Bool {
+  before.positions.get(was) is some(old_at)
+    and after.positions.get(now) is some(at)
+    and is_only_match(origins, old_at, at)
+}
 
 spec fn is_unchanged(
   before: Edition,
@@ -46,6 +77,10 @@ spec fn is_kept(fates: [Fate], old_at: Int) -> Bool { fates.get(old_at) is some(
 
 pub fn compare(before: Edition, after: Edition, origins: Origins) -> Comparison {
   claim result.fates.size == before.entries.size
+  claim every old_at, fate in result.fates { fits_matches(fate, old_at, origins) }
+  claim every was: Text, now: Text {
+    (result.renumbering.get(was) == now) == is_renumbered(before, was, after, now, origins)
+  }
 
   // A paragraph that has one match is kept just if it says the same, no fact above it has changed,
   // and it keeps its lead-in.
@@ -58,22 +93,8 @@ pub fn compare(before: Edition, after: Edition, origins: Origins) -> Comparison 
     }
   }
 
-  claim every fate in result.fates {
-    if fate is :split(parts) { parts.size >= 2 }
-  }
-
-  var successors = List.filled(before.entries.size, List<Size>())
-  for at, origin in origins {
-    if origin is some(old_at) { successors[old_at].push(at) }
-  }
-
-  var renumbering = Renumbering()
-  for old_at, entry in before.entries {
-    if successors[old_at] is [at] {
-      renumbering[entry.paragraph.number] = after.entries[at].paragraph.number
-    }
-  }
-
+  successors = successors_in(origins, before.entries.size)
+  renumbering = renumbering_of(before, after, origins, successors)
   under_changed_facts = titles.under_changed_facts(before, after, origins, renumbering)
   own_fates = List.filled_by(before.entries.size, old_at => match successors[old_at] {
     [] => Fate.deleted
@@ -90,6 +111,62 @@ pub fn compare(before: Edition, after: Edition, origins: Origins) -> Comparison 
 
   fates = follow_lead_ins(before, after, origins, own_fates)
   Comparison { fates, renumbering, under_changed_facts }
+}
+
+// For each old paragraph, the positions of the new ones that came from it.
+fn successors_in(origins: Origins, old_count: Size) -> List<List<Size>> {
+  claim result.size == old_count
+  claim every old_at, parts in result { are_successors(parts, old_at, origins) }
+
+  var successors = List.filled(old_count, List<Size>())
+  for at, origin in origins {
+    invariant every old_at, parts in successors { are_successors(parts, old_at, origins[..at]) }
+
+    if origin is some(old_at) { successors[old_at].push(at) }
+  }
+
+  successors
+}
+
+fn renumbering_of(
+  before: Edition,
+  after: Edition,
+  origins: Origins,
+  successors: [List<Size>],
+) -> Renumbering {
+  proved require successors.size == before.entries.size
+  proved require every old_at, parts in successors { are_successors(parts, old_at, origins) }
+  claim every was: Text, now: Text {
+    (result.get(was) == now) == is_renumbered(before, was, after, now, origins)
+  }
+
+  var renumbering = Renumbering()
+  for old_at, entry in before.entries {
+    invariant every was: Text, now: Text {
+      (renumbering.get(was) == now)
+        == (before.positions.get(was) is some(done)
+          and done < old_at
+          and is_renumbered(before, was, after, now, origins))
+    }
+
+    proof one_successor(successors[old_at], old_at, origins)
+    if successors[old_at] is [at] {
+      renumbering[entry.paragraph.number] = after.entries[at].paragraph.number
+    }
+  }
+
+  renumbering
+}
+
+proof fn one_successor(parts: [Size], old_at: Int, origins: Origins) {
+  require are_successors(parts, old_at, origins)
+  claim every at: Size {
+    is_only_match(origins, old_at, at) == (parts.size == 1 and parts[0] == at)
+  }
+
+  prove if parts.size >= 2 {
+    parts[0] < parts[1] and origins[parts[0]] == old_at and origins[parts[1]] == old_at
+  }
 }
 
 // Passes each change on to the paragraphs that complete it. A paragraph may move under a lead-in

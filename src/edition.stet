@@ -6,15 +6,37 @@ import ./wording { Wording }
 // that of the nearest one that this completes, such as "Above 30000 ft it shall:".
 pub data Entry { paragraph: Paragraph, wording: Wording, parent: Size?, lead_in: Size? }
 
-pub data Edition { entries: List<Entry>, positions: Map<Text, Size> }
+pub type Edition { pub readonly entries: List<Entry>, pub readonly positions: Map<Text, Size> }
+  // Each number is that of just one paragraph.
+  claim every at, entry in @entries { @positions.get(entry.paragraph.number) == at }
+  claim every number, at in @positions { @entries.get(at)?.paragraph.number == number }
+
+  // A paragraph comes after those that it's under.
+  claim every at, entry in @entries {
+    if entry.parent is some(parent) { parent < at }
+  }
 
 // For each paragraph of a new edition, the position of the one that it came from in the old
 // edition. Several paragraphs with one origin are a split.
 pub type Origins = List<Size?>
 
+// Whether the old paragraph has become this one, and no other.
+pub spec fn is_only_match(origins: Origins, old_at: Int, at: Int) -> Bool {
+  0 <= at < origins.size and every other, origin in origins { (origin == old_at) == (other == at) }
+}
+
 pub fn Edition.new(paragraphs: [Paragraph]) -> Edition {
   var entries = List<Entry>(), positions = Map<Text, Size>()
   for at, paragraph in paragraphs {
+    invariant entries.size == at
+    invariant every done, entry in entries { positions.get(entry.paragraph.number) == done }
+    invariant every number, done in positions { entries.get(done)?.paragraph.number == number }
+    invariant every done, entry in entries {
+      if entry.parent is some(parent) { parent < done }
+    }
+
+    if positions.has(paragraph.number) { panic("a document's numbers rise") }
+
     parent = parent_of(paragraph.number, positions)
     lead_in = match parent {
       some(above) if is_lead_in(paragraphs[above], paragraph) => parent
@@ -48,6 +70,10 @@ fn is_lead_in(parent: Paragraph, child: Paragraph) -> Bool {
 }
 
 fn parent_of(number: Str, positions: Map<Text, Size>) -> Size? {
+  claim if result is some(at) {
+    any _, position in positions { position == at }
+  }
+
   var rest = number
   while rest.cut_last('.') is (above, some(_)) {
     if (positions.get(above) else positions.get("{above}.0")) is some(at) { return at }
