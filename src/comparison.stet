@@ -1,8 +1,11 @@
 // Decides what has become of each old paragraph, given where each new one came from. The wording
 // alone decides, so no choice of matches can pass off a change in content as layout.
-import ./edition { Edition, is_only_match, Origins }
+part guarantees
+
+import ./edition { Edition, is_only_match, is_unchanged, Origins }
 import ./spread { Hierarchy }
 import ./titles
+import ./tokens { Token }
 import ./wording { Renumbering }
 
 // Each holds positions in the new edition. A paragraph that's `kept` says what it said before.
@@ -43,18 +46,6 @@ pub spec fn is_renumbered(
     and is_only_match(origins, old_at, at)
 }
 
-spec fn is_unchanged(
-  before: Edition,
-  old_at: Int,
-  after: Edition,
-  at: Int,
-  renumbering: Renumbering,
-) -> Bool {
-  before.entries.get(old_at) is some(was)
-    and after.entries.get(at) is some(now)
-    and wording.says_the_same(was.wording, now.wording, renumbering)
-}
-
 // Renumbering alone can take a paragraph out from under its lead-in, or put it there, so that only
 // counts if the lead-in has changed too.
 spec fn keeps_lead_in(
@@ -65,7 +56,7 @@ spec fn keeps_lead_in(
   origins: Origins,
   fates: [Fate],
 ) -> Bool {
-  match (before.entries.get(old_at)?.lead_in else none, after.entries.get(at)?.lead_in else none) {
+  match (before.lead_in(old_at), after.lead_in(at)) {
     (some(was), some(now)) => origins.get(now) == some(some(was)) and is_kept(fates, was)
     (some(was), none) => is_kept(fates, was)
     (none, some(now)) => origins.get(now) is some(some(was)) and is_kept(fates, was)
@@ -93,20 +84,20 @@ pub fn compare(before: Edition, after: Edition, origins: Origins) -> Comparison 
     }
   }
 
+  // No fact has changed above a paragraph whose titles say what they said.
+  claim every old_at, fate in result.fates {
+    if fate is :kept(at) | :changed(at)
+        and titles.has_same_titles(before, old_at, after, at, origins, result.renumbering) {
+      not result.under_changed_facts.has(old_at)
+    }
+  }
+
   successors = successors_in(origins, before.entries.size)
   renumbering = renumbering_of(before, after, origins, successors)
   under_changed_facts = titles.under_changed_facts(before, after, origins, renumbering)
-  own_fates = List.filled_by(before.entries.size, old_at => match successors[old_at] {
-    [] => Fate.deleted
-    [at]
-      if not under_changed_facts.has(old_at)
-        and wording.is_same(
-          before.entries[old_at].wording,
-          after.entries[at].wording,
-          renumbering,
-        ) => :kept(at)
-    [at] => :changed(at)
-    else => :split(copy successors[old_at])
+  own_fates = List.filled_by(before.entries.size, old_at => {
+    fate = fate_of(before.entries[old_at].wording, successors[old_at], after, renumbering)
+    if fate is :kept(at) and under_changed_facts.has(old_at) { :changed(at) } else { fate }
   })
 
   fates = follow_lead_ins(before, after, origins, own_fates)
@@ -166,6 +157,15 @@ proof fn one_successor(parts: [Size], old_at: Int, origins: Origins) {
 
   prove if parts.size >= 2 {
     parts[0] < parts[1] and origins[parts[0]] == old_at and origins[parts[1]] == old_at
+  }
+}
+
+fn fate_of(was: [Token], successors: [Size], after: Edition, renumbering: Renumbering) -> Fate {
+  match successors {
+    [] => :deleted
+    [at] if wording.is_same(was, after.entries[at].wording, renumbering) => :kept(at)
+    [at] => :changed(at)
+    else => :split(copy successors)
   }
 }
 

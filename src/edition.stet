@@ -1,6 +1,6 @@
 // One issue of a document, made ready to be compared with another.
 import ./outline { Paragraph }
-import ./wording { Wording }
+import ./wording { Renumbering, Wording }
 
 // `parent` is the position of the nearest paragraph above this one in the outline, and `lead_in`
 // that of the nearest one that this completes, such as "Above 30000 ft it shall:".
@@ -12,9 +12,9 @@ pub type Edition { pub readonly entries: List<Entry>, pub readonly positions: Ma
   claim every number, at in @positions { @entries.get(at)?.paragraph.number == number }
 
   // A paragraph comes after those that it's under.
-  claim every at, entry in @entries {
-    if entry.parent is some(parent) { parent < at }
-  }
+  claim every at, entry in @entries { is_before(entry.parent, at) and is_before(entry.lead_in, at) }
+
+spec fn is_before(above: Size?, at: Int) -> Bool { above is not some(it) or it < at }
 
 // For each paragraph of a new edition, the position of the one that it came from in the old
 // edition. Several paragraphs with one origin are a split.
@@ -25,6 +25,18 @@ pub spec fn is_only_match(origins: Origins, old_at: Int, at: Int) -> Bool {
   0 <= at < origins.size and every other, origin in origins { (origin == old_at) == (other == at) }
 }
 
+pub spec fn is_unchanged(
+  before: Edition,
+  old_at: Int,
+  after: Edition,
+  at: Int,
+  renumbering: Renumbering,
+) -> Bool {
+  before.entries.get(old_at) is some(was)
+    and after.entries.get(at) is some(now)
+    and wording.says_the_same(was.wording, now.wording, renumbering)
+}
+
 pub fn Edition.new(paragraphs: [Paragraph]) -> Edition {
   var entries = List<Entry>(), positions = Map<Text, Size>()
   for at, paragraph in paragraphs {
@@ -32,7 +44,7 @@ pub fn Edition.new(paragraphs: [Paragraph]) -> Edition {
     invariant every done, entry in entries { positions.get(entry.paragraph.number) == done }
     invariant every number, done in positions { entries.get(done)?.paragraph.number == number }
     invariant every done, entry in entries {
-      if entry.parent is some(parent) { parent < done }
+      is_before(entry.parent, done) and is_before(entry.lead_in, done)
     }
 
     if positions.has(paragraph.number) { panic("a document's numbers rise") }
@@ -50,6 +62,9 @@ pub fn Edition.new(paragraphs: [Paragraph]) -> Edition {
 
   Edition { entries, positions }
 }
+
+pub spec fn Edition.parent(self, at: Int) -> Size? { @entries.get(at)?.parent else none }
+pub spec fn Edition.lead_in(self, at: Int) -> Size? { @entries.get(at)?.lead_in else none }
 
 // The positions of the paragraphs above this one in the outline, nearest first.
 pub fn Edition.above(self, at: Size) -> List<Size> {

@@ -1,17 +1,31 @@
 // Finds the paragraphs that are under a changed number, unit or negation. A title here is any
 // paragraph that has others under it. A heading that's rewritten has no match, so each paragraph's
 // old titles are compared with its new ones, leaving out those that both editions have.
-import ./edition { Edition, Origins }
+import ./edition { Edition, is_unchanged, Origins }
 import ./facts { Facts }
 import ./wording { Renumbering }
 
 // For each old paragraph, its one position in the new edition.
 type Partners = List<Size?>
 
-spec fn has_title(before: Edition, after: Edition, origins: Origins, old_at: Int) -> Bool {
-  before.entries.get(old_at)?.parent is not none
-    or range_list(0, origins.size)
-      .any(at => origins[at] == old_at and after.entries.get(at)?.parent is not none)
+// Whether a paragraph is under the titles that it was, at every level, and each says the same.
+pub spec fn has_same_titles(
+  before: Edition,
+  old_at: Int,
+  after: Edition,
+  at: Int,
+  origins: Origins,
+  renumbering: Renumbering,
+) -> Bool {
+  decreases at
+
+  match (before.parent(old_at), after.parent(at)) {
+    (some(was), some(now)) => origins.get(now) == some(some(was))
+      and is_unchanged(before, was, after, now, renumbering)
+      and has_same_titles(before, was, after, now, origins, renumbering)
+    (none, none) => true
+    else => false
+  }
 }
 
 // Returns the positions of the old paragraphs.
@@ -21,8 +35,12 @@ pub fn under_changed_facts(
   origins: Origins,
   renumbering: Renumbering,
 ) -> Set<Size> {
-  // A paragraph that's under nothing in either edition is never among them.
-  claim every old_at in result { has_title(before, after, origins, old_at) }
+  // A paragraph whose titles say what they said is never among them, however they're numbered.
+  claim every old_at in result {
+    any at, origin in origins {
+      origin == old_at and not has_same_titles(before, old_at, after, at, origins, renumbering)
+    }
+  }
 
   var old_titles = titles_of(before), new_titles = titles_of(after)
   old_titles.retain(at => not is_now_text(before, at, after))
@@ -46,14 +64,57 @@ pub fn under_changed_facts(
     after: Map.of(new_titles.keys(), at => (at, facts.of(after.entries[at]))),
   }
 
+  keeps_titles = under_same_titles(before, after, origins, renumbering)
   var found = Set<Size>()
   for at, origin in origins {
     old_at = origin else continue
-    if before.entries[old_at].parent is none and after.entries[at].parent is none { continue }
+    if keeps_titles[at] { continue }
 
     was = before.above(old_at).filter(title => old_titles.has(title))
     now = after.above(at).filter(title => new_titles.has(title))
     if altered.differ(was, now, renumbering) { found.add(old_at) }
+  }
+
+  found
+}
+
+// For each new paragraph, whether its origin had the same titles. If so, nothing above it has
+// changed, whatever the guesses below make of those titles.
+fn under_same_titles(
+  before: Edition,
+  after: Edition,
+  origins: Origins,
+  renumbering: Renumbering,
+) -> List<Bool> {
+  claim result.size == origins.size
+  claim every at, origin in origins {
+    result[at]
+      == (origin is some(old_at)
+        and has_same_titles(before, old_at, after, at, origins, renumbering))
+  }
+
+  says_the_same = List.filled_by(
+    origins.size,
+    at => origins[at] is some(old_at)
+      and wording.is_same(before.entries[old_at].wording, after.entries[at].wording, renumbering),
+  )
+
+  var found = List<Bool>()
+  for at, origin in origins {
+    invariant found.size == at
+    invariant every done in 0..at {
+      found[done]
+        == (origins[done] is some(old_at)
+          and has_same_titles(before, old_at, after, done, origins, renumbering))
+    }
+
+    found.push(
+      origin is some(old_at) and match (before.entries[old_at].parent, after.entries[at].parent) {
+        (some(was), some(now)) => origins[now] == was and says_the_same[now] and found[now]
+        (none, none) => true
+        else => false
+      }
+    )
   }
 
   found
