@@ -92,6 +92,13 @@ pub fn compare(before: Edition, after: Edition, origins: Origins) -> Comparison 
     }
   }
 
+  // A changed number, unit or negation above a paragraph keeps it from being kept.
+  claim every old_at, fate in result.fates {
+    if fate is :kept(at) {
+      not titles.has_changed_fact_above(before, old_at, after, at, origins, result.renumbering)
+    }
+  }
+
   successors = successors_in(origins, before.entries.size)
   renumbering = renumbering_of(before, after, origins, successors)
   under_changed_facts = titles.under_changed_facts(before, after, origins, renumbering)

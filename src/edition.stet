@@ -66,10 +66,29 @@ pub fn Edition.new(paragraphs: [Paragraph]) -> Edition {
 pub spec fn Edition.parent(self, at: Int) -> Size? { @entries.get(at)?.parent else none }
 pub spec fn Edition.lead_in(self, at: Int) -> Size? { @entries.get(at)?.lead_in else none }
 
+pub spec fn Edition.is_title(self, at: Int) -> Bool {
+  any entry in @entries { entry.parent == at }
+}
+
+// Whether the paragraph at `at` is under `title`, at any depth.
+pub spec fn Edition.is_under(self, at: Int, title: Int) -> Bool {
+  claim if result { @is_title(title) and 0 <= title < at < @entries.size }
+  decreases at
+
+  @parent(at) is some(parent) and (parent == title or @is_under(parent, title))
+}
+
 // The positions of the paragraphs above this one in the outline, nearest first.
 pub fn Edition.above(self, at: Size) -> List<Size> {
+  claim every title: Size { result.has(title) == @is_under(at, title) }
+
   var found = List<Size>(), next = @entries[at].parent
   while next is some(parent) {
+    invariant every title: Size {
+      @is_under(at, title)
+        == (found.has(title) or (next is some(it) and (it == title or @is_under(it, title))))
+    }
+
     found.push(parent)
     next = @entries[parent].parent
   }

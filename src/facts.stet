@@ -8,9 +8,57 @@ import ./wording { Renumbering }
 // `negated` has the word that follows each negation, and `words` has every word.
 pub type Facts { tokens: List<Token> = [], negated: List<Text> = [], words: Set<Text> = Set() }
 
+pub spec fn is_fact(token: Token) -> Bool { token.kind is :number | :unit | :negation }
+
+spec fn is_spelled_like(one: Token, other: Token) -> Bool {
+  one.text.lower_ascii() == other.text.lower_ascii()
+}
+
+// Whether `other` can't be this token, in any case of letters, nor a reference that stands for it.
+spec fn is_unlike(token: Token, other: Token) -> Bool {
+  other.kind is not :reference and not is_spelled_like(token, other)
+}
+
+// Whether either wording has a number, unit or negation that the other doesn't have anywhere. This
+// is the least that has to count as a changed fact.
+pub spec fn plainly_differ(was: [Token], now: [Token]) -> Bool {
+  has_extra_fact(was, now) or has_extra_fact(now, was)
+}
+
+spec fn has_extra_fact(wording: [Token], others: [Token]) -> Bool {
+  any token in wording {
+    is_fact(token) and every other in others { is_unlike(token, other) }
+  }
+}
+
+// Whether these have each number, unit and negation of the wording, and nothing from elsewhere.
+pub spec fn Facts.are_of(self, wording: [Token]) -> Bool {
+  (every token in wording {
+    if is_fact(token) {
+      any fact in @tokens { stands_for(fact, token) }
+    }
+  })
+    and every fact in @tokens {
+      any token in wording { stands_for(fact, token) }
+    }
+}
+
+spec fn stands_for(fact: Token, token: Token) -> Bool {
+  is_spelled_like(fact, token)
+    and (fact.kind == token.kind or (fact.kind is :unit and token.kind is :word | :symbol))
+}
+
+pub spec fn Facts.agree(self, after: Facts, renumbering: Renumbering) -> Bool {
+  wording.says_the_same(@tokens, after.tokens, renumbering)
+}
+
 pub fn of(entry: Entry) -> Facts {
+  claim result.are_of(entry.wording)
+
   var facts = Facts {}, is_negating = false
   for at, token in entry.wording {
+    invariant facts.are_of(entry.wording[..at])
+
     lower = token.text.lower_ascii()
     if is_unit(entry, at) {
       is_name = vocabulary.is_unit(token.text) and not vocabulary.is_unit_symbol(token.text)
@@ -35,7 +83,28 @@ pub fn of(entry: Entry) -> Facts {
 pub fn Facts.is_empty(self) -> Bool { @tokens.is_empty() }
 
 pub fn Facts.is_same(self, after: Facts, renumbering: Renumbering) -> Bool {
+  claim if result { @agree(after, renumbering) }
+
   wording.is_same(@tokens, after.tokens, renumbering) and not @has_moved_negation(after)
+}
+
+pub proof fn plain_differences_count(
+  was: [Token],
+  now: [Token],
+  before: Facts,
+  after: Facts,
+  renumbering: Renumbering,
+) {
+  require before.are_of(was), after.are_of(now), plainly_differ(was, now)
+  claim not before.agree(after, renumbering)
+
+  prove if has_extra_fact(was, now) { has_extra_fact(before.tokens, after.tokens) }
+  prove if has_extra_fact(now, was) { has_extra_fact(after.tokens, before.tokens) }
+}
+
+pub proof fn same_words_have_same_facts(was: [Token], now: [Token], renumbering: Renumbering) {
+  require wording.says_the_same(was, now, renumbering)
+  claim not plainly_differ(was, now)
 }
 
 // As from "in flight, not on ground" to "not in flight, on ground".
@@ -49,6 +118,10 @@ fn Facts.has_moved_negation(self, after: Facts) -> Bool {
 }
 
 fn is_unit(entry: Entry, at: Int) -> Bool {
+  claim if entry.wording[at].kind is not :word | :symbol {
+    result == (entry.wording[at].kind is :unit)
+  }
+
   token = entry.wording[at]
   if token.kind is not :word | :symbol { return token.kind is :unit }
 

@@ -1,7 +1,9 @@
 // Finds the paragraphs that are under a changed number, unit or negation. A title here is any
 // paragraph that has others under it. A heading that's rewritten has no match, so each paragraph's
 // old titles are compared with its new ones, leaving out those that both editions have.
-import ./edition { Edition, is_unchanged, Origins }
+part proofs/titles
+
+import ./edition { Edition, Entry, is_unchanged, Origins }
 import ./facts { Facts }
 import ./wording { Renumbering }
 
@@ -28,6 +30,101 @@ pub spec fn has_same_titles(
   }
 }
 
+// Whether a title above the paragraph, in either edition, has a number, unit or negation, and
+// plainly differs both from what it's paired with and from each title above the paragraph in the
+// other edition.
+pub spec fn has_changed_fact_above(
+  before: Edition,
+  old_at: Int,
+  after: Edition,
+  at: Int,
+  origins: Origins,
+  renumbering: Renumbering,
+) -> Bool {
+  (any was in 0..before.entries.size {
+    before.is_under(old_at, was)
+      and has_fact(before, was)
+      and is_gone(before, was, after, origins, renumbering)
+      and every now in 0..after.entries.size {
+        if after.is_under(at, now) { plainly_differ(before, was, after, now) }
+      }
+  })
+    or any now in 0..after.entries.size {
+      after.is_under(at, now)
+        and has_fact(after, now)
+        and is_new(before, after, now, origins, renumbering)
+        and every was in 0..before.entries.size {
+          if before.is_under(old_at, was) { plainly_differ(before, was, after, now) }
+        }
+    }
+}
+
+spec fn is_gone(
+  before: Edition,
+  was: Int,
+  after: Edition,
+  origins: Origins,
+  renumbering: Renumbering,
+) -> Bool {
+  not may_be_text(before, was, after) and every now in 0..after.entries.size {
+    if may_be_partners(before, was, after, now, origins, renumbering) {
+      plainly_differ(before, was, after, now)
+    }
+  }
+}
+
+spec fn is_new(
+  before: Edition,
+  after: Edition,
+  now: Int,
+  origins: Origins,
+  renumbering: Renumbering,
+) -> Bool {
+  every was in 0..before.entries.size {
+    if may_be_partners(before, was, after, now, origins, renumbering) {
+      plainly_differ(before, was, after, now)
+    }
+  }
+}
+
+spec fn has_fact(edition: Edition, at: Int) -> Bool {
+  edition.entries.get(at) is some(entry) and any token in entry.wording { facts.is_fact(token) }
+}
+
+spec fn plainly_differ(before: Edition, was: Int, after: Edition, now: Int) -> Bool {
+  before.entries.get(was) is some(old_entry)
+    and after.entries.get(now) is some(entry)
+    and facts.plainly_differ(old_entry.wording, entry.wording)
+}
+
+// Whether the two are matched, or have the same text and no match.
+spec fn may_be_partners(
+  before: Edition,
+  was: Int,
+  after: Edition,
+  now: Int,
+  origins: Origins,
+  renumbering: Renumbering,
+) -> Bool {
+  before.entries.get(was) is some(old_entry)
+    and after.entries.get(now) is some(entry)
+    and match renumbering.get(old_entry.paragraph.number) {
+      some(number) => number == entry.paragraph.number
+      none => origins.get(now) is some(none) and old_entry.paragraph.text == entry.paragraph.text
+    }
+}
+
+// Whether the title's number and text now continue the paragraph that was before it.
+spec fn may_be_text(before: Edition, was: Int, after: Edition) -> Bool {
+  before.entries.get(was - 1)?.paragraph is some(previous)
+    and before.entries.get(was)?.paragraph is some(title)
+    and after.positions.get(previous.number) is some(now)
+    and after.entries.get(now) is some(entry)
+    and (previous.text.bytes + [' '] + title.number.bytes + [' '] + title.text.bytes).is_prefix_of(
+      entry.paragraph.text.bytes
+    )
+}
+
 // Returns the positions of the old paragraphs.
 pub fn under_changed_facts(
   before: Edition,
@@ -42,37 +139,111 @@ pub fn under_changed_facts(
     }
   }
 
-  var old_titles = titles_of(before), new_titles = titles_of(after)
-  old_titles.retain(at => not is_now_text(before, at, after))
+  // A changed number, unit or negation reaches all that's under it, at any depth.
+  claim every at, origin in origins {
+    if origin is some(old_at)
+        and has_changed_fact_above(before, old_at, after, at, origins, renumbering) {
+      result.has(old_at)
+    }
+  }
 
+  altered = altered_titles(before, after, origins, renumbering)
+  keeps_titles = under_same_titles(before, after, origins, renumbering)
+  var found = Set<Size>(), verdicts = Verdicts()
+  for at, origin in origins {
+    invariant altered.agrees_with(verdicts, renumbering)
+    invariant every old_at in found {
+      any done, it in origins { it == old_at and not keeps_titles[done] }
+    }
+
+    invariant every done in 0..at {
+      if origins[done] is some(old_at)
+          and has_changed_fact_above(before, old_at, after, done, origins, renumbering) {
+        found.has(old_at)
+      }
+    }
+
+    old_at = origin else continue
+    proof same_titles_have_same_facts(before, old_at, after, at, origins, renumbering)
+    if keeps_titles[at] { continue }
+
+    was = before.above(old_at).filter(title => altered.before.has(title))
+    now = after.above(at).filter(title => altered.after.has(title))
+    if altered.differ(was, now, renumbering, edit verdicts) {
+      found.add(old_at)
+    } else {
+      proof nothing_has_changed(before, old_at, after, at, origins, renumbering, altered, was, now)
+    }
+  }
+
+  found
+}
+
+fn altered_titles(
+  before: Edition,
+  after: Edition,
+  origins: Origins,
+  renumbering: Renumbering,
+) -> Altered {
+  claim result.is_complete(before, after, origins, renumbering)
+
+  var old_titles = real_titles_of(before, after), new_titles = titles_of(after)
   partners = partners_of(before, after, origins, renumbering)
   replaced = replaced_titles(before, after, partners)
   for old_at, partner in partners {
+    invariant every was in 0..before.entries.size {
+      if before.is_title(was) and is_gone(before, was, after, origins, renumbering) {
+        old_titles.has(was)
+      }
+    }
+
+    invariant every now in 0..after.entries.size {
+      if after.is_title(now) and is_new(before, after, now, origins, renumbering) {
+        new_titles.has(now)
+      }
+    }
+
     at = partner else continue
     if replaced.has(old_at) or not (old_titles.has(old_at) or new_titles.has(at)) { continue }
 
-    (was, now) = (before.entries[old_at], after.entries[at])
-    if wording.is_same(was.wording, now.wording, renumbering)
-        or facts.of(was).is_same(facts.of(now), renumbering) {
+    if has_same_facts(before.entries[old_at], after.entries[at], renumbering) {
+      prove may_be_partners(before, old_at, after, at, origins, renumbering)
+        and not plainly_differ(before, old_at, after, at)
       _ = old_titles.swap_remove(old_at)
       _ = new_titles.swap_remove(at)
     }
   }
 
-  var altered = Altered {
-    before: Map.of(old_titles.keys(), at => (at, facts.of(before.entries[at]))),
-    after: Map.of(new_titles.keys(), at => (at, facts.of(after.entries[at]))),
+  Altered { before: facts_of(old_titles, before), after: facts_of(new_titles, after) }
+}
+
+fn has_same_facts(was: Entry, now: Entry, renumbering: Renumbering) -> Bool {
+  claim if result { not facts.plainly_differ(was.wording, now.wording) }
+
+  if wording.is_same(was.wording, now.wording, renumbering) {
+    proof facts.same_words_have_same_facts(was.wording, now.wording, renumbering)
+    return true
   }
 
-  keeps_titles = under_same_titles(before, after, origins, renumbering)
-  var found = Set<Size>()
-  for at, origin in origins {
-    old_at = origin else continue
-    if keeps_titles[at] { continue }
+  (old_facts, new_facts) = (facts.of(was), facts.of(now))
+  prove if facts.plainly_differ(was.wording, now.wording) {
+    not old_facts.agree(new_facts, renumbering)
+  } by {
+    facts.plain_differences_count(was.wording, now.wording, old_facts, new_facts, renumbering)
+  }
 
-    was = before.above(old_at).filter(title => old_titles.has(title))
-    now = after.above(at).filter(title => new_titles.has(title))
-    if altered.differ(was, now, renumbering) { found.add(old_at) }
+  old_facts.is_same(new_facts, renumbering)
+}
+
+fn facts_of(titles: Set<Size>, edition: Edition) -> Map<Size, Facts> {
+  claim every at in titles { result.has(at) }
+  claim are_facts_of(result, edition)
+
+  var found = Map<Size, Facts>()
+  for at in titles {
+    invariant are_facts_of(found, edition)
+
+    found[at] = facts.of(edition.entries[at])
   }
 
   found
@@ -121,12 +292,34 @@ fn under_same_titles(
 }
 
 fn titles_of(edition: Edition) -> Set<Size> {
+  claim every at: Size { result.has(at) == edition.is_title(at) }
+
   Set.of(edition.entries.filter_map(entry => entry.parent))
+}
+
+fn real_titles_of(before: Edition, after: Edition) -> Set<Size> {
+  claim every at in 0..before.entries.size {
+    if before.is_title(at) and not may_be_text(before, at, after) { result.has(at) }
+  }
+
+  titles = titles_of(before)
+  var real = Set<Size>()
+  for at in 0..before.entries.size {
+    invariant every done in 0..at {
+      if titles.has(done) and not may_be_text(before, done, after) { real.has(done) }
+    }
+
+    if titles.has(at) and not is_now_text(before, at, after) { real.add(at) }
+  }
+
+  real
 }
 
 // A saved edition may have "5 °C at takeoff." as a paragraph 5, and so as the title of 5.1. Reading
 // the same line as part of the paragraph before it changes no fact.
 fn is_now_text(before: Edition, at: Size, after: Edition) -> Bool {
+  claim result == may_be_text(before, at, after)
+
   previous = before.entries.get(at - 1) else return false
   now = after.positions.get(previous.paragraph.number) else return false
   title = before.entries[at].paragraph
@@ -143,13 +336,28 @@ fn partners_of(
   origins: Origins,
   renumbering: Renumbering,
 ) -> Partners {
+  claim every was, partner in result {
+    if partner is some(now) {
+      may_be_partners(before, was, after, now, origins, renumbering)
+    }
+  }
+
   var unmatched = Map<Text, List<Size>>()
   for at, entry in reverse after.entries {
+    invariant are_unmatched(unmatched, after, origins)
+
     if origins[at] is none { unmatched.get_or_insert(entry.paragraph.text, []).push(at) }
   }
 
   var partners = Partners()
-  for entry in before.entries {
+  for old_at, entry in before.entries {
+    invariant are_unmatched(unmatched, after, origins) and partners.size == old_at
+    invariant every was, partner in partners {
+      if partner is some(now) {
+        may_be_partners(before, was, after, now, origins, renumbering)
+      }
+    }
+
     if renumbering.get(entry.paragraph.number) is some(number) {
       partners.push(after.positions.get(number))
     } else if edit unmatched.get(entry.paragraph.text) is some(twins) {
@@ -188,28 +396,39 @@ fn replaced_titles(before: Edition, after: Edition, partners: Partners) -> Set<S
   replaced
 }
 
-// The facts of the titles that only one edition has, by position. A title may be long and have
-// thousands of paragraphs under it, so `verdicts` keeps each comparison.
-type Altered {
-  before: Map<Size, Facts>,
-  after: Map<Size, Facts>,
-  verdicts: Map<(Size, Size), Bool> = Map(),
-}
+// The facts of the titles that only one edition has, by position.
+type Altered { before: Map<Size, Facts>, after: Map<Size, Facts> }
+
+// A title may be long and have thousands of paragraphs under it, so each comparison is kept.
+type Verdicts = Map<(Size, Size), Bool>
 
 // Compares one paragraph's titles level by level. If the outline has gained or lost a level, those
 // that have no facts are passed over.
-fn Altered.differ(edit self, was: [Size], now: [Size], renumbering: Renumbering) -> Bool {
+fn Altered.differ(
+  self,
+  was: [Size],
+  now: [Size],
+  renumbering: Renumbering,
+  edit verdicts: Verdicts,
+) -> Bool {
+  proved require @agrees_with(verdicts, renumbering)
+  claim @agrees_with(verdicts, renumbering)
+  claim result or @pair_up(was, now, renumbering)
+
   olds = was.filter(at => was.size == now.size or not @before[at].is_empty())
   news = now.filter(at => was.size == now.size or not @after[at].is_empty())
   if olds.size != news.size { return true }
 
   for level, old_at in olds {
+    invariant @agrees_with(verdicts, renumbering)
+    invariant every done in 0..level { @agree(olds[done], news[done], renumbering) }
+
     at = news[level]
-    if not @verdicts.has((old_at, at)) {
-      @verdicts[(old_at, at)] = @before[old_at].is_same(@after[at], renumbering)
+    if not verdicts.has((old_at, at)) {
+      verdicts[(old_at, at)] = @before[old_at].is_same(@after[at], renumbering)
     }
 
-    if not @verdicts[(old_at, at)] { return true }
+    if not verdicts[(old_at, at)] { return true }
   }
 
   false
