@@ -294,22 +294,88 @@ test "a requirement changes just when a number, unit or negation above it does" 
   })
 
   (was, now) = (edition_of([before]), edition_of([after]))
-  found = compare(was, now, matching.propose(was, now))
+  proposed = matching.propose(was, now)
+  found = compare(was, now, proposed)
+  corrected = compare(was, now, with_lead_ins_in_place(proposed, was, now))
+  is_rewritten =
+    was.entries.map(it => it.paragraph.text) != now.entries.map(it => it.paragraph.text)
   for index, path in paths {
     at = 2 * index + 1
     is_changed =
       path.any(above => sections[above].new_fact is some(it) and it != sections[above].fact)
     expect found.under_changed_facts.has(at) == is_changed
     expected: Fate = if is_changed { :changed(at) } else { :kept(at) }
-    expect found.fates[at] == expected
-      or (found.fates[at] == :changed(at) and path.any(above => is_twin_lead_in(sections, above)))
+    expect corrected.fates[at] == expected
+
+    // Which of two lead-ins with the same words is which can be a guess, once titles are rewritten.
+    is_under_wrong_guess = is_rewritten
+      and path.any(
+        above => is_twin_lead_in(was, now, 2 * above) and proposed[2 * above] != 2 * above
+      )
+    expect found.fates[at] == if is_under_wrong_guess { :changed(at) } else { expected }
   }
 }
 
-// Which of two lead-ins with the same words is which can be a guess. A wrong one errs toward doubt,
-// and a lead can correct it.
-fn is_twin_lead_in(sections: [Section], at: Int) -> Bool {
-  lead_ins =
-    sections.filter(it => not it.is_paragraph and (it.fact is :height or it.new_fact == :height))
-  not sections[at].is_paragraph and sections[at].fact is :height and lead_ins.size > 1
+// Whether both editions have this lead-in at this position, and one of them has a twin of it.
+fn is_twin_lead_in(was: Edition, now: Edition, at: Int) -> Bool {
+  text = was.entries[at].paragraph.text
+  was.entries.get(at + 1)?.lead_in == at
+    and now.entries[at].paragraph.text == text
+    and (was.entries + now.entries).count(it => it.paragraph.text == text) > 2
+}
+
+// The matches once a lead has corrected those of the twins.
+fn with_lead_ins_in_place(proposed: Origins, was: Edition, now: Edition) -> Origins {
+  List.filled_by(proposed.size, at => {
+    if is_twin_lead_in(was, now, at) { return some(Size(at)) }
+    origin = try proposed[at]
+    if is_twin_lead_in(was, now, origin) { none } else { origin }
+  })
+}
+
+table Phrase | text: Str {
+  heading    | "Fuel"
+  unit       | "Oil (psi)"
+  lead_in    | "Above 30000 ft it shall:"
+  paragraph  | "These apply on two engines."
+  citing     | "It shall meet section _."
+  introduces | "As in section _, it shall:"
+}
+
+// There are few phrases, so that most paragraphs have twins. `cites` is a position in the document.
+data Line { depth: Few, phrase: Phrase, cites: u8 }
+type Lines = List<Line> where 1 <= it.size <= 14
+
+// `step` is the distance between one paragraph's number and its next sibling's.
+fn numbered(lines: [Line], prefix: Str, first: Int, step: Int) -> Edition {
+  var numbers = List<Text>(), parts = List<Int>()
+  for line in lines {
+    parts.truncate(line.depth + 1)
+    if parts.size > line.depth { parts[line.depth] += step } else { parts.push(first) }
+    numbers.push(prefix + parts.map(part => "{part}").join("."))
+  }
+
+  var document = ""
+  for at, line in lines {
+    has_children = numbers.get(at + 1)?.starts_with("{numbers[at]}.") == true
+    text = line.phrase.text.replace("_", numbers[line.cites % lines.size])
+    document.add(
+      "{numbers[at]} {text}{if has_children or text.ends_with(".") { "" } else { " X." }}\n\n"
+    )
+  }
+
+  edition_of([document])
+}
+
+test "renumbering alone keeps every paragraph of an outline, even among twins" (
+  lines: Lines,
+  chapter: Few,
+  first: Few,
+  gap: Few,
+) {
+  before = numbered(lines, "", 1, 1)
+  after = numbered(lines, if chapter == 0 { "" } else { "{chapter}." }, first + 1, gap + 1)
+  in_place = List.filled_by(lines.size, at => Fate.kept(at))
+  expect compare(before, after, matching.propose(before, after)).fates == in_place
+  expect compare(after, before, matching.propose(after, before)).fates == in_place
 }
