@@ -1,9 +1,13 @@
 // Compares the server with a plain model, which keeps doubt as a flag on each link and knows
 // nothing of baselines or matching.
 import server/scenarios { TestClient }
-import ./scenes { add_document, add_link, add_result, publish, signed_in, standings, with_server }
+import ./scenes {
+  add_document, add_link, add_result, commit_import, correct_match, publish, send_document,
+  signed_in, standings, with_server,
+}
 
-type Topic = pump | valve | probe | igniter
+// The lamp and the fan begin outside the document, so that a split has somewhere to go.
+type Topic = pump | valve | probe | igniter | lamp | fan
 type TestName = t1 | t2
 type Lower = design | requirement(Topic) | test(TestName)
 type Edit = change_number | change_unit | negate | delete_or_restore
@@ -16,6 +20,7 @@ type Step =
   | rename_title
   | change_title_unit
   | revise(Topic, Edit)
+  | split(Topic, also: Topic?)
 
 // `id` is none while the topic is out of the document.
 data Paragraph {
@@ -100,6 +105,41 @@ fn Model.revise(edit self, topic: Topic, change: Edit) {
   @paragraphs[at] = it
 }
 
+// Splits each topic into itself and one that's out of the document. Returns the identifier of each
+// requirement that was split, with the topics of its parts.
+fn Model.split(edit self, topics: [Topic]) -> Map<Text, List<Topic>> {
+  var spares = @paragraphs.filter(it => it.id is none).map(it => it.topic)
+  var splits = Map<Text, List<Topic>>()
+  for topic in topics {
+    id = @id_of(topic) else continue
+    if not splits.has(id) { splits[id] = [topic, spares.pop() else break] }
+  }
+
+  for edit it in @paragraphs {
+    if splits.any((_, parts) => parts.has(it.topic)) {
+      @serial += 1
+      it.id = "R-{@serial}"
+    }
+  }
+
+  for id, parts in splits {
+    @deleted.add(id)
+    ids = parts.filter_map(topic => @id_of(topic))
+    @links = @links.flat_map(link => {
+      if link.upper == id { return ids.map(upper => Link { ..link, upper }) }
+      if link.name == id { ids.map(name => Link { ..link, name }) } else { [link] }
+    })
+  }
+
+  for topic in splits.values().flat_map(parts => parts) { @cast_doubt(@id_of(topic) else continue) }
+  splits
+}
+
+fn Model.number_of(self, topic: Topic) -> Text {
+  at = @paragraphs.filter(it => it.id is not none).find_where(it => it.topic == topic)
+  "{@commits}.{(at else panic("the topic is in the document")) + 1}"
+}
+
 fn Model.standing(self, link: Link) -> Str {
   if @deleted.has(link.upper) or @deleted.has(link.name) { return "orphaned" }
   if link.kind != "test" {
@@ -166,12 +206,24 @@ fn Model.take_step(edit self, lead: TestClient, step: Step) {
       @revise(topic, change)
       @commit(lead)
     }
+    :split(topic, also) => {
+      splits = @split([topic, also else topic])
+      @commit(lead, splits)
+    }
   }
 }
 
-fn Model.commit(edit self, lead: TestClient) {
+// The parts of a split aren't worded like their whole, so the lead points them out.
+fn Model.commit(edit self, lead: TestClient, splits: Map<Text, List<Topic>> = Map()) {
   @commits += 1
-  _ = publish(lead, "R", @document())
+  draft = send_document(lead, "R", @document()).text_at("id")
+  var version = 1
+  for id, parts in splits {
+    numbers = parts.map(topic => @number_of(topic))
+    version = correct_match(lead, draft, id, version, numbers.map(it => it[..])).int_at("version")
+  }
+
+  expect commit_import(lead, draft, version).status() == 200
 }
 
 fn Model.expect_same(self, client: TestClient) {
@@ -183,6 +235,23 @@ fn Model.expect_same(self, client: TestClient) {
     expect reply.json_at("requirement.is_verified") == "{@is_verified(id)}"
     expect reply.json_at("requirement.is_deleted") == "{@deleted.has(id)}"
   }
+
+  expect client.get("/requirements/R-{@serial + 1}").status() == 404
+  to_do = @links.filter(link => @standing(link) is "doubtful" | "orphaned")
+  expect work_of(client).sorted() == to_do.map(link => "{link.upper} {link.name}").sorted()
+}
+
+// The two ends of each link that's on the worklist.
+fn work_of(client: TestClient) -> List<Text> {
+  reply = client.get("/worklist")
+  var lists: List<Text> = ["reviews", "orphans"]
+  for at in 0..reply.int_at("tests.size") { lists.push("tests.{at}.links") }
+  lists.flat_map(
+    list => List.filled_by(
+      reply.int_at("{list}.size"),
+      at => "{reply.text_at("{list}.{at}.requirement")} {reply.text_at("{list}.{at}.name")}",
+    )
+  )
 }
 
 // Every run starts with a chain that's verified, which few random steps would build.
@@ -196,13 +265,15 @@ const opening: List<Step> = [
 
 type Steps = List<Step> where it.size <= 25
 
-test "the server agrees with a plain model" (steps: Steps) with scenarios {
-  set_time_limit(120s)
+fn expect_agreement(steps: [Step]) {
   with_server(() => {
     lead = signed_in("admin")
     _ = add_document(lead, "R")
     var model = Model {
-      paragraphs: Topic.all.map(topic => Paragraph { topic, id: "R-{Int(topic) + 1}" }),
+      paragraphs: Topic.all.map(topic => Paragraph {
+        topic,
+        id: if topic is :lamp | :fan { none } else { "R-{Int(topic) + 1}" },
+      }),
     }
 
     _ = publish(lead, "R", model.document())
@@ -214,4 +285,24 @@ test "the server agrees with a plain model" (steps: Steps) with scenarios {
       model.expect_same(lead)
     }
   })
+}
+
+test "the server agrees with a plain model" (steps: Steps) with scenarios {
+  set_time_limit(120s)
+  expect_agreement(steps)
+}
+
+test "it agrees on a split of any one or two links of a chain, even past a deleted one"
+    with scenarios {
+  set_time_limit(120s)
+  (topic, also) =
+    each((Topic.pump, Topic.valve), (:valve, :probe), (:probe, :pump), (:valve, :valve))
+  opening_move: Step = each(Step.renumber, :revise(:valve, :delete_or_restore))
+  expect_agreement([
+    opening_move,
+    :split(topic, also),
+    :run(:t1, true),
+    :link(:valve, :requirement(:probe)),
+    :revise(:pump, :change_number),
+  ])
 }
