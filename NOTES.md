@@ -47,8 +47,9 @@
 - If a title's words turn up at another number with other paragraphs under them and none of its own,
   it was rewritten and not moved. So two titles that exchange their facts cause doubt.
 - Case, punctuation and a word that's hyphenated at the end of a line are content.
-- If paragraphs with the same words are reordered, matching them is a guess. A wrong one can make a
-  paragraph that cites or completes one of them count as changed, until a lead corrects it.
+- A document that has the same words in the same order is matched in that order. In any other,
+  matching paragraphs that have the same words is a guess from what's around them. A wrong one can
+  make a paragraph that cites or completes one of them count as changed, until a lead corrects it.
 - Two requirements that are merged show as one that's changed and one that's deleted.
 - A paragraph that comes back after its deletion was committed is a new requirement.
 - A result is refused if its test already has one for a later baseline.

@@ -3,6 +3,7 @@
 part guarantees
 
 import ./edition { Edition, is_only_match, is_unchanged, Origins }
+import ./matching
 import ./spread { Hierarchy }
 import ./titles
 import ./tokens { Token }

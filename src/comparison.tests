@@ -1,5 +1,4 @@
 import random
-import ./matching
 import ./outline { Paragraph }
 import ./samples { edition_of }
 
@@ -38,6 +37,12 @@ test "of two twins that are moved, the one that was cited still is" {
   before = ["1 Always test section 2.", "2 Run the pump.", "3 Run the pump."]
   after = ["1 Run the pump.", "2 Run the pump.", "3 Always test section 2."]
   expect fates(before, after) == [:kept(2), :kept(1), :kept(0)]
+}
+
+test "a reference that loses a part in a renumbering still cites the same twin" {
+  before =
+    "3.2.1 Reserved.\n3.2.2 Reserved.\n3.2.3 Act per 3.2.1.\n3.2.4 Reserved.\n3.2.5 Reserved."
+  expect fates([before], [before.replace("3.2.", "4.")]) == List.filled_by(5, at => Fate.kept(at))
 }
 
 test "a change to a lead-in changes what it leads into, at any depth" {
@@ -339,6 +344,7 @@ table Phrase | text: Str {
   lead_in    | "Above 30000 ft it shall:"
   paragraph  | "These apply on two engines."
   citing     | "It shall meet section _."
+  bare       | "It shall act per _."
   introduces | "As in section _, it shall:"
 }
 
@@ -373,7 +379,8 @@ test "renumbering alone keeps every paragraph of an outline, even among twins" (
   first: Few,
   gap: Few,
 ) {
-  before = numbered(lines, "", 1, 1)
+  // "per 7.7.1" is plainly a reference, but the "per 1" that it may become isn't.
+  before = numbered(lines, if lines.any(it => it.phrase is :bare) { "7.7." } else { "" }, 1, 1)
   after = numbered(lines, if chapter == 0 { "" } else { "{chapter}." }, first + 1, gap + 1)
   in_place = List.filled_by(lines.size, at => Fate.kept(at))
   expect compare(before, after, matching.propose(before, after)).fates == in_place

@@ -14,7 +14,7 @@ spec fn is_only_renumbered(before: Edition, after: Edition, origins: Origins, at
     and was.wording.size == now.wording.size
     and every i, token in was.wording {
       token.text == now.wording[i].text
-        or (token.kind is :reference
+        or ((token.kind is :reference or now.wording[i].kind is :reference)
           and is_renumbered(before, token.text, after, now.wording[i].text, origins))
     }
 }
@@ -100,6 +100,26 @@ pub proof fn renumbering_keeps_a_document(before: Edition, after: Edition, origi
       all_are_renumbered(before, after, origins, at)
       renumbering_keeps_a_paragraph(before, after, origins, at)
     }
+  }
+}
+
+// If its order and its outline are the same too, that holds for the matches that are proposed.
+pub proof fn renumbering_needs_no_correction(before: Edition, after: Edition) {
+  require matching.is_renumbered_in_place(before, after)
+  require every at in 0..before.entries.size {
+    before.parent(at) == after.parent(at) and before.lead_in(at) == after.lead_in(at)
+  }
+
+  claim if matching.propose(before, after) returns origins
+      and compare(before, after, origins) returns found {
+    every fate in found.fates { fate is :kept(_) }
+  }
+
+  if matching.propose(before, after) returns origins {
+    prove every at in 0..origins.size { is_only_match(origins, at, at) }
+    prove every at in 0..origins.size { is_only_renumbered(before, after, origins, at) }
+    prove every old_at in 0..before.entries.size { origins[old_at] == old_at }
+    renumbering_keeps_a_document(before, after, origins)
   }
 }
 

@@ -4,11 +4,72 @@ import ./edition { Edition, Origins }
 import ./identical
 import ./splits
 import ./terms { Terms, Weighed }
+import ./tokens { Token }
+import ./wording { Renumbering }
 
 const min_similarity = 50
 const candidates_per_paragraph = 8
 
+// Whether the editions have the same paragraphs in the same order, apart from their numbers and
+// from references that name the same position in both.
+pub spec fn is_renumbered_in_place(before: Edition, after: Edition) -> Bool {
+  before.entries.size == after.entries.size and every at, was in before.entries {
+    was.paragraph.is_heading == after.entries[at].paragraph.is_heading
+      and was.wording.size == after.entries[at].wording.size
+      and every i, token in was.wording {
+        is_same_in_place(before, token, after, after.entries[at].wording[i])
+      }
+  }
+}
+
+spec fn is_same_in_place(before: Edition, was: Token, after: Edition, now: Token) -> Bool {
+  was.text == now.text
+    or ((was.kind is :reference or now.kind is :reference)
+      and before.positions.get(was.text) is some(cited)
+      and after.positions.get(now.text) == cited)
+}
+
 pub fn propose(before: Edition, after: Edition) -> Origins {
+  // Renumbering alone needs no guess, which could mix up paragraphs that have the same words.
+  claim if is_renumbered_in_place(before, after) {
+    result.size == after.entries.size and every at, origin in result { origin == at }
+  }
+
+  if says_the_same_in_place(before, after) {
+    return List.filled_by(after.entries.size, at => some(Size(at)))
+  }
+
+  guess(before, after)
+}
+
+fn says_the_same_in_place(before: Edition, after: Edition) -> Bool {
+  claim result == is_renumbered_in_place(before, after)
+
+  if before.entries.size != after.entries.size { return false }
+  var renumbering = Renumbering()
+  for at, was in before.entries {
+    invariant every number: Text, now: Text {
+      (renumbering.get(number) == now)
+        == (before.positions.get(number) is some(done)
+          and done < at
+          and after.positions.get(now) == done)
+    }
+
+    renumbering[was.paragraph.number] = after.entries[at].paragraph.number
+  }
+
+  for at, was in before.entries {
+    now = after.entries[at]
+    if was.paragraph.is_heading != now.paragraph.is_heading
+        or not wording.is_same(was.wording, now.wording, renumbering) {
+      return false
+    }
+  }
+
+  true
+}
+
+fn guess(before: Edition, after: Edition) -> Origins {
   var origins = identical.find_origins(before, after)
   weighed = terms.weigh(before, after)
   index = Index(weighed, unclaimed(before, origins))
