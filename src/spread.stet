@@ -27,9 +27,17 @@ pub fn from_sources<K: Key + Copy + Owned>(sources: [K], hierarchy: Hierarchy<K>
       sources.has(source) and (id == source or is_beneath_any(reached, id, hierarchy))
     }
 
+    spec current = waiting[done]
     upper = waiting[done]
     source = reached[upper]
-    for lower in hierarchy.get(upper) else [] {
+    beneath = hierarchy.get(upper) else []
+    for rank, lower in beneath {
+      invariant done < waiting.size and waiting[done] == current and reached.has(current)
+      invariant every id in sources { reached.has(id) }
+      invariant every id: K { reached.has(id) == waiting.has(id) }
+      invariant every at in 0..done { has_all_beneath(reached, waiting[at], hierarchy) }
+      invariant every at in 0..rank { reached.has(beneath[at]) }
+
       if not reached.has(lower) {
         reached[lower] = source
         waiting.push(lower)

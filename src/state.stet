@@ -86,6 +86,21 @@ pub type State {
 
 pub State is store.Tables
 
+// Whether the identifier's document has counted as far as its serial.
+pub fn State.has_issued(self, id: Str) -> Bool {
+  (code, some(digits)) = id.cut_last('-') else return false
+  digits.to_int() is some(serial) and @documents.get(code) is some(it) and serial <= it.last_serial
+}
+
+// What's true of a new server's rows, and what every change is proved to keep true.
+pub spec fn State.is_valid(self) -> Bool {
+  every id: Text {
+    if @requirements.row(id) is not none { @has_issued(id) }
+  }
+}
+
+pub proof fn new_state_is_valid() { claim State {}.is_valid() }
+
 pub fn State.paragraphs_of(self, import_id: Text?) -> List<Paragraph> {
   @paragraphs.all().under(import_id else return []).values()
 }
@@ -160,6 +175,21 @@ pub State is saved_state.Stored {
       tx.keeps_rule("a requirement's identifier is never freed or used again", ids_stay_taken)
     proved require kept_ids_stay_taken
 
+    ids_are_fresh = requirements.all_changes(before.requirements, (id, was, _) => {
+      was is not none or (not before.has_issued(id) and after.has_issued(id))
+    })
+
+    kept_ids_are_fresh = tx.keeps_rule("a new identifier has never been issued", ids_are_fresh)
+    proved require kept_ids_are_fresh
+
+    serials_rise = documents.all_changes(before.documents, (_, was, now) => {
+      was is not some(earlier) or (now is some(later) and earlier.last_serial <= later.last_serial)
+    })
+
+    kept_serials_rise =
+      tx.keeps_rule("a document is never removed, and its serial never falls", serials_rise)
+    proved require kept_serials_rise
+
     doubt_stays = requirements.all_changes(before.requirements, (_, was, now) => {
       (was?.doubt.baseline else 0) <= (now?.doubt.baseline else 0)
     })
@@ -187,9 +217,6 @@ pub State is saved_state.Stored {
     commits_are_fixed = imports.all_old_rows(before.imports, row => row.commit is none)
     tx.guard_rule("a committed import is never changed", commits_are_fixed)
 
-    documents_stay = documents.all_changes(before.documents, (_, _, new) => new is not none)
-    tx.guard_rule("a document is never removed", documents_stay)
-
     text_is_fixed = paragraphs.all_changes(
       before.paragraphs,
       ((id, _), was, now) => was is none or (now is none and not after.imports.has(id)),
@@ -208,5 +235,9 @@ pub State is saved_state.Stored {
       links.size() <= max_links,
       message: "There can be at most 100,000 links.",
     )
+
+    if not tx.skips_proof {
+      proved require if before.is_valid() { after.is_valid() }
+    }
   }
 }

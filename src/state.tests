@@ -11,7 +11,7 @@ fn result_at(baseline: Int) -> TestResult {
 
 fn sample_state() -> State {
   var state = State {}
-  state.documents.put("CRS", Document { title: "Customer requirements" })
+  state.documents.put("CRS", Document { title: "Customer requirements", last_serial: 3 })
   state.imports.put("draft", Import {
     document: "CRS",
     base: none,
@@ -46,8 +46,13 @@ fn is_allowed(role: Int, make_edit: fn(edit State)) -> Bool {
   tx.broken_rule is none
 }
 
-test "a document is never removed" {
+fn set_serial(edit state: State, serial: Int) {
+  _ = state.documents.update("CRS", document => document.last_serial = serial)
+}
+
+test "a document is never removed, and its serial never falls" {
   expect not is_allowed(1, state => state.documents.remove("CRS"))
+  expect not is_allowed(1, state => set_serial(edit state, 2))
 }
 
 test "there are at most 1,000 documents" {
@@ -86,10 +91,23 @@ test "a requirement's identifier is never freed or used again" {
   expect not is_allowed_in_commit(state => state.requirements.put("CRS-2", live))
 }
 
+test "a new identifier has never been issued" {
+  id = each("CRS-3", "CRS-4", "CRS-5", "SW-1", "CRS")
+  is_accepted = is_allowed_in_commit(state => {
+    set_serial(edit state, 4)
+    state.requirements.put(id, live)
+  })
+
+  expect is_accepted == (id == "CRS-4")
+}
+
 test "requirements only change in a lead's commit" {
   expect not is_allowed(0, state => state.baseline += 1)
   expect not is_allowed(1, state => state.baseline -= 1)
-  expect not is_allowed(1, state => state.requirements.put("CRS-3", live))
+  expect not is_allowed(1, state => {
+    set_serial(edit state, 4)
+    state.requirements.put("CRS-4", live)
+  })
 }
 
 test "a committed import is never changed" {
