@@ -5,6 +5,45 @@ import ./requirement { Doubt, Place, Requirement }
 import ./spread
 import ./state { Commit, Import, Link, max_links, Stamp, State }
 
+// Whether this requirement is among the old ones, with any fate but to be kept.
+spec fn is_altered(id: Text, old_ids: [Text?], fates: [Fate]) -> Bool {
+  any at, fate in fates { old_ids.get(at) == some(some(id)) and fate is not :kept(_) }
+}
+
+spec fn has_met(row: Requirement, fate: Fate, baseline: Int) -> Bool {
+  fate is :kept(_)
+    or (row.changed_in == baseline
+      and row.doubt.baseline == baseline
+      and (fate is :changed(_) or row.is_deleted))
+}
+
+// Whether the latest baseline has put this requirement in doubt.
+spec fn is_in_new_doubt(state: State, id: Text) -> Bool {
+  state.requirements.row(id)?.doubt.baseline == state.baseline
+}
+
+// Whether the latest baseline has added, changed or deleted this requirement.
+spec fn is_newly_changed(state: State, id: Text) -> Bool {
+  state.requirements.row(id)?.changed_in == state.baseline
+}
+
+spec fn has_spread_doubt(state: State) -> Bool {
+  every upper: Text, lower: Text {
+    if is_in_new_doubt(state, upper) and state.is_beneath(lower, upper) {
+      is_in_new_doubt(state, lower)
+    }
+  }
+}
+
+// Whether the doubt comes from a requirement that has changed: this one, or one above it.
+spec fn has_cause(state: State, id: Text, doubt: Doubt) -> Bool {
+  doubt.baseline == state.baseline
+    and is_newly_changed(state, doubt.source)
+    and (doubt.source == id or any upper: Text {
+      state.is_beneath(id, upper) and is_in_new_doubt(state, upper)
+    })
+}
+
 // `fates` has to be for the import's origins, and its base has to be the current edition.
 pub fn commit(edit state: State, import_id: Str, fates: [Fate], stamp: Stamp) {
   claim if succeeds and (old state).is_valid() { state.is_valid() }
@@ -19,13 +58,46 @@ pub fn commit(edit state: State, import_id: Str, fates: [Fate], stamp: Stamp) {
     }
   }
 
+  claim if succeeds { state.baseline == (old state).baseline + 1 }
+
+  // Each requirement that's changed, split or deleted is put in doubt, and so is all that's
+  // beneath.
+  spec listed = (old state).ids_before(import_id)
+  claim if succeeds {
+    every at, fate in fates {
+      if listed.get(at) is some(some(id)) {
+        state.requirements.row(id) is some(row) and has_met(row, fate, state.baseline)
+      }
+    }
+  }
+
+  claim if succeeds and (old state).is_valid() { has_spread_doubt(state) }
+
+  // No other requirement counts as changed, and doubt never comes from anywhere else.
+  claim if succeeds {
+    every id: Text {
+      if (old state).requirements.row(id) is some(was) and state.requirements.row(id) is some(now) {
+        (now.doubt == was.doubt or has_cause(state, id, now.doubt))
+          and (is_altered(id, listed, fates)
+            or now == Requirement { ..was, place: now.place, doubt: now.doubt })
+      }
+    }
+  }
+
   var draft = state.imports.get(import_id) else panic("the caller has found the import")
   state.baseline += 1
   old_ids = state.ids_in(draft.base)
+  prove old_ids == listed
   ids = assign_ids(edit state, import_id, draft, old_ids, fates)
   revise(edit state, import_id, old_ids, ids, fates)
   for id in old_ids.filter_map(id => id) { hand_links_to_parts(edit state, id) }
-  spread_doubt(edit state, (old_ids + ids).filter_map(id => id))
+  all_ids = (old_ids + ids).filter_map(id => id)
+  prove every id: Text {
+    if listed.has(id) or ids.has(id) { all_ids.has(id) }
+  }
+
+  prove if (old state).is_valid() { has_only_own_doubt(state, all_ids) }
+  spread_doubt(edit state, all_ids)
 
   _ = state.documents.update(draft.document, document => document.import_id = import_id)
   draft.commit = Commit { baseline: state.baseline, stamp, ids }
@@ -38,9 +110,19 @@ spec fn only_adds(before: State, after: State) -> Bool {
     if before.requirements.row(id) is some(row) {
       after.requirements.row(id) == row
     } else {
-      after.requirements.row(id) is none or (not before.has_issued(id) and after.has_issued(id))
+      after.requirements.row(id) is not some(row)
+        or (not before.has_issued(id)
+          and after.has_issued(id)
+          and row.changed_in == after.baseline
+          and row.doubt == Doubt { baseline: after.baseline, source: id }
+          and not row.is_deleted
+          and row.split_into.is_empty())
     }
   }) and serials_rise(before, after)
+}
+
+spec fn is_added(id: Text, before: State, after: State) -> Bool {
+  before.requirements.row(id) is none and after.requirements.row(id) is not none
 }
 
 spec fn serials_rise(before: State, after: State) -> Bool {
@@ -60,10 +142,16 @@ fn assign_ids(
   fates: [Fate],
 ) -> List<Text?> {
   claim only_adds(old state, state)
+  claim every id: Text {
+    if is_added(id, old state, state) { result.has(id) }
+  }
 
   var ids = List<Text?>()
   for position, origin in draft.origins {
     invariant only_adds(old state, state)
+    invariant every id: Text {
+      if is_added(id, old state, state) { ids.has(id) }
+    }
 
     old_id = if origin is some(at) { old_ids[at] } else { none }
     if origin is some(at) and fates[at] is not :split(_) {
@@ -90,11 +178,35 @@ spec fn keeps_ids(before: State, after: State) -> Bool {
   }
 }
 
+spec fn has_revised(before: State, after: State, old_ids: [Text?], fates: [Fate]) -> Bool {
+  (every at, fate in fates {
+    if old_ids.get(at) is some(some(id)) {
+      after.requirements.row(id) is some(row) and has_met(row, fate, after.baseline)
+    }
+  })
+    and every id: Text {
+      if before.requirements.row(id) is some(was) and after.requirements.row(id) is some(now) {
+        now == Requirement { ..was, place: now.place }
+          or (is_altered(id, old_ids, fates)
+            and now.changed_in == after.baseline
+            and now.doubt == Doubt { baseline: after.baseline, source: id })
+      }
+    }
+}
+
+spec fn has_only_own_doubt(state: State, ids: [Text]) -> Bool {
+  every id: Text {
+    if is_in_new_doubt(state, id) { is_newly_changed(state, id) and ids.has(id) }
+  }
+}
+
 fn revise(edit state: State, import_id: Str, old_ids: [Text?], ids: [Text?], fates: [Fate]) {
   claim keeps_ids(old state, state)
+  claim has_revised(old state, state, old_ids, fates)
 
   for at, fate in fates {
     invariant keeps_ids(old state, state)
+    invariant has_revised(old state, state, old_ids, fates[..at])
 
     id = old_ids[at] else continue
     var row = state.requirement(id).revised(id, fate, import_id, state.baseline)
@@ -106,6 +218,7 @@ fn revise(edit state: State, import_id: Str, old_ids: [Text?], ids: [Text?], fat
 // Returns the new requirement's identifier.
 fn add(edit state: State, code: Str, take place: Place, take split_from: Text?) -> Text {
   claim only_adds(old state, state)
+  claim every id: Text { is_added(id, old state, state) == (id == result) }
 
   id = issue_id(edit state, code)
   state.requirements.insert(id, Requirement {
@@ -168,15 +281,72 @@ fn hand_links_to_parts(edit state: State, id: Str) {
 // Casts doubt on everything beneath those of `ids` that this baseline has changed.
 fn spread_doubt(edit state: State, ids: [Text]) {
   claim keeps_ids(old state, state)
+  claim if has_only_own_doubt(old state, ids) { has_spread_doubt(state) }
+  claim every id: Text {
+    if (old state).requirements.row(id) is some(was) and state.requirements.row(id) is some(now) {
+      now == Requirement { ..was, doubt: now.doubt }
+        and (now.doubt == was.doubt or has_cause(state, id, now.doubt))
+    }
+  }
 
-  baseline = state.baseline
-  sources = ids.filter(id => state.requirement(id).changed_in == baseline)
-  for id, source in spread.from_sources(sources, state.hierarchy()) {
-    invariant keeps_ids(old state, state)
+  sources = ids.filter(id => state.requirement(id).changed_in == state.baseline)
+  prove every id: Text {
+    sources.has(id) == (ids.has(id) and is_newly_changed(state, id))
+  }
+
+  hierarchy = state.hierarchy()
+  reached = spread.from_sources(sources, hierarchy)
+  prove every upper: Text, lower: Text {
+    if reached.has(upper) and state.is_beneath(lower, upper) { reached.has(lower) }
+  }
+
+  prove every id, source in reached {
+    is_newly_changed(state, source)
+      and (id == source or any upper: Text { state.is_beneath(id, upper) and reached.has(upper) })
+  }
+
+  save_doubt(edit state, reached)
+  prove every id, _ in reached { is_in_new_doubt(state, id) }
+  prove every id: Text {
+    is_newly_changed(state, id) == is_newly_changed(old state, id)
+  }
+
+  prove every id, source in reached {
+    has_cause(state, id, Doubt { baseline: state.baseline, source })
+  }
+}
+
+fn save_doubt(edit state: State, sources: Map<Text, Text>) {
+  claim every id, _ in sources { (old state).requirements.row(id) is not none }
+  claim every id: Text {
+    state.requirements.row(id)
+      == with_doubt((old state).requirements.row(id), sources.get(id), state.baseline)
+  }
+
+  for id, source in sources {
+    invariant every other, _ in sources {
+      _rest.has(other) or (old state).requirements.row(other) is not none
+    }
+
+    invariant every other: Text {
+      state.requirements.row(other) == with_doubt(
+        (old state).requirements.row(other),
+        if _rest.has(other) { none } else { sources.get(other) },
+        state.baseline,
+      )
+    }
 
     state.requirements.put(id, Requirement {
       ..state.requirement(id),
-      doubt: Doubt { baseline, source },
+      doubt: Doubt { baseline: state.baseline, source },
     })
+  }
+}
+
+spec fn with_doubt(row: Requirement?, source: Text?, baseline: Int) -> Requirement? {
+  if row is some(was) and source is some(it) {
+    Requirement { ..was, doubt: Doubt { baseline, source: it } }
+  } else {
+    row
   }
 }

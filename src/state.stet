@@ -95,7 +95,23 @@ pub fn State.has_issued(self, id: Str) -> Bool {
 // What's true of a new server's rows, and what every change is proved to keep true.
 pub spec fn State.is_valid(self) -> Bool {
   every id: Text {
-    if @requirements.row(id) is not none { @has_issued(id) }
+    if @requirements.row(id) is some(row) {
+      @has_issued(id) and row.changed_in <= @baseline and row.doubt.baseline <= @baseline
+    }
+  }
+}
+
+// Whether one requirement is linked directly beneath another.
+pub spec fn State.is_beneath(self, lower: Text, upper: Text) -> Bool {
+  @links.row((upper, LinkKind.requirement.name, lower)) is not none
+}
+
+// The requirement that each paragraph of the import's base is.
+pub spec fn State.ids_before(self, import_id: Text) -> [Text?] {
+  if @imports.row(import_id)?.base is some(base) and @imports.row(base)?.commit is some(commit) {
+    commit.ids
+  } else {
+    []
   }
 }
 
@@ -133,8 +149,22 @@ pub fn State.requirements_beneath(self, id: Str) -> List<Text> {
 }
 
 pub fn State.hierarchy(self) -> Hierarchy<Text> {
+  claim every upper: Text, lower: Text {
+    (result.get(upper)?.has(lower) == true) == @is_beneath(lower, upper)
+  }
+
+  keys = @links.all_by(it => it.lower).under(LinkKind.requirement.name).keys()
+  prove every key: LinkKey {
+    keys.has(key) == (key.1 == LinkKind.requirement.name and @links.row(key) is not none)
+  }
+
   var hierarchy = Hierarchy<Text>()
-  for (upper, _, lower) in @links.all_by(it => it.lower).under(LinkKind.requirement.name).keys() {
+  for at, (upper, _, lower) in keys {
+    invariant every above: Text, below: Text {
+      (hierarchy.get(above)?.has(below) == true)
+        == keys[..at].has((above, LinkKind.requirement.name, below))
+    }
+
     hierarchy.get_or_insert(upper, []).push(lower)
   }
 
