@@ -1,52 +1,18 @@
 // Makes an import the current edition of its document.
+part commit_terms, proofs/baseline
+
 import error
 import ./comparison { Fate }
 import ./requirement { Doubt, Place, Requirement }
 import ./spread
-import ./state { Commit, Import, Link, max_links, Stamp, State }
-
-// Whether this requirement is among the old ones, with any fate but to be kept.
-spec fn is_altered(id: Text, old_ids: [Text?], fates: [Fate]) -> Bool {
-  any at, fate in fates { old_ids.get(at) == some(some(id)) and fate is not :kept(_) }
-}
-
-spec fn has_met(row: Requirement, fate: Fate, baseline: Int) -> Bool {
-  fate is :kept(_)
-    or (row.changed_in == baseline
-      and row.doubt.baseline == baseline
-      and (fate is :changed(_) or row.is_deleted))
-}
-
-// Whether the latest baseline has put this requirement in doubt.
-spec fn is_in_new_doubt(state: State, id: Text) -> Bool {
-  state.requirements.row(id)?.doubt.baseline == state.baseline
-}
-
-// Whether the latest baseline has added, changed or deleted this requirement.
-spec fn is_newly_changed(state: State, id: Text) -> Bool {
-  state.requirements.row(id)?.changed_in == state.baseline
-}
-
-spec fn has_spread_doubt(state: State) -> Bool {
-  every upper: Text, lower: Text {
-    if is_in_new_doubt(state, upper) and state.is_beneath(lower, upper) {
-      is_in_new_doubt(state, lower)
-    }
-  }
-}
-
-// Whether the doubt comes from a requirement that has changed: this one, or one above it.
-spec fn has_cause(state: State, id: Text, doubt: Doubt) -> Bool {
-  doubt.baseline == state.baseline
-    and is_newly_changed(state, doubt.source)
-    and (doubt.source == id or any upper: Text {
-      state.is_beneath(id, upper) and is_in_new_doubt(state, upper)
-    })
-}
+import ./state { Commit, Import, Link, LinkKey, LinkKind, Review, max_links, Stamp, State }
 
 // `fates` has to be for the import's origins, and its base has to be the current edition.
 pub fn commit(edit state: State, import_id: Str, fates: [Fate], stamp: Stamp) {
   claim if succeeds and (old state).is_valid() { state.is_valid() }
+  claim if succeeds { state.baseline == (old state).baseline + 1 }
+
+  // No identifier is freed, and each new one has never been issued.
   claim if succeeds { serials_rise(old state, state) }
   claim if succeeds {
     every id: Text {
@@ -58,10 +24,7 @@ pub fn commit(edit state: State, import_id: Str, fates: [Fate], stamp: Stamp) {
     }
   }
 
-  claim if succeeds { state.baseline == (old state).baseline + 1 }
-
-  // Each requirement that's changed, split or deleted is put in doubt, and so is all that's
-  // beneath.
+  // Whatever is changed, split or deleted is put in doubt, and so is all that's beneath it.
   spec listed = (old state).ids_before(import_id)
   claim if succeeds {
     every at, fate in fates {
@@ -84,13 +47,63 @@ pub fn commit(edit state: State, import_id: Str, fates: [Fate], stamp: Stamp) {
     }
   }
 
+  // No link is lost or counts as reviewed again, so a split's parts get theirs in doubt.
+  spec origins = (old state).imports.row(import_id)?.origins else []
+  spec is_fitting = (old state).is_valid()
+    and fates.size == listed.size
+    and every at, fate in fates { comparison.fits_matches(fate, at, origins) }
+  claim if succeeds and is_fitting { has_handed_on_links(old state, state, listed) }
+  claim if succeeds and (old state).is_valid() { state.has_no_review_after((old state).baseline) }
+
+  // Each part of a split is a new requirement.
+  claim if succeeds and is_fitting { has_new_parts(old state, state, import_id, listed, fates) }
+
   var draft = state.imports.get(import_id) else panic("the caller has found the import")
   state.baseline += 1
   old_ids = state.ids_in(draft.base)
   prove old_ids == listed
   ids = assign_ids(edit state, import_id, draft, old_ids, fates)
+  spec assigned = state
+  prove if (old state).is_valid() { (old state).has_rows_for(listed) and state.has_rows_for(ids) }
   revise(edit state, import_id, old_ids, ids, fates)
-  for id in old_ids.filter_map(id => id) { hand_links_to_parts(edit state, id) }
+  prove if is_fitting {
+    every fate in fates {
+      if fate is :split(parts) {
+        every part in parts {
+          part < ids.size and is_new_at(old state, assigned, import_id, part, ids[part])
+        }
+      }
+    }
+  }
+
+  prove if is_fitting {
+    every id: Text {
+      if is_added(id, old state, assigned) {
+        not listed.has(id) and state.requirements.row(id) == assigned.requirements.row(id)
+      }
+    }
+  }
+
+  prove if is_fitting {
+    every at, fate in fates {
+      if listed[at] is some(id) and fate is :split(_) {
+        every part in parts_of(state, id) { is_added(part, old state, assigned) }
+      }
+    }
+  }
+
+  prove if is_fitting {
+    every id: Text {
+      if listed.has(id) {
+        every part in parts_of(state, id) { is_added(part, old state, assigned) }
+      }
+    }
+  }
+
+  prove if is_fitting { has_no_split_parts(state, listed) }
+  prove if is_fitting { has_new_parts(old state, state, import_id, listed, fates) }
+  hand_on_links(edit state, old_ids)
+  spec handed = state
   all_ids = (old_ids + ids).filter_map(id => id)
   prove every id: Text {
     if listed.has(id) or ids.has(id) { all_ids.has(id) }
@@ -98,39 +111,13 @@ pub fn commit(edit state: State, import_id: Str, fates: [Fate], stamp: Stamp) {
 
   prove if (old state).is_valid() { has_only_own_doubt(state, all_ids) }
   spread_doubt(edit state, all_ids)
+  prove every id: Text { parts_of(state, id) == parts_of(handed, id) }
+  prove if is_fitting { has_handed_on_links(old state, state, listed) }
+  prove if is_fitting { has_new_parts(old state, state, import_id, listed, fates) }
 
   _ = state.documents.update(draft.document, document => document.import_id = import_id)
   draft.commit = Commit { baseline: state.baseline, stamp, ids }
   state.imports.put(import_id, draft)
-}
-
-// Whether no row is changed, and each one that's added has an identifier that was never issued.
-spec fn only_adds(before: State, after: State) -> Bool {
-  (every id: Text {
-    if before.requirements.row(id) is some(row) {
-      after.requirements.row(id) == row
-    } else {
-      after.requirements.row(id) is not some(row)
-        or (not before.has_issued(id)
-          and after.has_issued(id)
-          and row.changed_in == after.baseline
-          and row.doubt == Doubt { baseline: after.baseline, source: id }
-          and not row.is_deleted
-          and row.split_into.is_empty())
-    }
-  }) and serials_rise(before, after)
-}
-
-spec fn is_added(id: Text, before: State, after: State) -> Bool {
-  before.requirements.row(id) is none and after.requirements.row(id) is not none
-}
-
-spec fn serials_rise(before: State, after: State) -> Bool {
-  every code: Text {
-    if before.documents.row(code) is some(was) {
-      after.documents.row(code) is some(now) and was.last_serial <= now.last_serial
-    }
-  }
 }
 
 // Returns the requirement that each of the draft's paragraphs is, and adds those that are new.
@@ -146,8 +133,19 @@ fn assign_ids(
     if is_added(id, old state, state) { result.has(id) }
   }
 
+  claim are_assigned(result, old state, state, import_id, draft.origins, old_ids, fates)
+
   var ids = List<Text?>()
   for position, origin in draft.origins {
+    invariant are_assigned(
+      ids,
+      old state,
+      state,
+      import_id,
+      draft.origins[..position],
+      old_ids,
+      fates,
+    )
     invariant only_adds(old state, state)
     invariant every id: Text {
       if is_added(id, old state, state) { ids.has(id) }
@@ -166,47 +164,15 @@ fn assign_ids(
   ids
 }
 
-// Whether the same identifiers have rows, and those that were deleted stay as they were.
-spec fn keeps_ids(before: State, after: State) -> Bool {
-  every id: Text {
-    if before.requirements.row(id) is some(was) {
-      after.requirements.row(id) is some(now)
-        and (not was.is_deleted or (now.is_deleted and now.place == was.place))
-    } else {
-      after.requirements.row(id) is none
-    }
-  }
-}
-
-spec fn has_revised(before: State, after: State, old_ids: [Text?], fates: [Fate]) -> Bool {
-  (every at, fate in fates {
-    if old_ids.get(at) is some(some(id)) {
-      after.requirements.row(id) is some(row) and has_met(row, fate, after.baseline)
-    }
-  })
-    and every id: Text {
-      if before.requirements.row(id) is some(was) and after.requirements.row(id) is some(now) {
-        now == Requirement { ..was, place: now.place }
-          or (is_altered(id, old_ids, fates)
-            and now.changed_in == after.baseline
-            and now.doubt == Doubt { baseline: after.baseline, source: id })
-      }
-    }
-}
-
-spec fn has_only_own_doubt(state: State, ids: [Text]) -> Bool {
-  every id: Text {
-    if is_in_new_doubt(state, id) { is_newly_changed(state, id) and ids.has(id) }
-  }
-}
-
 fn revise(edit state: State, import_id: Str, old_ids: [Text?], ids: [Text?], fates: [Fate]) {
   claim keeps_ids(old state, state)
   claim has_revised(old state, state, old_ids, fates)
+  claim has_named_parts(old state, state, old_ids, ids, fates)
 
   for at, fate in fates {
     invariant keeps_ids(old state, state)
     invariant has_revised(old state, state, old_ids, fates[..at])
+    invariant has_named_parts(old state, state, old_ids, ids, fates[..at])
 
     id = old_ids[at] else continue
     var row = state.requirement(id).revised(id, fate, import_id, state.baseline)
@@ -219,6 +185,7 @@ fn revise(edit state: State, import_id: Str, old_ids: [Text?], ids: [Text?], fat
 fn add(edit state: State, code: Str, take place: Place, take split_from: Text?) -> Text {
   claim only_adds(old state, state)
   claim every id: Text { is_added(id, old state, state) == (id == result) }
+  claim is_added_at(result, old place, old state, state)
 
   id = issue_id(edit state, code)
   state.requirements.insert(id, Requirement {
@@ -252,9 +219,31 @@ fn id_of(code: Str, serial: Int) -> Text {
   "{code}-{serial}"
 }
 
+fn hand_on_links(edit state: State, ids: [Text?]) {
+  claim if succeeds { adds_no_review(old state, state) }
+  claim if succeeds and has_no_split_parts(state, ids) {
+    has_handed_on_links(old state, state, ids)
+  }
+
+  for at, listed in ids {
+    invariant adds_no_review(old state, state)
+    invariant if has_no_split_parts(state, ids) { has_handed_on_links(old state, state, ids[..at]) }
+
+    id = listed else continue
+    spec before = state
+    hand_links_to_parts(edit state, id)
+    proof one_more_is_handed_on(old state, before, state, ids, at, id)
+  }
+}
+
 // Nothing says which part a link was about, so each part gets them all. They keep their old
 // reviews, which are from before the parts existed, and so are doubtful.
 fn hand_links_to_parts(edit state: State, id: Str) {
+  claim if succeeds { adds_no_review(old state, state) }
+  claim if succeeds {
+    has_handed_to_parts(old state, state, id, parts_of(old state, id))
+  }
+
   parts = state.requirement(id).split_into
   if parts.is_empty() { return }
 
@@ -266,15 +255,54 @@ fn hand_links_to_parts(edit state: State, id: Str) {
     )
   }
 
-  for link in beneath + above { state.links.remove(link.key()) }
-  for part in parts {
-    for link in beneath {
-      state.links.insert(Link { ..link, upper: part }.key(), link.review)
+  remove_links(edit state, beneath + above)
+  spec emptied = state
+  for at, part in parts {
+    invariant adds_no_review(old state, state) and keeps_links(emptied, state)
+    invariant every done in 0..at {
+      (every link in beneath {
+        state.links.row((parts[done], link.kind.name, link.name)) == link.review
+      })
+        and every link in above {
+          state.links.row((link.upper, link.kind.name, parts[done])) == link.review
+        }
     }
 
-    for link in above {
-      state.links.insert(Link { ..link, name: part }.key(), link.review)
+    copies = beneath.map(link => Link { ..link, upper: part })
+      + above.map(link => Link { ..link, name: part })
+    prove every i, link in beneath { copies[i] == Link { ..link, upper: part } }
+    prove every i, link in above { copies[beneath.size + i] == Link { ..link, name: part } }
+    prove every link in copies {
+      any key: LinkKey { (old state).links.row(key) == link.review }
     }
+
+    insert_links(edit state, copies)
+  }
+}
+
+fn remove_links(edit state: State, links: [Link]) {
+  claim every key: LinkKey {
+    state.links.row(key)
+      == if links.any(link => link.key() == key) { none } else { (old state).links.row(key) }
+  }
+
+  for at, link in links {
+    invariant every key: LinkKey {
+      state.links.row(key)
+        == if links[..at].any(it => it.key() == key) { none } else { (old state).links.row(key) }
+    }
+
+    state.links.remove(link.key())
+  }
+}
+
+fn insert_links(edit state: State, links: [Link]) {
+  claim has_inserted(old state, state, links)
+
+  for at, link in links {
+    invariant has_inserted(old state, state, links[..at])
+
+    state.links.insert(link.key(), link.review)
   }
 }
 
@@ -340,13 +368,5 @@ fn save_doubt(edit state: State, sources: Map<Text, Text>) {
       ..state.requirement(id),
       doubt: Doubt { baseline: state.baseline, source },
     })
-  }
-}
-
-spec fn with_doubt(row: Requirement?, source: Text?, baseline: Int) -> Requirement? {
-  if row is some(was) and source is some(it) {
-    Requirement { ..was, doubt: Doubt { baseline, source: it } }
-  } else {
-    row
   }
 }

@@ -62,6 +62,9 @@ pub type LinkKey = (Text, Text, Text)
 pub fn Link.key(self) -> LinkKey { (@upper, @kind.name, @name) }
 
 pub fn Link.of(key: LinkKey, review: Review) -> Link {
+  claim result.upper == key.0 and result.kind.name == key.1 and result.name == key.2
+  claim result.review == review
+
   kind = LinkKind.from_name(key.1) else panic("a key is made from a kind")
   Link { upper: key.0, kind, name: key.2, review }
 }
@@ -94,10 +97,29 @@ pub fn State.has_issued(self, id: Str) -> Bool {
 
 // What's true of a new server's rows, and what every change is proved to keep true.
 pub spec fn State.is_valid(self) -> Bool {
-  every id: Text {
+  (every id: Text {
     if @requirements.row(id) is some(row) {
-      @has_issued(id) and row.changed_in <= @baseline and row.doubt.baseline <= @baseline
+      @has_issued(id)
+        and row.changed_in <= @baseline
+        and row.doubt.baseline <= @baseline
+        and (row.is_deleted or row.split_into.is_empty())
     }
+  })
+    and @has_no_review_after(@baseline)
+    and every import_id: Text {
+      if @imports.row(import_id)?.commit is some(commit) { @has_rows_for(commit.ids) }
+    }
+}
+
+pub spec fn State.has_no_review_after(self, baseline: Int) -> Bool {
+  every key: LinkKey {
+    if @links.row(key) is some(review) { review.baseline <= baseline }
+  }
+}
+
+pub spec fn State.has_rows_for(self, ids: [Text?]) -> Bool {
+  every listed in ids {
+    if listed is some(id) { @requirements.row(id) is not none }
   }
 }
 
@@ -137,10 +159,36 @@ pub fn State.requirement(self, id: Str) -> Requirement {
 }
 
 pub fn State.links_beneath(self, id: Str) -> List<Link> {
-  @links.all().under(id).map(row => Link.of(row.key(), row.value()))
+  claim every link in result { link.upper == id and @links.row(link.key()) == link.review }
+  claim every key: LinkKey {
+    if key.0 == id and @links.row(key) is not none {
+      any link in result { link.key() == key }
+    }
+  }
+
+  rows = @links.all().under(id).to_list()
+  prove every key: LinkKey {
+    if key.0 == id and @links.row(key) is not none {
+      any row in rows { row.0 == key }
+    }
+  }
+
+  links = rows.map(((key, review)) => Link.of(key, review))
+  prove every at, row in rows { links[at].key() == row.0 }
+  links
 }
 
 pub fn State.links_above(self, kind: LinkKind, name: Str) -> List<Link> {
+  claim every link in result {
+    link.kind == kind and link.name == name and @links.row(link.key()) == link.review
+  }
+
+  claim every key: LinkKey {
+    if key.1 == kind.name and key.2 == name and @links.row(key) is not none {
+      any link in result { link.key() == key }
+    }
+  }
+
   @links.all_with_key(it => it.lower, (kind.name, name)).map(row => Link.of(row.key(), row.value()))
 }
 
