@@ -58,12 +58,31 @@ pub fn commit(edit state: State, import_id: Str, fates: [Fate], stamp: Stamp) {
   // Each part of a split is a new requirement.
   claim if succeeds and is_fitting { has_new_parts(old state, state, import_id, listed, fates) }
 
+  // If every paragraph is kept and none is new, only their places change.
+  claim if succeeds
+      and is_fitting
+      and (every fate in fates { fate is :kept(_) })
+      and (every origin in origins { origin is some(at) and at < fates.size }) {
+    only_moves(old state, state)
+  }
+
   var draft = state.imports.get(import_id) else panic("the caller has found the import")
   state.baseline += 1
   old_ids = state.ids_in(draft.base)
   prove old_ids == listed
   ids = assign_ids(edit state, import_id, draft, old_ids, fates)
   spec assigned = state
+  spec is_all_kept = is_fitting
+    and (every fate in fates { fate is :kept(_) })
+    and (every origin in origins { origin is some(at) and at < fates.size })
+  prove if is_all_kept {
+    every id in ids { listed.has(id) }
+  }
+
+  prove if is_all_kept {
+    every id: Text { not is_added(id, old state, state) }
+  }
+
   prove if (old state).is_valid() { (old state).has_rows_for(listed) and state.has_rows_for(ids) }
   revise(edit state, import_id, old_ids, ids, fates)
   prove if is_fitting {
@@ -102,6 +121,12 @@ pub fn commit(edit state: State, import_id: Str, fates: [Fate], stamp: Stamp) {
 
   prove if is_fitting { has_no_split_parts(state, listed) }
   prove if is_fitting { has_new_parts(old state, state, import_id, listed, fates) }
+  prove if is_all_kept {
+    every id: Text {
+      not is_newly_changed(state, id) and (not listed.has(id) or parts_of(state, id).is_empty())
+    }
+  }
+
   hand_on_links(edit state, old_ids)
   spec handed = state
   all_ids = (old_ids + ids).filter_map(id => id)
@@ -225,7 +250,10 @@ fn hand_on_links(edit state: State, ids: [Text?]) {
     has_handed_on_links(old state, state, ids)
   }
 
+  claim if has_no_splits(state, ids) { succeeds and identical(state.links, (old state).links) }
+
   for at, listed in ids {
+    invariant if has_no_splits(state, ids) { identical(state.links, (old state).links) }
     invariant adds_no_review(old state, state)
     invariant if has_no_split_parts(state, ids) { has_handed_on_links(old state, state, ids[..at]) }
 
@@ -243,6 +271,8 @@ fn hand_links_to_parts(edit state: State, id: Str) {
   claim if succeeds {
     has_handed_to_parts(old state, state, id, parts_of(old state, id))
   }
+
+  claim if parts_of(state, id).is_empty() { succeeds and identical(state.links, (old state).links) }
 
   parts = state.requirement(id).split_into
   if parts.is_empty() { return }

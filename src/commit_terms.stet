@@ -103,3 +103,13 @@ spec fn serials_rise(before: State, after: State) -> Bool {
     }
   }
 }
+
+// Whether the links are as they were, and so is each requirement, apart from its place.
+spec fn only_moves(before: State, after: State) -> Bool {
+  identical(after.links, before.links) and every id: Text {
+    match (before.requirements.row(id), after.requirements.row(id)) {
+      (some(was), some(now)) => now == Requirement { ..was, place: now.place }
+      (was, now) => was == now
+    }
+  }
+}

@@ -115,6 +115,12 @@ spec fn has_only_own_doubt(state: State, ids: [Text]) -> Bool {
   }
 }
 
+spec fn has_no_splits(state: State, ids: [Text?]) -> Bool {
+  every id: Text {
+    if ids.has(id) { parts_of(state, id).is_empty() }
+  }
+}
+
 spec fn has_no_split_parts(state: State, ids: [Text?]) -> Bool {
   every id: Text {
     if ids.has(id) {
