@@ -127,7 +127,9 @@ pub fn commit(edit state: State, import_id: Str, fates: [Fate], stamp: Stamp) {
     }
   }
 
+  prove if (old state).is_valid() { state.has_no_review_after((old state).baseline) }
   hand_on_links(edit state, old_ids)
+  prove if (old state).is_valid() { state.has_no_review_after((old state).baseline) }
   spec handed = state
   all_ids = (old_ids + ids).filter_map(id => id)
   prove every id: Text {

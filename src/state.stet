@@ -101,10 +101,11 @@ pub spec fn State.is_valid(self) -> Bool {
     if @requirements.row(id) is some(row) {
       @has_issued(id)
         and row.changed_in <= @baseline
-        and row.doubt.baseline <= @baseline
+        and 0 <= row.doubt.baseline <= @baseline
         and (row.is_deleted or row.split_into.is_empty())
     }
   })
+    and @baseline >= 0
     and @has_no_review_after(@baseline)
     and every import_id: Text {
       if @imports.row(import_id)?.commit is some(commit) { @has_rows_for(commit.ids) }
@@ -293,14 +294,41 @@ pub State is saved_state.Stored {
     proved require kept_results_are_fixed
 
     commits_are_fixed = imports.all_old_rows(before.imports, row => row.commit is none)
-    tx.guard_rule("a committed import is never changed", commits_are_fixed)
+    kept_commits_are_fixed = tx.keeps_rule("a committed import is never changed", commits_are_fixed)
+    proved require kept_commits_are_fixed
+
+    // A lead names the version that they saw, and a commit's fates are worked out before its
+    // change.
+    versions_tell = imports.all_changes(before.imports, (_, was, now) => {
+      (some(earlier), some(later)) = (was, now) else return true
+      is_corrected = later.version > earlier.version and later.commit is none
+      is_same = later.version == earlier.version and later.origins == earlier.origins
+      later.document == earlier.document
+        and later.base == earlier.base
+        and (is_corrected or is_same)
+    })
+
+    kept_versions_tell =
+      tx.keeps_rule("a draft's matches only change in a new version", versions_tell)
+    proved require kept_versions_tell
+
+    commits_are_current = imports.all_changes(before.imports, (_, was, now) => {
+      now?.commit is none
+        or (was is some(draft) and before.documents.get(draft.document)?.import_id == draft.base)
+    })
+
+    kept_commits_are_current =
+      tx.keeps_rule("only a draft of the current edition is committed", commits_are_current)
+    proved require kept_commits_are_current
 
     text_is_fixed = paragraphs.all_changes(
       before.paragraphs,
       ((id, _), was, now) => was is none or (now is none and not after.imports.has(id)),
     )
 
-    tx.guard_rule("a paragraph stays as it was uploaded, while its import does", text_is_fixed)
+    kept_text_is_fixed =
+      tx.keeps_rule("a paragraph stays as it was uploaded, while its import does", text_is_fixed)
+    proved require kept_text_is_fixed
 
     tx.guard_rule(
       "the documents are within their quota",
@@ -316,6 +344,8 @@ pub State is saved_state.Stored {
 
     if not tx.skips_proof {
       proved require if before.is_valid() { after.is_valid() }
+      proved require if before.is_valid() { doubt_stays }
+      proved require if before.is_valid() { reviews_are_past }
     }
   }
 }

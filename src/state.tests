@@ -19,6 +19,13 @@ fn sample_state() -> State {
     uploaded: stamp,
   })
 
+  state.imports.put("outdated", Import {
+    document: "CRS",
+    base: "first",
+    origins: [],
+    uploaded: stamp,
+  })
+
   state.paragraphs.put(("draft", 0), paragraph)
 
   state.baseline = 1
@@ -112,6 +119,29 @@ test "requirements only change in a lead's commit" {
 
 test "a committed import is never changed" {
   expect not is_allowed_in_commit(state => state.imports.remove("first"))
+}
+
+fn edit_draft(edit state: State, change: fn(edit Import)) {
+  _ = state.imports.update("draft", change)
+}
+
+test "a draft's matches only change in a new version" {
+  (version, is_committed) = (each(0, 1, 2), each(false, true))
+  is_accepted = is_allowed(1, state => edit_draft(edit state, draft => {
+    draft.origins = [0]
+    draft.version = version
+    if is_committed { draft.commit = Commit { baseline: 1, stamp, ids: [] } }
+  }))
+
+  expect is_accepted == (version == 2 and not is_committed)
+  expect not is_allowed(1, state => edit_draft(edit state, draft => draft.base = "first"))
+}
+
+test "only a draft of the current edition is committed" {
+  commit = Commit { baseline: 2, stamp, ids: [] }
+  id = each("draft", "outdated")
+  expect is_allowed_in_commit(state => { _ = state.imports.update(id, row => row.commit = commit) })
+    == (id == "draft")
 }
 
 test "a review is never of a future baseline" {
