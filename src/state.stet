@@ -220,8 +220,22 @@ pub fn State.hierarchy(self) -> Hierarchy<Text> {
   hierarchy
 }
 
+pub spec fn State.is_latest(self, name: Text, serial: Int) -> Bool {
+  every later: Int { later <= serial or @results.row((name, later)) is none }
+}
+
 pub fn State.latest_result(self, name: Str) -> TestResult? {
-  @results.all().under(name).reversed().limit(1).values().first()
+  claim if result is some(row) {
+    any serial: Int {
+      @is_latest(name, serial) and @results.row((name, serial)) == row
+    }
+  }
+
+  rows = @results.all().under(name).reversed().limit(1).to_list()
+  (key, latest) = try rows.first()
+  prove key.0 == name and @results.row(key) == latest
+  prove @is_latest(name, key.1)
+  latest
 }
 
 pub fn State.support(self, link: Link) -> Support {
