@@ -119,8 +119,6 @@ fn successors_in(origins: Origins, old_count: Size) -> List<List<Size>> {
 
   var successors = List.filled(old_count, List<Size>())
   for at, origin in origins {
-    invariant every old_at, parts in successors { are_successors(parts, old_at, origins[..at]) }
-
     if origin is some(old_at) { successors[old_at].push(at) }
   }
 
@@ -161,10 +159,6 @@ proof fn one_successor(parts: [Size], old_at: Int, origins: Origins) {
   require are_successors(parts, old_at, origins)
   claim every at: Size {
     is_only_match(origins, old_at, at) == (parts.size == 1 and parts[0] == at)
-  }
-
-  prove if parts.size >= 2 {
-    parts[0] < parts[1] and origins[parts[0]] == old_at and origins[parts[1]] == old_at
   }
 }
 

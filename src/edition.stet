@@ -41,11 +41,6 @@ pub fn Edition.new(paragraphs: [Paragraph]) -> Edition {
   var entries = List<Entry>(), positions = Map<Text, Size>()
   for at, paragraph in paragraphs {
     invariant entries.size == at
-    invariant every done, entry in entries { positions.get(entry.paragraph.number) == done }
-    invariant every number, done in positions { entries.get(done)?.paragraph.number == number }
-    invariant every done, entry in entries {
-      is_before(entry.parent, done) and is_before(entry.lead_in, done)
-    }
 
     if positions.has(paragraph.number) { panic("a document's numbers rise") }
 

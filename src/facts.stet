@@ -97,9 +97,6 @@ pub proof fn plain_differences_count(
 ) {
   require before.are_of(was), after.are_of(now), plainly_differ(was, now)
   claim not before.agree(after, renumbering)
-
-  prove if has_extra_fact(was, now) { has_extra_fact(before.tokens, after.tokens) }
-  prove if has_extra_fact(now, was) { has_extra_fact(after.tokens, before.tokens) }
 }
 
 pub proof fn same_words_have_same_facts(was: [Token], now: [Token], renumbering: Renumbering) {

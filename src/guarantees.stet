@@ -116,9 +116,6 @@ pub proof fn renumbering_needs_no_correction(before: Edition, after: Edition) {
   }
 
   if matching.propose(before, after) returns origins {
-    prove every at in 0..origins.size { is_only_match(origins, at, at) }
-    prove every at in 0..origins.size { is_only_renumbered(before, after, origins, at) }
-    prove every old_at in 0..before.entries.size { origins[old_at] == old_at }
     renumbering_keeps_a_document(before, after, origins)
   }
 }

@@ -151,11 +151,6 @@ pub fn under_changed_facts(
   keeps_titles = under_same_titles(before, after, origins, renumbering)
   var found = Set<Size>(), verdicts = Verdicts()
   for at, origin in origins {
-    invariant altered.agrees_with(verdicts, renumbering)
-    invariant every old_at in found {
-      any done, it in origins { it == old_at and not keeps_titles[done] }
-    }
-
     invariant every done in 0..at {
       if origins[done] is some(old_at)
           and has_changed_fact_above(before, old_at, after, done, origins, renumbering) {
@@ -207,8 +202,6 @@ fn altered_titles(
     if replaced.has(old_at) or not (old_titles.has(old_at) or new_titles.has(at)) { continue }
 
     if has_same_facts(before.entries[old_at], after.entries[at], renumbering) {
-      prove may_be_partners(before, old_at, after, at, origins, renumbering)
-        and not plainly_differ(before, old_at, after, at)
       _ = old_titles.swap_remove(old_at)
       _ = new_titles.swap_remove(at)
     }
@@ -220,17 +213,9 @@ fn altered_titles(
 fn has_same_facts(was: Entry, now: Entry, renumbering: Renumbering) -> Bool {
   claim if result { not facts.plainly_differ(was.wording, now.wording) }
 
-  if wording.is_same(was.wording, now.wording, renumbering) {
-    proof facts.same_words_have_same_facts(was.wording, now.wording, renumbering)
-    return true
-  }
+  if wording.is_same(was.wording, now.wording, renumbering) { return true }
 
   (old_facts, new_facts) = (facts.of(was), facts.of(now))
-  prove if facts.plainly_differ(was.wording, now.wording) {
-    not old_facts.agree(new_facts, renumbering)
-  } by {
-    facts.plain_differences_count(was.wording, now.wording, old_facts, new_facts, renumbering)
-  }
 
   old_facts.is_same(new_facts, renumbering)
 }
@@ -240,11 +225,7 @@ fn facts_of(titles: Set<Size>, edition: Edition) -> Map<Size, Facts> {
   claim are_facts_of(result, edition)
 
   var found = Map<Size, Facts>()
-  for at in titles {
-    invariant are_facts_of(found, edition)
-
-    found[at] = facts.of(edition.entries[at])
-  }
+  for at in titles { found[at] = facts.of(edition.entries[at]) }
 
   found
 }
@@ -305,10 +286,6 @@ fn real_titles_of(before: Edition, after: Edition) -> Set<Size> {
   titles = titles_of(before)
   var real = Set<Size>()
   for at in 0..before.entries.size {
-    invariant every done in 0..at {
-      if titles.has(done) and not may_be_text(before, done, after) { real.has(done) }
-    }
-
     if titles.has(at) and not is_now_text(before, at, after) { real.add(at) }
   }
 
@@ -352,11 +329,6 @@ fn partners_of(
   var partners = Partners()
   for old_at, entry in before.entries {
     invariant are_unmatched(unmatched, after, origins) and partners.size == old_at
-    invariant every was, partner in partners {
-      if partner is some(now) {
-        may_be_partners(before, was, after, now, origins, renumbering)
-      }
-    }
 
     if renumbering.get(entry.paragraph.number) is some(number) {
       partners.push(after.positions.get(number))

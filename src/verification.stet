@@ -39,7 +39,6 @@ pub fn verified_among(state: State, ids: [Text]) -> Set<Text> {
   positions = positions_in(order)
   nodes = order.map(id => node_for(state, id, positions))
   verdicts = judge(nodes)
-  prove every at, id in order { nodes[at].stands_for(state, id, positions) }
   prove every at, id in order {
     if verdicts[at] {
       every key: LinkKey {
@@ -58,10 +57,6 @@ pub fn verified_among(state: State, ids: [Text]) -> Set<Text> {
   for at, id in order {
     invariant every done in 0..at {
       if verdicts[done] { verified.has(order[done]) }
-    }
-
-    invariant every it in verified {
-      any done in 0..at { verdicts[done] and order[done] == it }
     }
 
     if verdicts[at] { verified.add(id) }
@@ -106,16 +101,10 @@ fn node_for(state: State, id: Str, positions: Map<Text, Size>) -> Node {
 
   links = state.links_beneath(id)
   standings = links.map(link => standing_of(state, link))
-  prove every at, link in links {
-    standings[at] is not :sound or is_up_to_date(state, link.key())
-  }
 
   lower = links
     .filter(link => link.kind is :requirement)
     .map(link => positions.get(link.name) else panic("all that's beneath has a position"))
-  prove every link in links {
-    if link.kind is :requirement { positions.get(link.name) is some(at) and lower.has(at) }
-  }
 
   Node { standings, lower, has_test: links.any(link => link.kind is :test) }
 }

@@ -149,36 +149,6 @@ proof fn one_more_is_handed_on(
   claim if has_no_split_parts(before, ids) and has_handed_on_links(first, before, ids[..at]) {
     has_handed_on_links(first, after, ids[..at + 1])
   }
-
-  if has_no_split_parts(before, ids) and has_handed_on_links(first, before, ids[..at]) {
-    prove every key: LinkKey, upper: Text, name: Text {
-      if first.links.row(key) is some(review)
-          and not (is_to_requirement(key) and key.0 == key.2)
-          and is_heir(upper, key.0, ids[..at + 1], after)
-          and (if is_to_requirement(key) {
-            is_heir(name, key.2, ids[..at + 1], after)
-          } else {
-            name == key.2
-          }) {
-        after.links.row((upper, key.1, name)) == review
-      }
-    } by {
-      prove ids.has(id)
-      if ids[..at].has(id)
-          or parts_of(before, id).is_empty()
-          or (key.0 != id and (key.2 != id or not is_to_requirement(key))) {
-        prove before.links.row((upper, key.1, name)) == first.links.row(key)
-        prove parts_of(before, id).is_empty()
-          or (upper != id and (name != id or not is_to_requirement(key)))
-      } else if key.0 == id {
-        prove before.links.row((id, key.1, name)) == first.links.row(key)
-        prove name != id or not is_to_requirement(key)
-      } else {
-        prove before.links.row((upper, key.1, id)) == first.links.row(key)
-        prove upper != id
-      }
-    }
-  }
 }
 
 spec fn has_handed_to_parts(before: State, after: State, id: Text, parts: [Text]) -> Bool {

@@ -94,16 +94,6 @@ proof fn same_titles_have_same_facts(
       after.entries[now].wording,
       renumbering,
     )
-    prove before.is_under(old_at, was)
-      and after.is_under(at, now)
-      and not plainly_differ(before, was, after, now)
-    prove every title in 0..before.entries.size {
-      before.is_under(old_at, title) == (title == was or before.is_under(was, title))
-    }
-
-    prove every title in 0..after.entries.size {
-      after.is_under(at, title) == (title == now or after.is_under(now, title))
-    }
   }
 }
 
