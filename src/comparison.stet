@@ -93,7 +93,7 @@ pub fn compare(before: Edition, after: Edition, origins: Origins) -> Comparison 
     }
   }
 
-  // A changed number, unit or negation above a paragraph keeps it from being kept.
+  // No paragraph is kept if a number, unit or negation has plainly changed above it.
   claim every old_at, fate in result.fates {
     if fate is :kept(at) {
       not titles.has_changed_fact_above(before, old_at, after, at, origins, result.renumbering)
