@@ -59,12 +59,10 @@ pub fn commit(edit state: State, import_id: Str, fates: [Fate], stamp: Stamp) {
   claim if succeeds and is_fitting { has_new_parts(old state, state, import_id, listed, fates) }
 
   // If every paragraph is kept and none is new, only their places change.
-  claim if succeeds
-      and is_fitting
-      and (every fate in fates { fate is :kept(_) })
-      and (every origin in origins { origin is some(at) and at < fates.size }) {
-    only_moves(old state, state)
-  }
+  spec is_all_kept = is_fitting
+    and (every fate in fates { fate is :kept(_) })
+    and (every origin in origins { origin is some(at) and at < fates.size })
+  claim if succeeds and is_all_kept { only_moves(old state, state) }
 
   var draft = state.imports.get(import_id) else panic("the caller has found the import")
   state.baseline += 1
@@ -72,9 +70,6 @@ pub fn commit(edit state: State, import_id: Str, fates: [Fate], stamp: Stamp) {
   prove old_ids == listed
   ids = assign_ids(edit state, import_id, draft, old_ids, fates)
   spec assigned = state
-  spec is_all_kept = is_fitting
-    and (every fate in fates { fate is :kept(_) })
-    and (every origin in origins { origin is some(at) and at < fates.size })
   prove if is_all_kept {
     every id in ids { listed.has(id) }
   }
@@ -86,41 +81,11 @@ pub fn commit(edit state: State, import_id: Str, fates: [Fate], stamp: Stamp) {
   prove if (old state).is_valid() { (old state).has_rows_for(listed) and state.has_rows_for(ids) }
   revise(edit state, import_id, old_ids, ids, fates)
   prove if is_fitting {
-    every fate in fates {
-      if fate is :split(parts) {
-        every part in parts {
-          part < ids.size and is_new_at(old state, assigned, import_id, part, ids[part])
-        }
-      }
-    }
+    has_no_split_parts(state, listed) and has_new_parts(old state, state, import_id, listed, fates)
+  } by {
+    parts_are_new(old state, assigned, state, import_id, origins, listed, ids, fates)
   }
 
-  prove if is_fitting {
-    every id: Text {
-      if is_added(id, old state, assigned) {
-        not listed.has(id) and state.requirements.row(id) == assigned.requirements.row(id)
-      }
-    }
-  }
-
-  prove if is_fitting {
-    every at, fate in fates {
-      if listed[at] is some(id) and fate is :split(_) {
-        every part in parts_of(state, id) { is_added(part, old state, assigned) }
-      }
-    }
-  }
-
-  prove if is_fitting {
-    every id: Text {
-      if listed.has(id) {
-        every part in parts_of(state, id) { is_added(part, old state, assigned) }
-      }
-    }
-  }
-
-  prove if is_fitting { has_no_split_parts(state, listed) }
-  prove if is_fitting { has_new_parts(old state, state, import_id, listed, fates) }
   prove if is_all_kept {
     every id: Text {
       not is_newly_changed(state, id) and (not listed.has(id) or parts_of(state, id).is_empty())

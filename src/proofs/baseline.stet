@@ -115,6 +115,52 @@ spec fn has_only_own_doubt(state: State, ids: [Text]) -> Bool {
   }
 }
 
+// The parts of a split were added by this commit, so none of them is revised or split itself.
+proof fn parts_are_new(
+  first: State,
+  assigned: State,
+  revised: State,
+  import_id: Text,
+  origins: List<Size?>,
+  old_ids: [Text?],
+  ids: [Text?],
+  fates: [Fate],
+) {
+  require first.is_valid(), first.has_rows_for(old_ids), fates.size == old_ids.size
+  require every at, fate in fates { comparison.fits_matches(fate, at, origins) }
+  require only_adds(first, assigned),
+    are_assigned(ids, first, assigned, import_id, origins, old_ids, fates)
+  require has_named_parts(assigned, revised, old_ids, ids, fates)
+  claim has_no_split_parts(revised, old_ids)
+  claim has_new_parts(first, revised, import_id, old_ids, fates)
+
+  prove every fate in fates {
+    if fate is :split(parts) {
+      every part in parts {
+        part < ids.size and is_new_at(first, assigned, import_id, part, ids[part])
+      }
+    }
+  }
+
+  prove every id: Text {
+    if is_added(id, first, assigned) {
+      not old_ids.has(id) and revised.requirements.row(id) == assigned.requirements.row(id)
+    }
+  }
+
+  prove every at, fate in fates {
+    if old_ids[at] is some(id) and fate is :split(_) {
+      every part in parts_of(revised, id) { is_added(part, first, assigned) }
+    }
+  }
+
+  prove every id: Text {
+    if old_ids.has(id) {
+      every part in parts_of(revised, id) { is_added(part, first, assigned) }
+    }
+  }
+}
+
 spec fn has_no_splits(state: State, ids: [Text?]) -> Bool {
   every id: Text {
     if ids.has(id) { parts_of(state, id).is_empty() }
