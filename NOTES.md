@@ -5,6 +5,9 @@
   change and titles that don't. Here it is if it has a number, unit or negation, unless the
   requirement is still under the same ones. So moving a requirement under a new "N2 limits" causes
   doubt, and moving it under an existing one doesn't.
+- **Is it renumbering alone if a requirement becomes a heading?** That happens when "3.0 Fuel"
+  becomes "3 Fuel", or when paragraphs are put under a short one that has no full stop. Here it
+  isn't: a heading has no identifier, so the requirement is deleted and its links are orphaned.
 
 ## Rules that must always hold
 1. A changed number, unit or negation always makes the linked evidence doubtful, all the way down
