@@ -124,3 +124,13 @@ test "another document's number is content, even if it happens to follow" with s
 
   expect_changes(first, first.replace("3.2.1", "4.1.1"), ["content", "layout"])
 }
+
+test "a title at the top of a page, or in from the margin, is still a title" with scenarios {
+  first = "1 Starting\n1.1 It shall crank.\n{each("\u{c}", "    ")}2 Oil (psi)\n2.1 It shall be 25."
+  expect_changes(first, first.replace("psi", "kPa"), ["unchanged", "content"])
+}
+
+test "a page break or another line ending changes nothing" with scenarios {
+  first = "1 It shall start.\n2 It shall stop."
+  expect_changes(first, first.replace("\n", each("\n\u{c}", "\r")), ["unchanged", "unchanged"])
+}
