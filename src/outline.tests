@@ -203,3 +203,50 @@ test "no word after the first number is lost" (lines: List<Text>) {
   word_count = paragraphs.sum(paragraph => 1 + unicode.words(paragraph.text).size)
   expect word_count >= unicode.words(document.replace("#", "")).size
 }
+
+table LineEnd | text: Str {
+  unix        | "\n"
+  windows     | "\r\n"
+  classic     | "\r"
+  spaced      | "\n\n"
+  page        | "\n\u{c}"
+  bare_page   | "\u{c}"
+}
+
+table Margin | text: Str {
+  flush      | ""
+  spaces     | "    "
+  tab        | "\t"
+}
+
+// Each line with the paragraph's number if it begins one. The lists' last items have the numbers of
+// the chapters that follow, and chapter 4 has no title.
+const chapters: List<(Text?, Text)> = [
+  ("1", "Starting"),
+  ("1.1", "It shall:"),
+  (none, "  1. Crank"),
+  (none, "  2. Fire."),
+  ("2", "Oil (psi)"),
+  ("2.1", "It shall be 25."),
+  ("3", "Fuel"),
+  (none, "These apply in flight."),
+  ("3.1", "It shall:"),
+  (none, "  3. Heat"),
+  (none, "  4. Meter"),
+  (none, "the fuel."),
+  ("4.1", "It shall stop."),
+]
+
+test "margins, line endings and page breaks don't change what's read" (
+  layouts: [(Margin, LineEnd); 13],
+) {
+  var plain = "", laid_out = ""
+  for at, (number, words) in chapters {
+    line = if number is some(label) { "{label} {words}" } else { words }
+    plain.add("{line}\n")
+    laid_out.add("{layouts[at].0.text}{line}{layouts[at].1.text}")
+  }
+
+  expect read(plain).map(it => it.number) == chapters.filter_map(it => it.0)
+  expect read(laid_out) == read(plain)
+}
