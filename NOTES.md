@@ -35,7 +35,9 @@
     number of the same depth fits. After a blank line or a semicolon, the next or any in the chapter
     does. Straight after an unfinished "shall" or "must", none does.
 - A unit's name with a capital, such as "Volts", can begin a title or a "shall" sentence.
-- An indented whole number, such as "  2.", is an item of a list and never begins a paragraph.
+- An indented whole number, such as "  2.", is an item of a list. It can only begin a paragraph if
+  it's a title whose next numbered line is beneath it, and doesn't follow the item before it.
+- A line ends at LF, CR or a page break.
 - Text before the first number is ignored, but the upload is refused if it has "shall" or "must".
 - A heading is a paragraph of at most 120 bytes that has paragraphs under it, and has no closing
   punctuation, "shall", "must", negation or word that starts with a digit. It gets no identifier.

@@ -21,12 +21,13 @@ pub data Unreadable { line: Int, fault: Fault }
 // The parts of a paragraph's number, such as [3, 2, 1].
 type Parts = List<Int>
 
-// A paragraph that's being read, and the line that it began on.
-type Draft { line: Int, parts: Parts, paragraph: Paragraph }
+// A paragraph that's being read, the line that it began on, and the number of its latest item.
+type Draft { line: Int, parts: Parts, paragraph: Paragraph, last_item: Int? = none }
 
 pub fn read(document: Str) -> List<Paragraph> {
   var drafts = List<Draft>(), follows_blank = true
-  lines = document.trim_prefix("\u{feff}").lines()
+  text = with_plain_line_ends(document)
+  lines = text.lines()
   for index, line in lines {
     words = unicode.words(line)
     if words.is_empty() {
@@ -40,6 +41,7 @@ pub fn read(document: Str) -> List<Paragraph> {
     } else if edit drafts.last() is some(current) {
       if not current.paragraph.text.is_empty() { current.paragraph.text.add(" ") }
       current.paragraph.text.add(words.join(" "))
+      if numbered(line) is some(item) and item.may_be_item { current.last_item = item.parts[0] }
     } else if states_obligation(line) {
       fail Unreadable { line: index + 1, fault: :unnumbered_requirement }
     }
@@ -55,16 +57,27 @@ pub fn read(document: Str) -> List<Paragraph> {
   paragraphs
 }
 
-// A line that starts with what could be a paragraph's number. `words` are those after the label.
-type Numbered { label: Str, number: Str, parts: Parts, words: List<Str> }
+// A page break ends a line too, but doesn't add one where a line ends anyway.
+fn with_plain_line_ends(document: Str) -> Text {
+  var text: Text = document
+  for line_end in ["\r\n", "\r", "\n\u{c}", "\u{c}\n", "\u{c}"] {
+    text = text.replace(line_end, "\n")
+  }
+
+  text
+}
+
+// A line that starts with what could be a paragraph's number. `words` are those after the label. An
+// indented whole number may be an item of a list.
+type Numbered { label: Str, number: Str, parts: Parts, words: List<Str>, may_be_item: Bool }
 
 fn numbered(line: Str) -> Numbered? {
   words = unicode.words(unicode.split_prefix_where(line, c => c == '#').1)
   label = try words.first()
   number = label.trim_suffix(")").trim_suffix(".")
   parts = try parts_of(number)
-  is_list_item = parts.size == 1 and line.chars.first() is some(c) and c.is_space()
-  if is_list_item { none } else { Numbered { label, number, parts, words: copy words[1..] } }
+  may_be_item = parts.size == 1 and line.chars.first() is some(c) and c.is_space()
+  Numbered { label, number, parts, words: copy words[1..], may_be_item }
 }
 
 // Returns the paragraph that the line at `index` begins, or none if it continues the current one.
@@ -72,6 +85,12 @@ fn opening(lines: [Str], index: Int, current: read Draft?, follows_blank: Bool) 
   line = try numbered(lines[index])
   parts = line.parts
   previous: Parts = current?.parts else []
+  sequel = sequel_of(line, lines[index + 1..])
+  if line.may_be_item {
+    continues_list = current?.last_item == parts[0] - 1
+    if continues_list or parts <= previous or not sequel.is_title { return none }
+  }
+
   is_at_break = follows_blank or (current is some(draft) and draft.may_end_before(parts))
   if not is_at_break and line.label.ends_with(".") { return none }  // It ends a wrapped sentence.
 
@@ -82,7 +101,6 @@ fn opening(lines: [Str], index: Int, current: read Draft?, follows_blank: Bool) 
   }
 
   if current is some(draft) {
-    sequel = sequel_of(line, lines[index + 1..])
     is_mid_sentence = draft.runs_into(parts, sequel, is_at_break)
     if parts.size <= 2 and sequel.is_quantity(is_mid_sentence) { return none }
     if is_mid_sentence { fail Unreadable { line: index + 1, fault: :mid_sentence } }
@@ -107,7 +125,7 @@ fn sequel_of(line: Numbered, later: [Str]) -> Sequel {
 
   var words = copy line.words, is_title = false
   for text in later {
-    if numbered(text) is some(next) {
+    if numbered(text) is some(next) and (line.may_be_item or not next.may_be_item) {
       is_title = is_beneath(next.parts, section) and not ends_sentence(line.words.last() else "")
       break
     }
