@@ -134,3 +134,20 @@ test "a page break or another line ending changes nothing" with scenarios {
   first = "1 It shall start.\n2 It shall stop."
   expect_changes(first, first.replace("\n", each("\n\u{c}", "\r")), ["unchanged", "unchanged"])
 }
+
+test "a requirement isn't lost in one that ends without a full stop" with scenarios {
+  first = each(
+    "3.1 It shall show \"Go.\"\n3.5 Heat the probe.",
+    "3.1 It shall run. [Test]\n3.3 The valve shall close.",
+    "3.1. It shall run. [Test]\n3.2. The valve shall close.",
+    "3. Above 9000 ft\n3.1. The valve shall close.",
+  )
+
+  expect_changes(first, first.replace("3.", "4."), ["layout", "layout"])
+}
+
+test "a title isn't lost in the line before it" with scenarios {
+  (title, number) = each(("1.", "1.1"), ("3", "3.1"))
+  first = "Engine control\n{title} Oil (psi)\n\n{number} It shall be 25."
+  expect_changes(first, first.replace("psi", "kPa"), ["content"])
+}
