@@ -250,3 +250,65 @@ test "margins, line endings and page breaks don't change what's read" (
   expect read(plain).map(it => it.number) == chapters.filter_map(it => it.0)
   expect read(laid_out) == read(plain)
 }
+
+const endings: List<Text> = [
+  "It shall run.",
+  "It shall run",
+  "It shall show \"Go.\"",
+  "It shall run. (It may idle.)",
+  "It shall run. [REQ-12]",
+  "It shall run. Verification: Test",
+  "It shall run for 5 s",
+  "Reserved",
+]
+
+// Each is a paragraph's text, and whether it has one under it.
+const beginnings: List<(Text, Bool)> = [
+  ("The valve shall close.", false),
+  ("When it's cold, heat the probe.", false),
+  ("EGT shall be logged.", false),
+  ("Oil (psi)", true),
+  ("Above 9000 ft", true),
+]
+
+test "a sentence or a title begins a paragraph, however the last one ends and is numbered" {
+  for ending in endings {
+    for (text, is_title) in beginnings {
+      for point in ["", ".", ")"] {
+        for number in ["4.2", "4.7"] {
+          var expected: List<Text> = ["4.1", number]
+          var document = "4.1{point} {ending}\n{number}{point} {text}\n"
+          if is_title {
+            expected.push("{number}.1")
+            document.add("{number}.1{point} It shall stop.")
+          }
+
+          // Out of turn, "4.7." may be the end of a sentence, and "4.7 EGT" may be a quantity.
+          found = read(document) catch e {
+            expect number == "4.7" and (point == "." or text.starts_with("EGT"))
+            expect not ends_sentence(ending) and e.line == 2 and e.fault is :mid_sentence
+            continue
+          }
+
+          expect found.map(it => it.number) == expected
+        }
+      }
+    }
+  }
+}
+
+test "a number in a name, or at the end of a sentence, doesn't begin a paragraph" {
+  (first, rest) = each(
+    ("The ARINC\n", "429 Bus shall be used."),
+    ("The limits of section\n", "4.5 Fuel Control shall apply."),
+    ("The limits in Table\n", "4.5 Speeds shall apply."),
+    ("It shall select power level\n", "12. The valve shall close."),
+    ("It shall meet section\n", "4.2. The valve shall close."),
+    ("A further\n", "4.5 Seconds shall be allowed."),
+  )
+
+  expect summary("4.1{each("", ".")} {first}{rest}") == ["4.1|{first.trim()} {rest}"]
+}
+
+// The real 4.2 is still to come.
+expect read("4.1. It shall use gain\n4.2. The valve shall close.\n4.2. It shall stop.").size == 2
