@@ -21,8 +21,14 @@ pub data Unreadable { line: Int, fault: Fault }
 // The parts of a paragraph's number, such as [3, 2, 1].
 type Parts = List<Int>
 
-// A paragraph that's being read, the line that it began on, and the number of its latest item.
-type Draft { line: Int, parts: Parts, paragraph: Paragraph, last_item: Int? = none }
+// A paragraph that's being read.
+type Draft {
+  line: Int,  // the one that it began on
+  parts: Parts,
+  has_point: Bool,  // whether its number is written as "3.2."
+  paragraph: Paragraph,
+  last_item: Int? = none,  // the number of the latest item of a list in it
+}
 
 pub fn read(document: Str) -> List<Paragraph> {
   var drafts = List<Draft>(), follows_blank = true
@@ -67,9 +73,9 @@ fn with_plain_line_ends(document: Str) -> Text {
   text
 }
 
-// A line that starts with what could be a paragraph's number. `words` are those after the label. An
+// A line that starts with what could be a paragraph's number. `words` are those after it. An
 // indented whole number may be an item of a list.
-type Numbered { label: Str, number: Str, parts: Parts, words: List<Str>, may_be_item: Bool }
+type Numbered { number: Str, parts: Parts, has_point: Bool, words: List<Str>, may_be_item: Bool }
 
 fn numbered(line: Str) -> Numbered? {
   words = unicode.words(unicode.split_prefix_where(line, c => c == '#').1)
@@ -77,7 +83,7 @@ fn numbered(line: Str) -> Numbered? {
   number = label.trim_suffix(")").trim_suffix(".")
   parts = try parts_of(number)
   may_be_item = parts.size == 1 and line.chars.first() is some(c) and c.is_space()
-  Numbered { label, number, parts, words: copy words[1..], may_be_item }
+  Numbered { number, parts, has_point: label.ends_with("."), words: copy words[1..], may_be_item }
 }
 
 // Returns the paragraph that the line at `index` begins, or none if it continues the current one.
@@ -91,8 +97,12 @@ fn opening(lines: [Str], index: Int, current: read Draft?, follows_blank: Bool) 
     if continues_list or parts <= previous or not sequel.is_title { return none }
   }
 
-  is_at_break = follows_blank or (current is some(draft) and draft.may_end_before(parts))
-  if not is_at_break and line.label.ends_with(".") { return none }  // It ends a wrapped sentence.
+  is_at_stop = follows_blank or (current is some(draft) and draft.may_end_before(parts))
+  start: Start = if is_at_stop { :fresh } else { start_of(line, sequel, current) }
+  if start is :unsure { fail Unreadable { line: index + 1, fault: :mid_sentence } }
+
+  is_at_break = start is :fresh
+  if not is_at_break and line.has_point { return none }  // It ends a wrapped sentence.
 
   // No quantity has two points, so such a number needs no other sign than a break.
   is_plainly_next = is_at_break and parts.size > 2 and parts > previous
@@ -109,12 +119,36 @@ fn opening(lines: [Str], index: Int, current: read Draft?, follows_blank: Bool) 
   if parts <= previous { fail Unreadable { line: index + 1, fault: :out_of_order } }
 
   paragraph = Paragraph { number: line.number, text: line.words.join(" ") }
-  Draft { line: index + 1, parts, paragraph }
+  Draft { line: index + 1, parts, has_point: line.has_point, paragraph }
 }
 
-// What follows a number, up to the next line that starts with one. It's a title if that line is
-// numbered beneath it, as 7.1 is beneath 7 or 7.0.
-type Sequel { first_word: Text, is_sentence: Bool, is_title: Bool }
+type Start = fresh | unsure | unmarked
+
+// Whether a line's own words show that it starts afresh, when the text before it has no full stop.
+fn start_of(line: Numbered, sequel: Sequel, current: read Draft?) -> Start {
+  previous: Parts = current?.parts else []
+  is_overtaken = sequel.next is some(next) and previous < next <= line.parts
+  may_be_unit = not line.has_point and vocabulary.is_unit_expression(sequel.first_word)
+  if line.parts <= previous or is_overtaken or may_be_unit { return :unmarked }
+  if not starts_with_capital(sequel.first_word) { return :unmarked }
+
+  // In a text that's all in capitals, "AT" doesn't show where a sentence begins.
+  has_opener = is_opener(sequel.first_word) and sequel.first_word != sequel.first_word.upper_ascii()
+  if sequel.is_title or (has_opener and not line.has_point) { return :fresh }
+
+  draft = current else return if sequel.is_sentence { :fresh } else { :unmarked }
+  if vocabulary.awaits_number(draft.last_word().lower_ascii()) { return :unmarked }
+  if line.has_point and not draft.has_point { return :unmarked }
+  if is_next(previous, line.parts) {
+    return if line.has_point { :fresh } else { :unmarked }
+  }
+
+  if sequel.is_sentence and line.parts[0] == previous[0] { :unsure } else { :unmarked }
+}
+
+// What follows a number, up to the line that starts with the `next` one. It's a title if that one
+// is beneath it, as 7.1 is beneath 7 or 7.0.
+type Sequel { first_word: Text, is_sentence: Bool, is_title: Bool, next: Parts? }
 
 fn sequel_of(line: Numbered, later: [Str]) -> Sequel {
   section = if line.parts is [_, .., 0] {
@@ -123,25 +157,32 @@ fn sequel_of(line: Numbered, later: [Str]) -> Sequel {
     line.parts[..]
   }
 
-  var words = copy line.words, is_title = false
+  var words = copy line.words, next: Parts? = none
   for text in later {
-    if numbered(text) is some(next) and (line.may_be_item or not next.may_be_item) {
-      is_title = is_beneath(next.parts, section) and not ends_sentence(line.words.last() else "")
+    if numbered(text) is some(other) and (line.may_be_item or not other.may_be_item) {
+      next = other.parts
       break
     }
 
     words.extend(unicode.words(text))
   }
 
-  Sequel { first_word: bare(words.first() else ""), is_sentence: begins_sentence(words), is_title }
+  is_above_next = next is some(parts) and is_beneath(parts, section)
+  Sequel {
+    first_word: bare(words.first() else ""),
+    is_sentence: begins_sentence(words),
+    is_title: is_above_next and not ends_sentence(line.words.last() else ""),
+    next,
+  }
+}
+
+fn is_opener(word: Str) -> Bool {
+  word != "A" and starts_with_capital(word) and vocabulary.is_opener(word.lower_ascii())
 }
 
 // As "The valve" and "EGT limits shall" do, but not "KCAS, and shall" or "A at takeoff".
 fn begins_sentence(words: [Str]) -> Bool {
-  first = words.first() else return false
-  if first != "A" and starts_with_capital(first) and vocabulary.is_opener(first.lower_ascii()) {
-    return true
-  }
+  if is_opener(words.first() else return false) { return true }
 
   for word in words {
     if states_obligation(word) { return true }
@@ -164,8 +205,7 @@ fn Draft.runs_into(self, parts: Parts, sequel: Sequel, is_at_break: Bool) -> Boo
   if ends_sentence(text) or is_beneath(parts, @parts) or sequel.is_title { return false }
 
   is_in_chapter = parts[0] == @parts[0]
-  last_word = unicode.split_suffix_where(text, c => c != ' ').1.trim_suffix(":")
-  if vocabulary.is_value_lead(last_word) { return not (is_in_chapter and sequel.is_sentence) }
+  if vocabulary.is_value_lead(@last_word()) { return not (is_in_chapter and sequel.is_sentence) }
   if sequel.is_sentence { return false }
 
   if text.ends_with(":") {
@@ -222,8 +262,12 @@ fn is_beneath(parts: [Int], above: [Int]) -> Bool {
   parts.size > above.size and parts[..above.size] == above
 }
 
+fn Draft.last_word(self) -> Str {
+  unicode.split_suffix_where(@paragraph.text, c => c != ' ').1.trim_suffix(":")
+}
+
 fn Draft.may_end_before(self, next: Parts) -> Bool {
-  ends_clause(@paragraph.text) or @is_heading_of(next)
+  ends_clause(@paragraph.text) or ends_sentence(@paragraph.text) or @is_heading_of(next)
 }
 
 // When in doubt, a paragraph is a requirement, so that a change to it is reported.

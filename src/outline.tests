@@ -304,6 +304,7 @@ test "a number in a name, or at the end of a sentence, doesn't begin a paragraph
     ("The limits in Table\n", "4.5 Speeds shall apply."),
     ("It shall select power level\n", "12. The valve shall close."),
     ("It shall meet section\n", "4.2. The valve shall close."),
+    ("IT SHALL USE GAIN\n", "12 AT TAKEOFF."),
     ("A further\n", "4.5 Seconds shall be allowed."),
   )
 

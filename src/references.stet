@@ -38,15 +38,10 @@ fn cue_before(wording: [Token], at: Int) -> Cue? {
     "see" => dots >= 1
     "in" | "per" | "with" | "under" | "(" => dots >= 2  // No quantity has two points.
     "of" => dots >= 2 or (dots == 1 and previous == "requirements" and ends_phrase(wording, at + 1))
-    else => is_part_name(cue) and previous is not "a" | "any" | "each" | "every"
+    else => vocabulary.is_part_name(cue) and previous is not "a" | "any" | "each" | "every"
   }
 
   if is_cue { Cue { at: cue_at, is_bare: cue is "of" | "(" } } else { none }
-}
-
-fn is_part_name(word: Str) -> Bool {
-  word.trim_suffix("s") is "section" | "subsection" | "paragraph" | "para" | "clause"
-    | "requirement" | "§"
 }
 
 // The positions of the numbers in a list such as "3.1, 3.2 and 4.1", which begins at `first`.
@@ -74,7 +69,8 @@ fn follows_other_source(wording: [Token], cue: Cue) -> Bool {
     if wording[at].text == "." or not is_in_capitals(wording[at]) { break }
 
     // Whatever the FADEC is, "FADEC section 3" is its document's.
-    is_owner = is_part_name(word_at(wording, cue.at)) and wording[cue.at - 1].kind is not :symbol
+    is_owner =
+      vocabulary.is_part_name(word_at(wording, cue.at)) and wording[cue.at - 1].kind is not :symbol
     if is_acronym(wording[at]) and (is_owner or is_unexplained(wording, at)) { return true }
   }
 

@@ -59,6 +59,8 @@ const documents = set_of("""
   appendix icd srs sdd sow cfr rtca arinc arp mil std
   """)
 
+const part_names = set_of("section subsection paragraph para clause requirement §")
+
 const numbered_things = set_of("""
   version revision rev release issue edition build baseline number software firmware loader
   bootloader library protocol table figure fig equation drawing part item step note reference ref
@@ -89,6 +91,7 @@ pub fn is_symbol_in_capitals(word: Str) -> Bool { symbols_in_capitals.has(word) 
 pub fn is_everyday_unit(lower: Str) -> Bool { everyday_units.has(lower.trim_suffix("s")) }
 
 pub fn is_document(lower: Str) -> Bool { has_noun(documents, lower) }
+pub fn is_part_name(lower: Str) -> Bool { has_noun(part_names, lower) }
 pub fn has_own_numbers(lower: Str) -> Bool { has_noun(numbered_things, lower) }
 pub fn is_circumstance(lower: Str) -> Bool { has_noun(circumstances, lower) }
 pub fn is_engine_term(word: Str) -> Bool { engine_terms.has(word) }
@@ -96,6 +99,15 @@ pub fn is_control_verb(lower: Str) -> Bool { control_verbs.has(lower) }
 
 fn has_noun(nouns: Set<Text>, lower: Str) -> Bool {
   nouns.has(lower) or nouns.has(lower.trim_suffix("s"))
+}
+
+// Whether a number may well come next in the sentence, as after "within", "the" or "Table".
+pub fn awaits_number(lower: Str) -> Bool {
+  is_value_lead(lower)
+    or is_opener(lower)
+    or is_part_name(lower)
+    or has_own_numbers(lower)
+    or is_document(lower)
 }
 
 pub fn is_ordinal(word: Str) -> Bool {
