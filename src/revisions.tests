@@ -151,3 +151,8 @@ test "a title isn't lost in the line before it" with scenarios {
   first = "Engine control\n{title} Oil (psi)\n\n{number} It shall be 25."
   expect_changes(first, first.replace("psi", "kPa"), ["content"])
 }
+
+test "a known unit after a limit that looks like a subparagraph is still a limit" with scenarios {
+  first = "4 It shall not exceed:\n4.5 {each("Seconds.", "A at takeoff.")}\n5 It shall log."
+  expect_changes(first, first.replace("4.5", "4.8"), ["content", "unchanged"])
+}
