@@ -313,3 +313,33 @@ test "a number in a name, or at the end of a sentence, doesn't begin a paragraph
 
 // The real 4.2 is still to come.
 expect read("4.1. It shall use gain\n4.2. The valve shall close.\n4.2. It shall stop.").size == 2
+
+test "a value that's numbered beneath its own sentence stays in it, or is refused at its line" {
+  for (lead, rest) in settings {
+    for value in ["4.2", "4.5", "4.75"] {
+      for unit in known_units + unknown_units {
+        for gap in ["\n", "\n\n"] {
+          document = "4 {lead}{gap}{value} {unit}{rest}\n5 It shall log."
+          found = summary(document) catch e {
+            expect unknown_units.has(unit) and document.lines()[e.line - 1].starts_with(value)
+            continue
+          }
+
+          expect found == ["4|{lead} {value} {unit}{rest}", "5|It shall log."]
+        }
+      }
+    }
+  }
+}
+
+test "a list's items may begin with a word that's also a unit" {
+  document = each(
+    "4 It shall consist of:\n4.1 A pump;\n4.2 A valve.",
+    "4 It shall consist of:\n4.10 A pump;\n4.20 A valve.",
+    "4 It shall keep counts of:\n4.1 Hours;\n4.2 Cycles.",
+    "4 It shall keep counts of:\n4.2 Cycle starts;\n4.3 Cycle stops.",
+    "4 It shall be as shown below:\n4.2 A fault shall be logged.\n4.3 Stop.",
+  )
+
+  expect read(document).size == 3
+}
