@@ -32,13 +32,14 @@
   after a "3.1.". Another sentence that skips a number in its chapter is refused as `mid_sentence`.
   After a word that awaits a number, such as "section" or "Table", the last two just continue.
 - Such a line is in the middle of a sentence if the text before it doesn't end in a full stop, it
-  isn't numbered beneath that text, and it isn't a title with paragraphs under it. But it's let
-  through:
+  doesn't begin a list beneath that text, as 4.1 does under 4 or a 4.5 that 4.6 follows, and it
+  isn't a title with paragraphs under it. But it's let through:
   - after a word such as "within" or "exceed", if it's in the same chapter and begins a sentence, as
     "The valve" and "EGT shall" do;
-  - after any other word, if it begins a sentence or its number fits. After a colon, only the next
-    number of the same depth fits. After a blank line or a semicolon, the next or any in the chapter
-    does. Straight after an unfinished "shall" or "must", none does.
+  - after any other word, if it begins a sentence, is numbered beneath that text, or its number
+    fits. After a colon, only the next number of the same depth fits. After a blank line or a
+    semicolon, the next or any in the chapter does. Straight after an unfinished "shall" or "must",
+    none does.
 - A unit's name with a capital, such as "Volts", can begin a title or a "shall" sentence.
 - An indented whole number, such as "  2.", is an item of a list. It can only begin a paragraph if
   it's a title whose next numbered line is beneath it, and doesn't follow the item before it.

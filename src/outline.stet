@@ -202,11 +202,11 @@ fn Sequel.is_quantity(self, is_mid_sentence: Bool) -> Bool {
 // paragraph. This needs no list of units, and so covers those that aren't in it.
 fn Draft.runs_into(self, parts: Parts, sequel: Sequel, is_at_break: Bool) -> Bool {
   text = @paragraph.text
-  if ends_sentence(text) or is_beneath(parts, @parts) or sequel.is_title { return false }
+  if ends_sentence(text) or sequel.is_title or @begins_list(parts, sequel) { return false }
 
   is_in_chapter = parts[0] == @parts[0]
   if vocabulary.is_value_lead(@last_word()) { return not (is_in_chapter and sequel.is_sentence) }
-  if sequel.is_sentence { return false }
+  if sequel.is_sentence or is_beneath(parts, @parts) { return false }
 
   if text.ends_with(":") {
     not (is_next(@parts, parts) and parts.size == @parts.size)
@@ -215,6 +215,12 @@ fn Draft.runs_into(self, parts: Parts, sequel: Sequel, is_at_break: Bool) -> Boo
   } else {
     states_obligation(text)
   }
+}
+
+// Beneath 4, that's 4.1, or a 4.5 that another such as 4.6 follows. A lone 4.5 may be a value.
+fn Draft.begins_list(self, parts: Parts, sequel: Sequel) -> Bool {
+  has_sibling = sequel.next is some(next) and next > parts and is_beneath(next, @parts)
+  is_beneath(parts, @parts) and (is_next(@parts, parts) or has_sibling)
 }
 
 // A wrapped line may begin with a quantity, and taking that for a paragraph's number would hide a
