@@ -156,3 +156,20 @@ test "a known unit after a limit that looks like a subparagraph is still a limit
   first = "4 It shall not exceed:\n4.5 {each("Seconds.", "A at takeoff.")}\n5 It shall log."
   expect_changes(first, first.replace("4.5", "4.8"), ["content", "unchanged"])
 }
+
+test "a power, a degree or a unit of time in a title reaches what's under it" with scenarios {
+  (was, now) = each(
+    ("Rate (m/s)", "Rate (m/s²)"),
+    ("EGT (ºC)", "EGT (ºF)"),
+    ("Hours to overhaul", "Cycles to overhaul"),
+    ("Load (kVA)", "Load (MVA)"),
+  )
+
+  expect_changes("1 {was}\n1.1 It shall be 25.", "1 {now}\n1.1 It shall be 25.", ["content"])
+}
+
+test "an exponent or a sign in a paragraph reaches what's under it" with scenarios {
+  first = "1 These apply to 10⁻⁹ per hour, at ±5 V.\n1.1 It shall trip."
+  (was, now) = each(("⁹", "⁷"), ("±", ""))
+  expect_changes(first, first.replace(was, now), ["content", "content"])
+}
