@@ -1,4 +1,5 @@
 import random
+import unicode
 import ./outline { Paragraph }
 import ./samples { edition_of }
 
@@ -389,4 +390,46 @@ test "renumbering alone keeps every paragraph of an outline, even among twins" (
   in_place = List.filled_by(lines.size, at => Fate.kept(at))
   expect compare(before, after, matching.propose(before, after)).fates == in_place
   expect compare(after, before, matching.propose(after, before)).fates == in_place
+}
+
+test "a numeral in a title counts, whatever its script, size or height" {
+  for code in 0x80..0x2200 {
+    numeral = Char.of(u32(code)) else panic("these are below the surrogates")
+    if unicode.category(numeral).label.starts_with("N") {
+      expect not is_kept_under("Stage {numeral}", "Stage")
+    }
+  }
+}
+
+// Each of these has to differ from each other, in each of these settings.
+fn expect_all_differ(spellings: [Str], settings: [Str]) {
+  for setting in settings {
+    for was in spellings {
+      for now in spellings {
+        expect is_kept_under(setting.replace("_", was), setting.replace("_", now)) == (was == now)
+      }
+    }
+  }
+}
+
+test "every part of a number above a requirement counts" {
+  expect_all_differ(
+    ["5", "-5", "− 6", "6", "±5", "+ 5", "< 5", "> 5", "≠ 5", ".5", "-.5", "5²", "5⁻²", "5½", "5¼"],
+    ["These apply at _ V.", "These apply (_ V)."],
+  )
+}
+
+test "every part of a unit above a requirement counts" {
+  expect_all_differ(
+    [
+      "m", "m²", "m³", "m/s", "m/s²", "ºC", "ºF", "kVA", "MVA", "msec", "usec", "kbit", "Mbit",
+      "kg/rod", "kg/pole", "in", "mil", "weeks", "months",
+    ],
+    ["Limits (_)", "These apply above 5 _."],
+  )
+
+  expect_all_differ(
+    ["hours", "cycles", "seconds", "minutes", "bytes"],
+    ["_ to overhaul", "Life: _ since new", "All limits are _."],
+  )
 }
