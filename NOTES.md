@@ -51,10 +51,12 @@
   count as changed if it's changed, added or deleted, or if they move to another lead-in. So does a
   paragraph that moves under a lead-in that counts as changed, wherever it was before.
 - A paragraph numbered 3.0 is above 3.1 in the outline, but is neither a heading nor a lead-in.
-- Above a requirement, ordinals and Roman numerals count as numbers, and words such as "nonvolatile"
-  and "unpowered" as negations. So does a negation that moves to another word. A unit that's also an
-  everyday word, or is put in capitals like "MS", counts after "in" or an opening bracket, or at the
-  end after a comma. In anything but a heading, so does any word that follows a figure.
+- Above a requirement, ordinals, Roman numerals, raised digits, fractions and a number's sign, such
+  as ± or <, count as numbers, and words such as "nonvolatile" and "unpowered" as negations. So does
+  a negation that moves to another word. A unit that's also an everyday word counts in the plural,
+  as "hours". Such a unit, or one that's put in capitals like "MS", also counts after "in" or an
+  opening bracket, or at the end after a comma. So does any word after a unit and a slash, and in
+  anything but a heading, any word that follows a figure.
 - If a title's words turn up at another number with other paragraphs under them and none of its own,
   it was rewritten and not moved. So two titles that exchange their facts cause doubt.
 - Case, punctuation and a word that's hyphenated at the end of a line are content.

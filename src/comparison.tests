@@ -430,6 +430,6 @@ test "every part of a unit above a requirement counts" {
 
   expect_all_differ(
     ["hours", "cycles", "seconds", "minutes", "bytes"],
-    ["_ to overhaul", "Life: _ since new", "All limits are _."],
+    ["Total _ to overhaul", "Life: _ since new", "All limits are _."],
   )
 }

@@ -1,5 +1,6 @@
 // The numbers, units and negations of a title or a paragraph, which bear on all that's under it. A
 // title gives few clues to what a word is, so this casts a wider net than the tokens' kinds do.
+import unicode
 import ./edition { Entry }
 import ./tokens { Token }
 import ./vocabulary
@@ -64,6 +65,7 @@ pub fn of(entry: Entry) -> Facts {
       is_name = vocabulary.is_unit(token.text) and not vocabulary.is_unit_symbol(token.text)
       facts.tokens.push(Token { kind: :unit, text: if is_name { lower } else { token.text } })
     } else if token.kind is not :word | :symbol
+        or is_sign(entry.wording, at)
         or vocabulary.is_ordinal(token.text)
         or vocabulary.has_negating_prefix(lower) {
       facts.tokens.push(Token { kind: token.kind, text: lower })
@@ -123,16 +125,45 @@ fn is_unit(entry: Entry, at: Int) -> Bool {
   if token.kind is not :word | :symbol { return token.kind is :unit }
 
   is_known = vocabulary.is_unit(token.text)
+  lower = token.text.lower_ascii()
   is_everyday = token.text is "g" | "h" | "m" | "s"
-    or (vocabulary.is_everyday_unit(token.text.lower_ascii()) and token.text != "RPM")
+    or (vocabulary.is_everyday_unit(lower) and not lower.ends_with("s") and token.text != "RPM")
   if is_known and not is_everyday { return true }
+  if is_inch(entry.wording, at) or divides_unit(entry.wording, at) { return true }
   if not entry.paragraph.is_heading and follows_quantity(entry.wording, at) { return true }
   if not is_known and not vocabulary.is_symbol_in_capitals(token.text) { return false }
 
-  // "Start cycle", "HP spool" and "e.g." have no unit, but "Life (cycles)" and "Delay, MS" do.
+  // "Start cycle", "HP spool" and "e.g." have no unit, but "Life (cycle)" and "Delay, MS" do.
   previous = entry.wording.get(at - 1) else return false
   is_last = entry.wording[at + 1..].all(later => later.kind is :symbol)
   previous.text is "(" | "[" | "/" | "in" or (previous.text is "," | ":" | "-" and is_last)
+}
+
+// As in "Gap (in)" and "above 5 in.", but not "5 in flight".
+fn is_inch(wording: [Token], at: Int) -> Bool {
+  previous = wording.get(at - 1) else return false
+  wording[at].text == "in"
+    and (previous.kind is :number or previous.text is "(" | "[")
+    and wording.get(at + 1)?.kind is none | some(:symbol)
+}
+
+// Whatever follows "kg/" is a unit too.
+fn divides_unit(wording: [Token], at: Int) -> Bool {
+  dividend = wording.get(at - 2) else return false
+  wording[at].kind is :word and wording[at - 1].text == "/" and vocabulary.is_unit(dividend.text)
+}
+
+// As in "±5", "10⁻⁹", "N1 ≠ N2" and "at - 40", but not "DO-160".
+fn is_sign(wording: [Token], at: Int) -> Bool {
+  token = wording[at]
+  if token.text == "≠" { return true }
+  if token.kind is not :symbol or wording.get(at + 1)?.kind is not some(:number) { return false }
+  if token.text != "-" {
+    return token.text.chars.all(c => unicode.category(c) is :math_symbol)
+  }
+
+  previous = wording.get(at - 1) else return true
+  previous.kind is :symbol or vocabulary.awaits_number(previous.text.lower_ascii())
 }
 
 // No list of units is complete, so any word after a figure counts, except after a name such as N1.

@@ -47,6 +47,7 @@ table plain_form(c: Char) -> Str? {
   '“' or '”' => "\""
   '\u{2010}' or '\u{2011}' or '\u{2013}' or '\u{2212}' => "-"
   '\u{b5}'   => "\u{3bc}"  // the micro sign, and mu
+  'º' or '˚' => "°"        // both are typed for a degree
   '\u{fb00}' => "ff"
   '\u{fb01}' => "fi"
   '\u{fb02}' => "fl"
@@ -87,10 +88,15 @@ fn is_letter_at(chars: [Char], at: Int) -> Bool {
 
 fn kind_of(spelling: Str, earlier: [Token]) -> Kind {
   lower = spelling.lower_ascii()
-  if spelling.bytes.any(b => b.is_digit()) or vocabulary.is_number(lower) { return :number }
+  if spelling.chars.any(c => is_numeral(c)) or vocabulary.is_number(lower) { return :number }
   if vocabulary.is_negation(lower) { return :negation }
   if expects_unit(earlier) and vocabulary.is_unit(spelling) { return :unit }
   if spelling.chars.all(c => not unicode.is_letter(c)) { :symbol } else { :word }
+}
+
+// Such as 5, ², ₁, ½ and Ⅳ.
+fn is_numeral(c: Char) -> Bool {
+  unicode.category(c) is :decimal_number | :letter_number | :other_number
 }
 
 // Many units are ordinary words too, so they only count in a place such as "5 kg/s" or "in feet".

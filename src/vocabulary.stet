@@ -36,7 +36,7 @@ const unit_symbols = set_of("""
   % ° ℃ ℉ ns μs us ms s sec min h hr Hz kHz MHz GHz rpm RPM mm cm m km ft nm NM kt kts mph mg g kg lb
   lbs lbm lbf pph N kN Nm Pa hPa kPa MPa mbar bar psi psia psig psid inHg C F K R degC degF deg
   rad mV V kV VDC VAC Vdc Vac μA mA A mW W kW MW hp shp J kJ Ω kΩ MΩ dB ml mL L gal gpm ppm kB KB
-  MB GB kbps Mbps FH
+  MB GB kbps Mbps FH msec usec μsec μm mil yd qt μV VA kVA MVA Wh kWh Ah mAh mΩ μF kbit Mbit
   """)
 
 const symbols_in_capitals = Set.of(unit_symbols.map(symbol => symbol.upper_ascii()))
@@ -47,10 +47,12 @@ const unit_names = set_of("""
   millimetre meter metre kilometer kilometre inch inches foot feet mile knot gram kilogram pound
   newton pascal degree celsius fahrenheit kelvin radian millivolt volt milliamp amp ampere watt
   kilowatt joule ohm liter litre gallon bit byte psi psia psig psid torr atm kcas keas kias ktas
+  week month
   """)
 
 // These units are everyday words too, as in "A fault" and "Cycle counts".
-const everyday_units = set_of("a rpm percent second minute hour day year cycle meter bit byte")
+const everyday_units =
+  set_of("a rpm percent second minute hour day week month year cycle meter bit byte")
 
 // The rest tell whose paragraph a number is. All but the engine's acronyms are in lower case, and
 // the nouns may end in an s.
