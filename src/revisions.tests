@@ -173,3 +173,16 @@ test "an exponent or a sign in a paragraph reaches what's under it" with scenari
   (was, now) = each(("⁹", "⁷"), ("±", ""))
   expect_changes(first, first.replace(was, now), ["content", "content"])
 }
+
+test "a quantity that changes just as a paragraph's number did is content" with scenarios {
+  sentence = each(
+    "As in sections 3.1 and 3.2, 3 attempts shall be made.",
+    "The bus shall see 3.2 kVAr at most.",
+    "In the turbine section 3 probes shall be fitted.",
+  )
+
+  first = "3 Starting\n3.1 It shall crank.\n3.2 It shall fire.\n3.3 {sentence}"
+  expect_changes(first, first.replace("3.", "4.").replace("3 ", "4 "), [
+    "layout", "layout", "content",
+  ])
+}
