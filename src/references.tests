@@ -43,3 +43,30 @@ test "quantities and other documents' sections aren't references" {
 
   expect cited(text) == []
 }
+
+test "a quantity is never a reference, whether or not its unit is known" {
+  for unit in ["V", "kVAr", "attempts", "MMO"] {
+    for value in ["3", "3.5"] {
+      for verb in [
+        "shall see", "must see", "will see", "shall not see", "shall never see", "can see",
+      ] {
+        expect cited("The input {verb} {value} {unit}.") == []
+      }
+
+      for part in ["fan", "compressor", "combustor", "turbine", "hot", "exhaust"] {
+        expect cited("In the {part} section {value} {unit} shall be allowed.") == []
+      }
+
+      for list in ["sections 2 and 4", "paragraphs 2.1 or 4.1", "clauses 2.1.1 to 4.1.1"] {
+        expect cited("As in {list}, {value} {unit} shall be allowed.") == cited("As in {list}.")
+      }
+    }
+
+    expect cited("Meet sections 2.1, 2.2 and 3 {unit} more.") == ["2.1", "2.2"]
+  }
+}
+
+expect cited("Sections 2, 3 and 4 apply, and paragraphs 2.1 to 2.3, 3.1 and 4.1.1 apply.")
+  == ["2", "3", "4", "2.1", "2.3", "3.1", "4.1.1"]
+
+expect cited("The pilot shall see 3.2.1, and the turbine section 3.2.2.") == ["3.2.1", "3.2.2"]
