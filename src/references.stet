@@ -35,7 +35,8 @@ fn cue_before(wording: [Token], at: Int) -> Cue? {
   previous = word_at(wording, cue_at - 1)
   dots = wording[at].text.count(".")
   is_cue = match cue {
-    "see" => dots >= 1
+    "see" => dots >= 2 or (dots == 1 and not vocabulary.is_auxiliary(previous))
+    "section" if vocabulary.is_engine_section(previous) => dots >= 2
     "in" | "per" | "with" | "under" | "(" => dots >= 2  // No quantity has two points.
     "of" => dots >= 2 or (dots == 1 and previous == "requirements" and ends_phrase(wording, at + 1))
     else => vocabulary.is_part_name(cue) and previous is not "a" | "any" | "each" | "every"
@@ -50,7 +51,9 @@ fn cited_list(wording: [Token], first: Int) -> List<Int> {
   var found = List<Int>(), at = first
   while wording.get(at)?.kind is some(:number)
       and wording.get(at + 1)?.kind is not some(:unit)
-      and (at == first or is_plural or wording[at].text.count(".") >= 2) {
+      and (at == first
+        or wording[at].text.count(".") >= 2
+        or (is_plural and not may_begin_clause(wording, first, at))) {
     found.push(at)
     at += 1
     if not is_connector(word_at(wording, at)) { break }
@@ -58,6 +61,14 @@ fn cited_list(wording: [Token], first: Int) -> List<Int> {
   }
 
   found
+}
+
+// As the 3 does in "sections 2 and 4, 3 attempts" and in "sections 2.1 and 3 attempts".
+fn may_begin_clause(wording: [Token], first: Int, at: Int) -> Bool {
+  is_odd_one = wording[first].text.has('.') and not wording[at].text.has('.')
+  (wording[at - 1].text == "," or is_odd_one)
+    and not ends_phrase(wording, at + 1)
+    and not is_connector(word_at(wording, at + 1))
 }
 
 fn is_connector(word: Str) -> Bool { word is "," | "-" | "and" | "or" | "to" | "through" }

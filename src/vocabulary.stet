@@ -73,6 +73,10 @@ const engine_terms = set_of("""
   VSV VBV IGV HP IP LP HPC HPT LPC LPT BIT NVM
   """)
 
+// An engine has sections too, and after these verbs, "see" means "be exposed to".
+const engine_sections = set_of("inlet fan compressor combustor turbine exhaust core hot cold")
+const auxiliaries = set_of("shall must should will may can cannot not never")
+
 const control_verbs = set_of("""
   limit control regulate govern hold schedule command drive open close reduce increase measure sense
   sample filter monitor compute calculate estimate record log display transmit
@@ -97,6 +101,8 @@ pub fn is_part_name(lower: Str) -> Bool { has_noun(part_names, lower) }
 pub fn has_own_numbers(lower: Str) -> Bool { has_noun(numbered_things, lower) }
 pub fn is_circumstance(lower: Str) -> Bool { has_noun(circumstances, lower) }
 pub fn is_engine_term(word: Str) -> Bool { engine_terms.has(word) }
+pub fn is_engine_section(lower: Str) -> Bool { engine_sections.has(lower) }
+pub fn is_auxiliary(lower: Str) -> Bool { auxiliaries.has(lower) }
 pub fn is_control_verb(lower: Str) -> Bool { control_verbs.has(lower) }
 
 fn has_noun(nouns: Set<Text>, lower: Str) -> Bool {
