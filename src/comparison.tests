@@ -433,3 +433,9 @@ test "every part of a unit above a requirement counts" {
     ["Total _ to overhaul", "Life: _ since new", "All limits are _."],
   )
 }
+
+test "a title that loses its negation counts, even if a new chapter takes its old words" {
+  before = ["1 Starting (not in flight)", "1.1 Crank."]
+  after = ["1 Starting", "1.1 Crank.", "2 Starting (not in flight)", "2.1 Heat the probe."]
+  expect changed_texts(before, after) == ["1.1 Crank."]
+}
