@@ -439,3 +439,32 @@ test "a title that loses its negation counts, even if a new chapter takes its ol
   after = ["1 Starting", "1.1 Crank.", "2 Starting (not in flight)", "2.1 Heat the probe."]
   expect changed_texts(before, after) == ["1.1 Crank."]
 }
+
+test "new chapters that take the titles' old words hide no change in them, and make none" (
+  sections: Sections,
+  is_renumbered: Bool,
+) {
+  (before, paths) = nested(sections, 1, it => "Fuel _{it.fact.text}")
+  first_number = if is_renumbered { 21 } else { 1 }
+  (revised, _) = nested(sections, first_number, it => "Fuel _{(it.new_fact else it.fact).text}")
+  was = edition_of([with_names(before)])
+  var after = with_names(revised)
+  for index in 0..sections.size {
+    after.add("{50 + index} {was.entries[2 * index].paragraph.text}\n{50 + index}.1 Log.\n")
+  }
+
+  now = edition_of([after])
+  found = compare(was, now, matching.propose(was, now))
+  for index, path in paths {
+    is_changed =
+      path.any(above => sections[above].new_fact is some(it) and it != sections[above].fact)
+    expect found.under_changed_facts.has(2 * index + 1) == is_changed
+  }
+}
+
+// Puts a name of its own in place of each line's _.
+fn with_names(document: Str) -> Text {
+  var named = ""
+  for at, line in document.lines() { named.add("{line.replace("_", "q".repeat(at + 1))}\n") }
+  named
+}
