@@ -58,7 +58,8 @@
   opening bracket, or at the end after a comma. So does any word after a unit and a slash, and in
   anything but a heading, any word that follows a figure.
 - If a title's words turn up at another number with other paragraphs under them and none of its own,
-  it was rewritten and not moved. So two titles that exchange their facts cause doubt.
+  it was rewritten and not moved. So two titles that exchange their facts cause doubt. It was
+  rewritten too if it keeps none of its paragraphs, and one of them is now under a new title.
 - Case, punctuation and a word that's hyphenated at the end of a line are content.
 - A document that has the same words in the same order is matched in that order. In any other,
   matching paragraphs that have the same words is a guess from what's around them. A wrong one can

@@ -225,6 +225,7 @@ fn partners_of(
 
 // If "N1 limits" and "N2 limits" exchange their words, both editions have both titles. But each has
 // gone to another number and taken none of its paragraphs along, so it was rewritten and not moved.
+// So was one that has left its paragraphs to a new title, and kept none.
 fn replaced_titles(before: Edition, after: Edition, partners: Partners) -> Set<Size> {
   paired = Set.of(partners.filter_map(partner => partner))
   var filled = Set<Size>()  // the new titles that have more than new requirements under them
@@ -234,12 +235,14 @@ fn replaced_titles(before: Edition, after: Edition, partners: Partners) -> Set<S
     }
   }
 
+  succeeded = succeeded_titles(before, after, partners, paired)
   var titles = titles_of(before), followed = Set<Size>(), replaced = Set<Size>()
   for old_at, was in reverse before.entries {
     at = partners[old_at] else continue
     now = after.entries[at]
-    is_left_behind = titles.has(old_at) and filled.has(at) and not followed.has(old_at)
-    if is_left_behind and was.paragraph.number != now.paragraph.number {
+    is_exchanged =
+      titles.has(old_at) and filled.has(at) and was.paragraph.number != now.paragraph.number
+    if not followed.has(old_at) and (is_exchanged or succeeded.has(old_at)) {
       replaced.add(old_at)
     } else if was.parent is some(parent) and partners[parent] == now.parent {
       followed.add(parent)
@@ -247,6 +250,27 @@ fn replaced_titles(before: Edition, after: Edition, partners: Partners) -> Set<S
   }
 
   replaced
+}
+
+// The old titles that have lost a paragraph to a title that's new.
+fn succeeded_titles(
+  before: Edition,
+  after: Edition,
+  partners: Partners,
+  paired: Set<Size>,
+) -> Set<Size> {
+  var succeeded = Set<Size>()
+  for old_at, partner in partners {
+    at = partner else continue
+    if paired.has(after.entries[at].parent else continue) { continue }
+
+    above = after.above(at)
+    for title in before.above(old_at) {
+      if partners[title] is some(now) and not above.has(now) { succeeded.add(title) }
+    }
+  }
+
+  succeeded
 }
 
 // The facts of the titles that only one edition has, by position.
