@@ -468,3 +468,19 @@ fn with_names(document: Str) -> Text {
   for at, line in document.lines() { named.add("{line.replace("_", "q".repeat(at + 1))}\n") }
   named
 }
+
+test "a section's old limits may become another's, and its requirements have still changed" {
+  document = """
+    1 Channel A
+    1.1 N1 shall trip at 110 %.
+    1.2 N2 shall trip at 108 %.
+    2 Channel B
+    2.1 N1 shall trip at 105 %.
+    2.2 N2 shall trip at 103 %.
+    """
+
+  revised =
+    document.replace("105", "100").replace("103", "98").replace("110", "105").replace("108", "103")
+  expect fates([document], [revised])
+    == [:kept(0), :changed(1), :changed(2), :kept(3), :changed(4), :changed(5)]
+}
