@@ -484,3 +484,22 @@ test "a section's old limits may become another's, and its requirements have sti
   expect fates([document], [revised])
     == [:kept(0), :changed(1), :changed(2), :kept(3), :changed(4), :changed(5)]
 }
+
+test "when only limits change, just the requirements whose limit has changed do" (
+  limits: [[(Few, Few); 3]; 3],
+) {
+  var before = "", after = "", is_kept = List<Bool>()
+  for chapter, section in limits {
+    title = "{chapter + 1} Channel {"x".repeat(chapter + 1)}\n"
+    before.add(title)
+    after.add(title)
+    is_kept.push(true)
+    for stage, (was, now) in section {
+      before.add("{chapter + 1}.{stage + 1} Stage {stage} shall trip in {was} ms.\n")
+      after.add("{chapter + 1}.{stage + 1} Stage {stage} shall trip in {now} ms.\n")
+      is_kept.push(was == now)
+    }
+  }
+
+  expect fates([before], [after]).map(fate => fate is :kept(_)) == is_kept
+}
