@@ -64,6 +64,8 @@
 - A document that has the same words in the same order is matched in that order. In any other,
   matching paragraphs that have the same words is a guess from what's around them. A wrong one can
   make a paragraph that cites or completes one of them count as changed, until a lead corrects it.
+- If a section loses some requirements and gains as many that differ only in their numbers, units or
+  negations, they've changed and not moved, even if their old words turn up in another section.
 - Two requirements that are merged show as one that's changed and one that's deleted.
 - A paragraph that comes back after its deletion was committed is a new requirement.
 - A result is refused if its test already has one for a later baseline.

@@ -31,9 +31,17 @@ pub fn find_origins(before: Edition, after: Edition) -> Origins {
 
   // If two sections exchange their limits, each has changed, and neither has moved. So this comes
   // before any pairing across sections.
-  pairing.pair_by(it => (it.shape else it.words, it.section), only_if_unique: true)
+  pairing.pair_groups(it => (it.shape else it.words, it.section), are_single)
 
-  pairing.pair_by(it => (it.words, it.targets, it.next), only_if_unique: true)
+  // Several of one shape are better told apart by their other terms, unless one could pass as
+  // moved.
+  movable = pairing.movable()
+  pairing.pair_groups(
+    it => (it.shape else it.words, it.section),
+    (olds, news) => olds.size == news.size and olds.any(at => movable.has(at)),
+  )
+
+  pairing.pair_groups(it => (it.words, it.targets, it.next), are_single)
   pairing.pair_by(it => (it.words, it.targets))
   pairing.pair_by(it => it.words)
   pairing.origins
@@ -42,10 +50,17 @@ pub fn find_origins(before: Edition, after: Edition) -> Origins {
 type Pairing { before: List<Marks>, after: List<Marks>, origins: Origins, is_taken: List<Bool> }
 
 // Among the paragraphs that are left, pairs those that have the same key, in order.
-fn Pairing.pair_by<K: Key + Copy + Owned>(
+fn Pairing.pair_by<K: Key + Copy + Owned>(edit self, key: fn(Marks) -> K) {
+  @pair_groups(key, (_, _) => true)
+}
+
+fn are_single(olds: [Size], news: [Size]) -> Bool { olds.size == 1 and news.size == 1 }
+
+// The same, for just those keys whose old and new positions it `accepts`.
+fn Pairing.pair_groups<K: Key + Copy + Owned>(
   edit self,
   key: fn(Marks) -> K,
-  only_if_unique: Bool = false,
+  accepts: fn([Size], [Size]) -> Bool,
 ) {
   var groups = Map<K, (List<Size>, List<Size>)>()
   for at, marks in @before {
@@ -57,12 +72,26 @@ fn Pairing.pair_by<K: Key + Copy + Owned>(
   }
 
   for _, (olds, news) in groups {
-    if only_if_unique and (olds.size > 1 or news.size > 1) { continue }
+    if not accepts(olds, news) { continue }
     for rank in 0..min(olds.size, news.size) {
       @origins[news[rank]] = olds[rank]
       @is_taken[olds[rank]] = true
     }
   }
+}
+
+// The positions of the old paragraphs whose words are those of a new one that's left.
+fn Pairing.movable(self) -> Set<Size> {
+  var left = Set<Int>(), movable = Set<Size>()
+  for at, marks in @after {
+    if @origins[at] is none { left.add(marks.words) }
+  }
+
+  for at, marks in @before {
+    if left.has(marks.words) { movable.add(at) }
+  }
+
+  movable
 }
 
 fn marks_of(edition: Edition, edit ids: Map<Text, Int>) -> List<Marks> {
