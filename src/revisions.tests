@@ -186,3 +186,14 @@ test "a quantity that changes just as a paragraph's number did is content" with 
     "layout", "layout", "content",
   ])
 }
+
+test "a reference follows a section that has no paragraph of just that number" with scenarios {
+  first = "3.0 Fuel\n3.1 It shall run.\n7.1 It shall meet section 3."
+  expect_changes(first, first.replace("3", "4"), ["layout", "layout", "layout"])
+}
+
+test "a reference follows a section whose heading is renamed" with scenarios {
+  first = "3 Fuel\n3.1 It shall run.\n7.1 It shall meet section 3."
+  second = first.replace("3", "4").replace("Fuel", "Fuel control")
+  expect_changes(first, second, ["layout", "layout"])
+}
