@@ -503,3 +503,49 @@ test "when only limits change, just the requirements whose limit has changed do"
 
   expect fates([before], [after]).map(fate => fate is :kept(_)) == is_kept
 }
+
+type TitleStyle = plain | point_zero | untitled | renamed
+
+// Its last requirement cites the chapter at `cites`, as "section 3" or as "section 3.0".
+data Chapter { style: TitleStyle, size: Few, cites: u8, has_zero: Bool, is_turned: Bool }
+type Chapters = List<Chapter> where 2 <= it.size <= 6
+
+// In the revision, a reference that `is_turned` cites the chapter after the one that it did.
+fn in_chapters(chapters: [Chapter], order: [Int], first: Int, is_revision: Bool) -> Edition {
+  var document = ""
+  for place, at in order {
+    (it, number, name) = (chapters[at], first + place, "q".repeat(at + 1))
+    document.add(match it.style {
+      :point_zero => "{number}.0 Fuel {name}\n\n"
+      :untitled => ""
+      :renamed if is_revision => "{number} Oil {name}\n\n"
+      :plain | :renamed => "{number} Fuel {name}\n\n"
+    })
+
+    for n in 1..=it.size { document.add("{number}.{n} Hold {name} {"x".repeat(n)}.\n") }
+    cited = (Int(it.cites) + Int(is_revision and it.is_turned)) % chapters.size
+    target = first + (order.find(cited) else panic("each chapter has a place"))
+    zero = if it.has_zero { ".0" } else { "" }
+    document.add("{number}.{it.size + 1} Let {name} meet section {target}{zero}.\n")
+  }
+
+  edition_of([document])
+}
+
+test "a reference to a chapter is layout just if it follows it, however it's titled" (
+  chapters: Chapters,
+  seed: u32,
+) {
+  var order = in_order(chapters.size), rng = random.new(seed)
+  before = in_chapters(chapters, order, 1, is_revision: false)
+  rng.shuffle(edit order)
+  after = in_chapters(chapters, order, 11, is_revision: true)
+  found = compare(before, after, matching.propose(before, after)).fates
+  for at, entry in before.entries {
+    paragraph = entry.paragraph
+    if paragraph.is_heading { continue }
+    chapter = paragraph.number.cut('.').0.to_int() else panic("a number begins with its chapter's")
+    is_turned = paragraph.text.starts_with("Let") and chapters[chapter - 1].is_turned
+    expect (found[at] is :kept(_)) == not is_turned
+  }
+}
