@@ -4,6 +4,7 @@ part guarantees
 
 import ./edition { Edition, is_only_match, is_unchanged, Origins }
 import ./matching
+import ./sections
 import ./spread { Hierarchy }
 import ./titles
 import ./tokens { Token }
@@ -47,6 +48,21 @@ pub spec fn is_renumbered(
     and is_only_match(origins, old_at, at)
 }
 
+// Whether a number that's no requirement's has gone along with a paragraph of its section.
+spec fn is_renumbered_section(
+  before: Edition,
+  was: Text,
+  after: Edition,
+  now: Text,
+  origins: Origins,
+) -> Bool {
+  not before.has_requirement(was) and any from: Text, to: Text {
+    is_renumbered(before, from, after, to, origins)
+      and sections.around(from).has(was)
+      and sections.around(to).has(now)
+  }
+}
+
 // Renumbering alone can take a paragraph out from under its lead-in, or put it there, so that only
 // counts if the lead-in has changed too.
 spec fn keeps_lead_in(
@@ -71,7 +87,11 @@ pub fn compare(before: Edition, after: Edition, origins: Origins) -> Comparison 
   claim result.fates.size == before.entries.size
   claim every old_at, fate in result.fates { fits_matches(fate, old_at, origins) }
   claim every was: Text, now: Text {
-    (result.renumbering.get(was) == now) == is_renumbered(before, was, after, now, origins)
+    if is_renumbered(before, was, after, now, origins) {
+      result.renumbering.get(was) == now
+    } else {
+      result.renumbering.get(was) != now or is_renumbered_section(before, was, after, now, origins)
+    }
   }
 
   // A paragraph that has one match is kept just if it says the same, no fact above it has changed,
@@ -101,7 +121,7 @@ pub fn compare(before: Edition, after: Edition, origins: Origins) -> Comparison 
   }
 
   successors = successors_in(origins, before.entries.size)
-  renumbering = renumbering_of(before, after, origins, successors)
+  renumbering = sections.added_to(renumbering_of(before, after, origins, successors), before)
   under_changed_facts = titles.under_changed_facts(before, after, origins, renumbering)
   own_fates = List.filled_by(before.entries.size, old_at => {
     fate = fate_of(before.entries[old_at].wording, successors[old_at], after, renumbering)

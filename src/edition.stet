@@ -58,6 +58,10 @@ pub fn Edition.new(paragraphs: [Paragraph]) -> Edition {
   Edition { entries, positions }
 }
 
+pub fn Edition.has_requirement(self, number: Str) -> Bool {
+  @positions.get(number) is some(at) and not @entries[at].paragraph.is_heading
+}
+
 pub spec fn Edition.parent(self, at: Int) -> Size? { @entries.get(at)?.parent else none }
 pub spec fn Edition.lead_in(self, at: Int) -> Size? { @entries.get(at)?.lead_in else none }
 

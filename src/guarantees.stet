@@ -71,7 +71,7 @@ proof fn keeps_titles(
 ) {
   require is_renumbered_throughout(before, after, origins, at)
   require every was: Text, now: Text {
-    (renumbering.get(was) == now) == is_renumbered(before, was, after, now, origins)
+    if is_renumbered(before, was, after, now, origins) { renumbering.get(was) == now }
   }
 
   claim origins[at] is some(old_at)

@@ -2,6 +2,7 @@
 // What counts as changed is decided from the wording afterward, in comparison.stet.
 import ./edition { Edition, Origins }
 import ./identical
+import ./sections
 import ./splits
 import ./terms { Terms, Weighed }
 import ./tokens { Token }
@@ -43,21 +44,22 @@ pub fn propose(before: Edition, after: Edition) -> Origins {
 }
 
 fn says_the_same_in_place(before: Edition, after: Edition) -> Bool {
-  claim result == is_renumbered_in_place(before, after)
+  claim if is_renumbered_in_place(before, after) { result }
 
   if before.entries.size != after.entries.size { return false }
-  var renumbering = Renumbering()
+  var in_place = Renumbering()
   for at, was in before.entries {
     invariant every number: Text, now: Text {
-      (renumbering.get(number) == now)
+      (in_place.get(number) == now)
         == (before.positions.get(number) is some(done)
           and done < at
           and after.positions.get(now) == done)
     }
 
-    renumbering[was.paragraph.number] = after.entries[at].paragraph.number
+    in_place[was.paragraph.number] = after.entries[at].paragraph.number
   }
 
+  renumbering = sections.added_to(in_place, before)
   for at, was in before.entries {
     now = after.entries[at]
     if was.paragraph.is_heading != now.paragraph.is_heading

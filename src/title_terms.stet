@@ -99,10 +99,13 @@ spec fn may_be_partners(
 ) -> Bool {
   before.entries.get(was) is some(old_entry)
     and after.entries.get(now) is some(entry)
-    and match renumbering.get(old_entry.paragraph.number) {
-      some(number) => number == entry.paragraph.number
-      none => origins.get(now) is some(none) and old_entry.paragraph.text == entry.paragraph.text
-    }
+    and if renumbering.get(old_entry.paragraph.number) is some(number)
+        and after.positions.get(number) is some(at)
+        and origins.get(at) == some(some(was)) {
+          at == now
+        } else {
+          origins.get(now) is some(none) and old_entry.paragraph.text == entry.paragraph.text
+        }
 }
 
 // Whether the title's number and text now continue the paragraph that was before it.

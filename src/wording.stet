@@ -11,7 +11,7 @@ pub fn of(text: Str) -> Wording {
   wording
 }
 
-// From a paragraph's old number to its new one.
+// From a paragraph's or a section's old number to its new one.
 pub type Renumbering = Map<Text, Text>
 
 pub spec fn says_the_same(before: [Token], after: [Token], renumbering: Renumbering) -> Bool {
