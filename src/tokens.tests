@@ -50,3 +50,16 @@ test "every character but the spaces ends up in a token, in order" (text: Text) 
 test "wider spacing never changes the tokens" (words: List<Text>) {
   expect read(words.join(" ")) == read(words.join(" \n\t "))
 }
+
+test "every typographic dash and Latin ligature is layout" {
+  for code in 0x2010..=0x2015 {
+    expect spellings("on {char_of(code)} off") == ["on", "-", "off"]
+  }
+
+  for code in 0xfb00..=0xfb06 {
+    word = "e{char_of(code)}cient"
+    expect spellings(word) == [unicode.nfkc(word)]
+  }
+}
+
+fn char_of(code: Int) -> Char { Char.of(u32(code)) else panic("it's not a surrogate") }
