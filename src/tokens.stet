@@ -1,6 +1,6 @@
 // Breaks a paragraph into tokens, which keep all of its content and none of its layout. Layout is
-// spacing, line breaks and the typographic variants in `plain_form`. Case is content, since a mW
-// isn't a MW.
+// spacing, line breaks, ligatures and the typographic variants in `plain_form`. Case is content,
+// since a mW isn't a MW.
 import json { Json }
 import unicode
 import ./vocabulary
@@ -36,23 +36,27 @@ fn without_typography(text: Str) -> Text {
 
   var plain = ""
   for c in unicode.nfc(text).chars {
-    if plain_form(c) is some(form) { plain.add(form) } else { plain.push_char(c) }
+    if plain_form(c) is some(form) {
+      plain.add(form)
+    } else if c is '\u{fb00}'..='\u{fb06}' {
+      plain.add(unicode.nfkc("{c}"))  // a ligature, such as ffi
+    } else {
+      plain.push_char(c)
+    }
   }
 
   plain
 }
 
 table plain_form(c: Char) -> Str? {
-  '‘' or '’' => "'"
-  '“' or '”' => "\""
-  '\u{2010}' or '\u{2011}' or '\u{2013}' or '\u{2212}' => "-"
-  '\u{b5}'   => "\u{3bc}"  // the micro sign, and mu
-  'º' or '˚' => "°"        // both are typed for a degree
-  '\u{fb00}' => "ff"
-  '\u{fb01}' => "fi"
-  '\u{fb02}' => "fl"
+  '‘' or '’'                            => "'"
+  '“' or '”'                            => "\""
+  '\u{2010}'..='\u{2013}' or '\u{2212}' => "-"
+  '\u{2014}' or '\u{2015}'              => " - "            // a long dash is never a minus sign
+  '\u{b5}'                              => "\u{3bc}"        // the micro sign, and mu
+  'º' or '˚'                            => "°"              // both are typed for a degree
   '\u{ad}' or '\u{200b}' or '\u{2060}' or '\u{feff}' => ""  // invisible
-  else       => none
+  else                                  => none
 }
 
 fn token_end(chars: [Char], start: Int) -> Int {

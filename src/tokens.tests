@@ -22,6 +22,7 @@ test "layout leaves the tokens alone" {
     ("\u{2212}40 \u{b5}s", "-40 \u{3bc}s"),
     ("over\u{ad}speed \u{fb02}ow", "overspeed flow"),
     ("DO-\n178", "DO-178"),
+    ("(idle)—\n5 V", "(idle)—5 V"),
   )
 
   expect read(a) == read(b)
