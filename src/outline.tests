@@ -343,3 +343,10 @@ test "a list's items may begin with a word that's also a unit" {
 
   expect read(document).size == 3
 }
+
+test "a title that begins without a capital is read, at the start or after a gap" {
+  title = each("28 V supply", "eFADEC limits (psi)", "115/200 VAC")
+  earlier = each("", "Engine control\n", "1.1 It shall run.\n", "1.1 It shall run\n\n")
+  found = read("{earlier}3 {title}\n3.1 The ripple shall be 2 %.")
+  expect found.last_items(2).map(it => it.number) == ["3", "3.1"]
+}
