@@ -24,9 +24,10 @@
 - "Beneath" means what engineers have linked. The outline makes no links.
 - A line begins a paragraph if it starts with a number that no unit follows, and has two of these
   signs: it comes after a blank line, a heading or the end of a clause; its number is the next in
-  the outline; and its first word has a capital. A rising number of three parts needs only the
-  first sign, and a number with a point after it, as in "3.2.", always needs that one. Any other
-  line continues the paragraph before it, even an unnumbered heading.
+  the outline; and its first word has a capital. A rising number of three parts, or a title with
+  paragraphs under it, needs only the first sign. A number with a point after it, as in "3.2.",
+  always needs that one. Any other line continues the paragraph before it, even an unnumbered
+  heading.
 - A line has the first sign anyway if it fits between the numbers around it and is a title with
   paragraphs under it, begins with a word such as "The" and has no point, or is the next "3.2."
   after a "3.1.". Another sentence that skips a number in its chapter is refused as `mid_sentence`.

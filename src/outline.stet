@@ -104,8 +104,10 @@ fn opening(lines: [Str], index: Int, current: read Draft?, follows_blank: Bool) 
   is_at_break = start is :fresh
   if not is_at_break and line.has_point { return none }  // It ends a wrapped sentence.
 
-  // No quantity has two points, so such a number needs no other sign than a break.
-  is_plainly_next = is_at_break and parts.size > 2 and parts > previous
+  // No quantity has two points, or paragraphs under it, so those need no other sign than a break.
+  may_be_value = current is not none and vocabulary.is_unit_expression(sequel.first_word)
+  is_title = sequel.is_title and not may_be_value
+  is_plainly_next = is_at_break and (parts.size > 2 or is_title) and parts > previous
   if not is_plainly_next and not has_two_signs(parts, previous, line.words.first(), is_at_break) {
     return none
   }
@@ -126,6 +128,8 @@ type Start = fresh | unsure | unmarked
 
 // Whether a line's own words show that it starts afresh, when the text before it has no full stop.
 fn start_of(line: Numbered, sequel: Sequel, current: read Draft?) -> Start {
+  if current is none and sequel.is_title { return :fresh }
+
   previous: Parts = current?.parts else []
   is_overtaken = sequel.next is some(next) and previous < next <= line.parts
   may_be_unit = not line.has_point and vocabulary.is_unit_expression(sequel.first_word)

@@ -350,3 +350,6 @@ test "a title that begins without a capital is read, at the start or after a gap
   found = read("{earlier}3 {title}\n3.1 The ripple shall be 2 %.")
   expect found.last_items(2).map(it => it.number) == ["3", "3.1"]
 }
+
+// There's no sentence yet for a quantity to belong to.
+expect summary("3 V supply\n3.1 It shall hold.") == ["#3|V supply", "3.1|It shall hold."]
