@@ -123,3 +123,11 @@ test "a number that may be another document's never follows a paragraph" {
     }
   }
 }
+
+test "a number of three parts is a reference, even before a word that's also a unit" {
+  for word in ["cycle", "RPM", "BIT", "second", "%"] {
+    for citation in ["section 3.2.1", "requirements of 3.2.1", "sections 2.1.1 and 3.2.1"] {
+      expect follows("pass the {citation} {word} test")
+    }
+  }
+}
