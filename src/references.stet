@@ -49,11 +49,11 @@ fn cue_before(wording: [Token], at: Int) -> Cue? {
 fn cited_list(wording: [Token], first: Int) -> List<Int> {
   is_plural = word_at(wording, first - 1).ends_with("s")
   var found = List<Int>(), at = first
-  while wording.get(at)?.kind is some(:number)
-      and wording.get(at + 1)?.kind is not some(:unit)
-      and (at == first
-        or wording[at].text.count(".") >= 2
-        or (is_plural and not may_begin_clause(wording, first, at))) {
+  while wording.get(at)?.kind is some(:number) {
+    is_listed = at == first or (is_plural and not may_begin_clause(wording, first, at))
+    has_unit = wording.get(at + 1)?.kind is some(:unit)
+    if wording[at].text.count(".") < 2 and (has_unit or not is_listed) { break }
+
     found.push(at)
     at += 1
     if not is_connector(word_at(wording, at)) { break }
