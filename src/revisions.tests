@@ -197,3 +197,8 @@ test "a reference follows a section whose heading is renamed" with scenarios {
   second = first.replace("3", "4").replace("Fuel", "Fuel control")
   expect_changes(first, second, ["layout", "layout"])
 }
+
+test "a table's number that begins a line isn't a paragraph" with scenarios {
+  first = "3.2 The limits of Table\n3.2.1 shall apply.\n3.3 It shall log."
+  expect_changes(first, first.replace("3.2.1", "3.2.4"), ["content", "unchanged"])
+}
