@@ -353,3 +353,29 @@ test "a title that begins without a capital is read, at the start or after a gap
 
 // There's no sentence yet for a quantity to belong to.
 expect summary("3 V supply\n3.1 It shall hold.") == ["#3|V supply", "3.1|It shall hold."]
+
+test "wherever the lines break, a paragraph that cites a number beneath it is read whole" (
+  picks: (u8, u8),
+  breaks: [Bool; 12],
+) {
+  sentences = [
+    "The limits of Table _ shall apply.",
+    "The values in _ are to be used.",
+    "N1 shall be held per _ and logged.",
+    "It shall meet section _ Fuel Control.",
+    "It shall follow Figure _ in flight.",
+    "For the rest, see _ and the ICD.",
+  ]
+
+  cited = ["4.1.1", "4.1.4"][picks.1 % 2]
+  sentence = sentences[picks.0 % sentences.size].replace("_", cited)
+  expect_whole(sentence, cited, may_refuse: false, at => if breaks[at] { "\n" } else { " " })
+}
+
+test "a title may end in a word that can also come before a number" {
+  title = each("Software requirements", "Turbine section", "The software", "It shall be able to")
+  items = each("4.1 The pump shall run.\n4.2 Stop.", "4.1 Start;\n4.2 Stop.")
+  expect read("4 {title}\n{items}").size == 3
+}
+
+expect read("4 The software\n4.1 shall start;\n4.2 shall stop.").size == 3
