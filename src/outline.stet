@@ -97,6 +97,8 @@ fn opening(lines: [Str], index: Int, current: read Draft?, follows_blank: Bool) 
     if continues_list or parts <= previous or not sequel.is_title { return none }
   }
 
+  if not follows_blank and current is some(draft) and draft.cites(parts, sequel) { return none }
+
   is_at_stop = follows_blank or (current is some(draft) and draft.may_end_before(parts))
   start: Start = if is_at_stop { :fresh } else { start_of(line, sequel, current) }
   if start is :unsure { fail Unreadable { line: index + 1, fault: :mid_sentence } }
@@ -223,8 +225,22 @@ fn Draft.runs_into(self, parts: Parts, sequel: Sequel, is_at_break: Bool) -> Boo
 
 // Beneath 4, that's 4.1, or a 4.5 that another such as 4.6 follows. A lone 4.5 may be a value.
 fn Draft.begins_list(self, parts: Parts, sequel: Sequel) -> Bool {
-  has_sibling = sequel.next is some(next) and next > parts and is_beneath(next, @parts)
-  is_beneath(parts, @parts) and (is_next(@parts, parts) or has_sibling)
+  is_beneath(parts, @parts) and (is_next(@parts, parts) or @has_later_item(parts, sequel))
+}
+
+fn Draft.has_later_item(self, parts: Parts, sequel: Sequel) -> Bool {
+  sequel.next is some(next) and next > parts and is_beneath(next, @parts)
+}
+
+// Whether the line has only wrapped before its number, as "The limits of Table" has before "3.2.1
+// shall apply". The first part may look like a heading.
+fn Draft.cites(self, parts: Parts, sequel: Sequel) -> Bool {
+  if ends_clause(@paragraph.text) or @has_later_item(parts, sequel) { return false }
+
+  is_unfinished = is_beneath(parts, @parts) and not @is_heading_of(parts)
+  vocabulary.awaits_number(@last_word().lower_ascii())
+    and (vocabulary.is_filler(sequel.first_word)
+      or (is_unfinished and not sequel.is_sentence and not sequel.is_title))
 }
 
 // A wrapped line may begin with a quantity, and taking that for a paragraph's number would hide a

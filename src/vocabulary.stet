@@ -111,7 +111,8 @@ fn has_noun(nouns: Set<Text>, lower: Str) -> Bool {
 
 // Whether a number may well come next in the sentence, as after "within", "the" or "Table".
 pub fn awaits_number(lower: Str) -> Bool {
-  is_value_lead(lower)
+  lower is "per" | "see"
+    or is_value_lead(lower)
     or is_opener(lower)
     or is_part_name(lower)
     or has_own_numbers(lower)
