@@ -8,6 +8,24 @@
 - **Is it renumbering alone if a requirement becomes a heading?** That happens when "3.0 Fuel"
   becomes "3 Fuel", or when paragraphs are put under a short one that has no full stop. Here it
   isn't: a heading has no identifier, so the requirement is deleted and its links are orphaned.
+- **Is moving a paragraph out of a lead-in a change?** Here it isn't, nor is moving it into one from
+  under a heading, since renumbering alone can do both. So "Open the valve." stays verified when it
+  moves from under "The FADEC shall not:" to under "Fuel". The alternative is doubt for every such
+  move, even when the outline is only flattened.
+- **Does the text before the first number count?** Here it's ignored, so "All pressures are in psi."
+  can become kPa there with no doubt. If it counted, so would each new issue number and date.
+- **Is a heading that's given the opposite meaning only renamed?** Here it is, unless a known
+  number, unit or negation changes. "Valid data" to "Invalid data", "enabled" to "disabled" and one
+  unknown unit to another cause no doubt. The alternative is doubt for every renamed heading.
+- **Should a requirement that moves to another section be doubtful?** Here it isn't, so a wrong
+  match can hide a change. If "Channel A" and "Channel B" are renamed while A's limit becomes what
+  B's was, B's requirement is matched to A's and stays verified, unless the lead corrects it.
+- **Should a line be refused if it could be either a quantity or a paragraph?** Here it's guessed.
+  After a full stop, "5000 RPM is the limit." is a paragraph if that number fits, so a change to it
+  passes as layout. And "3.2 C code shall be checked." is part of 3.1, so it has no identifier, and
+  renumbering it causes doubt. Refusing both would mean editing the customer's text.
+- **Are "per 3.1" and "chapter 3" references?** They aren't among README.md's forms, so renumbering
+  them causes doubt. As references, they could hide a change to "per 2.5 kVAr" or to an ATA chapter.
 
 ## Rules that must always hold
 1. A changed number, unit or negation always makes the linked evidence doubtful, all the way down
