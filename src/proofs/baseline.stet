@@ -134,6 +134,7 @@ proof fn parts_are_new(
   claim has_no_split_parts(revised, old_ids)
   claim has_new_parts(first, revised, import_id, old_ids, fates)
 
+  // Each paragraph of a split was given a new requirement.
   prove every fate in fates {
     if fate is :split(parts) {
       every part in parts {
@@ -142,6 +143,7 @@ proof fn parts_are_new(
     }
   }
 
+  // No new requirement is among the old ones, so revising those leaves it alone.
   prove every id: Text {
     if is_added(id, first, assigned) {
       not old_ids.has(id) and revised.requirements.row(id) == assigned.requirements.row(id)
@@ -154,6 +156,7 @@ proof fn parts_are_new(
     }
   }
 
+  // So every part of an old requirement is new.
   prove every id: Text {
     if old_ids.has(id) {
       every part in parts_of(revised, id) { is_added(part, first, assigned) }
