@@ -202,3 +202,37 @@ test "a table's number that begins a line isn't a paragraph" with scenarios {
   first = "3.2 The limits of Table\n3.2.1 shall apply.\n3.3 It shall log."
   expect_changes(first, first.replace("3.2.1", "3.2.4"), ["content", "unchanged"])
 }
+
+const forbidden = """
+  1 The FADEC shall not:
+  1.1 Open the valve.
+  1.2 Light the lamp.
+  2 Fuel
+  2.1 It shall log.
+  """
+
+const allowed = """
+  1 The FADEC shall not:
+  1.1 Light the lamp.
+  2 Fuel
+  2.1 It shall log.
+  2.2 Open the valve.
+  """
+
+test "a paragraph that leaves a lead-in with a negation is content" with scenarios {
+  with_server(() => {
+    preview = revise(forbidden, allowed, ["unchanged", "content", "layout", "unchanged"])
+    expect preview.json_at("matches.1.is_lead_in_changed") == "true"
+    expect preview.json_at("matches.1.is_fact_changed_above") == "true"
+  })
+}
+
+test "so is one that joins it" with scenarios {
+  expect_changes(allowed, forbidden, ["unchanged", "layout", "unchanged", "content"])
+}
+
+test "leaving a lead-in that has no number, unit or negation is layout" with scenarios {
+  expect_changes(forbidden.replace(" not", ""), allowed.replace(" not", ""), [
+    "unchanged", "layout", "layout", "unchanged",
+  ])
+}
