@@ -549,3 +549,57 @@ test "a reference to a chapter is layout just if it follows it, however it's tit
     expect (found[at] is :kept(_)) == not is_turned
   }
 }
+
+table Title | text: Str                    | is_lead_in: Bool | has_fact: Bool {
+  heading   | "Fuel _"                     | false            | false
+  unit      | "Oil _ (psi)"                | false            | true
+  paragraph | "Never let _ run."           | false            | true
+  lead_in   | "The _ shall:"               | true             | false
+  negated   | "The _ shall not:"           | true             | true
+  prefixed  | "When _ is unpowered:"       | true             | true
+  numbered  | "Above 30000 ft _ shall act" | true             | true
+  measured  | "Show _ in kPa:"             | true             | true
+}
+
+// Each title comes with its depth.
+type Titles = List<(Few, Title)> where 1 <= it.size <= 8
+
+// Each title has a requirement of its own, and "Move." follows that of the title at `place`. Past
+// the last title, it's under none. Returns the titles that it's under too, outermost first.
+fn with_mover(titles: [(Few, Title)], place: Int) -> (Edition, List<Int>) {
+  var document = "", parts: List<Int> = [0], path = List<Int>(), above = List<Int>()
+  for at, (depth, title) in titles {
+    path.truncate(depth)
+    path.push(at)
+    parts.truncate(path.size)
+    parts[path.size - 1] += 1
+    number = parts.map(part => "{part}").join(".")
+    document.add("{number} {title.text}\n\n{number}.1 Hold _.\n".replace("_", "q".repeat(at + 1)))
+    if at == place {
+      document.add("{number}.2 Move.\n")
+      above = path
+    }
+
+    parts.push(2)
+  }
+
+  if place == titles.size { document.add("99 Move.") }
+  (edition_of([document]), above)
+}
+
+test "a move is a change just if it's between lead-ins, or past one with a fact" (titles: Titles) {
+  for from in 0..=titles.size {
+    for to in 0..=titles.size {
+      ((before, olds), (after, news)) = (with_mover(titles, from), with_mover(titles, to))
+      (was, now) =
+        (olds.filter(at => titles[at].1.is_lead_in), news.filter(at => titles[at].1.is_lead_in))
+      is_changed = was.filter(at => titles[at].1.has_fact)
+          != now.filter(at => titles[at].1.has_fact)
+        or (not was.is_empty() and not now.is_empty() and was != now)
+      for at, fate in compare(before, after, matching.propose(before, after)).fates {
+        expect (fate is not :kept(_))
+          == (is_changed and before.entries[at].paragraph.text == "Move.")
+      }
+    }
+  }
+}
