@@ -8,10 +8,6 @@
 - **Is it renumbering alone if a requirement becomes a heading?** That happens when "3.0 Fuel"
   becomes "3 Fuel", or when paragraphs are put under a short one that has no full stop. Here it
   isn't: a heading has no identifier, so the requirement is deleted and its links are orphaned.
-- **Is moving a paragraph out of a lead-in a change?** Here it isn't, nor is moving it into one from
-  under a heading, since renumbering alone can do both. So "Open the valve." stays verified when it
-  moves from under "The FADEC shall not:" to under "Fuel". The alternative is doubt for every such
-  move, even when the outline is only flattened.
 - **Does the text before the first number count?** Here it's ignored, so "All pressures are in psi."
   can become kPa there with no doubt. If it counted, so would each new issue number and date.
 - **Is a heading that's given the opposite meaning only renamed?** Here it is, unless a known
@@ -72,6 +68,9 @@
 - A lead-in is a requirement that has paragraphs under it and doesn't end in a full stop. They
   count as changed if it's changed, added or deleted, or if they move to another lead-in. So does a
   paragraph that moves under a lead-in that counts as changed, wherever it was before.
+- A paragraph that leaves or joins a lead-in with a number, unit or negation, at any depth, has
+  changed. That isn't renumbering alone, even if the outline is only flattened. A reference in the
+  lead-in counts as a number.
 - A paragraph numbered 3.0 is above 3.1 in the outline, but is neither a heading nor a lead-in.
 - Above a requirement, ordinals, Roman numerals, raised digits, fractions and a number's sign, such
   as ± or <, count as numbers, and words such as "nonvolatile" and "unpowered" as negations. So does

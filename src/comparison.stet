@@ -2,6 +2,7 @@
 // alone decides, so no choice of matches can pass off a change in content as layout.
 part guarantees
 
+import ./crossings
 import ./edition { Edition, is_only_match, is_unchanged, Origins }
 import ./matching
 import ./sections
@@ -14,8 +15,14 @@ import ./wording { Renumbering }
 pub type Fate = kept(Size) | changed(Size) | split(List<Size>) | deleted
 
 // `fates` has one item for each old paragraph. `under_changed_facts` has those for which a number,
-// unit or negation has changed above them in the outline.
-pub data Comparison { fates: List<Fate>, renumbering: Renumbering, under_changed_facts: Set<Size> }
+// unit or negation has changed above them in the outline, and `crossed` those that have left or
+// joined a lead-in that has one.
+pub data Comparison {
+  fates: List<Fate>,
+  renumbering: Renumbering,
+  under_changed_facts: Set<Size>,
+  crossed: Set<Size>,
+}
 
 // Whether this is what the matches make of the old paragraph, whatever its words are.
 pub spec fn fits_matches(fate: Fate, old_at: Int, origins: Origins) -> Bool {
@@ -63,8 +70,8 @@ spec fn is_renumbered_section(
   }
 }
 
-// Renumbering alone can take a paragraph out from under its lead-in, or put it there, so that only
-// counts if the lead-in has changed too.
+// Renumbering alone can take a paragraph out from under its lead-in, or put it there. So unless the
+// lead-in has a number, unit or negation, that only counts if the lead-in has changed too.
 spec fn keeps_lead_in(
   before: Edition,
   old_at: Int,
@@ -95,12 +102,13 @@ pub fn compare(before: Edition, after: Edition, origins: Origins) -> Comparison 
   }
 
   // A paragraph that has one match is kept just if it says the same, no fact above it has changed,
-  // and it keeps its lead-in.
+  // it has crossed none, and it keeps its lead-in.
   claim every old_at, fate in result.fates {
     if fate is :kept(at) | :changed(at) {
       (fate is :kept(_))
         == (is_unchanged(before, old_at, after, at, result.renumbering)
           and not result.under_changed_facts.has(old_at)
+          and not result.crossed.has(old_at)
           and keeps_lead_in(before, old_at, after, at, origins, result.fates))
     }
   }
@@ -120,16 +128,32 @@ pub fn compare(before: Edition, after: Edition, origins: Origins) -> Comparison 
     }
   }
 
+  // Nor is one that has left or joined a lead-in that plainly has one, at any depth.
+  claim every old_at, fate in result.fates {
+    if fate is :kept(at) {
+      not crossings.has_crossed_fact(before, old_at, after, at, origins)
+    }
+  }
+
+  // One that's under the same lead-ins has crossed none.
+  claim every old_at, fate in result.fates {
+    if fate is :kept(at) | :changed(at) and result.crossed.has(old_at) {
+      crossings.has_crossed(before, old_at, after, at, origins)
+    }
+  }
+
   successors = successors_in(origins, before.entries.size)
   renumbering = sections.added_to(renumbering_of(before, after, origins, successors), before)
   under_changed_facts = titles.under_changed_facts(before, after, origins, renumbering)
+  crossed = crossings.find(before, after, origins)
   own_fates = List.filled_by(before.entries.size, old_at => {
     fate = fate_of(before.entries[old_at].wording, successors[old_at], after, renumbering)
-    if fate is :kept(at) and under_changed_facts.has(old_at) { :changed(at) } else { fate }
+    is_changed_above = under_changed_facts.has(old_at) or crossed.has(old_at)
+    if fate is :kept(at) and is_changed_above { :changed(at) } else { fate }
   })
 
   fates = follow_lead_ins(before, after, origins, own_fates)
-  Comparison { fates, renumbering, under_changed_facts }
+  Comparison { fates, renumbering, under_changed_facts, crossed }
 }
 
 // For each old paragraph, the positions of the new ones that came from it.

@@ -6,6 +6,11 @@ import ./wording { Renumbering, Wording }
 // that of the nearest one that this completes, such as "Above 30000 ft it shall:".
 pub data Entry { paragraph: Paragraph, wording: Wording, parent: Size?, lead_in: Size? }
 
+// Whether the paragraphs under this one, if there are any, complete it.
+pub fn Entry.leads_in(self) -> Bool {
+  not @paragraph.is_heading and not @paragraph.text.ends_with(".")
+}
+
 pub type Edition { pub readonly entries: List<Entry>, pub readonly positions: Map<Text, Size> }
   // Each number is that of just one paragraph.
   claim every at, entry in @entries { @positions.get(entry.paragraph.number) == at }
@@ -46,7 +51,10 @@ pub fn Edition.new(paragraphs: [Paragraph]) -> Edition {
 
     parent = parent_of(paragraph.number, positions)
     lead_in = match parent {
-      some(above) if is_lead_in(paragraphs[above], paragraph) => parent
+      // A title such as 3.0 isn't read as a heading, but doesn't lead into 3.1.
+      some(above)
+        if entries[above].leads_in()
+          and paragraph.number.starts_with("{paragraphs[above].number}.") => parent
       some(above) => entries[above].lead_in
       none => none
     }
@@ -67,6 +75,12 @@ pub spec fn Edition.lead_in(self, at: Int) -> Size? { @entries.get(at)?.lead_in 
 
 pub spec fn Edition.is_title(self, at: Int) -> Bool {
   any entry in @entries { entry.parent == at }
+}
+
+pub fn Edition.titles(self) -> Set<Size> {
+  claim every at: Size { result.has(at) == @is_title(at) }
+
+  Set.of(@entries.filter_map(entry => entry.parent))
 }
 
 // Whether the paragraph at `at` is under `title`, at any depth.
@@ -93,13 +107,6 @@ pub fn Edition.above(self, at: Size) -> List<Size> {
   }
 
   found
-}
-
-// A title such as 3.0 isn't read as a heading, but doesn't lead into 3.1.
-fn is_lead_in(parent: Paragraph, child: Paragraph) -> Bool {
-  not parent.is_heading
-    and not parent.text.ends_with(".")
-    and child.number.starts_with("{parent.number}.")
 }
 
 fn parent_of(number: Str, positions: Map<Text, Size>) -> Size? {

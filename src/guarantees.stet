@@ -56,6 +56,7 @@ pub proof fn renumbering_keeps_a_paragraph(
 
   if compare(before, after, origins) returns found {
     keeps_titles(before, after, origins, found.renumbering, at)
+    stays_under_all(before, after, origins, at)
     if after.lead_in(at) is some(lead_in) {
       renumbering_keeps_a_paragraph(before, after, origins, lead_in)
     }
@@ -80,6 +81,21 @@ proof fn keeps_titles(
   decreases at
 
   if after.parent(at) is some(parent) { keeps_titles(before, after, origins, renumbering, parent) }
+}
+
+proof fn stays_under_all(before: Edition, after: Edition, origins: Origins, at: Size) {
+  require is_renumbered_throughout(before, after, origins, at)
+  claim origins[at] is some(old_at)
+    and (every was: Int {
+      not crossings.has_left(before, old_at, was, after, at, origins)
+    })
+    and every now: Int {
+      not crossings.has_joined(before, old_at, after, at, now, origins)
+    }
+
+  decreases at
+
+  if after.parent(at) is some(parent) { stays_under_all(before, after, origins, parent) }
 }
 
 // So if the whole document is only renumbered, every paragraph is kept.

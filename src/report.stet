@@ -17,7 +17,7 @@ pub data Match {
   is_moved: Bool,
   is_ambiguous: Bool,           // another paragraph has the same words, so the two may be mixed up
   is_lead_in_changed: Bool,     // its own words are the same, but not those above it
-  is_fact_changed_above: Bool,  // a number, unit or negation has changed in what it's under
+  is_fact_changed_above: Bool,  // a number, unit or negation has changed, come or gone above it
   differences: List<Difference>,
   stale_references: List<Text>,
 }
@@ -56,7 +56,7 @@ pub fn describe(
       is_ambiguous: twins.has(words_of(was)),
       is_lead_in_changed: fate is :changed(_)
         and wording.is_same(was.wording, now, found.renumbering),
-      is_fact_changed_above: found.under_changed_facts.has(at),
+      is_fact_changed_above: found.under_changed_facts.has(at) or found.crossed.has(at),
       differences: if fate is :changed(_) | :split(_) {
         wording.differences(was.wording, now)
       } else {

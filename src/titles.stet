@@ -67,7 +67,7 @@ fn altered_titles(
 ) -> Altered {
   claim result.is_complete(before, after, origins, renumbering)
 
-  var old_titles = real_titles_of(before, after), new_titles = titles_of(after)
+  var old_titles = real_titles_of(before, after), new_titles = after.titles()
   partners = partners_of(before, after, origins, renumbering)
   replaced = replaced_titles(before, after, partners)
   for old_at, partner in partners {
@@ -153,18 +153,12 @@ fn under_same_titles(
   found
 }
 
-fn titles_of(edition: Edition) -> Set<Size> {
-  claim every at: Size { result.has(at) == edition.is_title(at) }
-
-  Set.of(edition.entries.filter_map(entry => entry.parent))
-}
-
 fn real_titles_of(before: Edition, after: Edition) -> Set<Size> {
   claim every at in 0..before.entries.size {
     if before.is_title(at) and not may_be_text(before, at, after) { result.has(at) }
   }
 
-  titles = titles_of(before)
+  titles = before.titles()
   var real = Set<Size>()
   for at in 0..before.entries.size {
     if titles.has(at) and not is_now_text(before, at, after) { real.add(at) }
@@ -238,7 +232,7 @@ fn replaced_titles(before: Edition, after: Edition, partners: Partners) -> Set<S
   }
 
   succeeded = succeeded_titles(before, after, partners, paired)
-  var titles = titles_of(before), followed = Set<Size>(), replaced = Set<Size>()
+  var titles = before.titles(), followed = Set<Size>(), replaced = Set<Size>()
   for old_at, was in reverse before.entries {
     at = partners[old_at] else continue
     now = after.entries[at]
