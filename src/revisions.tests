@@ -236,3 +236,33 @@ test "leaving a lead-in that has no number, unit or negation is layout" with sce
     "unchanged", "layout", "layout", "unchanged",
   ])
 }
+
+test "a reference to a section that took only one of the old one's paragraphs is content"
+    with scenarios {
+  first = """
+    1.1 The backup shall meet section 3.
+    3 Fuel
+    3.1 The pump shall prime.
+    3.2 The valve shall close.
+    3.3 The lamp shall light.
+    """
+
+  second = """
+    1.1 The backup shall meet section 4.
+    4 Faults
+    4.1 The lamp shall light.
+    4.2 Each fault shall be logged.
+    4.3 A spare fuse shall be carried.
+    """
+
+  with_server(() => {
+    lead = signed_in("admin")
+    _ = add_document(lead, "R")
+    _ = publish(lead, "R", [first])
+    _ = add_link(lead, "R-1", "test/T1", 1)
+    _ = add_result(lead, "T1", "passed", 1)
+    done = publish(lead, "R", [second])
+    expect lead.get("/imports/{done.text_at("id")}").text_at("matches.0.change") == "content"
+    expect done.text_at("to_repeat.tests.0.name") == "T1"
+  })
+}
