@@ -603,3 +603,51 @@ test "a move is a change just if it's between lead-ins, or past one with a fact"
     }
   }
 }
+
+type Several = Int where 0 <= it <= 6
+
+// How many of section 3's paragraphs go each way, and how many others section 4 gets.
+data Shares { carried: Several, stay: Few, scattered: Few, deleted: Few, joined: Few, added: Few }
+
+// The lines of a section whose paragraphs are named after these groups.
+fn section_of(prefix: Str, groups: [(Str, Int)]) -> Text {
+  var lines = "", number = 0
+  for (name, count) in groups {
+    for n in 1..=count {
+      number += 1
+      lines.add("{prefix}{number} {name}{"x".repeat(n)}.\n")
+    }
+  }
+
+  lines
+}
+
+test "a reference follows a section just if most of it went there, and is most of what's there" (
+  it: Shares,
+  has_headings: Bool,
+) {
+  before = edition_of([
+    "1.1 Meet section 3.",
+    if has_headings and it.carried > 0 { "3 Fuel" } else { "" },
+    section_of("3.", [
+      ("Stay", it.stay),
+      ("Gone", it.deleted),
+      ("Carried", it.carried),
+      ("Loose", it.scattered),
+    ]),
+    section_of("5.", [("Joined", it.joined)]),
+  ])
+
+  after = edition_of([
+    "1.1 Meet section 4.",
+    section_of("3.", [("Stay", it.stay)]),
+    if has_headings and it.carried > 0 { "4 Faults" } else { "" },
+    section_of("4.", [("New", it.added), ("Carried", it.carried), ("Joined", it.joined)]),
+    section_of("1", [("Loose", it.scattered)]),
+  ])
+
+  is_followed =
+    it.carried > it.stay + it.scattered + it.deleted and it.carried > it.joined + it.added
+  expect (compare(before, after, matching.propose(before, after)).fates[0] is :kept(_))
+    == is_followed
+}
