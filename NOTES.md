@@ -87,6 +87,8 @@
   make a paragraph that cites or completes one of them count as changed, until a lead corrects it.
 - If a section loses some requirements and gains as many that differ only in their numbers, units or
   negations, they've changed and not moved, even if their old words turn up in another section.
+- When README.md says "most" of a section's paragraphs, those that are deleted, split or added
+  count too. A heading only counts if it has a match, since it may just have been renamed.
 - Two requirements that are merged show as one that's changed and one that's deleted.
 - A paragraph that comes back after its deletion was committed is a new requirement.
 - A result is refused if its test already has one for a later baseline.

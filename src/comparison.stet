@@ -143,7 +143,7 @@ pub fn compare(before: Edition, after: Edition, origins: Origins) -> Comparison 
   }
 
   successors = successors_in(origins, before.entries.size)
-  renumbering = sections.added_to(renumbering_of(before, after, origins, successors), before)
+  renumbering = sections.added_to(renumbering_of(before, after, origins, successors), before, after)
   under_changed_facts = titles.under_changed_facts(before, after, origins, renumbering)
   crossed = crossings.find(before, after, origins)
   own_fates = List.filled_by(before.entries.size, old_at => {

@@ -59,7 +59,7 @@ fn says_the_same_in_place(before: Edition, after: Edition) -> Bool {
     in_place[was.paragraph.number] = after.entries[at].paragraph.number
   }
 
-  renumbering = sections.added_to(in_place, before)
+  renumbering = sections.added_to(in_place, before, after)
   for at, was in before.entries {
     now = after.entries[at]
     if was.paragraph.is_heading != now.paragraph.is_heading

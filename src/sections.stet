@@ -24,13 +24,13 @@ spec fn has_carried(matched: Renumbering, was: Text, now: Text) -> Bool {
 
 // Adds each such section to the matched paragraphs. It has become another if most of its paragraphs
 // are there now, and make up most of that one's.
-pub fn added_to(matched: Renumbering, before: Edition) -> Renumbering {
+pub fn added_to(matched: Renumbering, before: Edition, after: Edition) -> Renumbering {
   claim every was, now in matched { result.get(was) == now }
   claim every was, now in result {
     matched.get(was) == now or (not before.has_requirement(was) and has_carried(matched, was, now))
   }
 
-  var moves = Map<(Text, Text), Int>(), leaving = Map<Text, Int>(), arriving = Map<Text, Int>()
+  var moves = Map<(Text, Text), Int>()
   for from, to in matched {
     invariant every move, _ in moves { has_carried(matched, move.0, move.1) }
 
@@ -40,12 +40,11 @@ pub fn added_to(matched: Renumbering, before: Edition) -> Renumbering {
 
       now = news.get(level) else break
       moves.increment((was, now))
-      leaving.increment(was)
-      arriving.increment(now)
     }
   }
 
   taken = Set.of(matched.values())
+  (old_sizes, new_sizes) = (sizes_in(before, Set.of(matched.keys())), sizes_in(after, taken))
   var all = matched
   for (was, now), count in moves {
     invariant every from, to in matched { all.get(from) == to }
@@ -55,8 +54,20 @@ pub fn added_to(matched: Renumbering, before: Edition) -> Renumbering {
     }
 
     if matched.has(was) or before.has_requirement(was) or taken.has(now) { continue }
-    if 2 * count > max(leaving[was], arriving[now]) { all[was] = now }
+    if 2 * count > max(old_sizes[was], new_sizes[now]) { all[was] = now }
   }
 
   all
+}
+
+// How many paragraphs each section has, including those that are deleted or added. A heading that
+// has no match may only have been renamed, so it doesn't count.
+fn sizes_in(edition: Edition, matched: Set<Text>) -> Map<Text, Int> {
+  var sizes = Map<Text, Int>()
+  for entry in edition.entries {
+    if entry.paragraph.is_heading and not matched.has(entry.paragraph.number) { continue }
+    for section in around(entry.paragraph.number) { sizes.increment(section) }
+  }
+
+  sizes
 }

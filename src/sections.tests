@@ -1,3 +1,4 @@
+import ./outline { Paragraph }
 import ./samples { edition_of }
 
 // Where section 3 has gone, if these are its paragraphs' new numbers and 5.1's.
@@ -5,7 +6,8 @@ fn followed(title: Str, numbers: [Str]) -> Text? {
   before = edition_of([title, "3.1 Run.", "3.2 Stop.", "3.3 Idle.", "5.1 Log."])
   var matched = Renumbering()
   for at, number in numbers { matched[before.entries[at + 1].paragraph.number] = number }
-  added_to(matched, before).get("3")
+  after = Edition(numbers.sorted().map(number => Paragraph { number, text: "Act." }))
+  added_to(matched, before, after).get("3")
 }
 
 expect followed("3 Fuel", ["4.1", "4.2", "6.1"]) == "4"
@@ -19,4 +21,10 @@ test "a section isn't followed into one that it's only a part of, or that has it
 
 test "a requirement that's deleted isn't followed by what was under it" {
   expect followed("3 These apply in flight.", ["4.1", "4.2", "4.3"]) is none
+}
+
+test "renaming the headings in a section doesn't count against it" {
+  before = edition_of(["3 Fuel", "3.1 Pump", "3.1.1 Run."])
+  after = edition_of(["4 Oil", "4.1 Motor", "4.1.1 Run."])
+  expect added_to(Map.of_pairs([("3.1.1", "4.1.1")]), before, after).get("3") == "4"
 }
