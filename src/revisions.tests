@@ -1,7 +1,13 @@
 // Follows revisions from the uploaded text to the tests that have to be repeated.
+import server/rules
+import server/saved_state
 import server/scenarios { Reply }
+import ./main
+import ./outline { Paragraph }
+import ./state { database, Document, Import, Stamp }
 import ./scenes {
-  add_document, add_link, add_result, commit_import, publish, send_document, signed_in, with_server,
+  admin_settings, commit_import, publish, send_document, signed_in, verified_edition, verified_in,
+  verify_each, with_server,
 }
 
 // Commits `first`, gives each requirement a test that has passed, and commits `second`. Expects
@@ -13,13 +19,7 @@ fn expect_changes(first: Str, second: Str, changes: [Str]) {
 // The same, in a scene. Returns the preview.
 fn revise(first: Str, second: Str, changes: [Str]) -> Reply {
   lead = signed_in("admin")
-  _ = add_document(lead, "R")
-  _ = publish(lead, "R", [first])
-  expect lead.get("/documents/R/requirements").int_at("requirements.size") == changes.size
-  for n in 1..=changes.size {
-    _ = add_link(lead, "R-{n}", "test/T{n}", 1)
-    _ = add_result(lead, "T{n}", "passed", 1)
-  }
+  expect verified_edition(lead, first) == changes.size
 
   id = send_document(lead, "R", [second]).text_at("id")
   preview = lead.get("/imports/{id}")
@@ -257,12 +257,66 @@ test "a reference to a section that took only one of the old one's paragraphs is
 
   with_server(() => {
     lead = signed_in("admin")
-    _ = add_document(lead, "R")
-    _ = publish(lead, "R", [first])
-    _ = add_link(lead, "R-1", "test/T1", 1)
-    _ = add_result(lead, "T1", "passed", 1)
+    _ = verified_edition(lead, first)
     done = publish(lead, "R", [second])
     expect lead.get("/imports/{done.text_at("id")}").text_at("matches.0.change") == "content"
     expect done.text_at("to_repeat.tests.0.name") == "T1"
+  })
+}
+
+test "a title numbered 3.0 is a heading, so renumbering it deletes nothing" with scenarios {
+  (second, change) = each(
+    ("3 Fuel\n3.1 It shall close.", "unchanged"),
+    ("3.1 Fuel\n3.1.1 It shall close.", "layout"),
+  )
+
+  expect_changes("3.0 Fuel\n3.1 It shall close.", second, [change])
+}
+
+test "a paragraph numbered 3.0 can be a lead-in" with scenarios {
+  first = "3.0 The FADEC shall not:\n3.1 Open the valve."
+  expect_changes(first, first.replace("The", "On the ground the"), ["content", "content"])
+}
+
+test "a short requirement that gets a paragraph under it keeps its identifier" with scenarios {
+  first = "1.1 Log each fault\n\n1.2 It shall close."
+  expect_changes(first, first.replace("1.2", "1.1.1"), ["unchanged", "layout"])
+}
+
+// Saves a draft as an older build did, when "3.0 Fuel" wasn't a heading.
+fn save_old_draft() {
+  with saved_state.Store = database.open() {
+    database.change(rules.no_caller(), (state, tx) => {
+      state.documents.insert("R", Document { title: "Old" })
+      draft = Import { document: "R", base: none, origins: [none, none], uploaded: Stamp.of(tx) }
+      state.imports.insert("old", draft)
+      state.paragraphs.insert(("old", 0), Paragraph { number: "3.0", text: "Fuel" })
+      state.paragraphs.insert(("old", 1), Paragraph { number: "3.1", text: "It shall close." })
+    })
+
+    database.close()
+  }
+}
+
+fn main_on_old_data() -> u8 {
+  save_old_draft() catch _ { return 1 }
+  main.main()
+}
+
+test "a 3.0 title that was saved as a requirement keeps its identifier and its links"
+    with scenarios {
+  scenarios.run(main_on_old_data, settings: admin_settings, () => {
+    lead = signed_in("admin")
+    expect lead.get("/imports/old").int_at("added.size") == 2
+    _ = commit_import(lead, "old")
+    expect verify_each(lead) == 2
+
+    for (number, change) in [("3.0", "unchanged"), ("3", "layout")] {
+      id = publish(lead, "R", ["{number} Fuel", "3.1 It shall close."]).text_at("id")
+      expect verified_in(lead) == ["R-1 {number}", "R-2 3.1"]
+      preview = lead.get("/imports/{id}")
+      expect preview.text_at("matches.0.change") == change
+      expect preview.text_at("matches.1.change") == "unchanged"
+    }
   })
 }

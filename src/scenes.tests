@@ -3,9 +3,9 @@ import json
 import server/scenarios { Reply, TestClient, anonymous, as_user }
 import ./main
 
-pub fn with_server(scene: fn()) {
-  scenarios.run(main.main, settings: ["ADMIN_NAME=admin", "ADMIN_PASSWORD=admin password"], scene)
-}
+pub const admin_settings: [Str] = ["ADMIN_NAME=admin", "ADMIN_PASSWORD=admin password"]
+
+pub fn with_server(scene: fn()) { scenarios.run(main.main, settings: admin_settings, scene) }
 
 pub fn signed_in(name: Str) -> TestClient {
   as_user(name)
@@ -75,6 +75,37 @@ pub fn add_link(client: TestClient, upper: Str, lower: Str, baseline: Int) -> Re
 pub fn add_result(client: TestClient, name: Str, outcome: Str, baseline: Int) -> Reply {
   run = json.object().put("outcome", outcome).put("baseline", baseline)
   client.post("/tests/{name}/results", run.finish())
+}
+
+// Commits the first edition of a document R, and gives each requirement R-n a test Tn that has passed.
+pub fn verified_edition(lead: TestClient, text: Str) -> Int {
+  _ = add_document(lead, "R")
+  _ = publish(lead, "R", [text])
+  verify_each(lead)
+}
+
+// Returns how many requirements R has.
+pub fn verify_each(lead: TestClient) -> Int {
+  count = lead.get("/documents/R/requirements").int_at("requirements.size")
+  for n in 1..=count {
+    _ = add_link(lead, "R-{n}", "test/T{n}", 1)
+    _ = add_result(lead, "T{n}", "passed", 1)
+  }
+
+  count
+}
+
+// The identifier and the number of each of R's requirements that's verified.
+pub fn verified_in(client: TestClient) -> List<Text> {
+  reply = client.get("/documents/R/requirements")
+  var found = List<Text>()
+  for at in 0..reply.int_at("requirements.size") {
+    if reply.json_at("requirements.{at}.is_verified") == "true" {
+      found.push("{reply.text_at("requirements.{at}.id")} {reply.text_at("requirements.{at}.number")}")
+    }
+  }
+
+  found
 }
 
 // The name and the standing of each link beneath a requirement.
