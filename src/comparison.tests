@@ -504,7 +504,7 @@ test "when only limits change, just the requirements whose limit has changed do"
   expect fates([before], [after]).map(fate => fate is :kept(_)) == is_kept
 }
 
-type TitleStyle = plain | point_zero | untitled | renamed
+type TitleStyle = plain | point_zero | gains_zero | loses_zero | untitled | renamed
 
 // Its last requirement cites the chapter at `cites`, as "section 3" or as "section 3.0".
 data Chapter { style: TitleStyle, size: Few, cites: u8, has_zero: Bool, is_turned: Bool }
@@ -517,9 +517,11 @@ fn in_chapters(chapters: [Chapter], order: [Int], first: Int, is_revision: Bool)
     (it, number, name) = (chapters[at], first + place, "q".repeat(at + 1))
     document.add(match it.style {
       :point_zero => "{number}.0 Fuel {name}\n\n"
+      :gains_zero if is_revision => "{number}.0 Fuel {name}\n\n"
+      :loses_zero if not is_revision => "{number}.0 Fuel {name}\n\n"
       :untitled => ""
       :renamed if is_revision => "{number} Oil {name}\n\n"
-      :plain | :renamed => "{number} Fuel {name}\n\n"
+      :plain | :gains_zero | :loses_zero | :renamed => "{number} Fuel {name}\n\n"
     })
 
     for n in 1..=it.size { document.add("{number}.{n} Hold {name} {"x".repeat(n)}.\n") }
@@ -650,4 +652,30 @@ test "a reference follows a section just if most of it went there, and is most o
     it.carried > it.stay + it.scattered + it.deleted and it.carried > it.joined + it.added
   expect (compare(before, after, matching.propose(before, after)).fates[0] is :kept(_))
     == is_followed
+}
+
+// Numbers these titles 3.0 and not 3.
+fn with_zeros(edition: Edition, has_zero: [Bool]) -> Edition {
+  edition_of([
+    List
+      .filled_by(edition.entries.size, at => {
+        it = edition.entries[at].paragraph
+        "{it.number}{if has_zero[at] and edition.titles().has(at) { ".0" } else { "" }} {it.text}"
+      })
+      .join("\n\n"),
+  ])
+}
+
+test "a title numbered 3.0 is what it would be as 3, at any depth" (
+  titles: Titles,
+  has_zero: [Bool; 17],
+) {
+  (plain, _) = with_mover(titles, titles.size)
+  zeroed = with_zeros(plain, has_zero)
+  expect zeroed.entries.map(it => (it.paragraph.is_heading, it.parent, it.lead_in))
+    == plain.entries.map(it => (it.paragraph.is_heading, it.parent, it.lead_in))
+  for (before, after) in [(plain, zeroed), (zeroed, plain)] {
+    expect compare(before, after, matching.propose(before, after)).fates
+      == List.filled_by(plain.entries.size, at => Fate.kept(at))
+  }
 }

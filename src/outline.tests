@@ -379,3 +379,15 @@ test "a title may end in a word that can also come before a number" {
 }
 
 expect read("4 The software\n4.1 shall start;\n4.2 shall stop.").size == 3
+
+test "what follows 4.0 is read as it would be after 4" {
+  first = each("Fuel", "It shall consist of:", "It shall not exceed:", "The limits of Table", "Run")
+  rest = each("4.1 A pump;\n4.2 A valve.", "4.5 Seconds.", "4.1 start;\n4.2 stop.", "4.3 Speeds.")
+  (plain, zeroed) =
+    (summary("4 {first}\n{rest}") catch _ { [] }, summary("4.0 {first}\n{rest}") catch _ { [] })
+  expect zeroed.map(it => it.replace("4.0|", "4|")) == plain
+}
+
+test "a 4.0 that's under a 4 is only the first paragraph there" {
+  expect summary("4 Fuel\n4.0 Run\n\n4.1 Stop.") == ["#4|Fuel", "4.0|Run", "4.1|Stop."]
+}

@@ -320,3 +320,41 @@ test "a 3.0 title that was saved as a requirement keeps its identifier and its l
     }
   })
 }
+
+type Depth = Int where 0 <= it <= 2
+
+// Each of five short requirements has a depth, and may be numbered 3.0 if it has others under it.
+// A new paragraph at the end keeps the two editions from being matched just by their order.
+data Nesting { places: [(Depth, Bool); 5], has_new_paragraph: Bool }
+
+// Returns the lines, and the five requirements' numbers.
+fn Nesting.written(self) -> (Text, List<Text>) {
+  var document = "", numbers = List<Text>(), parts = List<Int>()
+  for at, (depth, has_zero) in @places {
+    parts.truncate(depth + 1)
+    if parts.size > depth { parts[depth] += 1 } else { parts.push(1) }
+    is_title = @places.get(at + 1) is some(next) and next.0 >= parts.size
+    numbers.push(
+      parts.map(part => "{part}").join(".") + if has_zero and is_title { ".0" } else { "" }
+    )
+    document.add("{numbers[at]} Log the {["pump", "valve", "probe", "lamp", "fan"][at]}\n\n")
+  }
+
+  (document + if @has_new_paragraph { "9 It shall be new." } else { "" }, numbers)
+}
+
+test "however short requirements are nested and flattened, they stay, and stay verified" (
+  nestings: [Nesting; 3],
+) with scenarios {
+  set_time_limit(120s)
+  with_server(() => {
+    lead = signed_in("admin")
+    flat = Nesting { places: [(0, false); 5], has_new_paragraph: false }
+    expect verified_edition(lead, flat.written().0) == 5
+    for nesting in nestings {
+      (document, numbers) = nesting.written()
+      expect publish(lead, "R", [document]).int_at("to_repeat.orphans.size") == 0
+      expect verified_in(lead) == List.filled_by(5, at => "R-{at + 1} {numbers[at]}")
+    }
+  })
+}

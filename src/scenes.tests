@@ -77,7 +77,8 @@ pub fn add_result(client: TestClient, name: Str, outcome: Str, baseline: Int) ->
   client.post("/tests/{name}/results", run.finish())
 }
 
-// Commits the first edition of a document R, and gives each requirement R-n a test Tn that has passed.
+// Commits the first edition of a document R, and gives each requirement R-n a test Tn that has
+// passed.
 pub fn verified_edition(lead: TestClient, text: Str) -> Int {
   _ = add_document(lead, "R")
   _ = publish(lead, "R", [text])
@@ -101,7 +102,9 @@ pub fn verified_in(client: TestClient) -> List<Text> {
   var found = List<Text>()
   for at in 0..reply.int_at("requirements.size") {
     if reply.json_at("requirements.{at}.is_verified") == "true" {
-      found.push("{reply.text_at("requirements.{at}.id")} {reply.text_at("requirements.{at}.number")}")
+      found.push(
+        "{reply.text_at("requirements.{at}.id")} {reply.text_at("requirements.{at}.number")}"
+      )
     }
   }
 
