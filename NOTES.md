@@ -5,9 +5,6 @@
   change and titles that don't. Here it is if it has a number, unit or negation, unless the
   requirement is still under the same ones. So moving a requirement under a new "N2 limits" causes
   doubt, and moving it under an existing one doesn't.
-- **Is it renumbering alone if a requirement becomes a heading?** That happens when "3.0 Fuel"
-  becomes "3 Fuel", or when paragraphs are put under a short one that has no full stop. Here it
-  isn't: a heading has no identifier, so the requirement is deleted and its links are orphaned.
 - **Does the text before the first number count?** Here it's ignored, so "All pressures are in psi."
   can become kPa there with no doubt. If it counted, so would each new issue number and date.
 - **Is a heading that's given the opposite meaning only renamed?** Here it is, unless a known
@@ -65,6 +62,9 @@
 - Text before the first number is ignored, but the upload is refused if it has "shall" or "must".
 - A heading is a paragraph of at most 120 bytes that has paragraphs under it, and has no closing
   punctuation, "shall", "must", negation or word that starts with a digit. It gets no identifier.
+- A requirement that becomes a heading keeps its identifier and links while its words stay the same,
+  and is deleted if it's reworded as a heading. For those under it, it counts as a heading. A lead
+  can only match a requirement to a heading that has its words, and not as part of a split.
 - A lead-in is a requirement that has paragraphs under it and doesn't end in a full stop. They
   count as changed if it's changed, added or deleted, or if they move to another lead-in. So does a
   paragraph that moves under a lead-in that counts as changed, wherever it was before.

@@ -150,8 +150,8 @@ test "a title numbered 1.0 is above 1.1, though it's no lead-in" {
   expect changed_texts(before, after) == ["1.1 Trip."]
 }
 
-test "a requirement that's renumbered into a heading is deleted, and what's under it is kept" {
-  expect fates(["3.0 Fuel", "3.1 Run."], ["3 Fuel", "3.1 Run."]) == [:deleted, :kept(1)]
+test "a requirement that's renumbered into a heading is kept, and so is what's under it" {
+  expect fates(["3 Fuel\n", "4 Run."], ["3 Fuel", "3.1 Run."]) == [:kept(0), :kept(1)]
 }
 
 test "a quantity that was saved as a paragraph is no title when it's uploaded again" {

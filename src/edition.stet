@@ -3,8 +3,15 @@ import ./outline { Paragraph }
 import ./wording { Renumbering, Wording }
 
 // `parent` is the position of the nearest paragraph above this one in the outline, and `lead_in`
-// that of the nearest one that this completes, such as "Above 30000 ft it shall:".
-pub data Entry { paragraph: Paragraph, wording: Wording, parent: Size?, lead_in: Size? }
+// that of the nearest one that this completes, such as "Above 30000 ft it shall:". A heading
+// `is_requirement` too if it was one before it became a heading.
+pub data Entry {
+  paragraph: Paragraph,
+  wording: Wording,
+  is_requirement: Bool,
+  parent: Size?,
+  lead_in: Size?,
+}
 
 // Whether the paragraphs under this one, if there are any, complete it.
 pub fn Entry.leads_in(self) -> Bool {
@@ -42,7 +49,8 @@ pub spec fn is_unchanged(
     and wording.says_the_same(was.wording, now.wording, renumbering)
 }
 
-pub fn Edition.new(paragraphs: [Paragraph]) -> Edition {
+// If the edition has been committed, `ids` has the requirement that each paragraph is.
+pub fn Edition.new(paragraphs: [Paragraph], ids: [Text?] = []) -> Edition {
   var entries = List<Entry>(), positions = Map<Text, Size>()
   for at, paragraph in paragraphs {
     invariant entries.size == at
@@ -59,7 +67,15 @@ pub fn Edition.new(paragraphs: [Paragraph]) -> Edition {
       none => none
     }
 
-    entries.push(Entry { paragraph, wording: wording.of(paragraph.text), parent, lead_in })
+    is_requirement = not paragraph.is_heading or ids.get(at) is some(some(_))
+    entries.push(Entry {
+      paragraph,
+      wording: wording.of(paragraph.text),
+      is_requirement,
+      parent,
+      lead_in,
+    })
+
     positions[paragraph.number] = at
   }
 

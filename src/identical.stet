@@ -1,11 +1,14 @@
 // The first stage of matching, which pairs paragraphs that have the same words. It never looks at
 // their numbers. Where the same words appear more than once, their surroundings decide.
-import ./edition { Edition, Origins }
+import ./edition { Edition, Entry, Origins }
+import ./outline { Paragraph }
 import ./tokens { Token }
+import ./wording
 
 // What a paragraph can be recognized by. Equal Ints stand for equal texts, in both editions.
 data Marks {
-  words: Int,          // its tokens, with each reference blanked out
+  words: Int,          // its tokens, with each reference blanked out, and whether it's a heading
+  text: Int?,          // those tokens alone, or none for an old heading that has no identifier
   shape: Int?,         // the same with its numbers, units and negations blanked out too
   targets: List<Int>,  // the words of the paragraphs that it refers to
   citers: List<Int>,   // the words of those that refer to it, sorted
@@ -17,8 +20,8 @@ data Marks {
 pub fn find_origins(before: Edition, after: Edition) -> Origins {
   var ids = Map<Text, Int>()
   var pairing = Pairing {
-    before: marks_of(before, edit ids),
-    after: marks_of(after, edit ids),
+    before: marks_of(before, entry => entry.is_requirement, edit ids),
+    after: marks_of(after, _ => true, edit ids),
     origins: List.filled(after.entries.size, none),
     is_taken: List.filled(before.entries.size, false),
   }
@@ -28,6 +31,7 @@ pub fn find_origins(before: Edition, after: Edition) -> Origins {
   pairing.pair_by(it => (it.words, it.section, it.targets, it.citers))
   pairing.pair_by(it => (it.words, it.section, it.targets))
   pairing.pair_by(it => (it.words, it.section))
+  pairing.pair_by(it => (it.text, it.section))  // A requirement may become a heading, and back.
 
   // If two sections exchange their limits, each has changed, and neither has moved. So this comes
   // before any pairing across sections.
@@ -44,7 +48,12 @@ pub fn find_origins(before: Edition, after: Edition) -> Origins {
   pairing.pair_groups(it => (it.words, it.targets, it.next), are_single)
   pairing.pair_by(it => (it.words, it.targets))
   pairing.pair_by(it => it.words)
+  pairing.pair_by(it => it.text)
   pairing.origins
+}
+
+pub fn has_same_words(one: Paragraph, other: Paragraph) -> Bool {
+  without_references(wording.of(one.text)) == without_references(wording.of(other.text))
 }
 
 type Pairing { before: List<Marks>, after: List<Marks>, origins: Origins, is_taken: List<Bool> }
@@ -94,12 +103,16 @@ fn Pairing.movable(self) -> Set<Size> {
   movable
 }
 
-fn marks_of(edition: Edition, edit ids: Map<Text, Int>) -> List<Marks> {
-  var words = List<Int>()
-  for entry in edition.entries {
-    prefix = if entry.paragraph.is_heading { "heading" } else { "requirement" }
+fn marks_of(
+  edition: Edition,
+  may_have_id: fn(Entry) -> Bool,
+  edit ids: Map<Text, Int>,
+) -> List<Marks> {
+  var texts = List<Int>(), words = List<Int>()
+  for at, entry in edition.entries {
+    texts.push(id_of(without_references(entry.wording), edit ids))
     words.push(
-      id_of("{prefix}{blanked(entry.wording, token => token.kind is :reference)}", edit ids)
+      if entry.paragraph.is_heading { id_of("heading {texts[at]}", edit ids) } else { texts[at] }
     )
   }
 
@@ -115,6 +128,7 @@ fn marks_of(edition: Edition, edit ids: Map<Text, Int>) -> List<Marks> {
     shape = blanked(entry.wording, token => token.kind is not :word | :symbol)
     all.push(Marks {
       words: words[at],
+      text: if may_have_id(entry) { texts[at] } else { none },
       shape: if entry.paragraph.is_heading { none } else { id_of("shape{shape}", edit ids) },
       targets: targets[at].map(target => words[target]),
       citers: citers[at].sorted(),
@@ -133,6 +147,10 @@ fn marks_of(edition: Edition, edit ids: Map<Text, Int>) -> List<Marks> {
 
 fn target_of(token: Token, edition: Edition) -> Size? {
   if token.kind is :reference { edition.positions.get(token.text) } else { none }
+}
+
+fn without_references(wording: [Token]) -> Text {
+  blanked(wording, token => token.kind is :reference)
 }
 
 fn blanked(wording: [Token], is_blank: fn(Token) -> Bool) -> Text {

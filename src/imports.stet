@@ -8,6 +8,7 @@ import ./access { Lead }
 import ./baseline
 import ./comparison { Fate }
 import ./edition { Edition }
+import ./identical
 import ./matching
 import ./outline { Fault, Paragraph }
 import ./report { Report }
@@ -78,7 +79,7 @@ fn upload(caller: SignedIn<Text>, request: Request, code: Str, body: http.Body) 
   (base, paragraphs, origins) = database.read(request, state => {
     document = error.found(state.documents.get(code))
     uploaded = read_document(body.bytes)
-    before = Edition(state.paragraphs_of(document.import_id))
+    before = state.committed_edition(document.import_id)
     (document.import_id, uploaded, matching.propose(before, Edition(uploaded)))
   })
 
@@ -112,7 +113,7 @@ fn refusal(line: Int, fault: Fault) -> error.Error {
 }
 
 fn editions(state: State, id: Str, row: Import) -> (Edition, Edition) {
-  (Edition(state.paragraphs_of(row.base)), Edition(state.paragraphs_of(id)))
+  (state.committed_edition(row.base), Edition(state.paragraphs_of(id)))
 }
 
 // Commits an import, and returns the work that this causes.
@@ -188,7 +189,8 @@ fn correct(
     var row = error.found(state.imports.get(id))
     check_draft(state, row, correction.version)
     origin = error.found(state.ids_in(row.base).find_where(it => it == requirement))
-    positions = positions_of(correction.paragraphs, state.paragraphs_of(id))
+    was = state.paragraph(state.requirement(requirement).place)
+    positions = positions_of(correction.paragraphs, state.paragraphs_of(id), was)
     reassign(edit row.origins, origin, positions)
     row.version += 1
     state.imports.put(id, row)
@@ -196,11 +198,15 @@ fn correct(
   })
 }
 
-fn positions_of(numbers: [Text], paragraphs: [Paragraph]) -> Set<Size> {
+// A requirement can only become a heading whole, and with the words that it `was` written in.
+fn positions_of(numbers: [Text], paragraphs: [Paragraph], was: Paragraph) -> Set<Size> {
   wanted = Set.of(numbers)
   var positions = Set<Size>()
   for at, paragraph in paragraphs {
-    if wanted.has(paragraph.number) and not paragraph.is_heading { positions.add(at) }
+    if not wanted.has(paragraph.number) { continue }
+    if not paragraph.is_heading or (wanted.size == 1 and identical.has_same_words(was, paragraph)) {
+      positions.add(at)
+    }
   }
 
   if positions.size != wanted.size {

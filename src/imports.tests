@@ -112,3 +112,22 @@ test "a correction that races a commit never slips into it unseen" with scenario
     expect lena.get("/requirements/CRS-1").json_at("requirement.is_deleted") == "false"
   })
 }
+
+test "a lead can match a requirement to a heading, if that alone has its words" with scenarios {
+  with_server(() => {
+    lena = hire("lena", "lead")
+    _ = add_document(lena, "CRS")
+    _ = publish(lena, "CRS", ["1 Log faults"])
+    lines = [
+      "1 Log faults", "1.1 Run.", "2 Log faults", "2.1 Stop.", "3 Log all faults", "3.1 Idle.",
+    ]
+    id = send_document(lena, "CRS", lines).text_at("id")
+    expect correct_match(lena, id, "CRS-1", 1, ["3"]).status() == 422
+    expect correct_match(lena, id, "CRS-1", 1, ["2", "2.1"]).status() == 422
+    expect correct_match(lena, id, "CRS-1", 1, ["2"]).status() == 200
+
+    _ = commit_import(lena, id, version: 2)
+    expect lena.get("/requirements/CRS-1").text_at("requirement.number") == "2"
+    expect lena.get("/documents/CRS/requirements").int_at("requirements.size") == 4
+  })
+}

@@ -1,6 +1,6 @@
 // Proposes where each paragraph of a new edition came from. This is a guess, which a lead confirms.
 // What counts as changed is decided from the wording afterward, in comparison.stet.
-import ./edition { Edition, Origins }
+import ./edition { Edition, Entry, Origins }
 import ./identical
 import ./sections
 import ./splits
@@ -15,13 +15,16 @@ const candidates_per_paragraph = 8
 // from references that name the same position in both.
 pub spec fn is_renumbered_in_place(before: Edition, after: Edition) -> Bool {
   before.entries.size == after.entries.size and every at, was in before.entries {
-    was.paragraph.is_heading == after.entries[at].paragraph.is_heading
+    may_become(was, after.entries[at])
       and was.wording.size == after.entries[at].wording.size
       and every i, token in was.wording {
         is_same_in_place(before, token, after, after.entries[at].wording[i])
       }
   }
 }
+
+// A heading that has no identifier can't pass one on.
+fn may_become(was: Entry, now: Entry) -> Bool { was.is_requirement or now.paragraph.is_heading }
 
 spec fn is_same_in_place(before: Edition, was: Token, after: Edition, now: Token) -> Bool {
   was.text == now.text
@@ -62,8 +65,7 @@ fn says_the_same_in_place(before: Edition, after: Edition) -> Bool {
   renumbering = sections.added_to(in_place, before, after)
   for at, was in before.entries {
     now = after.entries[at]
-    if was.paragraph.is_heading != now.paragraph.is_heading
-        or not wording.is_same(was.wording, now.wording, renumbering) {
+    if not may_become(was, now) or not wording.is_same(was.wording, now.wording, renumbering) {
       return false
     }
   }
@@ -100,7 +102,7 @@ fn unclaimed(before: Edition, origins: Origins) -> List<Size> {
   taken = Set.of(origins.filter_map(origin => origin))
   var left = List<Size>()
   for at, entry in before.entries {
-    if not taken.has(at) and not entry.paragraph.is_heading { left.push(at) }
+    if not taken.has(at) and entry.is_requirement { left.push(at) }
   }
 
   left

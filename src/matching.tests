@@ -42,9 +42,16 @@ test "requirements from one template stay in order when they all change" {
   expect matched([before.join("\n")], [after.join("\n")]) == expected
 }
 
-test "a heading is never matched to a requirement" {
+test "a heading that has no identifier is never matched to a requirement" {
   before = ["1 Fuel valve control", "1.1 It shall idle."]
   expect matched(before, ["1 Fuel valve control.", "2 It shall idle."]) == ["new", "1.1"]
+}
+
+expect matched(["1 Fuel", "1.1 Idle."], ["1 Fuel\n", "2 Idle."]) == ["new", "1.1"]
+
+test "a heading with a deleted requirement's words stays the heading that it was" {
+  before = ["1 It shall monitor:", "1.1 Fuel", "2 Fuel", "2.1 Idle."]
+  expect matched(before, ["1 It shall monitor:", "2 Fuel", "2.1 Idle."]) == ["1", "2", "2.1"]
 }
 
 test "a requirement that's split is found in each of its parts" {

@@ -46,10 +46,7 @@ pub fn describe(
       successors is [entry] and (not in_order.has(at) or has_other_parent(was, entry, origins))
     matches.push(Match {
       requirement,
-      change: change_of(
-        fate,
-        is_moved or successors.any(entry => entry.paragraph != was.paragraph),
-      ),
+      change: change_of(fate, is_moved or successors.any(entry => passage(entry) != passage(was))),
       before: passage(was),
       after: successors.map(entry => passage(entry)),
       is_moved,
@@ -72,7 +69,7 @@ pub fn describe(
 
   var added = List<Passage>()
   for at, entry in after.entries {
-    if origins[at] is none and not entry.paragraph.is_heading { added.push(passage(entry)) }
+    if origins[at] is none and entry.is_requirement { added.push(passage(entry)) }
   }
 
   var counts =

@@ -358,3 +358,15 @@ test "however short requirements are nested and flattened, they stay, and stay v
     }
   })
 }
+
+test "a heading with an identifier is a heading for those under it, and is deleted if it's reworded"
+    with scenarios {
+  with_server(() => {
+    lead = signed_in("admin")
+    _ = verified_edition(lead, "1 Log each fault\n\n2 It shall close.")
+    _ = publish(lead, "R", ["1 Log each fault", "1.1 It shall close."])
+    done = publish(lead, "R", ["1 Log each failure", "1.1 It shall close."])
+    expect done.text_at("to_repeat.orphans.0.requirement") == "R-1"
+    expect verified_in(lead) == ["R-2 1.1"]
+  })
+}

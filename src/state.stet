@@ -3,7 +3,7 @@ import json { Json }
 import server/saved_state { Tx }
 import server/store
 import ./access
-import ./edition { Origins }
+import ./edition { Edition, Origins }
 import ./evidence { Run, Support }
 import ./outline { Paragraph }
 import ./requirement { Place, Requirement }
@@ -30,7 +30,7 @@ pub fn Stamp.of(tx: Tx) -> Stamp { Stamp { by: tx.user_id, at: tx.now } }
 // `import_id` is the import that was committed last.
 pub data Document { title: Title, import_id: Text? = none, last_serial: Int = 0 }
 
-// `ids` has the requirement that each paragraph is, or none for a heading.
+// `ids` has the requirement that each paragraph is, or none for a heading that never was one.
 pub data Commit { baseline: Int, stamp: Stamp, ids: List<Text?> }
 
 pub data Import {
@@ -148,6 +148,10 @@ pub fn State.paragraphs_of(self, import_id: Text?) -> List<Paragraph> {
 pub fn State.ids_in(self, import_id: Text?) -> List<Text?> {
   row = @imports.get(import_id else return [])
   row?.commit?.ids else panic("a committed import is never changed")
+}
+
+pub fn State.committed_edition(self, import_id: Text?) -> Edition {
+  Edition(@paragraphs_of(import_id), @ids_in(import_id))
 }
 
 pub fn State.paragraph(self, place: Place) -> Paragraph {
