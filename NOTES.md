@@ -71,7 +71,8 @@
 - A paragraph that leaves or joins a lead-in with a number, unit or negation, at any depth, has
   changed. That isn't renumbering alone, even if the outline is only flattened. A reference in the
   lead-in counts as a number.
-- A paragraph numbered 3.0 is above 3.1 in the outline, but is neither a heading nor a lead-in.
+- A paragraph numbered 3.0 is above 3.1 in the outline, and is a heading or a lead-in just when it
+  would be as 3. If there's a 3 as well, 3.0 is only the first paragraph under that.
 - Above a requirement, ordinals, Roman numerals, raised digits, fractions and a number's sign, such
   as ± or <, count as numbers, and words such as "nonvolatile" and "unpowered" as negations. So does
   a negation that moves to another word. A unit that's also an everyday word counts in the plural,

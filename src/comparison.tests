@@ -144,7 +144,7 @@ test "moving between titles that stay changes nothing, whatever facts they have"
   expect changed_texts(after.lines(), before) == []
 }
 
-test "a title numbered 1.0 is above 1.1, though it's no lead-in" {
+test "a title numbered 1.0 is above 1.1" {
   before = ["1.0 Oil (psi)", "1.1 Trip.", "2.0 Fuel", "2.1 Log."]
   after = ["1.0 Oil (kPa)", "1.1 Trip.", "2.0 Fuel control", "2.1 Log."]
   expect changed_texts(before, after) == ["1.1 Trip."]

@@ -59,17 +59,19 @@ pub fn Edition.new(paragraphs: [Paragraph], ids: [Text?] = []) -> Edition {
 
     parent = parent_of(paragraph.number, positions)
     lead_in = match parent {
-      // A title such as 3.0 isn't read as a heading, but doesn't lead into 3.1.
-      some(above)
-        if entries[above].leads_in()
-          and paragraph.number.starts_with("{paragraphs[above].number}.") => parent
+      some(above) if entries[above].leads_in() => parent
       some(above) => entries[above].lead_in
       none => none
     }
 
     is_requirement = not paragraph.is_heading or ids.get(at) is some(some(_))
+
+    // An older build saved a title such as "3.0 Fuel" as no heading.
+    rank = rank_of(paragraphs, at)
+    is_heading =
+      paragraph.is_heading or (rank != paragraph.number and outline.may_be_heading(paragraph.text))
     entries.push(Entry {
-      paragraph,
+      paragraph: Paragraph { ..paragraph, is_heading },
       wording: wording.of(paragraph.text),
       is_requirement,
       parent,
@@ -123,6 +125,15 @@ pub fn Edition.above(self, at: Size) -> List<Size> {
   }
 
   found
+}
+
+// The number that a paragraph stands for in the outline: its own, or 3 for a 3.0 that's the title
+// of 3.1.
+fn rank_of(paragraphs: [Paragraph], at: Int) -> Str {
+  number = paragraphs[at].number[..]
+  section = number.strip_suffix(".0") else return number
+  is_title = paragraphs.get(at + 1)?.number.starts_with("{section}.") == true
+  if is_title and paragraphs.get(at - 1)?.number != section { section } else { number }
 }
 
 fn parent_of(number: Str, positions: Map<Text, Size>) -> Size? {

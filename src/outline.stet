@@ -25,6 +25,7 @@ type Parts = List<Int>
 type Draft {
   line: Int,  // the one that it began on
   parts: Parts,
+  section: Parts,   // what the numbers under it begin with, which is 3 for a 3.0 that follows no 3
   has_point: Bool,  // whether its number is written as "3.2."
   paragraph: Paragraph,
   last_item: Int? = none,  // the number of the latest item of a list in it
@@ -123,7 +124,9 @@ fn opening(lines: [Str], index: Int, current: read Draft?, follows_blank: Bool) 
   if parts <= previous { fail Unreadable { line: index + 1, fault: :out_of_order } }
 
   paragraph = Paragraph { number: line.number, text: line.words.join(" ") }
-  Draft { line: index + 1, parts, has_point: line.has_point, paragraph }
+  above = parts[..parts.size - 1]
+  section = if line.number.ends_with(".0") and above != previous { above } else { parts[..] }
+  Draft { line: index + 1, parts, section, has_point: line.has_point, paragraph }
 }
 
 type Start = fresh | unsure | unmarked
@@ -212,7 +215,7 @@ fn Draft.runs_into(self, parts: Parts, sequel: Sequel, is_at_break: Bool) -> Boo
 
   is_in_chapter = parts[0] == @parts[0]
   if vocabulary.is_value_lead(@last_word()) { return not (is_in_chapter and sequel.is_sentence) }
-  if sequel.is_sentence or is_beneath(parts, @parts) { return false }
+  if sequel.is_sentence or is_beneath(parts, @section) { return false }
 
   if text.ends_with(":") {
     not (is_next(@parts, parts) and parts.size == @parts.size)
@@ -225,11 +228,11 @@ fn Draft.runs_into(self, parts: Parts, sequel: Sequel, is_at_break: Bool) -> Boo
 
 // Beneath 4, that's 4.1, or a 4.5 that another such as 4.6 follows. A lone 4.5 may be a value.
 fn Draft.begins_list(self, parts: Parts, sequel: Sequel) -> Bool {
-  is_beneath(parts, @parts) and (is_next(@parts, parts) or @has_later_item(parts, sequel))
+  is_beneath(parts, @section) and (is_next(@parts, parts) or @has_later_item(parts, sequel))
 }
 
 fn Draft.has_later_item(self, parts: Parts, sequel: Sequel) -> Bool {
-  sequel.next is some(next) and next > parts and is_beneath(next, @parts)
+  sequel.next is some(next) and next > parts and is_beneath(next, @section)
 }
 
 // Whether the line has only wrapped before its number, as "The limits of Table" has before "3.2.1
@@ -237,7 +240,7 @@ fn Draft.has_later_item(self, parts: Parts, sequel: Sequel) -> Bool {
 fn Draft.cites(self, parts: Parts, sequel: Sequel) -> Bool {
   if ends_clause(@paragraph.text) or @has_later_item(parts, sequel) { return false }
 
-  is_unfinished = is_beneath(parts, @parts) and not @is_heading_of(parts)
+  is_unfinished = is_beneath(parts, @section) and not @is_heading_of(parts)
   vocabulary.awaits_number(@last_word().lower_ascii())
     and (vocabulary.is_filler(sequel.first_word)
       or (is_unfinished and not sequel.is_sentence and not sequel.is_title))
@@ -296,11 +299,13 @@ fn Draft.may_end_before(self, next: Parts) -> Bool {
   ends_clause(@paragraph.text) or ends_sentence(@paragraph.text) or @is_heading_of(next)
 }
 
-// When in doubt, a paragraph is a requirement, so that a change to it is reported.
 fn Draft.is_heading_of(self, next: Parts) -> Bool {
-  text = @paragraph.text
-  is_beneath(next, @parts)
-    and text.size <= 120
+  is_beneath(next, @section) and may_be_heading(@paragraph.text)
+}
+
+// When in doubt, a paragraph is a requirement, so that a change to it is reported.
+pub fn may_be_heading(text: Str) -> Bool {
+  text.size <= 120
     and not ends_clause(text)
     and not states_obligation(text)
     and not text.words().any(word => is_fact(word))

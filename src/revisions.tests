@@ -189,7 +189,7 @@ test "a quantity that changes just as a paragraph's number did is content" with 
 
 test "a reference follows a section that has no paragraph of just that number" with scenarios {
   first = "3.0 Fuel\n3.1 It shall run.\n7.1 It shall meet section 3."
-  expect_changes(first, first.replace("3", "4"), ["layout", "layout", "layout"])
+  expect_changes(first, first.replace("3", "4"), ["layout", "layout"])
 }
 
 test "a reference follows a section whose heading is renamed" with scenarios {
