@@ -9,7 +9,7 @@ import ./sections
 import ./spread { Hierarchy }
 import ./titles
 import ./tokens { Token }
-import ./wording { Renumbering }
+import ./wording { Numbers, Renumbering }
 
 // Each holds positions in the new edition. A paragraph that's `kept` says what it said before.
 pub type Fate = kept(Size) | changed(Size) | split(List<Size>) | deleted
@@ -63,11 +63,13 @@ spec fn is_renumbered_section(
   now: Text,
   origins: Origins,
 ) -> Bool {
-  not before.has_requirement(was) and any from: Text, to: Text {
-    is_renumbered(before, from, after, to, origins)
-      and sections.around(from).has(was)
-      and sections.around(to).has(now)
-  }
+  (not before.has_requirement(was)
+      or is_renumbered(before, was, after, sections.alias(now), origins))
+    and any from: Text, to: Text {
+      is_renumbered(before, from, after, to, origins)
+        and sections.around(from).has(was)
+        and sections.around(to).has(now)
+    }
 }
 
 // Renumbering alone can take a paragraph out from under its lead-in, or put it there. So unless the
@@ -94,11 +96,12 @@ pub fn compare(before: Edition, after: Edition, origins: Origins) -> Comparison 
   claim result.fates.size == before.entries.size
   claim every old_at, fate in result.fates { fits_matches(fate, old_at, origins) }
   claim every was: Text, now: Text {
-    if is_renumbered(before, was, after, now, origins) {
-      result.renumbering.get(was) == now
-    } else {
-      result.renumbering.get(was) != now or is_renumbered_section(before, was, after, now, origins)
-    }
+    (result.renumbering.paragraphs.get(was) == now)
+      == is_renumbered(before, was, after, now, origins)
+  }
+
+  claim every was, now in result.renumbering.sections {
+    is_renumbered_section(before, was, after, now, origins)
   }
 
   // A paragraph that has one match is kept just if it says the same, no fact above it has changed,
@@ -143,7 +146,7 @@ pub fn compare(before: Edition, after: Edition, origins: Origins) -> Comparison 
   }
 
   successors = successors_in(origins, before.entries.size)
-  renumbering = sections.added_to(renumbering_of(before, after, origins, successors), before, after)
+  renumbering = sections.added_to(new_numbers(before, after, origins, successors), before, after)
   under_changed_facts = titles.under_changed_facts(before, after, origins, renumbering)
   crossed = crossings.find(before, after, origins)
   own_fates = List.filled_by(before.entries.size, old_at => {
@@ -169,22 +172,22 @@ fn successors_in(origins: Origins, old_count: Size) -> List<List<Size>> {
   successors
 }
 
-fn renumbering_of(
+fn new_numbers(
   before: Edition,
   after: Edition,
   origins: Origins,
   successors: [List<Size>],
-) -> Renumbering {
+) -> Numbers {
   proved require successors.size == before.entries.size
   proved require every old_at, parts in successors { are_successors(parts, old_at, origins) }
   claim every was: Text, now: Text {
     (result.get(was) == now) == is_renumbered(before, was, after, now, origins)
   }
 
-  var renumbering = Renumbering()
+  var numbers = Numbers()
   for old_at, entry in before.entries {
     invariant every was: Text, now: Text {
-      (renumbering.get(was) == now)
+      (numbers.get(was) == now)
         == (before.positions.get(was) is some(done)
           and done < old_at
           and is_renumbered(before, was, after, now, origins))
@@ -192,11 +195,11 @@ fn renumbering_of(
 
     proof one_successor(successors[old_at], old_at, origins)
     if successors[old_at] is [at] {
-      renumbering[entry.paragraph.number] = after.entries[at].paragraph.number
+      numbers[entry.paragraph.number] = after.entries[at].paragraph.number
     }
   }
 
-  renumbering
+  numbers
 }
 
 proof fn one_successor(parts: [Size], old_at: Int, origins: Origins) {

@@ -7,6 +7,7 @@ import ./wording { Renumbering, Wording }
 // `is_requirement` too if it was one before it became a heading.
 pub data Entry {
   paragraph: Paragraph,
+  stands_for: Text,  // its number, or 3 for a 3.0 that's the title of 3.1
   wording: Wording,
   is_requirement: Bool,
   parent: Size?,
@@ -67,11 +68,12 @@ pub fn Edition.new(paragraphs: [Paragraph], ids: [Text?] = []) -> Edition {
     is_requirement = not paragraph.is_heading or ids.get(at) is some(some(_))
 
     // An older build saved a title such as "3.0 Fuel" as no heading.
-    rank = rank_of(paragraphs, at)
-    is_heading =
-      paragraph.is_heading or (rank != paragraph.number and outline.may_be_heading(paragraph.text))
+    stands_for = outline_number(paragraphs, at)
+    is_heading = paragraph.is_heading
+      or (stands_for != paragraph.number and outline.may_be_heading(paragraph.text))
     entries.push(Entry {
       paragraph: Paragraph { ..paragraph, is_heading },
+      stands_for,
       wording: wording.of(paragraph.text),
       is_requirement,
       parent,
@@ -127,9 +129,7 @@ pub fn Edition.above(self, at: Size) -> List<Size> {
   found
 }
 
-// The number that a paragraph stands for in the outline: its own, or 3 for a 3.0 that's the title
-// of 3.1.
-fn rank_of(paragraphs: [Paragraph], at: Int) -> Str {
+fn outline_number(paragraphs: [Paragraph], at: Int) -> Str {
   number = paragraphs[at].number[..]
   section = number.strip_suffix(".0") else return number
   is_title = paragraphs.get(at + 1)?.number.starts_with("{section}.") == true

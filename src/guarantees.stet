@@ -72,7 +72,7 @@ proof fn keeps_titles(
 ) {
   require is_renumbered_throughout(before, after, origins, at)
   require every was: Text, now: Text {
-    if is_renumbered(before, was, after, now, origins) { renumbering.get(was) == now }
+    if is_renumbered(before, was, after, now, origins) { renumbering.paragraphs.get(was) == now }
   }
 
   claim origins[at] is some(old_at)

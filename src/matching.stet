@@ -6,7 +6,7 @@ import ./sections
 import ./splits
 import ./terms { Terms, Weighed }
 import ./tokens { Token }
-import ./wording { Renumbering }
+import ./wording { Numbers }
 
 const min_similarity = 50
 const candidates_per_paragraph = 8
@@ -50,7 +50,7 @@ fn says_the_same_in_place(before: Edition, after: Edition) -> Bool {
   claim if is_renumbered_in_place(before, after) { result }
 
   if before.entries.size != after.entries.size { return false }
-  var in_place = Renumbering()
+  var in_place = Numbers()
   for at, was in before.entries {
     invariant every number: Text, now: Text {
       (in_place.get(number) == now)

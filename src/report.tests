@@ -63,3 +63,10 @@ test "a fact that changes above a requirement is pointed out, even if it's rewor
   expect report.matches.map(it => (it.change, it.is_fact_changed_above))
     == [(:content, true), (:content, true), (:content, false)]
 }
+
+test "a reference to section 3 isn't stale when its title becomes 3.0, but is when it becomes 4.0" {
+  before = ["1 Meet section 3.", "3 Fuel", "3.1 Run."]
+  (chapter, stale) = each((3, 0), (4, 1))
+  report = report_on(before, ["1 Meet section 3.", "{chapter}.0 Fuel", "{chapter}.1 Run."])
+  expect report.matches[0].change == :unchanged and report.matches[0].stale_references.size == stale
+}

@@ -4,10 +4,10 @@ import ./samples { edition_of }
 // Where section 3 has gone, if these are its paragraphs' new numbers and 5.1's.
 fn followed(title: Str, numbers: [Str]) -> Text? {
   before = edition_of([title, "3.1 Run.", "3.2 Stop.", "3.3 Idle.", "5.1 Log."])
-  var matched = Renumbering()
+  var matched = Numbers()
   for at, number in numbers { matched[before.entries[at + 1].paragraph.number] = number }
   after = Edition(numbers.sorted().map(number => Paragraph { number, text: "Act." }))
-  added_to(matched, before, after).get("3")
+  added_to(matched, before, after).sections.get("3")
 }
 
 expect followed("3 Fuel", ["4.1", "4.2", "6.1"]) == "4"
@@ -26,5 +26,10 @@ test "a requirement that's deleted isn't followed by what was under it" {
 test "renaming the headings in a section doesn't count against it" {
   before = edition_of(["3 Fuel", "3.1 Pump", "3.1.1 Run."])
   after = edition_of(["4 Oil", "4.1 Motor", "4.1.1 Run."])
-  expect added_to(Map.of_pairs([("3.1.1", "4.1.1")]), before, after).get("3") == "4"
+  expect added_to(Map.of_pairs([("3.1.1", "4.1.1")]), before, after).sections.get("3") == "4"
+}
+
+test "a 3.0 that's deleted counts against its section, unless it's a heading" {
+  expect followed("3.0 Fuel", ["4.1", "4.2"]) == "4"
+  expect followed("3.0 These apply in flight.", ["4.1", "4.2"]) is none
 }

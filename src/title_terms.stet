@@ -99,7 +99,7 @@ spec fn may_be_partners(
 ) -> Bool {
   before.entries.get(was) is some(old_entry)
     and after.entries.get(now) is some(entry)
-    and if renumbering.get(old_entry.paragraph.number) is some(number)
+    and if renumbering.paragraphs.get(old_entry.paragraph.number) is some(number)
         and after.positions.get(number) is some(at)
         and origins.get(at) == some(some(was)) {
           at == now

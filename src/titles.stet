@@ -205,7 +205,7 @@ fn partners_of(
   for old_at, entry in before.entries {
     invariant are_unmatched(unmatched, after, origins) and partners.size == old_at
 
-    if renumbering.get(entry.paragraph.number) is some(number)
+    if renumbering.paragraphs.get(entry.paragraph.number) is some(number)
         and after.positions.get(number) is some(at)
         and origins[at] == old_at {
       partners.push(at)

@@ -11,14 +11,21 @@ pub fn of(text: Str) -> Wording {
   wording
 }
 
-// From a paragraph's or a section's old number to its new one.
-pub type Renumbering = Map<Text, Text>
+// From old numbers to new ones.
+pub type Numbers = Map<Text, Text>
+
+// A number can be in both, as 3 is when the title of section 3 becomes the 4.0 of section 4.
+pub data Renumbering { paragraphs: Numbers, sections: Numbers = Map() }
+
+pub fn Renumbering.leads(self, was: Str, now: Str) -> Bool {
+  @paragraphs.get(was) == now or @sections.get(was) == now
+}
 
 pub spec fn says_the_same(before: [Token], after: [Token], renumbering: Renumbering) -> Bool {
   before.size == after.size and every at in 0..before.size {
     before[at].text == after[at].text
       or ((before[at].kind is :reference or after[at].kind is :reference)
-        and renumbering.get(before[at].text) == some(after[at].text))
+        and renumbering.leads(before[at].text, after[at].text))
   }
 }
 
@@ -48,9 +55,7 @@ pub fn is_same(before: [Token], after: [Token], renumbering: Renumbering) -> Boo
 
 // One side is enough, since "per 3.2.1" is plainly a reference, but may become "per 4.1".
 fn has_followed(was: Token, now: Token, renumbering: Renumbering) -> Bool {
-  (was.kind is :reference or now.kind is :reference)
-    and renumbering.get(was.text) is some(number)
-    and number == now.text
+  (was.kind is :reference or now.kind is :reference) and renumbering.leads(was.text, now.text)
 }
 
 // References that stayed as they were, though the paragraph that they named has a new number. They
@@ -59,7 +64,8 @@ pub fn stale_references(before: [Token], after: [Token], renumbering: Renumberin
   var stale = List<Text>()
   for at, was in before {
     is_unchanged = was.kind is :reference and after.get(at)?.text == was.text
-    if is_unchanged and renumbering.get(was.text) is some(number) and number != was.text {
+    is_known = renumbering.paragraphs.has(was.text) or renumbering.sections.has(was.text)
+    if is_unchanged and is_known and not renumbering.leads(was.text, was.text) {
       stale.push(was.text)
     }
   }

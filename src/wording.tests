@@ -1,4 +1,6 @@
-const renumbered: Renumbering = Map.of_pairs([("3.2", "4.1"), ("2.5", "2.6"), ("3.2.1", "5.1")])
+const renumbered = Renumbering {
+  paragraphs: Map.of_pairs([("3.2", "4.1"), ("2.5", "2.6"), ("3.2.1", "5.1")]),
+}
 
 fn says_the_same(before: Str, after: Str) -> Bool { is_same(of(before), of(after), renumbered) }
 
@@ -42,7 +44,9 @@ test "a reference that was left behind is layout, and is pointed out" {
 // Whether the phrase says the same once 3.2.1 has become 4.1.1, in it and in the document.
 fn follows(phrase: Str) -> Bool {
   text = "The FADEC shall {phrase}."
-  is_same(of(text), of(text.replace("3.2.1", "4.1.1")), Map.of_pairs([("3.2.1", "4.1.1")]))
+  is_same(of(text), of(text.replace("3.2.1", "4.1.1")), Renumbering {
+    paragraphs: Map.of_pairs([("3.2.1", "4.1.1")]),
+  })
 }
 
 test follows {
