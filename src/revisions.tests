@@ -270,7 +270,9 @@ test "a title numbered 3.0 is a heading, so renumbering it deletes nothing" with
     ("3.1 Fuel\n3.1.1 It shall close.", "layout"),
   )
 
-  expect_changes("3.0 Fuel\n3.1 It shall close.", second, [change])
+  with_server(() => {
+    expect revise("3.0 Fuel\n3.1 It shall close.", second, [change]).json_at("to_judge") == "[]"
+  })
 }
 
 test "a paragraph numbered 3.0 can be a lead-in" with scenarios {

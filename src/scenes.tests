@@ -53,6 +53,11 @@ pub fn correct_match(
   lead.put("/imports/{id}/matches/{requirement}", correction.finish())
 }
 
+pub fn set_marks(lead: TestClient, id: Str, version: Int, requirements: [Str]) -> Reply {
+  marks = json.object().put("version", version).put("requirements", requirements.map(it => copy it))
+  lead.put("/imports/{id}/marks", marks.finish())
+}
+
 // Runs a scene with an engineer and a lead, at baseline 2.
 pub fn with_two_documents(scene: fn(TestClient, TestClient)) {
   with_server(() => {

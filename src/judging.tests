@@ -1,0 +1,114 @@
+// What the service can't judge is shown to the lead, who may mark requirements as changed.
+import tasks
+import server/scenarios { kill, Reply, start, TestClient }
+import ./scenes {
+  commit_import, correct_match, hire, publish, send_document, set_marks, signed_in,
+  verified_edition, verified_in, with_server,
+}
+
+// Runs a scene with a lead, and the id of a draft of `second` that follows a verified `first`.
+fn with_draft(first: Str, second: Str, scene: fn(TestClient, Str)) {
+  with_server(() => {
+    lead = hire("lena", "lead")
+    _ = verified_edition(lead, first)
+    scene(lead, send_document(lead, "R", [second]).text_at("id"))
+  })
+}
+
+// Each match's change, with a * if it's marked.
+fn changes(lead: TestClient, id: Str) -> List<Text> {
+  preview = lead.get("/imports/{id}")
+  List.filled_by(preview.int_at("matches.size"), at => {
+    is_marked = preview.json_at("matches.{at}.is_marked") == "true"
+    "{preview.text_at("matches.{at}.change")}{if is_marked { "*" } else { "" }}"
+  })
+}
+
+fn tests_to_repeat(reply: Reply) -> List<Text> {
+  List.filled_by(
+    reply.int_at("to_repeat.tests.size"),
+    at => reply.text_at("to_repeat.tests.{at}.name"),
+  )
+}
+
+const pressures = "All pressures are in psi.\n1.1 The low limit shall be 25."
+
+test "a change to the front text is shown, and causes no doubt" with scenarios {
+  with_draft(pressures, pressures.replace("psi", "kPa"), (lead, id) => {
+    preview = lead.get("/imports/{id}")
+    expect preview.json_at("front_text")
+      == `{"before":"All pressures are in psi.","after":"All pressures are in kPa."}`
+    expect preview.text_at("matches.0.change") == "unchanged"
+  })
+}
+
+test "its layout isn't shown" with scenarios {
+  with_draft(pressures, pressures.replace("pressures ", "pressures\n"), (lead, id) => {
+    expect not lead.get("/imports/{id}").contains("front_text")
+  })
+}
+
+const valid = """
+  1 Valid data
+  1.1 Speed
+  1.1.1 It shall use the value.
+  1.2 It shall log the value.
+  2 Starting
+  2.1 It shall start.
+  """
+
+const invalid = valid.replace("Valid", "Invalid")
+const renamed = `[{"lost":["Valid data"],"gained":["Invalid data"],"requirements":["R-1","R-2"]}]`
+
+test "a renamed heading is shown with all that's under it" with scenarios {
+  with_draft(valid, invalid, (lead, id) => {
+    preview = lead.get("/imports/{id}")
+    expect preview.json_at("to_judge") == renamed and not preview.contains("front_text")
+    expect preview.int_at("counts.unchanged") == 3
+  })
+}
+
+test "a lead's latest marks outlast a restart, and are what's committed" with scenarios {
+  with_draft(valid, invalid, (lead, id) => {
+    expect set_marks(hire("emil", "engineer"), id, 1, ["R-1"]).status() == 403
+    expect set_marks(lead, id, 1, ["R-1", "R-2"]).int_at("version") == 2
+    expect changes(lead, id) == ["content*", "content*", "unchanged"]
+    expect set_marks(lead, id, 2, ["R-1"]).int_at("version") == 3
+    kill()
+    start([])
+
+    expect commit_import(lead, id, version: 2).text_at("error") == "wrong_version"
+    expect changes(lead, id) == ["content*", "unchanged", "unchanged"]
+    preview = lead.get("/imports/{id}")
+    expect preview.json_at("to_judge") == renamed and tests_to_repeat(preview) == ["T1"]
+    expect preview.json_at("matches.0.is_lead_in_changed") == "false"
+    expect tests_to_repeat(commit_import(lead, id, version: 3)) == ["T1"]
+    expect verified_in(lead) == ["R-2 1.2", "R-3 2.1"]
+
+    again = send_document(lead, "R", [invalid]).text_at("id")
+    expect lead.get("/imports/{again}").json_at("to_judge") == "[]"
+    expect changes(lead, again) == ["unchanged", "unchanged", "unchanged"]
+  })
+}
+
+test "a changed limit is content, whether it's marked or its mark is cleared" with scenarios {
+  with_draft(pressures, pressures.replace("25", "30"), (lead, id) => {
+    _ = set_marks(lead, id, 1, ["R-1"])
+    expect changes(lead, id) == ["content*"]
+    _ = set_marks(lead, id, 2, [])
+    expect changes(lead, id) == ["content"]
+  })
+}
+
+test "a doubtful match across renamed sections is shown, until a lead corrects it" with scenarios {
+  first = "1 Channel A\n1.1 It shall trip at 105 %.\n2 Channel B\n2.1 It shall trip at 110 %."
+  second = "1 Primary\n1.1 It shall trip at 110 %.\n2 Secondary\n2.1 It shall trip at 115 %."
+  with_draft(first, second, (lead, id) => {
+    expect lead.get("/imports/{id}").json_at("to_judge")
+      == `[{"lost":["Channel B"],"gained":["Primary"],"requirements":["R-2"]}]`
+    _ = correct_match(lead, id, "R-1", 1, ["1.1"])
+    _ = correct_match(lead, id, "R-2", 2, ["2.1"])
+    preview = lead.get("/imports/{id}")
+    expect preview.int_at("counts.content") == 2 and preview.json_at("to_judge") == "[]"
+  })
+}
