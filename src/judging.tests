@@ -1,4 +1,5 @@
 // What the service can't judge is shown to the lead, who may mark requirements as changed.
+import json
 import tasks
 import server/scenarios { kill, Reply, start, TestClient }
 import ./scenes {
@@ -110,5 +111,63 @@ test "a doubtful match across renamed sections is shown, until a lead corrects i
     _ = correct_match(lead, id, "R-2", 2, ["2.1"])
     preview = lead.get("/imports/{id}")
     expect preview.int_at("counts.content") == 2 and preview.json_at("to_judge") == "[]"
+  })
+}
+
+type Heading = valid | invalid | speed | starting
+type Path = List<Heading> where it.size <= 3
+
+// Each of four requirements is under its own path of headings, and shares what it can with the
+// last.
+fn under(paths: [Path]) -> Text {
+  var document = "", parts: List<Int> = [0], last = List<Heading>()
+  for at, path in paths {
+    var depth = 0
+    while depth < path.size and last.get(depth) == path[depth] { depth += 1 }
+    parts.truncate(depth + 1)
+    for text in path[depth..].map(it => "The {it} data") + ["Hold {"x".repeat(at + 1)}."] {
+      parts[parts.size - 1] += 1
+      document.add("{parts.map(part => "{part}").join(".")} {text}\n\n")
+      parts.push(0)
+    }
+
+    last = path
+  }
+
+  document
+}
+
+// The headings of a path that the other doesn't have as often.
+fn beyond(path: [Heading], other: [Heading]) -> List<Text> {
+  var found = List<Text>()
+  for at, it in path {
+    if path[..=at].count(one => one == it) > other.count(one => one == it) {
+      found.push("The {it} data")
+    }
+  }
+
+  found
+}
+
+test "every heading that a requirement loses or gains is shown, and no other" (
+  paths: [(Path, Path); 4],
+) with scenarios {
+  set_time_limit(120s)
+  var expected = Map<(List<Text>, List<Text>), List<Text>>()
+  for at, (was, now) in paths {
+    lists = (beyond(was, now), beyond(now, was))
+    if lists != ([], []) { expected.get_or_insert(lists, []).push("R-{at + 1}") }
+  }
+
+  items = expected.map(
+    (lists, ids) => json.object()
+      .put("lost", lists.0)
+      .put("gained", lists.1)
+      .put("requirements", ids)
+      .finish()
+  )
+  with_draft(under(paths.map(it => it.0)), under(paths.map(it => it.1)), (lead, id) => {
+    preview = lead.get("/imports/{id}")
+    expect preview.json_at("to_judge") == "[{items.join(",")}]" and tests_to_repeat(preview) == []
   })
 }

@@ -3,7 +3,7 @@
 import server/scenarios { TestClient }
 import ./scenes {
   add_document, add_link, add_result, commit_import, correct_match, publish, send_document,
-  signed_in, standings, with_server,
+  set_marks, signed_in, standings, with_server,
 }
 
 // The lamp and the fan begin outside the document, so that a split has somewhere to go.
@@ -19,6 +19,8 @@ type Step =
   | renumber
   | rename_title
   | change_title_unit
+  | change_front_text
+  | mark(Topic)
   | revise(Topic, Edit)
   | split(Topic, also: Topic?)
 
@@ -44,11 +46,14 @@ type Model {
   commits: Int = 1,
   is_title_renamed: Bool = false,
   is_title_in_psi: Bool = true,
+  issue: Int = 1,
 }
 
 fn Model.document(self) -> List<Text> {
   name = if @is_title_renamed { "Fuel control" } else { "Fuel" }
-  var lines: List<Text> = ["{@commits} {name} ({if @is_title_in_psi { "psi" } else { "kPa" }})"]
+  var lines: List<Text> = [
+    "Issue {@issue}.\n{@commits} {name} ({if @is_title_in_psi { "psi" } else { "kPa" }})",
+  ]
   for it in @paragraphs.filter(it => it.id is not none) {
     verb = if it.is_negated { "shall not" } else { "shall" }
     unit = if it.is_in_ms { "ms" } else { "s" }
@@ -195,12 +200,21 @@ fn Model.take_step(edit self, lead: TestClient, step: Step) {
     }
     :rename_title => {
       @is_title_renamed = not @is_title_renamed
-      @commit(lead)
+      @commit(lead, shown: :title)
     }
     :change_title_unit => {
       @is_title_in_psi = not @is_title_in_psi
       for id in @paragraphs.filter_map(it => it.id) { @cast_doubt(id) }
       @commit(lead)
+    }
+    :change_front_text => {
+      @issue += 1
+      @commit(lead, shown: :front_text)
+    }
+    :mark(topic) => {
+      id = @id_of(topic) else return
+      @cast_doubt(id)
+      @commit(lead, marks: [id])
     }
     :revise(topic, change) => {
       @revise(topic, change)
@@ -213,14 +227,34 @@ fn Model.take_step(edit self, lead: TestClient, step: Step) {
   }
 }
 
+// What a preview has to show, though it causes no doubt.
+type Notice = nothing | title | front_text
+
 // The parts of a split aren't worded like their whole, so the lead points them out.
-fn Model.commit(edit self, lead: TestClient, splits: Map<Text, List<Topic>> = Map()) {
+fn Model.commit(
+  edit self,
+  lead: TestClient,
+  splits: Map<Text, List<Topic>> = Map(),
+  marks: [Str] = [],
+  shown: Notice = :nothing,
+) {
   @commits += 1
   draft = send_document(lead, "R", @document()).text_at("id")
   var version = 1
   for id, parts in splits {
     numbers = parts.map(topic => @number_of(topic))
     version = correct_match(lead, draft, id, version, numbers.map(it => it[..])).int_at("version")
+  }
+
+  if not marks.is_empty() {
+    version = set_marks(lead, draft, version, marks).int_at("version")
+  }
+
+  preview = lead.get("/imports/{draft}")
+  expect preview.contains("front_text") == (shown is :front_text)
+  expect preview.int_at("to_judge.size") == Int(shown is :title)
+  if shown is :title {
+    expect preview.int_at("to_judge.0.requirements.size") == preview.int_at("matches.size")
   }
 
   expect commit_import(lead, draft, version).status() == 200
