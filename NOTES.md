@@ -7,12 +7,6 @@
   doubt, and moving it under an existing one doesn't.
 - **Does the text before the first number count?** Here it's ignored, so "All pressures are in psi."
   can become kPa there with no doubt. If it counted, so would each new issue number and date.
-- **Is a heading that's given the opposite meaning only renamed?** Here it is, unless a known
-  number, unit or negation changes. "Valid data" to "Invalid data", "enabled" to "disabled" and one
-  unknown unit to another cause no doubt. The alternative is doubt for every renamed heading.
-- **Should a requirement that moves to another section be doubtful?** Here it isn't, so a wrong
-  match can hide a change. If "Channel A" and "Channel B" are renamed while A's limit becomes what
-  B's was, B's requirement is matched to A's and stays verified, unless the lead corrects it.
 - **Should a line be refused if it could be either a quantity or a paragraph?** Here it's guessed.
   After a full stop, "5000 RPM is the limit." is a paragraph if that number fits, so a change to it
   passes as layout. And "3.2 C code shall be checked." is part of 3.1, so it has no identifier, and

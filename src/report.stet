@@ -2,6 +2,7 @@
 import json { Json }
 import ./comparison { Comparison, Fate }
 import ./edition { Edition, Entry, Origins }
+import ./headings { ToJudge }
 import ./wording { Difference }
 
 pub type Change = unchanged | layout | content | split | deleted
@@ -22,7 +23,13 @@ pub data Match {
   stale_references: List<Text>,
 }
 
-pub data Report { counts: Map<Text, Int>, matches: List<Match>, added: List<Passage> }
+pub data Report {
+  counts: Map<Text, Int>,
+  matches: List<Match>,
+  added: List<Passage>,
+  to_judge: List<ToJudge>,
+}
+
 pub Report is Json
 
 // `ids` has the requirement that each old paragraph is.
@@ -75,7 +82,7 @@ pub fn describe(
   var counts =
     Map.of(Change.all, change => (copy change.name, matches.count(it => it.change == change)))
   counts["added"] = added.size
-  Report { counts, matches, added }
+  Report { counts, matches, added, to_judge: headings.to_judge(before, after, found, ids) }
 }
 
 table change_of(fate: Fate, looks_different: Bool) -> Change {

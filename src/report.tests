@@ -70,3 +70,12 @@ test "a reference to section 3 isn't stale when its title becomes 3.0, but is wh
   report = report_on(before, ["1 Meet section 3.", "{chapter}.0 Fuel", "{chapter}.1 Run."])
   expect report.matches[0].change == :unchanged and report.matches[0].stale_references.size == stale
 }
+
+test "a heading's layout is nothing to judge, and nor is a lead-in that's left" {
+  report = report_on(
+    ["1 Pilot's view", "1.1 Run.", "2 It shall:", "2.1 Stop."],
+    ["5 Pilot’s  view", "5.1 Run.", "6 It shall:", "7 Stop."],
+  )
+
+  expect report.to_judge == [] and report.counts["layout"] == 3
+}
