@@ -5,8 +5,6 @@
   change and titles that don't. Here it is if it has a number, unit or negation, unless the
   requirement is still under the same ones. So moving a requirement under a new "N2 limits" causes
   doubt, and moving it under an existing one doesn't.
-- **Does the text before the first number count?** Here it's ignored, so "All pressures are in psi."
-  can become kPa there with no doubt. If it counted, so would each new issue number and date.
 - **Should a line be refused if it could be either a quantity or a paragraph?** Here it's guessed.
   After a full stop, "5000 RPM is the limit." is a paragraph if that number fits, so a change to it
   passes as layout. And "3.2 C code shall be checked." is part of 3.1, so it has no identifier, and
@@ -53,7 +51,8 @@
 - An indented whole number, such as "  2.", is an item of a list. It can only begin a paragraph if
   it's a title whose next numbered line is beneath it, and doesn't follow the item before it.
 - A line ends at LF, CR or a page break.
-- Text before the first number is ignored, but the upload is refused if it has "shall" or "must".
+- An upload is refused if its front text has "shall" or "must". A baseline that was saved without
+  its front text counts as having none, which is shown as an empty text.
 - A heading is a paragraph of at most 120 bytes that has paragraphs under it, and has no closing
   punctuation, "shall", "must", negation or word that starts with a digit. It gets no identifier.
 - A requirement that becomes a heading keeps its identifier and links while its words stay the same,

@@ -10,9 +10,10 @@ import ./comparison { Fate }
 import ./edition { Edition }
 import ./identical
 import ./matching
-import ./outline { Fault, Paragraph }
+import ./outline { Fault, Outline, Paragraph }
 import ./report { Report }
 import ./state { database, Import, Stamp, State }
+import ./wording { Renumbering }
 import ./worklist { Worklist }
 
 // For the routes that work on a whole document.
@@ -76,23 +77,30 @@ fn list(_: SignedIn<Text>, request: Request, code: Str) -> Imports {
 // Matching takes a while, so it's done before the change. If another import is committed meanwhile,
 // this one is just outdated from the start.
 fn upload(caller: SignedIn<Text>, request: Request, code: Str, body: http.Body) -> Response {
-  (base, paragraphs, origins) = database.read(request, state => {
+  (base, text, origins) = database.read(request, state => {
     document = error.found(state.documents.get(code))
     uploaded = read_document(body.bytes)
     before = state.committed_edition(document.import_id)
-    (document.import_id, uploaded, matching.propose(before, Edition(uploaded)))
+    (document.import_id, uploaded, matching.propose(before, Edition(uploaded.paragraphs)))
   })
 
   database.write(request, caller, (state, tx) => {
     id = tx.new_id()
-    draft = Import { document: code, base, origins, uploaded: Stamp.of(tx) }
+    draft = Import {
+      document: code,
+      base,
+      origins,
+      uploaded: Stamp.of(tx),
+      front_text: text.front_text,
+    }
+
     state.imports.insert(id, draft)
-    for at, paragraph in paragraphs { state.paragraphs.insert((id, at), paragraph) }
+    for at, paragraph in text.paragraphs { state.paragraphs.insert((id, at), paragraph) }
     Created(view(state, id, draft)).respond()
   })
 }
 
-fn read_document(bytes: [u8]) -> List<Paragraph> {
+fn read_document(bytes: [u8]) -> Outline {
   text = bytes.utf8() else fail error.new(422, "The document isn't UTF-8 text.", code: "not_text")
   outline.read(text) catch e { fail refusal(e.line, e.fault) }
 }
@@ -135,8 +143,21 @@ fn foreseen_work(state: State, id: Str, row: Import, fates: [Fate]) -> Worklist?
   }
 }
 
+data FrontText is Json { before: Text, after: Text }
+
+// A revision's text before the first number, if that differs beyond layout.
+fn changed_front_text(state: State, row: Import, renumbering: Renumbering) -> FrontText? {
+  base = state.imports.get(try row.base) else panic("a committed import is never removed")
+  if wording.is_same(wording.of(base.front_text), wording.of(row.front_text), renumbering) {
+    return none
+  }
+
+  FrontText { before: base.front_text, after: row.front_text }
+}
+
 data Preview is Json {
   summary: format.Flat<ImportView>,
+  front_text: FrontText?,
   report: format.Flat<Report>,
   to_repeat: Worklist?,
 }
@@ -148,6 +169,7 @@ fn show(_: SignedIn<Text>, request: Request, id: Str) -> Preview {
     found = comparison.compare(before, after, row.origins)
     Preview {
       summary: format.Flat(view(state, id, row)),
+      front_text: changed_front_text(state, row, found.renumbering),
       report: format.Flat(
         report.describe(before, after, row.origins, found, state.ids_in(row.base))
       ),

@@ -3,7 +3,7 @@ import json
 import tasks
 import server/scenarios { kill, Reply, start, TestClient }
 import ./scenes {
-  commit_import, correct_match, hire, publish, send_document, set_marks, signed_in,
+  add_document, commit_import, correct_match, hire, publish, send_document, set_marks, signed_in,
   verified_edition, verified_in, with_server,
 }
 
@@ -46,6 +46,16 @@ test "a change to the front text is shown, and causes no doubt" with scenarios {
 test "its layout isn't shown" with scenarios {
   with_draft(pressures, pressures.replace("pressures ", "pressures\n"), (lead, id) => {
     expect not lead.get("/imports/{id}").contains("front_text")
+  })
+}
+
+test "a first edition has no front text to show, and a later one that drops it has" with scenarios {
+  with_draft(pressures, "1.1 The low limit shall be 25.", (lead, id) => {
+    expect lead.get("/imports/{id}").json_at("front_text")
+      == `{"before":"All pressures are in psi.","after":""}`
+    _ = add_document(lead, "S")
+    first = send_document(lead, "S", [pressures]).text_at("id")
+    expect not lead.get("/imports/{first}").contains("front_text")
   })
 }
 

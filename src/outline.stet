@@ -8,6 +8,9 @@ pub const max_paragraphs = 10_000
 // `text` has single spaces between its words, and doesn't include the number.
 pub data Paragraph { number: Text, text: Text, is_heading: Bool = false }
 
+// `front_text` is what comes before the first number, with single spaces too.
+pub data Outline { front_text: Text, paragraphs: List<Paragraph> }
+
 pub type Fault =
   | out_of_order
   | mid_sentence
@@ -31,8 +34,8 @@ type Draft {
   last_item: Int? = none,  // the number of the latest item of a list in it
 }
 
-pub fn read(document: Str) -> List<Paragraph> {
-  var drafts = List<Draft>(), follows_blank = true
+pub fn read(document: Str) -> Outline {
+  var front_lines = List<Text>(), drafts = List<Draft>(), follows_blank = true
   text = with_plain_line_ends(document)
   lines = text.lines()
   for index, line in lines {
@@ -51,6 +54,8 @@ pub fn read(document: Str) -> List<Paragraph> {
       if numbered(line) is some(item) and item.may_be_item { current.last_item = item.parts[0] }
     } else if states_obligation(line) {
       fail Unreadable { line: index + 1, fault: :unnumbered_requirement }
+    } else {
+      front_lines.push(words.join(" "))
     }
 
     follows_blank = false
@@ -61,7 +66,7 @@ pub fn read(document: Str) -> List<Paragraph> {
     fail Unreadable { line: max(lines.size, 1), fault: :no_requirements }
   }
 
-  paragraphs
+  Outline { front_text: front_lines.join(" "), paragraphs }
 }
 
 // A page break ends a line too, but doesn't add one where a line ends anyway.

@@ -1,6 +1,6 @@
 // Each paragraph as "number|text", with a # before a heading.
 fn summary(document: Str) -> List<Text> {
-  read(document).map(p => "{if p.is_heading { "#" } else { "" }}{p.number}|{p.text}")
+  read(document).paragraphs.map(p => "{if p.is_heading { "#" } else { "" }}{p.number}|{p.text}")
 }
 
 test "a document has a title page, headings and wrapped paragraphs" {
@@ -150,7 +150,7 @@ test "a line with an unknown unit is refused in the middle of a sentence" {
 
 test "a known unit continues its paragraph even after a full stop" {
   rest = each("950 °C at most.", "30 PSI at most.", "28 Volts at most.", "12.5\nV/s at most.")
-  expect read("4.1 It shall be limited.\n\n{rest}").size == 1
+  expect read("4.1 It shall be limited.\n\n{rest}").paragraphs.size == 1
 }
 
 test "a paragraph needs no full stop if the next is plainly a paragraph" {
@@ -166,8 +166,8 @@ test "a paragraph needs no full stop if the next is plainly a paragraph" {
     "4 It shall record:\n4.3 Hours",
   )
 
-  expect read(document).size == 2
-  expect read("4.1 It shall run\n\n{each("7", "7.0")} Starting\n7.1 Crank.").size == 3
+  expect read(document).paragraphs.size == 2
+  expect read("4.1 It shall run\n\n{each("7", "7.0")} Starting\n7.1 Crank.").paragraphs.size == 3
 }
 
 test "a number of three parts begins a paragraph, whatever its first word" {
@@ -176,9 +176,9 @@ test "a number of three parts begins a paragraph, whatever its first word" {
 }
 
 test "a title that has a number or a negation, or nothing under it, is a requirement" {
-  expect not read("1 Above 30000 ft\n1.1 It shall relight.")[0].is_heading
-  expect not read("1 Engine not running\n1.1 It shall idle.")[0].is_heading
-  expect not read("1 Fuel flow is metered\n2 It shall idle.")[0].is_heading
+  expect not read("1 Above 30000 ft\n1.1 It shall relight.").paragraphs[0].is_heading
+  expect not read("1 Engine not running\n1.1 It shall idle.").paragraphs[0].is_heading
+  expect not read("1 Fuel flow is metered\n2 It shall idle.").paragraphs[0].is_heading
 }
 
 expect read("2 It shall run.\n\n2 It shall stop.") fails Unreadable {
@@ -193,13 +193,13 @@ expect read("") fails Unreadable { line: 1, fault: :no_requirements }
 test "a document has at most 10,000 paragraphs" {
   var document = ""
   for number in 1..=10_000 { document.add("{number} Run.\n") }
-  expect read(document).size == 10_000
+  expect read(document).paragraphs.size == 10_000
   expect read("{document}10001 Run.") fails Unreadable { line: 10_001, fault: :too_long }
 }
 
 test "no word after the first number is lost" (lines: List<Text>) {
   document = "1 Start.\n{lines.join("\n")}"
-  paragraphs = read(document) catch _ { return }
+  paragraphs = read(document).paragraphs catch _ { return }
   word_count = paragraphs.sum(paragraph => 1 + unicode.words(paragraph.text).size)
   expect word_count >= unicode.words(document.replace("#", "")).size
 }
@@ -247,7 +247,7 @@ test "margins, line endings and page breaks don't change what's read" (
     laid_out.add("{layouts[at].0.text}{line}{layouts[at].1.text}")
   }
 
-  expect read(plain).map(it => it.number) == chapters.filter_map(it => it.0)
+  expect read(plain).paragraphs.map(it => it.number) == chapters.filter_map(it => it.0)
   expect read(laid_out) == read(plain)
 }
 
@@ -284,7 +284,7 @@ test "a sentence or a title begins a paragraph, however the last one ends and is
           }
 
           // Out of turn, "4.7." may be the end of a sentence, and "4.7 EGT" may be a quantity.
-          found = read(document) catch e {
+          found = read(document).paragraphs catch e {
             expect number == "4.7" and (point == "." or text.starts_with("EGT"))
             expect not ends_sentence(ending) and e.line == 2 and e.fault is :mid_sentence
             continue
@@ -312,7 +312,9 @@ test "a number in a name, or at the end of a sentence, doesn't begin a paragraph
 }
 
 // The real 4.2 is still to come.
-expect read("4.1. It shall use gain\n4.2. The valve shall close.\n4.2. It shall stop.").size == 2
+expect read(
+  "4.1. It shall use gain\n4.2. The valve shall close.\n4.2. It shall stop."
+).paragraphs.size == 2
 
 test "a value that's numbered beneath its own sentence stays in it, or is refused at its line" {
   for (lead, rest) in settings {
@@ -341,13 +343,13 @@ test "a list's items may begin with a word that's also a unit" {
     "4 It shall be as shown below:\n4.2 A fault shall be logged.\n4.3 Stop.",
   )
 
-  expect read(document).size == 3
+  expect read(document).paragraphs.size == 3
 }
 
 test "a title that begins without a capital is read, at the start or after a gap" {
   title = each("28 V supply", "eFADEC limits (psi)", "115/200 VAC")
   earlier = each("", "Engine control\n", "1.1 It shall run.\n", "1.1 It shall run\n\n")
-  found = read("{earlier}3 {title}\n3.1 The ripple shall be 2 %.")
+  found = read("{earlier}3 {title}\n3.1 The ripple shall be 2 %.").paragraphs
   expect found.last_items(2).map(it => it.number) == ["3", "3.1"]
 }
 
@@ -375,10 +377,10 @@ test "wherever the lines break, a paragraph that cites a number beneath it is re
 test "a title may end in a word that can also come before a number" {
   title = each("Software requirements", "Turbine section", "The software", "It shall be able to")
   items = each("4.1 The pump shall run.\n4.2 Stop.", "4.1 Start;\n4.2 Stop.")
-  expect read("4 {title}\n{items}").size == 3
+  expect read("4 {title}\n{items}").paragraphs.size == 3
 }
 
-expect read("4 The software\n4.1 shall start;\n4.2 shall stop.").size == 3
+expect read("4 The software\n4.1 shall start;\n4.2 shall stop.").paragraphs.size == 3
 
 test "what follows 4.0 is read as it would be after 4" {
   first = each("Fuel", "It shall consist of:", "It shall not exceed:", "The limits of Table", "Run")
@@ -390,4 +392,9 @@ test "what follows 4.0 is read as it would be after 4" {
 
 test "a 4.0 that's under a 4 is only the first paragraph there" {
   expect summary("4 Fuel\n4.0 Run\n\n4.1 Stop.") == ["#4|Fuel", "4.0|Run", "4.1|Stop."]
+}
+
+test "the front text is all that comes before the first number" {
+  expect read("\u{feff}Engine  control\n\n Issue B\n1 Run.").front_text == "Engine control Issue B"
+  expect read("\n1 Run.").front_text == ""
 }

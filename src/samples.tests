@@ -3,7 +3,7 @@ import ./edition { Edition, Origins }
 import ./outline
 
 // A document of these lines.
-pub fn edition_of(lines: [Str]) -> Edition { Edition(outline.read(lines.join("\n"))) }
+pub fn edition_of(lines: [Str]) -> Edition { Edition(outline.read(lines.join("\n")).paragraphs) }
 
 // The old number of each new paragraph, or "new".
 pub fn old_numbers(before: Edition, origins: Origins) -> List<Text> {

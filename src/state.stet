@@ -40,6 +40,7 @@ pub data Import {
   version: Int = 1,
   uploaded: Stamp,
   commit: Commit? = none,
+  front_text: Text = "",
 }
 
 pub data ImportIndexes { document: store.Index<Text> }
@@ -323,6 +324,7 @@ pub State is saved_state.Stored {
       is_same = later.version == earlier.version and later.origins == earlier.origins
       later.document == earlier.document
         and later.base == earlier.base
+        and later.front_text == earlier.front_text
         and (is_corrected or is_same)
     })
 

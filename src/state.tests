@@ -135,6 +135,7 @@ test "a draft's matches only change in a new version" {
 
   expect is_accepted == (version == 2 and not is_committed)
   expect not is_allowed(1, state => edit_draft(edit state, draft => draft.base = "first"))
+  expect not is_allowed(1, state => edit_draft(edit state, draft => draft.front_text = "Issue B"))
 }
 
 test "only a draft of the current edition is committed" {
