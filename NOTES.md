@@ -20,10 +20,11 @@
 4. A requirement counts as verified only when all the requirements and tests beneath it do.
 5. Doubt is only cleared by a review or a test run against the wording that caused it, or a later
    one.
-6. Only a lead commits, and what's committed is exactly the matches that they saw.
+6. Only a lead commits, and what's committed is exactly the matches and marks that they saw.
+7. A lead can add doubt, and can never waive it.
 
 ## Other rules
-- Any rewording of a requirement causes doubt, and a lead can't waive it.
+- Any rewording of a requirement causes doubt.
 - "Beneath" means what engineers have linked. The outline makes no links.
 - A line begins a paragraph if it starts with a number that no unit follows, and has two of these
   signs: it comes after a blank line, a heading or the end of a clause; its number is the next in
@@ -84,6 +85,8 @@
 - When README.md says "most" of a section's paragraphs, those that are deleted, split or added
   count too. A heading only counts if it has a match, since it may just have been renamed.
 - Two requirements that are merged show as one that's changed and one that's deleted.
+- Marks that name anything but the baseline's requirements get 404. A marked requirement that's split
+  or deleted stays so, and one that's in `to_judge` stays there.
 - A paragraph that comes back after its deletion was committed is a new requirement.
 - A result is refused if its test already has one for a later baseline.
 - A result from before a requirement was added is doubtful for that requirement.

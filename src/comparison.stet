@@ -159,6 +159,38 @@ pub fn compare(before: Edition, after: Edition, origins: Origins) -> Comparison 
   Comparison { fates, renumbering, under_changed_facts, crossed }
 }
 
+// The fates once a lead has marked these old paragraphs, each of which then counts as reworded.
+pub fn with_marks(
+  before: Edition,
+  after: Edition,
+  origins: Origins,
+  fates: [Fate],
+  marks: Set<Size>,
+) -> List<Fate> {
+  claim result.size == fates.size
+  claim every old_at, fate in fates {
+    result[old_at]
+      == if fate is :kept(at)
+          and (marks.has(old_at) or not keeps_lead_in(before, old_at, after, at, origins, result)) {
+            :changed(at)
+          } else {
+            fate
+          }
+  }
+
+  // A lead can add doubt, and can never waive it.
+  claim every old_at, fate in result {
+    if fate is :kept(_) { fates[old_at] == fate and not marks.has(old_at) }
+  }
+
+  own_fates = List.filled_by(fates.size, old_at => match fates[old_at] {
+    :kept(at) if marks.has(old_at) => :changed(at)
+    else => fates[old_at]
+  })
+
+  follow_lead_ins(before, after, origins, own_fates)
+}
+
 // For each old paragraph, the positions of the new ones that came from it.
 fn successors_in(origins: Origins, old_count: Size) -> List<List<Size>> {
   claim result.size == old_count

@@ -679,3 +679,23 @@ test "a title numbered 3.0 is what it would be as 3, at any depth" (
       == List.filled_by(plain.entries.size, at => Fate.kept(at))
   }
 }
+
+test "marking paragraphs does just what rewording them would" (
+  titles: Titles,
+  places: (u8, u8),
+  is_marked: [Bool; 17],
+) {
+  (before, _) = with_mover(titles, Int(places.0) % (titles.size + 1))
+  (after, _) = with_mover(titles, Int(places.1) % (titles.size + 1))
+  origins = matching.propose(before, after)
+  var marks = Set<Size>(), reworded = after.entries.map(it => it.paragraph)
+  for at, origin in origins {
+    if is_marked[at] and after.entries[at].is_requirement and origin is some(old_at) {
+      marks.add(old_at)
+      reworded[at].text = "Now {reworded[at].text}"
+    }
+  }
+
+  expect with_marks(before, after, origins, compare(before, after, origins).fates, marks)
+    == compare(before, Edition(reworded), origins).fates
+}

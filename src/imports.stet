@@ -27,6 +27,12 @@ pub fn add_routes(edit router: http.Router<Text>) {
     group.write("POST /imports/:id/commit", commit)
     group.write("DELETE /imports/:id", discard)
 
+    // The identifiers of 10,000 requirements can take a quarter of this.
+    group.with(
+      http.Options { max_body: 1 << 20 },
+      lists => lists.write("PUT /imports/:id/marks", mark),
+    )
+
     // Matching takes about 10 s if 10,000 paragraphs all change, and all resemble each other.
     group.with(http.Options { max_body: 4 << 20, cpu: 60s }, uploads => {
       uploads.write("POST /documents/:code/imports", upload)
@@ -167,13 +173,14 @@ fn show(_: SignedIn<Text>, request: Request, id: Str) -> Preview {
     row = error.found(state.imports.get(id))
     (before, after) = editions(state, id, row)
     found = comparison.compare(before, after, row.origins)
+    fates = comparison.with_marks(before, after, row.origins, found.fates, row.marks)
     Preview {
       summary: format.Flat(view(state, id, row)),
       front_text: changed_front_text(state, row, found.renumbering),
       report: format.Flat(
-        report.describe(before, after, row.origins, found, state.ids_in(row.base))
+        report.describe(before, after, row.origins, found, row.marks, state.ids_in(row.base))
       ),
-      to_repeat: foreseen_work(state, id, row, found.fates),
+      to_repeat: foreseen_work(state, id, row, fates),
     }
   })
 }
@@ -182,7 +189,7 @@ fn already_committed() -> error.Error {
   error.conflict("This import has been committed.", code: "committed")
 }
 
-// Fails unless the import is a current draft, whose matches are the version that the caller saw.
+// Fails unless the import is a current draft, at the version that the caller saw.
 fn check_draft(state: State, row: Import, version: Int) {
   match status_of(state, row) {
     :committed => fail already_committed()
@@ -253,6 +260,21 @@ fn reassign(edit origins: [Size?], origin: Size, positions: Set<Size>) {
   }
 }
 
+data Marks is Json { version: Int, requirements: List<Text> }
+
+fn mark(caller: Lead, request: Request, id: Str, marks: Marks) -> Response {
+  database.write(request, caller, (state, _) => {
+    var row = error.found(state.imports.get(id))
+    check_draft(state, row, marks.version)
+    var positions = Map<Text, Size>()
+    for at, listed in state.ids_in(row.base) { positions[listed else continue] = at }
+    row.marks = Set.of(marks.requirements.map(it => error.found(positions.get(it))))
+    row.version += 1
+    state.imports.put(id, row)
+    http.json_of(200, view(state, id, row))
+  })
+}
+
 data Confirmation is Json { version: Int }
 data Receipt is Json { summary: format.Flat<ImportView>, to_repeat: Worklist }
 
@@ -262,7 +284,8 @@ fn commit(caller: Lead, request: Request, id: Str, seen: Confirmation) -> Respon
   (compared_version, fates) = database.read(request, state => {
     row = error.found(state.imports.get(id))
     (before, after) = editions(state, id, row)
-    (row.version, comparison.compare(before, after, row.origins).fates)
+    found = comparison.compare(before, after, row.origins)
+    (row.version, comparison.with_marks(before, after, row.origins, found.fates, row.marks))
   })
 
   database.write(request, caller, (state, tx) => {

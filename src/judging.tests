@@ -181,3 +181,53 @@ test "every heading that a requirement loses or gains is shown, and no other" (
     expect preview.json_at("to_judge") == "[{items.join(",")}]" and tests_to_repeat(preview) == []
   })
 }
+
+test "marks are refused as a correction is, and survive one" with scenarios {
+  with_draft(valid, invalid, (lead, id) => {
+    expect set_marks(lead, "missing", 1, []).status() == 404
+    expect set_marks(lead, id, 1, ["R-1", "R-9"]).status() == 404
+    expect set_marks(lead, id, 2, ["R-1"]).text_at("error") == "wrong_version"
+    expect changes(lead, id) == ["unchanged", "unchanged", "unchanged"]
+
+    _ = set_marks(lead, id, 1, ["R-3", "R-3"])
+    _ = correct_match(lead, id, "R-3", 2, [])
+    expect changes(lead, id) == ["unchanged", "unchanged", "deleted*"]
+    _ = correct_match(lead, id, "R-3", 3, ["2.1"])
+    expect changes(lead, id) == ["unchanged", "unchanged", "content*"]
+
+    rival = send_document(lead, "R", [valid]).text_at("id")
+    _ = commit_import(lead, id, version: 4)
+    expect changes(lead, id) == ["unchanged", "unchanged", "content*"]
+    expect set_marks(lead, id, 4, []).text_at("error") == "committed"
+    expect set_marks(lead, rival, 1, []).text_at("error") == "outdated"
+  })
+}
+
+test "a marked lead-in puts what completes it in doubt" with scenarios {
+  text = "1 The FADEC shall:\n1.1 Run.\n2 These apply.\n2.1 Stop."
+  with_draft(text, text, (lead, id) => {
+    _ = set_marks(lead, id, 1, ["R-1", "R-3"])
+    expect changes(lead, id) == ["content*", "content", "content*", "unchanged"]
+    expect tests_to_repeat(commit_import(lead, id, version: 2)) == ["T1", "T2", "T3"]
+  })
+}
+
+test "marks that race a commit never slip into it, or out of it, unseen" with scenarios {
+  with_draft(valid, invalid, (lena, id) => {
+    lars = hire("lars", "lead")
+    _ = set_marks(lena, id, 1, ["R-1"])
+    statuses = simulate(only: [], () => tasks.map_index(2, at => {
+      reply = if at == 0 {
+        commit_import(lena, id, version: 2)
+      } else {
+        set_marks(lars, id, 2, ["R-2"])
+      }
+
+      reply.status()
+    }))
+
+    expect statuses.sorted() == [200, 409]
+    unmarked: List<Text> = ["R-2 1.2", "R-3 2.1"]
+    expect verified_in(lena) == if statuses[0] == 200 { unmarked } else { ["R-1 1.1.1"] + unmarked }
+  })
+}

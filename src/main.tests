@@ -5,7 +5,7 @@ import server/request_search
 import server/scenarios
 import ./scenes {
   add_document, add_link, add_person, add_result, correct_match, hire, publish, send_document,
-  signed_in, with_server,
+  set_marks, signed_in, with_server,
 }
 
 // Sends a request that works to each route that the tests couldn't make one up for.
@@ -32,6 +32,7 @@ fn set_up_group(name: Str) -> Customer {
   ])
 
   _ = correct_match(lead, draft.text_at("id"), "{code}-2", 1, ["2", "3"])
+  _ = set_marks(lead, draft.text_at("id"), 2, ["{code}-3"])
 
   spare_id = add_person(lead, "{name}-spare", "engineer").text_at("id")
   passwords = json.object()

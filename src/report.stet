@@ -15,6 +15,7 @@ pub data Match {
   change: Change,
   before: Passage,
   after: List<Passage>,
+  is_marked: Bool,
   is_moved: Bool,
   is_ambiguous: Bool,           // another paragraph has the same words, so the two may be mixed up
   is_lead_in_changed: Bool,     // its own words are the same, but not those above it
@@ -38,13 +39,14 @@ pub fn describe(
   after: Edition,
   origins: Origins,
   found: Comparison,
+  marks: Set<Size>,
   ids: [Text?],
 ) -> Report {
   in_order = longest_rising_run(origins.filter_map(origin => origin))
   twins = twins_in(before).union(twins_in(after))
 
   var matches = List<Match>()
-  for at, fate in found.fates {
+  for at, fate in comparison.with_marks(before, after, origins, found.fates, marks) {
     requirement = ids[at] else continue
     was = before.entries[at]
     successors = fate.successors().map(position => after.entries[position])
@@ -56,9 +58,11 @@ pub fn describe(
       change: change_of(fate, is_moved or successors.any(entry => passage(entry) != passage(was))),
       before: passage(was),
       after: successors.map(entry => passage(entry)),
+      is_marked: marks.has(at),
       is_moved,
       is_ambiguous: twins.has(words_of(was)),
       is_lead_in_changed: fate is :changed(_)
+        and not marks.has(at)
         and wording.is_same(was.wording, now, found.renumbering),
       is_fact_changed_above: found.under_changed_facts.has(at) or found.crossed.has(at),
       differences: if fate is :changed(_) | :split(_) {

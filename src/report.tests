@@ -2,12 +2,12 @@ import ./matching
 import ./samples { edition_of }
 
 // Each old requirement's identifier is its number.
-fn report_on(old_lines: [Str], new_lines: [Str]) -> Report {
+fn report_on(old_lines: [Str], new_lines: [Str], marks: [Size] = []) -> Report {
   (before, after) = (edition_of(old_lines), edition_of(new_lines))
   origins = matching.propose(before, after)
   ids: List<Text?> =
     before.entries.map(it => if it.paragraph.is_heading { none } else { some(it.paragraph.number) })
-  describe(before, after, origins, comparison.compare(before, after, origins), ids)
+  describe(before, after, origins, comparison.compare(before, after, origins), Set.of(marks), ids)
 }
 
 fn moved(report: Report) -> List<Text> {

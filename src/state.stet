@@ -41,6 +41,8 @@ pub data Import {
   uploaded: Stamp,
   commit: Commit? = none,
   front_text: Text = "",
+  // the positions in `base` of the requirements that a lead says have changed
+  marks: Set<Size> = Set(),
 }
 
 pub data ImportIndexes { document: store.Index<Text> }
@@ -321,7 +323,9 @@ pub State is saved_state.Stored {
     versions_tell = imports.all_changes(before.imports, (_, was, now) => {
       (some(earlier), some(later)) = (was, now) else return true
       is_corrected = later.version > earlier.version and later.commit is none
-      is_same = later.version == earlier.version and later.origins == earlier.origins
+      is_same = later.version == earlier.version
+        and later.origins == earlier.origins
+        and later.marks == earlier.marks
       later.document == earlier.document
         and later.base == earlier.base
         and later.front_text == earlier.front_text
@@ -329,7 +333,7 @@ pub State is saved_state.Stored {
     })
 
     kept_versions_tell =
-      tx.keeps_rule("a draft's matches only change in a new version", versions_tell)
+      tx.keeps_rule("a draft's matches and marks only change in a new version", versions_tell)
     proved require kept_versions_tell
 
     commits_are_current = imports.all_changes(before.imports, (_, was, now) => {

@@ -125,10 +125,10 @@ fn edit_draft(edit state: State, change: fn(edit Import)) {
   _ = state.imports.update("draft", change)
 }
 
-test "a draft's matches only change in a new version" {
-  (version, is_committed) = (each(0, 1, 2), each(false, true))
+test "a draft's matches and marks only change in a new version" {
+  (version, is_committed, is_mark) = (each(0, 1, 2), each(false, true), each(false, true))
   is_accepted = is_allowed(1, state => edit_draft(edit state, draft => {
-    draft.origins = [0]
+    if is_mark { draft.marks.add(0) } else { draft.origins = [0] }
     draft.version = version
     if is_committed { draft.commit = Commit { baseline: 1, stamp, ids: [] } }
   }))
