@@ -372,3 +372,18 @@ test "a heading with an identifier is a heading for those under it, and is delet
     expect verified_in(lead) == ["R-2 1.1"]
   })
 }
+
+test "a reference to where four of a section's nine paragraphs went is content" with scenarios {
+  names = ["pump", "valve", "lamp", "probe", "fan", "fuse", "relay", "motor", "horn"]
+  var first = "1.1 The backup shall meet section 3.", second = first.replace("3", "4")
+  for at, name in names {
+    first.add("\n3.{at + 1} The {name} shall be tested.")
+    second.add("\n{if at < 5 { "3.{at + 1}" } else { "4.{at - 4}" }} The {name} shall be tested.")
+  }
+
+  expect_changes(
+    first,
+    second,
+    ["content"] + List.filled(5, "unchanged") + List.filled(4, "layout"),
+  )
+}
