@@ -55,23 +55,6 @@ pub spec fn is_renumbered(
     and is_only_match(origins, old_at, at)
 }
 
-// Whether a number that's no requirement's has gone along with a paragraph of its section.
-spec fn is_renumbered_section(
-  before: Edition,
-  was: Text,
-  after: Edition,
-  now: Text,
-  origins: Origins,
-) -> Bool {
-  (not before.has_requirement(was)
-      or is_renumbered(before, was, after, sections.alias(now), origins))
-    and any from: Text, to: Text {
-      is_renumbered(before, from, after, to, origins)
-        and sections.around(from).has(was)
-        and sections.around(to).has(now)
-    }
-}
-
 // Renumbering alone can take a paragraph out from under its lead-in, or put it there. So unless the
 // lead-in has a number, unit or negation, that only counts if the lead-in has changed too.
 spec fn keeps_lead_in(
@@ -95,13 +78,17 @@ spec fn is_kept(fates: [Fate], old_at: Int) -> Bool { fates.get(old_at) is some(
 pub fn compare(before: Edition, after: Edition, origins: Origins) -> Comparison {
   claim result.fates.size == before.entries.size
   claim every old_at, fate in result.fates { fits_matches(fate, old_at, origins) }
+
+  // A number is followed just if it's a matched paragraph's, or a section's most of which went
+  // along.
   claim every was: Text, now: Text {
     (result.renumbering.paragraphs.get(was) == now)
       == is_renumbered(before, was, after, now, origins)
   }
 
-  claim every was, now in result.renumbering.sections {
-    is_renumbered_section(before, was, after, now, origins)
+  claim every was: Text, now: Text {
+    (result.renumbering.sections.get(was) == now)
+      == sections.has_become(before, was, after, now, result.renumbering.paragraphs)
   }
 
   // A paragraph that has one match is kept just if it says the same, no fact above it has changed,

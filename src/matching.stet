@@ -23,8 +23,23 @@ pub spec fn is_renumbered_in_place(before: Edition, after: Edition) -> Bool {
   }
 }
 
-// A heading that has no identifier can't pass one on.
-fn may_become(was: Entry, now: Entry) -> Bool { was.is_requirement or now.paragraph.is_heading }
+// The same, but a reference may also follow a section that has become another.
+spec fn is_same_by_sections(before: Edition, after: Edition, in_place: Numbers) -> Bool {
+  every at, was in before.entries {
+    after.entries.get(at) is some(now)
+      and may_become(was, now)
+      and was.wording.size == now.wording.size
+      and every i, token in was.wording {
+        is_same_in_place(before, token, after, now.wording[i])
+          or ((token.kind is :reference or now.wording[i].kind is :reference)
+            and sections.has_become(before, token.text, after, now.wording[i].text, in_place))
+      }
+  }
+}
+
+spec fn may_become(was: Entry, now: Entry) -> Bool {
+  was.is_requirement or now.paragraph.is_heading
+}
 
 spec fn is_same_in_place(before: Edition, was: Token, after: Edition, now: Token) -> Bool {
   was.text == now.text
@@ -49,7 +64,30 @@ pub fn propose(before: Edition, after: Edition) -> Origins {
 fn says_the_same_in_place(before: Edition, after: Edition) -> Bool {
   claim if is_renumbered_in_place(before, after) { result }
 
+  // The only other documents that pass have references that follow their sections.
+  claim result
+    == (before.entries.size == after.entries.size
+      and is_same_by_sections(before, after, numbers_in_place(before, after)))
+
   if before.entries.size != after.entries.size { return false }
+  renumbering = sections.added_to(numbers_in_place(before, after), before, after)
+  for at, was in before.entries {
+    now = after.entries[at]
+
+    // A heading that has no identifier can't pass one on.
+    needs_id = not was.is_requirement and not now.paragraph.is_heading
+    if needs_id or not wording.is_same(was.wording, now.wording, renumbering) { return false }
+  }
+
+  true
+}
+
+fn numbers_in_place(before: Edition, after: Edition) -> Numbers {
+  claim every number: Text, now: Text {
+    (result.get(number) == now)
+      == (before.positions.get(number) is some(at) and after.positions.get(now) == at)
+  }
+
   var in_place = Numbers()
   for at, was in before.entries {
     invariant every number: Text, now: Text {
@@ -62,15 +100,7 @@ fn says_the_same_in_place(before: Edition, after: Edition) -> Bool {
     in_place[was.paragraph.number] = after.entries[at].paragraph.number
   }
 
-  renumbering = sections.added_to(in_place, before, after)
-  for at, was in before.entries {
-    now = after.entries[at]
-    if not may_become(was, now) or not wording.is_same(was.wording, now.wording, renumbering) {
-      return false
-    }
-  }
-
-  true
+  in_place
 }
 
 fn guess(before: Edition, after: Edition) -> Origins {
