@@ -83,7 +83,9 @@
 - If a section loses some requirements and gains as many that differ only in their numbers, units or
   negations, they've changed and not moved, even if their old words turn up in another section.
 - When README.md says "most" of a section's paragraphs, those that are deleted, split or added
-  count too. A heading only counts if it has a match, since it may just have been renamed.
+  count too. A heading only counts if it has a match, since it may just have been renamed, and
+  the section's own title counts if it goes along. A paragraph has only gone along if it's as deep in
+  the new section as it was in the old one.
 - Two requirements that are merged show as one that's changed and one that's deleted.
 - Marks that name anything but the baseline's requirements get 404. A marked requirement that's split
   or deleted stays so, and one that's in `to_judge` stays there.

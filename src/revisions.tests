@@ -387,3 +387,9 @@ test "a reference to where four of a section's nine paragraphs went is content" 
     ["content"] + List.filled(5, "unchanged") + List.filled(4, "layout"),
   )
 }
+
+test "a 3.0 title that goes along counts toward most of its section" with scenarios {
+  first = "1.1 It shall meet section 3.\n3.0 Fuel\n3.1 Log each fault\n\n3.2 It shall close."
+  second = first.replace("3.2", "3.1.1").replace("3", "4").replace("4.0", each("4.0", "4"))
+  expect_changes(first, second, ["layout", "layout", "layout"])
+}

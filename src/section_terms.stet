@@ -9,11 +9,14 @@ pub spec fn has_become(
   now: Text,
   matched: Numbers,
 ) -> Bool {
-  carried = before.entries.count(entry => is_carried(entry, was, after, now, matched))
+  title = Int(is_title_carried(was, after, now, matched))
+  carried = title + before.entries.count(it => is_carried(it, was, after, now, matched))
+  old_size = title + before.entries.count(it => is_part(it, matched.has(it.paragraph.number), was))
+  new_size =
+    title + after.entries.count(it => is_part(it, matched.values().has(it.paragraph.number), now))
   may_follow(before, was, now, matched)
-    and 2 * carried > before.entries.count(it => is_part(it, matched.has(it.paragraph.number), was))
-    and 2 * carried
-      > after.entries.count(it => is_part(it, matched.values().has(it.paragraph.number), now))
+    and carried > title
+    and 2 * carried > max(old_size, new_size)
 }
 
 // Neither number is a paragraph's that went elsewhere or came from elsewhere, and the old one isn't
@@ -40,6 +43,13 @@ spec fn is_carried(entry: Entry, was: Text, after: Edition, now: Text, matched: 
     and after.entries.get(at) is some(successor)
     and around(entry.stands_for).find(was) is some(level)
     and around(successor.stands_for).get(level) == now
+}
+
+// Whether the one section's title is matched to the other's.
+spec fn is_title_carried(was: Text, after: Edition, now: Text, matched: Numbers) -> Bool {
+  (matched.get(was) else matched.get(alias(was))) is some(number)
+    and after.positions.get(number) is some(at)
+    and after.entries.get(at)?.stands_for == now
 }
 
 // Most of a section can't go to each of two others.

@@ -76,7 +76,11 @@ pub fn added_to(matched: Numbers, before: Edition, after: Edition) -> Renumberin
 
     may_arrive = not taken.has(now) or matched.get(alias(was)) == now
     if not may_leave or not may_arrive { continue }
-    if 2 * count > max(old_sizes[was], new_sizes[now]) { sections[was] = now }
+
+    // The counts leave out the section's own title, which is one more if it has gone along.
+    title = matched.get(was) else matched.get(alias(was))
+    own = Int(title is some(number) and after.entries[after.positions[number]].stands_for == now)
+    if 2 * (count + own) > max(old_sizes[was], new_sizes[now]) + own { sections[was] = now }
   }
 
   Renumbering { paragraphs: matched, sections }
@@ -115,6 +119,7 @@ fn moves_of(entry: Entry, after: Edition, matched: Numbers) -> List<(Text, Text)
 
 // How many of the lists have each key.
 fn tally<K: Key + Copy + Owned>(lists: [List<K>]) -> Map<K, Int> {
+  claim every _, count in result { count > 0 }
   claim every key: K {
     (result.get(key) else 0) == lists.count(list => list.has(key))
   }
