@@ -10,6 +10,7 @@ from concurrent.futures import ThreadPoolExecutor
 
 PARAGRAPHS = 10_000
 LINKS = int(os.environ.get("LINKS", 300))  # slow/most-links.sh raises this to the quota.
+LONGEST_CODE = "M" * 16
 PASSWORD = "a password for this test"
 token = ""
 
@@ -119,14 +120,44 @@ def check_long_titles():
     assert counts["added"] == 1
 
 
+def check_judging():
+    """A long front text changes, and so does every heading of the deepest outline."""
+    def document(unit, last):
+        front = f"All pressures are in {unit}. " * 120_000
+        lines = [f"1{'.1' * depth} {'X, ' * 37}{last}" for depth in range(17)]
+        for n in range(1, requirements + 1):
+            lines += [f"1{'.1' * 16}.{n} Part-{n} {last}", f"1{'.1' * 16}.{n}.1 It shall log fault {n}."]
+        return "\n".join([front] + lines)
+
+    requirements = (PARAGRAPHS - 17) // 2
+    publish_text("JUDGED", document("psi", "valid"), "front text and deep headings")
+    text = document("kPa", "invalid")
+    draft = call("POST", "/documents/JUDGED/imports", text, 201, "upload them all renamed")
+    preview = call("GET", f"/imports/{draft['id']}", label="  preview")
+    assert len(preview["to_judge"]) == requirements and "kPa" in preview["front_text"]["after"]
+
+
+def check_marks():
+    """Every requirement of the largest document is marked, with the longest identifiers."""
+    text = "\n".join(f"{at + 1} {words}" for at, words in enumerate(prose()))
+    publish_text(LONGEST_CODE, text, "a document to mark")
+    path = f"/imports/{call('POST', f'/documents/{LONGEST_CODE}/imports', text, 201)['id']}"
+    ids = [f"{LONGEST_CODE}-{n + 1}" for n in range(PARAGRAPHS)]
+    call("PUT", f"{path}/marks", {"version": 1, "requirements": ids}, label="mark it all")
+    assert call("GET", path, label="  preview")["counts"]["content"] == PARAGRAPHS
+    call("POST", f"{path}/commit", {"version": 2}, label="  commit")
+
+
 server = start()
 try:
     token = call("POST", "/login", {"name": "admin", "password": PASSWORD})["token"]
-    for code in ["CRS", "HARD", "DEEP"]:
+    for code in ["CRS", "HARD", "DEEP", "JUDGED", LONGEST_CODE]:
         call("POST", "/documents", {"code": code, "title": code}, 201)
     check_real_revisions()
     check_hard_documents()
     check_long_titles()
+    check_judging()
+    check_marks()
 
     server.kill()
     server.wait()
