@@ -150,12 +150,6 @@ proof fn parts_are_new(
     }
   }
 
-  prove every at, fate in fates {
-    if old_ids[at] is some(id) and fate is :split(_) {
-      every part in parts_of(revised, id) { is_added(part, first, assigned) }
-    }
-  }
-
   // So every part of an old requirement is new.
   prove every id: Text {
     if old_ids.has(id) {
