@@ -7,7 +7,7 @@ import ./wording { Renumbering, Wording }
 // `is_requirement` too if it was one before it became a heading.
 pub data Entry {
   paragraph: Paragraph,
-  stands_for: Text,  // its number, or 3 for a 3.0 that's the title of 3.1
+  as_title: Text?,  // 3.0 for the title of 3.1, whether it's numbered 3 or 3.0
   wording: Wording,
   is_requirement: Bool,
   parent: Size?,
@@ -68,12 +68,12 @@ pub fn Edition.new(paragraphs: [Paragraph], ids: [Text?] = []) -> Edition {
     is_requirement = not paragraph.is_heading or ids.get(at) is some(some(_))
 
     // An older build saved a title such as "3.0 Fuel" as no heading.
-    stands_for = outline_number(paragraphs, at)
+    as_title = title_number(paragraphs, at)
     is_heading = paragraph.is_heading
-      or (stands_for != paragraph.number and outline.may_be_heading(paragraph.text))
+      or (as_title == paragraph.number and outline.may_be_heading(paragraph.text))
     entries.push(Entry {
       paragraph: Paragraph { ..paragraph, is_heading },
-      stands_for,
+      as_title,
       wording: wording.of(paragraph.text),
       is_requirement,
       parent,
@@ -129,11 +129,16 @@ pub fn Edition.above(self, at: Size) -> List<Size> {
   found
 }
 
-fn outline_number(paragraphs: [Paragraph], at: Int) -> Str {
-  number = paragraphs[at].number[..]
-  section = number.strip_suffix(".0") else return number
-  is_title = paragraphs.get(at + 1)?.number.starts_with("{section}.") == true
-  if is_title and paragraphs.get(at - 1)?.number != section { section } else { number }
+// A 3.0 that follows a 3 is only the first paragraph under that.
+fn title_number(paragraphs: [Paragraph], at: Int) -> Text? {
+  (number, next) = (paragraphs[at].number, try paragraphs.get(at + 1)?.number)
+  if number.strip_suffix(".0") is some(section)
+      and paragraphs.get(at - 1)?.number != section
+      and next.starts_with("{section}.") {
+    return number
+  }
+
+  if next.starts_with("{number}.") { "{number}.0" } else { none }
 }
 
 fn parent_of(number: Str, positions: Map<Text, Size>) -> Size? {

@@ -393,3 +393,10 @@ test "a 3.0 title that goes along counts toward most of its section" with scenar
   second = first.replace("3.2", "3.1.1").replace("3", "4").replace("4.0", each("4.0", "4"))
   expect_changes(first, second, ["layout", "layout", "layout"])
 }
+
+test "a reference follows a section that's numbered from 0 on just one side" with scenarios {
+  from_zero = "1.1 It shall meet section 3.\n3.0 It shall open.\n3.1 It shall close."
+  from_one = "1.1 It shall meet section 4.\n4.1 It shall open.\n4.2 It shall close."
+  (first, second) = each((from_zero, from_one), (from_one, from_zero))
+  expect_changes(first, second, ["layout", "layout", "layout"])
+}

@@ -9,14 +9,10 @@ pub spec fn has_become(
   now: Text,
   matched: Numbers,
 ) -> Bool {
-  title = Int(is_title_carried(was, after, now, matched))
-  carried = title + before.entries.count(it => is_carried(it, was, after, now, matched))
-  old_size = title + before.entries.count(it => is_part(it, matched.has(it.paragraph.number), was))
-  new_size =
-    title + after.entries.count(it => is_part(it, matched.values().has(it.paragraph.number), now))
+  carried = before.entries.count(it => is_carried(it, was, after, now, matched))
   may_follow(before, was, now, matched)
-    and carried > title
-    and 2 * carried > max(old_size, new_size)
+    and 2 * carried > before.entries.count(it => was_in(it, was, after, matched))
+    and 2 * carried > size_now(before, after, now, matched)
 }
 
 // Neither number is a paragraph's that went elsewhere or came from elsewhere, and the old one isn't
@@ -26,30 +22,39 @@ spec fn may_follow(before: Edition, was: Text, now: Text, matched: Numbers) -> B
     and (matched.get(alias(was)) == now or not matched.values().has(now))
 }
 
-// Whether the paragraph is one of the section's. A matched title isn't one of its own section's,
-// and a heading without a match isn't one of any.
-spec fn is_part(entry: Entry, is_matched: Bool, section: Text) -> Bool {
-  if is_matched {
-    around(entry.stands_for).has(section)
+// Whether the old paragraph was one of the section's. A heading without a match isn't one of any.
+spec fn was_in(entry: Entry, section: Text, after: Edition, matched: Numbers) -> Bool {
+  if match_of(entry, after, matched) is some(at) {
+    around(counted_as(entry, after.entries[at])).has(section)
   } else {
-    not entry.paragraph.is_heading and around(entry.paragraph.number).has(section)
+    is_requirement_in(entry, section)
   }
+}
+
+// How many paragraphs the section has now, both matched and added.
+spec fn size_now(before: Edition, after: Edition, section: Text, matched: Numbers) -> Int {
+  before.entries.count(
+    it => match_of(it, after, matched) is some(at)
+      and around(counted_as(after.entries[at], it)).has(section)
+  )
+    + after.entries.count(
+      it => not matched.values().has(it.paragraph.number) and is_requirement_in(it, section)
+    )
+}
+
+spec fn is_requirement_in(entry: Entry, section: Text) -> Bool {
+  not entry.paragraph.is_heading and around(entry.paragraph.number).has(section)
+}
+
+spec fn match_of(entry: Entry, after: Edition, matched: Numbers) -> Size? {
+  after.positions.get(try matched.get(entry.paragraph.number))
 }
 
 // Whether the paragraph was in `was`, and its match is just as deep in `now`.
 spec fn is_carried(entry: Entry, was: Text, after: Edition, now: Text, matched: Numbers) -> Bool {
-  matched.get(entry.paragraph.number) is some(number)
-    and after.positions.get(number) is some(at)
-    and after.entries.get(at) is some(successor)
-    and around(entry.stands_for).find(was) is some(level)
-    and around(successor.stands_for).get(level) == now
-}
-
-// Whether the one section's title is matched to the other's.
-spec fn is_title_carried(was: Text, after: Edition, now: Text, matched: Numbers) -> Bool {
-  (matched.get(was) else matched.get(alias(was))) is some(number)
-    and after.positions.get(number) is some(at)
-    and after.entries.get(at)?.stands_for == now
+  match_of(entry, after, matched) is some(at)
+    and around(counted_as(entry, after.entries[at])).find(was) is some(level)
+    and around(counted_as(after.entries[at], entry)).get(level) == now
 }
 
 // Most of a section can't go to each of two others.
@@ -64,7 +69,7 @@ proof fn goes_one_way(
   require one != other
   claim entries.count(it => is_carried(it, was, after, one, matched))
       + entries.count(it => is_carried(it, was, after, other, matched))
-    <= entries.count(it => is_part(it, matched.has(it.paragraph.number), was))
+    <= entries.count(it => was_in(it, was, after, matched))
   decreases entries.size
 
   if entries.size > 0 {

@@ -24,6 +24,13 @@ pub fn alias(number: Str) -> Text {
   if number.strip_suffix(".0") is some(section) { section } else { "{number}.0" }
 }
 
+// The number that a matched paragraph is counted by. A title is in its own section if it's numbered
+// 3.0, so then its match has to be too.
+fn counted_as(entry: Entry, partner: Entry) -> Text {
+  (some(own), some(other)) = (entry.as_title, partner.as_title) else return entry.paragraph.number
+  if other == partner.paragraph.number { own } else { entry.paragraph.number }
+}
+
 // Adds each such section to the matched paragraphs. It has become another if most of its paragraphs
 // are there now, and make up most of that one's.
 pub fn added_to(matched: Numbers, before: Edition, after: Edition) -> Renumbering {
@@ -33,17 +40,18 @@ pub fn added_to(matched: Numbers, before: Edition, after: Edition) -> Renumberin
   }
 
   taken = Set.of(matched.values())
-  old_sizes = tally(before.entries.map(it => counted_in(it, matched.has(it.paragraph.number))))
-  new_sizes = tally(after.entries.map(it => counted_in(it, taken.has(it.paragraph.number))))
-  moves = tally(before.entries.map(it => moves_of(it, after, matched)))
+  journeys = before.entries.map(it => journey_of(it, after, matched))
+  added =
+    after.entries.map(it => if taken.has(it.paragraph.number) { [] } else { unmatched_in(it) })
+  old_sizes = tally(journeys.map(it => it.from))
+  new_sizes = tally(journeys.map(it => it.to) + added)
+  moves = tally(journeys.map(it => it.moves()))
   prove every was: Text {
-    (old_sizes.get(was) else 0)
-      == before.entries.count(it => is_part(it, matched.has(it.paragraph.number), was))
+    (old_sizes.get(was) else 0) == before.entries.count(it => was_in(it, was, after, matched))
   }
 
   prove every now: Text {
-    (new_sizes.get(now) else 0)
-      == after.entries.count(it => is_part(it, matched.values().has(it.paragraph.number), now))
+    (new_sizes.get(now) else 0) == size_now(before, after, now, matched)
   }
 
   prove every was: Text, now: Text {
@@ -76,42 +84,41 @@ pub fn added_to(matched: Numbers, before: Edition, after: Edition) -> Renumberin
 
     may_arrive = not taken.has(now) or matched.get(alias(was)) == now
     if not may_leave or not may_arrive { continue }
-
-    // The counts leave out the section's own title, which is one more if it has gone along.
-    title = matched.get(was) else matched.get(alias(was))
-    own = Int(title is some(number) and after.entries[after.positions[number]].stands_for == now)
-    if 2 * (count + own) > max(old_sizes[was], new_sizes[now]) + own { sections[was] = now }
+    if 2 * count > max(old_sizes[was], new_sizes[now]) { sections[was] = now }
   }
 
   Renumbering { paragraphs: matched, sections }
 }
 
-// The sections that a paragraph counts in, even if it's deleted or added. A heading that has no
-// match may only have been renamed, so it counts in none.
-fn counted_in(entry: Entry, is_matched: Bool) -> List<Text> {
-  claim every section: Text { result.has(section) == is_part(entry, is_matched, section) }
+// The sections that an old paragraph was in and is now in, nearest first.
+data Journey { from: List<Text>, to: List<Text> }
 
-  if is_matched { return around(entry.stands_for) }
+fn journey_of(entry: Entry, after: Edition, matched: Numbers) -> Journey {
+  number = matched.get(entry.paragraph.number)
+    else return Journey { from: unmatched_in(entry), to: [] }
+  now = after.entries[after.positions[number]]
+  Journey { from: around(counted_as(entry, now)), to: around(counted_as(now, entry)) }
+}
+
+// A paragraph that's deleted or added counts too. But a heading may only have been renamed.
+fn unmatched_in(entry: Entry) -> List<Text> {
   if entry.paragraph.is_heading { [] } else { around(entry.paragraph.number) }
 }
 
-// Pairs each section that a paragraph was in with the one that's now as far above it.
-fn moves_of(entry: Entry, after: Edition, matched: Numbers) -> List<(Text, Text)> {
+// Pairs each section that the paragraph was in with the one that's now as far above it.
+fn Journey.moves(self) -> List<(Text, Text)> {
   claim every was: Text, now: Text {
-    result.has((was, now)) == is_carried(entry, was, after, now, matched)
+    result.has((was, now)) == (@from.find(was) is some(level) and @to.get(level) == now)
   }
 
-  number = matched.get(entry.paragraph.number) else return []
-  (olds, news) =
-    (around(entry.stands_for), around(after.entries[after.positions[number]].stands_for))
   var moves = List<(Text, Text)>()
-  for level, was in olds {
-    invariant every from: Text, to: Text {
-      moves.has((from, to))
-        == (olds.find(from) is some(done) and done < level and news.get(done) == to)
+  for level, was in @from {
+    invariant every one: Text, other: Text {
+      moves.has((one, other))
+        == (@from.find(one) is some(done) and done < level and @to.get(done) == other)
     }
 
-    if olds.find(was) == level and news.get(level) is some(now) { moves.push((was, now)) }
+    if @from.find(was) == level and @to.get(level) is some(now) { moves.push((was, now)) }
   }
 
   moves
@@ -119,7 +126,6 @@ fn moves_of(entry: Entry, after: Edition, matched: Numbers) -> List<(Text, Text)
 
 // How many of the lists have each key.
 fn tally<K: Key + Copy + Owned>(lists: [List<K>]) -> Map<K, Int> {
-  claim every _, count in result { count > 0 }
   claim every key: K {
     (result.get(key) else 0) == lists.count(list => list.has(key))
   }

@@ -25,7 +25,8 @@ pub spec fn says_the_same(before: [Token], after: [Token], renumbering: Renumber
   before.size == after.size and every at in 0..before.size {
     before[at].text == after[at].text
       or ((before[at].kind is :reference or after[at].kind is :reference)
-        and renumbering.leads(before[at].text, after[at].text))
+        and (renumbering.paragraphs.get(before[at].text) == after[at].text
+          or renumbering.sections.get(before[at].text) == after[at].text))
   }
 }
 
