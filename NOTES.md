@@ -1,16 +1,10 @@
 # Notes
 
 ## Open questions
-- **Is a title that's added or removed a changed title?** The owner has only ruled on titles that
-  change and titles that don't. Here it is if it has a number, unit or negation, unless the
-  requirement is still under the same ones. So moving a requirement under a new "N2 limits" causes
-  doubt, and moving it under an existing one doesn't.
-- **Should a line be refused if it could be either a quantity or a paragraph?** Here it's guessed.
-  After a full stop, "5000 RPM is the limit." is a paragraph if that number fits, so a change to it
-  passes as layout. And "3.2 C code shall be checked." is part of 3.1, so it has no identifier, and
-  renumbering it causes doubt. Refusing both would mean editing the customer's text.
-- **Are "per 3.1" and "chapter 3" references?** They aren't among README.md's forms, so renumbering
-  them causes doubt. As references, they could hide a change to "per 2.5 kVAr" or to an ATA chapter.
+- **Does a marked requirement stay in `to_judge`?** Here it does, and so does one that's `content`
+  only because its lead-in is marked. So the list doesn't shrink as a lead works through it.
+- **Is a reference in a lead-in a number?** Here it is, as it is in a title. So moving a paragraph
+  out from under "As in section 3, it shall:" causes doubt.
 
 ## Rules that must always hold
 1. A changed number, unit or negation always makes the linked evidence doubtful, all the way down
@@ -48,6 +42,9 @@
     fits. After a colon, only the next number of the same depth fits. After a blank line or a
     semicolon, the next or any in the chapter does. Straight after an unfinished "shall" or "must",
     none does.
+- A line that could be either a quantity or a paragraph is otherwise guessed, and not refused. After
+  a full stop, "5000 RPM is the limit." is a paragraph if that number fits, and "3.2 C code shall be
+  checked." is part of 3.1.
 - A unit's name with a capital, such as "Volts", can begin a title or a "shall" sentence.
 - An indented whole number, such as "  2.", is an item of a list. It can only begin a paragraph if
   it's a title whose next numbered line is beneath it, and doesn't follow the item before it.
@@ -63,8 +60,7 @@
   count as changed if it's changed, added or deleted, or if they move to another lead-in. So does a
   paragraph that moves under a lead-in that counts as changed, wherever it was before.
 - A paragraph that leaves or joins a lead-in with a number, unit or negation, at any depth, has
-  changed. That isn't renumbering alone, even if the outline is only flattened. A reference in the
-  lead-in counts as a number.
+  changed. That isn't renumbering alone, even if the outline is only flattened.
 - A paragraph numbered 3.0 is above 3.1 in the outline, and is a heading or a lead-in just when it
   would be as 3. If there's a 3 as well, 3.0 is only the first paragraph under that.
 - Above a requirement, ordinals, Roman numerals, raised digits, fractions and a number's sign, such
@@ -73,25 +69,32 @@
   as "hours". Such a unit, or one that's put in capitals like "MS", also counts after "in" or an
   opening bracket, or at the end after a comma. So does any word after a unit and a slash, and in
   anything but a heading, any word that follows a figure.
+- A title that's added or removed counts as changed if it has a number, unit or negation, unless the
+  requirement is still under the same ones. So moving a requirement under a new heading "N2 limits"
+  causes doubt, and moving it under an existing one doesn't.
 - If a title's words turn up at another number with other paragraphs under them and none of its own,
   it was rewritten and not moved. So two titles that exchange their facts cause doubt. It was
   rewritten too if it keeps none of its paragraphs, and one of them is now under a new title.
+- "per 3.1" and "chapter 3" aren't references, so renumbering them causes doubt.
 - Case, punctuation and a word that's hyphenated at the end of a line are content.
 - A document that has the same words in the same order is matched in that order. In any other,
   matching paragraphs that have the same words is a guess from what's around them. A wrong one can
   make a paragraph that cites or completes one of them count as changed, until a lead corrects it.
 - If a section loses some requirements and gains as many that differ only in their numbers, units or
   negations, they've changed and not moved, even if their old words turn up in another section.
-- When README.md says "most" of a section's paragraphs, those that are deleted, split or added
-  count too. A heading only counts if it has a match, since it may just have been renamed, and
-  the section's own title counts if it goes along. A paragraph has only gone along if it's as deep in
-  the new section as it was in the old one.
+- When README.md says "most" of a section's paragraphs, those that are deleted, split or added count
+  too, and so does a title numbered 3.0. But a heading only counts if it has a match, since it may
+  just have been renamed. A paragraph has only gone along if it's as deep in the new section as it
+  was in the old one.
 - Two requirements that are merged show as one that's changed and one that's deleted.
-- Marks that name anything but the baseline's requirements get 404. A marked requirement that's split
-  or deleted stays so, and one that's in `to_judge` stays there.
+- Marks that name anything but the baseline's requirements get 404. A marked requirement that's
+  split or deleted stays so.
 - A paragraph that comes back after its deletion was committed is a new requirement.
+- A preview is always worked out by today's rules, even for an import that an older build committed.
+  What that commit did isn't changed.
 - A result is refused if its test already has one for a later baseline.
 - A result from before a requirement was added is doubtful for that requirement.
 - A test that has never run keeps its requirement from being verified, but isn't on the worklist.
+- Drafts have no quota.
 - A lead may commit their own upload. Only its author or a lead may discard a draft.
 - A lead can add engineers and leads, and dismiss engineers. Only an admin can dismiss a lead.

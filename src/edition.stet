@@ -86,6 +86,7 @@ pub fn Edition.new(paragraphs: [Paragraph], ids: [Text?] = []) -> Edition {
   Edition { entries, positions }
 }
 
+// A heading doesn't count, even if it has kept an identifier.
 pub fn Edition.has_requirement(self, number: Str) -> Bool {
   @positions.get(number) is some(at) and not @entries[at].paragraph.is_heading
 }
