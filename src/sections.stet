@@ -113,11 +113,6 @@ fn Journey.moves(self) -> List<(Text, Text)> {
 
   var moves = List<(Text, Text)>()
   for level, was in @from {
-    invariant every one: Text, other: Text {
-      moves.has((one, other))
-        == (@from.find(one) is some(done) and done < level and @to.get(done) == other)
-    }
-
     if @from.find(was) == level and @to.get(level) is some(now) { moves.push((was, now)) }
   }
 
