@@ -400,3 +400,8 @@ test "a reference follows a section that's numbered from 0 on just one side" wit
   (first, second) = each((from_zero, from_one), (from_one, from_zero))
   expect_changes(first, second, ["layout", "layout", "layout"])
 }
+
+test "a 3.0 is a lead-in even if there's a 3 above it" with scenarios {
+  first = "3 Fuel\n3.0 The FADEC shall not:\n3.1 Open the valve."
+  expect_changes(first, first.replace(" not", ""), ["content", "content"])
+}
