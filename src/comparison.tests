@@ -680,6 +680,30 @@ test "a title numbered 3.0 is what it would be as 3, at any depth" (
   }
 }
 
+// Each paragraph's text, whether it's a heading, and the texts above it, leaving out any "Part".
+fn standing_of(edition: Edition) -> List<(Text, Bool, List<Text>)> {
+  found = List.filled_by(edition.entries.size, at => {
+    it = edition.entries[at].paragraph
+    above = edition.above(at).map(title => edition.entries[title].paragraph.text)
+    (it.text, it.is_heading, above.filter(text => text != "Part"))
+  })
+
+  found.filter(it => it.0 != "Part")
+}
+
+test "a heading or a lead-in numbered 3.0 is still one under a heading 3" (titles: Titles) {
+  (plain, _) = with_mover(titles, titles.size)
+  var document = ""
+  for at, entry in plain.entries {
+    it = entry.paragraph
+    is_nested = plain.titles().has(at) and not it.text.ends_with(".")
+    document.add(if is_nested { "{it.number} Part\n\n{it.number}.0" } else { it.number })
+    document.add(" {it.text}\n\n")
+  }
+
+  expect standing_of(edition_of([document])) == standing_of(plain)
+}
+
 test "marking paragraphs does just what rewording them would" (
   titles: Titles,
   places: (u8, u8),
