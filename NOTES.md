@@ -5,6 +5,9 @@
   only because its lead-in is marked. So the list doesn't shrink as a lead works through it.
 - **Is a reference in a lead-in a number?** Here it is, as it is in a title. So moving a paragraph
   out from under "As in section 3, it shall:" causes doubt.
+- **Is 3.0 above 3.1 if there's a 3 as well?** Here it is if it ends in a colon, or if 3 is a
+  heading and 3.0 has no full stop at its end. Otherwise, or if it has a 3.0.1 of its own, it's only
+  the first paragraph under 3. So renumbering a lead-in's list that begins at 0 causes no doubt.
 
 ## Rules that must always hold
 1. A changed number, unit or negation always makes the linked evidence doubtful, all the way down
@@ -62,7 +65,7 @@
 - A paragraph that leaves or joins a lead-in with a number, unit or negation, at any depth, has
   changed. That isn't renumbering alone, even if the outline is only flattened.
 - A paragraph numbered 3.0 is above 3.1 in the outline, and is a heading or a lead-in just when it
-  would be as 3. If there's a 3 as well, 3.0 is only the first paragraph under that.
+  would be as 3. The open questions say when a 3.0 that's under a 3 isn't above 3.1.
 - Above a requirement, ordinals, Roman numerals, raised digits, fractions and a number's sign, such
   as ± or <, count as numbers, and words such as "nonvolatile" and "unpowered" as negations. So does
   a negation that moves to another word. A unit that's also an everyday word counts in the plural,

@@ -723,3 +723,20 @@ test "marking paragraphs does just what rewording them would" (
   expect with_marks(before, after, origins, compare(before, after, origins).fates, marks)
     == compare(before, Edition(reworded), origins).fates
 }
+
+test "a 3.0 that ends in a colon leads in under another lead-in" {
+  before = ["3 In flight:", "3.0 It shall not:", "3.1 Stop."]
+  expect fates(before, ["3 In flight:", "3.0 It shall:", "3.1 Stop."])
+    == [:kept(0), :changed(1), :changed(2)]
+}
+
+test "renumbering a 3.0 that's only the first paragraph under a 3 changes nothing" {
+  before = each(
+    "3 It shall:\n3.0 Open at 5 psi;\n3.1 Close.",
+    "3 Fuel\n3.0 Open at 5 psi.\n3.1 Close.",
+    "3 Fuel\n3.0 Above 5 psi:\n3.0.1 Open.\n3.1 Close.",
+  )
+
+  after = before.replace("3.1", "3.2").replace("3.0", "3.1")
+  expect fates([before], [after]).all(fate => fate is :kept(_))
+}

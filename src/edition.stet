@@ -58,7 +58,7 @@ pub fn Edition.new(paragraphs: [Paragraph], ids: [Text?] = []) -> Edition {
 
     if positions.has(paragraph.number) { panic("a document's numbers rise") }
 
-    parent = parent_of(paragraph.number, positions)
+    parent = parent_of(paragraph.number, entries, positions)
     lead_in = match parent {
       some(above) if entries[above].leads_in() => parent
       some(above) => entries[above].lead_in
@@ -130,26 +130,35 @@ pub fn Edition.above(self, at: Size) -> List<Size> {
   found
 }
 
-// A 3.0 that follows a 3 is only the first paragraph under that.
 fn title_number(paragraphs: [Paragraph], at: Int) -> Text? {
   (number, next) = (paragraphs[at].number, try paragraphs.get(at + 1)?.number)
   if number.strip_suffix(".0") is some(section)
-      and paragraphs.get(at - 1)?.number != section
-      and next.starts_with("{section}.") {
+      and next.starts_with("{section}.")
+      and not is_first_item(paragraphs, at, next) {
     return number
   }
 
   if next.starts_with("{number}.") { "{number}.0" } else { none }
 }
 
-fn parent_of(number: Str, positions: Map<Text, Size>) -> Size? {
+// Whether a 3.0 is only the first paragraph under a 3, and so is beside 3.1 and not above it.
+fn is_first_item(paragraphs: [Paragraph], at: Int, next: Str) -> Bool {
+  zero = paragraphs[at]
+  title = paragraphs.get(at - 1) else return false
+  may_lead = zero.text.ends_with(":") or (title.is_heading and not zero.text.ends_with("."))
+  zero.number == "{title.number}.0" and (next.starts_with("{zero.number}.") or not may_lead)
+}
+
+fn parent_of(number: Str, entries: [Entry], positions: Map<Text, Size>) -> Size? {
   claim if result is some(at) {
     any _, position in positions { position == at }
   }
 
   var rest = number
   while rest.cut_last('.') is (above, some(_)) {
-    if (positions.get(above) else positions.get("{above}.0")) is some(at) { return at }
+    zero = "{above}.0"
+    if positions.get(zero) is some(at) and entries[at].as_title == zero { return at }
+    if positions.get(above) is some(at) { return at }
     rest = above
   }
 

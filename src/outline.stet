@@ -28,7 +28,7 @@ type Parts = List<Int>
 type Draft {
   line: Int,  // the one that it began on
   parts: Parts,
-  section: Parts,   // what the numbers under it begin with, which is 3 for a 3.0 that follows no 3
+  section: Parts,   // what the numbers under it begin with, which may be 3 for a 3.0
   has_point: Bool,  // whether its number is written as "3.2."
   paragraph: Paragraph,
   last_item: Int? = none,  // the number of the latest item of a list in it
@@ -130,7 +130,8 @@ fn opening(lines: [Str], index: Int, current: read Draft?, follows_blank: Bool) 
 
   paragraph = Paragraph { number: line.number, text: line.words.join(" ") }
   above = parts[..parts.size - 1]
-  section = if line.number.ends_with(".0") and above != previous { above } else { parts[..] }
+  is_first_item = current is some(draft) and draft.parts == above and not draft.is_heading_of(parts)
+  section = if line.number.ends_with(".0") and not is_first_item { above } else { parts[..] }
   Draft { line: index + 1, parts, section, has_point: line.has_point, paragraph }
 }
 

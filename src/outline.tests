@@ -390,8 +390,9 @@ test "what follows 4.0 is read as it would be after 4" {
   expect zeroed.map(it => it.replace("4.0|", "4|")) == plain
 }
 
-test "a 4.0 that's under a 4 is only the first paragraph there" {
-  expect summary("4 Fuel\n4.0 Run\n\n4.1 Stop.") == ["#4|Fuel", "4.0|Run", "4.1|Stop."]
+test "a 4.0 can be a heading under a heading 4, but not as the first item of a list" {
+  expect summary("4 Fuel\n4.0 Run\n\n4.1 Stop.") == ["#4|Fuel", "#4.0|Run", "4.1|Stop."]
+  expect summary("4 It shall:\n4.0 Run\n\n4.1 Stop.") == ["4|It shall:", "4.0|Run", "4.1|Stop."]
 }
 
 test "the front text is all that comes before the first number" {
