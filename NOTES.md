@@ -1,24 +1,29 @@
 # Notes
 
 ## Open questions
-- **Does a marked requirement stay in `to_judge`?** Here it does, and so does one that's `content`
-  only because its lead-in is marked. So the list doesn't shrink as a lead works through it.
-- **Is a reference in a lead-in a number?** Here it is, as it is in a title. So moving a paragraph
-  out from under "As in section 3, it shall:" causes doubt.
-- **Is 3.0 above 3.1 if there's a 3 as well?** Here it is if it ends in a colon, or if 3 is a
-  heading and 3.0 has no full stop at its end. Otherwise, or if it has a 3.0.1 of its own, it's only
-  the first paragraph under 3. So renumbering a lead-in's list that begins at 0 causes no doubt.
+- **Is a value at a page's edge a page number, if it rises by one with each page?** Here it is, as
+  the ticket's rule says. So if most pages end in "25 psi.", "26 psi." and so on, "# psi." is set
+  aside, and only `set_aside` shows it. Those lines are in no paragraph, so rule 1 misses them.
+- **May an appendix have no title?** Here it may, if A.1 comes next, though a chapter may not. It's
+  a heading without words. One with nothing in it at all is refused as `no_text`.
+- **Does B.1 begin a paragraph outside appendix B?** Here it doesn't. It stays in the paragraph
+  before it, as it does in a text without pages.
+- **Is "section A.1 of Appendix A" a reference, despite its "of"?** Here it is, and so is
+  "Appendix A, section A.1", since new letters alone mustn't cause doubt.
 
 ## Rules that must always hold
 1. A changed number, unit or negation always makes the linked evidence doubtful, all the way down
-   the links, and wherever the lines break.
-2. Renumbering alone never makes anything doubtful.
+   the links, and wherever the lines or the pages break.
+2. Renumbering alone never makes anything doubtful. Nor do new page numbers, running lines, contents
+   or appendix letters.
 3. The identifier of a deleted requirement is never used again.
 4. A requirement counts as verified only when all the requirements and tests beneath it do.
 5. Doubt is only cleared by a review or a test run against the wording that caused it, or a later
    one.
 6. Only a lead commits, and what's committed is exactly the matches and marks that they saw.
 7. A lead can add doubt, and can never waive it.
+8. No line of a paged upload is lost: each that has text is either in a paragraph or in `set_aside`,
+   never both.
 
 ## Other rules
 - Any rewording of a requirement causes doubt.
@@ -51,9 +56,18 @@
 - A unit's name with a capital, such as "Volts", can begin a title or a "shall" sentence.
 - An indented whole number, such as "  2.", is an item of a list. It can only begin a paragraph if
   it's a title whose next numbered line is beneath it, and doesn't follow the item before it.
-- A line ends at LF, CR or a page break.
-- An upload is refused if its front text has "shall" or "must". A baseline that was saved without
-  its front text counts as having none, which is shown as an empty text.
+- A line ends at LF, CR or a page break. A page break that's next to a line's end adds no line.
+- An upload is refused if its front text has "shall" or "must", unless that's before a paged
+  upload's contents. A baseline that was saved without its front text counts as having none, which
+  is shown as an empty text.
+- An empty `form` is another form, and gets 400.
+- A blank page has a page number too. A part of a number such as 1.2, A.2 or 1,200 isn't a whole
+  number.
+- A running line that's both a header and a footer is listed once. Their order is layout.
+- The contents' first entry has to be the next line with text. What's between their last entry and
+  the first paragraph is front text. Contents that list no number are `bad_contents`.
+- An appendix whose letter doesn't rise, or a numbered paragraph after one, is `out_of_order`.
+- A letter is only a reference if it's a capital, and one of the two editions has an appendix.
 - A heading is a paragraph of at most 120 bytes that has paragraphs under it, and has no closing
   punctuation, "shall", "must", negation or word that starts with a digit. It gets no identifier.
 - A requirement that becomes a heading keeps its identifier and links while its words stay the same,
@@ -65,7 +79,11 @@
 - A paragraph that leaves or joins a lead-in with a number, unit or negation, at any depth, has
   changed. That isn't renumbering alone, even if the outline is only flattened.
 - A paragraph numbered 3.0 is above 3.1 in the outline, and is a heading or a lead-in just when it
-  would be as 3. The open questions say when a 3.0 that's under a 3 isn't above 3.1.
+  would be as 3. If there's a 3 as well, 3.0 is above 3.1 if it ends in a colon, or if 3 is a
+  heading and 3.0 has no full stop at its end. Otherwise, or if it has a 3.0.1 of its own, it's only
+  the first paragraph under 3.
+- A reference in a lead-in is a number, as it is in a title. So moving a paragraph out from under
+  "As in section 3, it shall:" causes doubt.
 - Above a requirement, ordinals, Roman numerals, raised digits, fractions and a number's sign, such
   as ± or <, count as numbers, and words such as "nonvolatile" and "unpowered" as negations. So does
   a negation that moves to another word. A unit that's also an everyday word counts in the plural,
@@ -92,6 +110,8 @@
 - Two requirements that are merged show as one that's changed and one that's deleted.
 - Marks that name anything but the baseline's requirements get 404. A marked requirement that's
   split or deleted stays so.
+- A marked requirement stays in `to_judge`, and so does one that's `content` only because its
+  lead-in is marked.
 - A paragraph that comes back after its deletion was committed is a new requirement.
 - A preview is always worked out by today's rules, even for an import that an older build committed.
   What that commit did isn't changed.
