@@ -11,7 +11,9 @@ import ./edition { Edition }
 import ./identical
 import ./matching
 import ./outline { Fault, Outline, Paragraph }
+import ./pages
 import ./report { Report }
+import ./set_aside { Item, SetAside }
 import ./state { database, Import, Stamp, State }
 import ./wording { Renumbering }
 import ./worklist { Worklist }
@@ -80,14 +82,25 @@ fn list(_: SignedIn<Text>, request: Request, code: Str) -> Imports {
   })
 }
 
+type Form = pages
+
+data Upload { form: Form? }
+Upload is http.Query { null_is_none = false }
+
 // Matching takes a while, so it's done before the change. If another import is committed meanwhile,
 // this one is just outdated from the start.
-fn upload(caller: SignedIn<Text>, request: Request, code: Str, body: http.Body) -> Response {
-  (base, text, origins) = database.read(request, state => {
+fn upload(
+  caller: SignedIn<Text>,
+  request: Request,
+  code: Str,
+  wanted: Upload,
+  body: http.Body,
+) -> Response {
+  (base, text, rest, origins) = database.read(request, state => {
     document = error.found(state.documents.get(code))
-    uploaded = read_document(body.bytes)
+    (uploaded, left_out) = read_document(body.bytes, wanted.form)
     before = state.committed_edition(document.import_id)
-    (document.import_id, uploaded, matching.propose(before, Edition(uploaded.paragraphs)))
+    (document.import_id, uploaded, left_out, matching.propose(before, Edition(uploaded.paragraphs)))
   })
 
   database.write(request, caller, (state, tx) => {
@@ -102,13 +115,19 @@ fn upload(caller: SignedIn<Text>, request: Request, code: Str, body: http.Body) 
 
     state.imports.insert(id, draft)
     for at, paragraph in text.paragraphs { state.paragraphs.insert((id, at), paragraph) }
+    if rest is some(lines) { state.set_aside.insert(id, lines) }
     Created(view(state, id, draft)).respond()
   })
 }
 
-fn read_document(bytes: [u8]) -> Outline {
+fn read_document(bytes: [u8], form: Form?) -> (Outline, SetAside?) {
   text = bytes.utf8() else fail error.new(422, "The document isn't UTF-8 text.", code: "not_text")
-  outline.read(text) catch e { fail refusal(e.line, e.fault) }
+  if form is none {
+    return (outline.read(text) catch e { fail refusal(e.line, e.fault) }, none)
+  }
+
+  paged = pages.read(text) catch e { fail refusal(e.line, e.fault) }
+  (take paged.outline, take paged.set_aside)
 }
 
 fn refusal(line: Int, fault: Fault) -> error.Error {
@@ -164,6 +183,7 @@ fn changed_front_text(state: State, row: Import, renumbering: Renumbering) -> Fr
 data Preview is Json {
   summary: format.Flat<ImportView>,
   front_text: FrontText?,
+  set_aside: List<Item>?,
   report: format.Flat<Report>,
   to_repeat: Worklist?,
 }
@@ -177,6 +197,7 @@ fn show(_: SignedIn<Text>, request: Request, id: Str) -> Preview {
     Preview {
       summary: format.Flat(view(state, id, row)),
       front_text: changed_front_text(state, row, found.renumbering),
+      set_aside: state.set_aside.get(id)?.items(),
       report: format.Flat(
         report.describe(before, after, row.origins, found, row.marks, state.ids_in(row.base))
       ),
@@ -308,6 +329,7 @@ fn discard(caller: SignedIn<Text>, request: Request, id: Str) -> Response {
 
     state.imports.remove(id)
     _ = state.paragraphs.remove_range(:under(id))
+    state.set_aside.remove(id)
     http.empty(204)
   })
 }

@@ -34,39 +34,61 @@ type Draft {
   last_item: Int? = none,  // the number of the latest item of a list in it
 }
 
-pub fn read(document: Str) -> Outline {
-  var front_lines = List<Text>(), drafts = List<Draft>(), follows_blank = true
-  text = with_plain_line_ends(document)
-  lines = text.lines()
-  for index, line in lines {
-    words = unicode.words(line)
-    if words.is_empty() {
-      follows_blank = true
-      continue
-    }
+// A line that has text. `page` is none if the document isn't read in pages.
+pub data Line { number: Int, text: Str, page: Int? = none }
 
-    if opening(lines, index, drafts.last(), follows_blank) is some(draft) {
+pub fn read(document: Str) -> Outline {
+  text = with_plain_line_ends(document)
+  var lines = List<Line>()
+  for index, line in text.lines() {
+    if has_text(line) { lines.push(Line { number: index + 1, text: line }) }
+  }
+
+  body = body_of(lines)
+  Outline { front_text: text_of(lines[..body.start]), paragraphs: body.paragraphs }
+}
+
+pub fn has_text(line: Str) -> Bool { line.chars.any(c => not c.is_space()) }
+
+// The words of these lines, with single spaces.
+pub fn text_of(lines: [Line]) -> Text {
+  lines.map(line => unicode.words(line.text).join(" ")).join(" ")
+}
+
+// The paragraphs, which have every line from the one at `start` on.
+pub data Body { start: Size, paragraphs: List<Paragraph> }
+
+pub fn body_of(lines: [Line]) -> Body {
+  var start: Size = 0, drafts = List<Draft>()
+  for index, line in lines {
+    if opening(lines, index, drafts.last()) is some(draft) {
       if drafts.size == max_paragraphs { fail Unreadable { line: draft.line, fault: :too_long } }
       drafts.push(draft)
     } else if edit drafts.last() is some(current) {
       if not current.paragraph.text.is_empty() { current.paragraph.text.add(" ") }
-      current.paragraph.text.add(words.join(" "))
-      if numbered(line) is some(item) and item.may_be_item { current.last_item = item.parts[0] }
-    } else if states_obligation(line) {
-      fail Unreadable { line: index + 1, fault: :unnumbered_requirement }
+      current.paragraph.text.add(unicode.words(line.text).join(" "))
+      if numbered(line.text) is some(item) and item.may_be_item {
+        current.last_item = item.parts[0]
+      }
+    } else if states_obligation(line.text) {
+      fail Unreadable { line: line.number, fault: :unnumbered_requirement }
     } else {
-      front_lines.push(words.join(" "))
+      start = index + 1
     }
-
-    follows_blank = false
   }
 
   paragraphs = finish(drafts)
   if paragraphs.all(paragraph => paragraph.is_heading) {
-    fail Unreadable { line: max(lines.size, 1), fault: :no_requirements }
+    fail Unreadable { line: lines.last()?.number else 1, fault: :no_requirements }
   }
 
-  Outline { front_text: front_lines.join(" "), paragraphs }
+  Body { start, paragraphs }
+}
+
+// The blank lines around a page break don't count.
+fn is_after_blank(lines: [Line], index: Int) -> Bool {
+  previous = lines.get(index - 1) else return true
+  previous.page == lines[index].page and previous.number + 1 < lines[index].number
 }
 
 // A page break ends a line too, but doesn't add one where a line ends anyway.
@@ -93,8 +115,9 @@ fn numbered(line: Str) -> Numbered? {
 }
 
 // Returns the paragraph that the line at `index` begins, or none if it continues the current one.
-fn opening(lines: [Str], index: Int, current: read Draft?, follows_blank: Bool) -> Draft? {
-  line = try numbered(lines[index])
+fn opening(lines: [Line], index: Int, current: read Draft?) -> Draft? {
+  line = try numbered(lines[index].text)
+  (line_number, follows_blank) = (lines[index].number, is_after_blank(lines, index))
   parts = line.parts
   previous: Parts = current?.parts else []
   sequel = sequel_of(line, lines[index + 1..])
@@ -107,7 +130,7 @@ fn opening(lines: [Str], index: Int, current: read Draft?, follows_blank: Bool) 
 
   is_at_stop = follows_blank or (current is some(draft) and draft.may_end_before(parts))
   start: Start = if is_at_stop { :fresh } else { start_of(line, sequel, current) }
-  if start is :unsure { fail Unreadable { line: index + 1, fault: :mid_sentence } }
+  if start is :unsure { fail Unreadable { line: line_number, fault: :mid_sentence } }
 
   is_at_break = start is :fresh
   if not is_at_break and line.has_point { return none }  // It ends a wrapped sentence.
@@ -123,16 +146,16 @@ fn opening(lines: [Str], index: Int, current: read Draft?, follows_blank: Bool) 
   if current is some(draft) {
     is_mid_sentence = draft.runs_into(parts, sequel, is_at_break)
     if parts.size <= 2 and sequel.is_quantity(is_mid_sentence) { return none }
-    if is_mid_sentence { fail Unreadable { line: index + 1, fault: :mid_sentence } }
+    if is_mid_sentence { fail Unreadable { line: line_number, fault: :mid_sentence } }
   }
 
-  if parts <= previous { fail Unreadable { line: index + 1, fault: :out_of_order } }
+  if parts <= previous { fail Unreadable { line: line_number, fault: :out_of_order } }
 
   paragraph = Paragraph { number: line.number, text: line.words.join(" ") }
   above = parts[..parts.size - 1]
   is_first_item = current is some(draft) and draft.parts == above and not draft.is_heading_of(parts)
   section = if line.number.ends_with(".0") and not is_first_item { above } else { parts[..] }
-  Draft { line: index + 1, parts, section, has_point: line.has_point, paragraph }
+  Draft { line: line_number, parts, section, has_point: line.has_point, paragraph }
 }
 
 type Start = fresh | unsure | unmarked
@@ -165,7 +188,7 @@ fn start_of(line: Numbered, sequel: Sequel, current: read Draft?) -> Start {
 // is beneath it, as 7.1 is beneath 7 or 7.0.
 type Sequel { first_word: Text, is_sentence: Bool, is_title: Bool, next: Parts? }
 
-fn sequel_of(line: Numbered, later: [Str]) -> Sequel {
+fn sequel_of(line: Numbered, later: [Line]) -> Sequel {
   section = if line.parts is [_, .., 0] {
     line.parts[..line.parts.size - 1]
   } else {
@@ -173,7 +196,7 @@ fn sequel_of(line: Numbered, later: [Str]) -> Sequel {
   }
 
   var words = copy line.words, next: Parts? = none
-  for text in later {
+  for Line { text, .. } in later {
     if numbered(text) is some(other) and (line.may_be_item or not other.may_be_item) {
       next = other.parts
       break

@@ -2,6 +2,7 @@
 import json
 import server/scenarios { Reply, TestClient, anonymous, as_user }
 import ./main
+import ./samples { exported }
 
 pub const admin_settings: [Str] = ["ADMIN_NAME=admin", "ADMIN_PASSWORD=admin password"]
 
@@ -29,6 +30,11 @@ pub fn add_document(client: TestClient, code: Str) -> Reply {
 
 pub fn send_document(client: TestClient, code: Str, lines: [Str]) -> Reply {
   client.post("/documents/{code}/imports", lines.join("\n"), :text)
+}
+
+// The text is written with ⏎ and ␌.
+pub fn send_pages(client: TestClient, code: Str, text: Str) -> Reply {
+  client.post("/documents/{code}/imports?form=pages", exported(text), :text)
 }
 
 pub fn commit_import(lead: TestClient, id: Str, version: Int = 1) -> Reply {

@@ -7,6 +7,7 @@ import ./edition { Edition, Origins }
 import ./evidence { Run, Support }
 import ./outline { Paragraph }
 import ./requirement { Place, Requirement }
+import ./set_aside { SetAside }
 import ./spread { Hierarchy }
 
 // A document's code, such as CRS. It begins the identifier of each of its requirements.
@@ -88,6 +89,7 @@ pub type State {
   pub requirements: store.Table<Text, Requirement> = store.Table(),
   pub links: store.Table<LinkKey, Review, store.InMemory, LinkIndexes> = store.Table(),
   pub results: store.Table<(Text, Int), TestResult> = store.Table(),  // by test, oldest first
+  pub set_aside: store.Table<Text, SetAside> = store.Table(),         // for each paged import
 }
 
 pub State is store.Tables
@@ -263,7 +265,8 @@ pub State is saved_state.Stored {
 
   fn rules(before: State, after: State, edit tx: Tx) {
     // A new table won't compile until it's listed here.
-    State { baseline, documents, imports, paragraphs, requirements, links, results } = after
+    State { baseline, documents, imports, paragraphs, requirements, links, results, set_aside } =
+      after
 
     ids_stay_taken = requirements.all_changes(before.requirements, (_, was, now) => {
       earlier = was else return true
@@ -353,6 +356,15 @@ pub State is saved_state.Stored {
     kept_text_is_fixed =
       tx.keeps_rule("a paragraph stays as it was uploaded, while its import does", text_is_fixed)
     proved require kept_text_is_fixed
+
+    rest_is_fixed = set_aside.all_changes(
+      before.set_aside,
+      (id, was, now) => was is none or (now is none and not after.imports.has(id)),
+    )
+
+    kept_rest_is_fixed =
+      tx.keeps_rule("what's set aside stays, while its import does", rest_is_fixed)
+    proved require kept_rest_is_fixed
 
     tx.guard_rule(
       "the documents are within their quota",

@@ -1,5 +1,6 @@
 // These tests break each rule in `State.rules` on purpose. The routes never do, so nothing else
 // would notice if a rule were weakened or removed.
+import ./set_aside { Block }
 
 const stamp = Stamp { by: "ann", at: Moment.epoch() }
 const paragraph = Paragraph { number: "1", text: "It shall run." }
@@ -27,6 +28,7 @@ fn sample_state() -> State {
   })
 
   state.paragraphs.put(("draft", 0), paragraph)
+  state.set_aside.put("outdated", SetAside { front: Block { text: "B", numbers: [1] } })
 
   state.baseline = 1
   commit = Commit { baseline: 1, stamp, ids: [] }
@@ -78,6 +80,15 @@ test "a paragraph stays as it was uploaded, while its import does" {
   expect is_allowed(0, state => {
     state.paragraphs.remove(("draft", 0))
     state.imports.remove("draft")
+  })
+}
+
+test "what's set aside stays, while its import does" {
+  expect not is_allowed(1, state => state.set_aside.put("outdated", SetAside {}))
+  expect not is_allowed(1, state => state.set_aside.remove("outdated"))
+  expect is_allowed(0, state => {
+    state.set_aside.remove("outdated")
+    state.imports.remove("outdated")
   })
 }
 

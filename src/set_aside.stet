@@ -1,0 +1,27 @@
+// The lines of a paged upload that are in no paragraph, as they're stored and as a lead sees them.
+import json { Json }
+import ./outline { Line }
+
+pub data SetAside { front: Block = Block {} }
+
+// Lines and their numbers. They share one text, since there may be two million of them.
+pub data Block { text: Text = "", numbers: List<Int> = [] }
+
+pub fn Block.of(lines: [Line]) -> Block {
+  Block {
+    text: lines.map(line => outline.text_of([line])).join("\n"),
+    numbers: lines.map(line => line.number),
+  }
+}
+
+pub type Kind = front | contents | running
+pub data Item { kind: Kind, text: Text, lines: List<Int> }
+pub Item is Json
+
+// In the upload's order.
+pub fn SetAside.items(self) -> List<Item> { @front.items(:front) }
+
+fn Block.items(self, kind: Kind) -> List<Item> {
+  texts = @text.split('\n').list()
+  List.filled_by(@numbers.size, at => Item { kind, text: texts[at], lines: [@numbers[at]] })
+}
