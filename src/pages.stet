@@ -1,18 +1,20 @@
 // Reads a document as it's exported, with form feeds between its pages. Each line that has text is
 // either in a paragraph or set aside.
 import ./outline { Line, Outline }
+import ./running
 import ./set_aside { Block, SetAside }
 
 pub data Paged { outline: Outline, set_aside: SetAside }
 
 pub fn read(document: Str) -> Paged {
   text = document.replace("\r\n", "\n").replace("\r", "\n")
-  lines = lines_of(text)
+  separated = running.separate(lines_of(text))
+  lines = separated.rest
   body = outline.body_of(lines)
   front = lines[..body.start]
   Paged {
     outline: Outline { front_text: outline.text_of(front), paragraphs: body.paragraphs },
-    set_aside: SetAside { front: Block.of(front) },
+    set_aside: SetAside { running: separated.running, front: Block.of(front) },
   }
 }
 

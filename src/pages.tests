@@ -44,3 +44,66 @@ test "a refusal names the line that it would without pages" (gaps: List<Gap>) {
 
   panic("both forms refuse it")
 }
+
+test "headers and footers are set aside from the paragraphs that they break" {
+  document = samples.issue_c
+  expect summary(document) == [
+    "#1|Fuel",
+    "1.1|The valve shall close within 50 ms.",
+    "1.2|The pump shall prime.",
+    "1.3|The lamp shall light.",
+  ]
+
+  expect left_out(document) == ["running [1, 5, 9] ECS Issue C", "running [4, 8, 11] Page # of 3"]
+  expect read(exported(document.replace("1.3", "1.1"))) fails Unreadable {
+    line: 10,
+    fault: :out_of_order,
+  }
+}
+
+expect left_out(samples.limits) == ["running [3, 6, 9] #"]
+expect left_out("1.1 It shall close.⏎Page 1␌1.2 It shall log.⏎Page 2") == []
+
+test "a line that follows every requirement isn't a footer" {
+  sheets = List.filled_by(3, page => {
+    List.filled_by(3, at => "{page + 1}.{at + 1} It shall run.⏎Verification: Test").join("⏎")
+  })
+
+  expect left_out(sheets.join("␌")) == []
+}
+
+test "a line that's a header and a footer is listed once, and may have shall" {
+  notice = "This shall not be copied."
+  document = ["1.1 Run.", "1.2 Stop.", "1.3 Idle."].map(it => "{notice}⏎{it}⏎⏎{notice}").join("␌")
+  expect left_out(document) == ["running [1, 4, 5, 8, 9, 12] {notice}"]
+}
+
+// What's set aside from three pages that end in these lines.
+fn footer(first: Str, second: Str, third: Str) -> Text {
+  document = "1.1 Run.⏎{first}␌1.2 Stop.⏎{second}␌1.3 Idle.⏎{third}"
+  read(exported(document)).set_aside.running.map(it => it.text).join("|")
+}
+
+test footer {
+  " Page  9", "Page\t10", "Page11 "                    => "Page #"
+  "Page 09", "Page 10", "Page 11"                      => "Page #"
+  "p.1", "p.2", "p.3"                                  => "p.#"
+  "-1-", "-2-", "-3-"                                  => "-#-"
+  "Rev 2.1, 4-7/9", "Rev 2.1, 4-8/9", "Rev 2.1, 4-9/9" => "Rev 2.1, 4-#/9"
+  "Page 1", "Page 3", "Page 5"                         => ""
+  "Page 3", "Page 2", "Page 1"                         => ""
+  "Page 1 of 1", "Page 2 of 2", "Page 3 of 3"          => ""
+  "Page 1", "PAGE 2", "Page 3"                         => ""
+  "At 2.5 V", "At 2.6 V", "At 2.7 V"                   => ""
+  "At .5 V", "At .6 V", "At .7 V"                      => ""
+  "At 1,201 rpm", "At 1,202 rpm", "At 1,203 rpm"       => ""
+  "See A.1", "See A.2", "See A.3"                      => ""
+  "Id 9223372036854775807", "Id 9223372036854775807", "Id 9223372036854775807" => "Id 9223372036854775807"
+}
+
+expect left_out("1.1 Reserved␌1.2 Reserved␌1.3 Reserved") == []
+
+test "a value stays in its paragraph, even if it's the number of its page" {
+  document = "1.1 Run.⏎1␌1.2 The count shall be⏎2⏎2␌1.3 It shall stop.⏎3"
+  expect summary(document)[1] == "1.2|The count shall be 2"
+}

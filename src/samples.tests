@@ -12,3 +12,15 @@ pub fn old_numbers(before: Edition, origins: Origins) -> List<Text> {
 
 // Here ⏎ stands for a line break, and ␌ for a form feed.
 pub fn exported(text: Str) -> Text { text.replace("⏎", "\n").replace("␌", "\u{c}") }
+
+pub const issue_c = [
+  "ECS Issue C⏎1 Fuel⏎1.1 The valve shall close within⏎Page 1 of 3",
+  "ECS Issue C⏎50 ms.⏎1.2 The pump shall prime.⏎Page 2 of 3",
+  "ECS Issue C⏎1.3 The lamp shall light.⏎Page 3 of 3␌",
+].join("␌")
+
+pub const limits = [
+  "1.1 The idle limit shall be⏎25 psi.⏎1",
+  "1.2 The climb limit shall be⏎40 psi.⏎2",
+  "1.3 The cruise limit shall be⏎35 psi.⏎3",
+].join("␌")

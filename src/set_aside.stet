@@ -1,8 +1,9 @@
 // The lines of a paged upload that are in no paragraph, as they're stored and as a lead sees them.
 import json { Json }
 import ./outline { Line }
+import ./running { Running }
 
-pub data SetAside { front: Block = Block {} }
+pub data SetAside { running: List<Running> = [], front: Block = Block {} }
 
 // Lines and their numbers. They share one text, since there may be two million of them.
 pub data Block { text: Text = "", numbers: List<Int> = [] }
@@ -19,7 +20,12 @@ pub data Item { kind: Kind, text: Text, lines: List<Int> }
 pub Item is Json
 
 // In the upload's order.
-pub fn SetAside.items(self) -> List<Item> { @front.items(:front) }
+pub fn SetAside.items(self) -> List<Item> {
+  var items = @running.map(it => Item { kind: :running, text: it.text, lines: it.lines })
+  items.append(@front.items(:front))
+  items.sort_by_int(item => item.lines[0])
+  items
+}
 
 fn Block.items(self, kind: Kind) -> List<Item> {
   texts = @text.split('\n').list()
