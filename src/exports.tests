@@ -1,6 +1,10 @@
 // Follows paged documents from the upload to the tests that have to be repeated.
-import server/scenarios { kill, start }
-import ./scenes { add_document, send_document, send_pages, signed_in, with_server }
+import server/scenarios { kill, start, TestClient }
+import ./samples { issue_c, limits }
+import ./scenes {
+  add_document, changes, commit_import, send_document, send_pages, signed_in, tests_to_repeat,
+  verified_edition, verified_in, verify_each, with_server,
+}
 
 test "just a paged import shows what's set aside, even if that's nothing" with scenarios {
   with_server(() => {
@@ -29,5 +33,94 @@ test "another form is refused, and leaves no draft" with scenarios {
     }
 
     expect lead.get("/documents/R/imports").int_at("imports.size") == 0
+  })
+}
+
+// Runs a scene with a lead, and the id of a draft of `second` that follows a verified `first`.
+fn with_draft(first: Str, second: Str, scene: fn(TestClient, Str)) {
+  with_server(() => {
+    lead = signed_in("admin")
+    _ = add_document(lead, "R")
+    expect commit_import(lead, send_pages(lead, "R", first).text_at("id")).status() == 200
+    _ = verify_each(lead)
+    scene(lead, send_pages(lead, "R", second).text_at("id"))
+  })
+}
+
+const issue_d = [
+  "ECS Issue D⏎1 Fuel⏎1.1 The valve shall⏎Page 1 of 4",
+  "ECS Issue D⏎close within 50 ms.⏎Page 2 of 4",
+  "ECS Issue D⏎1.2 The pump shall prime.⏎Page 3 of 4",
+  "ECS Issue D⏎1.3 The lamp shall light.⏎Page 4 of 4",
+].join("␌")
+
+test "new running lines are shown and cause no doubt, before and after a restart and the commit"
+    with scenarios {
+  with_draft(issue_c, issue_d, (lead, id) => {
+    for step in 0..3 {
+      if step == 2 { expect tests_to_repeat(commit_import(lead, id)) == [] }
+      if step > 0 {
+        kill()
+        start([])
+      }
+
+      preview = lead.get("/imports/{id}")
+      expect changes(lead, id) == ["unchanged", "unchanged", "unchanged"]
+      expect preview.json_at("running_text")
+        == `{"before":["ECS Issue C","Page # of 3"],"after":["ECS Issue D","Page # of 4"]}`
+      expect preview.int_at("set_aside.size") == 2
+      expect preview.json_at("set_aside.0")
+        == `{"kind":"running","text":"ECS Issue D","lines":[1,5,8,11]}`
+      expect preview.json_at("set_aside.1")
+        == `{"kind":"running","text":"Page # of 4","lines":[4,7,10,13]}`
+    }
+
+    expect verified_in(lead) == ["R-1 1.1", "R-2 1.2", "R-3 1.3"]
+  })
+}
+
+test "a limit that changes along with the running lines is content" with scenarios {
+  with_draft(issue_c, issue_d.replace("50 ms", "40 ms"), (lead, id) => {
+    expect changes(lead, id) == ["content", "unchanged", "unchanged"]
+    expect tests_to_repeat(commit_import(lead, id)) == ["T1"]
+  })
+}
+
+test "so is one just above a page number" with scenarios {
+  with_draft(limits, limits.replace("40", "45"), (lead, id) => {
+    expect changes(lead, id) == ["unchanged", "content", "unchanged"]
+    expect not lead.get("/imports/{id}").contains("running_text")
+  })
+}
+
+// Three pages, each with a requirement between these lines.
+fn framed(above: Str, below: Str) -> Text {
+  ["1.1 Run.", "1.2 Stop.", "1.3 Idle."].map(it => "{above}⏎{it}⏎{below}").join("␌")
+}
+
+test "the layout of running lines isn't shown" with scenarios {
+  (above, below) =
+    each(("ECS  –  Issue C", "Private"), ("Private", "ECS - Issue C"), ("ECS -⏎Issue C", "Private"))
+  with_draft(framed("ECS - Issue C", "Private"), framed(above, below), (lead, id) => {
+    expect not lead.get("/imports/{id}").contains("running_text")
+  })
+}
+
+test "either form may revise the other, and only one has running lines" with scenarios {
+  with_server(() => {
+    (lead, plain) = (signed_in("admin"), "1.1 Run.\n1.2 Stop.\n1.3 Idle.")
+    _ = verified_edition(lead, plain)
+    paged = send_pages(lead, "R", framed("ECS", "")).text_at("id")
+    expect lead.get("/imports/{paged}").json_at("running_text") == `{"before":[],"after":["ECS"]}`
+    _ = commit_import(lead, paged)
+
+    again = send_document(lead, "R", [plain]).text_at("id")
+    expect lead.get("/imports/{again}").json_at("running_text") == `{"before":["ECS"],"after":[]}`
+    _ = commit_import(lead, again)
+    expect verified_in(lead).size == 3
+
+    _ = add_document(lead, "S")
+    first = send_pages(lead, "S", issue_c).text_at("id")
+    expect not lead.get("/imports/{first}").contains("running_text")
   })
 }

@@ -180,9 +180,30 @@ fn changed_front_text(state: State, row: Import, renumbering: Renumbering) -> Fr
   FrontText { before: base.front_text, after: row.front_text }
 }
 
+data RunningText is Json { before: List<Text>, after: List<Text> }
+
+// A revision's running lines, if they differ beyond layout, which includes their order and where
+// one ends and the next begins.
+fn changed_running_text(
+  state: State,
+  id: Str,
+  row: Import,
+  renumbering: Renumbering,
+) -> RunningText? {
+  (before, after) = (state.running_lines(try row.base), state.running_lines(id))
+  for (was, now) in [(before, after), (before.sorted(), after.sorted())] {
+    if wording.is_same(wording.of(was.join(" ")), wording.of(now.join(" ")), renumbering) {
+      return none
+    }
+  }
+
+  RunningText { before, after }
+}
+
 data Preview is Json {
   summary: format.Flat<ImportView>,
   front_text: FrontText?,
+  running_text: RunningText?,
   set_aside: List<Item>?,
   report: format.Flat<Report>,
   to_repeat: Worklist?,
@@ -197,6 +218,7 @@ fn show(_: SignedIn<Text>, request: Request, id: Str) -> Preview {
     Preview {
       summary: format.Flat(view(state, id, row)),
       front_text: changed_front_text(state, row, found.renumbering),
+      running_text: changed_running_text(state, id, row, found.renumbering),
       set_aside: state.set_aside.get(id)?.items(),
       report: format.Flat(
         report.describe(before, after, row.origins, found, row.marks, state.ids_in(row.base))

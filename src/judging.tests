@@ -1,10 +1,10 @@
 // What the service can't judge is shown to the lead, who may mark requirements as changed.
 import json
 import tasks
-import server/scenarios { kill, Reply, start, TestClient }
+import server/scenarios { kill, start, TestClient }
 import ./scenes {
-  add_document, commit_import, correct_match, hire, publish, send_document, set_marks, signed_in,
-  verified_edition, verified_in, with_server,
+  add_document, changes, tests_to_repeat, commit_import, correct_match, hire, publish,
+  send_document, set_marks, signed_in, verified_edition, verified_in, with_server,
 }
 
 // Runs a scene with a lead, and the id of a draft of `second` that follows a verified `first`.
@@ -14,22 +14,6 @@ fn with_draft(first: Str, second: Str, scene: fn(TestClient, Str)) {
     _ = verified_edition(lead, first)
     scene(lead, send_document(lead, "R", [second]).text_at("id"))
   })
-}
-
-// Each match's change, with a * if it's marked.
-fn changes(lead: TestClient, id: Str) -> List<Text> {
-  preview = lead.get("/imports/{id}")
-  List.filled_by(preview.int_at("matches.size"), at => {
-    is_marked = preview.json_at("matches.{at}.is_marked") == "true"
-    "{preview.text_at("matches.{at}.change")}{if is_marked { "*" } else { "" }}"
-  })
-}
-
-fn tests_to_repeat(reply: Reply) -> List<Text> {
-  List.filled_by(
-    reply.int_at("to_repeat.tests.size"),
-    at => reply.text_at("to_repeat.tests.{at}.name"),
-  )
 }
 
 const pressures = "All pressures are in psi.\n1.1 The low limit shall be 25."

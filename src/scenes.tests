@@ -130,3 +130,19 @@ pub fn standings(client: TestClient, id: Str) -> List<Text> {
     at => "{reply.text_at("beneath.{at}.name")} {reply.text_at("beneath.{at}.standing")}",
   )
 }
+
+// Each match's change, with a * if it's marked.
+pub fn changes(lead: TestClient, id: Str) -> List<Text> {
+  preview = lead.get("/imports/{id}")
+  List.filled_by(preview.int_at("matches.size"), at => {
+    is_marked = preview.json_at("matches.{at}.is_marked") == "true"
+    "{preview.text_at("matches.{at}.change")}{if is_marked { "*" } else { "" }}"
+  })
+}
+
+pub fn tests_to_repeat(reply: Reply) -> List<Text> {
+  List.filled_by(
+    reply.int_at("to_repeat.tests.size"),
+    at => reply.text_at("to_repeat.tests.{at}.name"),
+  )
+}

@@ -159,6 +159,11 @@ pub fn State.committed_edition(self, import_id: Text?) -> Edition {
   Edition(@paragraphs_of(import_id), @ids_in(import_id))
 }
 
+// An import that isn't paged has none.
+pub fn State.running_lines(self, import_id: Str) -> List<Text> {
+  @set_aside.get(import_id)?.running.map(it => it.text) else []
+}
+
 pub fn State.paragraph(self, place: Place) -> Paragraph {
   @paragraphs.get((place.import_id, place.position)) else panic("a paragraph stays with its import")
 }
