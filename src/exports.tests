@@ -1,6 +1,6 @@
 // Follows paged documents from the upload to the tests that have to be repeated.
 import server/scenarios { kill, start, TestClient }
-import ./samples { issue_c, limits }
+import ./samples { issue_c, limits, with_contents }
 import ./scenes {
   add_document, changes, commit_import, send_document, send_pages, signed_in, tests_to_repeat,
   verified_edition, verified_in, verify_each, with_server,
@@ -24,7 +24,7 @@ test "just a paged import shows what's set aside, even if that's nothing" with s
   })
 }
 
-test "another form is refused, and leaves no draft" with scenarios {
+test "a refused upload leaves no draft" with scenarios {
   with_server(() => {
     lead = signed_in("admin")
     _ = add_document(lead, "R")
@@ -32,6 +32,10 @@ test "another form is refused, and leaves no draft" with scenarios {
       expect lead.post("/documents/R/imports?form={form}", "1 Run.", :text).status() == 400
     }
 
+    endless = send_pages(lead, "R", "Contents⏎1 Fuel ..... 2␌2.1 It shall close.")
+    expect endless.status() == 422 and endless.text_at("error") == "bad_contents"
+    repeated = send_pages(lead, "R", issue_c.replace("1.3", "1.1"))
+    expect repeated.text_at("error") == "out_of_order" and repeated.contains("line 10")
     expect lead.get("/documents/R/imports").int_at("imports.size") == 0
   })
 }
@@ -122,5 +126,20 @@ test "either form may revise the other, and only one has running lines" with sce
     _ = add_document(lead, "S")
     first = send_pages(lead, "S", issue_c).text_at("id")
     expect not lead.get("/imports/{first}").contains("running_text")
+  })
+}
+
+test "new contents change nothing, a new cover is shown, and a table's value is content"
+    with scenarios {
+  (was, now, change, is_shown) = each(
+    (". 3⏎2 Starting in⏎flight ..... 3", ". 4⏎2 Starting in⏎flight ..... 5", "unchanged", false),
+    ("15 January", "16 March", "unchanged", true),
+    ("300", "320", "content", false),
+  )
+
+  expect with_contents.contains(was)
+  with_draft(with_contents, with_contents.replace(was, now), (lead, id) => {
+    expect changes(lead, id) == [change, "unchanged"]
+    expect lead.get("/imports/{id}").contains("front_text") == is_shown
   })
 }

@@ -140,6 +140,8 @@ fn refusal(line: Int, fault: Fault) -> error.Error {
     :unnumbered_requirement => "Line {line} has a requirement, but comes before the first number."
     :no_requirements => "The document has no numbered paragraphs."
     :too_long => "Line {line} is past the limit of {outline.max_paragraphs} paragraphs."
+    :bad_contents =>
+      "The contents on line {line} have a requirement, or their first number begins no later line."
   }
 
   error.new(422, reason, code: "{fault}")

@@ -18,6 +18,7 @@ pub type Fault =
   | unnumbered_requirement
   | no_requirements
   | too_long
+  | bad_contents
 
 pub data Unreadable { line: Int, fault: Fault }
 
@@ -113,6 +114,9 @@ fn numbered(line: Str) -> Numbered? {
   may_be_item = parts.size == 1 and line.chars.first() is some(c) and c.is_space()
   Numbered { number, parts, has_point: label.ends_with("."), words: copy words[1..], may_be_item }
 }
+
+// The number that a line starts with, whether or not it would begin a paragraph.
+pub fn number_of(line: Str) -> List<Int>? { numbered(line)?.parts }
 
 // Returns the paragraph that the line at `index` begins, or none if it continues the current one.
 fn opening(lines: [Line], index: Int, current: read Draft?) -> Draft? {
@@ -352,7 +356,7 @@ fn ends_sentence(text: Str) -> Bool {
   unclosed.bytes.last() is some('.' | '!' | '?')
 }
 
-fn states_obligation(text: Str) -> Bool {
+pub fn states_obligation(text: Str) -> Bool {
   unicode
     .split_where(text, c => not unicode.is_letter(c))
     .any(word => word.lower_ascii() is "shall" | "must")

@@ -1,5 +1,6 @@
 // Reads a document as it's exported, with form feeds between its pages. Each line that has text is
 // either in a paragraph or set aside.
+import ./contents
 import ./outline { Line, Outline }
 import ./running
 import ./set_aside { Block, SetAside }
@@ -10,11 +11,16 @@ pub fn read(document: Str) -> Paged {
   text = document.replace("\r\n", "\n").replace("\r", "\n")
   separated = running.separate(lines_of(text))
   lines = separated.rest
-  body = outline.body_of(lines)
-  front = lines[..body.start]
+  listed = contents.find(lines)
+  body = outline.body_of(lines[listed.end..])
+  front = lines[..listed.start] + lines[listed.end..listed.end + body.start]
   Paged {
     outline: Outline { front_text: outline.text_of(front), paragraphs: body.paragraphs },
-    set_aside: SetAside { running: separated.running, front: Block.of(front) },
+    set_aside: SetAside {
+      running: separated.running,
+      front: Block.of(front),
+      contents: Block.of(lines[listed.start..listed.end]),
+    },
   }
 }
 

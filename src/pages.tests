@@ -107,3 +107,61 @@ test "a value stays in its paragraph, even if it's the number of its page" {
   document = "1.1 Run.⏎1␌1.2 The count shall be⏎2⏎2␌1.3 It shall stop.⏎3"
   expect summary(document)[1] == "1.2|The count shall be 2"
 }
+
+test "the contents and all that's before them are set aside" {
+  expect summary(samples.with_contents) == [
+    "#1|Fuel",
+    "1.1|The flow shall be as follows. Idle ..... 300",
+    "#2|Starting in flight",
+    "2.1|It shall relight.",
+  ]
+
+  expect left_out(samples.with_contents) == [
+    "front [1] Engine Specification",
+    "front [3] 15 January 2027",
+    "front [4] This shall not be copied.",
+    "contents [5] Contents",
+    "contents [6] 1 Fuel ..... 3",
+    "contents [7] 2 Starting in",
+    "contents [8] flight ..... 3",
+  ]
+}
+
+test "contents may cross a page, and what follows their last entry is front text" {
+  document = [
+    "ECS⏎Contents⏎Issue B⏎TABLE OF  CONTENTS",
+    "ECS⏎⏎Foreword\t3⏎1. Fuel and⏎oil\t3",
+    "ECS⏎Units are SI.⏎1 Fuel⏎1.1 Run.",
+  ].join("␌")
+
+  expect left_out(document) == [
+    "running [1, 5, 10] ECS",
+    "front [2] Contents",
+    "front [3] Issue B",
+    "contents [4] TABLE OF CONTENTS",
+    "contents [7] Foreword 3",
+    "contents [8] 1. Fuel and",
+    "contents [9] oil 3",
+    "front [11] Units are SI.",
+  ]
+
+  expect read(exported(document)).outline.front_text == "Contents Issue B Units are SI."
+  expect read(exported(document.replace("are SI", "shall be SI"))) fails Unreadable {
+    line: 11,
+    fault: :unnumbered_requirement,
+  }
+}
+
+expect summary("1.1 It shall log the⏎contents⏎of memory.⏎Size ..... 4")
+  == ["1.1|It shall log the contents of memory. Size ..... 4"]
+
+test "contents that never end, or would take in a requirement, are refused" {
+  rest = each(
+    "1 Fuel ..... 2␌2.1 It shall close.",
+    "1 Fuel ..... 2⏎1.1 It MUST close ..... 2␌1 Fuel⏎1.1 It must close.",
+    "1 Fuel ..... 2␌1.1 It shall be:⏎Idle ..... 300⏎1 rpm is the margin.⏎1.2 Stop.",
+    "Fuel ..... 2␌1 Fuel⏎1.1 It shall close in⏎1 s.",
+  )
+
+  expect read(exported("ECS⏎Contents⏎{rest}")) fails Unreadable { line: 2, fault: :bad_contents }
+}

@@ -24,3 +24,9 @@ pub const limits = [
   "1.2 The climb limit shall be⏎40 psi.⏎2",
   "1.3 The cruise limit shall be⏎35 psi.⏎3",
 ].join("␌")
+
+pub const with_contents = [
+  "Engine Specification⏎⏎15 January 2027⏎This shall not be copied.",
+  "Contents⏎1 Fuel ..... 3⏎2 Starting in⏎flight ..... 3",
+  "1 Fuel⏎1.1 The flow shall be as follows.⏎Idle ..... 300⏎2 Starting in flight⏎2.1 It shall relight.",
+].join("␌")

@@ -3,7 +3,11 @@ import json { Json }
 import ./outline { Line }
 import ./running { Running }
 
-pub data SetAside { running: List<Running> = [], front: Block = Block {} }
+pub data SetAside {
+  running: List<Running> = [],
+  front: Block = Block {},
+  contents: Block = Block {},
+}
 
 // Lines and their numbers. They share one text, since there may be two million of them.
 pub data Block { text: Text = "", numbers: List<Int> = [] }
@@ -23,6 +27,7 @@ pub Item is Json
 pub fn SetAside.items(self) -> List<Item> {
   var items = @running.map(it => Item { kind: :running, text: it.text, lines: it.lines })
   items.append(@front.items(:front))
+  items.append(@contents.items(:contents))
   items.sort_by_int(item => item.lines[0])
   items
 }
