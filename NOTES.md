@@ -70,6 +70,7 @@
 - A letter is only a reference if it's a capital, and one of the two editions has an appendix.
 - A heading is a paragraph of at most 120 bytes that has paragraphs under it, and has no closing
   punctuation, "shall", "must", negation or word that starts with a digit. It gets no identifier.
+  In appendix A, "A.1" is such a word too.
 - A requirement that becomes a heading keeps its identifier and links while its words stay the same,
   and is deleted if it's reworded as a heading. For those under it, it counts as a heading. A lead
   can only match a requirement to a heading that has its words, and not as part of a split.

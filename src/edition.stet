@@ -69,8 +69,8 @@ pub fn Edition.new(paragraphs: [Paragraph], ids: [Text?] = []) -> Edition {
 
     // An older build saved a title such as "3.0 Fuel" as no heading.
     as_title = title_number(paragraphs, at)
-    is_heading = paragraph.is_heading
-      or (as_title == paragraph.number and outline.may_be_heading(paragraph.text))
+    is_heading =
+      paragraph.is_heading or (as_title == paragraph.number and outline.may_be_heading(paragraph))
     entries.push(Entry {
       paragraph: Paragraph { ..paragraph, is_heading },
       as_title,

@@ -143,3 +143,38 @@ test "new contents change nothing, a new cover is shown, and a table's value is 
     expect lead.get("/imports/{id}").contains("front_text") == is_shown
   })
 }
+
+const limits_page = "1.1 It shall run.␌Annex A - Limits (psi)⏎A.1 The low limit shall be 25."
+
+test "an appendix's title is judged as a chapter's is" with scenarios {
+  (title, change, to_judge) = each(
+    ("Appendix C: Limits (psi)", "layout", "[]"),
+    ("Appendix C: Limits (kPa)", "content", "[]"),
+    (
+      "Annex C Oil (psi)",
+      "layout",
+      `[{"lost":["Limits (psi)"],"gained":["Oil (psi)"],"requirements":["R-2"]}]`,
+    ),
+  )
+
+  second = limits_page.replace("Annex A - Limits (psi)", title).replace("A.1", "C.1")
+  with_draft(limits_page, second, (lead, id) => {
+    expect changes(lead, id) == ["unchanged", change]
+    expect lead.get("/imports/{id}").json_at("to_judge") == to_judge
+  })
+}
+
+test "an appendix without a title leaves nothing to judge" with scenarios {
+  with_draft("1.1 Run.⏎1.2 Stop.", "1.1 Run.␌Annex A⏎A.1 Stop.", (lead, id) => {
+    expect changes(lead, id) == ["unchanged", "layout"]
+    expect lead.get("/imports/{id}").json_at("to_judge") == "[]"
+  })
+}
+
+test "a requirement in an appendix can be split" with scenarios {
+  first = "Annex A Faults⏎A.1 The unit shall log a fault and light the lamp."
+  with_draft(first, first.replace(" and", ".⏎A.2 The unit shall"), (lead, id) => {
+    expect changes(lead, id) == ["split"]
+    expect tests_to_repeat(commit_import(lead, id)) == ["T1"]
+  })
+}

@@ -28,10 +28,13 @@ pub fn to_judge(before: Edition, after: Edition, found: Comparison, ids: [Text?]
 
 data Change { lost: List<Text> = [], gained: List<Text> = [] }
 
+// An appendix that has no title has no words to judge.
 fn above(edition: Edition, at: Size) -> List<Entry> {
   edition.above(at)
     .reversed()
-    .filter(it => edition.entries[it].paragraph.is_heading)
+    .filter(
+      it => edition.entries[it].paragraph.is_heading and not edition.entries[it].wording.is_empty()
+    )
     .map(it => edition.entries[it])
 }
 

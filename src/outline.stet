@@ -25,6 +25,14 @@ pub data Unreadable { line: Int, fault: Fault }
 // The parts of a paragraph's number, such as [3, 2, 1].
 type Parts = List<Int>
 
+// An appendix's letter is a part too, which comes after all numbers.
+fn part_for(letter: u8) -> Int { Int(u32.max_value()) + Int(letter) }
+
+// The letter of the appendix that this paragraph is, or is in.
+pub fn Paragraph.letter(self) -> u8? {
+  if @number[0].is_letter() { @number[0] } else { none }
+}
+
 // A paragraph that's being read.
 type Draft {
   line: Int,  // the one that it began on
@@ -66,11 +74,7 @@ pub fn body_of(lines: [Line]) -> Body {
       if drafts.size == max_paragraphs { fail Unreadable { line: draft.line, fault: :too_long } }
       drafts.push(draft)
     } else if edit drafts.last() is some(current) {
-      if not current.paragraph.text.is_empty() { current.paragraph.text.add(" ") }
-      current.paragraph.text.add(unicode.words(line.text).join(" "))
-      if numbered(line.text) is some(item) and item.may_be_item {
-        current.last_item = item.parts[0]
-      }
+      current.add(line.text)
     } else if states_obligation(line.text) {
       fail Unreadable { line: line.number, fault: :unnumbered_requirement }
     } else {
@@ -84,6 +88,17 @@ pub fn body_of(lines: [Line]) -> Body {
   }
 
   Body { start, paragraphs }
+}
+
+fn Draft.add(edit self, line: Str) {
+  words = unicode.words(line).join(" ")
+  if not @paragraph.text.is_empty() {
+    @paragraph.text.add(" {words}")
+  } else {
+    @paragraph.text = if @is_appendix() { title_in(words) else words } else { words }
+  }
+
+  if numbered(line) is some(item) and item.may_be_item { @last_item = item.parts[0] }
 }
 
 // The blank lines around a page break don't count.
@@ -106,25 +121,75 @@ fn with_plain_line_ends(document: Str) -> Text {
 // indented whole number may be an item of a list.
 type Numbered { number: Str, parts: Parts, has_point: Bool, words: List<Str>, may_be_item: Bool }
 
-fn numbered(line: Str) -> Numbered? {
+// Within an appendix, a number may begin with its `letter`.
+fn numbered(line: Str, letter: u8? = none) -> Numbered? {
   words = unicode.words(unicode.split_prefix_where(line, c => c == '#').1)
   label = try words.first()
   number = label.trim_suffix(")").trim_suffix(".")
-  parts = try parts_of(number)
+  parts = try parts_of(number, letter)
   may_be_item = parts.size == 1 and line.chars.first() is some(c) and c.is_space()
   Numbered { number, parts, has_point: label.ends_with("."), words: copy words[1..], may_be_item }
 }
 
 // The number that a line starts with, whether or not it would begin a paragraph.
-pub fn number_of(line: Str) -> List<Int>? { numbered(line)?.parts }
+pub fn number_of(line: Str) -> List<Int>? {
+  if appendix_named(line) is some(name) { [part_for(name.letter)] } else { numbered(line)?.parts }
+}
+
+// A line that starts with "Appendix A" or "Annex A". `rest` has single spaces.
+type AppendixName { letter: u8, rest: Text }
+
+fn appendix_named(line: Str) -> AppendixName? {
+  words = unicode.words(line)
+  if not vocabulary.is_appendix(try words.first()) { return none }
+
+  text = words[1..].join(" ")
+  letter = try text.get(0)
+  if not letter.is_letter() or (text[1..].chars.first() is some(c) and not is_separator(c)) {
+    return none
+  }
+
+  AppendixName { letter: letter.upper_ascii(), rest: text[1..] }
+}
+
+fn is_separator(c: Char) -> Bool { c is ' ' | ':' | '-' | '\u{2010}'..='\u{2015}' | '\u{2212}' }
+
+// The text without a leading dash or colon, if that leaves nothing or a word with a capital. So a
+// minus sign is never dropped.
+fn title_in(text: Str) -> Str? {
+  title = unicode.split_prefix_where(text, c => is_separator(c)).1
+  if title.is_empty() or starts_with_capital(title.cut(' ').0) { title } else { none }
+}
+
+// Returns the appendix that the line at `index` begins, which has to be its page's first.
+fn appendix_at(lines: [Line], index: Int) -> Draft? {
+  line = lines[index]
+  if line.page is none or (index > 0 and lines[index - 1].page == line.page) { return none }
+
+  name = try appendix_named(line.text)
+  paragraph = Paragraph { number: "{Char(name.letter)}", text: try title_in(name.rest) }
+  parts: Parts = [part_for(name.letter)]
+  Draft { line: line.number, parts, section: parts, has_point: false, paragraph }
+}
+
+fn Draft.is_appendix(self) -> Bool { @parts.size == 1 and @paragraph.letter() is not none }
 
 // Returns the paragraph that the line at `index` begins, or none if it continues the current one.
 fn opening(lines: [Line], index: Int, current: read Draft?) -> Draft? {
-  line = try numbered(lines[index].text)
+  previous: Parts = current?.parts else []
+  if appendix_at(lines, index) is some(appendix) {
+    if appendix.parts <= previous {
+      fail Unreadable { line: appendix.line, fault: :out_of_order }
+    }
+
+    return appendix
+  }
+
+  letter = current?.paragraph.letter()
+  line = try numbered(lines[index].text, letter)
   (line_number, follows_blank) = (lines[index].number, is_after_blank(lines, index))
   parts = line.parts
-  previous: Parts = current?.parts else []
-  sequel = sequel_of(line, lines[index + 1..])
+  sequel = sequel_of(line, lines[index..], letter)
   if line.may_be_item {
     continues_list = current?.last_item == parts[0] - 1
     if continues_list or parts <= previous or not sequel.is_title { return none }
@@ -192,7 +257,8 @@ fn start_of(line: Numbered, sequel: Sequel, current: read Draft?) -> Start {
 // is beneath it, as 7.1 is beneath 7 or 7.0.
 type Sequel { first_word: Text, is_sentence: Bool, is_title: Bool, next: Parts? }
 
-fn sequel_of(line: Numbered, later: [Line]) -> Sequel {
+// `lines` begins with the number's own.
+fn sequel_of(line: Numbered, lines: [Line], letter: u8?) -> Sequel {
   section = if line.parts is [_, .., 0] {
     line.parts[..line.parts.size - 1]
   } else {
@@ -200,8 +266,14 @@ fn sequel_of(line: Numbered, later: [Line]) -> Sequel {
   }
 
   var words = copy line.words, next: Parts? = none
-  for Line { text, .. } in later {
-    if numbered(text) is some(other) and (line.may_be_item or not other.may_be_item) {
+  for index in 1..lines.size {
+    if appendix_at(lines, index) is some(appendix) {
+      next = appendix.parts
+      break
+    }
+
+    text = lines[index].text
+    if numbered(text, letter) is some(other) and (line.may_be_item or not other.may_be_item) {
       next = other.parts
       break
     }
@@ -292,19 +364,27 @@ fn has_two_signs(parts: Parts, previous: Parts, first_word: Str?, is_at_break: B
 fn finish(drafts: [Draft]) -> List<Paragraph> {
   var paragraphs = List<Paragraph>()
   for at, draft in drafts {
-    if draft.paragraph.text.is_empty() { fail Unreadable { line: draft.line, fault: :no_text } }
     is_heading = drafts.get(at + 1) is some(next) and draft.is_heading_of(next.parts)
+    if draft.paragraph.text.is_empty() and not (is_heading and draft.is_appendix()) {
+      fail Unreadable { line: draft.line, fault: :no_text }
+    }
+
     paragraphs.push(Paragraph { ..draft.paragraph, is_heading })
   }
 
   paragraphs
 }
 
-fn parts_of(number: Str) -> Parts? {
+fn parts_of(number: Str, letter: u8?) -> Parts? {
   if number.size > 40 { return none }
 
-  var parts = Parts()
-  for part in number.split('.') { parts.push(Int(try u32.of(try part.to_u64()))) }
+  var parts = Parts(), digits = number
+  if letter is some(own) and after_letter(number, own) is some(rest) {
+    parts.push(part_for(own))
+    digits = rest
+  }
+
+  for part in digits.split('.') { parts.push(Int(try u32.of(try part.to_u64()))) }
   parts
 }
 
@@ -333,20 +413,28 @@ fn Draft.may_end_before(self, next: Parts) -> Bool {
 }
 
 fn Draft.is_heading_of(self, next: Parts) -> Bool {
-  is_beneath(next, @section) and may_be_heading(@paragraph.text)
+  is_beneath(next, @section) and may_be_heading(@paragraph)
 }
 
 // When in doubt, a paragraph is a requirement, so that a change to it is reported.
-pub fn may_be_heading(text: Str) -> Bool {
+pub fn may_be_heading(paragraph: Paragraph) -> Bool {
+  text = paragraph.text
   text.size <= 120
     and not ends_clause(text)
     and not states_obligation(text)
-    and not text.words().any(word => is_fact(word))
+    and not text.words().any(word => is_fact(word, paragraph.letter()))
 }
 
-fn is_fact(word: Str) -> Bool {
-  first = word.chars.first_where(c => c.is_digit() or unicode.is_letter(c))
-  (first is some(c) and c.is_digit()) or vocabulary.is_negation(word.lower_ascii())
+// In appendix A, A.1 is a number just as 4.1 is.
+fn is_fact(word: Str, letter: u8?) -> Bool {
+  rest = unicode.split_prefix_where(word, c => not c.is_digit() and not unicode.is_letter(c)).1
+  digits = after_letter(rest, letter) else rest
+  (digits.get(0) is some(b) and b.is_digit()) or vocabulary.is_negation(word.lower_ascii())
+}
+
+// What follows the "A." of a number in appendix A.
+fn after_letter(number: Str, letter: u8?) -> Str? {
+  if number.get(0) == try letter and number.get(1) == '.' { number[2..] } else { none }
 }
 
 fn ends_clause(text: Str) -> Bool { text.bytes.last() is some('.' | ':' | ';' | '!' | '?') }

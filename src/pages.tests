@@ -165,3 +165,90 @@ test "contents that never end, or would take in a requirement, are refused" {
 
   expect read(exported("ECS⏎Contents⏎{rest}")) fails Unreadable { line: 2, fault: :bad_contents }
 }
+
+test "an appendix is a chapter, but only in a paged document" {
+  expect summary(samples.with_appendix)[2..]
+    == ["#A|Limits (psi)", "A.1|The low limit shall be 25.", "A.2|The high limit shall be 90."]
+
+  expect outline.read(exported(samples.with_appendix)).paragraphs.size == 2
+}
+
+// The appendix that a page with this start begins, if any.
+fn appendix(start: Str) -> Text {
+  summary("1.1 It shall run.␌{start}⏎B.1 It shall stop.").get(1) else ""
+}
+
+test appendix {
+  "Appendix B Limits"            => "#B|Limits"
+  "  annex  b:Limits"            => "#B|Limits"
+  "APPENDIX B—LIMITS"            => "#B|LIMITS"
+  "Annex B (Normative) Limits"   => "#B|(Normative) Limits"
+  "ANNEX B⏎Limits"               => "#B|Limits"
+  "Annex B:⏎Limits"              => "#B|Limits"
+  "Annex B⏎- Limits"             => "#B|Limits"
+  "Annex B⏎-40 °C limits:"       => "B|-40 °C limits:"
+  "Annex B - It shall not:"      => "B|It shall not:"
+  "Annex B"                      => "#B|"
+  "Appendix B lists the limits." => ""
+  "Appendix B."                  => ""
+  "Appendix B, Table 3"          => ""
+  "Appendix B-1"                 => ""
+  "Appendix BB"                  => ""
+  "Appendix 2 Limits"            => ""
+  "Appendix Б"                   => ""
+  "Notes⏎Appendix B Limits"      => ""
+}
+
+expect summary("1.1 It shall limit speed.␌Appendix A lists the limits.⏎1.2 It shall log.")
+  == ["1.1|It shall limit speed. Appendix A lists the limits.", "1.2|It shall log."]
+
+expect summary("ECS⏎1 Run.␌ECS⏎⏎Annex A Go⏎A.1 Stop.␌ECS⏎Annex C Stay⏎C.1 Idle.⏎D.1 Wait.")
+  == ["1|Run.", "#A|Go", "A.1|Stop.", "#C|Stay", "C.1|Idle. D.1 Wait."]
+
+expect summary("Contents⏎Annex A ..... 2⏎A.1 Oil ..... 2␌Annex A Limits⏎A.1 Oil")
+  == ["#A|Limits", "A.1|Oil"]
+
+expect read(exported("1 Run.␌Annex A")) fails Unreadable { line: 2, fault: :no_text }
+
+test "letters rise, and come after all numbers" {
+  rest = each("␌Annex A Oil", "␌Annex B Oil", "⏎B.1 It shall idle.", "⏎4294967295 It shall idle.")
+  expect read(exported("1 Run.␌Annex B Fuel⏎B.1 Stop.{rest}")) fails Unreadable {
+    line: 4,
+    fault: :out_of_order,
+  }
+}
+
+const chapter_lines: List<Text> = [
+  "",
+  "_.0 Fuel",
+  "_.1 Oil (psi)",
+  "_.1 It shall not exceed",
+  "_.1.1 It shall meet section",
+  "_.1.2 eFADEC shall run.",
+  "_.2 V at takeoff.",
+  "_.2. The valve shall close",
+  "_.5 Rankine at most.",
+  "_.7) EGT shall be logged.",
+  "  2. Crank",
+  "50 ms.",
+  "3 It shall stop.",
+]
+
+// The paragraphs, or else the refusal.
+fn reading(document: Str) -> Text {
+  summary(document).join("⏎") catch e { "{e.fault} {e.line}" }
+}
+
+test "what's in appendix Q is read as it would be in chapter 4" {
+  for title in ["Limits", "It shall:", "These apply."] {
+    for first in chapter_lines {
+      for second in chapter_lines {
+        for third in chapter_lines {
+          rest = "{title}⏎{first}⏎{second}⏎{third}⏎_.9 It shall idle."
+          expect reading("1 Run.␌Annex Q {rest.replace("_", "Q")}").replace("Q", "4")
+            == reading("1 Run.␌4 {rest.replace("_", "4")}")
+        }
+      }
+    }
+  }
+}

@@ -30,3 +30,8 @@ pub const with_contents = [
   "Contents⏎1 Fuel ..... 3⏎2 Starting in⏎flight ..... 3",
   "1 Fuel⏎1.1 The flow shall be as follows.⏎Idle ..... 300⏎2 Starting in flight⏎2.1 It shall relight.",
 ].join("␌")
+
+pub const with_appendix = [
+  "1.1 The FADEC shall meet Appendix A.⏎1.2 It shall log the limit, as in section A.1.",
+  "Appendix A - Limits (psi)⏎A.1 The low limit shall be 25.⏎A.2 The high limit shall be 90.",
+].join("␌")

@@ -97,6 +97,7 @@ pub fn is_symbol_in_capitals(word: Str) -> Bool { symbols_in_capitals.has(word) 
 pub fn is_everyday_unit(lower: Str) -> Bool { everyday_units.has(lower.trim_suffix("s")) }
 
 pub fn is_document(lower: Str) -> Bool { has_noun(documents, lower) }
+pub fn is_appendix(word: Str) -> Bool { word.lower_ascii() is "appendix" | "annex" }
 pub fn is_part_name(lower: Str) -> Bool { has_noun(part_names, lower) }
 pub fn has_own_numbers(lower: Str) -> Bool { has_noun(numbered_things, lower) }
 pub fn is_circumstance(lower: Str) -> Bool { has_noun(circumstances, lower) }
