@@ -1,5 +1,6 @@
 // One issue of a document, made ready to be compared with another.
 import ./outline { Paragraph }
+import ./tokens { Numbering }
 import ./wording { Renumbering, Wording }
 
 // `parent` is the position of the nearest paragraph above this one in the outline, and `lead_in`
@@ -50,8 +51,18 @@ pub spec fn is_unchanged(
     and wording.says_the_same(was.wording, now.wording, renumbering)
 }
 
+// Two editions have to be read alike. If neither has an appendix, no letter can cite one.
+pub fn numbering_of(before: [Paragraph], after: [Paragraph]) -> Numbering {
+  has_appendix = before.last()?.letter() is not none or after.last()?.letter() is not none
+  if has_appendix { :lettered } else { :plain }
+}
+
 // If the edition has been committed, `ids` has the requirement that each paragraph is.
-pub fn Edition.new(paragraphs: [Paragraph], ids: [Text?] = []) -> Edition {
+pub fn Edition.new(
+  paragraphs: [Paragraph],
+  ids: [Text?] = [],
+  numbering: Numbering = :plain,
+) -> Edition {
   var entries = List<Entry>(), positions = Map<Text, Size>()
   for at, paragraph in paragraphs {
     invariant entries.size == at
@@ -74,7 +85,7 @@ pub fn Edition.new(paragraphs: [Paragraph], ids: [Text?] = []) -> Edition {
     entries.push(Entry {
       paragraph: Paragraph { ..paragraph, is_heading },
       as_title,
-      wording: wording.of(paragraph.text),
+      wording: wording.of(paragraph.text, numbering),
       is_requirement,
       parent,
       lead_in,

@@ -1,9 +1,9 @@
 // Follows paged documents from the upload to the tests that have to be repeated.
 import server/scenarios { kill, start, TestClient }
-import ./samples { issue_c, limits, with_contents }
+import ./samples { issue_c, limits, with_appendix, with_contents }
 import ./scenes {
-  add_document, changes, commit_import, send_document, send_pages, signed_in, tests_to_repeat,
-  verified_edition, verified_in, verify_each, with_server,
+  add_document, correct_match, set_marks, changes, commit_import, send_document, send_pages,
+  signed_in, tests_to_repeat, verified_edition, verified_in, verify_each, with_server,
 }
 
 test "just a paged import shows what's set aside, even if that's nothing" with scenarios {
@@ -176,5 +176,92 @@ test "a requirement in an appendix can be split" with scenarios {
   with_draft(first, first.replace(" and", ".⏎A.2 The unit shall"), (lead, id) => {
     expect changes(lead, id) == ["split"]
     expect tests_to_repeat(commit_import(lead, id)) == ["T1"]
+  })
+}
+
+const relettered = with_appendix
+  .replace("Appendix A", "Appendix B")
+  .replace("A.", "B.")
+  .replace("␌", "␌Appendix A - Signals⏎A.1 Each signal shall be filtered.␌")
+
+test "references follow an appendix to its new letter, even if it's renamed" with scenarios {
+  with_draft(with_appendix, relettered.replace("Limits", each("Limits", "Bounds")), (lead, id) => {
+    expect changes(lead, id) == ["layout", "layout", "layout", "layout"]
+    expect lead.get("/imports/{id}").int_at("added.size") == 1
+    expect tests_to_repeat(commit_import(lead, id)) == []
+  })
+}
+
+test "one that stays behind is pointed out" with scenarios {
+  with_draft(
+    with_appendix,
+    relettered.replace("meet Appendix B", "meet Appendix A"),
+    (lead, id) => {
+      expect lead.get("/imports/{id}").json_at("matches.0.stale_references") == `["A"]`
+    },
+  )
+}
+
+test "a unit in an appendix's title reaches what's in it, and not what cites it" with scenarios {
+  with_draft(with_appendix, with_appendix.replace("psi", "kPa"), (lead, id) => {
+    expect changes(lead, id) == ["unchanged", "unchanged", "content", "content"]
+    for at in [2, 3] {
+      expect lead.get("/imports/{id}").json_at("matches.{at}.is_fact_changed_above") == "true"
+    }
+  })
+}
+
+test "a reference that's turned to another paragraph of an appendix is content" with scenarios {
+  with_draft(with_appendix, with_appendix.replace("section A.1", "section A.2"), (lead, id) => {
+    expect changes(lead, id) == ["unchanged", "content", "unchanged", "unchanged"]
+  })
+}
+
+test "a reworded title's reference may follow an appendix" with scenarios {
+  first = "1 Backup for Appendix A⏎1.1 It shall run.␌Annex A Limits⏎A.1 It shall stop."
+  second = "1 Spare for Appendix B⏎1.1 It shall run.␌Annex B Limits⏎B.1 It shall stop."
+  with_draft(first, second, (lead, id) => { expect changes(lead, id) == ["unchanged", "layout"] })
+}
+
+test "a chapter may become an appendix, and references follow it as they would a chapter"
+    with scenarios {
+  (was, now, change) = each(
+    ("section 2.1", "section A.1", "layout"),
+    ("section 2.1 of the ICD", "section A.1 of the ICD", "content"),
+  )
+
+  with_server(() => {
+    lead = signed_in("admin")
+    first = "1.1 The backup shall meet {was}.\n2 Limits\n2.1 The low limit shall be 25."
+    _ = verified_edition(lead, first)
+    second = "1.1 The backup shall meet {now}.␌ANNEX A⏎Limits⏎A.1 The low limit shall be 25."
+    id = send_pages(lead, "R", second).text_at("id")
+    expect changes(lead, id) == [change, "layout"]
+    expect lead.get("/imports/{id}").json_at("to_judge") == "[]"
+
+    _ = commit_import(lead, id)
+    expect changes(lead, send_document(lead, "R", [first]).text_at("id")) == [change, "layout"]
+  })
+}
+
+test "without an appendix in either edition, a letter still tells paragraphs apart" with scenarios {
+  first = "1 It shall meet Annex A.⏎2 It shall meet Annex B."
+  with_draft(first, "1 It shall meet Annex B.⏎2 It shall meet Annex A.", (lead, id) => {
+    expect changes(lead, id) == ["layout", "layout"]
+  })
+}
+
+test "a lead corrects and marks an appendix's requirements" with scenarios {
+  with_draft(with_appendix, relettered, (lead, id) => {
+    _ = correct_match(lead, id, "R-3", 1, ["A.1"])
+    expect changes(lead, id)[2] == "content"
+    _ = correct_match(lead, id, "R-3", 2, ["B.1"])
+    _ = set_marks(lead, id, 3, ["R-4"])
+    preview = lead.get("/imports/{id}").body
+    kill()
+    start([])
+
+    expect lead.get("/imports/{id}").body == preview
+    expect tests_to_repeat(commit_import(lead, id, version: 4)) == ["T4"]
   })
 }

@@ -68,7 +68,9 @@ pub fn of(entry: Entry) -> Facts {
         or is_sign(entry.wording, at)
         or vocabulary.is_ordinal(token.text)
         or vocabulary.has_negating_prefix(lower) {
-      facts.tokens.push(Token { kind: token.kind, text: lower })
+      // A reference is looked up as it's spelled.
+      text = if token.is_lettered() and token.kind is not :word { token.text } else { lower }
+      facts.tokens.push(Token { kind: token.kind, text })
     }
 
     if token.kind is :negation { is_negating = true }

@@ -2,7 +2,7 @@
 // their numbers. Where the same words appear more than once, their surroundings decide.
 import ./edition { Edition, Entry, Origins }
 import ./outline { Paragraph }
-import ./tokens { Token }
+import ./tokens { Numbering, Token }
 import ./wording
 
 // What a paragraph can be recognized by. Equal Ints stand for equal texts, in both editions.
@@ -52,8 +52,9 @@ pub fn find_origins(before: Edition, after: Edition) -> Origins {
   pairing.origins
 }
 
-pub fn has_same_words(one: Paragraph, other: Paragraph) -> Bool {
-  without_references(wording.of(one.text)) == without_references(wording.of(other.text))
+pub fn has_same_words(one: Paragraph, other: Paragraph, numbering: Numbering) -> Bool {
+  without_references(wording.of(one.text, numbering))
+    == without_references(wording.of(other.text, numbering))
 }
 
 type Pairing { before: List<Marks>, after: List<Marks>, origins: Origins, is_taken: List<Bool> }

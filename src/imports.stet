@@ -15,6 +15,7 @@ import ./pages
 import ./report { Report }
 import ./set_aside { Item, SetAside }
 import ./state { database, Import, Stamp, State }
+import ./tokens { Numbering }
 import ./wording { Renumbering }
 import ./worklist { Worklist }
 
@@ -99,8 +100,8 @@ fn upload(
   (base, text, rest, origins) = database.read(request, state => {
     document = error.found(state.documents.get(code))
     (uploaded, left_out) = read_document(body.bytes, wanted.form)
-    before = state.committed_edition(document.import_id)
-    (document.import_id, uploaded, left_out, matching.propose(before, Edition(uploaded.paragraphs)))
+    (before, after, _) = editions(state, document.import_id, uploaded.paragraphs)
+    (document.import_id, uploaded, left_out, matching.propose(before, after))
   })
 
   database.write(request, caller, (state, tx) => {
@@ -147,8 +148,10 @@ fn refusal(line: Int, fault: Fault) -> error.Error {
   error.new(422, reason, code: "{fault}")
 }
 
-fn editions(state: State, id: Str, row: Import) -> (Edition, Edition) {
-  (state.committed_edition(row.base), Edition(state.paragraphs_of(id)))
+fn editions(state: State, base: Text?, paragraphs: [Paragraph]) -> (Edition, Edition, Numbering) {
+  committed = state.paragraphs_of(base)
+  numbering = edition.numbering_of(committed, paragraphs)
+  (Edition(committed, state.ids_in(base), numbering), Edition(paragraphs, [], numbering), numbering)
 }
 
 // Commits an import, and returns the work that this causes.
@@ -170,14 +173,19 @@ fn foreseen_work(state: State, id: Str, row: Import, fates: [Fate]) -> Worklist?
   }
 }
 
+// How the two editions of a revision cite their paragraphs.
+data Citing { numbering: Numbering, renumbering: Renumbering }
+
+fn Citing.is_layout(self, was: Str, now: Str) -> Bool {
+  wording.is_same(wording.of(was, @numbering), wording.of(now, @numbering), @renumbering)
+}
+
 data FrontText is Json { before: Text, after: Text }
 
 // A revision's text before the first number, if that differs beyond layout.
-fn changed_front_text(state: State, row: Import, renumbering: Renumbering) -> FrontText? {
+fn changed_front_text(state: State, row: Import, citing: Citing) -> FrontText? {
   base = state.imports.get(try row.base) else panic("a committed import is never removed")
-  if wording.is_same(wording.of(base.front_text), wording.of(row.front_text), renumbering) {
-    return none
-  }
+  if citing.is_layout(base.front_text, row.front_text) { return none }
 
   FrontText { before: base.front_text, after: row.front_text }
 }
@@ -186,17 +194,10 @@ data RunningText is Json { before: List<Text>, after: List<Text> }
 
 // A revision's running lines, if they differ beyond layout, which includes their order and where
 // one ends and the next begins.
-fn changed_running_text(
-  state: State,
-  id: Str,
-  row: Import,
-  renumbering: Renumbering,
-) -> RunningText? {
+fn changed_running_text(state: State, id: Str, row: Import, citing: Citing) -> RunningText? {
   (before, after) = (state.running_lines(try row.base), state.running_lines(id))
   for (was, now) in [(before, after), (before.sorted(), after.sorted())] {
-    if wording.is_same(wording.of(was.join(" ")), wording.of(now.join(" ")), renumbering) {
-      return none
-    }
+    if citing.is_layout(was.join(" "), now.join(" ")) { return none }
   }
 
   RunningText { before, after }
@@ -214,13 +215,14 @@ data Preview is Json {
 fn show(_: SignedIn<Text>, request: Request, id: Str) -> Preview {
   database.read(request, state => {
     row = error.found(state.imports.get(id))
-    (before, after) = editions(state, id, row)
+    (before, after, numbering) = editions(state, row.base, state.paragraphs_of(id))
     found = comparison.compare(before, after, row.origins)
+    citing = Citing { numbering, renumbering: found.renumbering }
     fates = comparison.with_marks(before, after, row.origins, found.fates, row.marks)
     Preview {
       summary: format.Flat(view(state, id, row)),
-      front_text: changed_front_text(state, row, found.renumbering),
-      running_text: changed_running_text(state, id, row, found.renumbering),
+      front_text: changed_front_text(state, row, citing),
+      running_text: changed_running_text(state, id, row, citing),
       set_aside: state.set_aside.get(id)?.items(),
       report: format.Flat(
         report.describe(before, after, row.origins, found, row.marks, state.ids_in(row.base))
@@ -264,7 +266,9 @@ fn correct(
     check_draft(state, row, correction.version)
     origin = error.found(state.ids_in(row.base).find_where(it => it == requirement))
     was = state.paragraph(state.requirement(requirement).place)
-    positions = positions_of(correction.paragraphs, state.paragraphs_of(id), was)
+    paragraphs = state.paragraphs_of(id)
+    numbering = edition.numbering_of(state.paragraphs_of(row.base), paragraphs)
+    positions = positions_of(correction.paragraphs, paragraphs, was, numbering)
     reassign(edit row.origins, origin, positions)
     row.version += 1
     state.imports.put(id, row)
@@ -273,12 +277,18 @@ fn correct(
 }
 
 // A requirement can only become a heading whole, and with the words that it `was` written in.
-fn positions_of(numbers: [Text], paragraphs: [Paragraph], was: Paragraph) -> Set<Size> {
+fn positions_of(
+  numbers: [Text],
+  paragraphs: [Paragraph],
+  was: Paragraph,
+  numbering: Numbering,
+) -> Set<Size> {
   wanted = Set.of(numbers)
   var positions = Set<Size>()
   for at, paragraph in paragraphs {
     if not wanted.has(paragraph.number) { continue }
-    if not paragraph.is_heading or (wanted.size == 1 and identical.has_same_words(was, paragraph)) {
+    if not paragraph.is_heading
+        or (wanted.size == 1 and identical.has_same_words(was, paragraph, numbering)) {
       positions.add(at)
     }
   }
@@ -328,7 +338,7 @@ data Receipt is Json { summary: format.Flat<ImportView>, to_repeat: Worklist }
 fn commit(caller: Lead, request: Request, id: Str, seen: Confirmation) -> Response {
   (compared_version, fates) = database.read(request, state => {
     row = error.found(state.imports.get(id))
-    (before, after) = editions(state, id, row)
+    (before, after, _) = editions(state, row.base, state.paragraphs_of(id))
     found = comparison.compare(before, after, row.origins)
     (row.version, comparison.with_marks(before, after, row.origins, found.fates, row.marks))
   })

@@ -1,7 +1,7 @@
 // Finds the numbers that refer to other paragraphs of the same document, as in "see section 3.2".
 // Those change when the document is renumbered. A number that's in doubt is left as a number, so
 // that a change to it counts as content.
-import ./tokens { Token }
+import ./tokens { Numbering, Token }
 import ./vocabulary
 
 // How many tokens on each side of a reference are searched for a document's name.
@@ -11,16 +11,34 @@ const max_name_size = 8
 // or a bracket, which a version may have too, so it takes less to put one in doubt.
 type Cue { at: Int, is_bare: Bool }
 
-pub fn mark(edit wording: [Token]) {
-  for at in 0..wording.size {
-    if wording[at].kind is not :number or not wording[at].text[0].is_digit() { continue }
-    cue = cue_before(wording, at) else continue
-    if follows_other_source(wording, cue) { continue }
-
-    cited = cited_list(wording, at)
-    if cited.last() is some(last) and not precedes_other_source(wording, last, cue) {
-      for each_at in cited { wording[each_at].kind = :reference }
+pub fn mark(edit wording: [Token], numbering: Numbering = :plain) {
+  // Letters go first, since an "Appendix A" that's this document's tells whose A.1 is.
+  if numbering is :lettered {
+    for at in 0..wording.size {
+      if is_letter(wording[at]) { mark_list(edit wording, at, numbering) }
     }
+  }
+
+  for at in 0..wording.size {
+    if wording[at].kind is :number
+        and (wording[at].text[0].is_digit() or wording[at].is_lettered()) {
+      mark_list(edit wording, at, numbering)
+    }
+  }
+}
+
+fn is_letter(token: Token) -> Bool {
+  token.kind is not :reference and token.text.size == 1 and token.is_lettered()
+}
+
+// Marks the number at `at` and those that are listed with it, if they're references.
+fn mark_list(edit wording: [Token], at: Int, numbering: Numbering) {
+  cue = cue_before(wording, at) else return
+  if follows_other_source(wording, cue, wording[at]) { return }
+
+  cited = cited_list(wording, at, numbering)
+  if cited.last() is some(last) and not precedes_other_source(wording, last, cue) {
+    for each_at in cited { wording[each_at].kind = :reference }
   }
 }
 
@@ -39,17 +57,23 @@ fn cue_before(wording: [Token], at: Int) -> Cue? {
     "section" if vocabulary.is_engine_section(previous) => dots >= 2
     "in" | "per" | "with" | "under" | "(" => dots >= 2  // No quantity has two points.
     "of" => dots >= 2 or (dots == 1 and previous == "requirements" and ends_phrase(wording, at + 1))
-    else => vocabulary.is_part_name(cue) and previous is not "a" | "any" | "each" | "every"
+    else => names_part(cue, wording[at]) and previous is not "a" | "any" | "each" | "every"
   }
 
   if is_cue { Cue { at: cue_at, is_bare: cue is "of" | "(" } } else { none }
 }
 
+// As "section" does before any number, and "Appendix" before a letter.
+fn names_part(word: Str, number: Token) -> Bool {
+  vocabulary.is_part_name(word) or (number.is_lettered() and vocabulary.names_appendices(word))
+}
+
 // The positions of the numbers in a list such as "3.1, 3.2 and 4.1", which begins at `first`.
-fn cited_list(wording: [Token], first: Int) -> List<Int> {
+fn cited_list(wording: [Token], first: Int, numbering: Numbering) -> List<Int> {
   is_plural = word_at(wording, first - 1).ends_with("s")
   var found = List<Int>(), at = first
-  while wording.get(at)?.kind is some(:number) {
+  while wording.get(at) is some(token)
+      and (token.kind is :number or (numbering is :lettered and is_letter(token))) {
     is_listed = at == first or (is_plural and not may_begin_clause(wording, first, at))
     has_unit = wording.get(at + 1)?.kind is some(:unit)
     if wording[at].text.count(".") < 2 and (has_unit or not is_listed) { break }
@@ -74,14 +98,19 @@ fn may_begin_clause(wording: [Token], first: Int, at: Int) -> Bool {
 fn is_connector(word: Str) -> Bool { word is "," | "-" | "and" | "or" | "to" | "through" }
 
 // As in "DO-160G, section 8", "14 CFR §33.28" and "the software version (3.2.1)".
-fn follows_other_source(wording: [Token], cue: Cue) -> Bool {
-  start = max(cue.at - max_name_size, 0)
+fn follows_other_source(wording: [Token], cue: Cue, number: Token) -> Bool {
+  var start = max(cue.at - max_name_size, 0)
+  if number.is_lettered()
+      and wording[start..cue.at].find_last_where(it => is_own_letter(it)) is some(own) {
+    start += own + 1
+  }
+
   for at in reverse start..cue.at {
     if wording[at].text == "." or not is_in_capitals(wording[at]) { break }
 
     // Whatever the FADEC is, "FADEC section 3" is its document's.
     is_owner =
-      vocabulary.is_part_name(word_at(wording, cue.at)) and wording[cue.at - 1].kind is not :symbol
+      names_part(word_at(wording, cue.at), number) and wording[cue.at - 1].kind is not :symbol
     if is_acronym(wording[at]) and (is_owner or is_unexplained(wording, at)) { return true }
   }
 
@@ -99,6 +128,9 @@ fn follows_other_source(wording: [Token], cue: Cue) -> Bool {
   false
 }
 
+// An "Appendix A" that's a reference is no other document's name, to a number that has a letter.
+fn is_own_letter(token: Token) -> Bool { token.kind is :reference and token.is_lettered() }
+
 // As in "section 8 of DO-160G", but not "section 8 in all modes".
 fn precedes_other_source(wording: [Token], last: Int, cue: Cue) -> Bool {
   is_closed = word_at(wording, last + 1) == ")"
@@ -108,6 +140,11 @@ fn precedes_other_source(wording: [Token], last: Int, cue: Cue) -> Bool {
   link = word_at(wording, link_at)
   start = link_at + 1
   if link is not "of" | "in" | "from" or word_at(wording, start) == "this" { return false }
+  if wording.get(start + 1) is some(own)
+      and is_own_letter(own)
+      and wording[last].text.starts_with("{own.text}.") {
+    return false
+  }
 
   var end = start
   while end < start + max_name_size

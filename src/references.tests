@@ -1,6 +1,6 @@
-fn cited(text: Str) -> List<Text> {
-  var wording = tokens.read(text)
-  mark(edit wording)
+fn cited(text: Str, numbering: Numbering = :plain) -> List<Text> {
+  var wording = tokens.read(text, numbering)
+  mark(edit wording, numbering)
   wording.filter(token => token.kind is :reference).map(token => token.text)
 }
 
@@ -70,3 +70,53 @@ expect cited("Sections 2, 3 and 4 apply, and paragraphs 2.1 to 2.3, 3.1 and 4.1.
   == ["2", "3", "4", "2.1", "2.3", "3.1", "4.1.1"]
 
 expect cited("The pilot shall see 3.2.1, and the turbine section 3.2.2.") == ["3.2.1", "3.2.2"]
+
+fn lettered(text: Str) -> Text { cited(text, :lettered).join(" ") }
+
+test lettered {
+  "Meet Appendix A, ANNEX B and section C."        => "A B C"
+  "Meet Appendices A, B and C, and see Annex D.1." => "A B C D.1"
+  "Meet sections 3 and A.1, and Annexes B to D."   => "3 A.1 B D"
+  "Meet Appendix A, section A.1."                  => "A A.1"
+  "Meet section A.1 of Appendix A."                => "A.1 A"
+  "Meet section A.1 of Appendix B."                => "B"
+  "Meet Appendix A, section 3.1."                  => "A"
+  "Meet section A.1 of Appendix A of the ICD."     => ""
+  "Meet ICD Appendix A, section A.1."              => ""
+  "Meet DO-160G, Annex A, and FADEC Appendix B."   => ""
+  "Meet Appendix 3, Table A.1 and type A."         => ""
+  "In this section a fault is logged."             => ""
+}
+
+expect cited("Meet Appendix A and section A.1.") == []
+
+test "a letter is cited just where a chapter's number would be" {
+  befores = [
+    "Meet section",
+    "Meet §",
+    "Meet para.",
+    "Meet sections 2 and",
+    "See",
+    "It shall see",
+    "Act per",
+    "Act in",
+    "Meet the requirements of",
+    "Hold the limit (",
+    "Use Table",
+    "Use version",
+    "Meet ICD section",
+    "Meet DO-160G (see",
+    "In the turbine section",
+    "In each section",
+  ]
+
+  for before in befores {
+    for number in ["_", "_.1", "_.1.2"] {
+      for after in [".", ").", " of the ICD.", " of this document.", " in flight.", " and _.3."] {
+        text = "{before} {number}{after}"
+        expect cited(text.replace("_", "Q"), :lettered).map(it => it.replace("Q", "4"))
+          == cited(text.replace("_", "4"))
+      }
+    }
+  }
+}

@@ -3,7 +3,7 @@ import json { Json }
 import server/saved_state { Tx }
 import server/store
 import ./access
-import ./edition { Edition, Origins }
+import ./edition { Origins }
 import ./evidence { Run, Support }
 import ./outline { Paragraph }
 import ./requirement { Place, Requirement }
@@ -153,10 +153,6 @@ pub fn State.paragraphs_of(self, import_id: Text?) -> List<Paragraph> {
 pub fn State.ids_in(self, import_id: Text?) -> List<Text?> {
   row = @imports.get(import_id else return [])
   row?.commit?.ids else panic("a committed import is never changed")
-}
-
-pub fn State.committed_edition(self, import_id: Text?) -> Edition {
-  Edition(@paragraphs_of(import_id), @ids_in(import_id))
 }
 
 // An import that isn't paged has none.

@@ -10,7 +10,15 @@ pub Kind is Json
 
 pub data Token { kind: Kind, text: Text }
 
-pub fn read(text: Str) -> List<Token> {
+// Where there are appendices, A.1 is one number, and A may be one too.
+pub type Numbering = plain | lettered
+
+// Whether this is A or A.1, for any letter.
+pub fn Token.is_lettered(self) -> Bool {
+  @text[0] is 'A'..='Z' and (@text.size == 1 or @text[1] == '.')
+}
+
+pub fn read(text: Str, numbering: Numbering = :plain) -> List<Token> {
   chars = without_typography(text).char_list()
   var tokens = List<Token>(), at = 0
   while at < chars.size {
@@ -19,7 +27,7 @@ pub fn read(text: Str) -> List<Token> {
       continue
     }
 
-    end = token_end(chars, at)
+    end = token_end(chars, at, numbering)
     var spelling = ""
     for c in chars[at..end] { spelling.push_char(c) }
     kind = kind_of(spelling, tokens)
@@ -59,9 +67,9 @@ table plain_form(c: Char) -> Str? {
   else                                  => none
 }
 
-fn token_end(chars: [Char], start: Int) -> Int {
+fn token_end(chars: [Char], start: Int, numbering: Numbering) -> Int {
   var end = start + 1
-  if starts_number(chars, start) {
+  if starts_number(chars, start) or (numbering is :lettered and starts_lettered(chars, start)) {
     while is_digit_at(chars, end)
         or (chars.get(end) is some('.' | ',') and is_digit_at(chars, end + 1)) {
       end += 1
@@ -82,6 +90,10 @@ fn starts_number(chars: [Char], at: Int) -> Bool {
   is_attached = is_letter_at(chars, at - 1) or is_digit_at(chars, at - 1)
   is_digit_at(chars, at)
     or (chars[at] is '-' | '+' | '.' and is_digit_at(chars, at + 1) and not is_attached)
+}
+
+fn starts_lettered(chars: [Char], at: Int) -> Bool {
+  chars[at] is 'A'..='Z' and chars.get(at + 1) is some('.') and is_digit_at(chars, at + 2)
 }
 
 fn is_digit_at(chars: [Char], at: Int) -> Bool { chars.get(at) is some(c) and c.is_digit() }

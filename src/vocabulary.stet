@@ -98,6 +98,11 @@ pub fn is_everyday_unit(lower: Str) -> Bool { everyday_units.has(lower.trim_suff
 
 pub fn is_document(lower: Str) -> Bool { has_noun(documents, lower) }
 pub fn is_appendix(word: Str) -> Bool { word.lower_ascii() is "appendix" | "annex" }
+
+pub fn names_appendices(lower: Str) -> Bool {
+  is_appendix(lower) or lower is "appendices" | "appendixes" | "annexes"
+}
+
 pub fn is_part_name(lower: Str) -> Bool { has_noun(part_names, lower) }
 pub fn has_own_numbers(lower: Str) -> Bool { has_noun(numbered_things, lower) }
 pub fn is_circumstance(lower: Str) -> Bool { has_noun(circumstances, lower) }

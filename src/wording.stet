@@ -1,13 +1,13 @@
 // What a paragraph says, and whether two paragraphs say the same.
 import json { Json }
 import ./references
-import ./tokens { Kind, Token }
+import ./tokens { Kind, Numbering, Token }
 
 pub type Wording = List<Token>
 
-pub fn of(text: Str) -> Wording {
-  var wording = tokens.read(text)
-  references.mark(edit wording)
+pub fn of(text: Str, numbering: Numbering = :plain) -> Wording {
+  var wording = tokens.read(text, numbering)
+  references.mark(edit wording, numbering)
   wording
 }
 
