@@ -252,3 +252,9 @@ test "what's in appendix Q is read as it would be in chapter 4" {
     }
   }
 }
+
+// A reference that's alone at the top of a page can't be told from an appendix.
+expect read(exported("1 It shall meet␌Appendix A⏎at 28 V.␌Appendix A - Limits")) fails Unreadable {
+  line: 4,
+  fault: :out_of_order,
+}
