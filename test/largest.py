@@ -1,67 +1,18 @@
 #!/usr/bin/env python3
 """Runs the largest documents through the built server, and checks that they outlast a kill."""
-import http.client
-import json
 import os
 import random
-import subprocess
-import time
 from concurrent.futures import ThreadPoolExecutor
 
-PARAGRAPHS = 10_000
+from serving import PARAGRAPHS, call, prose, publish_text, sign_in, start
+
 LINKS = int(os.environ.get("LINKS", 300))  # slow/most-links.sh raises this to the quota.
 LONGEST_CODE = "M" * 16
-PASSWORD = "a password for this test"
-token = ""
-
-
-def start():
-    settings = dict(os.environ, ADMIN_NAME="admin", ADMIN_PASSWORD=PASSWORD)
-    with open("server.log", "ab") as log:
-        server = subprocess.Popen([os.environ["PROGRAM"]], env=settings, stdout=subprocess.PIPE, stderr=log)
-    assert server.stdout.readline(), "the server didn't start"
-    return server
-
-
-def call(method, path, body=None, status=200, label=None):
-    connection = http.client.HTTPConnection("127.0.0.1", int(os.environ["PORT"]), timeout=120)
-    is_text = isinstance(body, str)
-    headers = {"content-type": "text/plain" if is_text else "application/json"}
-    if token:
-        headers["authorization"] = f"Bearer {token}"
-    began = time.monotonic()
-    connection.request(method, path, body if is_text or body is None else json.dumps(body), headers)
-    response = connection.getresponse()
-    reply = response.read()
-    connection.close()
-    if label:
-        print(f"{time.monotonic() - began:5.2f} s  {label}", flush=True)
-    assert response.status == status, (method, path, response.status, reply[:300])
-    return json.loads(reply)
 
 
 def publish(code, paragraphs, label, first_number=1):
     text = "\n".join(f"{first_number + at} {words}" for at, words in enumerate(paragraphs))
     return publish_text(code, text, label)
-
-
-def publish_text(code, text, label):
-    """Returns the draft's counts, and what the commit asks to have repeated."""
-    draft = call("POST", f"/documents/{code}/imports", text, 201, f"upload {label}, {len(text):,} bytes")
-    preview = call("GET", f"/imports/{draft['id']}", label="  preview")
-    done = call("POST", f"/imports/{draft['id']}/commit", {"version": 1}, label="  commit")
-    assert done["to_repeat"] == preview["to_repeat"]
-    return preview["counts"], done["to_repeat"]
-
-
-def prose():
-    """Paragraphs that fill a 4 MiB document, each with one limit."""
-    rng = random.Random(1)
-    words = ["".join(rng.choices("bcdfglmnprstaeiou", k=6)) for _ in range(3_000)]
-    return [
-        f"The FADEC shall {' '.join(rng.choices(words, k=53))} within 50 ms."
-        for _ in range(PARAGRAPHS)
-    ]
 
 
 def add_link(n):
@@ -150,7 +101,7 @@ def check_marks():
 
 server = start()
 try:
-    token = call("POST", "/login", {"name": "admin", "password": PASSWORD})["token"]
+    sign_in()
     for code in ["CRS", "HARD", "DEEP", "JUDGED", LONGEST_CODE]:
         call("POST", "/documents", {"code": code, "title": code}, 201)
     check_real_revisions()
