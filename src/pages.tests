@@ -85,6 +85,9 @@ fn footer(first: Str, second: Str, third: Str) -> Text {
 }
 
 test footer {
+  "Page 1", "Page", "Page 3"                           => ""
+  "Page 1", "Page 2", "Page 3 3"                       => ""
+  "Page 1", "2 Page", "Page 3"                         => ""
   " Page  9", "Page\t10", "Page11 "                    => "Page #"
   "Page 09", "Page 10", "Page 11"                      => "Page #"
   "p.1", "p.2", "p.3"                                  => "p.#"
@@ -257,4 +260,10 @@ test "what's in appendix Q is read as it would be in chapter 4" {
 expect read(exported("1 It shall meet␌Appendix A⏎at 28 V.␌Appendix A - Limits")) fails Unreadable {
   line: 4,
   fault: :out_of_order,
+}
+
+test "any text may be a running line, an entry or an appendix's title" (text: Text) {
+  document = "{text} 1⏎Contents⏎1 {text}\t2␌{text} 2⏎1 Run.␌{text} 3⏎Annex {text}␌Annex Z{text}"
+  paged = read(exported(document)) catch _ { return }
+  expect paged.set_aside.items().all(item => not item.text.is_empty())
 }

@@ -15,7 +15,7 @@ pub fn separate(lines: [Line]) -> Separated {
     if found[at] is some(pattern) {
       // One line may be both a header and a footer.
       text = shown(line, pattern.counter)
-      edit item = running.get_or_insert(text.replace(" ", ""), Running { text, lines: [] })
+      edit item = running.get_or_insert(without_spaces(text), Running { text, lines: [] })
       item.lines.push(line.number)
     } else {
       rest.push(line)
@@ -163,17 +163,20 @@ fn median<T: Ordered + Copy + Owned>(take values: List<T>) -> T {
   values[values.size / 2]
 }
 
+// In a shape, the only spaces are where the whole numbers were.
 fn form_of(line: Str, edit shapes: Map<Text, Size>) -> Form {
   var shape = "", numbers = List<Int>(), done: Size = 0
   for number in whole_numbers(line) {
-    shape.add("{line[done..number.start]}\n")
+    shape.add("{without_spaces(line[done..number.start])} ")
     numbers.push(number.value)
     done = number.end
   }
 
-  shape.add(line[done..])
-  Form { shape: shapes.get_or_insert(unicode.words(shape).join(""), shapes.size), numbers }
+  shape.add(without_spaces(line[done..]))
+  Form { shape: shapes.get_or_insert(shape, shapes.size), numbers }
 }
+
+fn without_spaces(text: Str) -> Text { unicode.words(text).join("") }
 
 fn shown(line: Line, counter: Size?) -> Text {
   text = outline.text_of([line])

@@ -1,8 +1,13 @@
 // Compares the running lines with a slow model of the rule.
 import random
 
-// The line "Page 3 of 9" has the word "Page" and the numbers 3 and 9.
+// `word` picks the text around the line's two numbers.
 data Plain { word: Int, numbers: [Int; 2], number: Int, page: Int }
+
+fn Plain.text(self) -> Text {
+  [first, second] = @numbers
+  if @word == 0 { "Page {first} of {second}" } else { "{first} Page of {second}" }
+}
 
 // Whether they differ only in the number at `counter`, which rises with the pages, or not at all.
 fn is_copy(one: Plain, other: Plain, counter: Int?) -> Bool {
@@ -65,7 +70,7 @@ test "the running lines are the model's, and every other line is left" {
   for _ in 0..5_000 {
     pages = drawn(edit rng)
     plain = pages.flat_map(page => page)
-    texts = plain.map(it => "{["Page", "Issue"][it.word]} {it.numbers[0]} of {it.numbers[1]}")
+    texts = plain.map(it => it.text())
     var lines = List<Line>()
     for at, it in plain {
       lines.push(Line { number: it.number, text: texts[at], page: it.page })
