@@ -1,21 +1,18 @@
 # Notes
 
 ## Open questions
-- **Is a value at a page's edge a page number, if it rises by one with each page?** Here it is, as
-  the ticket's rule says. So if most pages end in "25 psi.", "26 psi." and so on, "# psi." is set
-  aside, and only `set_aside` shows it. Those lines are in no paragraph, so rule 1 misses them.
-- **May an appendix have no title?** Here it may, if A.1 comes next, though a chapter may not. It's
-  a heading without words. One with nothing in it at all is refused as `no_text`.
-- **Does B.1 begin a paragraph outside appendix B?** Here it doesn't. It stays in the paragraph
-  before it, as it does in a text without pages.
-- **Is "section A.1 of Appendix A" a reference, despite its "of"?** Here it is, and so is
-  "Appendix A, section A.1", since new letters alone mustn't cause doubt.
+- **Does another document's table follow this one's chapter?** Here it doesn't, since rule 1 outranks
+  the ticket. So "Table 3-1 of the ICD" and "DO-160G Table 3-1" have plain numbers, which are in
+  `differences` and are never stale. So does a quantity, as in "noise figure 3.5 dB".
+- **Is "Table 3-1" to "Figure 3-1" content in a heading, where other words are the lead's to judge?**
+  Here it is, for all that's under it. "Fig." to "Figure", or a change of case, is only to judge.
+- **Does "Figure 3-1a" follow its chapter?** Here it does, as "Figure 3-1(a)" does, if the "a" stays.
 
 ## Rules that must always hold
 1. A changed number, unit or negation always makes the linked evidence doubtful, all the way down
    the links, and wherever the lines or the pages break.
 2. Renumbering alone never makes anything doubtful. Nor do new page numbers, running lines, contents
-   or appendix letters.
+   or appendix letters, or a table or figure that's only renumbered with its chapter.
 3. The identifier of a deleted requirement is never used again.
 4. A requirement counts as verified only when all the requirements and tests beneath it do.
 5. Doubt is only cleared by a review or a test run against the wording that caused it, or a later
@@ -63,11 +60,19 @@
 - An empty `form` is another form, and gets 400.
 - A blank page has a page number too. A part of a number such as 1.2, A.2 or 1,200 isn't a whole
   number.
+- A value at the edge of most pages is a page number if it rises by one with each, as in "25 psi."
+  and "26 psi.". Only `set_aside` shows those lines. They're in no paragraph, so rule 1 misses them.
 - A running line that's both a header and a footer is listed once. Their order is layout.
 - The contents' first entry has to be the next line with text. What's between their last entry and
   the first paragraph is front text. Contents that list no number are `bad_contents`.
 - An appendix whose letter doesn't rise, or a numbered paragraph after one, is `out_of_order`.
-- A letter is only a reference if it's a capital, and one of the two editions has an appendix.
+- An appendix may have no title if A.1 comes next, though a chapter may not. It's a heading without
+  words. One with nothing in it at all is refused as `no_text`.
+- Outside appendix B, B.1 begins no paragraph, and stays in the one before it.
+- "section A.1 of Appendix A" and "Appendix A, section A.1" are references.
+- A letter is only a reference, or a part of a table's number, if it's a capital, and one of the two
+  editions has an appendix.
+- A stale table is listed each time that its paragraph names it, as a stale section is.
 - A heading is a paragraph of at most 120 bytes that has paragraphs under it, and has no closing
   punctuation, "shall", "must", negation or word that starts with a digit. It gets no identifier.
   In appendix A, "A.1" is such a word too.
