@@ -1,6 +1,8 @@
 // Finds the numbers that refer to other paragraphs of the same document, as in "see section 3.2".
 // Those change when the document is renumbered. A number that's in doubt is left as a number, so
 // that a change to it counts as content.
+part table_numbers
+
 import ./tokens { Numbering, Token }
 import ./vocabulary
 

@@ -120,3 +120,118 @@ test "a letter is cited just where a chapter's number would be" {
     }
   }
 }
+
+fn with_tables(text: Str, numbering: Numbering) -> List<Token> {
+  var wording = tokens.read(text, numbering)
+  mark(edit wording, numbering)
+  mark_tables(edit wording, numbering)
+  wording
+}
+
+fn tables(text: Str) -> Text {
+  wording = with_tables(text, :lettered)
+  var found = List<Text>()
+  for at, token in wording {
+    if token.kind is :serial { found.push(wording[at - 1].text + token.text) }
+  }
+
+  found.join(" ")
+}
+
+test tables {
+  "Meet Table 3-1, FIGURE 3.4, fig. 12-10 and Fig.A.2." => "3-1 3.4 12-10 A.2"
+  "Meet table 3‑1, Table 3–2 and Table B- 3."           => "3-1 3-2 B-3"
+  "Meet Figure 3-1a and Figure 3.2(b)."                 => "3-1 3.2"
+  "Tables 3-1, 3-2, and A-1 apply."                     => "3-1 3-2 A-1"
+  "Figs. 3.1 to 3.4 or 4.1 apply."                      => "3.1 3.4 4.1"
+  "Meet Tables 3-1–3-4 and Figures 3.1-3.4."            => "3-1 3-4 3.1 3.4"
+  "Meet Tables 3-1 and 3.2, and Table 4-1 or 4-2."      => "3-1 3.2 4-1 4-2"
+  "Meet Tables 3-1 and 3-3 through 3-5."                => "3-1 3-3 3-5"
+  "Meet Table A-1 of Appendix A."                       => "A-1"
+  "Meet Appendix A, Table A-1."                         => "A-1"
+  "Limit the gain in Tables 3-1 and 3-2 to 3.5."        => "3-1 3-2"
+  "Limit the gain in Table 3.1 to 3.5."                 => "3.1"
+  "Use the lower of Table 3.1 and 3.5."                 => "3.1"
+}
+
+expect with_tables("Meet Table A-1.", :plain) == tokens.read("Meet Table A-1.")
+
+test "a table is found in a caption or a sentence, whatever words are around it" {
+  text = each(
+    "Table _ RPM limits",
+    "Figure _ A typical start",
+    "TABLE _ IN-FLIGHT LIMITS",
+    "Table _ - 28 V limits",
+    "IDLE 300 PPH TABLE _ Flow limits",
+    "Mode Manual Table _: Flow limits",
+    "Valve OPEN Table _. Flow limits",
+    "Meet the ICD. Table _ Flow limits",
+    "THE FADEC SHALL HOLD THE STANDARD FLOW OF TABLE _ IN ALL MODES.",
+    "Read the LVDT (see Table _).",
+    "Act IAW Table _.",
+    "Meet each Table _ limit.",
+    "Store Table _ in memory.",
+    "Follow Table _ in manual mode.",
+    "Follow Figure _ from idle to takeoff.",
+    "Meet Table _ of this document.",
+    "Meet Table _ in section 3.2.",
+    "Hold the limit (Table _) of the pump.",
+  )
+
+  number = each("3-1", "3.1", "C-1", "C.1")
+  expect tables(text.replace("_", number)) == number
+}
+
+test "other numbers, and other documents' tables, are left as they're read" {
+  text = each(
+    "Meet Table 7, Table A, Table a-1 and Table 3-A.",
+    "Meet Table 3.2.1, Table 3-1-2, Table 3.2-1 and Table 3-1.2.",
+    "Meet timetable 3-1 and Equation 3-1.",
+    "Read the table. 3-5 tries are allowed.",
+    "Read each table 3-5 times.",
+    "Read the table 3.5 seconds later.",
+    "Noise Figure 3.5 dB",
+    "Meet Table 3-1 of the ICD.",
+    "Meet Tables 3-1 and 3-2 of the test report.",
+    "Meet Table 3-1 in DO-160G.",
+    "Meet Table 3-1 in the AMM.",
+    "Meet Figure 3-1 from the installation manual.",
+    "Meet Table 3-1 in section 3 of the ICD.",
+    "Meet the limit (Table 3-1) of the ICD.",
+    "Meet DO-160G Table 4-1 Category B.",
+    "Meet DO-160G, section 4, Table 4-1.",
+    "Meet ICD Appendix A, Table A-1.",
+    "Meet the manual (see Fig. 3-1).",
+    "Meet the manual, Table 3-1. The pump shall run.",
+    "Meet AMM Table 3-1.",
+  )
+
+  expect with_tables(text, :lettered) == tokens.read(text, :lettered)
+}
+
+test "a quantity after a list of tables isn't one of them, whether or not its unit is known" {
+  for list in ["Table 3-1", "Table 3.1", "Tables 3-1 and 3-2", "Figures 3.1 or 3.2"] {
+    for link in [",", " and", " to", " -"] {
+      for quantity in ["3.5 V", "3-5 %", "3.5 kVAr", "3-5 attempts"] {
+        found = tables("Use {list}{link} {quantity}.")
+        expect not found.contains("5")
+        if link != " -" { expect found == tables("Use {list}.") }
+      }
+    }
+  }
+}
+
+test "marking tables loses no character, and changes nothing without a label" (picks: List<u8>) {
+  pieces = [
+    "Table ", "Tables 3-1", "Figs. A.2", "3", "3.1", "4-2", "A", "-", ".", ", ", " and ", " of ",
+    " in ", " ICD ", " V ", ")", " section ",
+  ]
+
+  text = picks.map(pick => pieces[Int(pick) % pieces.size]).join("")
+  expect with_tables(text, :lettered).map(it => it.text).join("") == text.replace(" ", "")
+
+  unlabeled = text.replace("Table", "Cable").replace("Fig", "Rig")
+  var plain = tokens.read(unlabeled, :lettered)
+  mark(edit plain, :lettered)
+  expect with_tables(unlabeled, :lettered) == plain
+}

@@ -5,7 +5,9 @@ import json { Json }
 import unicode
 import ./vocabulary
 
-pub type Kind = word | symbol | number | unit | negation | reference
+// A `serial` is what follows the chapter in a table's or a figure's number: the "-1" of "Table
+// 3-1".
+pub type Kind = word | symbol | number | unit | negation | reference | serial
 pub Kind is Json
 
 pub data Token { kind: Kind, text: Text }

@@ -103,6 +103,16 @@ pub fn names_appendices(lower: Str) -> Bool {
   is_appendix(lower) or lower is "appendices" | "appendixes" | "annexes"
 }
 
+pub type Label = tabular | figure
+
+const table_labels: [Str] = ["table", "tables"]
+const figure_labels: [Str] = ["figure", "figures", "fig", "figs"]
+
+pub fn label_of(word: Str) -> Label? {
+  if table_labels.any(it => word.equals_no_case_ascii(it)) { return :tabular }
+  if figure_labels.any(it => word.equals_no_case_ascii(it)) { :figure } else { none }
+}
+
 pub fn is_part_name(lower: Str) -> Bool { has_noun(part_names, lower) }
 pub fn has_own_numbers(lower: Str) -> Bool { has_noun(numbered_things, lower) }
 pub fn is_circumstance(lower: Str) -> Bool { has_noun(circumstances, lower) }

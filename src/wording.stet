@@ -8,6 +8,7 @@ pub type Wording = List<Token>
 pub fn of(text: Str, numbering: Numbering = :plain) -> Wording {
   var wording = tokens.read(text, numbering)
   references.mark(edit wording, numbering)
+  references.mark_tables(edit wording, numbering)
   wording
 }
 
@@ -60,14 +61,20 @@ fn has_followed(was: Token, now: Token, renumbering: Renumbering) -> Bool {
 }
 
 // References that stayed as they were, though the paragraph that they named has a new number. They
-// cause no doubt, but the customer may have forgotten them.
+// cause no doubt, but the customer may have forgotten them. A table's number is listed whole.
 pub fn stale_references(before: [Token], after: [Token], renumbering: Renumbering) -> List<Text> {
   var stale = List<Text>()
   for at, was in before {
     is_unchanged = was.kind is :reference and after.get(at)?.text == was.text
     is_known = renumbering.paragraphs.has(was.text) or renumbering.sections.has(was.text)
     if is_unchanged and is_known and not renumbering.leads(was.text, was.text) {
-      stale.push(was.text)
+      serial = if before.get(at + 1) is some(next) and next.kind is :serial {
+        next.text
+      } else {
+        ""
+      }
+
+      stale.push(was.text + serial)
     }
   }
 

@@ -1,0 +1,192 @@
+// Finds the numbers of this document's tables and figures, as in "Table 3-1" and "Fig. A.2". Each
+// becomes two tokens: a reference to its chapter, which is followed as "section 3" is, and a serial
+// such as "-1" or ".2", which has to stay as it is.
+part of references
+
+// It's spelled by the tokens from `start` up to `end`.
+type TableNumber { start: Int, end: Int, chapter: Text, serial: Text }
+
+// This comes after `mark`, since an "Appendix A" that's this document's tells whose Table A-1 is.
+pub fn mark_tables(edit wording: List<Token>, numbering: Numbering) {
+  var numbers = List<TableNumber>()
+  for at, token in wording {
+    if token.kind is :word and vocabulary.label_of(token.text) is not none {
+      numbers.append(own_tables(wording, at, numbering))
+    }
+  }
+
+  if numbers.is_empty() { return }
+
+  var marked = List<Token>(), done = 0
+  for number in numbers {
+    marked.extend(wording[done..number.start])
+    marked.push(Token { kind: :reference, text: number.chapter })
+    marked.push(Token { kind: :serial, text: number.serial })
+    done = number.end
+  }
+
+  marked.extend(wording[done..])
+  wording = marked
+}
+
+// The numbers that follow a word such as "Table", unless they're quantities or another document's.
+fn own_tables(wording: [Token], label_at: Int, numbering: Numbering) -> List<TableNumber> {
+  label = word_at(wording, label_at)
+  is_short = label is "fig" | "figs"
+  if is_short and word_at(wording, label_at + 1) != "." { return [] }
+
+  start = if is_short { label_at + 2 } else { label_at + 1 }
+  first = table_number_at(wording, start, numbering) else return []
+  if is_quantity(wording, label_at, first) or follows_document(wording, label_at, first) {
+    return []
+  }
+
+  listed = table_list(wording, first, numbering, is_plural: label.ends_with("s"))
+  if listed.last() is some(last) and precedes_document(wording, last.end) { [] } else { listed }
+}
+
+fn table_number_at(wording: [Token], start: Int, numbering: Numbering) -> TableNumber? {
+  token = try wording.get(start)
+  (chapter, rest) = token.text.cut('.')
+  if not is_whole(chapter) and not (numbering is :lettered and token.is_lettered()) { return none }
+
+  if rest is some(digits) {
+    if not is_whole(digits) { return none }
+    return TableNumber { start, end: start + 1, chapter, serial: ".{digits}" }
+  }
+
+  digits = word_at(wording, start + 2)
+  if word_at(wording, start + 1) != "-" or not is_whole(digits) { return none }
+  TableNumber { start, end: start + 3, chapter, serial: "-{digits}" }
+}
+
+fn is_whole(text: Str) -> Bool { not text.is_empty() and text.bytes.all(b => b.is_digit()) }
+
+fn TableNumber.has_point(self) -> Bool { @serial.starts_with(".") }
+
+// As in "each table 3-5 times" and "Noise Figure 3.5 dB", but not "Table 3.1 RPM limits".
+fn is_quantity(wording: [Token], label_at: Int, number: TableNumber) -> Bool {
+  has_unit = is_unit_at(wording, number.end)
+  if is_in_lower_case(wording[label_at]) {
+    return has_unit or wording.get(label_at - 1)?.text is some("a" | "any" | "each" | "every")
+  }
+
+  has_unit
+    and number.has_point()
+    and is_in_lower_case(wording[number.end])
+    and not vocabulary.is_everyday_unit(word_at(wording, number.end))
+}
+
+// The numbers of a list such as "3-1, 3-2 and 4-1".
+fn table_list(
+  wording: [Token],
+  first: TableNumber,
+  numbering: Numbering,
+  is_plural: Bool,
+) -> List<TableNumber> {
+  var found = List<TableNumber>(), number = first, is_complete = false
+  loop {
+    var at = number.end
+    while is_connector(word_at(wording, at)) { at += 1 }
+    following = if at > number.end { table_number_at(wording, at, numbering) } else { none }
+    may_be_range = is_plural and following is not none
+    if has_third_part(wording, number) and not may_be_range { return found }
+
+    found.push(number)
+    number = following else return found
+
+    // Any but a plain item may be a quantity, as in "Tables 3-1 and 3-2, 3-5 times".
+    connector = word_at(wording, at - 1)
+    is_alike = is_plural and number.has_point() == first.has_point()
+    is_plain = is_alike and connector != "," and not is_complete
+    may_be_item =
+      is_alike or (connector is not "to" | "-" and (is_plural or not number.has_point()))
+    stands_alone = ends_phrase(wording, number.end) or is_connector(word_at(wording, number.end))
+    if is_unit_at(wording, number.end) or not (is_plain or (may_be_item and stands_alone)) {
+      return found
+    }
+
+    if connector is "and" | "or" { is_complete = true }
+  }
+}
+
+// As "3-1-2" and "3.2-1" do, but not the caption "Table 3-1 - 28 V limits".
+fn has_third_part(wording: [Token], number: TableNumber) -> Bool {
+  word_at(wording, number.end) == "-"
+    and is_whole(word_at(wording, number.end + 1))
+    and not is_unit_at(wording, number.end + 2)
+}
+
+// As in "DO-160G, Table 4-1" and "the manual (see Table 4-1)". It takes more to put a table in
+// doubt than a section, since a caption is often in capitals, and may follow any row of another
+// table.
+fn follows_document(wording: [Token], label_at: Int, number: TableNumber) -> Bool {
+  may_be_caption = has_title(wording, number)
+  if not may_be_caption
+      and not is_in_capitals(wording[label_at])
+      and is_unknown_name(wording, label_at - 1) {
+    return true
+  }
+
+  end = if word_at(wording, label_at - 1) is "see" | "per" { label_at - 1 } else { label_at }
+  for at in reverse max(end - max_name_size, 0)..end {
+    (token, word) = (wording[at], word_at(wording, at))
+    if token.kind is :reference or word is "." | ";" { break }
+    if token.kind is :word and ends_phrase(wording, at) { break }
+
+    // "IDLE 300" and "Manual" may just be rows.
+    is_plain_name =
+      is_acronym(token) and (vocabulary.is_document(word) or word_at(wording, at + 1) == "-")
+    if names_document(wording, at) and (is_plain_name or not may_be_caption) { return true }
+    if is_in_lower_case(token) and not vocabulary.is_part_name(word) { break }
+  }
+
+  false
+}
+
+fn has_title(wording: [Token], number: TableNumber) -> Bool {
+  at = if word_at(wording, number.end) is "-" | ":" | "." { number.end + 1 } else { number.end }
+  is_next_sentence = word_at(wording, number.end) == "." and ends_phrase(wording, at)
+  wording.get(at) is some(token) and token.text[0] is 'A'..='Z' and not is_next_sentence
+}
+
+// As in "Table 4-1 of the report" and "Table 4-1 in the ICD", but not "Table 4-1 in manual mode".
+fn precedes_document(wording: [Token], end: Int) -> Bool {
+  is_closed = word_at(wording, end) == ")"
+  link_at = if is_closed { end + 1 } else { end }
+  (link, next) = (word_at(wording, link_at), word_at(wording, link_at + 1))
+  if link is not "of" | "in" | "from" or next == "this" { return false }
+  if wording.get(link_at + 2) is some(part)
+      and names_part(next, part)
+      and (part.text[0].is_digit() or part.is_lettered()) {
+    return part.kind is not :reference
+  }
+
+  if link == "of" and not is_closed { return true }
+
+  for at in link_at + 1..=link_at + max_name_size {
+    if ends_phrase(wording, at) and not is_within_name(word_at(wording, at)) { break }
+
+    is_last = ends_phrase(wording, at + 1)
+    if names_document(wording, at) and (is_last or is_acronym(wording[at])) { return true }
+    if is_last and is_in_lower_case(wording[link_at]) and is_unknown_name(wording, at) {
+      return true
+    }
+  }
+
+  false
+}
+
+// An acronym that may be a document's. "IAW" is "in accordance with".
+fn is_unknown_name(wording: [Token], at: Int) -> Bool {
+  token = wording.get(at) else return false
+  is_acronym(token)
+    and is_unexplained(wording, at)
+    and token.text != "IAW"
+    and not vocabulary.awaits_number(word_at(wording, at))
+    and not vocabulary.is_symbol_in_capitals(token.text)
+}
+
+fn is_unit_at(wording: [Token], at: Int) -> Bool { wording.get(at)?.kind is some(:unit) }
+
+fn is_in_lower_case(token: Token) -> Bool { token.text[0] is 'a'..='z' }

@@ -1,0 +1,127 @@
+// Follows revisions that renumber tables and figures, from the upload to the tests to repeat.
+import server/scenarios { Reply, TestClient }
+import ./samples { exported }
+import ./scenes {
+  add_document, changes, commit_import, send_document, send_pages, signed_in, tests_to_repeat,
+  verify_each, with_server,
+}
+
+// Returns the import's id.
+fn upload(lead: TestClient, text: Str) -> Text {
+  if text.contains("␌") { return send_pages(lead, "R", text).text_at("id") }
+  send_document(lead, "R", [exported(text)]).text_at("id")
+}
+
+// Commits `first`, gives each requirement a test that has passed, and commits `second`. Expects
+// these changes, and doubt of just those in content. `inspect` gets the preview.
+fn revise(first: Str, second: Str, expected: Str, inspect: fn(Reply)) {
+  with_server(() => {
+    lead = signed_in("admin")
+    _ = add_document(lead, "R")
+    expect commit_import(lead, upload(lead, first)).status() == 200
+    _ = verify_each(lead)
+
+    id = upload(lead, second)
+    found = changes(lead, id)
+    expect found.join(" ") == expected
+    inspect(lead.get("/imports/{id}"))
+
+    repeated = tests_to_repeat(commit_import(lead, id))
+    for at, change in found {
+      expect repeated.has("T{at + 1}") == (change == "content")
+      expect lead.get("/requirements/R-{at + 1}").json_at("requirement.is_verified")
+        == "{change != "content"}"
+    }
+  })
+}
+
+// The same, where nothing is stale or to judge.
+fn expect_changes(first: Str, second: Str, expected: Str, added: Int = 0) {
+  revise(first, second, expected, preview => {
+    expect preview.int_at("added.size") == added and preview.int_at("to_judge.size") == 0
+    for at in 0..preview.int_at("matches.size") {
+      expect preview.json_at("matches.{at}.stale_references") == "[]"
+    }
+  })
+}
+
+fn fuel(n: Int) -> Text {
+  "{n} Fuel⏎{n}.1 The FADEC shall limit flow as in Table {n}-1.⏎TABLE {n}-1 Flow limits⏎"
+    + "Idle 300 pph.⏎{n}.2 The pump shall follow Figure {n}.4."
+}
+
+test "tables and figures follow their chapter, in either form" with scenarios {
+  expect_changes(fuel(3) + each("", "␌"), fuel(4) + each("", "␌"), "layout layout")
+}
+
+test "a table's number is left out of the differences" with scenarios {
+  revise(fuel(3), fuel(4).replace("300", "320"), "content layout", preview => {
+    expect preview.json_at("matches.0.differences")
+      == `[{"kind":"number","before":["300"],"after":["320"]}]`
+  })
+}
+
+test "any other change to a figure's number is content" with scenarios {
+  other = each("Figure 4.5", "Figure 5.4", "Figure 4-4", "Table 4.4", "Figure 4.40")
+  revise(fuel(3), fuel(4).replace("Figure 4.4", other), "layout content", preview => {
+    expect preview.json_at("matches.1.differences") == "[]"
+  })
+}
+
+test "a table of one part, or of another document, follows no chapter" with scenarios {
+  first = "7 Fuel⏎7.1 The pump shall meet {each("Table 7", "Table 7-1 of the ICD")}."
+  expect_changes(first, first.replace("7", "8"), "content")
+}
+
+const listing =
+  "1 Fuel⏎1.1 The pump shall meet Tables 2-1 and 2-2.⏎2 Limits⏎2.1 The speed shall follow Fig. 2-1."
+
+const exchanged =
+  "1 Limits⏎1.1 The speed shall follow Fig. 1-1.⏎2 Fuel⏎2.1 The pump shall meet Tables 1-1 and 1-2."
+
+test "a list of tables follows another chapter" with scenarios {
+  expect_changes(listing, exchanged, "layout layout")
+}
+
+test "tables that are left behind are listed whole, without doubt" with scenarios {
+  revise(listing, exchanged.replace("1-1 and 1-2", "2-1 and 2-2"), "layout layout", preview => {
+    expect preview.json_at("matches.0.stale_references") == `["2-1","2-2"]`
+  })
+}
+
+test "Table 3.1 has nothing to do with paragraph 3.1" with scenarios {
+  (number, expected) = each(("3.1", "layout layout"), ("3.2", "content layout"))
+  expect_changes(
+    "3 Fuel⏎3.1 The flow shall follow Table 3.1.⏎3.2 The pump shall prime.",
+    "3 Fuel⏎3.1 The pump shall prime.⏎3.2 The flow shall follow Table {number}.",
+    expected,
+  )
+}
+
+const lettered =
+  "1.1 The FADEC shall meet Table A.1.␌Appendix A - Limits⏎A.1 The speed shall follow Figure A-2."
+
+test "a table follows its appendix to another letter" with scenarios {
+  second = "1.1 The FADEC shall meet Table B.1.␌Appendix A - Signals⏎"
+    + "A.1 Each signal shall be filtered.␌Appendix B - Limits⏎B.1 The speed shall follow Figure B-2."
+  expect_changes(lettered, second, "layout layout", added: 1)
+}
+
+test "a table follows an appendix that becomes a chapter" with scenarios {
+  second = "1.1 The FADEC shall meet Table 2.1.⏎2 Limits⏎2.1 The speed shall follow Figure 2-2."
+  expect_changes(lettered, second, "layout layout")
+}
+
+test "a table in a lead-in or a title follows its chapter" with scenarios {
+  title =
+    each("At the limits in Table 3-1, the FADEC shall:", "Limits (Table 3-1)", "Meet Table 3-1.")
+  first = "3 Fuel⏎3.1 {title}⏎3.1.1 Close the valve.⏎3.1.2 Log a fault."
+  (number, expected) = each(("4-1", "layout layout layout"), ("4-2", "content content content"))
+  expect_changes(first, first.replace("3-1", number).replace("3", "4"), expected)
+}
+
+test "a table in the front text follows its chapter" with scenarios {
+  revise("See Table 3-1.⏎{fuel(3)}", "See Table 4-1.⏎{fuel(4)}", "layout layout", preview => {
+    expect not preview.contains("front_text")
+  })
+}
