@@ -3,11 +3,17 @@
 import unicode
 import ./edition { Entry }
 import ./tokens { Token }
-import ./vocabulary
+import ./vocabulary { Label }
 import ./wording { Renumbering }
 
-// `negated` has the word that follows each negation, and `words` has every word.
-pub type Facts { tokens: List<Token> = [], negated: List<Text> = [], words: Set<Text> = Set() }
+// `negated` has the word that follows each negation, and `words` has every word. `labels` says
+// whether each serial is a table's or a figure's.
+pub type Facts {
+  tokens: List<Token> = [],
+  negated: List<Text> = [],
+  words: Set<Text> = Set(),
+  labels: List<Label?> = [],
+}
 
 pub spec fn is_fact(token: Token) -> Bool { token.kind is :number | :unit | :negation }
 
@@ -56,7 +62,7 @@ pub spec fn Facts.agree(self, after: Facts, renumbering: Renumbering) -> Bool {
 pub fn of(entry: Entry) -> Facts {
   claim result.are_of(entry.wording)
 
-  var facts = Facts {}, is_negating = false
+  var facts = Facts { labels: labels_in(entry.wording) }, is_negating = false
   for at, token in entry.wording {
     invariant facts.are_of(entry.wording[..at])
 
@@ -84,12 +90,24 @@ pub fn of(entry: Entry) -> Facts {
   facts
 }
 
+fn labels_in(wording: [Token]) -> List<Label?> {
+  var labels = List<Label?>(), latest: Label? = none
+  for token in wording {
+    latest = vocabulary.label_of(token.text) else latest
+    if token.kind is :serial { labels.push(latest) }
+  }
+
+  labels
+}
+
 pub fn Facts.is_empty(self) -> Bool { @tokens.is_empty() }
 
 pub fn Facts.is_same(self, after: Facts, renumbering: Renumbering) -> Bool {
   claim if result { @agree(after, renumbering) }
 
-  wording.is_same(@tokens, after.tokens, renumbering) and not @has_moved_negation(after)
+  wording.is_same(@tokens, after.tokens, renumbering)
+    and @labels == after.labels
+    and not @has_moved_negation(after)
 }
 
 pub proof fn plain_differences_count(

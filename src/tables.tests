@@ -125,3 +125,21 @@ test "a table in the front text follows its chapter" with scenarios {
     expect not preview.contains("front_text")
   })
 }
+
+test "a heading that names another table or figure changes what's under it" with scenarios {
+  (name, expected, to_judge) = each(
+    ("Figure B-1", "layout", 0),
+    ("FIG. B-1", "layout", 1),
+    ("Figure B-2", "content", 0),
+    ("Figure C-1", "content", 0),
+    ("Figure B.1", "content", 0),
+    ("Table B-1", "content", 0),
+  )
+
+  revise(
+    "␌Appendix A - Limits of Figure A-1⏎A.1 It shall run.",
+    "␌Appendix B - Limits of {name}⏎B.1 It shall run.",
+    expected,
+    preview => { expect preview.int_at("to_judge.size") == to_judge },
+  )
+}
