@@ -2,6 +2,7 @@
 // their numbers. Where the same words appear more than once, their surroundings decide.
 import ./edition { Edition, Entry, Origins }
 import ./outline { Paragraph }
+import ./table_twins { Citer, Citers }
 import ./tokens { Numbering, Token }
 import ./wording
 
@@ -19,9 +20,24 @@ data Marks {
 
 pub fn find_origins(before: Edition, after: Edition) -> Origins {
   var ids = Map<Text, Int>()
+  texts = Citers {
+    before: before.entries.map(it => Citer {
+      text: id_of(without_references(it.wording), edit ids),
+    }),
+    after: after.entries.map(it => Citer { text: id_of(without_references(it.wording), edit ids) }),
+  }
+
+  origins = pair(before, after, texts, edit ids)
+
+  // That shows where the chapters went, which tells "meet Table 2-1" from "meet Table 3-1".
+  apart = table_twins.tell_apart(before, after, texts, origins) else return origins
+  pair(before, after, apart, edit ids)
+}
+
+fn pair(before: Edition, after: Edition, texts: Citers, edit ids: Map<Text, Int>) -> Origins {
   var pairing = Pairing {
-    before: marks_of(before, entry => entry.is_requirement, edit ids),
-    after: marks_of(after, _ => true, edit ids),
+    before: marks_of(before, texts.before, entry => entry.is_requirement, edit ids),
+    after: marks_of(after, texts.after, _ => true, edit ids),
     origins: List.filled(after.entries.size, none),
     is_taken: List.filled(before.entries.size, false),
   }
@@ -106,19 +122,20 @@ fn Pairing.movable(self) -> Set<Size> {
 
 fn marks_of(
   edition: Edition,
+  twins: [Citer],
   may_have_id: fn(Entry) -> Bool,
   edit ids: Map<Text, Int>,
 ) -> List<Marks> {
-  var texts = List<Int>(), words = List<Int>()
+  texts =
+    twins.map(it => if it.chapters.is_empty() { it.text } else { id_of("twin {it}", edit ids) })
+  var words = List<Int>()
   for at, entry in edition.entries {
-    texts.push(id_of(without_references(entry.wording), edit ids))
     words.push(
       if entry.paragraph.is_heading { id_of("heading {texts[at]}", edit ids) } else { texts[at] }
     )
   }
 
-  targets =
-    edition.entries.map(entry => entry.wording.filter_map(token => target_of(token, edition)))
+  targets = edition.entries.map(entry => targets_of(entry.wording, edition))
   var citers = List.filled(words.size, List<Int>())
   for at, cited in targets {
     for target in cited { citers[target].push(words[at]) }
@@ -127,10 +144,14 @@ fn marks_of(
   var all = List<Marks>()
   for at, entry in edition.entries {
     shape = blanked(entry.wording, token => token.kind is not :word | :symbol)
+
+    // Chapters without headings look like one section, whose twins would be paired across them.
+    has_shape =
+      not entry.paragraph.is_heading and (entry.parent is not none or twins[at].chapters.is_empty())
     all.push(Marks {
       words: words[at],
       text: if may_have_id(entry) { texts[at] } else { none },
-      shape: if entry.paragraph.is_heading { none } else { id_of("shape{shape}", edit ids) },
+      shape: if has_shape { id_of("shape{shape}", edit ids) } else { none },
       targets: targets[at].map(target => words[target]),
       citers: citers[at].sorted(),
       section: if entry.parent is some(parent) {
@@ -146,8 +167,16 @@ fn marks_of(
   all
 }
 
-fn target_of(token: Token, edition: Edition) -> Size? {
-  if token.kind is :reference { edition.positions.get(token.text) } else { none }
+// A table's number names no paragraph.
+fn targets_of(wording: [Token], edition: Edition) -> List<Size> {
+  var targets = List<Size>()
+  for at, token in wording {
+    if token.kind is :reference and wording.get(at + 1)?.kind is not some(:serial) {
+      targets.push(edition.positions.get(token.text) else continue)
+    }
+  }
+
+  targets
 }
 
 fn without_references(wording: [Token]) -> Text {

@@ -1,3 +1,5 @@
+import random
+import ./comparison
 import ./samples { edition_of, old_numbers }
 
 fn matched(before: [Str], after: [Str]) -> List<Text> {
@@ -45,4 +47,70 @@ test "a title whose twin has changed keeps its match, even if its own section is
   before = ["1 Above 5 ft", "1.1 Run.", "2 Fuel", "2.1 Above 5 ft", "2.1.1 Stop."]
   after = ["1 At FL300", "1.1 Run.", "2 Fuel control", "2.1 Above 5 ft", "2.1.1 Stop."]
   expect matched(before, after) == ["new", "1.1", "new", "2.1", "2.1.1"]
+}
+
+test "paragraphs that differ only in their tables' chapters are told apart" {
+  before = ["1 Meet Table 7-1.", "2 Meet Table 8-1."]
+  expect matched(before, ["1 Meet Table 8-1.", "2 Meet Table 7-1."]) == ["2", "1"]
+  expect matched(before, ["1 Meet Table 8-1."]) == ["2"]
+  expect matched(before, ["1 Meet Table 8-1.", "2 Meet Table 9-1."]) == ["2", "1"]
+}
+
+const two_tables = "1.1 Meet Table 2-1.\n1.2 Meet Table 3-1."
+
+test "a deleted chapter's table isn't taken for the one that now has its number" {
+  before = [two_tables, "2 Fuel", "2.1 Run.", "3 Oil", "3.1 Stop."]
+  expect matched(before, ["1.1 Meet Table 2-1.", "2 Oil", "2.1 Stop."]) == ["1.2", "3", "3.1"]
+}
+
+test "twins whose tables are all left behind keep their matches" {
+  before = [two_tables, "2.1 Run.", "3.1 Stop."]
+  expect matched(before, [two_tables, "2.1 Idle.", "3.1 Run.", "4.1 Stop."])
+    == ["1.1", "1.2", "new", "2.1", "3.1"]
+}
+
+test "tables that two sections exchange aren't taken for moves" {
+  before = ["1 Left", "1.1 Meet Table 1-1.", "2 Right", "2.1 Meet Table 2-1."]
+  after = ["1 Left", "1.1 Meet Table 2-1.", "2 Right", "2.1 Meet Table 1-1."]
+  expect matched(before, after) == ["1", "1.1", "2", "2.1"]
+}
+
+test "twins aren't paired across chapters just because neither has a heading" {
+  before = [
+    "1.1 Meet Table 1-1.\n1.2 Run.\n1.3 Idle.",
+    "2 Oil\n2.1 Meet Table 2-1.\n2.2 Stop.\n2.3 Cool.",
+  ]
+  after = ["1 Fuel", before[0], before[1].trim_prefix("2 Oil")]
+  expect matched(before, after) == ["new", "1.1", "1.2", "1.3", "2.1", "2.2", "2.3"]
+}
+
+// Four chapters in any order and with any kind of heading, whose tables the first cites in any
+// order.
+fn shuffled_chapters(edit rng: random.Rng) -> Edition {
+  var names = ["pump", "valve", "probe", "lamp"], cited = [2, 3, 4, 5]
+  rng.shuffle(edit names)
+  rng.shuffle(edit cited)
+
+  var text = "1 Scope\n"
+  for at, n in cited {
+    text.add("1.{at + 1} At Table {n}-1 it shall:\n1.{at + 1}.1 Trip.\n")
+  }
+
+  for at, name in names {
+    n = at + 2
+    headings: List<Text> = ["", "{n} The {name}", "{n}.0 The {name}", "{n} Main {name}"]
+    text.add("{headings[rng.below(4)]}\n{n}.1 It shall meet Figures {n}.1 and {n}.2.\n")
+    for i, verb in ["run", "stop", "idle"] { text.add("{n}.{i + 2} The {name} shall {verb}.\n") }
+  }
+
+  edition_of([text])
+}
+
+test "however chapters are shuffled, tables that follow them cause no doubt" (seed: u64) {
+  var rng = random.new(seed)
+  before = shuffled_chapters(edit rng)
+  after = shuffled_chapters(edit rng)
+  for at, fate in comparison.compare(before, after, find_origins(before, after)).fates {
+    expect fate is :kept(_) or before.entries[at].paragraph.is_heading
+  }
 }

@@ -1,0 +1,71 @@
+// Tells apart paragraphs that differ only in their tables' chapters, such as "It shall meet Table
+// 2-1" and "It shall meet Table 3-1". Without their references, those have the same words.
+import ./edition { Edition, Origins }
+import ./sections
+import ./wording { Numbers }
+
+// `text` stands for a paragraph's words, and `chapters` are those of the tables that it names.
+pub data Citer { text: Int, chapters: List<Text> = [] }
+
+// One for each paragraph.
+pub data Citers { before: List<Citer>, after: List<Citer> }
+
+// Adds each paragraph's chapters to `texts`, if one in the other edition has the same. Returns none
+// if neither edition has such twins. `origins` is a first guess, without splits.
+pub fn tell_apart(before: Edition, after: Edition, texts: Citers, origins: Origins) -> Citers? {
+  (stayed, news) = (with_chapters(texts.before, before), with_chapters(texts.after, after))
+  if not has_twins(stayed) and not has_twins(news) { return none }
+
+  moves = new_numbers(before, after, origins)
+  taken = Set.of(moves.values())
+  followed = stayed.map(it => Citer {
+    text: it.text,
+    chapters: it.chapters.map(was => moves.get(was) else if taken.has(was) { "gone" } else { was }),
+  })
+
+  // Twins are taken to have followed their chapters, unless more of them fit as they were.
+  present = Set.of(news)
+  (if_stayed, if_followed) = (fits(stayed, present), fits(followed, present))
+  olds = List.filled_by(stayed.size, at => {
+    text = stayed[at].text
+    if if_stayed[text] > if_followed[text] { stayed[at] } else { followed[at] }
+  })
+
+  shared = Set.of(olds).intersection(present)
+  Citers {
+    before: olds.map(it => if shared.has(it) { it } else { Citer { text: it.text } }),
+    after: news.map(it => if shared.has(it) { it } else { Citer { text: it.text } }),
+  }
+}
+
+fn with_chapters(take all: List<Citer>, edition: Edition) -> List<Citer> {
+  for at, entry in edition.entries {
+    for i, token in entry.wording {
+      if token.kind is :serial { all[at].chapters.push(entry.wording[i - 1].text) }
+    }
+  }
+
+  all
+}
+
+fn has_twins(all: [Citer]) -> Bool { Set.of(all).size > Set.of(all.map(it => it.text)).size }
+
+// A section comes before a paragraph of its number, since chapter 3 is now 4 if its title is 4.0.
+fn new_numbers(before: Edition, after: Edition, origins: Origins) -> Numbers {
+  var numbers = Numbers()
+  for at, origin in origins {
+    was = before.entries[origin else continue]
+    numbers[was.paragraph.number] = after.entries[at].paragraph.number
+  }
+
+  renumbering = sections.added_to(numbers, before, after)
+  for was, now in renumbering.sections { numbers[was] = now }
+  numbers
+}
+
+// For each text, how many of its twins are present.
+fn fits(olds: [Citer], present: Set<Citer>) -> Map<Int, Int> {
+  var counts = Map<Int, Int>()
+  for it in Set.of(olds) { counts.get_or_insert(it.text, 0) += Int(present.has(it)) }
+  counts
+}
