@@ -75,7 +75,8 @@
 - A stale table is listed each time that its paragraph names it, as a stale section is.
 - A heading is a paragraph of at most 120 bytes that has paragraphs under it, and has no closing
   punctuation, "shall", "must", negation or word that starts with a digit. It gets no identifier.
-  In appendix A, "A.1" is such a word too.
+  In appendix A, "A.1" is such a word too. But a baseline's heading that names a table stays one while
+  only its references change, as from "Limits of Table A-1" to "Limits of Table 2-1".
 - A requirement that becomes a heading keeps its identifier and links while its words stay the same,
   and is deleted if it's reworded as a heading. For those under it, it counts as a heading. A lead
   can only match a requirement to a heading that has its words, and not as part of a split.

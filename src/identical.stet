@@ -73,6 +73,25 @@ pub fn has_same_words(one: Paragraph, other: Paragraph, numbering: Numbering) ->
     == without_references(wording.of(other.text, numbering))
 }
 
+// "Limits of Table A-1" is read as a heading, and "Limits of Table 2-1" as a lead-in, which would
+// put all that's under it in doubt. Returns the new titles that should stay headings.
+pub fn lapsed_headings(before: Edition, after: Edition) -> List<Size> {
+  var headings = Set<Text>(), lapsed = List<Size>()
+  for entry in before.entries {
+    if not entry.is_requirement and entry.wording.any(token => token.kind is :serial) {
+      headings.add(without_references(entry.wording))
+    }
+  }
+
+  if headings.is_empty() { return [] }
+  for at, entry in after.entries {
+    is_lead_in = entry.as_title is not none and entry.leads_in()
+    if is_lead_in and headings.has(without_references(entry.wording)) { lapsed.push(at) }
+  }
+
+  lapsed
+}
+
 type Pairing { before: List<Marks>, after: List<Marks>, origins: Origins, is_taken: List<Bool> }
 
 // Among the paragraphs that are left, pairs those that have the same key, in order.

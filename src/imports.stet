@@ -7,7 +7,7 @@ import server/verbs { Verbs }
 import ./access { Lead }
 import ./baseline
 import ./comparison { Fate }
-import ./edition { Edition }
+import ./edition { Edition, Origins }
 import ./identical
 import ./matching
 import ./outline { Fault, Outline, Paragraph }
@@ -100,8 +100,8 @@ fn upload(
   (base, text, rest, origins) = database.read(request, state => {
     document = error.found(state.documents.get(code))
     (uploaded, left_out) = read_document(body.bytes, wanted.form)
-    (before, after, _) = editions(state, document.import_id, uploaded.paragraphs)
-    (document.import_id, uploaded, left_out, matching.propose(before, after))
+    (revision, proposed) = match_revision(state, document.import_id, uploaded)
+    (document.import_id, revision, left_out, proposed)
   })
 
   database.write(request, caller, (state, tx) => {
@@ -119,6 +119,17 @@ fn upload(
     if rest is some(lines) { state.set_aside.insert(id, lines) }
     Created(view(state, id, draft)).respond()
   })
+}
+
+// Returns the outline as it's to be stored, and where its paragraphs may have come from.
+fn match_revision(state: State, base: Text?, take revision: Outline) -> (Outline, Origins) {
+  (before, after, numbering) = editions(state, base, revision.paragraphs)
+  lapsed = identical.lapsed_headings(before, after)
+  if lapsed.is_empty() { return (revision, matching.propose(before, after)) }
+
+  for at in lapsed { revision.paragraphs[at].is_heading = true }
+  origins = matching.propose(before, Edition(revision.paragraphs, [], numbering))
+  (revision, origins)
 }
 
 fn read_document(bytes: [u8], form: Form?) -> (Outline, SetAside?) {

@@ -3,7 +3,7 @@ import server/scenarios { Reply, TestClient }
 import ./samples { exported }
 import ./scenes {
   add_document, changes, commit_import, send_document, send_pages, signed_in, tests_to_repeat,
-  verify_each, with_server,
+  verified_in, verify_each, with_server,
 }
 
 // Returns the import's id.
@@ -142,4 +142,30 @@ test "a heading that names another table or figure changes what's under it" with
     expected,
     preview => { expect preview.int_at("to_judge.size") == to_judge },
   )
+}
+
+test "a title's table follows an appendix that becomes a chapter, and back" with scenarios {
+  (first, rest) = each(("A", ["2", "2", "3", "B"]), ("2", ["A", "B", "3", "3"]))
+  with_server(() => {
+    lead = signed_in("admin")
+    _ = add_document(lead, "R")
+    _ = commit_import(lead, upload(lead, titled(first)))
+    count = verify_each(lead)
+    for chapter in rest {
+      id = upload(lead, titled(chapter))
+      expect lead.get("/imports/{id}").int_at("added.size") == 0
+      expect tests_to_repeat(commit_import(lead, id)) == [] and verified_in(lead).size == count
+    }
+  })
+}
+
+fn titled(chapter: Str) -> Text {
+  start = if chapter[0].is_digit() { "⏎{chapter}" } else { "␌Appendix {chapter} -" }
+  "1.1 It shall log.{start} Limits of Table {chapter}-1⏎{chapter}.1 It shall run."
+}
+
+test "a heading whose table doesn't follow it into a chapter changes what's under it"
+    with scenarios {
+  (number, added) = each(("3-1", 0), ("2-2", 1))
+  expect_changes(titled("A"), titled("2").replace("2-1", number), "unchanged content", added)
 }
