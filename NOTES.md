@@ -38,6 +38,8 @@
 - Straight after such a word, a line also continues if its number is followed by a word like "shall"
   or "and", or is beneath an unfinished requirement and begins no sentence. That doesn't hold if
   another number of the same list comes next.
+- Straight after "Fig.", a line that starts with a number of two parts continues too, unless a
+  capital follows. Even then it does if the number has a point after it and its paragraph's has none.
 - A line that would begin a paragraph is in the middle of a sentence if the text before it doesn't
   end in a full stop, it doesn't begin a list beneath that text, as 4.1 does under 4 or a 4.5 that
   4.6 follows, and it isn't a title with paragraphs under it. But it's let through:

@@ -195,7 +195,11 @@ fn opening(lines: [Line], index: Int, current: read Draft?) -> Draft? {
     if continues_list or parts <= previous or not sequel.is_title { return none }
   }
 
-  if not follows_blank and current is some(draft) and draft.cites(parts, sequel) { return none }
+  if not follows_blank
+      and current is some(draft)
+      and (draft.cites(parts, sequel) or draft.cites_figure(line, sequel)) {
+    return none
+  }
 
   is_at_stop = follows_blank or (current is some(draft) and draft.may_end_before(parts))
   start: Start = if is_at_stop { :fresh } else { start_of(line, sequel, current) }
@@ -349,6 +353,13 @@ fn Draft.cites(self, parts: Parts, sequel: Sequel) -> Bool {
   vocabulary.awaits_number(@last_word().lower_ascii())
     and (vocabulary.is_filler(sequel.first_word)
       or (is_unfinished and not sequel.is_sentence and not sequel.is_title))
+}
+
+// The point of "Fig." isn't a full stop, if the next line goes on with the figure's number.
+fn Draft.cites_figure(self, line: Numbered, sequel: Sequel) -> Bool {
+  line.parts.size == 2
+    and @last_word().trim_prefix("(").lower_ascii() is "fig." | "figs."
+    and ((line.has_point and not @has_point) or not starts_with_capital(sequel.first_word))
 }
 
 // A wrapped line may begin with a quantity, and taking that for a paragraph's number would hide a

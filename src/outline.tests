@@ -399,3 +399,12 @@ test "the front text is all that comes before the first number" {
   expect read("\u{feff}Engine  control\n\n Issue B\n1 Run.").front_text == "Engine control Issue B"
   expect read("\n1 Run.").front_text == ""
 }
+
+test "a line may break between a figure's label and its number" {
+  label = each("Fig.", "(FIG.", "Figs.", "Figure", "Table")
+  rest = each("3.2.", "3.2 at idle.", "3.2). The pump shall run.", "3.1.", "4.1 shall apply.")
+  expect summary("3.1 It shall follow {label}\n{rest}\n3.2 Stop.")
+    == ["3.1|It shall follow {label} {rest}", "3.2|Stop."]
+}
+
+expect summary("3.1 See the fig.\n3.2 Stop.") == ["3.1|See the fig.", "3.2|Stop."]
