@@ -71,6 +71,24 @@ def check_long_titles():
     assert counts["added"] == 1
 
 
+def check_tables():
+    """Every chapter gets a new number, and so do all the tables."""
+    for n in [1, 2]:
+        text = f"{n}.1 It shall meet Tables " + f"{n}.1, " * 400_000 + f"and Fig. {n}-1 in A " * 120_000
+        counts, _ = publish_text("TABLES", text, "one paragraph of tables")
+    assert counts["layout"] == 1
+
+    chapters = list(enumerate(prose()[: PARAGRAPHS // 3]))
+    for _ in range(2):
+        random.Random(3).shuffle(chapters)
+        text = "".join(
+            f"{n} Part-{name}\n{n}.1 It shall meet {f'Table {n}-1, ' * 55}too.\n{n}.2 {words}\n"
+            for n, (name, words) in enumerate(chapters, 1)
+        )
+        counts, _ = publish_text("TABLES", text, "twins that cite their own chapters' tables")
+    assert counts["layout"] + counts["unchanged"] == 2 * len(chapters)
+
+
 def check_judging():
     """A long front text changes, and so does every heading of the deepest outline."""
     def document(unit, last):
@@ -102,11 +120,12 @@ def check_marks():
 server = start()
 try:
     sign_in()
-    for code in ["CRS", "HARD", "DEEP", "JUDGED", LONGEST_CODE]:
+    for code in ["CRS", "HARD", "DEEP", "TABLES", "JUDGED", LONGEST_CODE]:
         call("POST", "/documents", {"code": code, "title": code}, 201)
     check_real_revisions()
     check_hard_documents()
     check_long_titles()
+    check_tables()
     check_judging()
     check_marks()
 
