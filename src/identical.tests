@@ -84,6 +84,24 @@ test "twins aren't paired across chapters just because neither has a heading" {
   expect matched(before, after) == ["new", "1.1", "1.2", "1.3", "2.1", "2.2", "2.3"]
 }
 
+test "chapters that have only repeated words aren't taken to have exchanged their tables" {
+  fuel = "1 Fuel\n1.1 Trip in 2 ms.\n1.2 It shall run.\n1.3 Follow Figure 3.2."
+  before = edition_of([
+    fuel,
+    "2.1 Follow Figure 3.2.\n2.2 Trip in 2 ms.\n2.3 Meet Table 2-1.",
+    "3.1 Meet Table 3-1.\n3.2 Meet Table 2-1.\n3.3 Trip in 2 ms.",
+  ])
+
+  after = edition_of([
+    fuel,
+    "2.1 Meet Table 2-1.\n2.2 Trip in 2 ms.\n2.3 Follow Figure 3.2.",
+    "3.1 Meet Table 3-1.\n3.2 Trip in 2 ms.\n3.3 Meet Table 2-1.",
+  ])
+
+  fates = comparison.compare(before, after, find_origins(before, after)).fates
+  expect fates.all(fate => fate is :kept(_))
+}
+
 // Four chapters in any order and with any kind of heading, whose tables the first cites in any
 // order.
 fn shuffled_chapters(edit rng: random.Rng) -> Edition {

@@ -16,7 +16,7 @@ pub fn tell_apart(before: Edition, after: Edition, texts: Citers, origins: Origi
   (stayed, news) = (with_chapters(texts.before, before), with_chapters(texts.after, after))
   if not has_twins(stayed) and not has_twins(news) { return none }
 
-  moves = new_numbers(before, after, origins)
+  moves = moved_chapters(before, after, stayed, origins)
   taken = Set.of(moves.values())
   followed = stayed.map(it => Citer {
     text: it.text,
@@ -50,17 +50,24 @@ fn with_chapters(take all: List<Citer>, edition: Edition) -> List<Citer> {
 
 fn has_twins(all: [Citer]) -> Bool { Set.of(all).size > Set.of(all.map(it => it.text)).size }
 
-// A section comes before a paragraph of its number, since chapter 3 is now 4 if its title is 4.0.
-fn new_numbers(before: Edition, after: Edition, origins: Origins) -> Numbers {
-  var numbers = Numbers()
+// The first guess may have mixed up any paragraphs that have the same words. So a chapter has only
+// moved if one that has words of its own went along.
+fn moved_chapters(before: Edition, after: Edition, olds: [Citer], origins: Origins) -> Numbers {
+  var numbers = Numbers(), copies = Map<Int, Int>(), moves = Numbers()
+  for it in olds { copies.increment(it.text) }
   for at, origin in origins {
-    was = before.entries[origin else continue]
-    numbers[was.paragraph.number] = after.entries[at].paragraph.number
+    numbers[before.entries[origin else continue].paragraph.number] =
+      after.entries[at].paragraph.number
   }
 
   renumbering = sections.added_to(numbers, before, after)
-  for was, now in renumbering.sections { numbers[was] = now }
-  numbers
+  for was, now in numbers {
+    (from, to) = (was.cut('.').0, now.cut('.').0)
+    is_unique = copies[olds[before.positions[was]].text] == 1
+    if is_unique and renumbering.leads(from, to) { moves[from] = to }
+  }
+
+  moves
 }
 
 // For each text, how many of its twins are present.
