@@ -1,12 +1,7 @@
 # Notes
 
 ## Open questions
-- **Does another document's table follow this one's chapter?** Here it doesn't, since rule 1 outranks
-  the ticket. So "Table 3-1 of the ICD" and "DO-160G Table 3-1" have plain numbers, which are in
-  `differences` and are never stale. So does a quantity, as in "noise figure 3.5 dB".
-- **Is "Table 3-1" to "Figure 3-1" content in a heading, where other words are the lead's to judge?**
-  Here it is, for all that's under it. "Fig." to "Figure", or a change of case, is only to judge.
-- **Does "Figure 3-1a" follow its chapter?** Here it does, as "Figure 3-1(a)" does, if the "a" stays.
+None.
 
 ## Rules that must always hold
 1. A changed number, unit or negation always makes the linked evidence doubtful, all the way down
@@ -74,6 +69,11 @@
 - "section A.1 of Appendix A" and "Appendix A, section A.1" are references.
 - A letter is only a reference, or a part of a table's number, if it's a capital, and one of the two
   editions has an appendix.
+- Another document's table, as in "Table 3-1 of the ICD", has a plain number, which is in
+  `differences` and is never stale. So does a quantity, as in "noise figure 3.5 dB".
+- "Table 3-1" to "Figure 3-1" in a heading is content for all that's under it. "Fig." to "Figure", or
+  a change of case, is only to judge.
+- "Figure 3-1a" and "Figure 3-1(a)" follow their chapter, if the "a" stays.
 - A stale table is listed each time that its paragraph names it, as a stale section is.
 - A heading is a paragraph of at most 120 bytes that has paragraphs under it, and has no closing
   punctuation, "shall", "must", negation or word that starts with a digit. It gets no identifier.
