@@ -405,3 +405,43 @@ test "a 3.0 is a lead-in even if there's a 3 above it" with scenarios {
   first = "3 Fuel\n3.0 The FADEC shall not:\n3.1 Open the valve."
   expect_changes(first, first.replace(" not", ""), ["content", "content"])
 }
+
+fn pumps(title: Str, main_limit: Int, boost_limit: Int) -> Text {
+  "3 {title}\n3.1 Main pump\n3.1.1 The pressure shall be {main_limit} psi.\n"
+    + "3.2 Boost pump\n3.2.1 The pressure shall be {boost_limit} psi."
+}
+
+test "changed limits aren't taken for moves when their chapter is reworded" with scenarios {
+  second = pumps(each("Fuel", "Fuel system", "FUEL"), 90, each(120, 50))
+  with_server(() => {
+    preview = revise(pumps("Fuel", 50, 90), second, ["content", "content"])
+    expect preview.text_at("matches.0.after.0.number") == "3.1.1"
+    expect preview.text_at("matches.1.after.0.number") == "3.2.1"
+  })
+}
+
+test "subsections that exchange places in a reworded chapter have only moved" with scenarios {
+  second = pumps("Fuel system", 90, 50).replace("1 Main", "1 Boost").replace("2 Boost", "2 Main")
+  expect_changes(pumps("Fuel", 50, 90), second, ["layout", "layout"])
+}
+
+fn sensors(title: Str, names: [Str]) -> Text {
+  var text = "3 {title}"
+  for at, name in names {
+    text.add("\n3.{at + 1} {name} sensor\n3.{at + 1}.1 The signal shall be filtered.")
+    text.add("\n3.{at + 1}.2 The range shall be checked.")
+  }
+
+  text
+}
+
+test "a new subsection in a reworded chapter doesn't get another's evidence" with scenarios {
+  with_server(() => {
+    lead = signed_in("admin")
+    _ = verified_edition(lead, sensors("Sensors", ["Oil", "Air"]))
+    id = publish(lead, "R", [sensors("Engine sensors", ["Fuel", "Oil", "Air"])]).text_at("id")
+    expect verified_in(lead) == ["R-1 3.2.1", "R-2 3.2.2", "R-3 3.3.1", "R-4 3.3.2"]
+    preview = lead.get("/imports/{id}")
+    expect preview.int_at("counts.layout") == 4 and preview.int_at("counts.added") == 2
+  })
+}
