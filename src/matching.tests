@@ -1,3 +1,4 @@
+import random
 import ./samples { edition_of, old_numbers }
 
 fn matched(before: [Str], after: [Str]) -> List<Text> {
@@ -93,4 +94,74 @@ test "a new requirement that echoes a changed one isn't a split" {
   ]
 
   expect matched(before, after) == ["1", "new"]
+}
+
+// What a revision does to a title that has headings under it.
+type Retitling = stays | reworded | in_capitals | put_under_new | given_new_beneath
+
+// The title's new lines, outermost first.
+fn Retitling.of(self, title: Str) -> List<Text> {
+  match self {
+    :stays => [title]
+    :reworded => ["{title} system"]
+    :in_capitals => [title.upper_ascii()]
+    :put_under_new => ["Engine", title]
+    :given_new_beneath => [title, "Parts"]
+  }
+}
+
+// Two chapters have the same two sections, which have the same two pumps or three. Each pump has
+// the same requirements, with one of a few limits, and everything comes in any order. Returns the
+// edition, and each requirement's place by name.
+fn like_pumps(
+  changes: [Retitling; 6],
+  pumps: [Str],
+  edit rng: random.Rng,
+) -> (Edition, List<Text?>) {
+  var lines = List<(Int, Text, Text?)>()  // a depth, a text and a place
+  for c in shuffled([0, 1], edit rng) {
+    outer = changes[c].of(["Fuel", "Oil"][c])
+    for depth, title in outer { lines.push((depth, title, none)) }
+    for s in shuffled([0, 1], edit rng) {
+      inner = changes[2 + 2 * c + s].of(["Supply", "Return"][s])
+      for depth, title in inner { lines.push((outer.size + depth, title, none)) }
+      depth = outer.size + inner.size
+      for p in shuffled([0, 1, 2][..pumps.size], edit rng) {
+        lines.push((depth, "{pumps[p]} pump", none))
+        for text in ["The pressure shall be _ psi.", "The flow shall be checked."] {
+          lines.push((depth + 1, text.replace("_", "{rng.below(3)}"), "{c} {s} {pumps[p]} {text}"))
+        }
+      }
+    }
+  }
+
+  var document = "", parts = List<Int>()
+  for (depth, text, _) in lines {
+    parts.truncate(depth + 1)
+    if parts.size > depth { parts[depth] += 1 } else { parts.push(1) }
+    document.add("{parts.map(part => "{part}").join(".")} {text}\n")
+  }
+
+  (edition_of([document]), lines.map(line => line.2))
+}
+
+fn shuffled(items: [Int], edit rng: random.Rng) -> List<Int> {
+  var order = copy items
+  rng.shuffle(edit order)
+  order
+}
+
+test "a requirement stays with its heading, whatever becomes of the titles higher up" (
+  changes: [Retitling; 6],
+  has_spare: Bool,
+  is_reversed: Bool,
+  seed: u64,
+) {
+  var rng = random.new(seed)
+  plain = like_pumps([:stays; 6], ["Main", "Boost"], edit rng)
+  retitled = like_pumps(changes, ["Main", "Boost", "Spare"][..2 + Int(has_spare)], edit rng)
+  ((before, olds), (after, news)) = if is_reversed { (retitled, plain) } else { (plain, retitled) }
+  for at, origin in propose(before, after) {
+    if news[at] is not none { expect origin == olds.find(news[at]) }
+  }
 }
