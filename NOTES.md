@@ -112,6 +112,10 @@ None.
   make a paragraph that cites or completes one of them count as changed, until a lead corrects it.
 - If a section loses some requirements and gains as many that differ only in their numbers, units or
   negations, they've changed and not moved, even if their old words turn up in another section.
+- A title that keeps its words stays the same section when titles above it are reworded, added or
+  removed. If several have its words, the words of those titles and the paragraphs under them
+  decide, and then their order. A heading without a number, unit or negation also stays the same
+  section when it moves, if no other with its words does.
 - When README.md says "most" of a section's paragraphs, those that are deleted, split or added count
   too, and so does a title numbered 3.0. But a heading only counts if it has a match, since it may
   just have been renamed. A paragraph has only gone along if it's as deep in the new section as it

@@ -1,6 +1,9 @@
 // The first stage of matching, which pairs paragraphs that have the same words. It never looks at
 // their numbers. Where the same words appear more than once, their surroundings decide.
+part retitling
+
 import ./edition { Edition, Entry, Origins }
+import ./facts
 import ./outline { Paragraph }
 import ./table_twins { Citer, Citers }
 import ./tokens { Numbering, Token }
@@ -42,6 +45,7 @@ fn pair(before: Edition, after: Edition, texts: Citers, edit ids: Map<Text, Int>
     is_taken: List.filled(before.entries.size, false),
   }
 
+  follow_titles(before, pairing.before, after, edit pairing.after)
   pairing.pair_by(it => (it.words, it.section, it.targets, it.citers, it.previous))
   pairing.pair_by(it => (it.words, it.section, it.targets, it.citers, it.next))
   pairing.pair_by(it => (it.words, it.section, it.targets, it.citers))

@@ -132,3 +132,50 @@ test "however chapters are shuffled, tables that follow them cause no doubt" (se
     expect fate is :kept(_) or before.entries[at].paragraph.is_heading
   }
 }
+
+// The old number of each new paragraph that has a limit.
+fn matched_limits(before: Str, after: Str) -> List<Text> {
+  var found = List<Text>()
+  for at, number in matched([before], [after]) {
+    if after.lines()[at].contains("psi") { found.push(number) }
+  }
+
+  found
+}
+
+test "any title that keeps its words keeps its paragraphs under a reworded chapter" {
+  title = each("Pump _", "N_ limits", "Pump _ shall:", "These apply to pump _.")
+  (one, two) = (title.replace("_", "1"), title.replace("_", "2"))
+  expect matched_limits(
+    "3 Fuel\n3.1 {one}\n3.1.1 Hold 50 psi.\n3.2 {two}\n3.2.1 Hold 90 psi.",
+    "3 Supply\n3.1 {one}\n3.1.1 Hold 90 psi.\n3.2 {two}\n3.2.1 Hold 50 psi.",
+  ) == ["3.1.1", "3.2.1"]
+}
+
+test "so does one whose chapter goes under another" {
+  expect matched_limits(
+    "1 Engine\n1.1 Run.\n2 Fuel\n2.1 N1\n2.1.1 Hold 50 psi.\n2.2 N2\n2.2.1 Hold 90 psi.",
+    "1 Engine\n1.1 Run.\n1.2 Fuel\n1.2.1 N1\n1.2.1.1 Hold 90 psi.\n1.2.2 N2\n1.2.2.1 Hold 50 psi.",
+  ) == ["2.1.1", "2.2.1"]
+}
+
+test "twin headings in chapters with all new names are known by their neighbors, or their order" {
+  (first, second, expected) = each(
+    ("Run", "Stop", "1.1.1 2.1.1"),
+    ("Stop", "Run", "2.1.1 1.1.1"),
+    ("Idle", "Cool", "1.1.1 2.1.1"),
+  )
+
+  expect matched_limits(
+    "1 Left\n1.1 Pump\n1.1.1 Hold 50 psi.\n1.2 Run.\n2 Right\n2.1 Pump\n2.1.1 Hold 90 psi.\n2.2 Stop.",
+    "1 Near\n1.1 Pump\n1.1.1 Hold 90 psi.\n1.2 {first}.\n2 Far\n2.1 Pump\n2.1.1 Hold 50 psi.\n2.2 {second}.",
+  ).join(" ") == expected
+}
+
+test "lead-ins that exchange their limits haven't moved, whatever their chapter is called" {
+  expect matched_limits(
+    "3 Fuel\n3.1 Main\n3.1.1 At 50 psi:\n3.1.1.1 Trip.\n3.2 Boost\n3.2.1 At 90 psi:\n3.2.1.1 Trip.",
+    "3 {each("Fuel", "Supply")}\n3.1 Main\n3.1.1 At 90 psi:\n3.1.1.1 Trip.\n"
+      + "3.2 Boost\n3.2.1 At 50 psi:\n3.2.1.1 Trip.",
+  ) == ["3.1.1", "3.2.1"]
+}
