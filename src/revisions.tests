@@ -445,3 +445,32 @@ test "a new subsection in a reworded chapter doesn't get another's evidence" wit
     expect preview.int_at("counts.layout") == 4 and preview.int_at("counts.added") == 2
   })
 }
+
+test "a paragraph that leaves a lead-in is content, even if that ends in a full stop"
+    with scenarios {
+  (one, other) = each(
+    ("The FADEC shall:", "The FADEC shall not do any of the following."),
+    ("The FADEC shall:", "The FADEC shall not:\nNote: this applies in flight."),
+    ("The FADEC shall:", "The FADEC shall not: Note: this applies in flight."),
+    (
+      "Below 10000 ft the FADEC shall:\nNote: see the flight manual.",
+      "Above 30000 ft the FADEC shall:\nNote: see the flight manual.",
+    ),
+  )
+
+  (start, rest) = ("1 {one}\n1.1 Log the fault.", "2 {other}\n2.1 Open the valve.")
+  with_server(() => {
+    preview = revise(
+      "{start}\n{rest}\n2.2 Restart the engine.",
+      "{start}\n1.2 Restart the engine.\n{rest}",
+      ["unchanged", "unchanged", "unchanged", "unchanged", "content"],
+    )
+
+    expect preview.json_at("matches.4.is_fact_changed_above") == "true"
+  })
+}
+
+test "a complete requirement is no lead-in" with scenarios {
+  first = "1.1 The valve shall close within 50 ms.\n1.1.1 Each closure shall be logged."
+  expect_changes(first, first.replace("1.1.1", "1.2"), ["unchanged", "layout"])
+}
