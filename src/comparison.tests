@@ -740,3 +740,41 @@ test "renumbering a 3.0 that's only the first paragraph under a 3 changes nothin
   after = before.replace("3.1", "3.2").replace("3.0", "3.1")
   expect fates([before], [after]).all(fate => fate is :kept(_))
 }
+
+// Ways to end "It shall not", and whether each needs the paragraphs under it.
+table Ending | text: Str                                | is_open: Bool {
+  colon      | ":"                                      | true
+  following  | " do any of the following."              | true
+  within     | " take the following actions in flight." | true
+  follows    | " act as follows."                       | true
+  listing    | " do the following:"                     | true
+  complete   | " close within 50 ms."                   | false
+  afterward  | " close following a start."              | false
+  listed     | " log the following: speed and flow."    | false
+  valued     | " exceed: 950 °C at takeoff."            | false
+  itemized   | ":\n  1. Crank.\n  2. Fire."             | false
+  ratio      | " exceed 3:1."                           | false
+}
+
+table Remark | text: Str {
+  absent     | ""
+  note       | "Note: this applies in flight."
+  capitals   | "NOTE - See the manual."
+  numbered   | "Note 1: it may idle. Note 2: it may stop."
+  bracketed  | "(Note: this is rare.)"
+  rationale  | "Rationale: it's unsafe."
+  sentence   | "This applies in flight."
+}
+
+test "a paragraph has left a lead-in just if that was unfinished, whatever is said around it" (
+  ending: Ending,
+  remark: Remark,
+  has_preface: Bool,
+  is_on_own_line: Bool,
+) {
+  preface = if has_preface { "The pump shall run. " } else { "" }
+  title = "{preface}It shall not{ending.text}{if is_on_own_line { "\n" } else { " " }}{remark.text}"
+  (under, outside) = ("1 {title}\n1.1 Stop.\n1.2 Restart.", "1 {title}\n1.1 Stop.\n2 Restart.")
+  expected: Fate = if ending.is_open { :changed(2) } else { :kept(2) }
+  expect fates([under], [outside])[2] == expected and fates([outside], [under])[2] == expected
+}
