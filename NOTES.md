@@ -82,9 +82,12 @@ None.
 - A requirement that becomes a heading keeps its identifier and links while its words stay the same,
   and is deleted if it's reworded as a heading. For those under it, it counts as a heading. A lead
   can only match a requirement to a heading that has its words, and not as part of a split.
-- A lead-in is a requirement that has paragraphs under it and doesn't end in a full stop. They
-  count as changed if it's changed, added or deleted, or if they move to another lead-in. So does a
-  paragraph that moves under a lead-in that counts as changed, wherever it was before.
+- The paragraphs under a lead-in count as changed if it's changed, added or deleted, even if only in
+  its note, or if they move to another lead-in. So does a paragraph that moves under a lead-in that
+  counts as changed, wherever it was before.
+- A note begins with "Note", "NB", "Warning", "Caution", "Rationale", "Comment", "Remark" or
+  "Verification", before a colon, a dash, a number or a capital. After the colon of a sentence with
+  "shall", "must" or a negation, so does "This", "These" or "See".
 - A paragraph that leaves or joins a lead-in with a number, unit or negation, at any depth, has
   changed. That isn't renumbering alone, even if the outline is only flattened.
 - A paragraph numbered 3.0 is above 3.1 in the outline, and is a heading or a lead-in just when it

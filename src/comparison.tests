@@ -762,6 +762,7 @@ table Remark | text: Str {
   capitals   | "NOTE - See the manual."
   numbered   | "Note 1: it may idle. Note 2: it may stop."
   bracketed  | "(Note: this is rare.)"
+  aside      | "(Note: this is rare)."
   rationale  | "Rationale: it's unsafe."
   sentence   | "This applies in flight."
 }
@@ -775,6 +776,8 @@ test "a paragraph has left a lead-in just if that was unfinished, whatever is sa
   preface = if has_preface { "The pump shall run. " } else { "" }
   title = "{preface}It shall not{ending.text}{if is_on_own_line { "\n" } else { " " }}{remark.text}"
   (under, outside) = ("1 {title}\n1.1 Stop.\n1.2 Restart.", "1 {title}\n1.1 Stop.\n2 Restart.")
-  expected: Fate = if ending.is_open { :changed(2) } else { :kept(2) }
+
+  // A paragraph whose last character isn't a full stop always leads in.
+  expected: Fate = if ending.is_open or remark is :bracketed { :changed(2) } else { :kept(2) }
   expect fates([under], [outside])[2] == expected and fates([outside], [under])[2] == expected
 }

@@ -38,10 +38,10 @@ pub spec fn has_crossed(
   origins: Origins,
 ) -> Bool {
   (any was, entry in before.entries {
-    entry.leads_in() and has_left(before, old_at, was, after, at, origins)
+    entry.leads_in and has_left(before, old_at, was, after, at, origins)
   })
     or any now, entry in after.entries {
-      entry.leads_in() and has_joined(before, old_at, after, at, now, origins)
+      entry.leads_in and has_joined(before, old_at, after, at, now, origins)
     }
 }
 
@@ -63,7 +63,7 @@ pub spec fn has_crossed_fact(
 
 spec fn leads_in_with_fact(edition: Edition, at: Int) -> Bool {
   edition.entries.get(at) is some(entry)
-    and entry.leads_in()
+    and entry.leads_in
     and any token in entry.wording { facts.is_fact(token) }
 }
 
@@ -95,7 +95,7 @@ pub fn find(before: Edition, after: Edition, origins: Origins) -> Set<Size> {
 }
 
 fn lead_ins_with_facts(edition: Edition) -> Set<Size> {
-  claim every at in result { edition.entries.get(at)?.leads_in() == true }
+  claim every at in result { edition.entries.get(at)?.leads_in == true }
   claim every at: Size {
     if edition.is_title(at) and leads_in_with_fact(edition, at) { result.has(at) }
   }
@@ -103,7 +103,7 @@ fn lead_ins_with_facts(edition: Edition) -> Set<Size> {
   var found = Set<Size>()
   for at in edition.titles() {
     entry = edition.entries[at]
-    if entry.leads_in() and not facts.of(entry).is_empty() { found.add(at) }
+    if entry.leads_in and not facts.of(entry).is_empty() { found.add(at) }
   }
 
   found

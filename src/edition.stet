@@ -1,4 +1,5 @@
 // One issue of a document, made ready to be compared with another.
+import ./lead_ins
 import ./outline { Paragraph }
 import ./tokens { Numbering }
 import ./wording { Renumbering, Wording }
@@ -11,13 +12,9 @@ pub data Entry {
   as_title: Text?,  // 3.0 for the title of 3.1, whether it's numbered 3 or 3.0
   wording: Wording,
   is_requirement: Bool,
+  leads_in: Bool,  // whether the paragraphs under this one, if there are any, complete it
   parent: Size?,
   lead_in: Size?,
-}
-
-// Whether the paragraphs under this one, if there are any, complete it.
-pub fn Entry.leads_in(self) -> Bool {
-  not @paragraph.is_heading and not @paragraph.text.ends_with(".")
 }
 
 pub type Edition { pub readonly entries: List<Entry>, pub readonly positions: Map<Text, Size> }
@@ -71,7 +68,7 @@ pub fn Edition.new(
 
     parent = parent_of(paragraph.number, entries, positions)
     lead_in = match parent {
-      some(above) if entries[above].leads_in() => parent
+      some(above) if entries[above].leads_in => parent
       some(above) => entries[above].lead_in
       none => none
     }
@@ -82,11 +79,16 @@ pub fn Edition.new(
     as_title = title_number(paragraphs, at)
     is_heading =
       paragraph.is_heading or (as_title == paragraph.number and outline.may_be_heading(paragraph))
+    words = wording.of(paragraph.text, numbering)
+    leads_in = not is_heading
+      and (not paragraph.text.ends_with(".")
+        or (as_title is not none and lead_ins.has_unfinished_sentence(words)))
     entries.push(Entry {
       paragraph: Paragraph { ..paragraph, is_heading },
       as_title,
-      wording: wording.of(paragraph.text, numbering),
+      wording: words,
       is_requirement,
+      leads_in,
       parent,
       lead_in,
     })

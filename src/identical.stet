@@ -89,7 +89,7 @@ pub fn lapsed_headings(before: Edition, after: Edition) -> List<Size> {
 
   if headings.is_empty() { return [] }
   for at, entry in after.entries {
-    is_lead_in = entry.as_title is not none and entry.leads_in()
+    is_lead_in = entry.as_title is not none and entry.leads_in
     if is_lead_in and headings.has(without_references(entry.wording)) { lapsed.push(at) }
   }
 

@@ -31,6 +31,8 @@ const value_leads = set_of("""
   is least minus most of over plus reach reaches than to under within ± < > ≤ ≥ =
   """)
 
+const note_labels = set_of("note nb warning caution rationale comment remark verification")
+
 // These are compared exactly.
 const unit_symbols = set_of("""
   % ° ℃ ℉ ns μs us ms s sec min h hr Hz kHz MHz GHz rpm RPM mm cm m km ft nm NM kt kts mph mg g kg lb
@@ -92,6 +94,7 @@ pub fn is_negation(lower: Str) -> Bool { negations.has(lower) or lower.ends_with
 pub fn is_filler(lower: Str) -> Bool { fillers.has(lower) }
 pub fn is_opener(lower: Str) -> Bool { openers.has(lower) or is_filler(lower) }
 pub fn is_value_lead(lower: Str) -> Bool { value_leads.has(lower) }
+pub fn is_note_label(lower: Str) -> Bool { has_noun(note_labels, lower) }
 pub fn is_unit_symbol(word: Str) -> Bool { unit_symbols.has(word) }
 pub fn is_symbol_in_capitals(word: Str) -> Bool { symbols_in_capitals.has(word) }
 pub fn is_everyday_unit(lower: Str) -> Bool { everyday_units.has(lower.trim_suffix("s")) }
