@@ -408,3 +408,19 @@ test "a line may break between a figure's label and its number" {
 }
 
 expect summary("3.1 See the fig.\n3.2 Stop.") == ["3.1|See the fig.", "3.2|Stop."]
+
+test "a line may break between an abbreviation and the next paragraph's number" {
+  word = each("para.", "Sec.", "Ref.", "No.", "i.e.", "e.g.")
+  expect summary("1.1 The FADEC shall meet {word}\n1.2 at idle.\n1.2 The pump shall prime.")
+    == ["1.1|The FADEC shall meet {word} 1.2 at idle.", "1.2|The pump shall prime."]
+}
+
+expect summary(
+  "1.1 It shall answer Yes or No.\n1.2 It shall close within 5 sec.\n2 Oil\n2.1 The pump shall prime."
+).size == 4
+
+test "a line that could be a paragraph or go on from an abbreviation is refused" {
+  document =
+    "3.1 It shall monitor the No.\n4 Bearing temperature.\n6 Oil\n6.1 The pump shall prime."
+  expect read(document) fails Unreadable { line: 2, fault: :mid_sentence }
+}

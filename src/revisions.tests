@@ -474,3 +474,11 @@ test "a complete requirement is no lead-in" with scenarios {
   first = "1.1 The valve shall close within 50 ms.\n1.1.1 Each closure shall be logged."
   expect_changes(first, first.replace("1.1.1", "1.2"), ["unchanged", "layout"])
 }
+
+const wrapped_citation =
+  "3.1 The FADEC shall meet DO-160G para.\n4.5.2 for temperature.\n5 Oil\n5.1 The pump shall prime."
+
+test "a number that begins the line after para. belongs to its requirement" with scenarios {
+  (was, now, change) = each(("4.5.2", "4.5.3", "content"), ("para.\n", "para. ", "unchanged"))
+  expect_changes(wrapped_citation, wrapped_citation.replace(was, now), [change, "unchanged"])
+}
