@@ -424,3 +424,55 @@ test "a line that could be a paragraph or go on from an abbreviation is refused"
     "3.1 It shall monitor the No.\n4 Bearing temperature.\n6 Oil\n6.1 The pump shall prime."
   expect read(document) fails Unreadable { line: 2, fault: :mid_sentence }
 }
+
+const abbreviations: List<Text> = [
+  "para.", "(para.", "Paras.", "PARA.", "Sec.", "sec.", "Sect.", "Ref.", "ref.", "No.", "Nos.",
+  "i.e.", "e.g.", "(e.g.", "cf.", "Fig.", "Eq.",
+]
+
+// In paragraph 4.1, these are before it, beneath it, next to it, in its chapter and beyond it.
+const cited_numbers: List<Text> = ["2", "3.2", "4.1", "4.1.1", "4.2", "4.7.2", "5", "5.1", "8.5.2"]
+
+test "a break after any abbreviation keeps its sentence whole, or is refused if a capital follows" {
+  rests = [
+    " at idle.", " shall apply.", ".", ") in flight.", " Category B.", ". It shall log.", " V.",
+  ]
+  for word in abbreviations {
+    for number in cited_numbers {
+      for rest in rests {
+        for gap in ["\n", "\n\n"] {
+          may_refuse = rest != rest.lower_ascii()
+          sentence = "It shall meet {word} {number}{rest}"
+
+          // Here a sentence may well have ended, and the next paragraph begun.
+          if word is "No." | "sec." | "Fig."
+              and number is "4.1.1" | "5.1"
+              and rest is " Category B." {
+            continue
+          }
+
+          expect_whole(sentence, number, may_refuse, at => if at == 3 { gap } else { " " })
+        }
+      }
+    }
+  }
+}
+
+test "a paragraph is still found after a sentence that ends in an abbreviation" {
+  for ending in ["close within 5 sec.", "answer Yes or No.", "show No.", "count per sec."] {
+    for next in [
+      "4.2 Log it.",
+      "4.1.1 EGT shall fall.",
+      "4.7 The pump shall run.",
+      "7 Oil\n7.1 Run.",
+    ] {
+      expect summary("4.1 It shall {ending}\n{next}").size == 1 + next.lines().size
+    }
+  }
+
+  for ending in ["close within 5 sec.", "answer Yes or No."] {
+    for next in ["5 Log it.", "9.3 Log it.", "4.2 log it.", "4.7.1 28 V power shall be used."] {
+      expect summary("4.1 It shall {ending}\n{next}").size == 2
+    }
+  }
+}
