@@ -33,8 +33,12 @@ None.
 - Straight after such a word, a line also continues if its number is followed by a word like "shall"
   or "and", or is beneath an unfinished requirement and begins no sentence. That doesn't hold if
   another number of the same list comes next.
-- Straight after "Fig.", a line that starts with a number of two parts continues too, unless a
-  capital follows. Even then it does if the number has a point after it and its paragraph's has none.
+- After an abbreviation, blank lines make no difference. A line continues if its number has a point
+  after it and its paragraph's has none, unless it's a title. So does one that the next number shows
+  to be out of place. After "5 sec." and "or No.", it only continues if its number isn't the next and
+  a word in lower case follows.
+- A baseline keeps the paragraphs that it was saved with. If a line of it is read otherwise today,
+  uploading the same text shows that as a change.
 - A line that would begin a paragraph is in the middle of a sentence if the text before it doesn't
   end in a full stop, it doesn't begin a list beneath that text, as 4.1 does under 4 or a 4.5 that
   4.6 follows, and it isn't a title with paragraphs under it. But it's let through:

@@ -146,8 +146,7 @@ fn refusal(line: Int, fault: Fault) -> error.Error {
   reason: error.Sentence = match fault {
     :out_of_order =>
       "The number on line {line} isn't above the last one. If it's an item of a list, indent it."
-    :mid_sentence =>
-      "Line {line} may be a quantity. Join it to the line before, or give that one a full stop."
+    :mid_sentence => "Line {line} may continue a sentence. Join it to the line before, or end that one with a whole word and a full stop."
     :no_text => "The paragraph on line {line} has no text."
     :unnumbered_requirement => "Line {line} has a requirement, but comes before the first number."
     :no_requirements => "The document has no numbered paragraphs."

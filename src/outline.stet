@@ -195,10 +195,13 @@ fn opening(lines: [Line], index: Int, current: read Draft?) -> Draft? {
     if continues_list or parts <= previous or not sequel.is_title { return none }
   }
 
-  if not follows_blank
-      and current is some(draft)
-      and (draft.cites(parts, sequel) or draft.cites_figure(line, sequel)) {
-    return none
+  if current is some(draft) {
+    if not follows_blank and draft.cites(parts, sequel) { return none }
+    match draft.start_after_abbreviation(line, sequel) {
+      :fresh => {}
+      :unsure => fail Unreadable { line: line_number, fault: :mid_sentence }
+      :unmarked => return none
+    }
   }
 
   is_at_stop = follows_blank or (current is some(draft) and draft.may_end_before(parts))
@@ -238,14 +241,13 @@ fn start_of(line: Numbered, sequel: Sequel, current: read Draft?) -> Start {
   if current is none and sequel.is_title { return :fresh }
 
   previous: Parts = current?.parts else []
-  is_overtaken = sequel.next is some(next) and previous < next <= line.parts
   may_be_unit = not line.has_point and vocabulary.is_unit_expression(sequel.first_word)
-  if line.parts <= previous or is_overtaken or may_be_unit { return :unmarked }
-  if not starts_with_capital(sequel.first_word) { return :unmarked }
+  if line.parts <= previous or sequel.overtakes(previous, line.parts) or may_be_unit {
+    return :unmarked
+  }
 
-  // In a text that's all in capitals, "AT" doesn't show where a sentence begins.
-  has_opener = is_opener(sequel.first_word) and sequel.first_word != sequel.first_word.upper_ascii()
-  if sequel.is_title or (has_opener and not line.has_point) { return :fresh }
+  if not starts_with_capital(sequel.first_word) { return :unmarked }
+  if sequel.is_title or (sequel.has_opener() and not line.has_point) { return :fresh }
 
   draft = current else return if sequel.is_sentence { :fresh } else { :unmarked }
   if vocabulary.awaits_number(draft.last_word().lower_ascii()) { return :unmarked }
@@ -292,6 +294,16 @@ fn sequel_of(line: Numbered, lines: [Line], letter: u8?) -> Sequel {
     is_title: is_above_next and not ends_sentence(line.words.last() else ""),
     next,
   }
+}
+
+// Whether the next number would follow `previous`, but couldn't follow `parts`.
+fn Sequel.overtakes(self, previous: Parts, parts: Parts) -> Bool {
+  @next is some(next) and previous < next <= parts
+}
+
+// In a text that's all in capitals, "AT" doesn't show where a sentence begins.
+fn Sequel.has_opener(self) -> Bool {
+  is_opener(@first_word) and @first_word != @first_word.upper_ascii()
 }
 
 fn is_opener(word: Str) -> Bool {
@@ -355,11 +367,35 @@ fn Draft.cites(self, parts: Parts, sequel: Sequel) -> Bool {
       or (is_unfinished and not sequel.is_sentence and not sequel.is_title))
 }
 
-// The point of "Fig." isn't a full stop, if the next line goes on with the figure's number.
-fn Draft.cites_figure(self, line: Numbered, sequel: Sequel) -> Bool {
-  line.parts.size == 2
-    and @last_word().trim_prefix("(").lower_ascii() is "fig." | "figs."
-    and ((line.has_point and not @has_point) or not starts_with_capital(sequel.first_word))
+// The point of a word such as "para." is seldom a full stop, so the line after it has to show that
+// it starts afresh. After any other word, this leaves the line to the other rules.
+fn Draft.start_after_abbreviation(self, line: Numbered, sequel: Sequel) -> Start {
+  word = @last_word().trim_chars("(")
+  if not @paragraph.text.ends_with(".") or not vocabulary.is_abbreviation(word) { return :fresh }
+
+  (parts, is_in_turn) = (line.parts, is_next(@parts, line.parts))
+  reads_on = not sequel.first_word.is_empty() and sequel.first_word.bytes.all(b => b is 'a'..='z')
+  if @ends_in_value() and (is_in_turn or not reads_on) { return :fresh }
+  if reads_on or sequel.overtakes(@parts, parts) { return :unmarked }
+  if sequel.is_title and parts > @parts { return :fresh }
+
+  ends_citation = line.has_point and not @has_point
+  if ends_citation or not starts_with_capital(sequel.first_word) { return :unmarked }
+  if sequel.has_opener() and not line.has_point { return :fresh }
+  if parts <= @parts or sequel.is_quantity(is_mid_sentence: false) { return :unmarked }
+  if is_in_turn and parts.size > 1 and vocabulary.may_end_sentence(word) { return :fresh }
+  if is_in_turn or sequel.is_sentence or parts[0] == @parts[0] { :unsure } else { :unmarked }
+}
+
+// As "within 5 sec." and "Yes or No." do.
+fn Draft.ends_in_value(self) -> Bool {
+  (rest, some(word)) = @paragraph.text.cut_last(' ') else return false
+  previous = unicode.split_suffix_where(rest, c => c != ' ').1.lower_ascii()
+  is_figure = previous.bytes.any(b => b.is_digit()) and not previous.bytes.any(b => b.is_letter())
+  match word {
+    "sec." | "secs." | "SEC." => is_figure or vocabulary.is_number(previous)
+    else => previous == "or" and word.lower_ascii() == "no."
+  }
 }
 
 // A wrapped line may begin with a quantity, and taking that for a paragraph's number would hide a

@@ -476,3 +476,6 @@ test "a paragraph is still found after a sentence that ends in an abbreviation" 
     }
   }
 }
+
+// The second break makes the first line look like a title.
+expect summary("3.1 It shall read the No.\n4 bearing to within\n4.5 °C.").size == 1

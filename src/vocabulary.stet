@@ -31,6 +31,12 @@ const value_leads = set_of("""
   is least minus most of over plus reach reaches than to under within ± < > ≤ ≥ =
   """)
 
+// A number often comes after these. The second list has those that may end a sentence too.
+const abbreviations =
+  set_of("para. paras. sec. secs. sect. ref. refs. no. nos. fig. figs. eq. cf. i.e. e.g.")
+
+const final_abbreviations = set_of("No. NO. no. sec. secs. SEC. Fig. fig.")
+
 const note_labels = set_of("note nb warning caution rationale comment remark verification")
 
 // These are compared exactly.
@@ -94,6 +100,8 @@ pub fn is_negation(lower: Str) -> Bool { negations.has(lower) or lower.ends_with
 pub fn is_filler(lower: Str) -> Bool { fillers.has(lower) }
 pub fn is_opener(lower: Str) -> Bool { openers.has(lower) or is_filler(lower) }
 pub fn is_value_lead(lower: Str) -> Bool { value_leads.has(lower) }
+pub fn is_abbreviation(word: Str) -> Bool { abbreviations.has(word.lower_ascii()) }
+pub fn may_end_sentence(abbreviation: Str) -> Bool { final_abbreviations.has(abbreviation) }
 pub fn is_note_label(lower: Str) -> Bool { has_noun(note_labels, lower) }
 pub fn is_unit_symbol(word: Str) -> Bool { unit_symbols.has(word) }
 pub fn is_symbol_in_capitals(word: Str) -> Bool { symbols_in_capitals.has(word) }
