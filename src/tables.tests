@@ -169,3 +169,27 @@ test "a heading whose table doesn't follow it into a chapter changes what's unde
   (number, added) = each(("3-1", 0), ("2-2", 1))
   expect_changes(titled("A"), titled("2").replace("2-1", number), "unchanged content", added)
 }
+
+fn meeting(n: Int, cited: Str) -> Text {
+  "{n} Fuel⏎{n}.1 The FADEC shall meet {cited}.⏎{n}.2 The pump shall prime."
+}
+
+test "another document's number follows nothing, even with a letter or a sentence after it"
+    with scenarios {
+  cited = each(
+    "Figure 3-1a of the ICD",
+    "Figure 3-1(a) of the ICD",
+    "section 3.2(a) of the ICD",
+    "paragraph 3.2a of the ICD",
+    "AMM Table 3-1. Faults shall be logged",
+    "the installation manual, Table 3-1. Faults shall be logged",
+  )
+
+  (chapter, expected) = each(("4", "content layout"), ("3", "layout layout"))
+  expect_changes(meeting(3, cited), meeting(4, cited.replace("3", chapter)), expected)
+}
+
+test "this document's number follows, even with a letter after it" with scenarios {
+  cited = each("Figure 3-1a", "section 3.2(a)")
+  expect_changes(meeting(3, cited), meeting(4, cited.replace("3", "4")), "layout layout")
+}
