@@ -235,3 +235,53 @@ test "marking tables loses no character, and changes nothing without a label" (p
   mark(edit plain, :lettered)
   expect with_tables(unlabeled, :lettered) == plain
 }
+
+// The first part of each number that's this document's.
+fn own_numbers(text: Str) -> List<Text> {
+  with_tables(text, :lettered).filter(token => token.kind is :reference).map(token => token.text)
+}
+
+// Each # is a number, and the Bool says whether it's this document's.
+const citations: List<(Text, Bool)> = [
+  ("#", true),
+  ("# in flight", true),
+  ("# of this document", true),
+  ("the limit (#)", true),
+  ("# of the ICD", false),
+  ("# in DO-160G", false),
+  ("# from the installation manual", false),
+  ("the limit (#) of the ICD", false),
+  ("AMM #", false),
+  ("DO-160G, #", false),
+  ("the installation manual, #", false),
+]
+
+test "whose number it is depends on no part's letter, and on no later sentence" {
+  for (setting, is_own) in citations {
+    for cited in [
+      "Figure 3-1_",
+      "Table 3.1_",
+      "Figs. 3-1_ and 3-2_",
+      "section 3.2_",
+      "sections 3.1_ and 3.2_",
+    ] {
+      for part in ["", "a", "B", "(a)", " (iv)", "(b)(2)", ".c", "(a) and (b)", "a, b or d"] {
+        for next in [
+          "",
+          " Faults shall be logged.",
+          " Log faults.",
+          " N1 is logged 3 times.",
+          " See to it.",
+        ] {
+          text = "It shall meet {setting.replace("#", cited.replace("_", part))}.{next}"
+          expect (text, own_numbers(text).size) == (text, if is_own { cited.count("_") } else { 0 })
+        }
+      }
+    }
+  }
+}
+
+test "a list's item may end with another document's table too" {
+  next = each("Faults shall be logged.", "Log faults.", "N1 is logged 3 times.")
+  expect own_numbers("Meet AMM Table 3-1. {next}") == []
+}
