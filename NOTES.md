@@ -78,6 +78,8 @@ None.
 - "Table 3-1" to "Figure 3-1" in a heading is content for all that's under it. "Fig." to "Figure", or
   a change of case, is only to judge.
 - "Figure 3-1a" and "Figure 3-1(a)" follow their chapter, if the "a" stays.
+- The point in "Table 3-1. Flow" is a full stop, and not a caption's, if a word like "The" follows,
+  either side has a verb like "shall" or "is", or the next full stop comes before any number.
 - A stale table is listed each time that its paragraph names it, as a stale section is.
 - A heading is a paragraph of at most 120 bytes that has paragraphs under it, and has no closing
   punctuation, "shall", "must", negation or word that starts with a digit. It gets no identifier.

@@ -81,7 +81,7 @@ fn cited_list(wording: [Token], first: Int, numbering: Numbering) -> List<Int> {
     if wording[at].text.count(".") < 2 and (has_unit or not is_listed) { break }
 
     found.push(at)
-    at += 1
+    at = after_parts(wording, at + 1)
     if not is_connector(word_at(wording, at)) { break }
     while is_connector(word_at(wording, at)) { at += 1 }
   }
@@ -93,8 +93,39 @@ fn cited_list(wording: [Token], first: Int, numbering: Numbering) -> List<Int> {
 fn may_begin_clause(wording: [Token], first: Int, at: Int) -> Bool {
   is_odd_one = wording[first].text.has('.') and not wording[at].text.has('.')
   (wording[at - 1].text == "," or is_odd_one)
-    and not ends_phrase(wording, at + 1)
-    and not is_connector(word_at(wording, at + 1))
+    and not ends_item(wording, after_parts(wording, at + 1))
+}
+
+fn ends_item(wording: [Token], at: Int) -> Bool {
+  ends_phrase(wording, at) or is_connector(word_at(wording, at))
+}
+
+// Passes over the parts of what's cited, if its number ends at `start`: the "a" of "Figure 3-1a",
+// or the "(a) and (b)(2)" of "section 3.2(a) and (b)(2)".
+fn after_parts(wording: [Token], start: Int) -> Int {
+  var end = start
+  loop {
+    var at = end
+    while end > start and is_connector(word_at(wording, at)) { at += 1 }
+    end = part_end(wording, at) else return end
+  }
+}
+
+fn part_end(wording: [Token], at: Int) -> Int? {
+  if word_at(wording, at) == "(" and word_at(wording, at + 2) == ")" {
+    label = word_at(wording, at + 1)
+    is_roman = label.bytes.all(b => b is 'i' | 'v' | 'x')
+    return if label.size == 1 or is_whole(label) or is_roman { at + 3 } else { none }
+  }
+
+  is_joined = word_at(wording, at) is "." | "-" and is_in_lower_case(try wording.get(at + 1))
+  letter_at = if is_joined { at + 1 } else { at }
+  letter = word_at(wording, letter_at)
+  if letter.size == 1 and letter[0].is_letter() and ends_item(wording, letter_at + 1) {
+    letter_at + 1
+  } else {
+    none
+  }
 }
 
 fn is_connector(word: Str) -> Bool { word is "," | "-" | "and" | "or" | "to" | "through" }
@@ -135,10 +166,11 @@ fn is_own_letter(token: Token) -> Bool { token.kind is :reference and token.is_l
 
 // As in "section 8 of DO-160G", but not "section 8 in all modes".
 fn precedes_other_source(wording: [Token], last: Int, cue: Cue) -> Bool {
-  is_closed = word_at(wording, last + 1) == ")"
+  cited_end = after_parts(wording, last + 1)
+  is_closed = word_at(wording, cited_end) == ")"
   if word_at(wording, cue.at) == "(" and not is_closed { return true }
 
-  link_at = if is_closed { last + 2 } else { last + 1 }
+  link_at = if is_closed { cited_end + 1 } else { cited_end }
   link = word_at(wording, link_at)
   start = link_at + 1
   if link is not "of" | "in" | "from" or word_at(wording, start) == "this" { return false }

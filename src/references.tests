@@ -285,3 +285,6 @@ test "a list's item may end with another document's table too" {
   next = each("Faults shall be logged.", "Log faults.", "N1 is logged 3 times.")
   expect own_numbers("Meet AMM Table 3-1. {next}") == []
 }
+
+expect own_numbers("Meet Figures 3-1A and 3-2A of the ICD.") == []
+expect own_numbers("It shall act. Valve OPEN Table 3-1. Flow limits Idle 300 pph.") == ["3"]

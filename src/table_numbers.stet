@@ -42,7 +42,8 @@ fn own_tables(wording: [Token], label_at: Int, numbering: Numbering) -> List<Tab
   }
 
   listed = table_list(wording, first, numbering, is_plural: label.ends_with("s"))
-  if listed.last() is some(last) and precedes_document(wording, last.end) { [] } else { listed }
+  last = listed.last() else return []
+  if precedes_document(wording, after_parts(wording, last.end)) { [] } else { listed }
 }
 
 fn table_number_at(wording: [Token], start: Int, numbering: Numbering) -> TableNumber? {
@@ -85,10 +86,12 @@ fn table_list(
   is_plural: Bool,
 ) -> List<TableNumber> {
   var found = List<TableNumber>(), number = first, is_complete = false
+  has_parts = after_parts(wording, first.end) > first.end
   loop {
-    var at = number.end
+    end = after_parts(wording, number.end)
+    var at = end
     while is_connector(word_at(wording, at)) { at += 1 }
-    following = if at > number.end { table_number_at(wording, at, numbering) } else { none }
+    following = if at > end { table_number_at(wording, at, numbering) } else { none }
     may_be_range = is_plural and following is not none
     if has_third_part(wording, number) and not may_be_range { return found }
 
@@ -101,10 +104,9 @@ fn table_list(
     is_plain = is_alike and connector != "," and not is_complete
     may_be_item =
       is_alike or (connector is not "to" | "-" and (is_plural or not number.has_point()))
-    stands_alone = ends_phrase(wording, number.end) or is_connector(word_at(wording, number.end))
-    if is_unit_at(wording, number.end) or not (is_plain or (may_be_item and stands_alone)) {
-      return found
-    }
+    next_end = after_parts(wording, number.end)
+    has_unit = is_unit_at(wording, number.end) and not (has_parts and next_end > number.end)
+    if has_unit or not (is_plain or (may_be_item and ends_item(wording, next_end))) { return found }
 
     if connector is "and" | "or" { is_complete = true }
   }
@@ -121,7 +123,7 @@ fn has_third_part(wording: [Token], number: TableNumber) -> Bool {
 // doubt than a section, since a caption is often in capitals, and may follow any row of another
 // table.
 fn follows_document(wording: [Token], label_at: Int, number: TableNumber) -> Bool {
-  may_be_caption = has_title(wording, number)
+  may_be_caption = has_title(wording, label_at, after_parts(wording, number.end))
   if not may_be_caption
       and not is_in_capitals(wording[label_at])
       and is_unknown_name(wording, label_at - 1) {
@@ -144,10 +146,28 @@ fn follows_document(wording: [Token], label_at: Int, number: TableNumber) -> Boo
   false
 }
 
-fn has_title(wording: [Token], number: TableNumber) -> Bool {
-  at = if word_at(wording, number.end) is "-" | ":" | "." { number.end + 1 } else { number.end }
-  is_next_sentence = word_at(wording, number.end) == "." and ends_phrase(wording, at)
-  wording.get(at) is some(token) and token.text[0] is 'A'..='Z' and not is_next_sentence
+fn has_title(wording: [Token], label_at: Int, end: Int) -> Bool {
+  at = if word_at(wording, end) is "-" | ":" | "." { end + 1 } else { end }
+  wording.get(at) is some(token)
+    and token.text[0] is 'A'..='Z'
+    and not (word_at(wording, end) == "."
+      and is_between_sentences(wording[..label_at], wording[at..]))
+}
+
+// A caption may have a point after its number too, but has no verb like "shall" on either side, and
+// runs on into its rows.
+fn is_between_sentences(before: [Token], after: [Token]) -> Bool {
+  start = before.find_last_where(token => token.text is "." | ":") else 0
+  stop = after.find_where(token => token.text == ".")
+  next = after[..stop else after.size]
+  ends_phrase(after, 0)
+    or has_verb(before[start..])
+    or has_verb(next)
+    or (stop is not none and not next.any(token => token.kind is :number))
+}
+
+fn has_verb(wording: [Token]) -> Bool {
+  wording.any(token => token.text is "is" | "are" or vocabulary.is_auxiliary(token.text))
 }
 
 // As in "Table 4-1 of the report" and "Table 4-1 in the ICD", but not "Table 4-1 in manual mode".
