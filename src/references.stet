@@ -167,6 +167,8 @@ fn is_own_letter(token: Token) -> Bool { token.kind is :reference and token.is_l
 // As in "section 8 of DO-160G", but not "section 8 in all modes".
 fn precedes_other_source(wording: [Token], last: Int, cue: Cue) -> Bool {
   cited_end = after_parts(wording, last + 1)
+  if has_bracketed_source(wording, cited_end) { return true }
+
   is_closed = word_at(wording, cited_end) == ")"
   if word_at(wording, cue.at) == "(" and not is_closed { return true }
 
@@ -197,6 +199,18 @@ fn precedes_other_source(wording: [Token], last: Int, cue: Cue) -> Bool {
   }
 
   not is_settled
+}
+
+// As in "Table 3-1 (DO-160G)" and "Table 3-1 in [2]", where the number ends at `at`.
+fn has_bracketed_source(wording: [Token], at: Int) -> Bool {
+  if word_at(wording, at) is "in" | "from" {
+    return word_at(wording, at + 1) == "[" and is_whole(word_at(wording, at + 2))
+  }
+
+  word_at(wording, at) == "("
+    and wording[at..].first_items(max_name_size).find_where(it => it.text == ")") is some(size)
+    and is_acronym(wording[at + 1])
+    and ends_in_document(wording, at + 1, at + size)
 }
 
 fn is_quantifier(word: Str) -> Bool { word is "all" | "any" | "both" | "each" | "every" }

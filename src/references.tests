@@ -288,3 +288,16 @@ test "a list's item may end with another document's table too" {
 
 expect own_numbers("Meet Figures 3-1A and 3-2A of the ICD.") == []
 expect own_numbers("It shall act. Valve OPEN Table 3-1. Flow limits Idle 300 pph.") == ["3"]
+
+test "brackets that have only a document's name or number say whose number it is" {
+  cited = each("Table 3-1", "Figure 3.1(a)", "section 3.2")
+  for other in ["(DO-160G)", "(ICD Rev B)", "in [2]", "from [12]"] {
+    expect own_numbers("It shall meet {cited} {other}.") == []
+  }
+
+  for aside in [
+    "(continued)", "(EGT)", "(Manual)", "(ARINC 429 labels)", "[REQ-12]", "(see the ICD)",
+  ] {
+    expect own_numbers("It shall meet {cited} {aside}.").size == 1
+  }
+}

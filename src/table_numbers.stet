@@ -172,6 +172,8 @@ fn has_verb(wording: [Token]) -> Bool {
 
 // As in "Table 4-1 of the report" and "Table 4-1 in the ICD", but not "Table 4-1 in manual mode".
 fn precedes_document(wording: [Token], end: Int) -> Bool {
+  if has_bracketed_source(wording, end) { return true }
+
   is_closed = word_at(wording, end) == ")"
   link_at = if is_closed { end + 1 } else { end }
   (link, next) = (word_at(wording, link_at), word_at(wording, link_at + 1))
