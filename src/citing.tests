@@ -1,0 +1,73 @@
+// Follows revisions that change what a requirement cites, from the upload to the preview.
+import server/scenarios { TestClient }
+import ./samples { exported }
+import ./scenes {
+  changes, send_document, set_marks, signed_in, tests_to_repeat, verified_edition, with_server,
+}
+
+// Runs a scene with a lead, and the id of a draft of `second` that follows a verified `first`.
+fn with_revision(first: Str, second: Str, scene: fn(TestClient, Str)) {
+  with_server(() => {
+    lead = signed_in("admin")
+    _ = verified_edition(lead, exported(first))
+    scene(lead, send_document(lead, "R", [exported(second)]).text_at("id"))
+  })
+}
+
+// Each match's change, and then its changed references.
+fn outcome(lead: TestClient, id: Str) -> Text {
+  preview = lead.get("/imports/{id}")
+  var found = changes(lead, id)
+  for at, edit change in found {
+    change.add(preview.json_at("matches.{at}.changed_references"))
+  }
+
+  found.join(" ")
+}
+
+const fuel = "3 Fuel⏎3.1 The FADEC shall limit flow as in Table 3-1.⏎3.2 The pump shall prime.⏎"
+  + "Table 3-1 Flow limits⏎Idle 300 pph.⏎3.3 The lamp shall follow Figure 3-1."
+
+test "a changed table is listed where it's cited, until a lead marks that" with scenarios {
+  number = each("3-1", "7")
+  first = fuel.replace("Table 3-1", "Table {number}")
+  with_revision(first, first.replace("300", "320"), (lead, id) => {
+    expect outcome(lead, id) == "unchanged[\"{number}\"] content[] unchanged[]"
+    expect tests_to_repeat(lead.get("/imports/{id}")) == ["T2"]
+    _ = set_marks(lead, id, 1, ["R-1"])
+    expect outcome(lead, id) == "content*[] content[] unchanged[]"
+    expect tests_to_repeat(lead.get("/imports/{id}")) == ["T1", "T2"]
+  })
+}
+
+test "a table is listed by its old number, and not if it's only renumbered" with scenarios {
+  (flow, expected) =
+    each(("300", "layout[] layout[] layout[]"), ("320", `layout["3-1"] content[] layout[]`))
+  with_revision(fuel, fuel.replace("3", "4").replace("400", flow), (lead, id) => {
+    expect outcome(lead, id) == expected
+  })
+}
+
+const backup = "1.1 The backup shall meet section 2.1.⏎1.2 The monitor shall meet section 2.⏎"
+  + "1.3 The bus shall meet section 2.1 of the ICD.⏎2 Fuel⏎"
+  + "2.1 The valve shall close within 50 ms.⏎2.2 The lamp shall light."
+
+test "a section is listed if a requirement in it is changed, deleted or split" with scenarios {
+  (was, now, rest) = each(
+    ("50", "40", "content[] unchanged[]"),
+    ("The valve shall close within 50 ms.⏎2.2 ", "", "deleted[] layout[]"),
+    (" within 50 ms.⏎2.2", ".⏎2.2 It shall be within 50 ms.⏎2.3", "split[] layout[]"),
+  )
+
+  with_revision(backup, backup.replace(was, now), (lead, id) => {
+    expect outcome(lead, id) == `unchanged["2.1"] unchanged["2"] unchanged[] ` + rest
+  })
+}
+
+test "a section is listed if a requirement in it is marked" with scenarios {
+  with_revision(backup, backup, (lead, id) => {
+    expect outcome(lead, id) == "unchanged[] unchanged[] unchanged[] unchanged[] unchanged[]"
+    _ = set_marks(lead, id, 1, ["R-5"])
+    expect outcome(lead, id) == `unchanged[] unchanged["2"] unchanged[] unchanged[] content*[]`
+  })
+}
