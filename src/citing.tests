@@ -1,4 +1,5 @@
 // Follows revisions that change what a requirement cites, from the upload to the preview.
+import json
 import server/scenarios { TestClient }
 import ./samples { exported }
 import ./scenes {
@@ -69,5 +70,70 @@ test "a section is listed if a requirement in it is marked" with scenarios {
     expect outcome(lead, id) == "unchanged[] unchanged[] unchanged[] unchanged[] unchanged[]"
     _ = set_marks(lead, id, 1, ["R-5"])
     expect outcome(lead, id) == `unchanged[] unchanged["2"] unchanged[] unchanged[] content*[]`
+  })
+}
+
+// @ and # stand for the two chapters' numbers. `covers` has the places of the requirements that are
+// in a section, and `names` tells tables and figures apart.
+table Target | text: Str                   | number: Str | covers: Str | names: Str {
+  chapter    | "section @"                 | "1"         | "012"       | ""
+  point_zero | "section #.0"               | "2.0"       | "34"        | ""
+  title      | "paragraph @.1"             | "1.1"       | "01"        | ""
+  deepest    | "the limit (@.1.1)"         | "1.1.1"     | "1"         | ""
+  tenth      | "section @.10(a)"           | "1.10"      | "2"         | ""
+  missing    | "section 9.1"               | "9.1"       | ""          | ""
+  tabular    | "Table @.1"                 | "1.1"       | ""          | "table 1.1"
+  capitals   | "TABLE @.1"                 | "1.1"       | ""          | "table 1.1"
+  figure     | "Fig. @.1"                  | "1.1"       | ""          | "figure 1.1"
+  lettered   | "Figure @.1b"               | "1.1"       | ""          | "figure 1.1"
+  plain      | "Table 1"                   | "1"         | ""          | "table 1"
+  foreign    | "Table 1 of the ICD"        | ""          | ""          | ""
+  elsewhere  | "section 1.1(a) of the ICD" | ""          | ""          | ""
+}
+
+type Edit = stays | reworded | removed | marked
+type Targets = List<Target> where it.size <= 3
+data Citer { targets: Targets, revision: Edit }
+
+fn written(citers: [Citer], first_chapter: Int, is_revision: Bool) -> Text {
+  var text = "7.1 It shall be here."
+  for at, it in reverse citers {
+    if is_revision and it.revision is :removed { continue }
+    number = ["@.1", "@.1.1", "@.10", "#.1", "#.2"][at]
+    name = ["pump", "valve", "probe", "lamp", "fan"][at]
+    verb = if is_revision and it.revision is :reworded { "must" } else { "shall" }
+    cited = it.targets.map(target => " It has to meet {target.text}.").join("")
+    text = "{number} The {name} {verb} run.{cited}⏎{text}"
+  }
+
+  text.replace("@", "{first_chapter}").replace("#", "{first_chapter + 1}")
+}
+
+test "a kept requirement lists just what it cites that has changed" (
+  citers: [Citer; 5],
+  is_renumbered: Bool,
+) with scenarios {
+  set_time_limit(120s)
+  second = written(citers, if is_renumbered { 2 } else { 1 }, is_revision: true)
+  with_revision(written(citers, 1, is_revision: false), second, (lead, id) => {
+    places = [0, 1, 2, 3, 4]
+    marks = places.filter(at => citers[at].revision is :marked).map(at => "R-{at + 1}")
+    expect set_marks(lead, id, 1, marks.map(it => it[..])).status() == 200
+
+    found = changes(lead, id)
+    changed = places.filter(at => found[at] is not "unchanged" | "layout")
+    preview = lead.get("/imports/{id}")
+    for at, citer in citers {
+      var expected = List<Text>()
+      for target in citer.targets {
+        has_changed = changed.any(
+          other => target.covers.contains("{other}")
+            or (target.names != "" and citers[other].targets.any(it => it.names == target.names))
+        )
+        if has_changed and not changed.has(at) { expected.push_unique(target.number) }
+      }
+
+      expect preview.json_at("matches.{at}.changed_references") == json.encode(expected)
+    }
   })
 }
