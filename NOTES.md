@@ -7,7 +7,8 @@ None.
 1. A changed number, unit or negation always makes the linked evidence doubtful, all the way down
    the links, and wherever the lines or the pages break.
 2. Renumbering alone never makes anything doubtful. Nor do new page numbers, running lines, contents
-   or appendix letters, or a table or figure that's only renumbered with its chapter.
+   or appendix letters, or a table or figure that's only renumbered with its chapter. None of those
+   lists anything in `changed_references`.
 3. The identifier of a deleted requirement is never used again.
 4. A requirement counts as verified only when all the requirements and tests beneath it do.
 5. Doubt is only cleared by a review or a test run against the wording that caused it, or a later
@@ -81,6 +82,8 @@ None.
 - The point in "Table 3-1. Flow" is a full stop, and not a caption's, if a word like "The" follows,
   either side has a verb like "shall" or "is", or the next full stop comes before any number.
 - A stale table is listed each time that its paragraph names it, as a stale section is.
+- In `changed_references`, "section 3.0" is all of section 3, unless 3.0 is only its first paragraph.
+  A section, a table and a figure that have the same number are listed as one.
 - A heading is a paragraph of at most 120 bytes that has paragraphs under it, and has no closing
   punctuation, "shall", "must", negation or word that starts with a digit. It gets no identifier.
   In appendix A, "A.1" is such a word too. But a baseline's heading that names a table stays one while

@@ -4,7 +4,7 @@
 part table_numbers
 
 import ./tokens { Numbering, Token }
-import ./vocabulary
+import ./vocabulary { Label }
 
 // How many tokens on each side of a reference are searched for a document's name.
 const max_name_size = 8
@@ -27,6 +27,32 @@ pub fn mark(edit wording: [Token], numbering: Numbering = :plain) {
       mark_list(edit wording, at, numbering)
     }
   }
+}
+
+// One of this document's tables or figures, or a section if it has no label.
+pub data Citation { label: Label?, number: Text }
+
+// What a wording names, in order, once it has been marked.
+pub fn cited_in(wording: [Token]) -> List<Citation> {
+  var found = List<Citation>(), label: Label? = none, tables = Map<Int, Text>()
+  for at, token in wording {
+    if token.kind is :word and vocabulary.label_of(token.text) is some(latest) {
+      label = latest
+      for it in own_tables(wording, at, start => any_table_number_at(wording, start)) {
+        tables[it.start] = it.chapter + it.serial
+      }
+    } else if token.kind is :serial {
+      found.push(Citation { label, number: wording[at - 1].text + token.text })
+    } else if wording.get(at + 1)?.kind is some(:serial) {
+      continue
+    } else if tables.get(at) is some(number) {
+      found.push(Citation { label, number })
+    } else if token.kind is :reference {
+      found.push(Citation { label: none, number: token.text })
+    }
+  }
+
+  found
 }
 
 fn is_letter(token: Token) -> Bool {

@@ -301,3 +301,24 @@ test "brackets that have only a document's name or number say whose number it is
     expect own_numbers("It shall meet {cited} {aside}.").size == 1
   }
 }
+
+fn named(text: Str) -> Text {
+  cited_in(with_tables(text, :plain))
+    .map(it => "{it.label?.name else "section"} {it.number}")
+    .join(", ")
+}
+
+test named {
+  "Meet Table 7, section 2 and Fig. 3-1a."    => "tabular 7, section 2, figure 3-1"
+  "Meet Tables 7, 3-1 and 9."                 => "tabular 7, tabular 3-1, tabular 9"
+  "Meet Tables 3-1 and 7."                    => "tabular 3-1, tabular 7"
+  "Meet Table 3.2-1 and TABLE IV."            => "tabular 3.2-1, tabular IV"
+  "Meet Table A-1 and Figure B.2."            => "tabular A-1, figure B.2"
+  "Table 3.2.1 Flow limits"                   => "tabular 3.2.1"
+  "Table 7. 28 V limits"                      => "tabular 7"
+  "Meet Table 7, 3 times."                    => "tabular 7"
+  "Use Table 3-1 and 5 of the sensors."       => "tabular 3-1"
+  "Read each table 3 times."                  => ""
+  "Meet Tables 7 and 8 of the ICD."           => ""
+  "Meet AMM Table 7. Faults shall be logged." => ""
+}

@@ -1,5 +1,6 @@
 // Describes an import's matches, for the lead who has to confirm them.
 import json { Json }
+import ./citations
 import ./comparison { Comparison, Fate }
 import ./edition { Edition, Entry, Origins }
 import ./headings { ToJudge }
@@ -22,6 +23,7 @@ pub data Match {
   is_fact_changed_above: Bool,  // a number, unit or negation has changed, come or gone above it
   differences: List<Difference>,
   stale_references: List<Text>,
+  changed_references: List<Text>,
 }
 
 pub data Report {
@@ -44,9 +46,11 @@ pub fn describe(
 ) -> Report {
   in_order = longest_rising_run(origins.filter_map(origin => origin))
   twins = twins_in(before).union(twins_in(after))
+  fates = comparison.with_marks(before, after, origins, found.fates, marks)
+  changed = citations.changed(before, fates, ids)
 
   var matches = List<Match>()
-  for at, fate in comparison.with_marks(before, after, origins, found.fates, marks) {
+  for at, fate in fates {
     requirement = ids[at] else continue
     was = before.entries[at]
     successors = fate.successors().map(position => after.entries[position])
@@ -72,6 +76,11 @@ pub fn describe(
       },
       stale_references: if fate is :kept(_) {
         wording.stale_references(was.wording, now, found.renumbering)
+      } else {
+        []
+      },
+      changed_references: if fate is :kept(_) {
+        citations.listed(was.wording, now, changed)
       } else {
         []
       },

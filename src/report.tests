@@ -79,3 +79,28 @@ test "a heading's layout is nothing to judge, and nor is a lead-in that's left" 
 
   expect report.to_judge == [] and report.counts["layout"] == 3
 }
+
+test "a changed paragraph is listed, even if only the new number is plainly a reference" {
+  report = report_on(
+    ["1 Act per 4.1.", "4.1 Trip at 5 psi."],
+    ["1 Act per 3.2.1.", "3.2.1 Trip at 6 psi."],
+  )
+
+  expect report.matches[0].changed_references == ["4.1"]
+}
+
+test "section 3.0 is all of 3, unless it's only the first paragraph" {
+  (first, listed) = each(("3.0 Fuel", 1), ("3 Fuel", 1), ("3 Fuel\n3.0 Run.", 0))
+  before = "1 Meet section 3.0.\n{first}\n3.1 Trip at 5 psi."
+  report = report_on([before], [before.replace("5", "6")])
+  expect report.matches[0].changed_references.size == listed
+}
+
+test "a renamed heading or an added requirement changes no section" {
+  report = report_on(
+    ["1 Meet section 3.", "3 Fuel", "3.1 Run."],
+    ["1 Meet section 3.", "3 Supply", "3.1 Run.", "3.2 Stop."],
+  )
+
+  expect report.matches[0].change == :unchanged and report.matches[0].changed_references == []
+}

@@ -11,7 +11,7 @@ pub fn mark_tables(edit wording: List<Token>, numbering: Numbering) {
   var numbers = List<TableNumber>()
   for at, token in wording {
     if token.kind is :word and vocabulary.label_of(token.text) is not none {
-      numbers.append(own_tables(wording, at, numbering))
+      numbers.append(own_tables(wording, at, start => table_number_at(wording, start, numbering)))
     }
   }
 
@@ -30,18 +30,23 @@ pub fn mark_tables(edit wording: List<Token>, numbering: Numbering) {
 }
 
 // The numbers that follow a word such as "Table", unless they're quantities or another document's.
-fn own_tables(wording: [Token], label_at: Int, numbering: Numbering) -> List<TableNumber> {
+// `number_at` reads one.
+fn own_tables(
+  wording: [Token],
+  label_at: Int,
+  number_at: fn(Int) -> TableNumber?,
+) -> List<TableNumber> {
   label = word_at(wording, label_at)
   is_short = label is "fig" | "figs"
   if is_short and word_at(wording, label_at + 1) != "." { return [] }
 
   start = if is_short { label_at + 2 } else { label_at + 1 }
-  first = table_number_at(wording, start, numbering) else return []
+  first = number_at(start) else return []
   if is_quantity(wording, label_at, first) or follows_document(wording, label_at, first) {
     return []
   }
 
-  listed = table_list(wording, first, numbering, is_plural: label.ends_with("s"))
+  listed = table_list(wording, first, number_at, is_plural: label.ends_with("s"))
   last = listed.last() else return []
   if precedes_document(wording, after_parts(wording, last.end)) { [] } else { listed }
 }
@@ -59,6 +64,30 @@ fn table_number_at(wording: [Token], start: Int, numbering: Numbering) -> TableN
   digits = word_at(wording, start + 2)
   if word_at(wording, start + 1) != "-" or not is_whole(digits) { return none }
   TableNumber { start, end: start + 3, chapter, serial: "-{digits}" }
+}
+
+// Also reads the forms that follow no chapter, such as 7, IV, 3.2.1 and 3.2-1, and those that have
+// been marked.
+fn any_table_number_at(wording: [Token], start: Int) -> TableNumber? {
+  token = try wording.get(start)
+  if wording.get(start + 1) is some(next) and next.kind is :serial {
+    return TableNumber { start, end: start + 2, chapter: token.text, serial: next.text }
+  }
+
+  is_letter_form = token.is_lettered() or vocabulary.is_roman_numeral(token.text)
+  if not is_letter_form and not token.text[0].is_digit() { return none }
+
+  chapter = token.text.cut('.').0
+  var number = TableNumber { start, end: start + 1, chapter, serial: token.text[chapter.size..] }
+  while wording.get(number.end + 1) is some(digits) and digits.text[0].is_digit() {
+    joint = wording[number.end].text
+    if joint != "-" and not (joint == "." and is_letter_form and number.serial.is_empty()) { break }
+
+    number.serial.add(joint + digits.text)
+    number.end += 2
+  }
+
+  number
 }
 
 fn is_whole(text: Str) -> Bool { not text.is_empty() and text.bytes.all(b => b.is_digit()) }
@@ -82,7 +111,7 @@ fn is_quantity(wording: [Token], label_at: Int, number: TableNumber) -> Bool {
 fn table_list(
   wording: [Token],
   first: TableNumber,
-  numbering: Numbering,
+  number_at: fn(Int) -> TableNumber?,
   is_plural: Bool,
 ) -> List<TableNumber> {
   var found = List<TableNumber>(), number = first, is_complete = false
@@ -91,7 +120,7 @@ fn table_list(
     end = after_parts(wording, number.end)
     var at = end
     while is_connector(word_at(wording, at)) { at += 1 }
-    following = if at > end { table_number_at(wording, at, numbering) } else { none }
+    following = if at > end { number_at(at) } else { none }
     may_be_range = is_plural and following is not none
     if has_third_part(wording, number) and not may_be_range { return found }
 

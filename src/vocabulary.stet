@@ -146,9 +146,9 @@ pub fn awaits_number(lower: Str) -> Bool {
     or is_document(lower)
 }
 
-pub fn is_ordinal(word: Str) -> Bool {
-  ordinals.has(word.lower_ascii()) or roman_numerals.has(word)
-}
+pub fn is_roman_numeral(word: Str) -> Bool { roman_numerals.has(word) }
+
+pub fn is_ordinal(word: Str) -> Bool { ordinals.has(word.lower_ascii()) or is_roman_numeral(word) }
 
 // As "nonvolatile" and "unpowered" do.
 pub fn has_negating_prefix(lower: Str) -> Bool {
