@@ -15,27 +15,33 @@ pub type Facts {
   labels: List<Label?> = [],
 }
 
-pub spec fn is_fact(token: Token) -> Bool { token.kind is :number | :unit | :negation }
-
-spec fn is_spelled_like(one: Token, other: Token) -> Bool {
-  one.text.lower_ascii() == other.text.lower_ascii()
+// A reference is a number too, and so are both parts of a table's.
+pub spec fn is_fact(token: Token) -> Bool {
+  token.kind is :number | :unit | :negation | :reference | :serial
 }
 
-// Whether `other` can't be this token, in any case of letters, nor a reference that stands for it.
-spec fn is_unlike(token: Token, other: Token) -> Bool {
-  other.kind is not :reference and not is_spelled_like(token, other)
+// Whether one token may have become the other: it's the same in some case of letters, or is a
+// reference that has followed its target.
+spec fn may_become(was: Token, now: Token, renumbering: Renumbering) -> Bool {
+  was.text.lower_ascii() == now.text.lower_ascii()
+    or ((was.kind is :reference or now.kind is :reference)
+      and (may_lead(was.text, now.text, renumbering)
+        or may_lead(was.text.lower_ascii(), now.text, renumbering)))
+}
+
+spec fn may_lead(was: Text, now: Text, renumbering: Renumbering) -> Bool {
+  renumbering.leads(was, now) or renumbering.leads(was, now.lower_ascii())
 }
 
 // Whether either wording has a number, unit or negation that the other doesn't have anywhere. This
 // is the least that has to count as a changed fact.
-pub spec fn plainly_differ(was: [Token], now: [Token]) -> Bool {
-  has_extra_fact(was, now) or has_extra_fact(now, was)
-}
-
-spec fn has_extra_fact(wording: [Token], others: [Token]) -> Bool {
-  any token in wording {
-    is_fact(token) and every other in others { is_unlike(token, other) }
-  }
+pub spec fn plainly_differ(was: [Token], now: [Token], renumbering: Renumbering) -> Bool {
+  (any lost in was {
+    is_fact(lost) and every token in now { not may_become(lost, token, renumbering) }
+  })
+    or any gained in now {
+      is_fact(gained) and every token in was { not may_become(token, gained, renumbering) }
+    }
 }
 
 // Whether these have each number, unit and negation of the wording, and nothing from elsewhere.
@@ -51,7 +57,7 @@ pub spec fn Facts.are_of(self, wording: [Token]) -> Bool {
 }
 
 spec fn stands_for(fact: Token, token: Token) -> Bool {
-  is_spelled_like(fact, token)
+  (fact.text == token.text or fact.text == token.text.lower_ascii())
     and (fact.kind == token.kind or (fact.kind is :unit and token.kind is :word | :symbol))
 }
 
@@ -117,13 +123,13 @@ pub proof fn plain_differences_count(
   after: Facts,
   renumbering: Renumbering,
 ) {
-  require before.are_of(was), after.are_of(now), plainly_differ(was, now)
+  require before.are_of(was), after.are_of(now), plainly_differ(was, now, renumbering)
   claim not before.agree(after, renumbering)
 }
 
 pub proof fn same_words_have_same_facts(was: [Token], now: [Token], renumbering: Renumbering) {
   require wording.says_the_same(was, now, renumbering)
-  claim not plainly_differ(was, now)
+  claim not plainly_differ(was, now, renumbering)
 }
 
 // As from "in flight, not on ground" to "not in flight, on ground".

@@ -37,7 +37,7 @@ pub spec fn has_changed_fact_above(
       and has_fact(before, was)
       and is_gone(before, was, after, origins, renumbering)
       and every now in 0..after.entries.size {
-        if after.is_under(at, now) { plainly_differ(before, was, after, now) }
+        if after.is_under(at, now) { plainly_differ(before, was, after, now, renumbering) }
       }
   })
     or any now in 0..after.entries.size {
@@ -45,7 +45,7 @@ pub spec fn has_changed_fact_above(
         and has_fact(after, now)
         and is_new(before, after, now, origins, renumbering)
         and every was in 0..before.entries.size {
-          if before.is_under(old_at, was) { plainly_differ(before, was, after, now) }
+          if before.is_under(old_at, was) { plainly_differ(before, was, after, now, renumbering) }
         }
     }
 }
@@ -59,7 +59,7 @@ spec fn is_gone(
 ) -> Bool {
   not may_be_text(before, was, after) and every now in 0..after.entries.size {
     if may_be_partners(before, was, after, now, origins, renumbering) {
-      plainly_differ(before, was, after, now)
+      plainly_differ(before, was, after, now, renumbering)
     }
   }
 }
@@ -73,7 +73,7 @@ spec fn is_new(
 ) -> Bool {
   every was in 0..before.entries.size {
     if may_be_partners(before, was, after, now, origins, renumbering) {
-      plainly_differ(before, was, after, now)
+      plainly_differ(before, was, after, now, renumbering)
     }
   }
 }
@@ -82,10 +82,16 @@ spec fn has_fact(edition: Edition, at: Int) -> Bool {
   edition.entries.get(at) is some(entry) and any token in entry.wording { facts.is_fact(token) }
 }
 
-spec fn plainly_differ(before: Edition, was: Int, after: Edition, now: Int) -> Bool {
+spec fn plainly_differ(
+  before: Edition,
+  was: Int,
+  after: Edition,
+  now: Int,
+  renumbering: Renumbering,
+) -> Bool {
   before.entries.get(was) is some(old_entry)
     and after.entries.get(now) is some(entry)
-    and facts.plainly_differ(old_entry.wording, entry.wording)
+    and facts.plainly_differ(old_entry.wording, entry.wording, renumbering)
 }
 
 // Whether the two are matched, or have the same text and no match.

@@ -96,7 +96,9 @@ fn altered_titles(
 }
 
 fn has_same_facts(was: Entry, now: Entry, renumbering: Renumbering) -> Bool {
-  claim if result { not facts.plainly_differ(was.wording, now.wording) }
+  claim if result {
+    not facts.plainly_differ(was.wording, now.wording, renumbering)
+  }
 
   wording.is_same(was.wording, now.wording, renumbering)
     or facts.of(was).is_same(facts.of(now), renumbering)

@@ -70,14 +70,15 @@ proof fn same_titles_have_same_facts(
     (every was in 0..before.entries.size {
       if before.is_under(old_at, was) {
         any now in 0..after.entries.size {
-          after.is_under(at, now) and not plainly_differ(before, was, after, now)
+          after.is_under(at, now) and not plainly_differ(before, was, after, now, renumbering)
         }
       }
     })
       and every now in 0..after.entries.size {
         if after.is_under(at, now) {
           any was in 0..before.entries.size {
-            before.is_under(old_at, was) and not plainly_differ(before, was, after, now)
+            before.is_under(old_at, was)
+              and not plainly_differ(before, was, after, now, renumbering)
           }
         }
       }
@@ -122,10 +123,12 @@ proof fn nothing_has_changed(
 
   prove every was in olds {
     every now in news {
-      if altered.agree(was, now, renumbering) { not plainly_differ(before, was, after, now) }
+      if altered.agree(was, now, renumbering) {
+        not plainly_differ(before, was, after, now, renumbering)
+      }
     }
   } by {
-    if plainly_differ(before, was, after, now) {
+    if plainly_differ(before, was, after, now, renumbering) {
       facts.plain_differences_count(
         before.entries[was].wording,
         after.entries[now].wording,
