@@ -89,6 +89,42 @@ def check_tables():
     assert counts["layout"] + counts["unchanged"] == 2 * len(chapters)
 
 
+def check_citing():
+    """Each paragraph cites many things, and half of the paragraphs change."""
+    def document(limit):
+        cited = ", ".join(f"Table {n}, section 1.{n}" for n in range(1, 15))
+        return "\n".join(
+            f"1.{n} It shall hold {limit if n % 2 else 5} psi in case {n}, as in {cited}."
+            for n in range(1, PARAGRAPHS + 1)
+        )
+
+    publish_text("CITING", document(5), "paragraphs that cite many others")
+    draft = call("POST", "/documents/CITING/imports", document(6), 201, "upload half of them changed")
+    matches = call("GET", f"/imports/{draft['id']}", label="  preview")["matches"]
+    assert [len(it["changed_references"]) for it in matches] == [0, 21] * (PARAGRAPHS // 2)
+
+    tables = "Tables " + ", ".join(f"{n}(a)" for n in range(170_000))
+    publish_text("CITING", f"1 Meet {tables}.\n2 Hold 5 psi in {tables}.", "two paragraphs of tables")
+    draft = call("POST", "/documents/CITING/imports", f"1 Meet {tables}.", 201, "upload one of them")
+    matches = call("GET", f"/imports/{draft['id']}", label="  preview")["matches"]
+    assert len(matches[0]["changed_references"]) == 170_000
+
+
+def check_retitling():
+    """Every title of a deep outline is reworded, above twin headings whose limits all shift."""
+    def document(word, shift):
+        lines = [f"1{'.1' * depth} {'X Y ' * 25}{word}" for depth in range(14)]
+        for n in range(1, pumps + 1):
+            number = f"1{'.1' * 13}.{n}"
+            lines += [f"{number} Part-{n} {word}", f"{number}.1 Pump", f"{number}.1.1 Hold {n + shift} psi."]
+        return "\n".join(lines)
+
+    pumps = (PARAGRAPHS - 14) // 3
+    publish_text("RETITLED", document("valid", 0), "twin headings")
+    counts, _ = publish_text("RETITLED", document("invalid", 1), "all reworded above them")
+    assert counts["content"] == pumps
+
+
 def check_judging():
     """A long front text changes, and so does every heading of the deepest outline."""
     def document(unit, last):
@@ -120,12 +156,14 @@ def check_marks():
 server = start()
 try:
     sign_in()
-    for code in ["CRS", "HARD", "DEEP", "TABLES", "JUDGED", LONGEST_CODE]:
+    for code in ["CRS", "HARD", "DEEP", "TABLES", "CITING", "RETITLED", "JUDGED", LONGEST_CODE]:
         call("POST", "/documents", {"code": code, "title": code}, 201)
     check_real_revisions()
     check_hard_documents()
     check_long_titles()
     check_tables()
+    check_citing()
+    check_retitling()
     check_judging()
     check_marks()
 
