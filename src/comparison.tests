@@ -742,18 +742,19 @@ test "renumbering a 3.0 that's only the first paragraph under a 3 changes nothin
 }
 
 // Ways to end "It shall not", and whether each needs the paragraphs under it.
-table Ending | text: Str                                | is_open: Bool {
-  colon      | ":"                                      | true
-  following  | " do any of the following."              | true
-  within     | " take the following actions in flight." | true
-  follows    | " act as follows."                       | true
-  listing    | " do the following:"                     | true
-  complete   | " close within 50 ms."                   | false
-  afterward  | " close following a start."              | false
-  listed     | " log the following: speed and flow."    | false
-  valued     | " exceed: 950 °C at takeoff."            | false
-  itemized   | ":\n  1. Crank.\n  2. Fire."             | false
-  ratio      | " exceed 3:1."                           | false
+table Ending  | text: Str                                | is_open: Bool {
+  colon       | ":"                                      | true
+  following   | " do any of the following."              | true
+  within      | " take the following actions in flight." | true
+  follows     | " act as follows."                       | true
+  listing     | " do the following:"                     | true
+  abbreviated | ", e.g. as in Fig. 7, do the following." | true
+  complete    | " close within 50 ms."                   | false
+  afterward   | " close following a start."              | false
+  listed      | " log the following: speed and flow."    | false
+  valued      | " exceed: 950 °C at takeoff."            | false
+  itemized    | ":\n  1. Crank.\n  2. Fire."             | false
+  ratio       | " exceed 3:1."                           | false
 }
 
 table Remark | text: Str {

@@ -4,14 +4,19 @@ import ./vocabulary
 
 pub fn has_unfinished_sentence(wording: [Token]) -> Bool {
   var start = 0
-  for at, token in wording {
-    if token.text == "." or begins_note(wording, at) {
+  for at in 0..wording.size {
+    if is_full_stop(wording, at) or begins_note(wording, at) {
       if is_unfinished(wording[start..at]) { return true }
       start = at + 1
     }
   }
 
   false
+}
+
+// The points of "e.g., this" and "Fig. 3" aren't.
+fn is_full_stop(wording: [Token], at: Int) -> Bool {
+  wording[at].text == "." and wording.get(at + 1)?.text[0] is not some('a'..='z' | '0'..='9' | ',')
 }
 
 // As "Note:", "NOTE -" and "Note 1" do.
