@@ -1,5 +1,9 @@
 # Reviews
 
+Bugs 7, 8, 9 and 11 are fixed. So are 1, 4 and 10 where a part's letter or a second sentence was the
+cause. Their other forms, and bugs 2, 3, 5, 6 and 12, are still open. A cited table or paragraph that
+changes is now listed in `changed_references`.
+
 ## 2027-01-08, of 2b3edea
 
 ### What was tried
