@@ -1,19 +1,7 @@
 // Follows revisions that change what a requirement cites, from the upload to the preview.
 import json
 import server/scenarios { TestClient }
-import ./samples { exported }
-import ./scenes {
-  changes, send_document, set_marks, signed_in, tests_to_repeat, verified_edition, with_server,
-}
-
-// Runs a scene with a lead, and the id of a draft of `second` that follows a verified `first`.
-fn with_revision(first: Str, second: Str, scene: fn(TestClient, Str)) {
-  with_server(() => {
-    lead = signed_in("admin")
-    _ = verified_edition(lead, exported(first))
-    scene(lead, send_document(lead, "R", [exported(second)]).text_at("id"))
-  })
-}
+import ./scenes { changes, set_marks, tests_to_repeat, with_revision }
 
 // Each match's change, and then its changed references.
 fn outcome(lead: TestClient, id: Str) -> Text {

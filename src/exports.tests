@@ -1,9 +1,9 @@
 // Follows paged documents from the upload to the tests that have to be repeated.
-import server/scenarios { kill, start, TestClient }
+import server/scenarios { kill, start }
 import ./samples { issue_c, limits, with_appendix, with_contents }
 import ./scenes {
   add_document, correct_match, set_marks, changes, commit_import, send_document, send_pages,
-  signed_in, tests_to_repeat, verified_edition, verified_in, verify_each, with_server,
+  signed_in, tests_to_repeat, verified_edition, verified_in, with_revision, with_server,
 }
 
 test "just a paged import shows what's set aside, even if that's nothing" with scenarios {
@@ -40,17 +40,6 @@ test "a refused upload leaves no draft" with scenarios {
   })
 }
 
-// Runs a scene with a lead, and the id of a draft of `second` that follows a verified `first`.
-fn with_draft(first: Str, second: Str, scene: fn(TestClient, Str)) {
-  with_server(() => {
-    lead = signed_in("admin")
-    _ = add_document(lead, "R")
-    expect commit_import(lead, send_pages(lead, "R", first).text_at("id")).status() == 200
-    _ = verify_each(lead)
-    scene(lead, send_pages(lead, "R", second).text_at("id"))
-  })
-}
-
 const issue_d = [
   "ECS Issue D⏎1 Fuel⏎1.1 The valve shall⏎Page 1 of 4",
   "ECS Issue D⏎close within 50 ms.⏎Page 2 of 4",
@@ -60,7 +49,7 @@ const issue_d = [
 
 test "new running lines are shown and cause no doubt, before and after a restart and the commit"
     with scenarios {
-  with_draft(issue_c, issue_d, (lead, id) => {
+  with_revision(issue_c, issue_d, (lead, id) => {
     for step in 0..3 {
       if step == 2 { expect tests_to_repeat(commit_import(lead, id)) == [] }
       if step > 0 {
@@ -84,14 +73,14 @@ test "new running lines are shown and cause no doubt, before and after a restart
 }
 
 test "a limit that changes along with the running lines is content" with scenarios {
-  with_draft(issue_c, issue_d.replace("50 ms", "40 ms"), (lead, id) => {
+  with_revision(issue_c, issue_d.replace("50 ms", "40 ms"), (lead, id) => {
     expect changes(lead, id) == ["content", "unchanged", "unchanged"]
     expect tests_to_repeat(commit_import(lead, id)) == ["T1"]
   })
 }
 
 test "so is one just above a page number" with scenarios {
-  with_draft(limits, limits.replace("40", "45"), (lead, id) => {
+  with_revision(limits, limits.replace("40", "45"), (lead, id) => {
     expect changes(lead, id) == ["unchanged", "content", "unchanged"]
     expect not lead.get("/imports/{id}").contains("running_text")
   })
@@ -105,7 +94,7 @@ fn framed(above: Str, below: Str) -> Text {
 test "the layout of running lines isn't shown" with scenarios {
   (above, below) =
     each(("ECS  –  Issue C", "Private"), ("Private", "ECS - Issue C"), ("ECS -⏎Issue C", "Private"))
-  with_draft(framed("ECS - Issue C", "Private"), framed(above, below), (lead, id) => {
+  with_revision(framed("ECS - Issue C", "Private"), framed(above, below), (lead, id) => {
     expect not lead.get("/imports/{id}").contains("running_text")
   })
 }
@@ -138,7 +127,7 @@ test "new contents change nothing, a new cover is shown, and a table's value is 
   )
 
   expect with_contents.contains(was)
-  with_draft(with_contents, with_contents.replace(was, now), (lead, id) => {
+  with_revision(with_contents, with_contents.replace(was, now), (lead, id) => {
     expect changes(lead, id) == [change, "unchanged"]
     expect lead.get("/imports/{id}").contains("front_text") == is_shown
   })
@@ -158,22 +147,22 @@ test "an appendix's title is judged as a chapter's is" with scenarios {
   )
 
   second = limits_page.replace("Annex A - Limits (psi)", title).replace("A.1", "C.1")
-  with_draft(limits_page, second, (lead, id) => {
+  with_revision(limits_page, second, (lead, id) => {
     expect changes(lead, id) == ["unchanged", change]
     expect lead.get("/imports/{id}").json_at("to_judge") == to_judge
   })
 }
 
 test "an appendix without a title leaves nothing to judge" with scenarios {
-  with_draft("1.1 Run.⏎1.2 Stop.", "1.1 Run.␌Annex A⏎A.1 Stop.", (lead, id) => {
+  with_revision("1.1 Run.⏎1.2 Stop.␌", "1.1 Run.␌Annex A⏎A.1 Stop.", (lead, id) => {
     expect changes(lead, id) == ["unchanged", "layout"]
     expect lead.get("/imports/{id}").json_at("to_judge") == "[]"
   })
 }
 
 test "a requirement in an appendix can be split" with scenarios {
-  first = "Annex A Faults⏎A.1 The unit shall log a fault and light the lamp."
-  with_draft(first, first.replace(" and", ".⏎A.2 The unit shall"), (lead, id) => {
+  first = "Annex A Faults⏎A.1 The unit shall log a fault and light the lamp.␌"
+  with_revision(first, first.replace(" and", ".⏎A.2 The unit shall"), (lead, id) => {
     expect changes(lead, id) == ["split"]
     expect tests_to_repeat(commit_import(lead, id)) == ["T1"]
   })
@@ -185,15 +174,19 @@ const relettered = with_appendix
   .replace("␌", "␌Appendix A - Signals⏎A.1 Each signal shall be filtered.␌")
 
 test "references follow an appendix to its new letter, even if it's renamed" with scenarios {
-  with_draft(with_appendix, relettered.replace("Limits", each("Limits", "Bounds")), (lead, id) => {
-    expect changes(lead, id) == ["layout", "layout", "layout", "layout"]
-    expect lead.get("/imports/{id}").int_at("added.size") == 1
-    expect tests_to_repeat(commit_import(lead, id)) == []
-  })
+  with_revision(
+    with_appendix,
+    relettered.replace("Limits", each("Limits", "Bounds")),
+    (lead, id) => {
+      expect changes(lead, id) == ["layout", "layout", "layout", "layout"]
+      expect lead.get("/imports/{id}").int_at("added.size") == 1
+      expect tests_to_repeat(commit_import(lead, id)) == []
+    },
+  )
 }
 
 test "one that stays behind is pointed out" with scenarios {
-  with_draft(
+  with_revision(
     with_appendix,
     relettered.replace("meet Appendix B", "meet Appendix A"),
     (lead, id) => {
@@ -203,7 +196,7 @@ test "one that stays behind is pointed out" with scenarios {
 }
 
 test "a unit in an appendix's title reaches what's in it, and not what cites it" with scenarios {
-  with_draft(with_appendix, with_appendix.replace("psi", "kPa"), (lead, id) => {
+  with_revision(with_appendix, with_appendix.replace("psi", "kPa"), (lead, id) => {
     expect changes(lead, id) == ["unchanged", "unchanged", "content", "content"]
     for at in [2, 3] {
       expect lead.get("/imports/{id}").json_at("matches.{at}.is_fact_changed_above") == "true"
@@ -212,7 +205,7 @@ test "a unit in an appendix's title reaches what's in it, and not what cites it"
 }
 
 test "a reference that's turned to another paragraph of an appendix is content" with scenarios {
-  with_draft(with_appendix, with_appendix.replace("section A.1", "section A.2"), (lead, id) => {
+  with_revision(with_appendix, with_appendix.replace("section A.1", "section A.2"), (lead, id) => {
     expect changes(lead, id) == ["unchanged", "content", "unchanged", "unchanged"]
   })
 }
@@ -220,7 +213,9 @@ test "a reference that's turned to another paragraph of an appendix is content" 
 test "a reworded title's reference may follow an appendix" with scenarios {
   first = "1 Backup for Appendix A⏎1.1 It shall run.␌Annex A Limits⏎A.1 It shall stop."
   second = "1 Spare for Appendix B⏎1.1 It shall run.␌Annex B Limits⏎B.1 It shall stop."
-  with_draft(first, second, (lead, id) => { expect changes(lead, id) == ["unchanged", "layout"] })
+  with_revision(first, second, (lead, id) => {
+    expect changes(lead, id) == ["unchanged", "layout"]
+  })
 }
 
 test "a chapter may become an appendix, and references follow it as they would a chapter"
@@ -245,14 +240,14 @@ test "a chapter may become an appendix, and references follow it as they would a
 }
 
 test "without an appendix in either edition, a letter still tells paragraphs apart" with scenarios {
-  first = "1 It shall meet Annex A.⏎2 It shall meet Annex B."
-  with_draft(first, "1 It shall meet Annex B.⏎2 It shall meet Annex A.", (lead, id) => {
+  first = "1 It shall meet Annex A.⏎2 It shall meet Annex B.␌"
+  with_revision(first, "1 It shall meet Annex B.⏎2 It shall meet Annex A.␌", (lead, id) => {
     expect changes(lead, id) == ["layout", "layout"]
   })
 }
 
 test "a lead corrects and marks an appendix's requirements" with scenarios {
-  with_draft(with_appendix, relettered, (lead, id) => {
+  with_revision(with_appendix, relettered, (lead, id) => {
     _ = correct_match(lead, id, "R-3", 1, ["A.1"])
     expect changes(lead, id)[2] == "content"
     _ = correct_match(lead, id, "R-3", 2, ["B.1"])

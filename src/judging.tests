@@ -1,25 +1,16 @@
 // What the service can't judge is shown to the lead, who may mark requirements as changed.
 import json
 import tasks
-import server/scenarios { kill, start, TestClient }
+import server/scenarios { kill, start }
 import ./scenes {
-  add_document, changes, tests_to_repeat, commit_import, correct_match, hire, publish,
-  send_document, set_marks, signed_in, verified_edition, verified_in, with_server,
-}
-
-// Runs a scene with a lead, and the id of a draft of `second` that follows a verified `first`.
-fn with_draft(first: Str, second: Str, scene: fn(TestClient, Str)) {
-  with_server(() => {
-    lead = hire("lena", "lead")
-    _ = verified_edition(lead, first)
-    scene(lead, send_document(lead, "R", [second]).text_at("id"))
-  })
+  add_document, changes, commit_import, correct_match, hire, send_document, set_marks,
+  tests_to_repeat, verified_in, with_revision,
 }
 
 const pressures = "All pressures are in psi.\n1.1 The low limit shall be 25."
 
 test "a change to the front text is shown, and causes no doubt" with scenarios {
-  with_draft(pressures, pressures.replace("psi", "kPa"), (lead, id) => {
+  with_revision(pressures, pressures.replace("psi", "kPa"), (lead, id) => {
     preview = lead.get("/imports/{id}")
     expect preview.json_at("front_text")
       == `{"before":"All pressures are in psi.","after":"All pressures are in kPa."}`
@@ -28,13 +19,13 @@ test "a change to the front text is shown, and causes no doubt" with scenarios {
 }
 
 test "its layout isn't shown" with scenarios {
-  with_draft(pressures, pressures.replace("pressures ", "pressures\n"), (lead, id) => {
+  with_revision(pressures, pressures.replace("pressures ", "pressures\n"), (lead, id) => {
     expect not lead.get("/imports/{id}").contains("front_text")
   })
 }
 
 test "a first edition has no front text to show, and a later one that drops it has" with scenarios {
-  with_draft(pressures, "1.1 The low limit shall be 25.", (lead, id) => {
+  with_revision(pressures, "1.1 The low limit shall be 25.", (lead, id) => {
     expect lead.get("/imports/{id}").json_at("front_text")
       == `{"before":"All pressures are in psi.","after":""}`
     _ = add_document(lead, "S")
@@ -56,7 +47,7 @@ const invalid = valid.replace("Valid", "Invalid")
 const renamed = `[{"lost":["Valid data"],"gained":["Invalid data"],"requirements":["R-1","R-2"]}]`
 
 test "a renamed heading is shown with all that's under it" with scenarios {
-  with_draft(valid, invalid, (lead, id) => {
+  with_revision(valid, invalid, (lead, id) => {
     preview = lead.get("/imports/{id}")
     expect preview.json_at("to_judge") == renamed and not preview.contains("front_text")
     expect preview.int_at("counts.unchanged") == 3
@@ -64,7 +55,7 @@ test "a renamed heading is shown with all that's under it" with scenarios {
 }
 
 test "a lead's latest marks outlast a restart, and are what's committed" with scenarios {
-  with_draft(valid, invalid, (lead, id) => {
+  with_revision(valid, invalid, (lead, id) => {
     expect set_marks(hire("emil", "engineer"), id, 1, ["R-1"]).status() == 403
     expect set_marks(lead, id, 1, ["R-1", "R-2"]).int_at("version") == 2
     expect changes(lead, id) == ["content*", "content*", "unchanged"]
@@ -87,7 +78,7 @@ test "a lead's latest marks outlast a restart, and are what's committed" with sc
 }
 
 test "a changed limit is content, whether it's marked or its mark is cleared" with scenarios {
-  with_draft(pressures, pressures.replace("25", "30"), (lead, id) => {
+  with_revision(pressures, pressures.replace("25", "30"), (lead, id) => {
     _ = set_marks(lead, id, 1, ["R-1"])
     expect changes(lead, id) == ["content*"]
     _ = set_marks(lead, id, 2, [])
@@ -98,7 +89,7 @@ test "a changed limit is content, whether it's marked or its mark is cleared" wi
 test "a doubtful match across renamed sections is shown, until a lead corrects it" with scenarios {
   first = "1 Channel A\n1.1 It shall trip at 105 %.\n2 Channel B\n2.1 It shall trip at 110 %."
   second = "1 Primary\n1.1 It shall trip at 110 %.\n2 Secondary\n2.1 It shall trip at 115 %."
-  with_draft(first, second, (lead, id) => {
+  with_revision(first, second, (lead, id) => {
     expect lead.get("/imports/{id}").json_at("to_judge")
       == `[{"lost":["Channel B"],"gained":["Primary"],"requirements":["R-2"]}]`
     _ = correct_match(lead, id, "R-1", 1, ["1.1"])
@@ -160,14 +151,14 @@ test "every heading that a requirement loses or gains is shown, and no other" (
       .put("requirements", ids)
       .finish()
   )
-  with_draft(under(paths.map(it => it.0)), under(paths.map(it => it.1)), (lead, id) => {
+  with_revision(under(paths.map(it => it.0)), under(paths.map(it => it.1)), (lead, id) => {
     preview = lead.get("/imports/{id}")
     expect preview.json_at("to_judge") == "[{items.join(",")}]" and tests_to_repeat(preview) == []
   })
 }
 
 test "marks are refused as a correction is, and survive one" with scenarios {
-  with_draft(valid, invalid, (lead, id) => {
+  with_revision(valid, invalid, (lead, id) => {
     expect set_marks(lead, "missing", 1, []).status() == 404
     expect set_marks(lead, id, 1, ["R-1", "R-9"]).status() == 404
     expect set_marks(lead, id, 2, ["R-1"]).text_at("error") == "wrong_version"
@@ -189,7 +180,7 @@ test "marks are refused as a correction is, and survive one" with scenarios {
 
 test "a marked lead-in puts what completes it in doubt" with scenarios {
   text = "1 The FADEC shall:\n1.1 Run.\n2 These apply.\n2.1 Stop."
-  with_draft(text, text, (lead, id) => {
+  with_revision(text, text, (lead, id) => {
     _ = set_marks(lead, id, 1, ["R-1", "R-3"])
     expect changes(lead, id) == ["content*", "content", "content*", "unchanged"]
     expect tests_to_repeat(commit_import(lead, id, version: 2)) == ["T1", "T2", "T3"]
@@ -197,7 +188,7 @@ test "a marked lead-in puts what completes it in doubt" with scenarios {
 }
 
 test "marks that race a commit never slip into it, or out of it, unseen" with scenarios {
-  with_draft(valid, invalid, (lena, id) => {
+  with_revision(valid, invalid, (lena, id) => {
     lars = hire("lars", "lead")
     _ = set_marks(lena, id, 1, ["R-1"])
     statuses = simulate(only: [], () => tasks.map_index(2, at => {

@@ -1,44 +1,18 @@
 // Follows revisions from the uploaded text to the tests that have to be repeated.
 import server/rules
 import server/saved_state
-import server/scenarios { Reply }
+import server/scenarios
 import ./main
 import ./outline { Paragraph }
 import ./state { database, Document, Import, Stamp }
 import ./scenes {
-  admin_settings, commit_import, publish, send_document, signed_in, verified_edition, verified_in,
-  verify_each, with_server,
-}
-
-// Commits `first`, gives each requirement a test that has passed, and commits `second`. Expects
-// these changes, and that just those in content have a test to repeat and are no longer verified.
-fn expect_changes(first: Str, second: Str, changes: [Str]) {
-  with_server(() => { _ = revise(first, second, changes) })
-}
-
-// The same, in a scene. Returns the preview.
-fn revise(first: Str, second: Str, changes: [Str]) -> Reply {
-  lead = signed_in("admin")
-  expect verified_edition(lead, first) == changes.size
-
-  id = send_document(lead, "R", [second]).text_at("id")
-  preview = lead.get("/imports/{id}")
-  done = commit_import(lead, id)
-  expect preview.int_at("added.size") == 0
-  for at, change in changes {
-    expect preview.text_at("matches.{at}.change") == change
-    expect done.json_at("to_repeat.tests").contains("\"T{at + 1}\"") == (change == "content")
-    expect lead.get("/requirements/R-{at + 1}").json_at("requirement.is_verified")
-      == "{change != "content"}"
-  }
-
-  preview
+  admin_settings, changes, commit_import, expect_changes, publish, signed_in, tests_to_repeat,
+  verified_edition, verified_in, verify_each, with_revision, with_server,
 }
 
 test "a limit that begins a line belongs to its requirement" with scenarios {
   first = "4.1 EGT shall not exceed:\n950 °C at takeoff.\n4.2 The FADEC shall log each fault."
-  with_server(() => {
-    preview = revise(first, first.replace("950", "980"), ["content", "unchanged"])
+  expect_changes(first, first.replace("950", "980"), ["content", "unchanged"], inspect: preview => {
     expect preview.json_at("matches.0.differences")
       == `[{"kind":"number","before":["950"],"after":["980"]}]`
   })
@@ -63,9 +37,8 @@ const oil_and_starting = """
   """
 
 test "a unit that changes in a title changes what's under it, at any depth" with scenarios {
-  with_server(() => {
-    second = oil_and_starting.replace("(psi)", "(kPa)")
-    preview = revise(oil_and_starting, second, ["content", "unchanged"])
+  second = oil_and_starting.replace("(psi)", "(kPa)")
+  expect_changes(oil_and_starting, second, ["content", "unchanged"], inspect: preview => {
     expect preview.json_at("matches.0.is_lead_in_changed") == "true"
     expect preview.json_at("matches.0.is_fact_changed_above") == "true"
   })
@@ -96,9 +69,9 @@ test "a paragraph's number reaches what's under it, and its other words don't" w
 
 test "a title's negation reaches what's under it, and its name doesn't" with scenarios {
   first = "1 Starting (in flight)\n1.1 The FADEC shall abort a hot start."
-  (was, now, change) =
-    each(("(in", "(not in", "content"), ("Starting", "Engine starting", "unchanged"))
-  expect_changes(first, first.replace(was, now), [change])
+  (was, now, change, to_judge) =
+    each(("(in", "(not in", "content", 0), ("Starting", "Engine starting", "unchanged", 1))
+  expect_changes(first, first.replace(was, now), [change], to_judge: to_judge)
 }
 
 const citing = """
@@ -195,7 +168,7 @@ test "a reference follows a section that has no paragraph of just that number" w
 test "a reference follows a section whose heading is renamed" with scenarios {
   first = "3 Fuel\n3.1 It shall run.\n7.1 It shall meet section 3."
   second = first.replace("3", "4").replace("Fuel", "Fuel control")
-  expect_changes(first, second, ["layout", "layout"])
+  expect_changes(first, second, ["layout", "layout"], to_judge: 1)
 }
 
 test "a table's number that begins a line isn't a paragraph" with scenarios {
@@ -220,11 +193,15 @@ const allowed = """
   """
 
 test "a paragraph that leaves a lead-in with a negation is content" with scenarios {
-  with_server(() => {
-    preview = revise(forbidden, allowed, ["unchanged", "content", "layout", "unchanged"])
-    expect preview.json_at("matches.1.is_lead_in_changed") == "true"
-    expect preview.json_at("matches.1.is_fact_changed_above") == "true"
-  })
+  expect_changes(
+    forbidden,
+    allowed,
+    ["unchanged", "content", "layout", "unchanged"],
+    inspect: preview => {
+      expect preview.json_at("matches.1.is_lead_in_changed") == "true"
+      expect preview.json_at("matches.1.is_fact_changed_above") == "true"
+    },
+  )
 }
 
 test "so is one that joins it" with scenarios {
@@ -232,9 +209,8 @@ test "so is one that joins it" with scenarios {
 }
 
 test "leaving a lead-in that has no number, unit or negation is layout" with scenarios {
-  expect_changes(forbidden.replace(" not", ""), allowed.replace(" not", ""), [
-    "unchanged", "layout", "layout", "unchanged",
-  ])
+  (first, second) = (forbidden.replace(" not", ""), allowed.replace(" not", ""))
+  expect_changes(first, second, ["unchanged", "layout", "layout", "unchanged"], to_judge: 1)
 }
 
 test "a reference to a section that took only one of the old one's paragraphs is content"
@@ -255,12 +231,9 @@ test "a reference to a section that took only one of the old one's paragraphs is
     4.3 A spare fuse shall be carried.
     """
 
-  with_server(() => {
-    lead = signed_in("admin")
-    _ = verified_edition(lead, first)
-    done = publish(lead, "R", [second])
-    expect lead.get("/imports/{done.text_at("id")}").text_at("matches.0.change") == "content"
-    expect done.text_at("to_repeat.tests.0.name") == "T1"
+  with_revision(first, second, (lead, id) => {
+    expect tests_to_repeat(commit_import(lead, id)) == ["T1"]
+    expect changes(lead, id)[0] == "content"
   })
 }
 
@@ -270,9 +243,7 @@ test "a title numbered 3.0 is a heading, so renumbering it deletes nothing" with
     ("3.1 Fuel\n3.1.1 It shall close.", "layout"),
   )
 
-  with_server(() => {
-    expect revise("3.0 Fuel\n3.1 It shall close.", second, [change]).json_at("to_judge") == "[]"
-  })
+  expect_changes("3.0 Fuel\n3.1 It shall close.", second, [change])
 }
 
 test "a paragraph numbered 3.0 can be a lead-in" with scenarios {
@@ -282,7 +253,7 @@ test "a paragraph numbered 3.0 can be a lead-in" with scenarios {
 
 test "a short requirement that gets a paragraph under it keeps its identifier" with scenarios {
   first = "1.1 Log each fault\n\n1.2 It shall close."
-  expect_changes(first, first.replace("1.2", "1.1.1"), ["unchanged", "layout"])
+  expect_changes(first, first.replace("1.2", "1.1.1"), ["unchanged", "layout"], to_judge: 1)
 }
 
 // Saves a draft as an older build did, when "3.0 Fuel" wasn't a heading.
@@ -391,7 +362,7 @@ test "a reference to where four of a section's nine paragraphs went is content" 
 test "a 3.0 title that goes along counts toward most of its section" with scenarios {
   first = "1.1 It shall meet section 3.\n3.0 Fuel\n3.1 Log each fault\n\n3.2 It shall close."
   second = first.replace("3.2", "3.1.1").replace("3", "4").replace("4.0", each("4.0", "4"))
-  expect_changes(first, second, ["layout", "layout", "layout"])
+  expect_changes(first, second, ["layout", "layout", "layout"], to_judge: 1)
 }
 
 test "a reference follows a section that's numbered from 0 on just one side" with scenarios {
@@ -413,8 +384,7 @@ fn pumps(title: Str, main_limit: Int, boost_limit: Int) -> Text {
 
 test "changed limits aren't taken for moves when their chapter is reworded" with scenarios {
   second = pumps(each("Fuel", "Fuel system", "FUEL"), 90, each(120, 50))
-  with_server(() => {
-    preview = revise(pumps("Fuel", 50, 90), second, ["content", "content"])
+  expect_changes(pumps("Fuel", 50, 90), second, ["content", "content"], inspect: preview => {
     expect preview.text_at("matches.0.after.0.number") == "3.1.1"
     expect preview.text_at("matches.1.after.0.number") == "3.2.1"
   })
@@ -422,7 +392,7 @@ test "changed limits aren't taken for moves when their chapter is reworded" with
 
 test "subsections that exchange places in a reworded chapter have only moved" with scenarios {
   second = pumps("Fuel system", 90, 50).replace("1 Main", "1 Boost").replace("2 Boost", "2 Main")
-  expect_changes(pumps("Fuel", 50, 90), second, ["layout", "layout"])
+  expect_changes(pumps("Fuel", 50, 90), second, ["layout", "layout"], to_judge: 1)
 }
 
 fn sensors(title: Str, names: [Str]) -> Text {
@@ -459,13 +429,10 @@ test "a paragraph that leaves a lead-in is content, even if that ends in a full 
   )
 
   (start, rest) = ("1 {one}\n1.1 Log the fault.", "2 {other}\n2.1 Open the valve.")
-  with_server(() => {
-    preview = revise(
-      "{start}\n{rest}\n2.2 Restart the engine.",
-      "{start}\n1.2 Restart the engine.\n{rest}",
-      ["unchanged", "unchanged", "unchanged", "unchanged", "content"],
-    )
-
+  first = "{start}\n{rest}\n2.2 Restart the engine."
+  second = "{start}\n1.2 Restart the engine.\n{rest}"
+  expected = ["unchanged", "unchanged", "unchanged", "unchanged", "content"]
+  expect_changes(first, second, expected, inspect: preview => {
     expect preview.json_at("matches.4.is_fact_changed_above") == "true"
   })
 }

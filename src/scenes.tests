@@ -88,15 +88,67 @@ pub fn add_result(client: TestClient, name: Str, outcome: Str, baseline: Int) ->
   client.post("/tests/{name}/results", run.finish())
 }
 
-// Commits the first edition of a document R, and gives each requirement R-n a test Tn that has
-// passed.
+// Uploads an edition of the document R, and returns the import's id. The text may be written with ⏎
+// and ␌, and is sent as pages just if it has a ␌.
+pub fn draft_of(client: TestClient, text: Str) -> Text {
+  if text.contains("␌") { return send_pages(client, "R", text).text_at("id") }
+  send_document(client, "R", [exported(text)]).text_at("id")
+}
+
+// Commits the first edition of R, verifies its requirements, and returns how many there are.
 pub fn verified_edition(lead: TestClient, text: Str) -> Int {
   _ = add_document(lead, "R")
-  _ = publish(lead, "R", [text])
+  expect commit_import(lead, draft_of(lead, text)).status() == 200
   verify_each(lead)
 }
 
-// Returns how many requirements R has.
+// Runs a scene with a lead, and the id of a draft of `second` that follows a verified `first`.
+pub fn with_revision(first: Str, second: Str, scene: fn(TestClient, Str)) {
+  with_server(() => {
+    lead = hire("lena", "lead")
+    _ = verified_edition(lead, first)
+    scene(lead, draft_of(lead, second))
+  })
+}
+
+// Commits `second` after a verified `first`. Expects these changes, and that just those in content
+// have a test to repeat and are no longer verified. The three counts are of the preview's lists,
+// and `inspect` gets the preview.
+pub fn expect_changes(
+  first: Str,
+  second: Str,
+  expected: [Str],
+  added: Int = 0,
+  to_judge: Int = 0,
+  stale: Int = 0,
+  inspect: fn(Reply) = expect_nothing_more,
+) {
+  with_revision(first, second, (lead, id) => {
+    expect verified_in(lead).size == expected.size
+    expect changes(lead, id).join(" ") == expected.join(" ")
+    preview = lead.get("/imports/{id}")
+    expect preview.int_at("added.size") == added
+    expect preview.int_at("to_judge.size") == to_judge
+    stale_counts =
+      List.filled_by(expected.size, at => preview.int_at("matches.{at}.stale_references.size"))
+    expect stale_counts.sum() == stale
+    inspect(preview)
+
+    repeated = tests_to_repeat(commit_import(lead, id))
+    for at, change in expected {
+      expect repeated.has("T{at + 1}") == (change == "content")
+      expect is_verified(lead, "R-{at + 1}") == (change != "content")
+    }
+  })
+}
+
+pub fn expect_nothing_more(_preview: Reply) {}
+
+pub fn is_verified(client: TestClient, id: Str) -> Bool {
+  client.get("/requirements/{id}").json_at("requirement.is_verified") == "true"
+}
+
+// Gives each requirement R-n a test Tn that has passed, and returns how many there are.
 pub fn verify_each(lead: TestClient) -> Int {
   count = lead.get("/documents/R/requirements").int_at("requirements.size")
   for n in 1..=count {

@@ -1,9 +1,5 @@
 import server/scenarios { TestClient }
-import ./scenes { add_link, add_result, publish, with_two_documents }
-
-fn is_verified(client: TestClient, id: Str) -> Bool {
-  client.get("/requirements/{id}").json_at("requirement.is_verified") == "true"
-}
+import ./scenes { add_link, add_result, is_verified, publish, with_two_documents }
 
 // CRS-1 has a design and both of SW's requirements beneath it, and each of those has a test.
 fn verify_all(engineer: TestClient) {
