@@ -1,7 +1,7 @@
 import random
 import unicode
 import ./outline { Paragraph }
-import ./samples { edition_of }
+import ./samples { edition_of, Numberer }
 
 fn fates(before: [Str], after: [Str]) -> List<Fate> {
   (old_edition, new_edition) = (edition_of(before), edition_of(after))
@@ -277,16 +277,13 @@ fn nested(
   first_number: Int,
   title: fn(Section) -> Text,
 ) -> (Text, List<List<Int>>) {
-  var document = "", parts = [first_number - 1] + List<Int>(), paths = List<List<Int>>()
+  var document = "", numberer = Numberer { parts: [first_number - 1] }, paths = List<List<Int>>()
   for at, section in sections {
-    above = paths.last()?.first_items(section.depth) else []
-    parts.truncate(above.size + 1)
-    parts[above.size] += 1
-    paths.push(copy above + [at])
-    number = parts.map(part => "{part}").join(".")
-    document.add("{number} {title(section)}{if section.is_paragraph { "." } else { "" }}\n")
-    document.add("{number}.1 It shall hold {"x".repeat(at + 1)}.\n")
-    parts.push(1)
+    path = copy (paths.last()?.first_items(section.depth) else []) + [at]
+    ending = if section.is_paragraph { "." } else { "" }
+    document.add("{numberer.next_at(path.size - 1)} {title(section)}{ending}\n")
+    document.add("{numberer.next_at(path.size)} It shall hold {"x".repeat(at + 1)}.\n")
+    paths.push(path)
   }
 
   (document, paths)
@@ -359,13 +356,8 @@ type Lines = List<Line> where 1 <= it.size <= 14
 
 // `step` is the distance between one paragraph's number and its next sibling's.
 fn numbered(lines: [Line], prefix: Str, first: Int, step: Int) -> Edition {
-  var numbers = List<Text>(), parts = List<Int>()
-  for line in lines {
-    parts.truncate(line.depth + 1)
-    if parts.size > line.depth { parts[line.depth] += step } else { parts.push(first) }
-    numbers.push(prefix + parts.map(part => "{part}").join("."))
-  }
-
+  var numberer = Numberer { first, step }
+  numbers = lines.map(line => prefix + numberer.next_at(line.depth))
   var document = ""
   for at, line in lines {
     has_children = numbers.get(at + 1)?.starts_with("{numbers[at]}.") == true
@@ -569,20 +561,20 @@ type Titles = List<(Few, Title)> where 1 <= it.size <= 8
 // Each title has a requirement of its own, and "Move." follows that of the title at `place`. Past
 // the last title, it's under none. Returns the titles that it's under too, outermost first.
 fn with_mover(titles: [(Few, Title)], place: Int) -> (Edition, List<Int>) {
-  var document = "", parts: List<Int> = [0], path = List<Int>(), above = List<Int>()
+  var document = "", numberer = Numberer {}, path = List<Int>(), above = List<Int>()
   for at, (depth, title) in titles {
     path.truncate(depth)
     path.push(at)
-    parts.truncate(path.size)
-    parts[path.size - 1] += 1
-    number = parts.map(part => "{part}").join(".")
-    document.add("{number} {title.text}\n\n{number}.1 Hold _.\n".replace("_", "q".repeat(at + 1)))
+    name = "q".repeat(at + 1)
+    document.add("{numberer.next_at(path.size - 1)} {title.text.replace("_", name)}\n\n")
+    document.add("{numberer.next_at(path.size)} Hold {name}.\n")
+
+    // Every title keeps a number free, so that the move renumbers nothing else.
+    free = numberer.next_at(path.size)
     if at == place {
-      document.add("{number}.2 Move.\n")
+      document.add("{free} Move.\n")
       above = path
     }
-
-    parts.push(2)
   }
 
   if place == titles.size { document.add("99 Move.") }

@@ -2,6 +2,7 @@
 import json
 import tasks
 import server/scenarios { kill, start }
+import ./samples { Numberer }
 import ./scenes {
   add_document, changes, commit_import, correct_match, hire, send_document, set_marks,
   tests_to_repeat, verified_in, with_revision,
@@ -105,15 +106,12 @@ type Path = List<Heading> where it.size <= 3
 // Each of four requirements is under its own path of headings, and shares what it can with the
 // last.
 fn under(paths: [Path]) -> Text {
-  var document = "", parts: List<Int> = [0], last = List<Heading>()
+  var document = "", numberer = Numberer {}, last = List<Heading>()
   for at, path in paths {
     var depth = 0
     while depth < path.size and last.get(depth) == path[depth] { depth += 1 }
-    parts.truncate(depth + 1)
-    for text in path[depth..].map(it => "The {it} data") + ["Hold {"x".repeat(at + 1)}."] {
-      parts[parts.size - 1] += 1
-      document.add("{parts.map(part => "{part}").join(".")} {text}\n\n")
-      parts.push(0)
+    for level, text in path[depth..].map(it => "The {it} data") + ["Hold {"x".repeat(at + 1)}."] {
+      document.add("{numberer.next_at(depth + level)} {text}\n\n")
     }
 
     last = path

@@ -1,5 +1,5 @@
 import random
-import ./samples { edition_of, old_numbers }
+import ./samples { edition_of, Numberer, old_numbers }
 
 fn matched(before: [Str], after: [Str]) -> List<Text> {
   old_edition = edition_of(before)
@@ -135,13 +135,8 @@ fn like_pumps(
     }
   }
 
-  var document = "", parts = List<Int>()
-  for (depth, text, _) in lines {
-    parts.truncate(depth + 1)
-    if parts.size > depth { parts[depth] += 1 } else { parts.push(1) }
-    document.add("{parts.map(part => "{part}").join(".")} {text}\n")
-  }
-
+  var document = "", numberer = Numberer {}
+  for (depth, text, _) in lines { document.add("{numberer.next_at(depth)} {text}\n") }
   (edition_of([document]), lines.map(line => line.2))
 }
 

@@ -4,6 +4,7 @@ import server/saved_state
 import server/scenarios
 import ./main
 import ./outline { Paragraph }
+import ./samples { Numberer }
 import ./state { database, Document, Import, Stamp }
 import ./scenes {
   admin_settings, changes, commit_import, expect_changes, publish, signed_in, tests_to_repeat,
@@ -302,14 +303,11 @@ data Nesting { places: [(Depth, Bool); 5], has_new_paragraph: Bool }
 
 // Returns the lines, and the five requirements' numbers.
 fn Nesting.written(self) -> (Text, List<Text>) {
-  var document = "", numbers = List<Text>(), parts = List<Int>()
+  var document = "", numbers = List<Text>(), numberer = Numberer {}
   for at, (depth, has_zero) in @places {
-    parts.truncate(depth + 1)
-    if parts.size > depth { parts[depth] += 1 } else { parts.push(1) }
-    is_title = @places.get(at + 1) is some(next) and next.0 >= parts.size
-    numbers.push(
-      parts.map(part => "{part}").join(".") + if has_zero and is_title { ".0" } else { "" }
-    )
+    number = numberer.next_at(depth)
+    is_title = @places.get(at + 1) is some(next) and next.0 >= numberer.parts.size
+    numbers.push(if has_zero and is_title { "{number}.0" } else { number })
     document.add("{numbers[at]} Log the {["pump", "valve", "probe", "lamp", "fan"][at]}\n\n")
   }
 

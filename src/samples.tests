@@ -10,6 +10,23 @@ pub fn old_numbers(before: Edition, origins: Origins) -> List<Text> {
   origins.map(origin => origin.map(at => before.entries[at].paragraph.number) else "new")
 }
 
+// Numbers the paragraphs of an outline in turn. The `first` under a title is followed by others
+// that are a `step` apart, and `parts` are those of the latest number.
+pub data Numberer { first: Int = 1, step: Int = 1, parts: List<Int> = [] }
+
+// A chapter's depth is 0. A paragraph goes at most one level deeper than the last, whatever it
+// asks.
+pub fn Numberer.next_at(edit self, depth: Int) -> Text {
+  @parts.truncate(depth + 1)
+  if @parts.size > depth { @parts[depth] += @step } else { @parts.push(@first) }
+  @parts.map(part => "{part}").join(".")
+}
+
+test "a sample outline is numbered by its depths" {
+  var numberer = Numberer { first: 2, step: 3 }
+  expect [0, 1, 1, 3, 0].map(depth => numberer.next_at(depth)) == ["2", "2.2", "2.5", "2.5.2", "5"]
+}
+
 // Here ⏎ stands for a line break, and ␌ for a form feed.
 pub fn exported(text: Str) -> Text { text.replace("⏎", "\n").replace("␌", "\u{c}") }
 
