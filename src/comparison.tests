@@ -86,7 +86,7 @@ test is_kept_under {
   "Fuel", "Fuel control"                          => true
 }
 
-test "each kind of fact in a title counts" {
+test "each kind of fact in a title changes what's under it" {
   (before, after) = each(
     ("Volatile memory", "Nonvolatile memory"),
     ("Powered probes", "Unpowered probes"),
@@ -105,7 +105,7 @@ test "each kind of fact in a title counts" {
   expect not is_kept_under(before, after) and not is_kept_under(after, before)
 }
 
-test "a title's other words don't" {
+test "rewording a title around the same facts keeps what's under it" {
   (before, after) = each(
     ("N1 control", "Governing of N1"),
     ("One engine", "Flight on one engine"),

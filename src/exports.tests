@@ -79,7 +79,7 @@ test "a limit that changes along with the running lines is content" with scenari
   })
 }
 
-test "so is one just above a page number" with scenarios {
+test "a limit that changes just above a page number is content" with scenarios {
   with_revision(limits, limits.replace("40", "45"), (lead, id) => {
     expect changes(lead, id) == ["unchanged", "content", "unchanged"]
     expect not lead.get("/imports/{id}").contains("running_text")
@@ -185,7 +185,7 @@ test "references follow an appendix to its new letter, even if it's renamed" wit
   )
 }
 
-test "one that stays behind is pointed out" with scenarios {
+test "a reference that doesn't follow its appendix is listed as stale" with scenarios {
   with_revision(
     with_appendix,
     relettered.replace("meet Appendix B", "meet Appendix A"),

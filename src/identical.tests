@@ -152,7 +152,7 @@ test "any title that keeps its words keeps its paragraphs under a reworded chapt
   ) == ["3.1.1", "3.2.1"]
 }
 
-test "so does one whose chapter goes under another" {
+test "a title keeps its paragraphs when its chapter goes under another" {
   expect matched_limits(
     "1 Engine\n1.1 Run.\n2 Fuel\n2.1 N1\n2.1.1 Hold 50 psi.\n2.2 N2\n2.2.1 Hold 90 psi.",
     "1 Engine\n1.1 Run.\n1.2 Fuel\n1.2.1 N1\n1.2.1.1 Hold 90 psi.\n1.2.2 N2\n1.2.2.1 Hold 50 psi.",

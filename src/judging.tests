@@ -19,7 +19,7 @@ test "a change to the front text is shown, and causes no doubt" with scenarios {
   })
 }
 
-test "its layout isn't shown" with scenarios {
+test "a change to the front text's layout isn't shown" with scenarios {
   with_revision(pressures, pressures.replace("pressures ", "pressures\n"), (lead, id) => {
     expect not lead.get("/imports/{id}").contains("front_text")
   })

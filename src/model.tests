@@ -326,7 +326,7 @@ test "the server agrees with a plain model" (steps: Steps) with scenarios {
   expect_agreement(steps)
 }
 
-test "it agrees on a split of any one or two links of a chain, even past a deleted one"
+test "server and model agree on a split of one or two links of a chain, even past a deleted one"
     with scenarios {
   set_time_limit(120s)
   (topic, also) =

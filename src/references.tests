@@ -182,7 +182,7 @@ test "a table is found in a caption or a sentence, whatever words are around it"
   expect tables(text.replace("_", number)) == number
 }
 
-test "other numbers, and other documents' tables, are left as they're read" {
+test "numbers that name no chapter's table, and other documents' tables, aren't marked" {
   text = each(
     "Meet Table 7, Table A, Table a-1 and Table 3-A.",
     "Meet Table 3.2.1, Table 3-1-2, Table 3.2-1 and Table 3-1.2.",
@@ -281,7 +281,7 @@ test "whose number it is depends on no part's letter, and on no later sentence" 
   }
 }
 
-test "a list's item may end with another document's table too" {
+test "a table that ends a sentence without shall is still another document's" {
   next = each("Faults shall be logged.", "Log faults.", "N1 is logged 3 times.")
   expect own_numbers("Meet AMM Table 3-1. {next}") == []
 }

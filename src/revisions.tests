@@ -205,7 +205,7 @@ test "a paragraph that leaves a lead-in with a negation is content" with scenari
   )
 }
 
-test "so is one that joins it" with scenarios {
+test "a paragraph that joins a lead-in with a negation is content" with scenarios {
   expect_changes(allowed, forbidden, ["unchanged", "layout", "unchanged", "content"])
 }
 

@@ -26,7 +26,7 @@ test "a table's number is left out of the differences" with scenarios {
   )
 }
 
-test "any other change to a figure's number is content" with scenarios {
+test "a figure's number is content if it does more than follow its chapter" with scenarios {
   other = each("Figure 4.5", "Figure 5.4", "Figure 4-4", "Table 4.4", "Figure 4.40")
   expect_changes(
     fuel(3),
