@@ -1,12 +1,7 @@
 import random
 import unicode
 import ./outline { Paragraph }
-import ./samples { edition_of, Numberer }
-
-fn fates(before: [Str], after: [Str]) -> List<Fate> {
-  (old_edition, new_edition) = (edition_of(before), edition_of(after))
-  compare(old_edition, new_edition, matching.propose(old_edition, new_edition)).fates
-}
+import ./samples { edition_of, fates, Few, Numberer, Titles, with_mover }
 
 test "each old paragraph is kept, changed, split or deleted" {
   before = [
@@ -46,31 +41,10 @@ test "a reference that loses a part in a renumbering still cites the same twin" 
   expect fates([before], [before.replace("3.2.", "4.")]) == List.filled_by(5, at => Fate.kept(at))
 }
 
-test "a change to a lead-in changes what it leads into, at any depth" {
-  before = ["1 Above 30000 ft it shall:", "1.1 Relight.", "1.2 Fuel", "1.2.1 Heat it.", "2 Idle."]
-  after = ["1 Above 35000 ft it shall:", "1.1 Relight.", "1.2 Fuel", "1.2.1 Heat it.", "2 Idle."]
-  expect fates(before, after).map(fate => fate is :kept(_)) == [false, false, false, false, true]
-}
-
 test "a title that gains or loses a negation changes what's under it" {
   running = ["1 Engine running", "1.1 It shall heat the probe."]
   stopped = ["1 Engine not running", "1.1 It shall heat the probe."]
   expect fates(running, stopped)[1] == :changed(1) and fates(stopped, running)[1] == :changed(1)
-}
-
-test "moving to another lead-in is a change, and flattening the outline isn't" {
-  nested = ["1 In flight:", "1.1 Relight.", "2 On the ground:", "2.1 Crank."]
-  swapped = ["1 In flight:", "1.1 Crank.", "2 On the ground:", "2.1 Relight."]
-  flat = ["1 In flight:", "2 Relight.", "3 On the ground:", "4 Crank."]
-  expect fates(nested, swapped) == [:kept(0), :changed(3), :kept(2), :changed(1)]
-  expect (fates(nested, flat) + fates(flat, nested)).all(fate => fate is :kept(_))
-}
-
-test "moving under a lead-in that has changed is a change, from before it or from after it" {
-  others = "2 In flight:\n2.1 When cold:\n2.1.1 Crank."
-  after = ["2 In level flight:", "2.1 When cold:", "2.1.1 Crank.", "2.1.2 Relight."]
-  expect fates([others, "3 Relight."], after)[3] == :changed(3)
-  expect fates(["1 Relight.", others], after)[0] == :changed(3)
 }
 
 // Whether the requirement under a title is kept when the title is rewritten.
@@ -186,7 +160,6 @@ test "a reference above a requirement is a fact, unless it follows its paragraph
 
 type Subject = pump | valve | probe
 type Unit = ms | s | furlongs
-type Few = Int where 0 <= it <= 3
 
 // There are few values, so that paragraphs are often twins, and a limit often equals a paragraph's
 // number. `cites` is a position in the document.
@@ -544,60 +517,6 @@ test "a reference to a chapter is layout just if it follows it, however it's tit
   }
 }
 
-table Title | text: Str                    | is_lead_in: Bool | has_fact: Bool {
-  heading   | "Fuel _"                     | false            | false
-  unit      | "Oil _ (psi)"                | false            | true
-  paragraph | "Never let _ run."           | false            | true
-  lead_in   | "The _ shall:"               | true             | false
-  negated   | "The _ shall not:"           | true             | true
-  prefixed  | "When _ is unpowered:"       | true             | true
-  numbered  | "Above 30000 ft _ shall act" | true             | true
-  measured  | "Show _ in kPa:"             | true             | true
-}
-
-// Each title comes with its depth.
-type Titles = List<(Few, Title)> where 1 <= it.size <= 8
-
-// Each title has a requirement of its own, and "Move." follows that of the title at `place`. Past
-// the last title, it's under none. Returns the titles that it's under too, outermost first.
-fn with_mover(titles: [(Few, Title)], place: Int) -> (Edition, List<Int>) {
-  var document = "", numberer = Numberer {}, path = List<Int>(), above = List<Int>()
-  for at, (depth, title) in titles {
-    path.truncate(depth)
-    path.push(at)
-    name = "q".repeat(at + 1)
-    document.add("{numberer.next_at(path.size - 1)} {title.text.replace("_", name)}\n\n")
-    document.add("{numberer.next_at(path.size)} Hold {name}.\n")
-
-    // Every title keeps a number free, so that the move renumbers nothing else.
-    free = numberer.next_at(path.size)
-    if at == place {
-      document.add("{free} Move.\n")
-      above = path
-    }
-  }
-
-  if place == titles.size { document.add("99 Move.") }
-  (edition_of([document]), above)
-}
-
-test "a move is a change just if it's between lead-ins, or past one with a fact" (titles: Titles) {
-  for from in 0..=titles.size {
-    for to in 0..=titles.size {
-      ((before, olds), (after, news)) = (with_mover(titles, from), with_mover(titles, to))
-      (was, now) =
-        (olds.filter(at => titles[at].1.is_lead_in), news.filter(at => titles[at].1.is_lead_in))
-      is_changed = was.filter(at => titles[at].1.has_fact)
-          != now.filter(at => titles[at].1.has_fact)
-        or (not was.is_empty() and not now.is_empty() and was != now)
-      for at, fate in compare(before, after, matching.propose(before, after)).fates {
-        expect (fate is not :kept(_))
-          == (is_changed and before.entries[at].paragraph.text == "Move.")
-      }
-    }
-  }
-}
-
 type Several = Int where 0 <= it <= 6
 
 // How many of section 3's paragraphs go each way, and how many others section 4 gets.
@@ -731,46 +650,4 @@ test "renumbering a 3.0 that's only the first paragraph under a 3 changes nothin
 
   after = before.replace("3.1", "3.2").replace("3.0", "3.1")
   expect fates([before], [after]).all(fate => fate is :kept(_))
-}
-
-// Ways to end "It shall not", and whether each needs the paragraphs under it.
-table Ending  | text: Str                                | is_open: Bool {
-  colon       | ":"                                      | true
-  following   | " do any of the following."              | true
-  within      | " take the following actions in flight." | true
-  follows     | " act as follows."                       | true
-  listing     | " do the following:"                     | true
-  abbreviated | ", e.g. as in Fig. 7, do the following." | true
-  complete    | " close within 50 ms."                   | false
-  afterward   | " close following a start."              | false
-  listed      | " log the following: speed and flow."    | false
-  valued      | " exceed: 950 °C at takeoff."            | false
-  itemized    | ":\n  1. Crank.\n  2. Fire."             | false
-  ratio       | " exceed 3:1."                           | false
-}
-
-table Remark | text: Str {
-  absent     | ""
-  note       | "Note: this applies in flight."
-  capitals   | "NOTE - See the manual."
-  numbered   | "Note 1: it may idle. Note 2: it may stop."
-  bracketed  | "(Note: this is rare.)"
-  aside      | "(Note: this is rare)."
-  rationale  | "Rationale: it's unsafe."
-  sentence   | "This applies in flight."
-}
-
-test "a paragraph has left a lead-in just if that was unfinished, whatever is said around it" (
-  ending: Ending,
-  remark: Remark,
-  has_preface: Bool,
-  is_on_own_line: Bool,
-) {
-  preface = if has_preface { "The pump shall run. " } else { "" }
-  title = "{preface}It shall not{ending.text}{if is_on_own_line { "\n" } else { " " }}{remark.text}"
-  (under, outside) = ("1 {title}\n1.1 Stop.\n1.2 Restart.", "1 {title}\n1.1 Stop.\n2 Restart.")
-
-  // A paragraph whose last character isn't a full stop always leads in.
-  expected: Fate = if ending.is_open or remark is :bracketed { :changed(2) } else { :kept(2) }
-  expect fates([under], [outside])[2] == expected and fates([outside], [under])[2] == expected
 }

@@ -5,11 +5,11 @@ import server/scenarios
 import ./main
 import ./outline { Paragraph }
 import ./samples { Numberer }
-import ./state { database, Document, Import, Stamp }
 import ./scenes {
   admin_settings, changes, commit_import, expect_changes, publish, signed_in, tests_to_repeat,
   verified_edition, verified_in, verify_each, with_revision, with_server,
 }
+import ./state { database, Document, Import, Stamp }
 
 test "a limit that begins a line belongs to its requirement" with scenarios {
   first = "4.1 EGT shall not exceed:\n950 °C at takeoff.\n4.2 The FADEC shall log each fault."
@@ -175,43 +175,6 @@ test "a reference follows a section whose heading is renamed" with scenarios {
 test "a table's number that begins a line isn't a paragraph" with scenarios {
   first = "3.2 The limits of Table\n3.2.1 shall apply.\n3.3 It shall log."
   expect_changes(first, first.replace("3.2.1", "3.2.4"), ["content", "unchanged"])
-}
-
-const forbidden = """
-  1 The FADEC shall not:
-  1.1 Open the valve.
-  1.2 Light the lamp.
-  2 Fuel
-  2.1 It shall log.
-  """
-
-const allowed = """
-  1 The FADEC shall not:
-  1.1 Light the lamp.
-  2 Fuel
-  2.1 It shall log.
-  2.2 Open the valve.
-  """
-
-test "a paragraph that leaves a lead-in with a negation is content" with scenarios {
-  expect_changes(
-    forbidden,
-    allowed,
-    ["unchanged", "content", "layout", "unchanged"],
-    inspect: preview => {
-      expect preview.json_at("matches.1.is_lead_in_changed") == "true"
-      expect preview.json_at("matches.1.is_fact_changed_above") == "true"
-    },
-  )
-}
-
-test "a paragraph that joins a lead-in with a negation is content" with scenarios {
-  expect_changes(allowed, forbidden, ["unchanged", "layout", "unchanged", "content"])
-}
-
-test "leaving a lead-in that has no number, unit or negation is layout" with scenarios {
-  (first, second) = (forbidden.replace(" not", ""), allowed.replace(" not", ""))
-  expect_changes(first, second, ["unchanged", "layout", "layout", "unchanged"], to_judge: 1)
 }
 
 test "a reference to a section that took only one of the old one's paragraphs is content"
@@ -412,32 +375,6 @@ test "a new subsection in a reworded chapter doesn't get another's evidence" wit
     preview = lead.get("/imports/{id}")
     expect preview.int_at("counts.layout") == 4 and preview.int_at("counts.added") == 2
   })
-}
-
-test "a paragraph that leaves a lead-in is content, even if that ends in a full stop"
-    with scenarios {
-  (one, other) = each(
-    ("The FADEC shall:", "The FADEC shall not do any of the following."),
-    ("The FADEC shall:", "The FADEC shall not:\nNote: this applies in flight."),
-    ("The FADEC shall:", "The FADEC shall not: Note: this applies in flight."),
-    (
-      "Below 10000 ft the FADEC shall:\nNote: see the flight manual.",
-      "Above 30000 ft the FADEC shall:\nNote: see the flight manual.",
-    ),
-  )
-
-  (start, rest) = ("1 {one}\n1.1 Log the fault.", "2 {other}\n2.1 Open the valve.")
-  first = "{start}\n{rest}\n2.2 Restart the engine."
-  second = "{start}\n1.2 Restart the engine.\n{rest}"
-  expected = ["unchanged", "unchanged", "unchanged", "unchanged", "content"]
-  expect_changes(first, second, expected, inspect: preview => {
-    expect preview.json_at("matches.4.is_fact_changed_above") == "true"
-  })
-}
-
-test "a complete requirement is no lead-in" with scenarios {
-  first = "1.1 The valve shall close within 50 ms.\n1.1.1 Each closure shall be logged."
-  expect_changes(first, first.replace("1.1.1", "1.2"), ["unchanged", "layout"])
 }
 
 const wrapped_citation =

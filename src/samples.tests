@@ -1,5 +1,7 @@
 // Helpers for the tests of matching and comparing.
+import ./comparison { compare, Fate }
 import ./edition { Edition, Origins }
+import ./matching
 import ./outline
 
 // A document of these lines.
@@ -8,6 +10,12 @@ pub fn edition_of(lines: [Str]) -> Edition { Edition(outline.read(lines.join("\n
 // The old number of each new paragraph, or "new".
 pub fn old_numbers(before: Edition, origins: Origins) -> List<Text> {
   origins.map(origin => origin.map(at => before.entries[at].paragraph.number) else "new")
+}
+
+// What becomes of each old paragraph, with the matches that are proposed.
+pub fn fates(before: [Str], after: [Str]) -> List<Fate> {
+  (old_edition, new_edition) = (edition_of(before), edition_of(after))
+  compare(old_edition, new_edition, matching.propose(old_edition, new_edition)).fates
 }
 
 // Numbers the paragraphs of an outline in turn. The `first` under a title is followed by others
@@ -25,6 +33,45 @@ pub fn Numberer.next_at(edit self, depth: Int) -> Text {
 test "a sample outline is numbered by its depths" {
   var numberer = Numberer { first: 2, step: 3 }
   expect [0, 1, 1, 3, 0].map(depth => numberer.next_at(depth)) == ["2", "2.2", "2.5", "2.5.2", "5"]
+}
+
+pub type Few = Int where 0 <= it <= 3
+
+pub table Title | text: Str                    | is_lead_in: Bool | has_fact: Bool {
+  heading       | "Fuel _"                     | false            | false
+  unit          | "Oil _ (psi)"                | false            | true
+  paragraph     | "Never let _ run."           | false            | true
+  lead_in       | "The _ shall:"               | true             | false
+  negated       | "The _ shall not:"           | true             | true
+  prefixed      | "When _ is unpowered:"       | true             | true
+  numbered      | "Above 30000 ft _ shall act" | true             | true
+  measured      | "Show _ in kPa:"             | true             | true
+}
+
+// Each title comes with its depth.
+pub type Titles = List<(Few, Title)> where 1 <= it.size <= 8
+
+// Each title has a requirement of its own, and "Move." follows that of the title at `place`. Past
+// the last title, it's under none. Returns the titles that it's under too, outermost first.
+pub fn with_mover(titles: [(Few, Title)], place: Int) -> (Edition, List<Int>) {
+  var document = "", numberer = Numberer {}, path = List<Int>(), above = List<Int>()
+  for at, (depth, title) in titles {
+    path.truncate(depth)
+    path.push(at)
+    name = "q".repeat(at + 1)
+    document.add("{numberer.next_at(path.size - 1)} {title.text.replace("_", name)}\n\n")
+    document.add("{numberer.next_at(path.size)} Hold {name}.\n")
+
+    // Every title keeps a number free, so that the move renumbers nothing else.
+    free = numberer.next_at(path.size)
+    if at == place {
+      document.add("{free} Move.\n")
+      above = path
+    }
+  }
+
+  if place == titles.size { document.add("99 Move.") }
+  (edition_of([document]), above)
 }
 
 // Here ⏎ stands for a line break, and ␌ for a form feed.
