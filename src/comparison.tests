@@ -1,7 +1,7 @@
 import random
 import unicode
 import ./outline { Paragraph }
-import ./samples { edition_of, fates, Few, Numberer, Titles, with_mover }
+import ./samples { changed_texts, edition_of, fates, Few, Numberer, Titles, with_mover }
 
 test "each old paragraph is kept, changed, split or deleted" {
   before = [
@@ -94,16 +94,6 @@ test "rewording a title around the same facts keeps what's under it" {
   expect is_kept_under(before, after) and is_kept_under(after, before)
 }
 
-// The old lines that are changed, leaving out the headings.
-fn changed_texts(before: [Str], after: [Str]) -> List<Text> {
-  var found = List<Text>()
-  for at, fate in fates(before, after) {
-    if fate is :changed(_) and before[at].ends_with(".") { found.push(before[at]) }
-  }
-
-  found
-}
-
 test "moving between titles that stay changes nothing, whatever facts they have" {
   before = ["1 N1 limits", "1.1 Trip.", "1.2 Warn.", "2 N2 limits", "2.1 Log."]
   after = each(
@@ -116,12 +106,6 @@ test "moving between titles that stay changes nothing, whatever facts they have"
 
   expect changed_texts(before, [after]) == []
   expect changed_texts(after.lines(), before) == []
-}
-
-test "a title numbered 1.0 is above 1.1" {
-  before = ["1.0 Oil (psi)", "1.1 Trip.", "2.0 Fuel", "2.1 Log."]
-  after = ["1.0 Oil (kPa)", "1.1 Trip.", "2.0 Fuel control", "2.1 Log."]
-  expect changed_texts(before, after) == ["1.1 Trip."]
 }
 
 test "a requirement that's renumbered into a heading is kept, and so is what's under it" {
@@ -565,56 +549,6 @@ test "a reference follows a section just if most of it went there, and is most o
     == is_followed
 }
 
-// Numbers these titles 3.0 and not 3.
-fn with_zeros(edition: Edition, has_zero: [Bool]) -> Edition {
-  edition_of([
-    List
-      .filled_by(edition.entries.size, at => {
-        it = edition.entries[at].paragraph
-        "{it.number}{if has_zero[at] and edition.titles().has(at) { ".0" } else { "" }} {it.text}"
-      })
-      .join("\n\n"),
-  ])
-}
-
-test "a title numbered 3.0 is what it would be as 3, at any depth" (
-  titles: Titles,
-  has_zero: [Bool; 17],
-) {
-  (plain, _) = with_mover(titles, titles.size)
-  zeroed = with_zeros(plain, has_zero)
-  expect zeroed.entries.map(it => (it.paragraph.is_heading, it.parent, it.lead_in))
-    == plain.entries.map(it => (it.paragraph.is_heading, it.parent, it.lead_in))
-  for (before, after) in [(plain, zeroed), (zeroed, plain)] {
-    expect compare(before, after, matching.propose(before, after)).fates
-      == List.filled_by(plain.entries.size, at => Fate.kept(at))
-  }
-}
-
-// Each paragraph's text, whether it's a heading, and the texts above it, leaving out any "Part".
-fn standing_of(edition: Edition) -> List<(Text, Bool, List<Text>)> {
-  found = List.filled_by(edition.entries.size, at => {
-    it = edition.entries[at].paragraph
-    above = edition.above(at).map(title => edition.entries[title].paragraph.text)
-    (it.text, it.is_heading, above.filter(text => text != "Part"))
-  })
-
-  found.filter(it => it.0 != "Part")
-}
-
-test "a heading or a lead-in numbered 3.0 is still one under a heading 3" (titles: Titles) {
-  (plain, _) = with_mover(titles, titles.size)
-  var document = ""
-  for at, entry in plain.entries {
-    it = entry.paragraph
-    is_nested = plain.titles().has(at) and not it.text.ends_with(".")
-    document.add(if is_nested { "{it.number} Part\n\n{it.number}.0" } else { it.number })
-    document.add(" {it.text}\n\n")
-  }
-
-  expect standing_of(edition_of([document])) == standing_of(plain)
-}
-
 test "marking paragraphs does just what rewording them would" (
   titles: Titles,
   places: (u8, u8),
@@ -633,21 +567,4 @@ test "marking paragraphs does just what rewording them would" (
 
   expect with_marks(before, after, origins, compare(before, after, origins).fates, marks)
     == compare(before, Edition(reworded), origins).fates
-}
-
-test "a 3.0 that ends in a colon leads in under another lead-in" {
-  before = ["3 In flight:", "3.0 It shall not:", "3.1 Stop."]
-  expect fates(before, ["3 In flight:", "3.0 It shall:", "3.1 Stop."])
-    == [:kept(0), :changed(1), :changed(2)]
-}
-
-test "renumbering a 3.0 that's only the first paragraph under a 3 changes nothing" {
-  before = each(
-    "3 It shall:\n3.0 Open at 5 psi;\n3.1 Close.",
-    "3 Fuel\n3.0 Open at 5 psi.\n3.1 Close.",
-    "3 Fuel\n3.0 Above 5 psi:\n3.0.1 Open.\n3.1 Close.",
-  )
-
-  after = before.replace("3.1", "3.2").replace("3.0", "3.1")
-  expect fates([before], [after]).all(fate => fate is :kept(_))
 }

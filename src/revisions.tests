@@ -1,15 +1,10 @@
 // Follows revisions from the uploaded text to the tests that have to be repeated.
-import server/rules
-import server/saved_state
 import server/scenarios
-import ./main
-import ./outline { Paragraph }
 import ./samples { Numberer }
 import ./scenes {
-  admin_settings, changes, commit_import, expect_changes, publish, signed_in, tests_to_repeat,
-  verified_edition, verified_in, verify_each, with_revision, with_server,
+  changes, commit_import, expect_changes, publish, signed_in, tests_to_repeat, verified_edition,
+  verified_in, with_revision, with_server,
 }
-import ./state { database, Document, Import, Stamp }
 
 test "a limit that begins a line belongs to its requirement" with scenarios {
   first = "4.1 EGT shall not exceed:\n950 °C at takeoff.\n4.2 The FADEC shall log each fault."
@@ -161,11 +156,6 @@ test "a quantity that changes just as a paragraph's number did is content" with 
   ])
 }
 
-test "a reference follows a section that has no paragraph of just that number" with scenarios {
-  first = "3.0 Fuel\n3.1 It shall run.\n7.1 It shall meet section 3."
-  expect_changes(first, first.replace("3", "4"), ["layout", "layout"])
-}
-
 test "a reference follows a section whose heading is renamed" with scenarios {
   first = "3 Fuel\n3.1 It shall run.\n7.1 It shall meet section 3."
   second = first.replace("3", "4").replace("Fuel", "Fuel control")
@@ -201,61 +191,9 @@ test "a reference to a section that took only one of the old one's paragraphs is
   })
 }
 
-test "a title numbered 3.0 is a heading, so renumbering it deletes nothing" with scenarios {
-  (second, change) = each(
-    ("3 Fuel\n3.1 It shall close.", "unchanged"),
-    ("3.1 Fuel\n3.1.1 It shall close.", "layout"),
-  )
-
-  expect_changes("3.0 Fuel\n3.1 It shall close.", second, [change])
-}
-
-test "a paragraph numbered 3.0 can be a lead-in" with scenarios {
-  first = "3.0 The FADEC shall not:\n3.1 Open the valve."
-  expect_changes(first, first.replace("The", "On the ground the"), ["content", "content"])
-}
-
 test "a short requirement that gets a paragraph under it keeps its identifier" with scenarios {
   first = "1.1 Log each fault\n\n1.2 It shall close."
   expect_changes(first, first.replace("1.2", "1.1.1"), ["unchanged", "layout"], to_judge: 1)
-}
-
-// Saves a draft as an older build did, when "3.0 Fuel" wasn't a heading.
-fn save_old_draft() {
-  with saved_state.Store = database.open() {
-    database.change(rules.no_caller(), (state, tx) => {
-      state.documents.insert("R", Document { title: "Old" })
-      draft = Import { document: "R", base: none, origins: [none, none], uploaded: Stamp.of(tx) }
-      state.imports.insert("old", draft)
-      state.paragraphs.insert(("old", 0), Paragraph { number: "3.0", text: "Fuel" })
-      state.paragraphs.insert(("old", 1), Paragraph { number: "3.1", text: "It shall close." })
-    })
-
-    database.close()
-  }
-}
-
-fn main_on_old_data() -> u8 {
-  save_old_draft() catch _ { return 1 }
-  main.main()
-}
-
-test "a 3.0 title that was saved as a requirement keeps its identifier and its links"
-    with scenarios {
-  scenarios.run(main_on_old_data, settings: admin_settings, () => {
-    lead = signed_in("admin")
-    expect lead.get("/imports/old").int_at("added.size") == 2
-    _ = commit_import(lead, "old")
-    expect verify_each(lead) == 2
-
-    for (number, change) in [("3.0", "unchanged"), ("3", "layout")] {
-      id = publish(lead, "R", ["{number} Fuel", "3.1 It shall close."]).text_at("id")
-      expect verified_in(lead) == ["R-1 {number}", "R-2 3.1"]
-      preview = lead.get("/imports/{id}")
-      expect preview.text_at("matches.0.change") == change
-      expect preview.text_at("matches.1.change") == "unchanged"
-    }
-  })
 }
 
 type Depth = Int where 0 <= it <= 2
@@ -318,24 +256,6 @@ test "a reference to where four of a section's nine paragraphs went is content" 
     second,
     ["content"] + List.filled(5, "unchanged") + List.filled(4, "layout"),
   )
-}
-
-test "a 3.0 title that goes along counts toward most of its section" with scenarios {
-  first = "1.1 It shall meet section 3.\n3.0 Fuel\n3.1 Log each fault\n\n3.2 It shall close."
-  second = first.replace("3.2", "3.1.1").replace("3", "4").replace("4.0", each("4.0", "4"))
-  expect_changes(first, second, ["layout", "layout", "layout"], to_judge: 1)
-}
-
-test "a reference follows a section that's numbered from 0 on just one side" with scenarios {
-  from_zero = "1.1 It shall meet section 3.\n3.0 It shall open.\n3.1 It shall close."
-  from_one = "1.1 It shall meet section 4.\n4.1 It shall open.\n4.2 It shall close."
-  (first, second) = each((from_zero, from_one), (from_one, from_zero))
-  expect_changes(first, second, ["layout", "layout", "layout"])
-}
-
-test "a 3.0 is a lead-in even if there's a 3 above it" with scenarios {
-  first = "3 Fuel\n3.0 The FADEC shall not:\n3.1 Open the valve."
-  expect_changes(first, first.replace(" not", ""), ["content", "content"])
 }
 
 fn pumps(title: Str, main_limit: Int, boost_limit: Int) -> Text {

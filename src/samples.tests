@@ -18,6 +18,16 @@ pub fn fates(before: [Str], after: [Str]) -> List<Fate> {
   compare(old_edition, new_edition, matching.propose(old_edition, new_edition)).fates
 }
 
+// The old lines that are changed, leaving out the headings.
+pub fn changed_texts(before: [Str], after: [Str]) -> List<Text> {
+  var found = List<Text>()
+  for at, fate in fates(before, after) {
+    if fate is :changed(_) and before[at].ends_with(".") { found.push(before[at]) }
+  }
+
+  found
+}
+
 // Numbers the paragraphs of an outline in turn. The `first` under a title is followed by others
 // that are a `step` apart, and `parts` are those of the latest number.
 pub data Numberer { first: Int = 1, step: Int = 1, parts: List<Int> = [] }
