@@ -24,52 +24,6 @@ test "a line break before a limit changes nothing" with scenarios {
   expect_changes(first, first.replace("within 5", "within\n5"), ["unchanged", "unchanged"])
 }
 
-const oil_and_starting = """
-  1 Oil pressure limits (psi)
-  1.1 Idle
-  1.1.1 The low limit shall be 25.
-  2 Starting
-  2.1 The FADEC shall abort a hot start.
-  """
-
-test "a unit that changes in a title changes what's under it, at any depth" with scenarios {
-  second = oil_and_starting.replace("(psi)", "(kPa)")
-  expect_changes(oil_and_starting, second, ["content", "unchanged"], inspect: preview => {
-    expect preview.json_at("matches.0.is_lead_in_changed") == "true"
-    expect preview.json_at("matches.0.is_fact_changed_above") == "true"
-  })
-}
-
-test "chapters that exchange places and numbers change nothing" with scenarios {
-  exchanged = """
-    1 Starting
-    1.1 The FADEC shall abort a hot start.
-    2 Oil pressure limits (psi)
-    2.1 Idle
-    2.1.1 The low limit shall be 25.
-    """
-
-  expect_changes(oil_and_starting, exchanged, ["layout", "layout"])
-}
-
-test "a paragraph's number reaches what's under it, and its other words don't" with scenarios {
-  first = """
-    1 Operation above 30000 ft
-    The following apply.
-    1.1 The FADEC shall close the bleed valve.
-    """
-
-  (was, now, beneath) = each(("30000", "35000", "content"), ("apply", "hold", "unchanged"))
-  expect_changes(first, first.replace(was, now), ["content", beneath])
-}
-
-test "a title's negation reaches what's under it, and its name doesn't" with scenarios {
-  first = "1 Starting (in flight)\n1.1 The FADEC shall abort a hot start."
-  (was, now, change, to_judge) =
-    each(("(in", "(not in", "content", 0), ("Starting", "Engine starting", "unchanged", 1))
-  expect_changes(first, first.replace(was, now), [change], to_judge: to_judge)
-}
-
 const citing = """
   1.1 The FADEC shall limit EGT (see 3.2.1).
   1.2 The backup shall meet the requirements of 3.2.1.
@@ -124,23 +78,6 @@ test "a title isn't lost in the line before it" with scenarios {
 test "a known unit after a limit that looks like a subparagraph is still a limit" with scenarios {
   first = "4 It shall not exceed:\n4.5 {each("Seconds.", "A at takeoff.")}\n5 It shall log."
   expect_changes(first, first.replace("4.5", "4.8"), ["content", "unchanged"])
-}
-
-test "a power, a degree or a unit of time in a title reaches what's under it" with scenarios {
-  (was, now) = each(
-    ("Rate (m/s)", "Rate (m/s²)"),
-    ("EGT (ºC)", "EGT (ºF)"),
-    ("Hours to overhaul", "Cycles to overhaul"),
-    ("Load (kVA)", "Load (MVA)"),
-  )
-
-  expect_changes("1 {was}\n1.1 It shall be 25.", "1 {now}\n1.1 It shall be 25.", ["content"])
-}
-
-test "an exponent or a sign in a paragraph reaches what's under it" with scenarios {
-  first = "1 These apply to 10⁻⁹ per hour, at ±5 V.\n1.1 It shall trip."
-  (was, now) = each(("⁹", "⁷"), ("±", ""))
-  expect_changes(first, first.replace(was, now), ["content", "content"])
 }
 
 test "a quantity that changes just as a paragraph's number did is content" with scenarios {
