@@ -1,5 +1,7 @@
+// Renumbering, moves, changed limits and marks. The other tests of comparing are by subject, in
+// titles.tests, lead_ins.tests, following.tests and point_zero.tests.
 import random
-import ./samples { edition_of, fates, Few, Numberer, Titles, with_mover }
+import ./samples { edition_of, fates, Few, in_order, Numberer, Titles, with_mover }
 
 test "each old paragraph is kept, changed, split or deleted" {
   before = [
@@ -17,30 +19,6 @@ test "each old paragraph is kept, changed, split or deleted" {
   ]
 
   expect fates(before, after) == [:kept(3), :changed(0), :split([1, 2]), :deleted]
-}
-
-test "a reference is layout if it follows its paragraph, and content if it's turned to another" {
-  before = ["1 Run the pump.", "2 Stop the fan.", "3 Always test section 1."]
-  expect fates(before, ["4 Run the pump.", "5 Stop the fan.", "6 Always test section 4."])[2]
-    == :kept(2)
-  expect fates(before, ["4 Run the pump.", "5 Stop the fan.", "6 Always test section 5."])[2]
-    == :changed(2)
-}
-
-test "of two twins that are moved, the one that was cited still is" {
-  before = ["1 Always test section 2.", "2 Run the pump.", "3 Run the pump."]
-  after = ["1 Run the pump.", "2 Run the pump.", "3 Always test section 2."]
-  expect fates(before, after) == [:kept(2), :kept(1), :kept(0)]
-}
-
-test "a reference that loses a part in a renumbering still cites the same twin" {
-  before =
-    "3.2.1 Reserved.\n3.2.2 Reserved.\n3.2.3 Act per 3.2.1.\n3.2.4 Reserved.\n3.2.5 Reserved."
-  expect fates([before], [before.replace("3.2.", "4.")]) == List.filled_by(5, at => Fate.kept(at))
-}
-
-test "a requirement that's renumbered into a heading is kept, and so is what's under it" {
-  expect fates(["3 Fuel\n", "4 Run."], ["3 Fuel", "3.1 Run."]) == [:kept(0), :kept(1)]
 }
 
 type Subject = pump | valve | probe
@@ -67,47 +45,12 @@ fn written(sentences: [Sentence], order: [Int], number: fn(Int) -> Text) -> Edit
   edition_of([document])
 }
 
-fn in_order(count: Int) -> List<Int> { List.filled_by(count, at => at) }
-
 test "renumbering alone keeps every paragraph" (first: Sentence, rest: List<Sentence>, gap: Few) {
   sentences = [first] + rest
   before = written(sentences, in_order(sentences.size), place => "{place + 1}")
   after = written(sentences, in_order(sentences.size), place => "7.{place * (gap + 1) + 2}")
   found = compare(before, after, matching.propose(before, after)).fates
   expect found == List.filled_by(sentences.size, at => Fate.kept(at))
-}
-
-// If twins are reordered, it can be a guess which is which, and so whether a reference has followed
-// one. A wrong guess errs toward doubt, and a lead can correct it.
-fn cites_a_twin(sentences: [Sentence], at: Int) -> Bool {
-  cited = sentences.get(sentences[at].cites else return false) else return false
-  sentences.count(it => Sentence { ..it, cites: none } == Sentence { ..cited, cites: none }) > 1
-}
-
-test "moving paragraphs changes none of them" (first: Sentence, rest: List<Sentence>, seed: u32) {
-  sentences = [first] + rest
-  var order = in_order(sentences.size), rng = random.new(seed)
-  rng.shuffle(edit order)
-  before = written(sentences, in_order(sentences.size), place => "{place + 1}")
-  after = written(sentences, order, place => "{place + 1}")
-  for at, fate in compare(before, after, matching.propose(before, after)).fates {
-    expect fate is :kept(_) or (fate is :changed(_) and cites_a_twin(sentences, at))
-  }
-}
-
-test "whatever is matched, a paragraph that's kept has the same number, unit and negation" (
-  pairs: List<(Sentence, Sentence, Few?)>,
-) {
-  if pairs.is_empty() { return }
-  (olds, news) = (pairs.map(it => it.0), pairs.map(it => it.1))
-  origins: Origins = pairs.map(it => it.2.map(at => Size(at % pairs.size)))
-  before = written(olds, in_order(pairs.size), place => "{place + 1}")
-  after = written(news, in_order(pairs.size), place => "{place + 1}")
-  for old_at, fate in compare(before, after, origins).fates {
-    if fate is :kept(at) {
-      expect Sentence { ..olds[old_at], cites: none } == Sentence { ..news[at], cites: none }
-    }
-  }
 }
 
 table Phrase | text: Str {
@@ -154,6 +97,43 @@ test "renumbering alone keeps every paragraph of an outline, even among twins" (
   expect compare(after, before, matching.propose(after, before)).fates == in_place
 }
 
+test "a requirement that's renumbered into a heading is kept, and so is what's under it" {
+  expect fates(["3 Fuel\n", "4 Run."], ["3 Fuel", "3.1 Run."]) == [:kept(0), :kept(1)]
+}
+
+// If twins are reordered, it can be a guess which is which, and so whether a reference has followed
+// one. A wrong guess errs toward doubt, and a lead can correct it.
+fn cites_a_twin(sentences: [Sentence], at: Int) -> Bool {
+  cited = sentences.get(sentences[at].cites else return false) else return false
+  sentences.count(it => Sentence { ..it, cites: none } == Sentence { ..cited, cites: none }) > 1
+}
+
+test "moving paragraphs changes none of them" (first: Sentence, rest: List<Sentence>, seed: u32) {
+  sentences = [first] + rest
+  var order = in_order(sentences.size), rng = random.new(seed)
+  rng.shuffle(edit order)
+  before = written(sentences, in_order(sentences.size), place => "{place + 1}")
+  after = written(sentences, order, place => "{place + 1}")
+  for at, fate in compare(before, after, matching.propose(before, after)).fates {
+    expect fate is :kept(_) or (fate is :changed(_) and cites_a_twin(sentences, at))
+  }
+}
+
+test "whatever is matched, a paragraph that's kept has the same number, unit and negation" (
+  pairs: List<(Sentence, Sentence, Few?)>,
+) {
+  if pairs.is_empty() { return }
+  (olds, news) = (pairs.map(it => it.0), pairs.map(it => it.1))
+  origins: Origins = pairs.map(it => it.2.map(at => Size(at % pairs.size)))
+  before = written(olds, in_order(pairs.size), place => "{place + 1}")
+  after = written(news, in_order(pairs.size), place => "{place + 1}")
+  for old_at, fate in compare(before, after, origins).fates {
+    if fate is :kept(at) {
+      expect Sentence { ..olds[old_at], cites: none } == Sentence { ..news[at], cites: none }
+    }
+  }
+}
+
 test "a section's old limits may become another's, and its requirements have still changed" {
   document = """
     1 Channel A
@@ -187,102 +167,6 @@ test "when only limits change, just the requirements whose limit has changed do"
   }
 
   expect fates([before], [after]).map(fate => fate is :kept(_)) == is_kept
-}
-
-type TitleStyle = plain | point_zero | gains_zero | loses_zero | untitled | renamed
-
-// Its last requirement cites the chapter at `cites`, as "section 3" or as "section 3.0".
-data Chapter { style: TitleStyle, size: Few, cites: u8, has_zero: Bool, is_turned: Bool }
-type Chapters = List<Chapter> where 2 <= it.size <= 6
-
-// In the revision, a reference that `is_turned` cites the chapter after the one that it did.
-fn in_chapters(chapters: [Chapter], order: [Int], first: Int, is_revision: Bool) -> Edition {
-  var document = ""
-  for place, at in order {
-    (it, number, name) = (chapters[at], first + place, "q".repeat(at + 1))
-    document.add(match it.style {
-      :point_zero => "{number}.0 Fuel {name}\n\n"
-      :gains_zero if is_revision => "{number}.0 Fuel {name}\n\n"
-      :loses_zero if not is_revision => "{number}.0 Fuel {name}\n\n"
-      :untitled => ""
-      :renamed if is_revision => "{number} Oil {name}\n\n"
-      :plain | :gains_zero | :loses_zero | :renamed => "{number} Fuel {name}\n\n"
-    })
-
-    for n in 1..=it.size { document.add("{number}.{n} Hold {name} {"x".repeat(n)}.\n") }
-    cited = (Int(it.cites) + Int(is_revision and it.is_turned)) % chapters.size
-    target = first + (order.find(cited) else panic("each chapter has a place"))
-    zero = if it.has_zero { ".0" } else { "" }
-    document.add("{number}.{it.size + 1} Let {name} meet section {target}{zero}.\n")
-  }
-
-  edition_of([document])
-}
-
-test "a reference to a chapter is layout just if it follows it, however it's titled" (
-  chapters: Chapters,
-  seed: u32,
-) {
-  var order = in_order(chapters.size), rng = random.new(seed)
-  before = in_chapters(chapters, order, 1, is_revision: false)
-  rng.shuffle(edit order)
-  after = in_chapters(chapters, order, 11, is_revision: true)
-  found = compare(before, after, matching.propose(before, after)).fates
-  for at, entry in before.entries {
-    paragraph = entry.paragraph
-    if paragraph.is_heading { continue }
-    chapter = paragraph.number.cut('.').0.to_int() else panic("a number begins with its chapter's")
-    is_turned = paragraph.text.starts_with("Let") and chapters[chapter - 1].is_turned
-    expect (found[at] is :kept(_)) == not is_turned
-  }
-}
-
-type Several = Int where 0 <= it <= 6
-
-// How many of section 3's paragraphs go each way, and how many others section 4 gets.
-data Shares { carried: Several, stay: Few, scattered: Few, deleted: Few, joined: Few, added: Few }
-
-// The lines of a section whose paragraphs are named after these groups.
-fn section_of(prefix: Str, groups: [(Str, Int)]) -> Text {
-  var lines = "", number = 0
-  for (name, count) in groups {
-    for n in 1..=count {
-      number += 1
-      lines.add("{prefix}{number} {name}{"x".repeat(n)}.\n")
-    }
-  }
-
-  lines
-}
-
-test "a reference follows a section just if most of it went there, and is most of what's there" (
-  it: Shares,
-  has_headings: Bool,
-) {
-  before = edition_of([
-    "1.1 Meet section 3.",
-    if has_headings and it.carried > 0 { "3 Fuel" } else { "" },
-    section_of("3.", [
-      ("Stay", it.stay),
-      ("Gone", it.deleted),
-      ("Carried", it.carried),
-      ("Loose", it.scattered),
-    ]),
-    section_of("5.", [("Joined", it.joined)]),
-  ])
-
-  after = edition_of([
-    "1.1 Meet section 4.",
-    section_of("3.", [("Stay", it.stay)]),
-    if has_headings and it.carried > 0 { "4 Faults" } else { "" },
-    section_of("4.", [("New", it.added), ("Carried", it.carried), ("Joined", it.joined)]),
-    section_of("1", [("Loose", it.scattered)]),
-  ])
-
-  is_followed =
-    it.carried > it.stay + it.scattered + it.deleted and it.carried > it.joined + it.added
-  expect (compare(before, after, matching.propose(before, after)).fates[0] is :kept(_))
-    == is_followed
 }
 
 test "marking paragraphs does just what rewording them would" (

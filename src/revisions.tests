@@ -1,10 +1,8 @@
-// Follows revisions from the uploaded text to the tests that have to be repeated.
+// Follows revisions from the uploaded text to the tests that have to be repeated: first how lines
+// are read, then requirements that become headings, and then subsections in a reworded chapter.
 import server/scenarios
 import ./samples { Numberer }
-import ./scenes {
-  changes, commit_import, expect_changes, publish, signed_in, tests_to_repeat, verified_edition,
-  verified_in, with_revision, with_server,
-}
+import ./scenes { expect_changes, publish, signed_in, verified_edition, verified_in, with_server }
 
 test "a limit that begins a line belongs to its requirement" with scenarios {
   first = "4.1 EGT shall not exceed:\n950 °C at takeoff.\n4.2 The FADEC shall log each fault."
@@ -24,28 +22,22 @@ test "a line break before a limit changes nothing" with scenarios {
   expect_changes(first, first.replace("within 5", "within\n5"), ["unchanged", "unchanged"])
 }
 
-const citing = """
-  1.1 The FADEC shall limit EGT (see 3.2.1).
-  1.2 The backup shall meet the requirements of 3.2.1.
-  3.2.1 The valve shall close within 50 ms.
-  """
-
-test "references that follow their paragraph ask for nothing" with scenarios {
-  expect_changes(citing, citing.replace("3.2.1", "4.1.1"), ["layout", "layout", "layout"])
+test "a known unit after a limit that looks like a subparagraph is still a limit" with scenarios {
+  first = "4 It shall not exceed:\n4.5 {each("Seconds.", "A at takeoff.")}\n5 It shall log."
+  expect_changes(first, first.replace("4.5", "4.8"), ["content", "unchanged"])
 }
 
-test "a reference that's turned to another paragraph is content" with scenarios {
-  second = citing.replace("(see 3.2.1)", "(see 3.2.2)")
-  expect_changes(citing, second, ["content", "unchanged", "unchanged"])
+test "a table's number that begins a line isn't a paragraph" with scenarios {
+  first = "3.2 The limits of Table\n3.2.1 shall apply.\n3.3 It shall log."
+  expect_changes(first, first.replace("3.2.1", "3.2.4"), ["content", "unchanged"])
 }
 
-test "another document's number is content, even if it happens to follow" with scenarios {
-  first = """
-    1.1 The unit shall be tested to DO-160G (see 3.2.1).
-    3.2.1 The valve shall close within 50 ms.
-    """
+const wrapped_citation =
+  "3.1 The FADEC shall meet DO-160G para.\n4.5.2 for temperature.\n5 Oil\n5.1 The pump shall prime."
 
-  expect_changes(first, first.replace("3.2.1", "4.1.1"), ["content", "layout"])
+test "a number that begins the line after para. belongs to its requirement" with scenarios {
+  (was, now, change) = each(("4.5.2", "4.5.3", "content"), ("para.\n", "para. ", "unchanged"))
+  expect_changes(wrapped_citation, wrapped_citation.replace(was, now), [change, "unchanged"])
 }
 
 test "a title at the top of a page, or in from the margin, is still a title" with scenarios {
@@ -73,59 +65,6 @@ test "a title isn't lost in the line before it" with scenarios {
   (title, number) = each(("1.", "1.1"), ("3", "3.1"))
   first = "Engine control\n{title} Oil (psi)\n\n{number} It shall be 25."
   expect_changes(first, first.replace("psi", "kPa"), ["content"])
-}
-
-test "a known unit after a limit that looks like a subparagraph is still a limit" with scenarios {
-  first = "4 It shall not exceed:\n4.5 {each("Seconds.", "A at takeoff.")}\n5 It shall log."
-  expect_changes(first, first.replace("4.5", "4.8"), ["content", "unchanged"])
-}
-
-test "a quantity that changes just as a paragraph's number did is content" with scenarios {
-  sentence = each(
-    "As in sections 3.1 and 3.2, 3 attempts shall be made.",
-    "The bus shall see 3.2 kVAr at most.",
-    "In the turbine section 3 probes shall be fitted.",
-  )
-
-  first = "3 Starting\n3.1 It shall crank.\n3.2 It shall fire.\n3.3 {sentence}"
-  expect_changes(first, first.replace("3.", "4.").replace("3 ", "4 "), [
-    "layout", "layout", "content",
-  ])
-}
-
-test "a reference follows a section whose heading is renamed" with scenarios {
-  first = "3 Fuel\n3.1 It shall run.\n7.1 It shall meet section 3."
-  second = first.replace("3", "4").replace("Fuel", "Fuel control")
-  expect_changes(first, second, ["layout", "layout"], to_judge: 1)
-}
-
-test "a table's number that begins a line isn't a paragraph" with scenarios {
-  first = "3.2 The limits of Table\n3.2.1 shall apply.\n3.3 It shall log."
-  expect_changes(first, first.replace("3.2.1", "3.2.4"), ["content", "unchanged"])
-}
-
-test "a reference to a section that took only one of the old one's paragraphs is content"
-    with scenarios {
-  first = """
-    1.1 The backup shall meet section 3.
-    3 Fuel
-    3.1 The pump shall prime.
-    3.2 The valve shall close.
-    3.3 The lamp shall light.
-    """
-
-  second = """
-    1.1 The backup shall meet section 4.
-    4 Faults
-    4.1 The lamp shall light.
-    4.2 Each fault shall be logged.
-    4.3 A spare fuse shall be carried.
-    """
-
-  with_revision(first, second, (lead, id) => {
-    expect tests_to_repeat(commit_import(lead, id)) == ["T1"]
-    expect changes(lead, id)[0] == "content"
-  })
 }
 
 test "a short requirement that gets a paragraph under it keeps its identifier" with scenarios {
@@ -180,21 +119,6 @@ test "a heading with an identifier is a heading for those under it, and is delet
   })
 }
 
-test "a reference to where four of a section's nine paragraphs went is content" with scenarios {
-  names = ["pump", "valve", "lamp", "probe", "fan", "fuse", "relay", "motor", "horn"]
-  var first = "1.1 The backup shall meet section 3.", second = first.replace("3", "4")
-  for at, name in names {
-    first.add("\n3.{at + 1} The {name} shall be tested.")
-    second.add("\n{if at < 5 { "3.{at + 1}" } else { "4.{at - 4}" }} The {name} shall be tested.")
-  }
-
-  expect_changes(
-    first,
-    second,
-    ["content"] + List.filled(5, "unchanged") + List.filled(4, "layout"),
-  )
-}
-
 fn pumps(title: Str, main_limit: Int, boost_limit: Int) -> Text {
   "3 {title}\n3.1 Main pump\n3.1.1 The pressure shall be {main_limit} psi.\n"
     + "3.2 Boost pump\n3.2.1 The pressure shall be {boost_limit} psi."
@@ -232,12 +156,4 @@ test "a new subsection in a reworded chapter doesn't get another's evidence" wit
     preview = lead.get("/imports/{id}")
     expect preview.int_at("counts.layout") == 4 and preview.int_at("counts.added") == 2
   })
-}
-
-const wrapped_citation =
-  "3.1 The FADEC shall meet DO-160G para.\n4.5.2 for temperature.\n5 Oil\n5.1 The pump shall prime."
-
-test "a number that begins the line after para. belongs to its requirement" with scenarios {
-  (was, now, change) = each(("4.5.2", "4.5.3", "content"), ("para.\n", "para. ", "unchanged"))
-  expect_changes(wrapped_citation, wrapped_citation.replace(was, now), [change, "unchanged"])
 }

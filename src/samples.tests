@@ -45,6 +45,8 @@ test "a sample outline is numbered by its depths" {
   expect [0, 1, 1, 3, 0].map(depth => numberer.next_at(depth)) == ["2", "2.2", "2.5", "2.5.2", "5"]
 }
 
+pub fn in_order(count: Int) -> List<Int> { List.filled_by(count, at => at) }
+
 pub type Few = Int where 0 <= it <= 3
 
 pub table Title | text: Str                    | is_lead_in: Bool | has_fact: Bool {
