@@ -1,5 +1,5 @@
 import server/scenarios { anonymous }
-import ./scenes { add_person, signed_in, with_server }
+import ./scenes { add_person, hire, signed_in, with_server }
 
 test "only a lead adds people, and to no higher role than their own" with scenarios {
   with_server(() => {
@@ -20,6 +20,26 @@ test "someone who is dismissed is signed out, and stays on the list" with scenar
     expect admin.delete("/people/{id}").status() == 204
     expect lena.get("/people").status() == 401
     expect admin.get("/people").json_at("people.1.is_dismissed") == "true"
+  })
+}
+
+test "a lead dismisses an engineer, and only an admin dismisses a lead" with scenarios {
+  with_server(() => {
+    (admin, lena) = (signed_in("admin"), hire("lena", "lead"))
+    engineer_id = add_person(admin, "emil", "engineer").text_at("id")
+    lead_id = add_person(admin, "lars", "lead").text_at("id")
+    expect lena.delete("/people/{engineer_id}").status() == 204
+    expect lena.delete("/people/{lead_id}").status() == 403
+    expect admin.delete("/people/{lead_id}").status() == 204
+  })
+}
+
+test "a token is refused once its owner has logged out" with scenarios {
+  with_server(() => {
+    lena = hire("lena", "lead")
+    expect lena.get("/documents").status() == 200
+    expect lena.post("/logout", "").status() == 204
+    expect lena.get("/documents").status() == 401
   })
 }
 

@@ -61,6 +61,29 @@ test "a section is listed if a requirement in it is marked" with scenarios {
   })
 }
 
+test "a change is listed one citation further up with each mark" with scenarios {
+  first = "1.1 The backup shall meet section 1.2.⏎1.2 The monitor shall meet section 1.3.⏎"
+    + "1.3 The valve shall close within 50 ms."
+  with_revision(first, first.replace("50", "40"), (lead, id) => {
+    expect outcome(lead, id) == `unchanged[] unchanged["1.3"] content[]`
+    _ = set_marks(lead, id, 1, ["R-2"])
+    expect outcome(lead, id) == `unchanged["1.2"] content*[] content[]`
+  })
+}
+
+test "a cited range is only listed for a change at one of its ends" with scenarios {
+  first = "1.1 The backup shall meet sections 2.1 to 2.3.⏎2.1 The pump shall prime.⏎"
+    + "2.2 The valve shall close within 50 ms.⏎2.3 The lamp shall light for 8 s."
+  (was, now, expected) = each(
+    ("8", "9", `unchanged["2.3"] unchanged[] unchanged[] content[]`),
+    ("50", "40", "unchanged[] unchanged[] content[] unchanged[]"),
+  )
+
+  with_revision(first, first.replace(was, now), (lead, id) => {
+    expect outcome(lead, id) == expected
+  })
+}
+
 // @ and # stand for the two chapters' numbers. `covers` has the places of the requirements that are
 // in a section, and `names` tells tables and figures apart.
 table Target | text: Str                   | number: Str | covers: Str | names: Str {

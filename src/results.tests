@@ -33,3 +33,16 @@ test "only a run against the new wording clears a test's doubt" with scenarios {
     expect standings(emil, "CRS-1") == ["T1 sound"]
   })
 }
+
+test "a test's results come in pages of 100, newest first" with scenarios {
+  with_two_documents((emil, _) => {
+    _ = add_result(emil, "T1", "failed", 2)
+    for _ in 0..100 { _ = add_result(emil, "T1", "passed", 2) }
+
+    first = emil.get("/tests/T1/results")
+    expect first.int_at("results.size") == 100 and not first.contains("failed")
+    last = emil.get("/tests/T1/results?from={first.text_at("next")}")
+    expect last.int_at("results.size") == 1 and last.text_at("results.0.outcome") == "failed"
+    expect not last.contains("next")
+  })
+}

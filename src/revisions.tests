@@ -2,7 +2,10 @@
 // are read, then requirements that become headings, and then subsections in a reworded chapter.
 import server/scenarios
 import ./samples { Numberer }
-import ./scenes { expect_changes, publish, signed_in, verified_edition, verified_in, with_server }
+import ./scenes {
+  add_document, draft_of, expect_changes, publish, signed_in, verified_edition, verified_in,
+  with_server,
+}
 
 test "a limit that begins a line belongs to its requirement" with scenarios {
   first = "4.1 EGT shall not exceed:\n950 °C at takeoff.\n4.2 The FADEC shall log each fault."
@@ -65,6 +68,18 @@ test "a title isn't lost in the line before it" with scenarios {
   (title, number) = each(("1.", "1.1"), ("3", "3.1"))
   first = "Engine control\n{title} Oil (psi)\n\n{number} It shall be 25."
   expect_changes(first, first.replace("psi", "kPa"), ["content"])
+}
+
+test "a title of 120 bytes is a heading, and one of 121 is a requirement" with scenarios {
+  (size, expected) = each((120, "1.1"), (121, "1 1.1"))
+  with_server(() => {
+    lead = signed_in("admin")
+    _ = add_document(lead, "R")
+    id = draft_of(lead, "1 F{"x".repeat(size - 1)}⏎1.1 The pump shall prime.")
+    preview = lead.get("/imports/{id}")
+    added = List.filled_by(preview.int_at("added.size"), at => preview.text_at("added.{at}.number"))
+    expect added.join(" ") == expected
+  })
 }
 
 test "a short requirement that gets a paragraph under it keeps its identifier" with scenarios {

@@ -1,5 +1,8 @@
 import server/scenarios { TestClient }
-import ./scenes { add_link, add_result, commit_import, publish, send_document, with_two_documents }
+import ./scenes {
+  add_link, add_result, changes, commit_import, is_verified, publish, send_document, standings,
+  tests_to_repeat, with_revision, with_two_documents,
+}
 
 fn add_evidence(engineer: TestClient) {
   for lower in ["design/D1", "requirement/SW-1", "test/T1", "test/never-run"] {
@@ -43,5 +46,34 @@ test "renumbering asks for nothing, and leaves earlier work on the list until it
     for lower in ["design/D1", "requirement/SW-1"] { _ = add_link(emil, "CRS-1", lower, 3) }
     _ = add_result(emil, "T1", "passed", 3)
     expect emil.get("/worklist").body == nothing
+  })
+}
+
+test "a test that's repeated and fails leaves the worklist, and verifies nothing until it passes"
+    with scenarios {
+  first = "1.1 The valve shall close within 50 ms."
+  with_revision(first, first.replace("50", "40"), (lead, id) => {
+    _ = commit_import(lead, id)
+    expect lead.get("/worklist").text_at("tests.0.name") == "T1"
+
+    _ = add_result(lead, "T1", "failed", 2)
+    expect lead.get("/worklist").json_at("tests") == "[]"
+    expect standings(lead, "R-1") == ["T1 failed"] and not is_verified(lead, "R-1")
+
+    _ = add_result(lead, "T1", "passed", 2)
+    expect standings(lead, "R-1") == ["T1 sound"] and is_verified(lead, "R-1")
+  })
+}
+
+test "of two requirements that are merged, one is tested again and the other's link is orphaned"
+    with scenarios {
+  first = "1.1 The FADEC shall close the fuel valve on overspeed.⏎1.2 The FADEC shall log a fault."
+  second = "1.1 The FADEC shall close the fuel valve on overspeed and log a fault."
+  with_revision(first, second, (lead, id) => {
+    expect changes(lead, id) == ["content", "deleted"]
+    done = commit_import(lead, id)
+    expect tests_to_repeat(done) == ["T1"] and done.int_at("to_repeat.orphans.size") == 1
+    expect done.text_at("to_repeat.orphans.0.requirement") == "R-2"
+    expect done.text_at("to_repeat.orphans.0.name") == "T2"
   })
 }
