@@ -1,7 +1,7 @@
 // Reads a plain text document as numbered paragraphs. A paragraph runs from its number to the next
 // one, so no text after the first number is left out.
-part outline/appendices, outline/heading_form, outline/lines, outline/numbers
-part outline/openings, outline/sentences
+part outline/appendices, outline/candidates, outline/heading_form, outline/lines
+part outline/numbers, outline/openings, outline/sentences
 
 import unicode
 import ./vocabulary
@@ -31,7 +31,7 @@ pub fn Paragraph.letter(self) -> u8? {
 }
 
 // A paragraph that's being read.
-type Draft {
+type Pending {
   line: Int,  // the one that it began on
   parts: Parts,
   section: Parts,   // what the numbers under it begin with, which may be 3 for a 3.0
@@ -55,12 +55,12 @@ pub fn read(document: Str) -> Outline {
 pub data Body { start: Size, paragraphs: List<Paragraph> }
 
 pub fn body_of(lines: [Line]) -> Body {
-  var start: Size = 0, drafts = List<Draft>()
+  var start: Size = 0, found = List<Pending>()
   for index, line in lines {
-    if opening(lines, index, drafts.last()) is some(draft) {
-      if drafts.size == max_paragraphs { fail Unreadable { line: draft.line, fault: :too_long } }
-      drafts.push(draft)
-    } else if edit drafts.last() is some(current) {
+    if opening(lines, index, found.last()) is some(pending) {
+      if found.size == max_paragraphs { fail Unreadable { line: pending.line, fault: :too_long } }
+      found.push(pending)
+    } else if edit found.last() is some(current) {
       current.add(line.text)
     } else if states_obligation(line.text) {
       fail Unreadable { line: line.number, fault: :unnumbered_requirement }
@@ -69,7 +69,7 @@ pub fn body_of(lines: [Line]) -> Body {
     }
   }
 
-  paragraphs = finish(drafts)
+  paragraphs = finish(found)
   if paragraphs.all(paragraph => paragraph.is_heading) {
     fail Unreadable { line: lines.last()?.number else 1, fault: :no_requirements }
   }
@@ -77,7 +77,7 @@ pub fn body_of(lines: [Line]) -> Body {
   Body { start, paragraphs }
 }
 
-fn Draft.add(edit self, line: Str) {
+fn Pending.add(edit self, line: Str) {
   words = unicode.words(line).join(" ")
   if not @paragraph.text.is_empty() {
     @paragraph.text.add(" {words}")
@@ -88,15 +88,15 @@ fn Draft.add(edit self, line: Str) {
   if numbered(line) is some(item) and item.may_be_item { @last_item = item.parts[0] }
 }
 
-fn finish(drafts: [Draft]) -> List<Paragraph> {
+fn finish(found: [Pending]) -> List<Paragraph> {
   var paragraphs = List<Paragraph>()
-  for at, draft in drafts {
-    is_heading = drafts.get(at + 1) is some(next) and draft.is_heading_of(next.parts)
-    if draft.paragraph.text.is_empty() and not (is_heading and draft.is_appendix()) {
-      fail Unreadable { line: draft.line, fault: :no_text }
+  for at, pending in found {
+    is_heading = found.get(at + 1) is some(next) and pending.is_heading_of(next.parts)
+    if pending.paragraph.text.is_empty() and not (is_heading and pending.is_appendix()) {
+      fail Unreadable { line: pending.line, fault: :no_text }
     }
 
-    paragraphs.push(Paragraph { ..draft.paragraph, is_heading })
+    paragraphs.push(Paragraph { ..pending.paragraph, is_heading })
   }
 
   paragraphs

@@ -36,6 +36,37 @@ expect summary("1 It shall run\n2 It shall stop") == ["1|It shall run", "2|It sh
 expect summary("1 It shall:\n1.1 run;\n1.2 stop.") == ["1|It shall:", "1.1|run;", "1.2|stop."]
 expect summary("1 It shall:\n  1. Run.\n  2. Stop.") == ["1|It shall: 1. Run. 2. Stop."]
 
+// What becomes of the first line of `rest`, after a paragraph 4.1 that has this text.
+fn verdict(text: Str, rest: Str) -> Str {
+  found = read("4.1 {text}\n{rest}").paragraphs catch e { return e.fault.name }
+  if found[0].text == text { "begins" } else { "continues" }
+}
+
+// Each rule in outline/openings.stet, with a line that it stops and one that it lets through.
+test verdict {
+  "It shall:", "  5. Fuel"                         => "continues"
+  "It shall:", "  5. Fuel\n5.1 Run."               => "begins"
+
+  "The limits of Table", "4.1.1 shall apply."      => "continues"
+  "The limits of Table", "\n4.1.1 shall apply."    => "begins"
+
+  "It shall meet para.", "4.2 at idle."            => "continues"
+  "It shall meet para.", "4.2 Category B."         => "mid_sentence"
+  "It shall meet para.", "4.2 The pump shall run." => "begins"
+
+  "It shall run", "4.7 EGT shall fall."            => "mid_sentence"
+  "It shall run", "4.7 The pump shall run."        => "begins"
+
+  "It shall run.", "12 sensors shall be read."     => "continues"
+  "It shall run.", "12 Sensors shall be read."     => "begins"
+
+  "It shall run.", "28 Volts at most."             => "continues"
+  "It shall run.", "28 Volts shall be shown."      => "begins"
+
+  "It shall hold", "5 Rankine at most."            => "mid_sentence"
+  "It shall hold.", "5 Rankine at most."           => "begins"
+}
+
 test "a line that begins with a quantity or a reference continues its paragraph" {
   (first, rest) = each(
     ("It shall act within\n", "50 ms."),

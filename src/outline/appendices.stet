@@ -2,17 +2,17 @@
 part of outline
 
 // Returns the appendix that the line at `index` begins, which has to be its page's first.
-fn appendix_at(lines: [Line], index: Int) -> Draft? {
+fn appendix_at(lines: [Line], index: Int) -> Pending? {
   line = lines[index]
   if line.page is none or (index > 0 and lines[index - 1].page == line.page) { return none }
 
   name = try appendix_named(line.text)
   paragraph = Paragraph { number: "{Char(name.letter)}", text: try title_in(name.rest) }
   parts: Parts = [part_for(name.letter)]
-  Draft { line: line.number, parts, section: parts, has_point: false, paragraph }
+  Pending { line: line.number, parts, section: parts, has_point: false, paragraph }
 }
 
-fn Draft.is_appendix(self) -> Bool { @parts.size == 1 and @paragraph.letter() is not none }
+fn Pending.is_appendix(self) -> Bool { @parts.size == 1 and @paragraph.letter() is not none }
 
 // A line that starts with "Appendix A" or "Annex A". `rest` has single spaces.
 type AppendixName { letter: u8, rest: Text }

@@ -1,7 +1,7 @@
 // Tells a heading, which gets no identifier, from a title that is a requirement too.
 part of outline
 
-fn Draft.is_heading_of(self, next: Parts) -> Bool {
+fn Pending.is_heading_of(self, next: Parts) -> Bool {
   is_beneath(next, @section) and may_be_heading(@paragraph)
 }
 

@@ -1,230 +1,160 @@
-// Decides whether a line begins a paragraph.
+// Decides whether a line begins a paragraph. A wrapped line may start with a quantity or a cited
+// number, and taking that for a paragraph's number would hide a change to it.
 part of outline
 
-// Returns the paragraph that the line at `index` begins, or none if it continues the current one.
-fn opening(lines: [Line], index: Int, current: read Draft?) -> Draft? {
-  previous: Parts = current?.parts else []
-  if appendix_at(lines, index) is some(appendix) {
-    if appendix.parts <= previous {
-      fail Unreadable { line: appendix.line, fault: :out_of_order }
-    }
-
-    return appendix
+// Returns the paragraph that the line at `index` begins, or none if it continues what's before it.
+fn opening(lines: [Line], index: Int, current: read Pending?) -> Pending? {
+  next = try (appendix_at(lines, index) else paragraph_at(lines, index, current))
+  if current is some(it) and next.parts <= it.parts {
+    fail Unreadable { line: next.line, fault: :out_of_order }
   }
 
-  letter = current?.paragraph.letter()
-  line = try numbered(lines[index].text, letter)
-  (line_number, follows_blank) = (lines[index].number, is_after_blank(lines, index))
-  parts = line.parts
-  sequel = sequel_of(line, lines[index..], letter)
-  if line.may_be_item {
-    continues_list = current?.last_item == parts[0] - 1
-    if continues_list or parts <= previous or not sequel.is_title { return none }
+  next
+}
+
+fn paragraph_at(lines: [Line], index: Int, current: read Pending?) -> Pending? {
+  candidate = try candidate_at(lines, index, current?.paragraph.letter())
+  line = lines[index].number
+  objection = if current is some(it) {
+    candidate.objection(it)
+  } else {
+    candidate.objection_as_first()
   }
 
-  if current is some(draft) {
-    if not follows_blank and draft.cites(parts, sequel) { return none }
-    match draft.start_after_abbreviation(line, sequel) {
-      :fresh => {}
-      :unsure => fail Unreadable { line: line_number, fault: :mid_sentence }
-      :unmarked => return none
-    }
+  match objection {
+    none => candidate.begin(line, current)
+    some(:continues) => none
+    some(:may_continue) => fail Unreadable { line, fault: :mid_sentence }
+  }
+}
+
+fn Candidate.begin(self, line: Int, current: read Pending?) -> Pending {
+  above = @parts[..@parts.size - 1]
+  is_first_item = current is some(it) and it.parts == above and not it.is_heading_of(@parts)
+  section = if @number.ends_with(".0") and not is_first_item { above } else { @parts[..] }
+  paragraph = Paragraph { number: @number, text: @words.join(" ") }
+  Pending { line, parts: @parts, section, has_point: @has_point, paragraph }
+}
+
+// Why a line that starts with a number begins no paragraph. If it only `may_continue` the text
+// before it, either guess could hide a change, so the document is refused.
+type Objection = continues | may_continue
+
+// The first rule that objects decides, and the line begins a paragraph if none does. The rules have
+// the numbers of their steps in NOTES.md.
+fn Candidate.objection(self, current: Pending) -> Objection? {
+  // Rules 1 to 3 recognize what else the number is. They come first, since the colon, heading or
+  // point before such a line would pass for a break.
+  if @is_list_item(current) { return :continues }
+  if @is_wrapped_citation(current) { return :continues }
+  if @objection_after_abbreviation(current) is some(objection) { return objection }
+
+  // Rules 4 and 5 ask for the signs of a paragraph. A sentence that skips a number has too few, and
+  // is refused before it can be lost in the current paragraph.
+  is_at_break = @is_at_break(current)
+  if not is_at_break and @is_sentence_out_of_turn(current) { return :may_continue }
+  if not @has_signs(current.parts, is_at_break) { return :continues }
+
+  // Rules 6 and 7 are for quantities that have those signs. A known unit settles it, so only a line
+  // without one is refused.
+  is_mid_sentence = @is_mid_sentence(current, is_at_break)
+  if @parts.size <= 2 and @is_quantity(is_mid_sentence) { return :continues }
+  if is_mid_sentence { :may_continue } else { none }
+}
+
+// The front text has no requirement for a number to belong to, so only the signs count there.
+fn Candidate.objection_as_first(self) -> Objection? {
+  if @may_be_item and not @is_title { return :continues }
+
+  is_at_break = @follows_blank or @is_title or (@fits_after([]) and (@has_opener() or @is_sentence))
+  if @has_signs([], is_at_break) { none } else { :continues }
+}
+
+// Rule 1: an indented whole number is an item of a list, unless it's plainly a new chapter's.
+fn Candidate.is_list_item(self, current: Pending) -> Bool {
+  @may_be_item and (current.last_item == @parts[0] - 1 or @parts <= current.parts or not @is_title)
+}
+
+// Rule 2: the line has only wrapped before its number, as "The limits of Table" has before "3.2.1
+// shall apply". The first part may look like a heading.
+fn Candidate.is_wrapped_citation(self, current: Pending) -> Bool {
+  if @follows_blank or ends_clause(current.paragraph.text) or @has_later_item(current) {
+    return false
   }
 
-  is_at_stop = follows_blank or (current is some(draft) and draft.may_end_before(parts))
-  start: Start = if is_at_stop { :fresh } else { start_of(line, sequel, current) }
-  if start is :unsure { fail Unreadable { line: line_number, fault: :mid_sentence } }
+  is_unfinished = is_beneath(@parts, current.section) and not current.is_heading_of(@parts)
+  current.awaits_number()
+    and (vocabulary.is_filler(@first_word)
+      or (is_unfinished and not @is_sentence and not @is_title))
+}
 
-  is_at_break = start is :fresh
-  if not is_at_break and line.has_point { return none }  // It ends a wrapped sentence.
-
-  // No quantity has two points, or paragraphs under it, so those need no other sign than a break.
-  may_be_value = current is not none and vocabulary.is_unit_expression(sequel.first_word)
-  is_title = sequel.is_title and not may_be_value
-  is_plainly_next = is_at_break and (parts.size > 2 or is_title) and parts > previous
-  if not is_plainly_next and not has_two_signs(parts, previous, line.words.first(), is_at_break) {
+// Rule 3: the point of a word such as "para." is seldom a full stop, so the line after it has to
+// show that it starts afresh.
+fn Candidate.objection_after_abbreviation(self, current: Pending) -> Objection? {
+  word = current.last_word().trim_chars("(")
+  if not current.paragraph.text.ends_with(".") or not vocabulary.is_abbreviation(word) {
     return none
   }
 
-  if current is some(draft) {
-    is_mid_sentence = draft.runs_into(parts, sequel, is_at_break)
-    if parts.size <= 2 and sequel.is_quantity(is_mid_sentence) { return none }
-    if is_mid_sentence { fail Unreadable { line: line_number, fault: :mid_sentence } }
-  }
-
-  if parts <= previous { fail Unreadable { line: line_number, fault: :out_of_order } }
-
-  paragraph = Paragraph { number: line.number, text: line.words.join(" ") }
-  above = parts[..parts.size - 1]
-  is_first_item = current is some(draft) and draft.parts == above and not draft.is_heading_of(parts)
-  section = if line.number.ends_with(".0") and not is_first_item { above } else { parts[..] }
-  Draft { line: line_number, parts, section, has_point: line.has_point, paragraph }
+  // The evidence for and against a full stop, strongest first.
+  (is_in_turn, is_rising) = (is_next(current.parts, @parts), @parts > current.parts)
+  reads_on = not @first_word.is_empty() and @first_word.bytes.all(b => b is 'a'..='z')
+  if current.ends_in_value() and (is_in_turn or not reads_on) { return none }
+  if reads_on or @is_overtaken(current.parts) { return :continues }
+  if @is_title and is_rising { return none }
+  if @has_full_stop(current) or not starts_with_capital(@first_word) { return :continues }
+  if @has_opener() { return none }
+  if not is_rising or @is_quantity(is_mid_sentence: false) { return :continues }
+  if is_in_turn and @parts.size > 1 and vocabulary.may_end_sentence(word) { return none }
+  if is_in_turn or @is_sentence or @is_in_chapter(current) { :may_continue } else { :continues }
 }
 
-type Start = fresh | unsure | unmarked
+// Rule 4: a line is at a break if the text before it may have ended, or else if its own words show
+// that it starts afresh.
+fn Candidate.is_at_break(self, current: Pending) -> Bool {
+  if @follows_blank or current.may_end_before(@parts) { return true }
 
-// Whether a line's own words show that it starts afresh, when the text before it has no full stop.
-fn start_of(line: Numbered, sequel: Sequel, current: read Draft?) -> Start {
-  if current is none and sequel.is_title { return :fresh }
-
-  previous: Parts = current?.parts else []
-  may_be_unit = not line.has_point and vocabulary.is_unit_expression(sequel.first_word)
-  if line.parts <= previous or sequel.overtakes(previous, line.parts) or may_be_unit {
-    return :unmarked
-  }
-
-  if not starts_with_capital(sequel.first_word) { return :unmarked }
-  if sequel.is_title or (sequel.has_opener() and not line.has_point) { return :fresh }
-
-  draft = current else return if sequel.is_sentence { :fresh } else { :unmarked }
-  if vocabulary.awaits_number(draft.last_word().lower_ascii()) { return :unmarked }
-  if line.has_point and not draft.has_point { return :unmarked }
-  if is_next(previous, line.parts) {
-    return if line.has_point { :fresh } else { :unmarked }
-  }
-
-  if sequel.is_sentence and line.parts[0] == previous[0] { :unsure } else { :unmarked }
+  @fits_after(current.parts)
+    and (@is_title
+      or @has_opener()
+      or (@has_point and is_next(current.parts, @parts) and not @may_be_cited(current)))
 }
 
-// What follows a number, up to the line that starts with the `next` one. It's a title if that one
-// is beneath it, as 7.1 is beneath 7 or 7.0.
-type Sequel { first_word: Text, is_sentence: Bool, is_title: Bool, next: Parts? }
-
-// `lines` begins with the number's own.
-fn sequel_of(line: Numbered, lines: [Line], letter: u8?) -> Sequel {
-  section = if line.parts is [_, .., 0] {
-    line.parts[..line.parts.size - 1]
-  } else {
-    line.parts[..]
-  }
-
-  var words = copy line.words, next: Parts? = none
-  for index in 1..lines.size {
-    if appendix_at(lines, index) is some(appendix) {
-      next = appendix.parts
-      break
-    }
-
-    text = lines[index].text
-    if numbered(text, letter) is some(other) and (line.may_be_item or not other.may_be_item) {
-      next = other.parts
-      break
-    }
-
-    words.extend(unicode.words(text))
-  }
-
-  is_above_next = next is some(parts) and is_beneath(parts, section)
-  Sequel {
-    first_word: bare(words.first() else ""),
-    is_sentence: begins_sentence(words),
-    is_title: is_above_next and not ends_sentence(line.words.last() else ""),
-    next,
-  }
+// Without a break, "4.7 EGT shall be logged" after 4.1 may be a paragraph or a quantity.
+fn Candidate.is_sentence_out_of_turn(self, current: Pending) -> Bool {
+  @is_sentence
+    and @is_in_chapter(current)
+    and not is_next(current.parts, @parts)
+    and not @may_be_cited(current)
+    and @fits_after(current.parts)
 }
 
-// Whether the next number would follow `previous`, but couldn't follow `parts`.
-fn Sequel.overtakes(self, previous: Parts, parts: Parts) -> Bool {
-  @next is some(next) and previous < next <= parts
+// Whether the number fits between those around it, and a capital follows that isn't its unit's.
+fn Candidate.fits_after(self, previous: Parts) -> Bool {
+  @parts > previous
+    and not @is_overtaken(previous)
+    and starts_with_capital(@first_word)
+    and (@has_point or not @has_unit())
 }
 
-// In a text that's all in capitals, "AT" doesn't show where a sentence begins.
-fn Sequel.has_opener(self) -> Bool {
-  is_opener(@first_word) and @first_word != @first_word.upper_ascii()
+fn Candidate.may_be_cited(self, current: Pending) -> Bool {
+  current.awaits_number() or @has_full_stop(current)
 }
 
-// A unit that may also begin a paragraph, as in "Volts shall be shown", is judged by its setting.
-fn Sequel.is_quantity(self, is_mid_sentence: Bool) -> Bool {
-  stands_alone = @is_sentence or @is_title or vocabulary.is_everyday_unit(@first_word.lower_ascii())
-  vocabulary.is_unit_expression(@first_word) and (is_mid_sentence or not stands_alone)
-}
+// Rule 5: a paragraph has two of three signs, which are a break, the next number in the outline,
+// and a capital. `previous` is empty before the first paragraph.
+fn Candidate.has_signs(self, previous: Parts, is_at_break: Bool) -> Bool {
+  if @has_point and not is_at_break { return false }  // It ends a wrapped sentence.
 
-// Whether this paragraph's last sentence may go on into a line that has the signs of a new
-// paragraph. This needs no list of units, and so covers those that aren't in it.
-fn Draft.runs_into(self, parts: Parts, sequel: Sequel, is_at_break: Bool) -> Bool {
-  text = @paragraph.text
-  if ends_sentence(text) or sequel.is_title or @begins_list(parts, sequel) { return false }
+  // No quantity has two points, or paragraphs under it, so those need no other sign than a break.
+  is_plain_title = @is_title and (previous.is_empty() or not @has_unit())
+  if is_at_break and (@parts.size > 2 or is_plain_title) and @parts > previous { return true }
 
-  is_in_chapter = parts[0] == @parts[0]
-  if vocabulary.is_value_lead(@last_word()) { return not (is_in_chapter and sequel.is_sentence) }
-  if sequel.is_sentence or is_beneath(parts, @section) { return false }
+  word = @words.first()
+  if word is some(it) and reads_as_unit(it, is_at_break) { return false }
 
-  if text.ends_with(":") {
-    not (is_next(@parts, parts) and parts.size == @parts.size)
-  } else if is_at_break {
-    not (is_next(@parts, parts) or is_in_chapter)
-  } else {
-    states_obligation(text)
-  }
-}
-
-// Beneath 4, that's 4.1, or a 4.5 that another such as 4.6 follows. A lone 4.5 may be a value.
-fn Draft.begins_list(self, parts: Parts, sequel: Sequel) -> Bool {
-  is_beneath(parts, @section) and (is_next(@parts, parts) or @has_later_item(parts, sequel))
-}
-
-fn Draft.has_later_item(self, parts: Parts, sequel: Sequel) -> Bool {
-  sequel.next is some(next) and next > parts and is_beneath(next, @section)
-}
-
-// Whether the line has only wrapped before its number, as "The limits of Table" has before "3.2.1
-// shall apply". The first part may look like a heading.
-fn Draft.cites(self, parts: Parts, sequel: Sequel) -> Bool {
-  if ends_clause(@paragraph.text) or @has_later_item(parts, sequel) { return false }
-
-  is_unfinished = is_beneath(parts, @section) and not @is_heading_of(parts)
-  vocabulary.awaits_number(@last_word().lower_ascii())
-    and (vocabulary.is_filler(sequel.first_word)
-      or (is_unfinished and not sequel.is_sentence and not sequel.is_title))
-}
-
-// The point of a word such as "para." is seldom a full stop, so the line after it has to show that
-// it starts afresh. After any other word, this leaves the line to the other rules.
-fn Draft.start_after_abbreviation(self, line: Numbered, sequel: Sequel) -> Start {
-  word = @last_word().trim_chars("(")
-  if not @paragraph.text.ends_with(".") or not vocabulary.is_abbreviation(word) { return :fresh }
-
-  (parts, is_in_turn) = (line.parts, is_next(@parts, line.parts))
-  reads_on = not sequel.first_word.is_empty() and sequel.first_word.bytes.all(b => b is 'a'..='z')
-  if @ends_in_value() and (is_in_turn or not reads_on) { return :fresh }
-  if reads_on or sequel.overtakes(@parts, parts) { return :unmarked }
-  if sequel.is_title and parts > @parts { return :fresh }
-
-  ends_citation = line.has_point and not @has_point
-  if ends_citation or not starts_with_capital(sequel.first_word) { return :unmarked }
-  if sequel.has_opener() and not line.has_point { return :fresh }
-  if parts <= @parts or sequel.is_quantity(is_mid_sentence: false) { return :unmarked }
-  if is_in_turn and parts.size > 1 and vocabulary.may_end_sentence(word) { return :fresh }
-  if is_in_turn or sequel.is_sentence or parts[0] == @parts[0] { :unsure } else { :unmarked }
-}
-
-// As "within 5 sec." and "Yes or No." do.
-fn Draft.ends_in_value(self) -> Bool {
-  (rest, some(word)) = @paragraph.text.cut_last(' ') else return false
-  previous = unicode.split_suffix_where(rest, c => c != ' ').1.lower_ascii()
-  is_figure = previous.bytes.any(b => b.is_digit()) and not previous.bytes.any(b => b.is_letter())
-  match word {
-    "sec." | "secs." | "SEC." => is_figure or vocabulary.is_number(previous)
-    else => previous == "or" and word.lower_ascii() == "no."
-  }
-}
-
-// A wrapped line may begin with a quantity, and taking that for a paragraph's number would hide a
-// change to it. So it takes two of three signs: a break, the next number in the outline, and a
-// capital.
-fn has_two_signs(parts: Parts, previous: Parts, first_word: Str?, is_at_break: Bool) -> Bool {
-  if first_word is some(word) and reads_as_unit(word, is_at_break) { return false }
-
-  has_capital = if first_word is some(word) { starts_with_capital(word) } else { parts.size > 1 }
-  [is_at_break, is_next(previous, parts), has_capital].count(sign => sign) >= 2
-}
-
-fn Draft.last_word(self) -> Str {
-  unicode.split_suffix_where(@paragraph.text, c => c != ' ').1.trim_suffix(":")
-}
-
-fn Draft.may_end_before(self, next: Parts) -> Bool {
-  ends_clause(@paragraph.text) or ends_sentence(@paragraph.text) or @is_heading_of(next)
+  has_capital = if word is some(it) { starts_with_capital(it) } else { @parts.size > 1 }
+  [is_at_break, is_next(previous, @parts), has_capital].count(sign => sign) >= 2
 }
 
 // At a break, "A fault" and "Cycle counts" may begin a sentence.
@@ -233,4 +163,39 @@ fn reads_as_unit(word: Str, is_at_break: Bool) -> Bool {
   is_name = vocabulary.is_unit(unit) and not vocabulary.is_unit_symbol(unit)
   may_begin_sentence = unit is "A" | "RPM" or (starts_with_capital(unit) and is_name)
   vocabulary.is_unit_expression(unit) and not (is_at_break and may_begin_sentence)
+}
+
+// Rule 6: a unit that may also begin a paragraph, as in "Volts shall be shown", is judged by its
+// setting.
+fn Candidate.is_quantity(self, is_mid_sentence: Bool) -> Bool {
+  stands_alone = @is_sentence or @is_title or vocabulary.is_everyday_unit(@first_word.lower_ascii())
+  @has_unit() and (is_mid_sentence or not stands_alone)
+}
+
+// Rule 7: a paragraph can't begin where the current one's last sentence may go on. This needs no
+// list of units, and so covers those that aren't in it.
+fn Candidate.is_mid_sentence(self, current: Pending, is_at_break: Bool) -> Bool {
+  text = current.paragraph.text
+  if ends_sentence(text) or @is_title or @begins_list(current) { return false }
+
+  if vocabulary.is_value_lead(current.last_word()) {
+    return not (@is_in_chapter(current) and @is_sentence)
+  }
+
+  if @is_sentence or is_beneath(@parts, current.section) { return false }
+
+  is_in_turn = is_next(current.parts, @parts)
+  if text.ends_with(":") {
+    not (is_in_turn and @parts.size == current.parts.size)
+  } else if is_at_break {
+    not (is_in_turn or @is_in_chapter(current))
+  } else {
+    states_obligation(text)
+  }
+}
+
+// Beneath 4, that's 4.1, or a 4.5 that another such as 4.6 follows. A lone 4.5 may be a value.
+fn Candidate.begins_list(self, current: Pending) -> Bool {
+  is_beneath(@parts, current.section)
+    and (is_next(current.parts, @parts) or @has_later_item(current))
 }

@@ -38,3 +38,24 @@ fn starts_with_capital(word: Str) -> Bool {
 fn bare(word: Str) -> Str {
   unicode.trim_where(word, c => c is '.' | ',' | ';' | ':' | ')')
 }
+
+fn Pending.last_word(self) -> Str {
+  unicode.split_suffix_where(@paragraph.text, c => c != ' ').1.trim_suffix(":")
+}
+
+fn Pending.awaits_number(self) -> Bool { vocabulary.awaits_number(@last_word().lower_ascii()) }
+
+fn Pending.may_end_before(self, next: Parts) -> Bool {
+  ends_clause(@paragraph.text) or ends_sentence(@paragraph.text) or @is_heading_of(next)
+}
+
+// As "within 5 sec." and "Yes or No." do.
+fn Pending.ends_in_value(self) -> Bool {
+  (rest, some(word)) = @paragraph.text.cut_last(' ') else return false
+  previous = unicode.split_suffix_where(rest, c => c != ' ').1.lower_ascii()
+  is_figure = previous.bytes.any(b => b.is_digit()) and not previous.bytes.any(b => b.is_letter())
+  match word {
+    "sec." | "secs." | "SEC." => is_figure or vocabulary.is_number(previous)
+    else => previous == "or" and word.lower_ascii() == "no."
+  }
+}
