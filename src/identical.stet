@@ -5,6 +5,7 @@ part retitling
 import ./edition { Edition, Entry, Origins }
 import ./facts
 import ./outline { Paragraph }
+import ./references
 import ./table_twins { Citer, Citers }
 import ./tokens { Numbering, Token }
 import ./wording
@@ -193,10 +194,8 @@ fn marks_of(
 // A table's number names no paragraph.
 fn targets_of(wording: [Token], edition: Edition) -> List<Size> {
   var targets = List<Size>()
-  for at, token in wording {
-    if token.kind is :reference and wording.get(at + 1)?.kind is not some(:serial) {
-      targets.push(edition.positions.get(token.text) else continue)
-    }
+  for it in references.marked_in(wording) {
+    if not it.is_table() { targets.push(edition.positions.get(it.target) else continue) }
   }
 
   targets

@@ -29,6 +29,29 @@ pub fn mark(edit wording: [Token], numbering: Numbering = :plain) {
   }
 }
 
+// A number that has been marked, and begins at the token `at`. It follows the section `target`. For
+// a table or a figure that's its chapter, and the rest of its number is its `serial`.
+pub data Reference { at: Int, target: Str, serial: Str? }
+
+pub fn Reference.is_table(self) -> Bool { @serial is not none }
+
+// The whole number, as it's written.
+pub fn Reference.number(self) -> Text { "{@target}{@serial else ""}" }
+
+pub fn marked_in(wording: [Token]) -> List<Reference> {
+  var found = List<Reference>()
+  for at in 0..wording.size { found.push(reference_at(wording, at) else continue) }
+  found
+}
+
+fn reference_at(wording: [Token], at: Int) -> Reference? {
+  if wording[at].kind is not :reference { return none }
+
+  var reference = Reference { at, target: wording[at].text, serial: none }
+  if wording.get(at + 1) is some(next) and next.kind is :serial { reference.serial = next.text }
+  reference
+}
+
 // One of this document's tables or figures, or a section if it has no label.
 pub data Citation { label: Label?, number: Text }
 
@@ -41,14 +64,10 @@ pub fn cited_in(wording: [Token]) -> List<Citation> {
       for it in own_tables(wording, at, start => any_table_number_at(wording, start)) {
         tables[it.start] = it.chapter + it.serial
       }
-    } else if token.kind is :serial {
-      found.push(Citation { label, number: wording[at - 1].text + token.text })
-    } else if wording.get(at + 1)?.kind is some(:serial) {
-      continue
+    } else if reference_at(wording, at) is some(it) and (it.is_table() or not tables.has(at)) {
+      found.push(Citation { label: if it.is_table() { label } else { none }, number: it.number() })
     } else if tables.get(at) is some(number) {
       found.push(Citation { label, number })
-    } else if token.kind is :reference {
-      found.push(Citation { label: none, number: token.text })
     }
   }
 

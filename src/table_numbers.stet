@@ -70,8 +70,8 @@ fn table_number_at(wording: [Token], start: Int, numbering: Numbering) -> TableN
 // been marked.
 fn any_table_number_at(wording: [Token], start: Int) -> TableNumber? {
   token = try wording.get(start)
-  if wording.get(start + 1) is some(next) and next.kind is :serial {
-    return TableNumber { start, end: start + 2, chapter: token.text, serial: next.text }
+  if reference_at(wording, start)?.serial is some(serial) {
+    return TableNumber { start, end: start + 2, chapter: token.text, serial }
   }
 
   is_letter_form = token.is_lettered() or vocabulary.is_roman_numeral(token.text)

@@ -1,6 +1,7 @@
 // Tells apart paragraphs that differ only in their tables' chapters, such as "It shall meet Table
 // 2-1" and "It shall meet Table 3-1". Without their references, those have the same words.
 import ./edition { Edition, Origins }
+import ./references
 import ./sections
 import ./wording { Numbers }
 
@@ -40,8 +41,8 @@ pub fn tell_apart(before: Edition, after: Edition, texts: Citers, origins: Origi
 
 fn with_chapters(take all: List<Citer>, edition: Edition) -> List<Citer> {
   for at, entry in edition.entries {
-    for i, token in entry.wording {
-      if token.kind is :serial { all[at].chapters.push(entry.wording[i - 1].text) }
+    for it in references.marked_in(entry.wording) {
+      if it.is_table() { all[at].chapters.push(it.target) }
     }
   }
 

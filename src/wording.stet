@@ -64,17 +64,11 @@ fn has_followed(was: Token, now: Token, renumbering: Renumbering) -> Bool {
 // cause no doubt, but the customer may have forgotten them. A table's number is listed whole.
 pub fn stale_references(before: [Token], after: [Token], renumbering: Renumbering) -> List<Text> {
   var stale = List<Text>()
-  for at, was in before {
-    is_unchanged = was.kind is :reference and after.get(at)?.text == was.text
-    is_known = renumbering.paragraphs.has(was.text) or renumbering.sections.has(was.text)
-    if is_unchanged and is_known and not renumbering.leads(was.text, was.text) {
-      serial = if before.get(at + 1) is some(next) and next.kind is :serial {
-        next.text
-      } else {
-        ""
-      }
-
-      stale.push(was.text + serial)
+  for it in references.marked_in(before) {
+    is_unchanged = after.get(it.at)?.text == it.target
+    is_known = renumbering.paragraphs.has(it.target) or renumbering.sections.has(it.target)
+    if is_unchanged and is_known and not renumbering.leads(it.target, it.target) {
+      stale.push(it.number())
     }
   }
 
