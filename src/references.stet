@@ -13,6 +13,15 @@ const max_name_size = 8
 // or a bracket, which a version may have too, so it takes less to put one in doubt.
 type Cue { at: Int, is_bare: Bool }
 
+// A number that's spelled by the tokens from `start` up to `end`.
+type Span { start: Int, end: Int }
+
+fn Span.text_in(self, wording: [Token]) -> Text {
+  var text = ""
+  for token in wording[@start..@end] { text.add(token.text) }
+  text
+}
+
 pub fn mark(edit wording: [Token], numbering: Numbering = :plain) {
   // Letters go first, since an "Appendix A" that's this document's tells whose A.1 is.
   if numbering is :lettered {
@@ -55,19 +64,18 @@ fn reference_at(wording: [Token], at: Int) -> Reference? {
 // One of this document's tables or figures, or a section if it has no label.
 pub data Citation { label: Label?, number: Text }
 
-// What a wording names, in order, once it has been marked.
+// What a marked wording names, in order. That's its references, and the tables that follow no
+// chapter and so have no mark, such as "Table 7".
 pub fn cited_in(wording: [Token]) -> List<Citation> {
-  var found = List<Citation>(), label: Label? = none, tables = Map<Int, Text>()
+  var found = List<Citation>(), label: Label? = none, unmarked = Map<Int, Span>()
   for at, token in wording {
-    if token.kind is :word and vocabulary.label_of(token.text) is some(latest) {
+    if label_of(token) is some(latest) {
       label = latest
-      for it in own_tables(wording, at, start => any_table_number_at(wording, start)) {
-        tables[it.start] = it.chapter + it.serial
-      }
-    } else if reference_at(wording, at) is some(it) and (it.is_table() or not tables.has(at)) {
+      for number in unmarked_tables(wording, at, :any_form) { unmarked[number.start] = number }
+    } else if unmarked.get(at) is some(number) {
+      found.push(Citation { label, number: number.text_in(wording) })
+    } else if reference_at(wording, at) is some(it) {
       found.push(Citation { label: if it.is_table() { label } else { none }, number: it.number() })
-    } else if tables.get(at) is some(number) {
-      found.push(Citation { label, number })
     }
   }
 

@@ -312,6 +312,10 @@ test named {
   "Meet Table 7, section 2 and Fig. 3-1a."    => "tabular 7, section 2, figure 3-1"
   "Meet Tables 7, 3-1 and 9."                 => "tabular 7, tabular 3-1, tabular 9"
   "Meet Tables 3-1 and 7."                    => "tabular 3-1, tabular 7"
+  "Meet Tables 3-1-3-4 and 3-5."              => "tabular 3-1, tabular 3-4, tabular 3-5"
+  "Meet Table 3-1-2."                         => "tabular 3-1-2"
+  "Table 3-1 - 28 V limits"                   => "tabular 3-1"
+  "Manual Table 3-1 Flow, Table 7"            => "tabular 3-1, tabular 7"
   "Meet Table 3.2-1 and TABLE IV."            => "tabular 3.2-1, tabular IV"
   "Meet Table A-1 and Figure B.2."            => "tabular A-1, figure B.2"
   "Table 3.2.1 Flow limits"                   => "tabular 3.2.1"

@@ -3,15 +3,16 @@
 // such as "-1" or ".2", which has to stay as it is.
 part of references
 
-// It's spelled by the tokens from `start` up to `end`.
-type TableNumber { start: Int, end: Int, chapter: Text, serial: Text }
+// Which numbers a search takes: just those that can follow a chapter, such as 3-1 and A.2, or also
+// the likes of 7, IV, 3.2.1 and 3.2-1.
+type Sought = by_chapter(Numbering) | any_form
 
 // This comes after `mark`, since an "Appendix A" that's this document's tells whose Table A-1 is.
 pub fn mark_tables(edit wording: List<Token>, numbering: Numbering) {
-  var numbers = List<TableNumber>()
+  var numbers = List<Span>()
   for at, token in wording {
-    if token.kind is :word and vocabulary.label_of(token.text) is not none {
-      numbers.append(own_tables(wording, at, start => table_number_at(wording, start, numbering)))
+    if label_of(token) is not none {
+      numbers.append(unmarked_tables(wording, at, :by_chapter(numbering)))
     }
   }
 
@@ -19,9 +20,10 @@ pub fn mark_tables(edit wording: List<Token>, numbering: Numbering) {
 
   var marked = List<Token>(), done = 0
   for number in numbers {
+    chapter = wording[number.start].text.cut('.').0
     marked.extend(wording[done..number.start])
-    marked.push(Token { kind: :reference, text: number.chapter })
-    marked.push(Token { kind: :serial, text: number.serial })
+    marked.push(Token { kind: :reference, text: chapter })
+    marked.push(Token { kind: :serial, text: number.text_in(wording)[chapter.size..] })
     done = number.end
   }
 
@@ -29,98 +31,103 @@ pub fn mark_tables(edit wording: List<Token>, numbering: Numbering) {
   wording = marked
 }
 
-// The numbers that follow a word such as "Table", unless they're quantities or another document's.
-// `number_at` reads one.
-fn own_tables(
-  wording: [Token],
-  label_at: Int,
-  number_at: fn(Int) -> TableNumber?,
-) -> List<TableNumber> {
+fn label_of(token: Token) -> Label? {
+  if token.kind is :word { vocabulary.label_of(token.text) } else { none }
+}
+
+// The numbers after a word such as "Table" that have no mark, unless they're quantities or another
+// document's. Those that have one are settled, and only show where the list goes on.
+fn unmarked_tables(wording: [Token], label_at: Int, sought: Sought) -> List<Span> {
   label = word_at(wording, label_at)
   is_short = label is "fig" | "figs"
   if is_short and word_at(wording, label_at + 1) != "." { return [] }
 
   start = if is_short { label_at + 2 } else { label_at + 1 }
-  first = number_at(start) else return []
-  if is_quantity(wording, label_at, first) or follows_document(wording, label_at, first) {
-    return []
-  }
+  first = table_number_at(wording, start, sought) else return []
+  listed = table_list(wording, first, sought, is_plural: label.ends_with("s"))
+  unmarked = listed.filter(number => not is_marked_table(wording, number.start))
+  if unmarked.is_empty() or is_quantity(wording, label_at, first) { return [] }
 
-  listed = table_list(wording, first, number_at, is_plural: label.ends_with("s"))
-  last = listed.last() else return []
-  if precedes_document(wording, after_parts(wording, last.end)) { [] } else { listed }
+  end = after_parts(wording, listed[listed.size - 1].end)
+  if follows_document(wording, label_at, first) or precedes_document(wording, end) { return [] }
+  unmarked
 }
 
-fn table_number_at(wording: [Token], start: Int, numbering: Numbering) -> TableNumber? {
-  token = try wording.get(start)
-  (chapter, rest) = token.text.cut('.')
-  if not is_whole(chapter) and not (numbering is :lettered and token.is_lettered()) { return none }
-
-  if rest is some(digits) {
-    if not is_whole(digits) { return none }
-    return TableNumber { start, end: start + 1, chapter, serial: ".{digits}" }
-  }
-
-  digits = word_at(wording, start + 2)
-  if word_at(wording, start + 1) != "-" or not is_whole(digits) { return none }
-  TableNumber { start, end: start + 3, chapter, serial: "-{digits}" }
+fn is_marked_table(wording: [Token], at: Int) -> Bool {
+  reference_at(wording, at) is some(it) and it.is_table()
 }
 
-// Also reads the forms that follow no chapter, such as 7, IV, 3.2.1 and 3.2-1, and those that have
-// been marked.
-fn any_table_number_at(wording: [Token], start: Int) -> TableNumber? {
-  token = try wording.get(start)
-  if reference_at(wording, start)?.serial is some(serial) {
-    return TableNumber { start, end: start + 2, chapter: token.text, serial }
+// Takes in one part after another. A chapter's table ends with its second, since what follows may
+// be the rest of a range, as in "Tables 3-1-3-4", or of a caption, as in "Table 3-1 - 28 V limits".
+fn table_number_at(wording: [Token], start: Int, sought: Sought) -> Span? {
+  first = try wording.get(start)
+  if is_marked_table(wording, start) { return Span { start, end: start + 2 } }
+
+  is_figure = first.text[0].is_digit()
+  if not (is_figure or first.is_lettered() or vocabulary.is_roman_numeral(first.text)) {
+    return none
   }
 
-  is_letter_form = token.is_lettered() or vocabulary.is_roman_numeral(token.text)
-  if not is_letter_form and not token.text[0].is_digit() { return none }
+  var end = start + 1
+  loop {
+    if sought is :by_chapter(numbering) and is_by_chapter(wording[start..end], numbering) {
+      return Span { start, end }
+    }
 
-  chapter = token.text.cut('.').0
-  var number = TableNumber { start, end: start + 1, chapter, serial: token.text[chapter.size..] }
-  while wording.get(number.end + 1) is some(digits) and digits.text[0].is_digit() {
-    joint = wording[number.end].text
-    if joint != "-" and not (joint == "." and is_letter_form and number.serial.is_empty()) { break }
+    // A point is a token of its own in IV.2, and in A.2 if there's no appendix.
+    may_have_point = end == start + 1 and not is_figure and not first.text.has('.')
+    has_more = wording[end..] is [joint, part, ..]
+      and part.text[0].is_digit()
+      and (joint.text == "-" or (joint.text == "." and may_have_point))
+    if not has_more {
+      return if sought is :any_form { Span { start, end } } else { none }
+    }
 
-    number.serial.add(joint + digits.text)
-    number.end += 2
+    end += 2
+  }
+}
+
+// Whether this is a chapter's number or an appendix's letter, a point or a hyphen, and a whole
+// number.
+fn is_by_chapter(number: [Token], numbering: Numbering) -> Bool {
+  (chapter, after_point) = number[0].text.cut('.')
+  has_serial = match after_point {
+    some(digits) => number.size == 1 and is_whole(digits)
+    none => number is [_, joint, digits] and joint.text == "-" and is_whole(digits.text)
   }
 
-  number
+  has_serial and (is_whole(chapter) or (numbering is :lettered and number[0].is_lettered()))
 }
 
 fn is_whole(text: Str) -> Bool { not text.is_empty() and text.bytes.all(b => b.is_digit()) }
 
-fn TableNumber.has_point(self) -> Bool { @serial.starts_with(".") }
+// Whether a point follows the number's first part.
+fn has_point(wording: [Token], number: Span) -> Bool {
+  wording[number.start..number.end].first_items(2).any(token => token.text.has('.'))
+}
 
 // As in "each table 3-5 times" and "Noise Figure 3.5 dB", but not "Table 3.1 RPM limits".
-fn is_quantity(wording: [Token], label_at: Int, number: TableNumber) -> Bool {
+fn is_quantity(wording: [Token], label_at: Int, number: Span) -> Bool {
   has_unit = is_unit_at(wording, number.end)
   if is_in_lower_case(wording[label_at]) {
     return has_unit or wording.get(label_at - 1)?.text is some("a" | "any" | "each" | "every")
   }
 
   has_unit
-    and number.has_point()
+    and has_point(wording, number)
     and is_in_lower_case(wording[number.end])
     and not vocabulary.is_everyday_unit(word_at(wording, number.end))
 }
 
 // The numbers of a list such as "3-1, 3-2 and 4-1".
-fn table_list(
-  wording: [Token],
-  first: TableNumber,
-  number_at: fn(Int) -> TableNumber?,
-  is_plural: Bool,
-) -> List<TableNumber> {
-  var found = List<TableNumber>(), number = first, is_complete = false
+fn table_list(wording: [Token], first: Span, sought: Sought, is_plural: Bool) -> List<Span> {
+  var found = List<Span>(), number = first, is_complete = false
   has_parts = after_parts(wording, first.end) > first.end
   loop {
     end = after_parts(wording, number.end)
     var at = end
     while is_connector(word_at(wording, at)) { at += 1 }
-    following = if at > end { number_at(at) } else { none }
+    following = if at > end { table_number_at(wording, at, sought) } else { none }
     may_be_range = is_plural and following is not none
     if has_third_part(wording, number) and not may_be_range { return found }
 
@@ -129,10 +136,10 @@ fn table_list(
 
     // Any but a plain item may be a quantity, as in "Tables 3-1 and 3-2, 3-5 times".
     connector = word_at(wording, at - 1)
-    is_alike = is_plural and number.has_point() == first.has_point()
+    is_alike = is_plural and has_point(wording, number) == has_point(wording, first)
     is_plain = is_alike and connector != "," and not is_complete
     may_be_item =
-      is_alike or (connector is not "to" | "-" and (is_plural or not number.has_point()))
+      is_alike or (connector is not "to" | "-" and (is_plural or not has_point(wording, number)))
     next_end = after_parts(wording, number.end)
     has_unit = is_unit_at(wording, number.end) and not (has_parts and next_end > number.end)
     if has_unit or not (is_plain or (may_be_item and ends_item(wording, next_end))) { return found }
@@ -142,7 +149,7 @@ fn table_list(
 }
 
 // As "3-1-2" and "3.2-1" do, but not the caption "Table 3-1 - 28 V limits".
-fn has_third_part(wording: [Token], number: TableNumber) -> Bool {
+fn has_third_part(wording: [Token], number: Span) -> Bool {
   word_at(wording, number.end) == "-"
     and is_whole(word_at(wording, number.end + 1))
     and not is_unit_at(wording, number.end + 2)
@@ -151,7 +158,7 @@ fn has_third_part(wording: [Token], number: TableNumber) -> Bool {
 // As in "DO-160G, Table 4-1" and "the manual (see Table 4-1)". It takes more to put a table in
 // doubt than a section, since a caption is often in capitals, and may follow any row of another
 // table.
-fn follows_document(wording: [Token], label_at: Int, number: TableNumber) -> Bool {
+fn follows_document(wording: [Token], label_at: Int, number: Span) -> Bool {
   may_be_caption = has_title(wording, label_at, after_parts(wording, number.end))
   if not may_be_caption
       and not is_in_capitals(wording[label_at])
