@@ -48,9 +48,13 @@ fn unmarked_tables(wording: [Token], label_at: Int, sought: Sought) -> List<Span
   unmarked = listed.filter(number => not is_marked_table(wording, number.start))
   if unmarked.is_empty() or is_quantity(wording, label_at, first) { return [] }
 
-  end = after_parts(wording, listed[listed.size - 1].end)
-  if follows_document(wording, label_at, first) or precedes_document(wording, end) { return [] }
-  unmarked
+  mention = Mention {
+    cue: Cue { at: label_at, kind: :label },
+    first,
+    last: listed[listed.size - 1],
+  }
+
+  if mention.has_other_source(wording) { [] } else { unmarked }
 }
 
 fn is_marked_table(wording: [Token], at: Int) -> Bool {
@@ -98,8 +102,6 @@ fn is_by_chapter(number: [Token], numbering: Numbering) -> Bool {
 
   has_serial and (is_whole(chapter) or (numbering is :lettered and number[0].is_lettered()))
 }
-
-fn is_whole(text: Str) -> Bool { not text.is_empty() and text.bytes.all(b => b.is_digit()) }
 
 // Whether a point follows the number's first part.
 fn has_point(wording: [Token], number: Span) -> Bool {
@@ -154,97 +156,3 @@ fn has_third_part(wording: [Token], number: Span) -> Bool {
     and is_whole(word_at(wording, number.end + 1))
     and not is_unit_at(wording, number.end + 2)
 }
-
-// As in "DO-160G, Table 4-1" and "the manual (see Table 4-1)". It takes more to put a table in
-// doubt than a section, since a caption is often in capitals, and may follow any row of another
-// table.
-fn follows_document(wording: [Token], label_at: Int, number: Span) -> Bool {
-  may_be_caption = has_title(wording, label_at, after_parts(wording, number.end))
-  if not may_be_caption
-      and not is_in_capitals(wording[label_at])
-      and is_unknown_name(wording, label_at - 1) {
-    return true
-  }
-
-  end = if word_at(wording, label_at - 1) is "see" | "per" { label_at - 1 } else { label_at }
-  for at in reverse max(end - max_name_size, 0)..end {
-    (token, word) = (wording[at], word_at(wording, at))
-    if token.kind is :reference or word is "." | ";" { break }
-    if token.kind is :word and ends_phrase(wording, at) { break }
-
-    // "IDLE 300" and "Manual" may just be rows.
-    is_plain_name =
-      is_acronym(token) and (vocabulary.is_document(word) or word_at(wording, at + 1) == "-")
-    if names_document(wording, at) and (is_plain_name or not may_be_caption) { return true }
-    if is_in_lower_case(token) and not vocabulary.is_part_name(word) { break }
-  }
-
-  false
-}
-
-fn has_title(wording: [Token], label_at: Int, end: Int) -> Bool {
-  at = if word_at(wording, end) is "-" | ":" | "." { end + 1 } else { end }
-  wording.get(at) is some(token)
-    and token.text[0] is 'A'..='Z'
-    and not (word_at(wording, end) == "."
-      and is_between_sentences(wording[..label_at], wording[at..]))
-}
-
-// A caption may have a point after its number too, but has no verb like "shall" on either side, and
-// runs on into its rows.
-fn is_between_sentences(before: [Token], after: [Token]) -> Bool {
-  start = before.find_last_where(token => token.text is "." | ":") else 0
-  stop = after.find_where(token => token.text == ".")
-  next = after[..stop else after.size]
-  ends_phrase(after, 0)
-    or has_verb(before[start..])
-    or has_verb(next)
-    or (stop is not none and not next.any(token => token.kind is :number))
-}
-
-fn has_verb(wording: [Token]) -> Bool {
-  wording.any(token => token.text is "is" | "are" or vocabulary.is_auxiliary(token.text))
-}
-
-// As in "Table 4-1 of the report" and "Table 4-1 in the ICD", but not "Table 4-1 in manual mode".
-fn precedes_document(wording: [Token], end: Int) -> Bool {
-  if has_bracketed_source(wording, end) { return true }
-
-  is_closed = word_at(wording, end) == ")"
-  link_at = if is_closed { end + 1 } else { end }
-  (link, next) = (word_at(wording, link_at), word_at(wording, link_at + 1))
-  if link is not "of" | "in" | "from" or next == "this" { return false }
-  if wording.get(link_at + 2) is some(part)
-      and names_part(next, part)
-      and (part.text[0].is_digit() or part.is_lettered()) {
-    return part.kind is not :reference
-  }
-
-  if link == "of" and not is_closed { return true }
-
-  for at in link_at + 1..=link_at + max_name_size {
-    if ends_phrase(wording, at) and not is_within_name(word_at(wording, at)) { break }
-
-    is_last = ends_phrase(wording, at + 1)
-    if names_document(wording, at) and (is_last or is_acronym(wording[at])) { return true }
-    if is_last and is_in_lower_case(wording[link_at]) and is_unknown_name(wording, at) {
-      return true
-    }
-  }
-
-  false
-}
-
-// An acronym that may be a document's. "IAW" is "in accordance with".
-fn is_unknown_name(wording: [Token], at: Int) -> Bool {
-  token = wording.get(at) else return false
-  is_acronym(token)
-    and is_unexplained(wording, at)
-    and token.text != "IAW"
-    and not vocabulary.awaits_number(word_at(wording, at))
-    and not vocabulary.is_symbol_in_capitals(token.text)
-}
-
-fn is_unit_at(wording: [Token], at: Int) -> Bool { wording.get(at)?.kind is some(:unit) }
-
-fn is_in_lower_case(token: Token) -> Bool { token.text[0] is 'a'..='z' }
