@@ -6,25 +6,23 @@ import server/http { Created, Reply, Request, Response, SignedIn }
 import server/verbs { Verbs }
 import ./access { Lead }
 import ./baseline
+import ./budgets
 import ./comparison { Fate }
 import ./edition { Edition, Origins }
 import ./identical
 import ./matching
-import ./outline { Fault, Outline, Paragraph }
-import ./pages
+import ./outline { Outline, Paragraph }
 import ./report { Report }
-import ./set_aside { Item, SetAside }
+import ./set_aside { Item }
 import ./state { database, Import, Stamp, State }
 import ./tokens { Numbering }
+import ./uploads { Form }
 import ./wording { Renumbering }
 import ./worklist { Worklist }
 
-// For the routes that work on a whole document.
-pub const heavy = http.Options { memory: 1 << 30, time_limit: 120s, cpu: 10s }
-
 pub fn add_routes(edit router: http.Router<Text>) {
   router.read("GET /documents/:code/imports", list)
-  router.with(heavy, group => {
+  router.with(budgets.heavy, group => {
     group.read("GET /imports/:id", show)
     group.write("PUT /imports/:id/matches/:requirement", correct)
     group.write("POST /imports/:id/commit", commit)
@@ -37,8 +35,8 @@ pub fn add_routes(edit router: http.Router<Text>) {
     )
 
     // Matching takes about 10 s if 10,000 paragraphs all change, and all resemble each other.
-    group.with(http.Options { max_body: 4 << 20, cpu: 60s }, uploads => {
-      uploads.write("POST /documents/:code/imports", upload)
+    group.with(http.Options { max_body: 4 << 20, cpu: 60s }, large => {
+      large.write("POST /documents/:code/imports", upload)
     })
   })
 }
@@ -83,8 +81,6 @@ fn list(_: SignedIn<Text>, request: Request, code: Str) -> Imports {
   })
 }
 
-type Form = pages
-
 data Upload { form: Form? }
 Upload is http.Query { null_is_none = false }
 
@@ -99,7 +95,7 @@ fn upload(
 ) -> Response {
   (base, text, rest, origins) = database.read(request, state => {
     document = error.found(state.documents.get(code))
-    (uploaded, left_out) = read_document(body.bytes, wanted.form)
+    (uploaded, left_out) = uploads.read(body.bytes, wanted.form)
     (revision, proposed) = match_revision(state, document.import_id, uploaded)
     (document.import_id, revision, left_out, proposed)
   })
@@ -130,32 +126,6 @@ fn match_revision(state: State, base: Text?, take revision: Outline) -> (Outline
   for at in lapsed { revision.paragraphs[at].is_heading = true }
   origins = matching.propose(before, Edition(revision.paragraphs, [], numbering))
   (revision, origins)
-}
-
-fn read_document(bytes: [u8], form: Form?) -> (Outline, SetAside?) {
-  text = bytes.utf8() else fail error.new(422, "The document isn't UTF-8 text.", code: "not_text")
-  if form is none {
-    return (outline.read(text) catch e { fail refusal(e.line, e.fault) }, none)
-  }
-
-  paged = pages.read(text) catch e { fail refusal(e.line, e.fault) }
-  (take paged.outline, take paged.set_aside)
-}
-
-fn refusal(line: Int, fault: Fault) -> error.Error {
-  reason: error.Sentence = match fault {
-    :out_of_order =>
-      "The number on line {line} isn't above the last one. If it's an item of a list, indent it."
-    :mid_sentence => "Line {line} may continue a sentence. Join it to the line before, or end that one with a whole word and a full stop."
-    :no_text => "The paragraph on line {line} has no text."
-    :unnumbered_requirement => "Line {line} has a requirement, but comes before the first number."
-    :no_requirements => "The document has no numbered paragraphs."
-    :too_long => "Line {line} is past the limit of {outline.max_paragraphs} paragraphs."
-    :bad_contents =>
-      "The contents on line {line} have a requirement, or their first number begins no later line."
-  }
-
-  error.new(422, reason, code: "{fault}")
 }
 
 fn editions(state: State, base: Text?, paragraphs: [Paragraph]) -> (Edition, Edition, Numbering) {

@@ -5,14 +5,14 @@ import json { Json }
 import server/http { Request, Response, SignedIn }
 import server/verbs { Verbs }
 import ./access { Lead }
+import ./budgets
 import ./evidence { Standing }
-import ./imports
 import ./requirement { Doubt }
 import ./state { database, Link, LinkKey, LinkKind, Name, Review, Stamp, State }
 
 pub fn add_routes(edit router: http.Router<Text>) {
   router.with(
-    imports.heavy,
+    budgets.heavy,
     group => group.write("PUT /requirements/:id/links/:kind/:name", review),
   )
   router.write("DELETE /requirements/:id/links/:kind/:name", unlink)

@@ -3,14 +3,14 @@ import error
 import json { Json }
 import server/http { Request, SignedIn }
 import server/verbs { Verbs }
-import ./imports
+import ./budgets
 import ./links { LinkView }
 import ./requirement { Requirement }
 import ./state { database, State }
 import ./verification
 
 pub fn add_routes(edit router: http.Router<Text>) {
-  router.with(imports.heavy, group => {
+  router.with(budgets.heavy, group => {
     group.read("GET /documents/:code/requirements", list)
     group.read("GET /requirements/:id", show)
   })

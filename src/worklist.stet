@@ -2,12 +2,12 @@
 import json { Json }
 import server/http { Request, SignedIn }
 import server/verbs { Verbs }
-import ./imports
+import ./budgets
 import ./links { LinkView }
 import ./state { database, Link, State }
 
 pub fn add_routes(edit router: http.Router<Text>) {
-  router.with(imports.heavy, group => group.read("GET /worklist", show))
+  router.with(budgets.heavy, group => group.read("GET /worklist", show))
 }
 
 // A test is listed once, with the links for which its result is doubtful.
