@@ -17,7 +17,11 @@ pub data Entry {
   lead_in: Size?,
 }
 
-pub type Edition { pub readonly entries: List<Entry>, pub readonly positions: Map<Text, Size> }
+pub type Edition {
+  pub readonly entries: List<Entry>,
+  pub readonly positions: Map<Text, Size>,
+  pub readonly numbering: Numbering,
+}
   // Each number is that of just one paragraph.
   claim every at, entry in @entries { @positions.get(entry.paragraph.number) == at }
   claim every number, at in @positions { @entries.get(at)?.paragraph.number == number }
@@ -96,7 +100,7 @@ pub fn Edition.new(
     positions[paragraph.number] = at
   }
 
-  Edition { entries, positions }
+  Edition { entries, positions, numbering }
 }
 
 // A heading doesn't count, even if it has kept an identifier.

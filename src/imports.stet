@@ -8,16 +8,16 @@ import ./access { Lead }
 import ./baseline
 import ./budgets
 import ./comparison { Fate }
-import ./edition { Edition, Origins }
+import ./edition
 import ./identical
-import ./matching
-import ./outline { Outline, Paragraph }
+import ./outer_text { FrontText, RunningText }
+import ./outline { Paragraph }
 import ./report { Report }
+import ./revision { Revision }
 import ./set_aside { Item }
 import ./state { database, Import, Stamp, State }
 import ./tokens { Numbering }
 import ./uploads { Form }
-import ./wording { Renumbering }
 import ./worklist { Worklist }
 
 pub fn add_routes(edit router: http.Router<Text>) {
@@ -95,9 +95,9 @@ fn upload(
 ) -> Response {
   (base, text, rest, origins) = database.read(request, state => {
     document = error.found(state.documents.get(code))
-    (uploaded, left_out) = uploads.read(body.bytes, wanted.form)
-    (revision, proposed) = match_revision(state, document.import_id, uploaded)
-    (document.import_id, revision, left_out, proposed)
+    var (uploaded, left_out) = uploads.read(body.bytes, wanted.form)
+    proposed = revision.propose(state, document.import_id, edit uploaded.paragraphs)
+    (document.import_id, uploaded, left_out, proposed)
   })
 
   database.write(request, caller, (state, tx) => {
@@ -115,23 +115,6 @@ fn upload(
     if rest is some(lines) { state.set_aside.insert(id, lines) }
     Created(view(state, id, draft)).respond()
   })
-}
-
-// Returns the outline as it's to be stored, and where its paragraphs may have come from.
-fn match_revision(state: State, base: Text?, take revision: Outline) -> (Outline, Origins) {
-  (before, after, numbering) = editions(state, base, revision.paragraphs)
-  lapsed = identical.lapsed_headings(before, after)
-  if lapsed.is_empty() { return (revision, matching.propose(before, after)) }
-
-  for at in lapsed { revision.paragraphs[at].is_heading = true }
-  origins = matching.propose(before, Edition(revision.paragraphs, [], numbering))
-  (revision, origins)
-}
-
-fn editions(state: State, base: Text?, paragraphs: [Paragraph]) -> (Edition, Edition, Numbering) {
-  committed = state.paragraphs_of(base)
-  numbering = edition.numbering_of(committed, paragraphs)
-  (Edition(committed, state.ids_in(base), numbering), Edition(paragraphs, [], numbering), numbering)
 }
 
 // Commits an import, and returns the work that this causes.
@@ -153,36 +136,6 @@ fn foreseen_work(state: State, id: Str, row: Import, fates: [Fate]) -> Worklist?
   }
 }
 
-// How the two editions of a revision cite their paragraphs.
-data Citing { numbering: Numbering, renumbering: Renumbering }
-
-fn Citing.is_layout(self, was: Str, now: Str) -> Bool {
-  wording.is_same(wording.of(was, @numbering), wording.of(now, @numbering), @renumbering)
-}
-
-data FrontText is Json { before: Text, after: Text }
-
-// A revision's text before the first number, if that differs beyond layout.
-fn changed_front_text(state: State, row: Import, citing: Citing) -> FrontText? {
-  base = state.imports.get(try row.base) else panic("a committed import is never removed")
-  if citing.is_layout(base.front_text, row.front_text) { return none }
-
-  FrontText { before: base.front_text, after: row.front_text }
-}
-
-data RunningText is Json { before: List<Text>, after: List<Text> }
-
-// A revision's running lines, if they differ beyond layout, which includes their order and where
-// one ends and the next begins.
-fn changed_running_text(state: State, id: Str, row: Import, citing: Citing) -> RunningText? {
-  (before, after) = (state.running_lines(try row.base), state.running_lines(id))
-  for (was, now) in [(before, after), (before.sorted(), after.sorted())] {
-    if citing.is_layout(was.join(" "), now.join(" ")) { return none }
-  }
-
-  RunningText { before, after }
-}
-
 data Preview is Json {
   summary: format.Flat<ImportView>,
   front_text: FrontText?,
@@ -195,19 +148,14 @@ data Preview is Json {
 fn show(_: SignedIn<Text>, request: Request, id: Str) -> Preview {
   database.read(request, state => {
     row = error.found(state.imports.get(id))
-    (before, after, numbering) = editions(state, row.base, state.paragraphs_of(id))
-    found = comparison.compare(before, after, row.origins)
-    citing = Citing { numbering, renumbering: found.renumbering }
-    fates = comparison.with_marks(before, after, row.origins, found.fates, row.marks)
+    revised = Revision.load(state, id, row)
     Preview {
       summary: format.Flat(view(state, id, row)),
-      front_text: changed_front_text(state, row, citing),
-      running_text: changed_running_text(state, id, row, citing),
+      front_text: outer_text.changed_front(state, row, revised),
+      running_text: outer_text.changed_running(state, id, row, revised),
       set_aside: state.set_aside.get(id)?.items(),
-      report: format.Flat(
-        report.describe(before, after, row.origins, found, row.marks, state.ids_in(row.base))
-      ),
-      to_repeat: foreseen_work(state, id, row, fates),
+      report: format.Flat(report.describe(revised)),
+      to_repeat: foreseen_work(state, id, row, revised.fates),
     }
   })
 }
@@ -318,9 +266,7 @@ data Receipt is Json { summary: format.Flat<ImportView>, to_repeat: Worklist }
 fn commit(caller: Lead, request: Request, id: Str, seen: Confirmation) -> Response {
   (compared_version, fates) = database.read(request, state => {
     row = error.found(state.imports.get(id))
-    (before, after, _) = editions(state, row.base, state.paragraphs_of(id))
-    found = comparison.compare(before, after, row.origins)
-    (row.version, comparison.with_marks(before, after, row.origins, found.fates, row.marks))
+    (row.version, Revision.load(state, id, row).fates)
   })
 
   database.write(request, caller, (state, tx) => {

@@ -1,9 +1,10 @@
 // Describes an import's matches, for the lead who has to confirm them.
 import json { Json }
 import ./citations
-import ./comparison { Comparison, Fate }
+import ./comparison { Fate }
 import ./edition { Edition, Entry, Origins }
 import ./headings { ToJudge }
+import ./revision { Revision }
 import ./wording { Difference }
 
 pub type Change = unchanged | layout | content | split | deleted
@@ -35,18 +36,10 @@ pub data Report {
 
 pub Report is Json
 
-// `ids` has the requirement that each old paragraph is.
-pub fn describe(
-  before: Edition,
-  after: Edition,
-  origins: Origins,
-  found: Comparison,
-  marks: Set<Size>,
-  ids: [Text?],
-) -> Report {
+pub fn describe(revision: Revision) -> Report {
+  Revision { before, after, ids, origins, marks, without_marks: found, fates } = revision
   in_order = longest_rising_run(origins.filter_map(origin => origin))
   twins = twins_in(before).union(twins_in(after))
-  fates = comparison.with_marks(before, after, origins, found.fates, marks)
   changed = citations.changed(before, fates, ids)
 
   var matches = List<Match>()

@@ -7,7 +7,7 @@ fn report_on(old_lines: [Str], new_lines: [Str], marks: [Size] = []) -> Report {
   origins = matching.propose(before, after)
   ids: List<Text?> =
     before.entries.map(it => if it.paragraph.is_heading { none } else { some(it.paragraph.number) })
-  describe(before, after, origins, comparison.compare(before, after, origins), Set.of(marks), ids)
+  describe(Revision(before, after, ids, origins, Set.of(marks)))
 }
 
 fn moved(report: Report) -> List<Text> {
