@@ -1,6 +1,7 @@
 // One issue of a document, made ready to be compared with another.
 import ./lead_ins
 import ./outline { Paragraph }
+import ./references
 import ./tokens { Numbering }
 import ./wording { Renumbering, Wording }
 
@@ -64,10 +65,53 @@ pub fn Edition.new(
   ids: [Text?] = [],
   numbering: Numbering = :plain,
 ) -> Edition {
+  assemble(paragraphs, wordings_of(paragraphs, numbering), ids, numbering)
+}
+
+// The edition of an upload that revises this one. This one settles some of its headings, and those
+// are set in `paragraphs`, so that they're stored as they were matched.
+pub fn Edition.revised_as(self, edit paragraphs: [Paragraph]) -> Edition {
+  wordings = wordings_of(paragraphs, @numbering)
+  for at in @lasting_headings(paragraphs, wordings) { paragraphs[at].is_heading = true }
+  assemble(paragraphs, wordings, [], @numbering)
+}
+
+// "Limits of Table A-1" is read as a heading, and "Limits of Table 2-1" as a lead-in, which would
+// put all that's under it in doubt. Returns the positions of the new titles that stay headings.
+fn Edition.lasting_headings(self, paragraphs: [Paragraph], wordings: [Wording]) -> List<Size> {
+  var headings = Set<Text>(), lasting = List<Size>()
+  for entry in @entries {
+    if not entry.is_requirement and references.marked_in(entry.wording).any(it => it.is_table()) {
+      headings.add(wording.without_references(entry.wording))
+    }
+  }
+
+  if headings.is_empty() { return [] }
+  for at, words in wordings {
+    role = role_of(paragraphs, at, words)
+    is_lead_in = role.as_title is not none and role.leads_in
+    if is_lead_in and headings.has(wording.without_references(words)) { lasting.push(at) }
+  }
+
+  lasting
+}
+
+fn wordings_of(paragraphs: [Paragraph], numbering: Numbering) -> List<Wording> {
+  paragraphs.map(paragraph => wording.of(paragraph.text, numbering))
+}
+
+// `wordings` has one for each paragraph.
+fn assemble(
+  paragraphs: [Paragraph],
+  take wordings: List<Wording>,
+  ids: [Text?],
+  numbering: Numbering,
+) -> Edition {
   var entries = List<Entry>(), positions = Map<Text, Size>()
-  for at, paragraph in paragraphs {
+  for at, words in take wordings {
     invariant entries.size == at
 
+    paragraph = paragraphs[at]
     if positions.has(paragraph.number) { panic("a document's numbers rise") }
 
     parent = parent_of(paragraph.number, entries, positions)
@@ -78,15 +122,7 @@ pub fn Edition.new(
     }
 
     is_requirement = not paragraph.is_heading or ids.get(at) is some(some(_))
-
-    // An older build saved a title such as "3.0 Fuel" as no heading.
-    as_title = title_number(paragraphs, at)
-    is_heading =
-      paragraph.is_heading or (as_title == paragraph.number and outline.may_be_heading(paragraph))
-    words = wording.of(paragraph.text, numbering)
-    leads_in = not is_heading
-      and (not paragraph.text.ends_with(".")
-        or (as_title is not none and lead_ins.has_unfinished_sentence(words)))
+    Role { as_title, is_heading, leads_in } = role_of(paragraphs, at, words)
     entries.push(Entry {
       paragraph: Paragraph { ..paragraph, is_heading },
       as_title,
@@ -101,6 +137,22 @@ pub fn Edition.new(
   }
 
   Edition { entries, positions, numbering }
+}
+
+// What a paragraph is to those that follow it, as its `Entry` says.
+type Role { as_title: Text?, is_heading: Bool, leads_in: Bool }
+
+fn role_of(paragraphs: [Paragraph], at: Int, words: Wording) -> Role {
+  paragraph = paragraphs[at]
+  as_title = title_number(paragraphs, at)
+
+  // An older build saved a title such as "3.0 Fuel" as no heading.
+  is_heading =
+    paragraph.is_heading or (as_title == paragraph.number and outline.may_be_heading(paragraph))
+  leads_in = not is_heading
+    and (not paragraph.text.ends_with(".")
+      or (as_title is not none and lead_ins.has_unfinished_sentence(words)))
+  Role { as_title, is_heading, leads_in }
 }
 
 // A heading doesn't count, even if it has kept an identifier.

@@ -4,11 +4,10 @@ part retitling
 
 import ./edition { Edition, Entry, Origins }
 import ./facts
-import ./outline { Paragraph }
 import ./references
 import ./table_twins { Citer, Citers }
-import ./tokens { Numbering, Token }
-import ./wording
+import ./tokens { Token }
+import ./wording { blanked, without_references }
 
 // What a paragraph can be recognized by. Equal Ints stand for equal texts, in both editions.
 data Marks {
@@ -71,30 +70,6 @@ fn pair(before: Edition, after: Edition, texts: Citers, edit ids: Map<Text, Int>
   pairing.pair_by(it => it.words)
   pairing.pair_by(it => it.text)
   pairing.origins
-}
-
-pub fn has_same_words(one: Paragraph, other: Paragraph, numbering: Numbering) -> Bool {
-  without_references(wording.of(one.text, numbering))
-    == without_references(wording.of(other.text, numbering))
-}
-
-// "Limits of Table A-1" is read as a heading, and "Limits of Table 2-1" as a lead-in, which would
-// put all that's under it in doubt. Returns the new titles that should stay headings.
-pub fn lapsed_headings(before: Edition, after: Edition) -> List<Size> {
-  var headings = Set<Text>(), lapsed = List<Size>()
-  for entry in before.entries {
-    if not entry.is_requirement and entry.wording.any(token => token.kind is :serial) {
-      headings.add(without_references(entry.wording))
-    }
-  }
-
-  if headings.is_empty() { return [] }
-  for at, entry in after.entries {
-    is_lead_in = entry.as_title is not none and entry.leads_in
-    if is_lead_in and headings.has(without_references(entry.wording)) { lapsed.push(at) }
-  }
-
-  lapsed
 }
 
 type Pairing { before: List<Marks>, after: List<Marks>, origins: Origins, is_taken: List<Bool> }
@@ -199,20 +174,6 @@ fn targets_of(wording: [Token], edition: Edition) -> List<Size> {
   }
 
   targets
-}
-
-fn without_references(wording: [Token]) -> Text {
-  blanked(wording, token => token.kind is :reference)
-}
-
-fn blanked(wording: [Token], is_blank: fn(Token) -> Bool) -> Text {
-  var text = ""
-  for token in wording {
-    text.push(' ')
-    if not is_blank(token) { text.add(token.text) }
-  }
-
-  text
 }
 
 fn id_of(text: Str, edit ids: Map<Text, Int>) -> Int { ids.get_or_insert(text, ids.size) }

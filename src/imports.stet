@@ -9,7 +9,6 @@ import ./baseline
 import ./budgets
 import ./comparison { Fate }
 import ./edition
-import ./identical
 import ./outer_text { FrontText, RunningText }
 import ./outline { Paragraph }
 import ./report { Report }
@@ -18,6 +17,7 @@ import ./set_aside { Item }
 import ./state { database, Import, Stamp, State }
 import ./tokens { Numbering }
 import ./uploads { Form }
+import ./wording
 import ./worklist { Worklist }
 
 pub fn add_routes(edit router: http.Router<Text>) {
@@ -216,7 +216,7 @@ fn positions_of(
   for at, paragraph in paragraphs {
     if not wanted.has(paragraph.number) { continue }
     if not paragraph.is_heading
-        or (wanted.size == 1 and identical.has_same_words(was, paragraph, numbering)) {
+        or (wanted.size == 1 and wording.has_same_words(was.text, paragraph.text, numbering)) {
       positions.add(at)
     }
   }

@@ -2,7 +2,6 @@
 // the same, so a lead commits just what they saw.
 import ./comparison { Comparison, Fate }
 import ./edition { Edition, Origins }
-import ./identical
 import ./matching
 import ./outline { Paragraph }
 import ./state { Import, State }
@@ -40,12 +39,7 @@ pub fn Revision.load(state: State, id: Str, row: Import) -> Revision {
 // Guesses where an upload's paragraphs came from, and settles which of them are stored as headings.
 pub fn propose(state: State, base: Text?, edit paragraphs: [Paragraph]) -> Origins {
   before = base_edition(state, base, paragraphs)
-  after = Edition(paragraphs, [], before.numbering)
-  lapsed = identical.lapsed_headings(before, after)
-  if lapsed.is_empty() { return matching.propose(before, after) }
-
-  for at in lapsed { paragraphs[at].is_heading = true }
-  matching.propose(before, Edition(paragraphs, [], before.numbering))
+  matching.propose(before, before.revised_as(edit paragraphs))
 }
 
 // The committed import `base`, read so that it can be compared with the `revised` paragraphs.

@@ -12,6 +12,25 @@ pub fn of(text: Str, numbering: Numbering = :plain) -> Wording {
   wording
 }
 
+// The words as one text, which no renumbering changes.
+pub fn without_references(wording: [Token]) -> Text {
+  blanked(wording, token => token.kind is :reference)
+}
+
+pub fn blanked(wording: [Token], is_blank: fn(Token) -> Bool) -> Text {
+  var text = ""
+  for token in wording {
+    text.push(' ')
+    if not is_blank(token) { text.add(token.text) }
+  }
+
+  text
+}
+
+pub fn has_same_words(one: Str, other: Str, numbering: Numbering) -> Bool {
+  without_references(of(one, numbering)) == without_references(of(other, numbering))
+}
+
 // From old numbers to new ones.
 pub type Numbers = Map<Text, Text>
 
