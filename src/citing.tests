@@ -104,11 +104,13 @@ table Target | text: Str                   | number: Str | covers: Str | names: 
 
 type Edit = stays | reworded | removed | marked
 type Targets = List<Target> where it.size <= 3
-data Citer { targets: Targets, revision: Edit }
 
-fn written(citers: [Citer], first_chapter: Int, is_revision: Bool) -> Text {
+// What one requirement cites, and what the revision does to it.
+data Plan { targets: Targets, revision: Edit }
+
+fn written(plans: [Plan], first_chapter: Int, is_revision: Bool) -> Text {
   var text = "7.1 It shall be here."
-  for at, it in reverse citers {
+  for at, it in reverse plans {
     if is_revision and it.revision is :removed { continue }
     number = ["@.1", "@.1.1", "@.10", "#.1", "#.2"][at]
     name = ["pump", "valve", "probe", "lamp", "fan"][at]
@@ -121,25 +123,25 @@ fn written(citers: [Citer], first_chapter: Int, is_revision: Bool) -> Text {
 }
 
 test "a kept requirement lists just what it cites that has changed" (
-  citers: [Citer; 5],
+  plans: [Plan; 5],
   is_renumbered: Bool,
 ) with scenarios {
   set_time_limit(120s)
-  second = written(citers, if is_renumbered { 2 } else { 1 }, is_revision: true)
-  with_revision(written(citers, 1, is_revision: false), second, (lead, id) => {
+  second = written(plans, if is_renumbered { 2 } else { 1 }, is_revision: true)
+  with_revision(written(plans, 1, is_revision: false), second, (lead, id) => {
     places = [0, 1, 2, 3, 4]
-    marks = places.filter(at => citers[at].revision is :marked).map(at => "R-{at + 1}")
+    marks = places.filter(at => plans[at].revision is :marked).map(at => "R-{at + 1}")
     expect set_marks(lead, id, 1, marks.map(it => it[..])).status() == 200
 
     found = changes(lead, id)
     changed = places.filter(at => found[at] is not "unchanged" | "layout")
     preview = lead.get("/imports/{id}")
-    for at, citer in citers {
+    for at, plan in plans {
       var expected = List<Text>()
-      for target in citer.targets {
+      for target in plan.targets {
         has_changed = changed.any(
           other => target.covers.contains("{other}")
-            or (target.names != "" and citers[other].targets.any(it => it.names == target.names))
+            or (target.names != "" and plans[other].targets.any(it => it.names == target.names))
         )
         if has_changed and not changed.has(at) { expected.push_unique(target.number) }
       }

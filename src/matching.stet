@@ -1,14 +1,14 @@
 // Proposes where each paragraph of a new edition came from. This is a guess, which a lead confirms.
 // What counts as changed is decided from the wording afterward, in comparison.stet.
 import ./edition { Edition, Entry, Origins }
-import ./identical
+import ./lookalikes
 import ./sections
+import ./similarity { Terms, Weighed }
 import ./splits
-import ./terms { Terms, Weighed }
 import ./tokens { Token }
 import ./wording { Numbers }
 
-const min_similarity = 50
+const min_score = 50
 const candidates_per_paragraph = 8
 
 // Whether the editions have the same paragraphs in the same order, apart from their numbers and
@@ -104,8 +104,8 @@ fn numbers_in_place(before: Edition, after: Edition) -> Numbers {
 }
 
 fn guess(before: Edition, after: Edition) -> Origins {
-  var origins = identical.find_origins(before, after)
-  weighed = terms.weigh(before, after)
+  var origins = lookalikes.find_origins(before, after)
+  weighed = similarity.weigh(before, after)
   index = Index(weighed, unclaimed(before, origins))
 
   var candidates = List<Candidate>(), fragments = List<Candidate>(), expected = 0
@@ -139,9 +139,9 @@ fn unclaimed(before: Edition, origins: Origins) -> List<Size> {
 }
 
 // `distance` is how far the origin is from where the paragraph's neighbors would put it.
-data Candidate { at: Size, origin: Size, similarity: Int, distance: Int }
+data Candidate { at: Size, origin: Size, score: Int, distance: Int }
 
-fn Candidate.rank(self) -> (Int, Int) { (-@similarity, @distance) }
+fn Candidate.rank(self) -> (Int, Int) { (-@score, @distance) }
 
 fn pair_best_first(candidates: [Candidate], edit origins: Origins) {
   var taken = Set<Size>()
@@ -205,11 +205,11 @@ fn Index.most_similar(
 ) -> List<Candidate> {
   var best = List<Candidate>()
   for slot, shared in overlaps {
-    similarity = terms.similarity(shared, paragraph.total, @totals[slot])
-    if similarity < min_similarity { continue }
+    score = similarity.score(shared, paragraph.total, @totals[slot])
+    if score < min_score { continue }
 
     origin = @positions[slot]
-    candidate = Candidate { at, origin, similarity, distance: (origin - expected).abs() }
+    candidate = Candidate { at, origin, score, distance: (origin - expected).abs() }
     if best.size == candidates_per_paragraph {
       if best[best.size - 1].rank() <= candidate.rank() { continue }
       _ = best.pop()
@@ -236,8 +236,8 @@ fn Index.likeliest_whole(
   for slot, shared in overlaps {
     if shared < most { continue }
     origin = @positions[slot]
-    similarity = terms.similarity(shared, paragraph.total, @totals[slot])
-    candidate = Candidate { at, origin, similarity, distance: (origin - expected).abs() }
+    score = similarity.score(shared, paragraph.total, @totals[slot])
+    candidate = Candidate { at, origin, score, distance: (origin - expected).abs() }
     if best is not some(it) or candidate.distance < it.distance { best = candidate }
   }
 

@@ -1,14 +1,14 @@
 // A section is known by the words of all the titles down to its own. This finds the titles that
 // keep their words while one above them is reworded, added or removed, so that they stay the same
 // sections. Only the outline decides, since the limits in it may be just what has changed.
-part of identical
+part of lookalikes
 
 // How many of a title's tokens, and of its paragraphs, it's recognized by.
 const max_clues = 24
 
 // Gives each such title in `news` its old self's section, and passes that on to all that's under
 // it.
-fn follow_titles(before: Edition, olds: [Marks], after: Edition, edit news: [Marks]) {
+fn follow_titles(before: Edition, olds: [Features], after: Edition, edit news: [Features]) {
   counterparts = counterparts_of(Tree(before, olds), Tree(after, news))
   if counterparts.is_empty() { return }
 
@@ -22,23 +22,23 @@ fn follow_titles(before: Edition, olds: [Marks], after: Edition, edit news: [Mar
 }
 
 // The section of the paragraphs that are straight under this one.
-fn Marks.path(self) -> List<Int> { @section + [@words] }
+fn Features.path(self) -> List<Int> { @section + [@words] }
 
 // `paths` has the titles that are known to be in both editions, each with its path in the old one.
 type Tree {
   entries: [Entry],
-  marks: [Marks],
+  features: [Features],
   children: Map<Size, List<Size>>,
   paths: Map<Size, List<Int>> = Map(),
 }
 
-fn Tree.new(edition: Edition, marks: [Marks]) -> Tree {
+fn Tree.new(edition: Edition, features: [Features]) -> Tree {
   var children = Map<Size, List<Size>>()
   for at, entry in edition.entries {
     children.get_or_insert(entry.parent else continue, []).push(at)
   }
 
-  Tree { entries: edition.entries, marks, children }
+  Tree { entries: edition.entries, features, children }
 }
 
 // From new positions to old ones, for the titles whose paths have changed.
@@ -52,25 +52,25 @@ fn counterparts_of(take before: Tree, take after: Tree) -> Map<Size, Size> {
     news = new_strays.get(words) else continue
     for at, old_at in pair_strays(before, olds, after, news) {
       found[at] = old_at
-      before.paths[old_at] = before.marks[old_at].path()
-      after.paths[at] = before.marks[old_at].path()
+      before.paths[old_at] = before.features[old_at].path()
+      after.paths[at] = before.features[old_at].path()
     }
   }
 
   found
 }
 
-fn Tree.all_paths(self) -> Set<List<Int>> { Set.of(@children.map((at, _) => @marks[at].path())) }
+fn Tree.all_paths(self) -> Set<List<Int>> { Set.of(@children.map((at, _) => @features[at].path())) }
 
 // Records the titles that have one of these paths. Returns the others by their words, in order.
 fn Tree.settle(edit self, shared: Set<List<Int>>) -> Map<Int, List<Size>> {
   var strays = Map<Int, List<Size>>()
   for at in @children.keys().sorted() {
-    path = @marks[at].path()
+    path = @features[at].path()
     if shared.has(path) {
       @paths[at] = path
     } else {
-      strays.get_or_insert(@marks[at].words, []).push(at)
+      strays.get_or_insert(@features[at].words, []).push(at)
     }
   }
 
@@ -126,7 +126,7 @@ fn Tree.setting(self, at: Size, clues: Clues) -> Setting {
 
     if clues is :titles_and_paragraphs {
       for child in @children[title].first_items(max_clues) {
-        setting.clues.add("shape {@marks[child].shape else @marks[child].words}")
+        setting.clues.add("shape {@features[child].shape else @features[child].words}")
       }
     }
 

@@ -1,5 +1,5 @@
 // Decides whether some new paragraphs are the parts of one old requirement.
-import ./terms { Terms }
+import ./similarity { Terms }
 
 // In percent: how much of a part has to come from the whole, and of the whole to be in the parts.
 const min_containment = 60

@@ -6,20 +6,25 @@ import ./sections
 import ./wording { Numbers }
 
 // `text` stands for a paragraph's words, and `chapters` are those of the tables that it names.
-pub data Citer { text: Int, chapters: List<Text> = [] }
+pub data Signature { text: Int, chapters: List<Text> = [] }
 
 // One for each paragraph.
-pub data Citers { before: List<Citer>, after: List<Citer> }
+pub data Signatures { before: List<Signature>, after: List<Signature> }
 
 // Adds each paragraph's chapters to `texts`, if one in the other edition has the same. Returns none
 // if neither edition has such twins. `origins` is a first guess, without splits.
-pub fn tell_apart(before: Edition, after: Edition, texts: Citers, origins: Origins) -> Citers? {
+pub fn tell_apart(
+  before: Edition,
+  after: Edition,
+  texts: Signatures,
+  origins: Origins,
+) -> Signatures? {
   (stayed, news) = (with_chapters(texts.before, before), with_chapters(texts.after, after))
   if not has_twins(stayed) and not has_twins(news) { return none }
 
   moves = moved_chapters(before, after, stayed, origins)
   taken = Set.of(moves.values())
-  followed = stayed.map(it => Citer {
+  followed = stayed.map(it => Signature {
     text: it.text,
     chapters: it.chapters.map(was => moves.get(was) else if taken.has(was) { "gone" } else { was }),
   })
@@ -33,13 +38,13 @@ pub fn tell_apart(before: Edition, after: Edition, texts: Citers, origins: Origi
   })
 
   shared = Set.of(olds).intersection(present)
-  Citers {
-    before: olds.map(it => if shared.has(it) { it } else { Citer { text: it.text } }),
-    after: news.map(it => if shared.has(it) { it } else { Citer { text: it.text } }),
+  Signatures {
+    before: olds.map(it => if shared.has(it) { it } else { Signature { text: it.text } }),
+    after: news.map(it => if shared.has(it) { it } else { Signature { text: it.text } }),
   }
 }
 
-fn with_chapters(take all: List<Citer>, edition: Edition) -> List<Citer> {
+fn with_chapters(take all: List<Signature>, edition: Edition) -> List<Signature> {
   for at, entry in edition.entries {
     for it in references.marked_in(entry.wording) {
       if it.is_table() { all[at].chapters.push(it.target) }
@@ -49,11 +54,11 @@ fn with_chapters(take all: List<Citer>, edition: Edition) -> List<Citer> {
   all
 }
 
-fn has_twins(all: [Citer]) -> Bool { Set.of(all).size > Set.of(all.map(it => it.text)).size }
+fn has_twins(all: [Signature]) -> Bool { Set.of(all).size > Set.of(all.map(it => it.text)).size }
 
 // The first guess may have mixed up any paragraphs that have the same words. So a chapter has only
 // moved if one that has words of its own went along.
-fn moved_chapters(before: Edition, after: Edition, olds: [Citer], origins: Origins) -> Numbers {
+fn moved_chapters(before: Edition, after: Edition, olds: [Signature], origins: Origins) -> Numbers {
   var numbers = Numbers(), copies = Map<Int, Int>(), moves = Numbers()
   for it in olds { copies.increment(it.text) }
   for at, origin in origins {
@@ -72,7 +77,7 @@ fn moved_chapters(before: Edition, after: Edition, olds: [Citer], origins: Origi
 }
 
 // For each text, how many of its twins are present.
-fn fits(olds: [Citer], present: Set<Citer>) -> Map<Int, Int> {
+fn fits(olds: [Signature], present: Set<Signature>) -> Map<Int, Int> {
   var counts = Map<Int, Int>()
   for it in Set.of(olds) { counts.get_or_insert(it.text, 0) += Int(present.has(it)) }
   counts

@@ -1,5 +1,8 @@
-// The English words that help to read and match paragraphs, and to say why a change matters. A word
-// that's missing here can't hide a change within a paragraph, since every token is compared.
+// The English words that help to read and match paragraphs, and to say why a change matters.
+//
+// A word that's missing here can hide a change, since these lists decide which numbers are layout
+// and what's a fact in a title. With no "dBm" among the units, "noise figure 3.5 dBm" is taken for
+// a figure of chapter 3, and may become 4.5 along with it. README.md has more under "Limits".
 import unicode
 
 fn set_of(words: Str) -> Set<Text> { Set.of(words.words().map(word => copy word)) }

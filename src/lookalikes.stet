@@ -1,33 +1,36 @@
-// The first stage of matching, which pairs paragraphs that have the same words. It never looks at
-// their numbers. Where the same words appear more than once, their surroundings decide.
+// The first stage of matching. It pairs paragraphs that have the same words, and those of one
+// section that differ only in their numbers, units or negations, as when a limit has changed. A
+// paragraph is never paired by its own number. Among several alike, their surroundings decide.
 part retitling
 
 import ./edition { Edition, Entry, Origins }
 import ./facts
 import ./references
-import ./table_twins { Citer, Citers }
+import ./table_twins { Signature, Signatures }
 import ./tokens { Token }
 import ./wording { blanked, without_references }
 
 // What a paragraph can be recognized by. Equal Ints stand for equal texts, in both editions.
-data Marks {
-  words: Int,          // its tokens, with each reference blanked out, and whether it's a heading
-  text: Int?,          // those tokens alone, or none for an old heading that has no identifier
-  shape: Int?,         // the same with its numbers, units and negations blanked out too
-  targets: List<Int>,  // the words of the paragraphs that it refers to
-  citers: List<Int>,   // the words of those that refer to it, sorted
-  section: List<Int>,  // the words of the paragraphs above it in the outline
+data Features {
+  words: Int,           // its tokens, with each reference blanked out, and whether it's a heading
+  text: Int?,           // those tokens alone, or none for an old heading that has no identifier
+  shape: Int?,          // the same with its numbers, units and negations blanked out too
+  targets: List<Int>,   // the words of the paragraphs that it refers to
+  cited_by: List<Int>,  // the words of those that refer to it, sorted
+  section: List<Int>,   // the words of the paragraphs above it in the outline
   previous: Int?,
   next: Int?,
 }
 
 pub fn find_origins(before: Edition, after: Edition) -> Origins {
   var ids = Map<Text, Int>()
-  texts = Citers {
-    before: before.entries.map(it => Citer {
+  texts = Signatures {
+    before: before.entries.map(it => Signature {
       text: id_of(without_references(it.wording), edit ids),
     }),
-    after: after.entries.map(it => Citer { text: id_of(without_references(it.wording), edit ids) }),
+    after: after.entries.map(it => Signature {
+      text: id_of(without_references(it.wording), edit ids),
+    }),
   }
 
   origins = pair(before, after, texts, edit ids)
@@ -37,18 +40,18 @@ pub fn find_origins(before: Edition, after: Edition) -> Origins {
   pair(before, after, apart, edit ids)
 }
 
-fn pair(before: Edition, after: Edition, texts: Citers, edit ids: Map<Text, Int>) -> Origins {
+fn pair(before: Edition, after: Edition, texts: Signatures, edit ids: Map<Text, Int>) -> Origins {
   var pairing = Pairing {
-    before: marks_of(before, texts.before, entry => entry.is_requirement, edit ids),
-    after: marks_of(after, texts.after, _ => true, edit ids),
+    before: features_of(before, texts.before, entry => entry.is_requirement, edit ids),
+    after: features_of(after, texts.after, _ => true, edit ids),
     origins: List.filled(after.entries.size, none),
     is_taken: List.filled(before.entries.size, false),
   }
 
   follow_titles(before, pairing.before, after, edit pairing.after)
-  pairing.pair_by(it => (it.words, it.section, it.targets, it.citers, it.previous))
-  pairing.pair_by(it => (it.words, it.section, it.targets, it.citers, it.next))
-  pairing.pair_by(it => (it.words, it.section, it.targets, it.citers))
+  pairing.pair_by(it => (it.words, it.section, it.targets, it.cited_by, it.previous))
+  pairing.pair_by(it => (it.words, it.section, it.targets, it.cited_by, it.next))
+  pairing.pair_by(it => (it.words, it.section, it.targets, it.cited_by))
   pairing.pair_by(it => (it.words, it.section, it.targets))
   pairing.pair_by(it => (it.words, it.section))
   pairing.pair_by(it => (it.text, it.section))  // A requirement may become a heading, and back.
@@ -72,10 +75,15 @@ fn pair(before: Edition, after: Edition, texts: Citers, edit ids: Map<Text, Int>
   pairing.origins
 }
 
-type Pairing { before: List<Marks>, after: List<Marks>, origins: Origins, is_taken: List<Bool> }
+type Pairing {
+  before: List<Features>,
+  after: List<Features>,
+  origins: Origins,
+  is_taken: List<Bool>,
+}
 
 // Among the paragraphs that are left, pairs those that have the same key, in order.
-fn Pairing.pair_by<K: Key + Copy + Owned>(edit self, key: fn(Marks) -> K) {
+fn Pairing.pair_by<K: Key + Copy + Owned>(edit self, key: fn(Features) -> K) {
   @pair_groups(key, (_, _) => true)
 }
 
@@ -84,16 +92,16 @@ fn are_single(olds: [Size], news: [Size]) -> Bool { olds.size == 1 and news.size
 // The same, for just those keys whose old and new positions it `accepts`.
 fn Pairing.pair_groups<K: Key + Copy + Owned>(
   edit self,
-  key: fn(Marks) -> K,
+  key: fn(Features) -> K,
   accepts: fn([Size], [Size]) -> Bool,
 ) {
   var groups = Map<K, (List<Size>, List<Size>)>()
-  for at, marks in @before {
-    if not @is_taken[at] { groups.get_or_insert(key(marks), ([], [])).0.push(at) }
+  for at, features in @before {
+    if not @is_taken[at] { groups.get_or_insert(key(features), ([], [])).0.push(at) }
   }
 
-  for at, marks in @after {
-    if @origins[at] is none and edit groups.get(key(marks)) is some(group) { group.1.push(at) }
+  for at, features in @after {
+    if @origins[at] is none and edit groups.get(key(features)) is some(group) { group.1.push(at) }
   }
 
   for _, (olds, news) in groups {
@@ -108,23 +116,23 @@ fn Pairing.pair_groups<K: Key + Copy + Owned>(
 // The positions of the old paragraphs whose words are those of a new one that's left.
 fn Pairing.movable(self) -> Set<Size> {
   var left = Set<Int>(), movable = Set<Size>()
-  for at, marks in @after {
-    if @origins[at] is none { left.add(marks.words) }
+  for at, features in @after {
+    if @origins[at] is none { left.add(features.words) }
   }
 
-  for at, marks in @before {
-    if left.has(marks.words) { movable.add(at) }
+  for at, features in @before {
+    if left.has(features.words) { movable.add(at) }
   }
 
   movable
 }
 
-fn marks_of(
+fn features_of(
   edition: Edition,
-  twins: [Citer],
+  twins: [Signature],
   may_have_id: fn(Entry) -> Bool,
   edit ids: Map<Text, Int>,
-) -> List<Marks> {
+) -> List<Features> {
   texts =
     twins.map(it => if it.chapters.is_empty() { it.text } else { id_of("twin {it}", edit ids) })
   var words = List<Int>()
@@ -135,24 +143,24 @@ fn marks_of(
   }
 
   targets = edition.entries.map(entry => targets_of(entry.wording, edition))
-  var citers = List.filled(words.size, List<Int>())
+  var cited_by = List.filled(words.size, List<Int>())
   for at, cited in targets {
-    for target in cited { citers[target].push(words[at]) }
+    for target in cited { cited_by[target].push(words[at]) }
   }
 
-  var all = List<Marks>()
+  var all = List<Features>()
   for at, entry in edition.entries {
     shape = blanked(entry.wording, token => token.kind is not :word | :symbol)
 
     // Chapters without headings look like one section, whose twins would be paired across them.
     has_shape =
       not entry.paragraph.is_heading and (entry.parent is not none or twins[at].chapters.is_empty())
-    all.push(Marks {
+    all.push(Features {
       words: words[at],
       text: if may_have_id(entry) { texts[at] } else { none },
       shape: if has_shape { id_of("shape{shape}", edit ids) } else { none },
       targets: targets[at].map(target => words[target]),
-      citers: citers[at].sorted(),
+      cited_by: cited_by[at].sorted(),
       section: if entry.parent is some(parent) {
         all[parent].section + [words[parent]]
       } else {

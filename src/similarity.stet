@@ -22,7 +22,7 @@ pub fn weigh(before: Edition, after: Edition) -> Weighed {
 }
 
 // From 0 to 100, for paragraphs with these total weights that share this much.
-pub fn similarity(shared: Int, total: Int, other_total: Int) -> Int {
+pub fn score(shared: Int, total: Int, other_total: Int) -> Int {
   if shared == 0 { 0 } else { 200 * shared / (total + other_total) }
 }
 
