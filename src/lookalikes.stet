@@ -10,7 +10,15 @@ import ./table_twins { Signature, Signatures }
 import ./tokens { Token }
 import ./wording { blanked, without_references }
 
-// What a paragraph can be recognized by. Equal Ints stand for equal texts, in both editions.
+// The ways to spell out a paragraph. Each distinct one gets an id, which both editions share, so
+// ids of different cases are never equal. A `heading` holds the id that its words would have
+// otherwise.
+type Look = words(Text) | twin(Signature) | heading(Int) | shape(Text)
+type Ids = Map<Look, Int>
+
+fn id_of(look: Look, edit ids: Ids) -> Int { ids.get_or_insert(look, ids.size) }
+
+// What a paragraph can be recognized by. Each Int is the id of a `Look`.
 data Features {
   words: Int,           // its tokens, with each reference blanked out, and whether it's a heading
   text: Int?,           // those tokens alone, or none for an old heading that has no identifier
@@ -23,16 +31,8 @@ data Features {
 }
 
 pub fn find_origins(before: Edition, after: Edition) -> Origins {
-  var ids = Map<Text, Int>()
-  texts = Signatures {
-    before: before.entries.map(it => Signature {
-      text: id_of(without_references(it.wording), edit ids),
-    }),
-    after: after.entries.map(it => Signature {
-      text: id_of(without_references(it.wording), edit ids),
-    }),
-  }
-
+  var ids = Ids()
+  texts = Signatures { before: texts_of(before, edit ids), after: texts_of(after, edit ids) }
   origins = pair(before, after, texts, edit ids)
 
   // That shows where the chapters went, which tells "meet Table 2-1" from "meet Table 3-1".
@@ -40,7 +40,13 @@ pub fn find_origins(before: Edition, after: Edition) -> Origins {
   pair(before, after, apart, edit ids)
 }
 
-fn pair(before: Edition, after: Edition, texts: Signatures, edit ids: Map<Text, Int>) -> Origins {
+fn texts_of(edition: Edition, edit ids: Ids) -> List<Signature> {
+  edition.entries.map(it => Signature {
+    text: id_of(:words(without_references(it.wording)), edit ids),
+  })
+}
+
+fn pair(before: Edition, after: Edition, texts: Signatures, edit ids: Ids) -> Origins {
   var pairing = Pairing {
     before: features_of(before, texts.before, entry => entry.is_requirement, edit ids),
     after: features_of(after, texts.after, _ => true, edit ids),
@@ -131,14 +137,13 @@ fn features_of(
   edition: Edition,
   twins: [Signature],
   may_have_id: fn(Entry) -> Bool,
-  edit ids: Map<Text, Int>,
+  edit ids: Ids,
 ) -> List<Features> {
-  texts =
-    twins.map(it => if it.chapters.is_empty() { it.text } else { id_of("twin {it}", edit ids) })
+  texts = twins.map(it => if it.chapters.is_empty() { it.text } else { id_of(:twin(it), edit ids) })
   var words = List<Int>()
   for at, entry in edition.entries {
     words.push(
-      if entry.paragraph.is_heading { id_of("heading {texts[at]}", edit ids) } else { texts[at] }
+      if entry.paragraph.is_heading { id_of(:heading(texts[at]), edit ids) } else { texts[at] }
     )
   }
 
@@ -158,7 +163,7 @@ fn features_of(
     all.push(Features {
       words: words[at],
       text: if may_have_id(entry) { texts[at] } else { none },
-      shape: if has_shape { id_of("shape{shape}", edit ids) } else { none },
+      shape: if has_shape { id_of(:shape(shape), edit ids) } else { none },
       targets: targets[at].map(target => words[target]),
       cited_by: cited_by[at].sorted(),
       section: if entry.parent is some(parent) {
@@ -183,5 +188,3 @@ fn targets_of(wording: [Token], edition: Edition) -> List<Size> {
 
   targets
 }
-
-fn id_of(text: Str, edit ids: Map<Text, Int>) -> Int { ids.get_or_insert(text, ids.size) }

@@ -79,7 +79,7 @@ fn Tree.settle(edit self, shared: Set<List<Int>>) -> Map<Int, List<Size>> {
 
 // What may tell apart titles that have the same words: the titles that are new or gone above them,
 // with or without the paragraphs under those.
-type Clues = titles_and_paragraphs | titles | order_alone
+type Basis = titles_and_paragraphs | titles | order_alone
 
 // Pairs titles that have the same words, and are still under the same known title.
 fn pair_strays(before: Tree, olds: [Size], after: Tree, news: [Size]) -> Map<Size, Size> {
@@ -91,15 +91,15 @@ fn pair_strays(before: Tree, olds: [Size], after: Tree, news: [Size]) -> Map<Siz
   }
 
   var found = Map<Size, Size>()
-  for clues in Clues.all {
+  for basis in Basis.all {
     taken = Set.of(found.values())
-    was = olds.filter(at => not taken.has(at)).map(at => before.setting(at, clues))
-    now = news.filter(at => not found.has(at)).map(at => after.setting(at, clues))
+    was = olds.filter(at => not taken.has(at)).map(at => before.setting(at, basis))
+    now = news.filter(at => not found.has(at)).map(at => after.setting(at, basis))
     common = all_clues(was).intersection(all_clues(now))
     new_groups = grouped(now, common)
     for key, old_group in grouped(was, common) {
       group = new_groups.get(key) else continue
-      if group.size != old_group.size or (group.size > 1 and clues is :titles_and_paragraphs) {
+      if group.size != old_group.size or (group.size > 1 and basis is :titles_and_paragraphs) {
         continue
       }
 
@@ -110,23 +110,34 @@ fn pair_strays(before: Tree, olds: [Size], after: Tree, news: [Size]) -> Map<Siz
   found
 }
 
-// `within` is the path of the nearest title above this one that both editions have.
-data Setting { at: Size, within: List<Int>, clues: Set<Text> }
+// A word of a title, or the shape of a paragraph under it.
+type Clue = word(Text) | shape(Int)
 
-fn Tree.setting(self, at: Size, clues: Clues) -> Setting {
+// Any order will do, so long as equal sets of clues make equal lists.
+fn Clue.rank(self) -> (Str, Int) {
+  match self {
+    :word(text) => (text, 0)
+    :shape(id) => ("", id)
+  }
+}
+
+// `within` is the path of the nearest title above this one that both editions have.
+data Setting { at: Size, within: List<Int>, clues: Set<Clue> }
+
+fn Tree.setting(self, at: Size, basis: Basis) -> Setting {
   var setting = Setting { at, within: [], clues: Set() }, next: Size? = at
   while next is some(title) {
     if @paths.get(title) is some(path) { return Setting { ..setting, within: path } }
 
-    if clues is not :order_alone {
+    if basis is not :order_alone {
       setting.clues.extend(
-        @entries[title].wording.first_items(max_clues).map(it => it.text.lower_ascii())
+        @entries[title].wording.first_items(max_clues).map(it => Clue.word(it.text.lower_ascii()))
       )
     }
 
-    if clues is :titles_and_paragraphs {
+    if basis is :titles_and_paragraphs {
       for child in @children[title].first_items(max_clues) {
-        setting.clues.add("shape {@features[child].shape else @features[child].words}")
+        setting.clues.add(:shape(@features[child].shape else @features[child].words))
       }
     }
 
@@ -136,14 +147,14 @@ fn Tree.setting(self, at: Size, clues: Clues) -> Setting {
   setting
 }
 
-fn all_clues(settings: [Setting]) -> Set<Text> { Set.of(settings.flat_map(it => it.clues.keys())) }
+fn all_clues(settings: [Setting]) -> Set<Clue> { Set.of(settings.flat_map(it => it.clues.keys())) }
 
-type Groups = Map<(List<Int>, List<Text>), List<Size>>
+type Groups = Map<(List<Int>, List<Clue>), List<Size>>
 
-fn grouped(take settings: List<Setting>, common: Set<Text>) -> Groups {
+fn grouped(take settings: List<Setting>, common: Set<Clue>) -> Groups {
   var groups = Groups()
   for it in take settings {
-    key = (take it.within, it.clues.intersection(common).keys().sorted())
+    key = (take it.within, it.clues.intersection(common).keys().sorted_by(clue => clue.rank()))
     groups.get_or_insert(key, []).push(it.at)
   }
 

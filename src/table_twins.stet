@@ -5,8 +5,9 @@ import ./references
 import ./sections
 import ./wording { Numbers }
 
-// `text` stands for a paragraph's words, and `chapters` are those of the tables that it names.
-pub data Signature { text: Int, chapters: List<Text> = [] }
+// `text` stands for a paragraph's words, and `chapters` are those of the tables that it names. A
+// chapter is none if it's gone and another has its number, so that it fits no new paragraph.
+pub data Signature { text: Int, chapters: List<Text?> = [] }
 
 // One for each paragraph.
 pub data Signatures { before: List<Signature>, after: List<Signature> }
@@ -26,7 +27,7 @@ pub fn tell_apart(
   taken = Set.of(moves.values())
   followed = stayed.map(it => Signature {
     text: it.text,
-    chapters: it.chapters.map(was => moves.get(was) else if taken.has(was) { "gone" } else { was }),
+    chapters: it.chapters.map(was => chapter_now(try was, moves, taken)),
   })
 
   // Twins are taken to have followed their chapters, unless more of them fit as they were.
@@ -42,6 +43,11 @@ pub fn tell_apart(
     before: olds.map(it => if shared.has(it) { it } else { Signature { text: it.text } }),
     after: news.map(it => if shared.has(it) { it } else { Signature { text: it.text } }),
   }
+}
+
+fn chapter_now(was: Text, moves: Numbers, taken: Set<Text>) -> Text? {
+  if moves.get(was) is some(now) { return now }
+  if taken.has(was) { none } else { was }
 }
 
 fn with_chapters(take all: List<Signature>, edition: Edition) -> List<Signature> {
