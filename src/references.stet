@@ -101,7 +101,7 @@ fn mark_list(edit wording: [Token], at: Int, numbering: Numbering) {
 }
 
 fn cue_before(wording: [Token], at: Int) -> Cue? {
-  cue_at = if word_at(wording, at - 2) == "para" and word_at(wording, at - 1) == "." {
+  cue_at = if word_at(wording, at - 2) == "para" and text_at(wording, at - 1) == "." {
     at - 2
   } else {
     at - 1
@@ -139,8 +139,8 @@ fn cited_list(wording: [Token], first: Int, numbering: Numbering) -> List<Int> {
 
     found.push(at)
     at = after_parts(wording, at + 1)
-    if not is_connector(word_at(wording, at)) { break }
-    while is_connector(word_at(wording, at)) { at += 1 }
+    if not is_connector(text_at(wording, at)) { break }
+    while is_connector(text_at(wording, at)) { at += 1 }
   }
 
   found
@@ -154,7 +154,7 @@ fn may_begin_clause(wording: [Token], first: Int, at: Int) -> Bool {
 }
 
 fn ends_item(wording: [Token], at: Int) -> Bool {
-  ends_phrase(wording, at) or is_connector(word_at(wording, at))
+  ends_phrase(wording, at) or is_connector(text_at(wording, at))
 }
 
 // Passes over the parts of what's cited, if its number ends at `start`: the "a" of "Figure 3-1a",
@@ -163,21 +163,21 @@ fn after_parts(wording: [Token], start: Int) -> Int {
   var end = start
   loop {
     var at = end
-    while end > start and is_connector(word_at(wording, at)) { at += 1 }
+    while end > start and is_connector(text_at(wording, at)) { at += 1 }
     end = part_end(wording, at) else return end
   }
 }
 
 fn part_end(wording: [Token], at: Int) -> Int? {
-  if word_at(wording, at) == "(" and word_at(wording, at + 2) == ")" {
+  if text_at(wording, at) == "(" and text_at(wording, at + 2) == ")" {
     label = word_at(wording, at + 1)
     is_roman = label.bytes.all(b => b is 'i' | 'v' | 'x')
     return if label.size == 1 or is_whole(label) or is_roman { at + 3 } else { none }
   }
 
-  is_joined = word_at(wording, at) is "." | "-" and is_in_lower_case(try wording.get(at + 1))
+  is_joined = text_at(wording, at) is "." | "-" and is_in_lower_case(try wording.get(at + 1))
   letter_at = if is_joined { at + 1 } else { at }
-  letter = word_at(wording, letter_at)
+  letter = text_at(wording, letter_at)
   if letter.size == 1 and letter[0].is_letter() and ends_item(wording, letter_at + 1) {
     letter_at + 1
   } else {
@@ -185,7 +185,9 @@ fn part_end(wording: [Token], at: Int) -> Int? {
   }
 }
 
-fn is_connector(word: Str) -> Bool { word is "," | "-" | "and" | "or" | "to" | "through" }
+const connectors: [Str] = [",", "-", "and", "or", "to", "through"]
+
+fn is_connector(text: Str) -> Bool { connectors.any(it => text.equals_no_case_ascii(it)) }
 
 // Whether this is punctuation, a word such as "the" or "when", or past the end.
 fn ends_phrase(wording: [Token], at: Int) -> Bool {
@@ -200,4 +202,10 @@ fn is_in_lower_case(token: Token) -> Bool { token.text[0] is 'a'..='z' }
 
 fn is_whole(text: Str) -> Bool { not text.is_empty() and text.bytes.all(b => b.is_digit()) }
 
-fn word_at(wording: [Token], at: Int) -> Text { wording.get(at)?.text.lower_ascii() else "" }
+// A token as it's written, or nothing past either end.
+fn text_at(wording: [Token], at: Int) -> Str {
+  if wording.get(at) is some(token) { token.text } else { "" }
+}
+
+// The same in lower case, which takes a copy.
+fn word_at(wording: [Token], at: Int) -> Text { text_at(wording, at).lower_ascii() }

@@ -69,7 +69,7 @@ fn Mention.has_source_before_table(self, wording: [Token], end: Int) -> Bool {
 
     // "IDLE 300" and "Manual" may just be rows.
     is_plain_name =
-      is_acronym(token) and (vocabulary.is_document(word) or word_at(wording, at + 1) == "-")
+      is_acronym(token) and (vocabulary.is_document(word) or text_at(wording, at + 1) == "-")
     if names_document(wording, at) and (is_plain_name or not may_be_caption) { return true }
     if is_in_lower_case(token) and not vocabulary.is_part_name(word) { break }
   }
@@ -78,10 +78,10 @@ fn Mention.has_source_before_table(self, wording: [Token], end: Int) -> Bool {
 }
 
 fn has_title(wording: [Token], label_at: Int, end: Int) -> Bool {
-  at = if word_at(wording, end) is "-" | ":" | "." { end + 1 } else { end }
+  at = if text_at(wording, end) is "-" | ":" | "." { end + 1 } else { end }
   wording.get(at) is some(token)
     and token.text[0] is 'A'..='Z'
-    and not (word_at(wording, end) == "."
+    and not (text_at(wording, end) == "."
       and is_between_sentences(wording[..label_at], wording[at..]))
 }
 
@@ -110,7 +110,7 @@ fn Mention.has_source_after(self, wording: [Token]) -> Bool {
   if has_bracketed_source(wording, end) { return true }
 
   // A bracket is no cue if it holds more than numbers, as in "(3.2.1 or later)".
-  follows_bracket = word_at(wording, end) == ")"
+  follows_bracket = text_at(wording, end) == ")"
   if wording[@cue.at].text == "(" and not follows_bracket { return true }
 
   at = if follows_bracket { end + 1 } else { end }
@@ -197,7 +197,7 @@ fn has_bracketed_source(wording: [Token], at: Int) -> Bool {
     return word_at(wording, at + 1) == "[" and is_whole(word_at(wording, at + 2))
   }
 
-  word_at(wording, at) == "("
+  text_at(wording, at) == "("
     and wording[at..].first_items(max_name_size).find_where(it => it.text == ")") is some(size)
     and is_acronym(wording[at + 1])
     and ends_in_document(wording, at + 1, at + size)
@@ -222,7 +222,7 @@ fn names_document(wording: [Token], at: Int) -> Bool {
     return word_at(wording, at - 1) != "this"
   }
 
-  has_hyphen = word_at(wording, at + 1) == "-"
+  has_hyphen = text_at(wording, at + 1) == "-"
   serial = word_at(wording, if has_hyphen { at + 2 } else { at + 1 })
   is_acronym(wording[at])
     and wording[at].text != "FL"  // a flight level
@@ -236,7 +236,7 @@ fn may_name_source(wording: [Token], at: Int) -> Bool {
   if is_acronym(token) { return is_unexplained(wording, at) }
 
   // The first word of a sentence has a capital anyway.
-  is_first = word_at(wording, at - 1) is "" | "." and word_at(wording, at + 1) != "("
+  is_first = word_at(wording, at - 1) is "" | "." and text_at(wording, at + 1) != "("
   is_proper = token.kind is :word and not is_in_capitals(token) and token.text[0] is 'A'..='Z'
   names_document(wording, at) or (is_proper and not is_first)
 }

@@ -40,7 +40,7 @@ fn label_of(token: Token) -> Label? {
 fn unmarked_tables(wording: [Token], label_at: Int, sought: Sought) -> List<Span> {
   label = word_at(wording, label_at)
   is_short = label is "fig" | "figs"
-  if is_short and word_at(wording, label_at + 1) != "." { return [] }
+  if is_short and text_at(wording, label_at + 1) != "." { return [] }
 
   start = if is_short { label_at + 2 } else { label_at + 1 }
   first = table_number_at(wording, start, sought) else return []
@@ -128,7 +128,7 @@ fn table_list(wording: [Token], first: Span, sought: Sought, is_plural: Bool) ->
   loop {
     end = after_parts(wording, number.end)
     var at = end
-    while is_connector(word_at(wording, at)) { at += 1 }
+    while is_connector(text_at(wording, at)) { at += 1 }
     following = if at > end { table_number_at(wording, at, sought) } else { none }
     may_be_range = is_plural and following is not none
     if has_third_part(wording, number) and not may_be_range { return found }
@@ -152,7 +152,7 @@ fn table_list(wording: [Token], first: Span, sought: Sought, is_plural: Bool) ->
 
 // As "3-1-2" and "3.2-1" do, but not the caption "Table 3-1 - 28 V limits".
 fn has_third_part(wording: [Token], number: Span) -> Bool {
-  word_at(wording, number.end) == "-"
+  text_at(wording, number.end) == "-"
     and is_whole(word_at(wording, number.end + 1))
     and not is_unit_at(wording, number.end + 2)
 }
