@@ -19,6 +19,7 @@ None.
    never both.
 
 ## Other rules
+README.md explains the terms, and its "Limits" are where the program falls short of rules 1 and 2.
 
 ### Reading a document
 - **Where a paragraph begins.** A line that starts with a number begins a paragraph, unless one of
@@ -30,10 +31,14 @@ None.
   2. Straight after a word that awaits a number, such as "section" or "Table", a line continues if a
      word like "shall" or "and" follows its number, or if it's beneath an unfinished requirement and
      is no sentence or title. That doesn't hold if another number of the same list comes next.
-  3. After an abbreviation, blank lines make no difference. A line continues if the next number
+  3. After "para.", "Sec.", "Sect.", "Ref.", "No.", "Fig.", "Eq.", "cf.", "i.e." or "e.g.", in any
+     case, a line continues even past blank lines, unless it's a title or starts with a word such as
+     "The". With another capital, it's refused if it's a sentence, or its number is the next or a
+     later one of the chapter. But "No.", "sec." and "Fig." may end a sentence, and let the next
+     number of two or more parts through. Whatever its capital, a line continues if the next number
      shows it to be out of place, or if it's no title and its number has a point after it, unlike
      its paragraph's. After "5 sec." and "or No.", it only continues if its number isn't the next
-     and a word in lower case follows.
+     and a word in lower case follows. Any other abbreviation's point is a full stop.
   4. A line is at a break if it follows a blank line, a heading or the end of a clause. So is one
      with a capital that fits between the numbers around it, if it's a title, begins with a word
      such as "The" and has no point, or is the next "3.2." after a "3.1." that awaits no number.
@@ -41,8 +46,8 @@ None.
   5. A line continues unless no unit follows its number, and it has two of three signs: a break, the
      next number in the outline, and a capital. A title, or a rising number of three parts, needs
      only the break. A number with a point after it always needs the break.
-  6. A quantity continues. But a unit's name with a capital, such as "Volts", can begin a title or a
-     sentence.
+  6. A quantity continues, if its unit is a degree, a known unit or a compound such as "V/s". But a
+     unit's name with a capital, such as "Volts", can begin a title or a sentence.
   7. A line is refused if the text before it has no full stop, unless it's a title or begins a list
      beneath that text, as 4.1 does under 4, or a 4.5 that 4.6 follows. After a word such as
      "within" or "exceed", it's also let through if it's a sentence in the same chapter. After any
@@ -54,7 +59,8 @@ None.
   upload's contents.
 - An empty `form` is another form, and gets 400.
 - **Running lines.** A blank page has a page number too, and a part of a number such as 1.2, A.2 or
-  1,200 is never one. A line that's both a header and a footer is listed once. Their order is layout.
+  1,200 is never one. A line that's both a header and a footer is listed once. Their order is
+  layout.
 - **The contents'** first entry has to be the next line with text. What's between their last entry
   and the first paragraph is front text. Contents that list no number are `bad_contents`.
 - **An appendix** whose letter doesn't rise, or a numbered paragraph after one, is `out_of_order`.
@@ -73,12 +79,15 @@ None.
   3. If there's a 3 as well, 3.0 is above 3.1 if it ends in a colon, or if 3 is a heading and 3.0
   has no full stop at its end. Otherwise, or if it has a 3.0.1 of its own, it's only the first
   paragraph under 3. Unless it is, "section 3.0" is all of section 3 in `changed_references`.
-- **A lead-in** changes the paragraphs under it if it's changed, added or deleted, even if only in
-  its note. A paragraph has also changed if it moves to another lead-in, moves from anywhere to one
-  that counts as changed, or leaves or joins one with a fact at any depth, even if the outline is
-  only flattened. A note begins with "Note", "NB", "Warning", "Caution", "Rationale", "Comment",
-  "Remark" or "Verification", before a colon, a dash, a number or a capital. After the colon of a
-  sentence with "shall", "must" or a negation, "This", "These" or "See" begins one too.
+- **A lead-in** is a requirement with paragraphs under it and an unfinished sentence. That's one
+  that ends the paragraph without a full stop, stops at a colon before a note, or demands "the
+  following" or "as follows" with "shall", "must" or a negation, and doesn't list it after a colon.
+  - It changes the paragraphs under it if it's changed, added or deleted, even if only in its note.
+    A paragraph has also changed if it moves to another lead-in, moves from anywhere to one that
+    counts as changed, or leaves or joins one with a fact, even if the outline is only flattened.
+  - A note begins with "Note", "NB", "Warning", "Caution", "Rationale", "Comment", "Remark" or
+    "Verification", before a colon, a dash, a number or a capital. After the colon of a sentence
+    with "shall", "must" or a negation, "This", "These" or "See" begins one too.
 - **The facts of a title or a lead-in** include more than plain numbers, units and negations:
   - References, ordinals, Roman numerals, raised digits, fractions and a number's sign, such as ± or
     <, are numbers. So is the difference between "Table 3-1" and "Figure 3-1", though "Fig." to
@@ -97,22 +106,33 @@ None.
   was rewritten too if it keeps none of its paragraphs, and one of them is now under a new title.
 
 ### References
-- "section A.1 of Appendix A" and "Appendix A, section A.1" are references. A letter is only a
-  reference, or a part of a table's number, if it's a capital, and one of the two editions has an
-  appendix.
-- "Most" of a section's paragraphs counts those that are split, and a title numbered 3.0. But a
-  heading only counts if it has a match, since it may just have been renamed. A paragraph has only
-  gone along if it's as deep in the new section as it was in the old one.
-- Another document's table, as in "Table 3-1 of the ICD", has a plain number, which is in
-  `differences` and is never stale. So does a quantity, as in "noise figure 3.5 dB".
-- "Figure 3-1a" and "Figure 3-1(a)" follow their chapter, if the "a" stays.
-- The point in "Table 3-1. Flow" is a full stop, and not a caption's, if a word like "The" follows,
-  either side has a verb like "shall" or "is", or the next full stop comes before any number.
+- **A cited number is another document's** in these cases, whatever part's letter it has, as in
+  "3.2(a)". It's then a plain number, which is in `differences` and is never stale.
+  - Brackets after it have only a name or a number, as in "3.2 (DO-160G)" and "3.2 in [2]".
+  - A section has a name before it. Any acronym may be one, unless it's an engine term such as
+    "EGT", or follows a verb such as "limit". If the number has only "of" or a bracket, so may a
+    proper name or a thing with numbers of its own, as in "Linux (3.2.1)" and "a version of 3.2.1".
+  - A section has "of", "in" or "from" after it, other than as in "of this document", "section A.1
+    of Appendix A", or a circumstance such as "in flight".
+  - A table has a document's name beside it, or an "of" other than those. An unknown acronym is a
+    name in "AMM Table 3-1" and "Table 3-1 in the AMM", but not before a caption, as in "AMM Table
+    3-1 Limits". The point in "Table 3-1. Flow" is a full stop, and not a caption's, if a word like
+    "The" follows, either side has a verb like "shall" or "is", or the next full stop comes before
+    any number.
+- **A number of one or two parts that may be a quantity** is a plain number too, as in "the turbine
+  section 2 probes", "sections 3.1 and 3.2, 3 attempts", "noise figure 3.5 dB", "Table 3.1 and 3.5"
+  and "Tables 3-1 and 3-2, 3-5 times".
+- A letter is only a reference, or a part of a table's number, if it's a capital, and one of the two
+  editions has an appendix. Both letters of "Appendix A, section A.1" are references.
+- "Most" of a section's paragraphs counts those that are deleted, split or added, and a title
+  numbered 3.0. But a heading only counts if it has a match, since it may just have been renamed. A
+  paragraph has only gone along if it's as deep in the new section as it was in the old one.
+- "Figure 3-1a" and "Figure 3-1(a)" are figure 3-1, and follow their chapter if the "a" stays.
+- In `changed_references`, "Table 7" counts too, and "Table 3.1" isn't "Table 3-1". A section, a
+  table and a figure that have the same number are listed as one.
 - A stale section or table is listed each time that its paragraph names it.
-- "per 3.1" and "chapter 3" aren't references, so renumbering them causes doubt.
 
 ### Matching
-- Case, punctuation and a word that's hyphenated at the end of a line are content.
 - A document that has the same words in the same order is matched in that order. In any other,
   matching paragraphs that have the same words is a guess from what's around them. A wrong one can
   make a paragraph that cites or completes one of them count as changed, until a lead corrects it.
