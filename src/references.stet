@@ -101,7 +101,7 @@ fn mark_list(edit wording: [Token], at: Int, numbering: Numbering) {
 }
 
 fn cue_before(wording: [Token], at: Int) -> Cue? {
-  cue_at = if word_at(wording, at - 2) == "para" and text_at(wording, at - 1) == "." {
+  cue_at = if text_at(wording, at - 1) == "." and word_at(wording, at - 2) == "para" {
     at - 2
   } else {
     at - 1

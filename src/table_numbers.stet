@@ -45,8 +45,7 @@ fn unmarked_tables(wording: [Token], label_at: Int, sought: Sought) -> List<Span
   start = if is_short { label_at + 2 } else { label_at + 1 }
   first = table_number_at(wording, start, sought) else return []
   listed = table_list(wording, first, sought, is_plural: label.ends_with("s"))
-  unmarked = listed.filter(number => not is_marked_table(wording, number.start))
-  if unmarked.is_empty() or is_quantity(wording, label_at, first) { return [] }
+  if listed.all(number => is_marked_table(wording, number.start)) { return [] }
 
   mention = Mention {
     cue: Cue { at: label_at, kind: :label },
@@ -54,7 +53,8 @@ fn unmarked_tables(wording: [Token], label_at: Int, sought: Sought) -> List<Span
     last: listed[listed.size - 1],
   }
 
-  if mention.has_other_source(wording) { [] } else { unmarked }
+  if is_quantity(wording, label_at, first) or mention.has_other_source(wording) { return [] }
+  listed.filter(number => not is_marked_table(wording, number.start))
 }
 
 fn is_marked_table(wording: [Token], at: Int) -> Bool {
@@ -67,8 +67,8 @@ fn table_number_at(wording: [Token], start: Int, sought: Sought) -> Span? {
   first = try wording.get(start)
   if is_marked_table(wording, start) { return Span { start, end: start + 2 } }
 
-  is_figure = first.text[0].is_digit()
-  if not (is_figure or first.is_lettered() or vocabulary.is_roman_numeral(first.text)) {
+  is_in_digits = first.text[0].is_digit()
+  if not (is_in_digits or first.is_lettered() or vocabulary.is_roman_numeral(first.text)) {
     return none
   }
 
@@ -79,7 +79,7 @@ fn table_number_at(wording: [Token], start: Int, sought: Sought) -> Span? {
     }
 
     // A point is a token of its own in IV.2, and in A.2 if there's no appendix.
-    may_have_point = end == start + 1 and not is_figure and not first.text.has('.')
+    may_have_point = end == start + 1 and not is_in_digits and not first.text.has('.')
     has_more = wording[end..] is [joint, part, ..]
       and part.text[0].is_digit()
       and (joint.text == "-" or (joint.text == "." and may_have_point))
